@@ -1,0 +1,77 @@
+// Decodes the text of a message, whatever its MIME structure, transfer encoding and charset.
+import html
+import extra/mime
+
+// `warnings` tell the analyst what the text may lack.
+pub data Body { text: Text, warnings: List<Text> }
+
+// Returns the white space that an element's tags stand for.
+table spacing(element: Str) -> Str {
+  "p" or "blockquote" or "ul" or "ol" or "table" or "pre" or "hr" => "\n\n"
+  "h1" or "h2" or "h3" or "h4" or "h5" or "h6" => "\n\n"
+  "br"                                         => "\n"
+  "a" or "b" or "i" or "u" or "em" or "strong" or "span" or "font" or "sub" or "sup" or "wbr" => ""
+  else                                         => " "
+}
+
+fn html_to_text(source: Str) -> Text {
+  var text = "", is_code = false
+  for token in html.tokenizer(source) {
+    match token {
+      :start(tag) => {
+        is_code = tag.name is "style" | "script"
+        text.add(spacing(tag.name))
+      }
+      :end(name) => {
+        is_code = false
+        text.add(if name == "div" { "\n" } else { spacing(name) })
+      }
+      :text(run) => if not is_code { text.add(run.replace("\n", " ")) }
+      :comment(_) => {}
+    }
+  }
+
+  text
+}
+
+fn has_parameter(part: mime.Part, name: Str, value: Str) -> Bool {
+  part.headers.param_lossy("content-type", name) is some(given)
+    and given.equals_no_case_ascii(value)
+}
+
+fn plain_text(part: mime.Part, take decoded: Text) -> Text {
+  if part.headers.content_type() == "text/html" { return html_to_text(decoded) }
+
+  // With these parameters, a line may be wrapped in the middle of a word (RFC 3676).
+  if has_parameter(part, "format", "flowed") and has_parameter(part, "delsp", "yes") {
+    return decoded.replace("\r\n", "\n").replace("\n-- \n", "\n--\n").replace(" \n", "")
+  }
+
+  decoded
+}
+
+fn Body.add(edit self, part: mime.Part) {
+  decoded = part.text_strict() catch problem {
+    @warnings.push_unique("The text may be garbled: {problem}")
+    part.text_lossy()
+  }
+
+  @text.add("{plain_text(part, decoded)}\n\n")
+}
+
+pub fn Body.of(message: mime.Part) -> Body {
+  var body = Body { text: "", warnings: [] }
+  for part in message.body_parts("text/plain") { body.add(part) }
+  for part in message.attachments() {
+    content_type = part.headers.content_type()
+
+    // A multipart whose boundary is missing is listed as an attachment, but it holds the text.
+    if content_type.starts_with("multipart/") {
+      body.add(part)
+    } else {
+      body.warnings.push("See the attachment: {part.headers.file_name() else content_type}")
+    }
+  }
+
+  body
+}

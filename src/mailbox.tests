@@ -1,0 +1,43 @@
+import extra/mbox
+
+const postmark = "From ann@example.org Mon Jan  4 10:00:00 2027"
+
+fn texts(file: Str) -> List<Text> { split(file).map(message => message.bytes.utf8_lossy()) }
+
+test "messages are split at their separators, with or without a blank line" {
+  file = "\u{feff}\n{postmark}\nA: 1\n\none\n\n{postmark}\nB: 2\n\ntwo\n{postmark}\nC: 3"
+  expect texts(file) == ["A: 1\n\none\n", "B: 2\n\ntwo", "C: 3"]
+  expect split(file).map(message => message.line_number) == [2, 7, 11]
+}
+
+test "an empty file has no messages, and another kind of file is refused" {
+  expect split(each("", "\r\n\n")).is_empty()
+  expect split("Dear Minister,\n\n{postmark}\nA: 1\n") fails NotMbox {}
+  expect split("From: ann@example.org\n\nHello") fails NotMbox {}
+}
+
+table Line         | text: Str {
+  blank            | ""
+  field            | "From: bob@example.org"
+  sentence         | "From here on I object."
+  dated_sentence   | "From 9:00 on 4 January 2027 the road is shut."
+  quote            | "> From the paper"
+  escaped          | ">From the paper"
+  pasted_separator | "From bob@example.org Mon Jan  4 10:00:00 2027"
+}
+
+fn message_of(body: [Line]) -> Text { "Subject: x\n\n{body.map(line => line.text).join("\n")}\n" }
+
+test "what another program writes is read back unchanged" (bodies: List<List<Line>>) {
+  sent = bodies.map(body => message_of(body).into_bytes())
+  var file = List<u8>()
+  for bytes in sent { mbox.write(mbox.Message { bytes }, edit file) }
+
+  expect split(file).map(message => message.bytes) == sent
+}
+
+test "sentences that nobody escaped don't split a message" (bodies: List<List<Line>>) {
+  sent =
+    bodies.map(body => message_of(body.filter(line => not (line is :escaped | :pasted_separator))))
+  expect texts(sent.map(message => "{postmark}\n{message}\n").join("")) == sent
+}

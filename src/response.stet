@@ -1,0 +1,85 @@
+// One decoded message: who sent it, and what it says.
+import zone
+import extra/mime
+import ./body { Body }
+import ./prose
+
+// Two responses are from the same person if their Senders are equal. Campaign sites often send
+// everyone's letters from one address, and tell people apart by Reply-To or just by name.
+pub data Sender {
+  address: Text,
+  reply_to: Text = "",  // This is empty unless it differs from the address.
+  name: Text = "",      // This is empty unless no address identifies the person.
+}
+
+Sender is Ordered
+
+pub data Response {
+  sender: Sender,
+  author: Text = "",  // the sender's name and address, for display
+  message_id: Text? = none,
+  date: Text = "",  // in UTC, or as it was written if that can't be worked out
+  subject: Text = "",
+  paragraphs: List<Text>,
+  warnings: List<Text> = [],
+  sources: List<Text> = [],  // FILE:LINE for each copy that was found
+}
+
+fn is_impersonal(address: Str) -> Bool {
+  user = address.cut('@').0.replace("-", "").replace("_", "").replace(".", "")
+  user is "" | "noreply" | "donotreply"
+}
+
+fn mailboxes(headers: mime.Headers, field: Str) -> List<mime.Mailbox> {
+  mime.parse_mailboxes_lossy(headers.get(field) else [])
+}
+
+fn first_address(headers: mime.Headers, field: Str) -> Text {
+  mailboxes(headers, field).first().map(mailbox => mailbox.address.lower_ascii()) else ""
+}
+
+// Returns a field's decoded value with single spaces, since mailboxes may fold it differently.
+fn field_text(headers: mime.Headers, field: Str) -> Text {
+  prose.paragraphs(headers.get_text(field) else "").join(" ")
+}
+
+fn sender_of(headers: mime.Headers) -> Sender {
+  address = first_address(headers, "from")
+  reply_to = first_address(headers, "reply-to")
+  if reply_to != address and not is_impersonal(reply_to) { return Sender { address, reply_to } }
+  if is_impersonal(address) { return Sender { address, name: field_text(headers, "from") } }
+  Sender { address }
+}
+
+fn date_of(headers: mime.Headers) -> Text {
+  written = field_text(headers, "date")
+  parsed = zone.parse_email_date(written) else return written
+  moment = parsed.moment() else return written
+  "{moment}".replace(".000Z", "Z")
+}
+
+fn message_id_of(headers: mime.Headers) -> Text? {
+  ids = mime.parse_message_ids(try headers.get("message-id"))
+  ids.first_where(id => not id.is_empty())
+}
+
+// Reads as much as it can of any message, and gives a warning for what it can't.
+pub fn Response.decode(bytes: [u8], source: Str) -> Response {
+  (message, problems) = mime.parse(bytes, mime.Limits {})
+  body = Body.of(message)
+  sender = sender_of(message.headers)
+
+  var author = field_text(message.headers, "from")
+  if not sender.reply_to.is_empty() { author.add(" (reply to {sender.reply_to})") }
+
+  Response {
+    sender,
+    author,
+    message_id: message_id_of(message.headers),
+    date: date_of(message.headers),
+    subject: field_text(message.headers, "subject"),
+    paragraphs: prose.paragraphs(body.text),
+    warnings: problems.map(problem => "Text may be missing: {problem}") + body.warnings,
+    sources: [source],
+  }
+}

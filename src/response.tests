@@ -1,0 +1,101 @@
+fn decoded(message: Str) -> Response { Response.decode(message, "inbox:1") }
+
+test "folded and encoded headers are decoded" {
+  message = """
+    From: =?utf-8?Q?Ren=C3=A9e?=
+     <Renee@Example.org>
+    Subject: The marsh
+    \t=?iso-8859-1?B?Y2Fm6Q==?=
+    Date: Mon, 4 Jan 2027 11:00:00 +0100
+    Message-ID:
+     <1@example.org>
+
+    Keep it
+    open.
+
+    Renée
+    """
+  expect decoded(message.replace("\n", each("\n", "\r\n"))) == Response {
+    sender: Sender { address: "renee@example.org" },
+    author: "Renée <Renee@Example.org>",
+    message_id: "1@example.org",
+    date: "2027-01-04T10:00:00Z",
+    subject: "The marsh café",
+    paragraphs: ["Keep it open.", "Renée"],
+    sources: ["inbox:1"],
+  }
+}
+
+test "the same words come out of each encoding" {
+  response = decoded(
+    each(
+      "Content-Transfer-Encoding: quoted-printable\n\nThe ca=\nf=C3=A9\n\nAnn",
+      "Content-Transfer-Encoding: base64\n\nVGhlIGNhZsOp\nCgpBbm4=\n",
+      "Content-Type: text/plain; charset=latin1\nContent-Transfer-Encoding: quoted-printable\n\n"
+        + "The caf=E9\n\nAnn",
+      "Content-Type: text/plain; format=flowed; delsp=Yes\r\n\r\nThe  \r\nca \r\nfé\r\n\r\nAnn",
+      "Content-Type: text/html\n\n<style>x</style><p>The\n\n<b>c</b>af&eacute;<p>Ann",
+      "Content-Type: text/html\n\n<div>The</div><div>café</div><div><br></div><div>Ann</div>",
+    )
+  )
+  expect response.paragraphs == ["The café", "Ann"]
+  expect response.warnings.is_empty()
+}
+
+test "one version of the text is read, and attachments are named" {
+  response = decoded("""
+    Content-Type: multipart/mixed; boundary=outer
+
+    --outer
+    Content-Type: multipart/alternative; boundary=inner
+
+    --inner
+
+    Plain
+    --inner
+    Content-Type: text/html
+
+    <p>Rich
+    --inner--
+    --outer
+    Content-Type: application/pdf; name=map.pdf
+
+    %PDF
+    --outer
+
+    Postscript
+    --outer--
+    """)
+  expect response.paragraphs == ["Plain", "Postscript"]
+  expect response.warnings == ["See the attachment: map.pdf"]
+}
+
+test "a damaged message keeps its words, and gets a warning" {
+  header = each(
+    "Content-Type: multipart/mixed; boundary=gone",
+    "Content-Type: multipart/mixed",
+    "Content-Type: text/plain; charset=martian",
+    "Content-Transfer-Encoding: rot26",
+    "Subject: wrapped\nwithout an indent\nTo: us",
+  )
+  response = decoded("{header}\n\nMy café")
+  expect response.paragraphs == ["My café"]
+  expect response.warnings.size == 1
+}
+
+fn is_same_sender(first: Str, second: Str) -> Bool {
+  decoded("{first}\n\n").sender == decoded("{second}\n\n").sender
+}
+
+test "a sender is known by their address, however it's written" {
+  expect is_same_sender("From: Ann <ANN@a.org>", "From: ann@a.org\nReply-To: ann@a.org")
+  expect not is_same_sender("From: Ann <ann@a.org>", "From: Ann <ann@b.org>")
+}
+
+test "people who write through a campaign's site are told apart" {
+  expect not is_same_sender("From: Ann <no-reply@c.org>", "From: Bob <no-reply@c.org>")
+  expect not is_same_sender(
+    "From: act@c.org\nReply-To: a@a.org",
+    "From: act@c.org\nReply-To: b@a.org",
+  )
+}

@@ -1,0 +1,74 @@
+// Tells the line that starts a message in an mbox file from a sentence that begins with "From".
+//
+// extra/mbox isn't used, because it takes any such line with a time and a year for a separator,
+// as in "From 9:00 on 4 January 2027 the road is shut."
+
+const weekdays: List<Text> = ["Mon", "Tue", "Wed", "Thu", "Fri", "Sat", "Sun"]
+
+const months: List<Text> = [
+  "Jan", "Feb", "Mar", "Apr", "May", "Jun", "Jul", "Aug", "Sep", "Oct", "Nov", "Dec",
+]
+
+// The part that a word can play in a timestamp. An `ordinary` word can play none.
+type WordKind = weekday | month | number | time | zone | ordinary
+
+fn kind_of(word: [u8]) -> WordKind {
+  if word.all(byte => byte.is_digit()) { return :number }
+  if word.all(byte => byte is '0'..='9' | ':') { return :time }
+  if word.all(byte => byte is '0'..='9' | 'A'..='Z' | '+' | '-' | ':') { return :zone }
+  if not (word[0] is 'A'..='Z') { return :ordinary }
+  if months.any(month => month.bytes == word) { return :month }
+
+  name = word.strip_suffix(",") else word
+  if weekdays.any(weekday => weekday.bytes == name) { :weekday } else { :ordinary }
+}
+
+// Whether the words are a timestamp in mbox's own form, such as "Mon Jan 4 10:00:00 2027", which
+// may have a time zone on either side of the year.
+fn is_standard_timestamp(words: [[u8]]) -> Bool {
+  kinds = words.map(word => kind_of(word)).filter(kind => kind != :zone)
+  kinds is [:weekday, :month, :number, :time, :number]
+}
+
+// Returns the name of the header field that the line begins, if it begins one.
+fn field_name(line: [u8]) -> [u8]? {
+  name = line[..try line.find(':')]
+  if name.is_empty() or not name.all(byte => byte is '!'..='~') { return none }
+  name
+}
+
+// Whether the lines begin with a header that has a From field.
+fn header_names_sender(lines: [[u8]]) -> Bool {
+  for line in lines {
+    if line.starts_with(" ") or line.starts_with("\t") { continue }
+    name = field_name(line) else return false
+    if name.equals_no_case_ascii("from") { return true }
+  }
+
+  false
+}
+
+// Whether `line` starts a message, given all the lines that follow it.
+pub fn is_separator(line: [u8], following: [[u8]]) -> Bool {
+  claim if result {
+    line.starts_with("From ") and following.size > 0 and following[0].has(':')
+  }
+
+  // A sentence has a word in lower case somewhere after its first two.
+  claim if result {
+    every at, word in line.words().list() { at < 2 or not (word.first() is some('a'..='z')) }
+  }
+
+  if not line.starts_with("From ") { return false }
+  if following.is_empty() or field_name(following[0]) is none { return false }
+
+  words = line.words().list()
+  timestamp = words[min(2, words.size)..]
+  if timestamp.any(word => kind_of(word) == :ordinary) { return false }
+  if is_standard_timestamp(timestamp) { return true }
+
+  // Some mail programs leave out the timestamp or write it another way. A person might write such
+  // a line too, so it takes more evidence.
+  if words.get(1) is some(sender) and sender != "-".bytes and not sender.has('@') { return false }
+  header_names_sender(following)
+}
