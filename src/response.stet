@@ -12,8 +12,6 @@ pub data Sender {
   name: Text = "",      // This is empty unless no address identifies the person.
 }
 
-Sender is Ordered
-
 pub data Response {
   sender: Sender,
   author: Text = "",  // the sender's name and address, for display
