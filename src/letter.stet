@@ -1,0 +1,111 @@
+// Works out the form letter behind a cluster. Nobody may have sent it unchanged, so it's taken from
+// the most typical response, less any wording that most of the cluster doesn't share.
+import ./corpus { Corpus, Phrase, phrase_words, unquoted }
+
+// Stands in a letter's text where its senders wrote different things.
+pub const blank = "___"
+
+// Strangers often agree on fewer words than this, as in a greeting or "Sent from my phone".
+pub const min_letter_words = 10
+
+// Shorter paragraphs, such as headings and greetings, don't make a run of paragraphs.
+const min_paragraph_words = 7
+
+pub type Letter {
+  pub readonly paragraphs: List<Text>,
+  // The phrase at each word of the typical response, or none if it's not in the letter.
+  pub readonly phrases: List<Phrase?>,
+}
+
+// Returns what more than half of the cluster's responses have.
+fn majority<T: Key + Copy + Owned>(cluster: [Size], items_of: fn(Size) -> List<T>) -> Set<T> {
+  var votes = Map<T, Int>()
+  for member in cluster {
+    for item in Set.of(items_of(member)) { votes.increment(item) }
+  }
+
+  votes.retain((_, count) => 2 * count > cluster.size)
+  Set.of(votes.keys())
+}
+
+// A stretch is a series of words whose phrases are all marked. Given a mark for each phrase of a
+// text, returns the number of the stretch that each word is in.
+fn stretches(is_marked: [Bool]) -> List<Size?> {
+  var numbers = List<Size?>.filled(is_marked.size + phrase_words - 1, none), start: Size = 0
+  for at, marked in is_marked {
+    if not marked {
+      start = at + 1
+      continue
+    }
+
+    for word in at..at + phrase_words { numbers[word] = start }
+  }
+
+  numbers
+}
+
+// Returns the paragraph with a blank for the words in no stretch. A blank also goes where two
+// stretches meet, since the writer left something out there.
+fn blanked(paragraph: Str, stretch_of_word: [Size?]) -> Text {
+  var kept = List<Str>()
+  for at, word in paragraph.words().list() {
+    is_shared = stretch_of_word[at] is not none
+    is_boundary = at > 0 and stretch_of_word[at] != stretch_of_word[at - 1]
+    if (is_boundary or not is_shared) and kept.last() != blank { kept.push(blank) }
+    if is_shared { kept.push(word) }
+  }
+
+  kept.join(" ")
+}
+
+fn is_substantial(paragraph: Str) -> Bool { paragraph.words().count() >= min_paragraph_words }
+
+fn has_run(paragraphs: [Text]) -> Bool {
+  paragraphs.split_where(paragraph => not is_substantial(paragraph)).any(run => run.size >= 2)
+}
+
+// Returns how many of the letter's words are in phrases that pass the test.
+pub fn Letter.words_in(self, is_used: fn(Phrase) -> Bool) -> Int {
+  is_marked = @phrases.map(slot => slot is some(phrase) and is_used(phrase))
+  stretches(is_marked).count(stretch => stretch is not none)
+}
+
+pub fn Letter.word_count(self) -> Int { @words_in(_ => true) }
+
+pub fn Letter.phrase_set(self) -> Set<Phrase> { Set.of(@phrases.filter_map(slot => slot)) }
+
+// Returns none if what the cluster shares is too slight to be a form letter.
+pub fn Letter.behind(cluster: [Size], corpus: Corpus) -> Letter? {
+  agreed_phrases = majority(cluster, member => corpus.phrases[member])
+  agreed_paragraphs = majority(cluster, member => unquoted(corpus.responses[member]))
+  typical = try cluster.max_by(
+    member => (
+      Set.of(corpus.phrases[member]).count(phrase => agreed_phrases.has(phrase)),
+      corpus.responses[member].paragraphs.count(paragraph => agreed_paragraphs.has(paragraph)),
+      -corpus.phrases[member].size,
+    )
+  )
+
+  phrases: List<Phrase?> =
+    corpus.phrases[typical].map(phrase => if agreed_phrases.has(phrase) { phrase } else { none })
+  stretch_of_word = stretches(phrases.map(slot => slot is not none))
+  runs = stretch_of_word.chunks_by(stretch => stretch)
+  if not runs.any(run => run[0] is not none and run.size >= min_letter_words) { return none }
+
+  var outline = List<Text>(), start = 0
+  for paragraph in unquoted(corpus.responses[typical]) {
+    end = start + paragraph.words().count()
+    is_agreed = agreed_paragraphs.has(paragraph)
+    outline.push(
+      if is_agreed { paragraph } else { blanked(paragraph, stretch_of_word[start..end]) }
+    )
+    start = end
+  }
+
+  // A lone paragraph among people's own is likelier to be a question that they're all answering,
+  // or their employer's disclaimer.
+  letter = Letter { paragraphs: outline.filter(paragraph => paragraph != blank), phrases }
+  word_count = letter.word_count()
+  mostly_copied = cluster.count(member => 2 * word_count > corpus.phrases[member].size)
+  if has_run(outline) or 2 * mostly_copied > cluster.size { letter } else { none }
+}

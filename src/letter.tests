@@ -1,0 +1,54 @@
+import ./samples { birds, filler, from_everyone, marsh, trains }
+
+fn letter_text(texts: [List<Text>]) -> List<Text>? {
+  responses = from_everyone(texts)
+  letter = try Letter.behind(List.filled_by(texts.size, at => Size(at)), Corpus.new(responses))
+  letter.paragraphs
+}
+
+test "the letter is what most people sent" {
+  expect letter_text([
+    ["Dear Minister, {marsh} {birds}"],
+    ["Dear Minister,", marsh.replace("oppose", "support"), birds, "Bob"],
+    ["Dear Minister,", "I am a farmer.", marsh, birds, "Cat"],
+    ["Dear Minister,", marsh, birds, "Dan"],
+  ]) == ["Dear Minister,", marsh, birds]
+}
+
+test "what everyone fills in for themselves is a blank" {
+  names: List<Text> = ["Ann", "Bob Roy", "Cat"]
+  expect letter_text(names.map(name => ["Hello, my name is {name} and {marsh}\nYours,\n{name}"]))
+    == ["Hello, my name is ___ and {marsh} Yours, ___"]
+}
+
+test "a word that the typical sender removed leaves a blank" {
+  text = "{filler("a", 8)} not {filler("b", 20)}"
+  expect letter_text([
+    [text.replace("not ", "")],
+    [text.replace("b8", "x")],
+    [text.replace("b14", "y")],
+  ]) == [text.replace("not", "___")]
+}
+
+test "a stock phrase isn't a letter" {
+  expect letter_text(List.filled(3, ["No thanks.", "Sent from my phone"])) is none
+}
+
+test "among long personal texts, it takes a run of paragraphs to make a letter" {
+  topics: List<Text> = ["a", "b", "c"]
+  expect letter_text(topics.map(topic => [filler(topic, 90), marsh])) is none
+  expect letter_text(topics.map(topic => [marsh, filler(topic, 90), birds])) is none
+  expect letter_text(topics.map(topic => [filler(topic, 90), marsh, birds])) == [marsh, birds]
+}
+
+test "a word that one sender used is never in the letter" (edits: List<List<u8>>) {
+  original = "{marsh} {birds} {trains}"
+  var texts = List<List<Text>>()
+  for sender, positions in edits + [[3], [30]] {
+    var words: List<Text> = original.words().map(word => "{word}")
+    for position in positions { words[Int(position) % words.size] = "own{sender}" }
+    texts.push([words.join(" ")])
+  }
+
+  if letter_text(texts) is some(paragraphs) { expect not paragraphs.join(" ").contains("own") }
+}
