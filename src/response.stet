@@ -81,3 +81,12 @@ pub fn Response.decode(bytes: [u8], source: Str) -> Response {
     sources: [source],
   }
 }
+
+// Returns each person who sent one of the responses, once.
+pub fn senders(responses: [Response]) -> Set<Sender> {
+  claim every sender: Sender {
+    result.has(sender) == responses.any(response => response.sender == sender)
+  }
+
+  Set.of(responses.map(response => response.sender))
+}

@@ -1,0 +1,57 @@
+import ./samples { birds, bypass, filler, from_everyone, lorries, marsh, sent_by, trains }
+
+fn copies(count: Size, take paragraphs: List<Text>) -> List<List<Text>> {
+  List.filled(count, paragraphs)
+}
+
+// Returns each campaign's letter and its number of responses.
+fn campaigns_in(texts: [List<Text>]) -> List<(List<Text>, Int)> {
+  Grouping.of(from_everyone(texts), 3).campaigns
+    .map(campaign => (campaign.letter, Int(campaign.responses.size)))
+}
+
+test "campaigns that share a greeting and a paragraph are told apart, largest first" {
+  against: List<Text> = ["Dear Minister,", marsh, birds, trains]
+  in_favor: List<Text> = ["Dear Minister,", lorries, bypass, trains]
+  texts = copies(3, against) + copies(4, in_favor) + copies(1, ["Dear Minister,", trains])
+  expect campaigns_in(texts) == [(in_favor, 4), (against, 3)]
+}
+
+test "it takes enough different senders to make a campaign" {
+  responses = [sent_by("ann", marsh), sent_by("ann", marsh), sent_by("bob", marsh)]
+  expect Grouping.of(responses, 3).individuals.size == 3
+  expect Grouping.of(responses, 2).individuals.is_empty()
+  expect campaigns_in([]).is_empty()
+}
+
+test "a short letter is found even if one of three senders changed a word" {
+  var words = marsh.words().list()
+  words[each(0..words.size)] = "changed"
+  expect campaigns_in(copies(1, [words.join(" ")]) + copies(2, [marsh])) == [([marsh], 3)]
+}
+
+test "friends who change a letter in the same way stay in its campaign" {
+  letter: List<Text> = [marsh, birds, trains]
+  variants: List<List<Text>> = [
+    [marsh, birds],
+    letter + [filler("friends", 60)],
+    [trains, birds, marsh],
+  ]
+  expect campaigns_in(copies(3, variants[each(0..3)]) + copies(5, letter)) == [(letter, 8)]
+}
+
+test "a long letter that includes a short one is a campaign of its own" {
+  long: List<Text> = [marsh, filler("long", 90)]
+  expect campaigns_in(copies(4, [marsh]) + copies(3, long)) == [([marsh], 4), (long, 3)]
+  expect campaigns_in(copies(3, [marsh]) + copies(4, long)) == [(long, 4), ([marsh], 3)]
+}
+
+test "someone who pastes two letters goes with the longer one" {
+  texts = copies(3, [marsh]) + copies(3, [lorries, bypass]) + copies(1, [marsh, lorries, bypass])
+  expect campaigns_in(texts) == [([lorries, bypass], 4), ([marsh], 3)]
+}
+
+test "a disclaimer doesn't make a campaign of people's own letters" {
+  expect campaigns_in(List.filled_by(5, at => [filler("own{at}-", 40), filler("legal", 30)]))
+    .is_empty()
+}
