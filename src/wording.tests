@@ -1,0 +1,72 @@
+import ./samples { birds, marsh, sent_by }
+
+const form_letter: List<Text> = [marsh, birds]
+
+fn found_in(text: Str) -> List<Finding> { findings(sent_by("ann", text), form_letter) }
+
+test "a copy is unchanged, wherever its lines and paragraphs break" {
+  text =
+    marsh.replace(" because ", each(" ", "\n", "\n\n") + "because ") + each(" ", "\n\n") + birds
+  expect found_in(text) == [Finding { kind: :unchanged }]
+}
+
+test "added paragraphs are given whole" {
+  expect found_in("I farm.\n\n{marsh}\n\nSo did\nmy father.\n\n{birds}") == [
+    Finding { kind: :added, paragraphs: ["I farm."] },
+    Finding { kind: :added, paragraphs: ["So did my father."] },
+  ]
+}
+
+test "the smallest change keeps the paragraph, and is pointed out" {
+  (before, after, changes) = each(
+    ("oppose", "support", `I [-oppose-] {+support+} the new road because …`),
+    ("oppose", "OPPOSE", `I [-oppose-] {+OPPOSE+} the new road because …`),
+    ("would", "would not", `… road because it would {+not+} drain the last salt …`),
+    ("last ", "", `… it would drain the [-last-] salt marsh on our coast.`),
+    (".", "!", `… salt marsh on our [-coast.-] {+coast!+}`),
+  )
+  text = marsh.replace(before, after)
+  expect found_in("{text}\n\n{birds}") == [Finding { kind: :edited, paragraphs: [text], changes }]
+}
+
+test "a paragraph that was left out is named" {
+  expect found_in("{marsh}\n\nI don't care about the wildlife.") == [
+    Finding { kind: :added, paragraphs: ["I don't care about the wildlife."] },
+    Finding { kind: :omitted, paragraphs: ["paragraph 2"] },
+  ]
+}
+
+test "filling in a blank removes nothing" {
+  expect findings(sent_by("ann", "Yours,\nAnn Lee"), ["Yours, ___"])
+    == [Finding { kind: :edited, paragraphs: ["Yours, Ann Lee"], changes: `Yours, {+Ann Lee+}` }]
+}
+
+test "a response with no text is still listed, with its warnings" {
+  response = Response { ..sent_by("ann", ""), warnings: ["See the attachment: a.pdf"] }
+  expect findings(response, []).map(finding => finding.kind) == [:empty, :warning]
+}
+
+type Edit = insert(u8) | replace(u8) | remove(u8) | swap(u8, u8) | break_paragraph(u8)
+
+test "whatever the edits, each new word is in the text and in the changes" (edits: List<Edit>) {
+  var pieces: List<Text> = words(form_letter).map(word => "{word}")
+  for number, change in edits {
+    if pieces.is_empty() { break }
+    match change {
+      :insert(at) => pieces.insert(Int(at) % pieces.size, "<own{number}>")
+      :replace(at) => pieces[Int(at) % pieces.size] = "<own{number}>"
+      :remove(at) => _ = pieces.remove(Int(at) % pieces.size)
+      :swap(first, second) => pieces.swap(Int(first) % pieces.size, Int(second) % pieces.size)
+      :break_paragraph(at) => pieces.insert(Int(at) % pieces.size, "\n\n")
+    }
+  }
+
+  found = found_in(pieces.join(" "))
+  for word in pieces.filter(piece => piece.starts_with("<own")) {
+    expect found.count(finding => finding.paragraphs.join(" ").contains(word)) == 1
+    expect found.all(
+      finding => finding.kind != :edited
+        or finding.paragraphs.join(" ").contains(word) == finding.changes.contains(word)
+    )
+  }
+}
