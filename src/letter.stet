@@ -44,9 +44,17 @@ fn stretches(is_marked: [Bool]) -> List<Size?> {
   numbers
 }
 
+// Phrases run across paragraph breaks, so people's own paragraphs can share a first or last word by
+// chance. A sign-off shares few words too, but they're a good part of it.
+fn is_personal(stretch_of_word: [Size?]) -> Bool {
+  shared = stretch_of_word.count(stretch => stretch is not none)
+  shared < 2 or (shared < phrase_words and 3 * shared < stretch_of_word.size)
+}
+
 // Returns the paragraph with a blank for the words in no stretch. A blank also goes where two
 // stretches meet, since the writer left something out there.
 fn blanked(paragraph: Str, stretch_of_word: [Size?]) -> Text {
+  if is_personal(stretch_of_word) { return blank }
   var kept = List<Str>()
   for at, word in paragraph.words().list() {
     is_shared = stretch_of_word[at] is not none

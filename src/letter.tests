@@ -30,6 +30,16 @@ test "a word that the typical sender removed leaves a blank" {
   ]) == [text.replace("not", "___")]
 }
 
+test "a sign-off is in the letter, but stories that happen to start alike aren't" {
+  names: List<Text> = ["Ann", "Bob", "Cat"]
+  expect letter_text(names.map(name => [
+    marsh,
+    "I am {filler(name, 9)}",
+    birds,
+    "Yours truly, {name}",
+  ])) == [marsh, birds, "Yours truly, ___"]
+}
+
 test "a stock phrase isn't a letter" {
   expect letter_text(List.filled(3, ["No thanks.", "Sent from my phone"])) is none
 }
