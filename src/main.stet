@@ -7,18 +7,21 @@ import ./corpus { MinSenders }
 import ./grouping { Grouping }
 import ./inbox { Inbox }
 import ./mailbox
+import ./report
 import ./response { Response }
 import ./sheet
 
 // Finds the form letters in a consultation's mailboxes, and what each sender added to them.
 data Options {
   mailboxes: Mailboxes,         // an mbox file, or - for standard input
+  format: Format = :text,       // text to read, or csv for a spreadsheet
   min_senders: MinSenders = 3,  // how many people have to send a text for it to be a campaign
 }
 
+type Format = text | csv
 type Mailboxes = List<cli.FileOrDash> where it.size > 0
 
-Options is cli.Cli { mailboxes as "MBOX" }
+Options is cli.Cli { mailboxes as "MBOX", format as "--format" }
 
 fn read_mailbox(edit inbox: Inbox, file: cli.FileOrDash) {
   reader = io.reader_or_stdin(file.path())
@@ -48,7 +51,11 @@ fn main() -> u8 {
 
   responses = inbox.responses()
   grouping = Grouping.of(responses, options.min_senders)
-  output = sheet.render(grouping)
+  output = match options.format {
+    :text => report.render(grouping)
+    :csv => sheet.render(grouping)
+  }
+
   io.with_stdout(print => print(output)) catch e {
     return io.report(3, "mailsort: the table is incomplete: {e}")
   }

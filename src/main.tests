@@ -23,7 +23,7 @@ data Cells {
 Cells is csv.Csv { author as "from" }
 
 fn sheet_of(arguments: Str, input: Str = "") -> List<Cells> {
-  csv.decode<Cells>(run_command(arguments, input: input).stdout, ',') catch e {
+  csv.decode<Cells>(run_command("--format csv {arguments}", input: input).stdout, ',') catch e {
     panic("the sheet isn't valid: {e}")
   }
 }
@@ -42,6 +42,14 @@ test "the example mailboxes" with scenarios {
     expect sheet_of("minister.mbox consultation.mbox") == rows
     expect sheet_of("--min-senders 4 consultation.mbox minister.mbox")
       .all(row => row.campaign == "individual")
+  })
+}
+
+test "the table is text by default, and the summary is kept out of it" with scenarios {
+  with_tool(() => {
+    run = run_command("consultation.mbox minister.mbox")
+    expect run.exit_code == 0 and run.stdout.contains(`[-trains-] {+ferries+}`)
+    expect run.stderr == "mailsort: 5 read, 1 merged as duplicates, 0 with warnings\n"
   })
 }
 
