@@ -49,8 +49,9 @@ fn add_paragraph(edit passages: List<Passage>, paragraph: Text, original: [Text]
     if reworks(passages, text) { reworks(old passages, text) or original.has(text) }
   }
 
-  related = passages.find_where(passage => original.any(source => passage.original.has(source)))
-  if related is some(at) {
+  if not original.is_empty()
+      and passages.find_where(passage => original.any(text => passage.original.has(text)))
+        is some(at) {
     passages[at].written.push(paragraph)
     passages[at].original += original.filter(source => not passages[at].original.has(source))
   } else {

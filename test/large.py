@@ -1,0 +1,88 @@
+#!/usr/bin/env python3
+"""Runs $PROGRAM on a large made-up consultation, and checks each row against who wrote what.
+
+An argument sets the number of senders.
+"""
+import base64
+import collections
+import csv
+import io
+import itertools
+import os
+import quopri
+import random
+import subprocess
+import sys
+import textwrap
+
+SENDERS = int(sys.argv[1]) if len(sys.argv) > 1 else 10_000
+CAMPAIGNS = 40
+
+# A few words are far commoner than the rest, so strangers share some phrases by chance.
+VOCABULARY = ["the", "of", "From", "café"] + [f"word{n}" for n in range(5000)]
+WEIGHTS = list(itertools.accumulate(1 / (rank + 1) for rank in range(len(VOCABULARY))))
+
+rng = random.Random(1)
+
+
+def paragraph():
+    return " ".join(rng.choices(VOCABULARY, cum_weights=WEIGHTS, k=rng.randint(30, 80)))
+
+
+def personalize(letter, sender):
+    paragraphs = list(letter)
+    at = rng.randrange(1, len(paragraphs))
+    habit = rng.random()
+    if habit < 0.3:
+        paragraphs.insert(at, paragraph())
+    elif habit < 0.5:
+        words = paragraphs[at].split()
+        words[rng.randrange(len(words))] = sender
+        paragraphs[at] = " ".join(words)
+    return paragraphs
+
+
+def message(sender, paragraphs):
+    width = rng.randint(50, 90)
+    body = "\n\n".join(textwrap.fill(text, width) for text in paragraphs).encode()
+    encoding, encode = rng.choice(
+        [("8bit", bytes), ("base64", base64.encodebytes), ("quoted-printable", quopri.encodestring)]
+    )
+    header = (
+        f"From {sender} Mon Jan  4 10:00:00 2027\nFrom: {sender}\nMessage-ID:\n <{sender}>\n"
+        f"Content-Type: text/plain;\n\tcharset=utf-8\nContent-Transfer-Encoding: {encoding}\n\n"
+    )
+    return header.encode() + encode(body) + b"\n\n"
+
+
+opening = ["Dear Minister,", paragraph()]
+letters = [opening + [paragraph() for _ in range(4)] for _ in range(CAMPAIGNS)]
+expected_rows, expected_counts = [], collections.Counter()
+with open("first.mbox", "wb") as first, open("second.mbox", "wb") as second:
+    for number in range(SENDERS):
+        sender = f"person{number}@example.org"
+        if rng.random() < 0.25:
+            letter, paragraphs = [], ["Dear Minister,"] + [paragraph() for _ in range(4)]
+        else:
+            letter = letters[int(CAMPAIGNS * rng.random() ** 3)]
+            paragraphs = personalize(letter, sender)
+            expected_counts["\n\n".join(letter)] += 1
+        own = [text for text in paragraphs if text not in letter]
+        expected_rows += [(sender, "\n\n".join(letter), text) for text in own or [""]]
+        mail = message(sender, paragraphs)
+        first.write(mail)
+        if rng.random() < 0.2:
+            second.write(mail.replace(b"\n", b"\r\n"))
+
+command = [os.environ["PROGRAM"], "--format", "csv", "first.mbox", "second.mbox"]
+output = subprocess.run(command, check=True, stdout=subprocess.PIPE).stdout.decode("utf-8-sig")
+rows, counts, letter_of = [], {}, {"individual": ""}
+for row in csv.DictReader(io.StringIO(output, newline="")):
+    if row["kind"] == "letter":
+        letter_of[row["campaign"]] = row["text"]
+        counts[row["text"]] = int(row["senders"])
+    else:
+        rows.append((row["from"], letter_of[row["campaign"]], row["text"]))
+
+assert counts == expected_counts, (sorted(counts.values()), sorted(expected_counts.values()))
+assert sorted(rows) == sorted(expected_rows), sorted(set(rows) ^ set(expected_rows))[:2]
