@@ -7,15 +7,17 @@ import ./corpus { MinSenders }
 import ./grouping { Grouping }
 import ./inbox { Inbox }
 import ./mailbox
+import ./prose
 import ./report
 import ./response { Response }
 import ./sheet
 
 // Finds the form letters in a consultation's mailboxes, and what each sender added to them.
 data Options {
-  mailboxes: Mailboxes,         // an mbox file, or - for standard input
-  format: Format = :text,       // text to read, or csv for a spreadsheet
+  mailboxes: Mailboxes,  // an mbox file, or - for standard input
+  format: Format = :text,  // text to read, or csv for a spreadsheet
   min_senders: MinSenders = 3,  // how many people have to send a text for it to be a campaign
+  ignore: cli.File?,  // paragraphs to leave out everywhere, such as your mail server's banner
 }
 
 type Format = text | csv
@@ -23,10 +25,16 @@ type Mailboxes = List<cli.FileOrDash> where it.size > 0
 
 Options is cli.Cli { mailboxes as "MBOX", format as "--format" }
 
-fn read_mailbox(edit inbox: Inbox, file: cli.FileOrDash) {
+fn read_ignored(file: cli.File?) -> List<Text> {
+  if file is some(named) { prose.paragraphs(io.read_text(named.path())) } else { [] }
+}
+
+fn read_mailbox(edit inbox: Inbox, file: cli.FileOrDash, ignored: [Text]) {
   reader = io.reader_or_stdin(file.path())
   for message in mailbox.split(reader.read_all()) {
-    inbox.add(Response.decode(message.bytes, "{file.text()}:{message.line_number}"))
+    var response = Response.decode(message.bytes, "{file.text()}:{message.line_number}")
+    response.paragraphs.retain(paragraph => not ignored.has(paragraph))
+    inbox.add(response)
   }
 }
 
@@ -39,9 +47,10 @@ fn log_summary(responses: [Response]) {
 
 fn main() -> u8 {
   options = cli.read<Options>("mailsort") catch e { return cli.report(e) }
+  ignored = read_ignored(options.ignore) catch e { return io.report(2, "mailsort: {e}") }
   var inbox = Inbox.new()
   for file in options.mailboxes {
-    read_mailbox(edit inbox, file) catch e {
+    read_mailbox(edit inbox, file, ignored) catch e {
       return match e {
         io.Error(reason) => io.report(2, "mailsort: {reason}")
         mailbox.NotMbox(_) => io.report(2, "mailsort: {file} doesn't begin with an mbox message")

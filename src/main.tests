@@ -1,7 +1,7 @@
 // These tests run the real main on a simulated machine.
 import csv
 import server/scenarios { CommandResult, run_command }
-import ./samples { birds, bypass, lorries, marsh }
+import ./samples { birds, bypass, filler, lorries, marsh }
 
 const consultation: [u8] = embed "../examples/consultation.mbox"
 const minister: [u8] = embed "../examples/minister.mbox"
@@ -73,6 +73,20 @@ fn mail(author: Str, id: Int, paragraphs: [Text]) -> Text {
 test "a spreadsheet can't run a sender's text as a formula" with scenarios {
   with_tool(() => {
     expect sheet_of("-", mail("ann", 1, ["=1+1"]))[0].text == "'=1+1"
+  })
+}
+
+test "a footer on every message looks like a campaign until it's ignored" with scenarios {
+  footer = filler("footer", 40)
+  input = mail("ann", 1, ["Yes.", footer])
+    + mail("bob", 2, ["No.", footer])
+    + mail("cat", 3, ["Maybe. {footer}"])
+  with_tool(() => {
+    expect sheet_of("-", input)[0].text == footer
+    scenarios.write_file("footer.txt", footer.replace(" ", "\n"))
+    expect sheet_of("- --ignore footer.txt", input).map(row => row.text)
+      == ["Yes.", "No.", "Maybe. {footer}"]
+    expect run_command("minister.mbox --ignore missing").exit_code == 2
   })
 }
 
