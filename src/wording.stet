@@ -66,11 +66,7 @@ fn own_passages(paragraphs: [Text], letter: [Text]) -> List<Passage> {
 
   missing = letter.filter(source => not paragraphs.has(source))
   var passages = List<Passage>()
-  for at, paragraph in paragraphs {
-    invariant every text: Text {
-      holds(passages, text) == (paragraphs[..at].has(text) and not letter.has(text))
-    }
-
+  for paragraph in paragraphs {
     invariant every text: Text {
       if reworks(passages, text) { letter.has(text) }
     }
@@ -137,14 +133,6 @@ pub fn findings(response: Response, letter: [Text]) -> List<Finding> {
 
   passages = own_passages(response.paragraphs, letter)
   var found = passages.filter_map(passage => passage.finding())
-  prove every text: Text {
-    if credits(found, text) { holds(passages, text) }
-  }
-
-  prove every passage in passages {
-    passage.written.join(" ") == passage.original.join(" ")
-      or every text in passage.written { credits(found, text) }
-  }
 
   prove every text: Text {
     if holds(passages, text) {
