@@ -72,6 +72,14 @@ fn has_run(paragraphs: [Text]) -> Bool {
   paragraphs.split_where(paragraph => not is_substantial(paragraph)).any(run => run.size >= 2)
 }
 
+// Whether a text is sent for its own sake, given the lengths in words of the responses that have
+// it: it's over half of most of them, or it's nearly all of a fair number.
+fn stands_alone(word_count: Int, lengths: [Int]) -> Bool {
+  mostly_copied = lengths.count(length => 2 * word_count > length)
+  bare = lengths.count(length => 4 * word_count >= 3 * length)
+  2 * mostly_copied > lengths.size or 10 * bare >= lengths.size
+}
+
 // Returns how many of the letter's words are in phrases that pass the test.
 pub fn Letter.words_in(self, is_used: fn(Phrase) -> Bool) -> Int {
   is_marked = @phrases.map(slot => slot is some(phrase) and is_used(phrase))
@@ -113,7 +121,6 @@ pub fn Letter.behind(cluster: [Size], corpus: Corpus) -> Letter? {
   // A lone paragraph among people's own is likelier to be a question that they're all answering,
   // or their employer's disclaimer.
   letter = Letter { paragraphs: outline.filter(paragraph => paragraph != blank), phrases }
-  word_count = letter.word_count()
-  mostly_copied = cluster.count(member => 2 * word_count > corpus.phrases[member].size)
-  if has_run(outline) or 2 * mostly_copied > cluster.size { letter } else { none }
+  lengths: List<Int> = cluster.map(member => corpus.phrases[member].size + phrase_words - 1)
+  if has_run(outline) or stands_alone(letter.word_count(), lengths) { letter } else { none }
 }

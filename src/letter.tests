@@ -51,6 +51,11 @@ test "among long personal texts, it takes a run of paragraphs to make a letter" 
   expect letter_text(topics.map(topic => [filler(topic, 90), marsh, birds])) == [marsh, birds]
 }
 
+test "one paragraph is a letter if some send it bare, though most add a long story" {
+  texts: List<List<Text>> = List.filled_by(7, at => [marsh, filler("story{at}-", 90)])
+  expect letter_text(texts + [[marsh], [marsh, "Ann"]]) == [marsh]
+}
+
 test "a word that one sender used is never in the letter" (edits: List<List<u8>>) {
   original = "{marsh} {birds} {trains}"
   var texts = List<List<Text>>()
