@@ -5,6 +5,11 @@
   write one letter together aren't taken for a campaign.
 - **Does someone who reverses a letter's meaning count in its campaign?** They do, since the
   program compares words and not opinions. Their change is listed under their name.
+- **Is a shared footer or questionnaire a form letter?** Its words alone can't say. If it's long, or
+  people write little around it, it's listed as a campaign with their words as additions, and a
+  long footer can join short letters into one campaign. `--ignore` takes it out.
+- **Will there be mail in a language without spaces, such as Chinese?** Words are split at white
+  space, so such form letters would be listed as individual responses.
 
 ## Rules that must always hold
 1. None of my own wording is discarded as boilerplate, even if I changed just one word.
@@ -13,3 +18,36 @@
 4. My response is in the table exactly once, in a campaign or among the individual responses.
 5. A campaign's text is given once, and has no wording that only one sender used.
 6. I count as one sender of a campaign, however often I sent its letter.
+
+## Other rules
+### Mail
+- A message starts at a line with "From ", a sender and a timestamp, above a header field. If the
+  timestamp is missing or unusual, the sender has to be an address, a dash or absent, and the header
+  has to have a From field. Content-Length is ignored.
+- A line that begins with ">From ", ">>From " and so on loses one ">".
+- HTML is read only where there's no plain text version. Attachments are named, and not read.
+- A sender is a From address, in any case, together with a personal Reply-To address if there is
+  one. Failing that, the name tells apart the senders from a no-reply or missing address.
+- Two messages are the same if their senders and Message-IDs are. With no ID, the date, subject and
+  paragraphs have to match. If copies differ, all their paragraphs are kept, with a warning.
+
+### Wording
+- White space and Unicode normalization don't count as changes. Case and punctuation do.
+- Reordering or repeating the letter's paragraphs, or moving their breaks, isn't reported.
+- Subjects are always shown, and play no part in grouping.
+- Lines quoted with ">" are shown, but play no part in grouping either.
+- `--ignore` only removes whole paragraphs that match word for word.
+
+### Campaigns
+- A letter is the wording that over half of a group of similar responses share, with one vote for
+  each sender. Responses are similar if they have two thirds of their widely shared phrases in common.
+- A letter needs ten words in a row. It also has to have two adjacent paragraphs of seven words or
+  more, or be over half of most of those responses, or be three quarters of one in ten of them.
+- A text that only shortens, combines or extends more popular letters isn't another campaign, unless
+  it's over four times as long.
+- A response joins the one letter that it matches best, if it has over half of that letter's words.
+
+### Output
+- Responses are listed by date, which is in UTC if it can be read.
+- The text format replaces control characters. The CSV puts a ' before anything that a spreadsheet
+  would run as a formula, and begins with a byte-order mark.
