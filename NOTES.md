@@ -1,15 +1,7 @@
 # Notes
 
 ## Open questions
-- **How many senders make a campaign?** The spec doesn't say. It's three, so that a couple who
-  write one letter together aren't taken for a campaign.
-- **Does someone who reverses a letter's meaning count in its campaign?** They do, since the
-  program compares words and not opinions. Their change is listed under their name.
-- **Is a shared footer or questionnaire a form letter?** Its words alone can't say. If it's long, or
-  people write little around it, it's listed as a campaign with their words as additions, and a
-  long footer can join short letters into one campaign. `--ignore` takes it out.
-- **Will there be mail in a language without spaces, such as Chinese?** Words are split at white
-  space, so such form letters would be listed as individual responses.
+None.
 
 ## Rules that must always hold
 1. None of my own wording is discarded as boilerplate, even if I changed just one word.

@@ -33,6 +33,14 @@ response has its sender, date and subject, the file and line of each copy, and o
 In the CSV, a campaign's text and counts are in its `letter` row. `___` in a letter marks a place
 where senders wrote different things, such as their names. NOTES.md has the rules for grouping.
 
+## Limits
+
+- Someone who reverses a letter's meaning stays in its campaign, with the change shown.
+- A shared footer or questionnaire may pass for a letter, and a long footer can join short letters
+  into one campaign. `--ignore` takes it out.
+- Letters in languages without spaces, such as Chinese, may not be discovered. They're then listed
+  as individual responses.
+
 ## What's proved
 
 These are about responses once they're decoded into paragraphs, and before the table is written.
