@@ -168,3 +168,92 @@ test "the table says what each person did" (others: List<Person>) with scenarios
     expect rows.sorted_by(row => "{row}") == expected.sorted_by(row => "{row}")
   })
 }
+
+// Returns a message with the letter against the road, below the given header fields.
+fn road_letter(author: Str, day: Int, fields: [Text] = []) -> Text {
+  header = ["From: {author}", "Date: {day} Jan 2027 10:00:00 +0000", "Subject: Road"] + fields
+  "From x@example.org Mon Jan  4 10:00:00 2027\n{header.join("\n")}\n\n{marsh}\n\n{birds}\n\n"
+}
+
+// Returns a mailbox with that letter from each author, each with its own day and Message-ID.
+fn road_letters(authors: [Text], fields: [Text] = []) -> Text {
+  List
+    .filled_by(
+      authors.size,
+      at => road_letter(authors[at], at + 1, ["Message-ID: <{at}@example.org>"] + fields),
+    )
+    .join("")
+}
+
+data Credit { senders: Int?, responses: Int?, kind: Text, author: Text, source: Text }
+
+Credit is csv.Csv { author as "from" }
+
+// Runs the tool with two mailboxes, a and b. Returns each campaign's counts, and who each other row
+// is credited to.
+fn credits(arguments: Str, a: Str, b: Str = "") -> List<Text> {
+  scenarios.write_file("a", a)
+  scenarios.write_file("b", b)
+  rows = csv.decode<Credit>(run_command("--format csv {arguments}").stdout, ',') catch e {
+    panic("the sheet isn't valid: {e}")
+  }
+
+  rows.map(row => match (row.senders, row.responses) {
+    (some(senders), some(responses)) => "{senders} senders, {responses} responses"
+    else => "{row.kind} | {row.author} | {row.source}"
+  })
+}
+
+test "three people behind one address are a campaign, over all the mailboxes" with scenarios {
+  a = road_letters(["Ann Lee <action@c.org>", "Bob Tan <action@c.org>"])
+    + "My farm floods each winter.\n\n"
+  b = road_letter("Cy Young <action@c.org>", 6, ["Message-ID: <3@example.org>"])
+  with_tool(() => {
+    expect credits("a b", a, b) == [
+      "3 senders, 3 responses",
+      "unchanged | Ann Lee <action@c.org> | a:1",
+      "added | Bob Tan <action@c.org> | a:11",
+      "unchanged | Cy Young <action@c.org> | b:1",
+    ]
+  })
+}
+
+test "three people behind one Reply-To are a campaign" with scenarios {
+  authors = ["Ann Lee", "Bob Tan", "Cy Young"].map(name => "{name} <noreply@c.org>")
+  with_tool(() => {
+    expect credits("a", road_letters(authors, ["Reply-To: info@c.org"])) == [
+      "3 senders, 3 responses",
+      "unchanged | Ann Lee <noreply@c.org> (reply to info@c.org) | a:1",
+      "unchanged | Bob Tan <noreply@c.org> (reply to info@c.org) | a:12",
+      "unchanged | Cy Young <noreply@c.org> (reply to info@c.org) | a:23",
+    ]
+  })
+}
+
+test "people behind one address aren't each other's duplicates" with scenarios {
+  letters = ["Ann Lee", "Bob Tan", "Cy Young"].map(name => road_letter("{name} <action@c.org>", 4))
+  with_tool(() => {
+    expect credits("a b", letters.join(""), letters[1]) == [
+      "3 senders, 3 responses",
+      "unchanged | Ann Lee <action@c.org> | a:1",
+      "unchanged | Bob Tan <action@c.org> | a:10, b:1",
+      "unchanged | Cy Young <action@c.org> | a:19",
+    ]
+  })
+}
+
+test "two names and a missing one are one sender, whatever --min-senders is" with scenarios {
+  authors = ["Ann Lee", "ANN LEE", "Annie"].map(name => "{name} <ann@a.org>")
+    + ["ann@a.org", "Bob Tan <bob@a.org>"]
+  with_tool(() => {
+    expect credits("--min-senders 2 a", road_letters(authors))[0] == "2 senders, 5 responses"
+  })
+}
+
+test "the nameless messages of a shared address are one more sender" with scenarios {
+  authors = ["Ann Lee", "Bob Tan", "Cy Young", "ANN LEE"].map(name => "{name} <action@c.org>")
+    + ["action@c.org", "action@c.org"]
+  with_tool(() => {
+    expect credits("a", road_letters(authors))[0] == "4 senders, 6 responses"
+  })
+}
