@@ -38,3 +38,64 @@ test "responses come out by date" {
     collected(["Date: 4 Jan 2027 09:00 -0500\n\nlate", "Date: 4 Jan 2027 10:00 Z\n\nearly"])
   expect responses.map(response => response.paragraphs) == [["early"], ["late"]]
 }
+
+// What follows is a slow model of who is who. It has few values, so that drawn messages overlap.
+table Address | written: Str {
+  ordinary    | "action@c.org"
+  no_reply    | "no-reply@c.org"
+  missing     | ""
+}
+
+table Name | plain: Str  | respelled: Str {
+  ann      | "Ann Lee"   | `"ANN  lee"`
+  bob      | "Bob Tan"   | `"'Bob Tan'"`
+  renee    | "Renée Roy" | "=?utf-8?Q?RENE=CC=81E?=\n Roy"
+  missing  | ""          | `" "`
+}
+
+table ReplyTo | field: Str {
+  missing     | ""
+  site        | "Reply-To: info@c.org\n"
+  list        | "Reply-To: consult@m.org\n"
+}
+
+table Stamp | field: Str {
+  first_id  | "Message-ID: <1@c.org>"
+  second_id | "Message-ID: <2@c.org>"
+  date_only | "Date: 4 Jan 2027 10:00 Z"
+}
+
+data Mail { address: Address, name: Name, is_respelled: Bool, reply_to: ReplyTo, stamp: Stamp }
+
+fn Mail.written(self) -> Text {
+  name = if @is_respelled { @name.respelled } else { @name.plain }
+  "From: {name} <{@address.written}>\n{@reply_to.field}{@stamp.field}\n\nI object."
+}
+
+fn Mail.sender(self, run: [Mail]) -> (Address, ReplyTo, Name) {
+  neighbors = run.filter(other => other.address == @address and other.reply_to == @reply_to)
+  names = Name.all.count(name => name != :missing and neighbors.any(other => other.name == name))
+  goes_by_name = names >= 3 or (@address != :ordinary and @reply_to == :missing)
+  (@address, @reply_to, if goes_by_name { @name } else { :missing })
+}
+
+test "senders and duplicates are those of a slow model" (drawn: List<Mail>, mailshots: List<Mail>) {
+  // Each mailshot is sent under all three names, since few short lists have them by chance.
+  run = drawn
+    + mailshots.flat_map(mail => [Name.ann, :bob, :renee].map(name => Mail { ..mail, name }))
+  senders = run.map(mail => mail.sender(run))
+
+  responses = collected(run.map(mail => mail.written()))
+  expect responses.sum(response => response.sources.size) == run.size
+  places = List.filled_by(run.size, at => {
+    responses.find_where(response => response.sources.has("box{at}")) else panic("a copy was lost")
+  })
+
+  for i in 0..run.size {
+    for j in 0..i {
+      is_one_sender = senders[i] == senders[j]
+      expect (responses[places[i]].sender == responses[places[j]].sender) == is_one_sender
+      expect (places[i] == places[j]) == (is_one_sender and run[i].stamp == run[j].stamp)
+    }
+  }
+}
