@@ -10,6 +10,8 @@ None.
 4. My response is in the table exactly once, in a campaign or among the individual responses.
 5. A campaign's text is given once, and has no wording that only one sender used.
 6. I count as one sender of a campaign, however often I sent its letter.
+7. Three or more people who write under their own names through one address each count once, and
+   none is merged into another's message.
 
 ## Other rules
 ### Mail
@@ -18,8 +20,11 @@ None.
   has to have a From field. Content-Length is ignored.
 - A line that begins with ">From ", ">>From " and so on loses one ">".
 - HTML is read only where there's no plain text version. Attachments are named, and not read.
-- A sender is a From address, in any case, together with a personal Reply-To address if there is
-  one. Failing that, the name tells apart the senders from a no-reply or missing address.
+- Addresses are compared in any case. A Reply-To that repeats the From address, or is a no-reply
+  address, counts as none.
+- Names are compared with no white space at all, so "A. B. Lee" is "A.B. Lee". Accents count.
+- The name in "ann@example.org (Ann Lee)" counts as a display name. So does all of a From field that
+  can't be parsed.
 - Two messages are the same if their senders and Message-IDs are. With no ID, the date, subject and
   paragraphs have to match. If copies differ, all their paragraphs are kept, with a warning.
 

@@ -33,8 +33,21 @@ response has its sender, date and subject, the file and line of each copy, and o
 In the CSV, a campaign's text and counts are in its `letter` row. `___` in a letter marks a place
 where senders wrote different things, such as their names. NOTES.md has the rules for grouping.
 
+## Who counts as a sender
+
+A sender is a From address, with its Reply-To if there is one. If that comes with three or more
+different names, over all the mailboxes of the run, it's shared: each name is a sender of its own,
+and its nameless messages are together one more. This goes for duplicates, discovery and counts
+alike. A missing name doesn't count toward the three, and `--min-senders` doesn't change it.
+
+With one or two names it stays one sender, since people spell their own name in more than one way.
+But a no-reply or missing address with no personal Reply-To is always told apart by name.
+
+A name is the decoded display name in From. Case, white space and enclosing quotes make no difference.
+
 ## Limits
 
+- Namesakes at a shared address count as one, and one person who uses three names counts as three.
 - Someone who reverses a letter's meaning stays in its campaign, with the change shown.
 - A shared footer or questionnaire may pass for a letter, and a long footer can join short letters
   into one campaign. `--ignore` takes it out.

@@ -1,4 +1,5 @@
 // Collects the responses from all the mailboxes, and merges the copies of each.
+import ./attribution
 import ./response { Response, Sender }
 
 // What two copies of one message have in common. Mail servers add headers, banners and footers on
@@ -43,9 +44,15 @@ fn merge(edit kept: Response, other: Response) {
 
 pub type Inbox { by_identity: Map<Identity, Response> }
 
-pub fn Inbox.new() -> Inbox { Inbox { by_identity: Map() } }
+// It takes every copy in the run at once, since who sent one can depend on the others.
+pub fn Inbox.of(take copies: List<Response>) -> Inbox {
+  attribution.split_shared_addresses(edit copies)
+  var inbox = Inbox { by_identity: Map() }
+  for response in take copies { inbox.add(response) }
+  inbox
+}
 
-pub fn Inbox.add(edit self, response: Response) {
+fn Inbox.add(edit self, response: Response) {
   // A message adds to the count only the first time that it's seen.
   claim @by_identity.size
     == old @by_identity.size + if (old @by_identity).has(identity_of(response)) { 0 } else { 1 }

@@ -1,7 +1,6 @@
 fn collected(messages: [Text]) -> List<Response> {
-  var inbox = Inbox.new()
-  for at, message in messages { inbox.add(Response.decode(message, "box{at}")) }
-  inbox.responses()
+  copies = List.filled_by(messages.size, at => Response.decode(messages[at], "box{at}"))
+  Inbox.of(copies).responses()
 }
 
 test "a message that took two routes counts once" {

@@ -29,12 +29,12 @@ fn read_ignored(file: cli.File?) -> List<Text> {
   if file is some(named) { prose.paragraphs(io.read_text(named.path())) } else { [] }
 }
 
-fn read_mailbox(edit inbox: Inbox, file: cli.FileOrDash, ignored: [Text]) {
+fn read_mailbox(edit copies: List<Response>, file: cli.FileOrDash, ignored: [Text]) {
   reader = io.reader_or_stdin(file.path())
   for message in mailbox.split(reader.read_all()) {
     var response = Response.decode(message.bytes, "{file.text()}:{message.line_number}")
     response.paragraphs.retain(paragraph => not ignored.has(paragraph))
-    inbox.add(response)
+    copies.push(response)
   }
 }
 
@@ -48,9 +48,9 @@ fn log_summary(responses: [Response]) {
 fn main() -> u8 {
   options = cli.read<Options>("mailsort") catch e { return cli.report(e) }
   ignored = read_ignored(options.ignore) catch e { return io.report(2, "mailsort: {e}") }
-  var inbox = Inbox.new()
+  var copies = List<Response>()
   for file in options.mailboxes {
-    read_mailbox(edit inbox, file, ignored) catch e {
+    read_mailbox(edit copies, file, ignored) catch e {
       return match e {
         io.Error(reason) => io.report(2, "mailsort: {reason}")
         mailbox.NotMbox(_) => io.report(2, "mailsort: {file} doesn't begin with an mbox message")
@@ -58,7 +58,7 @@ fn main() -> u8 {
     }
   }
 
-  responses = inbox.responses()
+  responses = Inbox.of(copies).responses()
   grouping = Grouping.of(responses, options.min_senders)
   output = match options.format {
     :text => report.render(grouping)

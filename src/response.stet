@@ -1,4 +1,5 @@
 // One decoded message: who sent it, and what it says.
+import unicode
 import zone
 import extra/mime
 import ./body { Body }
@@ -14,6 +15,7 @@ pub data Sender {
 
 pub data Response {
   sender: Sender,
+  name: Text = "",    // the `name_key` of the name in From, or empty if there's none
   author: Text = "",  // the sender's name and address, for display
   message_id: Text? = none,
   date: Text = "",  // in UTC, or as it was written if that can't be worked out
@@ -33,7 +35,7 @@ fn mailboxes(headers: mime.Headers, field: Str) -> List<mime.Mailbox> {
 }
 
 fn first_address(headers: mime.Headers, field: Str) -> Text {
-  mailboxes(headers, field).first().map(mailbox => mailbox.address.lower_ascii()) else ""
+  mailboxes(headers, field).first()?.address else ""
 }
 
 // Returns a field's decoded value with single spaces, since mailboxes may fold it differently.
@@ -41,11 +43,39 @@ fn field_text(headers: mime.Headers, field: Str) -> Text {
   prose.paragraphs(headers.get_text(field) else "").join(" ")
 }
 
-fn sender_of(headers: mime.Headers) -> Sender {
-  address = first_address(headers, "from")
-  reply_to = first_address(headers, "reply-to")
-  if reply_to != address and not is_impersonal(reply_to) { return Sender { address, reply_to } }
-  if is_impersonal(address) { return Sender { address, name: field_text(headers, "from") } }
+fn is_quote(char: Char) -> Bool { char is '"' | '\'' | '‘' | '’' | '“' | '”' | '„' | '«' | '»' }
+
+// Two names are the same if their keys are. Case, white space and enclosing quotes don't count.
+fn name_key(name: Str) -> Text {
+  chars = unicode.words(name).join("").char_list()
+  var inner = chars[..]
+  while inner is [first, .., last] and is_quote(first) and is_quote(last) {
+    inner = inner[1..inner.size - 1]
+  }
+
+  unicode.name_key(inner.map(char => "{char}").join(""))
+}
+
+// The older form of From has the name in parentheses, as in "ann@example.org (Ann Lee)".
+fn display_name(headers: mime.Headers) -> Text {
+  written = field_text(headers, "from")
+  name = mailboxes(headers, "from").first()?.name else return written
+  if name.is_empty() and written.cut('(').1 is some(rest) { rest.cut_last(')').0 } else { name }
+}
+
+// If a field is just a name, the parser returns that as its address, still quoted and encoded.
+fn address_key(address: Str) -> Text {
+  if address.has('@') { return address.lower_ascii() }
+  name_key(mime.decode_header_text(address).replace("\\", ""))
+}
+
+// Returns the sender as far as one header can tell. attribution.stet does the rest.
+fn sender_of(headers: mime.Headers, name: Str) -> Sender {
+  address = address_key(first_address(headers, "from"))
+  reply_to = first_address(headers, "reply-to").lower_ascii()
+  is_personal = address_key(reply_to) != address and not is_impersonal(reply_to)
+  if is_personal { return Sender { address, reply_to } }
+  if is_impersonal(address) { return Sender { address, name } }
   Sender { address }
 }
 
@@ -65,13 +95,15 @@ fn message_id_of(headers: mime.Headers) -> Text? {
 pub fn Response.decode(bytes: [u8], source: Str) -> Response {
   (message, problems) = mime.parse(bytes, mime.Limits {})
   body = Body.of(message)
-  sender = sender_of(message.headers)
+  name = name_key(display_name(message.headers))
+  sender = sender_of(message.headers, name)
 
   var author = field_text(message.headers, "from")
   if not sender.reply_to.is_empty() { author.add(" (reply to {sender.reply_to})") }
 
   Response {
     sender,
+    name,
     author,
     message_id: message_id_of(message.headers),
     date: date_of(message.headers),

@@ -17,6 +17,7 @@ test "folded and encoded headers are decoded" {
     """
   expect decoded(message.replace("\n", each("\n", "\r\n"))) == Response {
     sender: Sender { address: "renee@example.org" },
+    name: "renée",
     author: "Renée <Renee@Example.org>",
     message_id: "1@example.org",
     date: "2027-01-04T10:00:00Z",
@@ -98,4 +99,24 @@ test "people who write through a campaign's site are told apart" {
     "From: act@c.org\nReply-To: a@a.org",
     "From: act@c.org\nReply-To: b@a.org",
   )
+}
+
+test "case, white space and enclosing quotes make no difference to a name" {
+  name = each(
+    "RENÉE \t ROY",
+    "RenéeRoy",
+    `" Renée Roy "`,
+    `"'Renée Roy'"`,
+    `"\"Renée Roy\""`,
+    "“Renée\u{a0}Roy”",
+    "=?iso-8859-1?Q?=22Ren=E9e_Roy=22?=",
+  )
+  address = each("<no-reply@c.org>", "<>", "")
+  expect is_same_sender("From: {name} {address}", "From: Renée Roy {address.upper_ascii()}")
+  expect not is_same_sender("From: {name} {address}", "From: Renee Roy {address}")
+}
+
+test "a name tells people apart even if From is in the older form, or damaged" {
+  form = each("From: no-reply@c.org (NAME)", "From: NAME <no-reply@c.org", "From: NAME")
+  expect not is_same_sender(form.replace("NAME", "Ann Lee"), form.replace("NAME", "Bob Tan"))
 }
