@@ -257,3 +257,36 @@ test "the nameless messages of a shared address are one more sender" with scenar
     expect credits("a", road_letters(authors))[0] == "4 senders, 6 responses"
   })
 }
+
+test "a copy that gained a Reply-To is the same message, in either order" with scenarios {
+  direct = road_letters(["Ann Lee <ann@a.org>", "Bob Tan <bob@a.org>", "Dee Cole <dee@a.org>"])
+  fields: List<Text> = ["Message-ID: <2@example.org>", "Reply-To: consult@m.org"]
+  relayed = road_letter("Dee Cole <dee@a.org>", 3, fields)
+  (order, sources) = each(("a b", "a:1, b:21"), ("b a", "b:21, a:1"))
+  with_tool(() => {
+    expect credits(order, relayed, direct) == [
+      "3 senders, 3 responses",
+      "unchanged | Ann Lee <ann@a.org> | b:1",
+      "unchanged | Bob Tan <bob@a.org> | b:11",
+      "unchanged | Dee Cole <dee@a.org> | {sources}",
+    ]
+  })
+}
+
+test "a site may use one name and ID for everyone, with a Reply-To for each" with scenarios {
+  letters = ["ann", "bob", "cy"].map(user => {
+    road_letter("Save the Marsh <action@c.org>", 4, [
+      "Message-ID: <1@c.org>",
+      "Reply-To: {user}@a.org",
+    ])
+  })
+
+  with_tool(() => {
+    expect credits("a", letters.join("")) == [
+      "3 senders, 3 responses",
+      "unchanged | Save the Marsh <action@c.org> (reply to ann@a.org) | a:1",
+      "unchanged | Save the Marsh <action@c.org> (reply to bob@a.org) | a:12",
+      "unchanged | Save the Marsh <action@c.org> (reply to cy@a.org) | a:23",
+    ]
+  })
+}
