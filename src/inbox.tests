@@ -71,6 +71,14 @@ fn Mail.written(self) -> Text {
   "From: {name} <{@address.written}>\n{@reply_to.field}{@stamp.field}\n\nI object."
 }
 
+fn Mail.as_sent(self, run: [Mail]) -> Mail {
+  reply_tos = run
+    .filter(other => other.address == @address and other.name == @name and other.stamp == @stamp)
+    .map(other => other.reply_to)
+  was_added = reply_tos.has(:missing) and not (reply_tos.has(:site) and reply_tos.has(:list))
+  if was_added { Mail { ..self, reply_to: :missing } } else { self }
+}
+
 fn Mail.sender(self, run: [Mail]) -> (Address, ReplyTo, Name) {
   neighbors = run.filter(other => other.address == @address and other.reply_to == @reply_to)
   names = Name.all.count(name => name != :missing and neighbors.any(other => other.name == name))
@@ -78,11 +86,21 @@ fn Mail.sender(self, run: [Mail]) -> (Address, ReplyTo, Name) {
   (@address, @reply_to, if goes_by_name { @name } else { :missing })
 }
 
-test "senders and duplicates are those of a slow model" (drawn: List<Mail>, mailshots: List<Mail>) {
-  // Each mailshot is sent under all three names, since few short lists have them by chance.
-  run = drawn
-    + mailshots.flat_map(mail => [Name.ann, :bob, :renee].map(name => Mail { ..mail, name }))
-  senders = run.map(mail => mail.sender(run))
+// Few short lists would have a shared address or a relayed copy by chance.
+type Delivery = single(Mail) | under_three_names(Mail) | with_and_without_reply_to(Mail)
+
+fn Delivery.mails(self) -> List<Mail> {
+  match self {
+    :single(mail) => [mail]
+    :under_three_names(mail) => [Name.ann, :bob, :renee].map(name => Mail { ..mail, name })
+    :with_and_without_reply_to(mail) => [mail, Mail { ..mail, reply_to: :missing }]
+  }
+}
+
+test "senders and duplicates are those of a slow model" (deliveries: List<Delivery>) {
+  run = deliveries.flat_map(delivery => delivery.mails())
+  originals = run.map(mail => mail.as_sent(run))
+  senders = originals.map(mail => mail.sender(originals))
 
   responses = collected(run.map(mail => mail.written()))
   expect responses.sum(response => response.sources.size) == run.size
@@ -91,6 +109,7 @@ test "senders and duplicates are those of a slow model" (drawn: List<Mail>, mail
   })
 
   for i in 0..run.size {
+    expect responses[places[i]].author.contains("reply to") == (originals[i].reply_to != :missing)
     for j in 0..i {
       is_one_sender = senders[i] == senders[j]
       expect (responses[places[i]].sender == responses[places[j]].sender) == is_one_sender
