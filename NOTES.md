@@ -1,11 +1,18 @@
 # Notes
 
 ## Open questions
-None.
+- **Is a copy that gained a Reply-To the same message if it has no Message-ID?** The owner's rule
+  names the ID, but rule 2 below has no exception. So it is, if its date, subject and paragraphs match.
+- **What if a list replaced a Reply-To that only repeated From, or was a no-reply address?** Such a
+  Reply-To counts as none, so the copies are one message, and not two with different Reply-Tos.
+- **Should a name count toward the three under both of its message's senders?** It only counts under
+  the one with no Reply-To, as the owner asked. So if three people at one address come through a
+  list, and just one of them also comes directly, the other two are one sender, despite rule 7.
 
 ## Rules that must always hold
 1. None of my own wording is discarded as boilerplate, even if I changed just one word.
-2. My message counts once, however many mailboxes it's found in.
+2. My message counts once, however many mailboxes it's found in, and even if one of its copies
+   gained a Reply-To.
 3. An ordinary sentence of mine that begins with "From" never splits my message.
 4. My response is in the table exactly once, in a campaign or among the individual responses.
 5. A campaign's text is given once, and has no wording that only one sender used.

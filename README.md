@@ -45,6 +45,11 @@ But a no-reply or missing address with no personal Reply-To is always told apart
 
 A name is the decoded display name in From. Case, white space and enclosing quotes make no difference.
 
+A distribution list may add a Reply-To to a copy. So messages with the same From address, name and
+Message-ID, of which some have no Reply-To and the rest all have the same one, are one message. Its
+sender is that of a copy with no Reply-To, both in the table and for the rule above. If they have two
+or more different Reply-To addresses, they stay apart, since a site may use one ID for everyone.
+
 ## Limits
 
 - Namesakes at a shared address count as one, and one person who uses three names counts as three.

@@ -1,17 +1,12 @@
 // Collects the responses from all the mailboxes, and merges the copies of each.
 import ./attribution
-import ./response { Response, Sender }
+import ./response { Fingerprint, Response, Sender }
 
-// What two copies of one message have in common. Mail servers add headers, banners and footers on
-// the way, so the text only counts where there's no Message-ID. The sender always counts, since
-// a campaign's site may use one ID for everyone.
-type Identity =
-  | by_id(sender: Sender, message_id: Text)
-  | by_content(sender: Sender, date: Text, subject: Text, paragraphs: List<Text>)
+// The sender always counts, since a campaign's site may use one Message-ID for everyone.
+type Identity { sender: Sender, fingerprint: Fingerprint }
 
 fn identity_of(response: Response) -> Identity {
-  if response.message_id is some(id) { return :by_id(response.sender, id) }
-  :by_content(response.sender, response.date, response.subject, response.paragraphs)
+  Identity { sender: response.sender, fingerprint: response.fingerprint() }
 }
 
 fn add_missing(edit kept: List<Text>, others: [Text]) {
@@ -46,7 +41,7 @@ pub type Inbox { by_identity: Map<Identity, Response> }
 
 // It takes every copy in the run at once, since who sent one can depend on the others.
 pub fn Inbox.of(take copies: List<Response>) -> Inbox {
-  attribution.split_shared_addresses(edit copies)
+  attribution.settle_senders(edit copies)
   var inbox = Inbox { by_identity: Map() }
   for response in take copies { inbox.add(response) }
   inbox

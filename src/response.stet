@@ -25,6 +25,16 @@ pub data Response {
   sources: List<Text> = [],  // FILE:LINE for each copy that was found
 }
 
+// What two copies of one message have in common. Mail servers add headers, banners and footers on
+// the way, so the text only counts where there's no Message-ID.
+pub type Fingerprint =
+  | by_id(message_id: Text)
+  | by_content(date: Text, subject: Text, paragraphs: List<Text>)
+
+pub fn Response.fingerprint(self) -> Fingerprint {
+  if @message_id is some(id) { :by_id(id) } else { :by_content(@date, @subject, @paragraphs) }
+}
+
 fn is_impersonal(address: Str) -> Bool {
   user = address.cut('@').0.replace("-", "").replace("_", "").replace(".", "")
   user is "" | "noreply" | "donotreply"
