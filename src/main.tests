@@ -290,3 +290,13 @@ test "a site may use one name and ID for everyone, with a Reply-To for each" wit
     ]
   })
 }
+
+test "copies that differ give the same counts in either order" with scenarios {
+  // The letter only has ten words in a row if its paragraphs are in the same order for most people.
+  letter: List<Text> = ["I oppose the new road.", "It would drain our marsh."]
+  cut_short = mail("ann", 1, letter[1..]) + mail("bob", 1, letter[1..])
+  whole = ["ann", "bob", "cat", "dee"].map(name => mail(name, 1, letter)).join("")
+  with_tool(() => {
+    expect credits(each("a b", "b a"), whole, cut_short)[0] == "4 senders, 4 responses"
+  })
+}
