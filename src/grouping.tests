@@ -1,3 +1,5 @@
+import random
+import ./inbox { Inbox }
 import ./samples { birds, bypass, filler, from_everyone, lorries, marsh, sent_by, trains }
 
 fn copies(count: Size, take paragraphs: List<Text>) -> List<List<Text>> {
@@ -54,4 +56,34 @@ test "someone who pastes two letters goes with the longer one" {
 test "a disclaimer doesn't make a campaign of people's own letters" {
   expect campaigns_in(List.filled_by(5, at => [filler("own{at}-", 40), filler("legal", 30)]))
     .is_empty()
+}
+
+// Returns a copy of one of a few messages. Copies may differ in any part but the address and ID.
+fn random_copy(edit rng: random.Rng) -> Response {
+  name = ["Ann", "ANN", "Bob", "Cy"][rng.below(4)]
+  reply_to = ["", "", "", "list@m.org", "info@c.org"][rng.below(5)]
+  var text = "From: {name} <{rng.below(4)}@c.org>\nReply-To: {reply_to}\nMessage-ID: <1@c.org>\n"
+  text.add("Date: {1 + rng.below(3)} Jan 2027 10:00 Z\nSubject: {rng.below(2)}")
+  for topic in ["a", "b", "c", "d", "e"] {
+    if rng.below(3) > 0 { text.add("\n\n{filler(topic, 6)}") }
+  }
+
+  Response.decode(text, "box")
+}
+
+// Returns the senders, responses and responses with warnings in each part of the table.
+fn counts(copies_read: [Response]) -> List<(Int, Int, Int)> {
+  grouping = Grouping.of(Inbox.of(copies_read).responses(), 3)
+  parts = grouping.campaigns.map(campaign => campaign.responses) + [grouping.individuals]
+  parts.map(
+    part => (senders(part).size, part.size, part.count(sent => not sent.warnings.is_empty()))
+  )
+}
+
+test "the order in which the copies are read never changes a count" (seed: u64) {
+  var rng = random.new(seed)
+  var run = List.filled_by(20, _ => random_copy(edit rng))
+  expected = counts(run)
+  rng.shuffle(edit run)
+  expect counts(run) == expected
 }
