@@ -19,6 +19,7 @@
 6. I count as one sender of a campaign, however often I sent its letter.
 7. Three or more people who write under their own names through one address each count once, and
    none is merged into another's message.
+8. The order of the mailboxes never changes a count.
 
 ## Other rules
 ### Mail
@@ -33,7 +34,9 @@
 - The name in "ann@example.org (Ann Lee)" counts as a display name. So does all of a From field that
   can't be parsed.
 - Two messages are the same if their senders and Message-IDs are. With no ID, the date, subject and
-  paragraphs have to match. If copies differ, all their paragraphs are kept, with a warning.
+  paragraphs have to match. If copies differ, all their paragraphs are kept, with a warning. The
+  table has the date, subject and order of paragraphs of the first copy that was read. Grouping goes
+  by the earliest date, and by the order in the copy with the most paragraphs.
 
 ### Wording
 - White space and Unicode normalization don't count as changes. Case and punctuation do.

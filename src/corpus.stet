@@ -21,7 +21,8 @@ pub type Corpus {
 
 // People who quote the same invitation, or a letter that they dispute, aren't a campaign.
 pub fn unquoted(response: Response) -> List<Text> {
-  response.paragraphs.filter(paragraph => not prose.is_quoted(paragraph))
+  (_, _, paragraphs) = response.as_grouped()
+  paragraphs.filter(paragraph => not prose.is_quoted(paragraph))
 }
 
 pub fn Corpus.new(responses: [Response]) -> Corpus {

@@ -44,7 +44,7 @@ fn Grouping.place(edit self, response: Response, letter: Size?) {
   }
 }
 
-// The campaign with the most senders comes first.
+// The campaign with the most senders comes first, and responses are listed by date.
 pub fn Grouping.of(responses: [Response], min_senders: MinSenders) -> Grouping {
   // No response is lost, repeated or altered.
   claim every wanted: Response { times_listed(result, wanted) == times_in(responses, wanted) }
@@ -67,5 +67,10 @@ pub fn Grouping.of(responses: [Response], min_senders: MinSenders) -> Grouping {
 
   grouping.campaigns.retain(campaign => not campaign.responses.is_empty())
   grouping.campaigns.sort_by_int(campaign => -senders(campaign.responses).size)
+  for edit campaign in grouping.campaigns {
+    campaign.responses.sort_by(response => response.as_shown())
+  }
+
+  grouping.individuals.sort_by(response => response.as_shown())
   grouping
 }

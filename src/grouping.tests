@@ -1,5 +1,5 @@
 import random
-import ./inbox { Inbox }
+import ./inbox
 import ./samples { birds, bypass, filler, from_everyone, lorries, marsh, sent_by, trains }
 
 fn copies(count: Size, take paragraphs: List<Text>) -> List<List<Text>> {
@@ -73,7 +73,7 @@ fn random_copy(edit rng: random.Rng) -> Response {
 
 // Returns the senders, responses and responses with warnings in each part of the table.
 fn counts(copies_read: [Response]) -> List<(Int, Int, Int)> {
-  grouping = Grouping.of(Inbox.of(copies_read).responses(), 3)
+  grouping = Grouping.of(inbox.collect(copies_read), 3)
   parts = grouping.campaigns.map(campaign => campaign.responses) + [grouping.individuals]
   parts.map(
     part => (senders(part).size, part.size, part.count(sent => not sent.warnings.is_empty()))

@@ -1,6 +1,6 @@
 // Collects the responses from all the mailboxes, and merges the copies of each.
 import ./attribution
-import ./response { Fingerprint, Response, Sender }
+import ./response { Canonical, Fingerprint, Response, Sender }
 
 // The sender always counts, since a campaign's site may use one Message-ID for everyone.
 type Identity { sender: Sender, fingerprint: Fingerprint }
@@ -37,42 +37,61 @@ fn merge(edit kept: Response, other: Response) {
   kept.sources.extend(other.sources)
 }
 
-pub type Inbox { by_identity: Map<Identity, Response> }
-
-// It takes every copy in the run at once, since who sent one can depend on the others.
-pub fn Inbox.of(take copies: List<Response>) -> Inbox {
-  attribution.settle_senders(edit copies)
-  var inbox = Inbox { by_identity: Map() }
-  for response in take copies { inbox.add(response) }
-  inbox
+spec fn are_one_message(copies: [Response]) -> Bool {
+  every sent in copies { identity_of(sent) == identity_of(copies[0]) }
 }
 
-fn Inbox.add(edit self, response: Response) {
-  // A message adds to the count only the first time that it's seen.
-  claim @by_identity.size
-    == old @by_identity.size + if (old @by_identity).has(identity_of(response)) { 0 } else { 1 }
+fn merged(copies: [Response]) -> Response {
+  require not copies.is_empty()
+  claim if are_one_message(copies) { identity_of(result) == identity_of(copies[0]) }
+  claim every sent in copies { has_wording_of(result, sent) }
 
-  // Merging loses no paragraph, from this message or an earlier one.
-  claim @by_identity.get(identity_of(response)) is some(kept) and has_wording_of(kept, response)
-  claim every key, earlier in old @by_identity {
-    @by_identity.get(key) is some(kept) and has_wording_of(kept, earlier)
-  }
-
-  identity = identity_of(response)
-  if edit @by_identity.get(identity) is some(first) {
-    merge(edit first, response)
-  } else {
-    @by_identity[identity] = response
-  }
+  var kept = copies[0]
+  for other in copies[1..] { merge(edit kept, other) }
+  kept
 }
 
-// Returns the responses by date, so that the order of the mailboxes doesn't affect the grouping.
-pub fn Inbox.responses(self) -> List<Response> {
-  claim is_permutation(result, @by_identity.values())
+// The fullest copy sets the order of the paragraphs, since the others may have been cut short.
+fn canonical_of(copies: [Response]) -> Canonical? {
+  if copies.size < 2 { return none }
+  earliest = try copies.min_by(sent => (sent.date[..], sent.author[..]))
+  fullest_first = copies.sorted_by(sent => (-sent.paragraphs.size, sent.paragraphs[..]))
+  paragraphs = merged(fullest_first).paragraphs
+  Canonical { date: earliest.date, author: earliest.author, paragraphs }
+}
 
-  var responses = @by_identity.values()
-  responses.sort_by(response => (response.date[..], response.author[..], response.paragraphs[..]))
+fn response_from(copies: [Response]) -> Response {
+  require not copies.is_empty()
+  claim if are_one_message(copies) { identity_of(result) == identity_of(copies[0]) }
+  claim every sent in copies { has_wording_of(result, sent) }
+
+  Response { ..merged(copies), canonical: canonical_of(copies) }
+}
+
+// The order of the result affects the grouping, so it mustn't depend on the order of the mailboxes.
+fn without_duplicates(copies: [Response]) -> List<Response> {
+  // No message counts twice, and none is made up.
+  claim result.all_distinct(kept => identity_of(kept))
+  claim every kept in result {
+    any sent in copies { identity_of(kept) == identity_of(sent) }
+  }
+
+  // No message is lost, and nor is a paragraph of any copy.
+  claim every sent in copies {
+    any kept in result {
+      identity_of(kept) == identity_of(sent) and has_wording_of(kept, sent)
+    }
+  }
+
+  var responses = copies.group_by(sent => identity_of(sent)).map((_, found) => response_from(found))
+  responses.sort_by(response => (response.as_grouped(), response.sender))
   responses
+}
+
+// Takes every copy in the run at once, since who sent one can depend on the others.
+pub fn collect(take copies: List<Response>) -> List<Response> {
+  attribution.settle_senders(edit copies)
+  without_duplicates(copies)
 }
 
 // Where a message was found has no bearing on which message it is.

@@ -1,6 +1,5 @@
 fn collected(messages: [Text]) -> List<Response> {
-  copies = List.filled_by(messages.size, at => Response.decode(messages[at], "box{at}"))
-  Inbox.of(copies).responses()
+  collect(List.filled_by(messages.size, at => Response.decode(messages[at], "box{at}")))
 }
 
 test "a message that took two routes counts once" {

@@ -97,7 +97,7 @@ pub fn Letter.behind(cluster: [Size], corpus: Corpus) -> Letter? {
   typical = try cluster.max_by(
     member => (
       Set.of(corpus.phrases[member]).count(phrase => agreed_phrases.has(phrase)),
-      corpus.responses[member].paragraphs.count(paragraph => agreed_paragraphs.has(paragraph)),
+      unquoted(corpus.responses[member]).count(paragraph => agreed_paragraphs.has(paragraph)),
       -corpus.phrases[member].size,
     )
   )

@@ -5,7 +5,7 @@ import cli
 import io
 import ./corpus { MinSenders }
 import ./grouping { Grouping }
-import ./inbox { Inbox }
+import ./inbox
 import ./mailbox
 import ./prose
 import ./report
@@ -58,7 +58,7 @@ fn main() -> u8 {
     }
   }
 
-  responses = Inbox.of(copies).responses()
+  responses = inbox.collect(copies)
   grouping = Grouping.of(responses, options.min_senders)
   output = match options.format {
     :text => report.render(grouping)

@@ -300,3 +300,12 @@ test "copies that differ give the same counts in either order" with scenarios {
     expect credits(each("a b", "b a"), whole, cut_short)[0] == "4 senders, 4 responses"
   })
 }
+
+test "a message whose copies have different dates is listed by the one that's shown"
+    with scenarios {
+  late = road_letter("ann", 9, ["Message-ID: <0@example.org>"])
+  with_tool(() => {
+    rows = credits("--min-senders {each(2, 3)} a b", late, road_letters(["ann", "bob"]))
+    expect rows.last() is some(row) and row.ends_with("| ann | a:1, b:1")
+  })
+}

@@ -13,6 +13,12 @@ pub data Sender {
   name: Text = "",      // This is empty unless no address identifies the person.
 }
 
+pub Sender is Ordered
+
+// The table shows a message as it was first read. If its copies differ, that depends on the order
+// of the mailboxes, so it's grouped by this version, which doesn't.
+pub data Canonical { date: Text, author: Text, paragraphs: List<Text> }
+
 pub data Response {
   sender: Sender,
   name: Text = "",    // the `name_key` of the name in From, or empty if there's none
@@ -22,7 +28,17 @@ pub data Response {
   subject: Text = "",
   paragraphs: List<Text>,
   warnings: List<Text> = [],
-  sources: List<Text> = [],  // FILE:LINE for each copy that was found
+  sources: List<Text> = [],      // FILE:LINE for each copy that was found
+  canonical: Canonical? = none,  // if there's more than one copy
+}
+
+// Returns the date, author and paragraphs that the table shows.
+pub fn Response.as_shown(self) -> (Str, Str, [Text]) { (@date, @author, @paragraphs) }
+
+// Returns the ones that grouping goes by.
+pub fn Response.as_grouped(self) -> (Str, Str, [Text]) {
+  version = @canonical else return @as_shown()
+  (version.date, version.author, version.paragraphs)
 }
 
 // What two copies of one message have in common. Mail servers add headers, banners and footers on
