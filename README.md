@@ -66,8 +66,11 @@ These are about responses once they're decoded into paragraphs, and before the t
 - Every paragraph of a response is reported whole as the sender's own, unless it's word for word
   the letter's, apart from where paragraphs break. No exact paragraph of the letter is reported as
   the sender's own.
-- Identical copies of a message count once, whichever mailboxes they're in. Merging copies loses no
-  paragraph, and different senders' messages are never merged.
+- A copy that gained a Reply-To, by the rule above, gets the same sender as a copy without it. After
+  that, a sender with three or more names is split by name, and one with fewer is left as it is.
+- Copies with the same sender and Message-ID count once, whichever mailboxes they're in. So do a
+  sender's identical copies with no ID. Merging copies loses no paragraph, and different senders'
+  messages each have a response of their own.
 - Grouping puts each response in exactly one place, unaltered.
 - A campaign's senders are exactly those of its responses, each counted once.
 
@@ -76,9 +79,9 @@ begins with a letter from a to z, and the next line has a colon.
 
 ## What's only tested
 
-The rest of splitting a mailbox, decoding, telling who the sender is, recognizing copies that
-differ, discovering the letters and choosing one for each response, marking the changed words,
-`--ignore`, and writing the text and the CSV.
+The rest of splitting a mailbox, decoding, reading and comparing names and addresses, discovering the
+letters and choosing one for each response, marking the changed words, `--ignore`, and writing the
+text and the CSV. That the order of the mailboxes never changes a count is also only tested.
 
 test/large.py checks every row for 10,000 made-up senders. With 100,000 senders and 270 MB of mail,
 a run took 20 seconds and 1.1 GB of memory.

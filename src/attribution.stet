@@ -13,51 +13,207 @@ fn origin_of(sent: Response) -> Origin {
 
 fn has_reply_to(sent: Response) -> Bool { not sent.sender.reply_to.is_empty() }
 
-// Gives a copy that gained a Reply-To the sender of one that didn't. Copies with different
-// Reply-Tos are left alone, since a site may use one name and ID for everyone.
-fn drop_gained_reply_tos(edit copies: [Response]) {
-  var originals = Map<Origin, (Sender, Text)>(), reply_tos = Map<Origin, Set<Text>>()
-  for sent in copies {
-    if has_reply_to(sent) {
-      reply_tos.get_or_insert(origin_of(sent), Set()).add(sent.sender.reply_to)
-    } else {
-      _ = originals.get_or_insert(origin_of(sent), (sent.sender, sent.author))
+spec fn is_original_of(original: Response, sent: Response) -> Bool {
+  origin_of(original) == origin_of(sent) and not has_reply_to(original)
+}
+
+spec fn has_several_reply_tos(copies: [Response], origin: Origin) -> Bool {
+  any first in copies {
+    any second in copies {
+      origin_of(first) == origin
+        and origin_of(second) == origin
+        and has_reply_to(first)
+        and has_reply_to(second)
+        and first.sender.reply_to != second.sender.reply_to
+    }
+  }
+}
+
+spec fn gained_reply_to(copies: [Response], sent: Response) -> Bool {
+  has_reply_to(sent)
+    and not has_several_reply_tos(copies, origin_of(sent))
+    and any original in copies { is_original_of(original, sent) }
+}
+
+// Returns the sender and author of each message's first copy with no Reply-To.
+fn original_bylines(copies: [Response]) -> Map<Origin, (Sender, Text)> {
+  claim every sent in copies { has_reply_to(sent) or result.has(origin_of(sent)) }
+  claim every origin, byline in result {
+    any sent in copies {
+      origin_of(sent) == origin and not has_reply_to(sent) and byline == (sent.sender, sent.author)
     }
   }
 
+  var bylines = Map<Origin, (Sender, Text)>()
+  for sent in copies {
+    if not has_reply_to(sent) {
+      _ = bylines.get_or_insert(origin_of(sent), (sent.sender, sent.author))
+    }
+  }
+
+  bylines
+}
+
+fn with_several_reply_tos(copies: [Response]) -> Set<Origin> {
+  claim every origin: Origin { result.has(origin) == has_several_reply_tos(copies, origin) }
+
+  var firsts = Map<Origin, Text>(), found = Set<Origin>()
+  for at, sent in copies {
+    invariant every origin, first in firsts {
+      any seen in copies[..at] {
+        origin_of(seen) == origin and has_reply_to(seen) and seen.sender.reply_to == first
+      }
+    }
+
+    invariant every seen in copies[..at] {
+      if has_reply_to(seen) {
+        found.has(origin_of(seen)) or firsts.get(origin_of(seen)) == seen.sender.reply_to
+      }
+    }
+
+    invariant every origin in found { has_several_reply_tos(copies, origin) }
+
+    if not has_reply_to(sent) { continue }
+    origin = origin_of(sent)
+    if firsts.get_or_insert(origin, sent.sender.reply_to) != sent.sender.reply_to {
+      found.add(origin)
+    }
+  }
+
+  found
+}
+
+// Gives a copy that gained a Reply-To the sender of one that didn't. Copies with different
+// Reply-Tos are left alone, since a site may use one name and ID for everyone.
+fn drop_gained_reply_tos(edit copies: [Response]) {
+  claim every at, before in old copies {
+    if gained_reply_to(old copies, before) {
+      any original in old copies {
+        is_original_of(original, before)
+          and copies[at] == Response { ..before, sender: original.sender, author: original.author }
+      }
+    } else {
+      copies[at] == before
+    }
+  }
+
+  originals = original_bylines(copies)
+  disputed = with_several_reply_tos(copies)
   for edit sent in copies {
     if not has_reply_to(sent) { continue }
     origin = origin_of(sent)
-    (sender, author) = originals.get(origin) else continue
-    if reply_tos.get(origin) is some(used) and used.size == 1 {
+    if not disputed.has(origin) and originals.get(origin) is some((sender, author)) {
       sent.sender = sender
       sent.author = author
     }
   }
 }
 
-fn names_by_sender(copies: [Response]) -> Map<Sender, Set<Text>> {
+spec fn names_of(copies: [Response], sender: Sender) -> SpecSet<Text> {
+  SpecSet.of(
+    copies.filter(sent => sent.sender == sender and sent.name != "").map(sent => sent.name)
+  )
+}
+
+fn shared_senders(copies: [Response]) -> Set<Sender> {
+  claim every sender: Sender { result.has(sender) == (names_of(copies, sender).size() >= 3) }
+
   var names = Map<Sender, Set<Text>>()
-  for sent in copies {
+  for at, sent in copies {
+    invariant every sender: Sender {
+      every name: Text {
+        (names.get(sender) is some(used) and used.has(name))
+          == names_of(copies[..at], sender).has(name)
+      }
+    }
+
     if not sent.name.is_empty() { names.get_or_insert(sent.sender, Set()).add(sent.name) }
   }
 
-  names
+  prove every sender, used in names { SpecSet.of(used.keys()) == names_of(copies, sender) }
+  prove every sender, used in names { used.size == names_of(copies, sender).size() }
+  prove every sender: Sender { names.has(sender) or names_of(copies, sender).size() == 0 }
+  names.retain((_, used) => used.size >= min_shared_names)
+  Set.of(names.keys())
 }
 
 // Makes each name at a shared address a sender of its own, and its nameless messages one more.
 fn split_shared_addresses(edit copies: [Response]) {
-  names = names_by_sender(copies)
+  claim every at, before in old copies {
+    copies[at]
+      == if names_of(old copies, before.sender).size() >= 3 {
+        Response { ..before, sender: Sender { ..before.sender, name: before.name } }
+      } else {
+        before
+      }
+  }
+
+  shared = shared_senders(copies)
   for edit sent in copies {
-    is_shared = names.get(sent.sender) is some(used) and used.size >= min_shared_names
-    if is_shared { sent.sender.name = sent.name }
+    if shared.has(sent.sender) { sent.sender.name = sent.name }
+  }
+}
+
+spec fn are_three_people(a: Response, b: Response, c: Response) -> Bool {
+  a.sender == b.sender
+    and b.sender == c.sender
+    and a.name != b.name
+    and b.name != c.name
+    and a.name != c.name
+    and a.name != ""
+    and b.name != ""
+    and c.name != ""
+}
+
+proof fn three_people_make_three_names(copies: [Response], a: Response, b: Response, c: Response) {
+  claim if copies.has(a) and copies.has(b) and copies.has(c) and are_three_people(a, b, c) {
+    names_of(copies, a.sender).size() >= 3
+  }
+
+  if copies.has(a) and copies.has(b) and copies.has(c) and are_three_people(a, b, c) {
+    spec names = names_of(copies, a.sender)
+    prove names.has(a.name) and names.has(b.name) and names.has(c.name)
+    prove names.without(a.name).without(b.name).without(c.name).size() == names.size() - 3
   }
 }
 
 // Takes every copy in the run, each with the sender that its own header gives.
 pub fn settle_senders(edit copies: [Response]) {
+  // A relayed copy ends up with the same sender as its original, even at a shared address.
+  claim every at, before in old copies {
+    if gained_reply_to(old copies, before) {
+      any other, original in old copies {
+        is_original_of(original, before) and copies[at].sender == copies[other].sender
+      }
+    }
+  }
+
+  // Three people at one address stay apart, unless a relayed copy is all that put them there.
+  claim every i, a in old copies {
+    every j, b in old copies {
+      every c in old copies {
+        if are_three_people(a, b, c)
+            and not gained_reply_to(old copies, a)
+            and not gained_reply_to(old copies, b)
+            and not gained_reply_to(old copies, c) {
+          copies[i].sender != copies[j].sender
+        }
+      }
+    }
+  }
+
   // This comes first, so that a relayed copy's name counts toward the address that it was sent
   // from.
   drop_gained_reply_tos(edit copies)
+  prove every a in copies {
+    every b in copies {
+      every c in copies {
+        if are_three_people(a, b, c) { names_of(copies, a.sender).size() >= 3 }
+      }
+    }
+  } by {
+    three_people_make_three_names(copies, a, b, c)
+  }
+
   split_shared_addresses(edit copies)
 }
