@@ -172,7 +172,6 @@ proof fn three_people_make_three_names(copies: [Response], a: Response, b: Respo
 
   if copies.has(a) and copies.has(b) and copies.has(c) and are_three_people(a, b, c) {
     spec names = names_of(copies, a.sender)
-    prove names.has(a.name) and names.has(b.name) and names.has(c.name)
     prove names.without(a.name).without(b.name).without(c.name).size() == names.size() - 3
   }
 }
