@@ -84,4 +84,4 @@ letters and choosing one for each response, marking the changed words, `--ignore
 text and the CSV. That the order of the mailboxes never changes a count is also only tested.
 
 test/large.py checks every row for 10,000 made-up senders. With 100,000 senders and 270 MB of mail,
-a run took 20 seconds and 1.1 GB of memory.
+a run took under 20 seconds and 1.2 GB of memory.

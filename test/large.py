@@ -42,14 +42,14 @@ def personalize(letter, sender):
     return paragraphs
 
 
-def message(sender, paragraphs):
+def message(sender, author, paragraphs):
     width = rng.randint(50, 90)
     body = "\n\n".join(textwrap.fill(text, width) for text in paragraphs).encode()
     encoding, encode = rng.choice(
         [("8bit", bytes), ("base64", base64.encodebytes), ("quoted-printable", quopri.encodestring)]
     )
     header = (
-        f"From {sender} Mon Jan  4 10:00:00 2027\nFrom: {sender}\nMessage-ID:\n <{sender}>\n"
+        f"From {sender} Mon Jan  4 10:00:00 2027\nFrom: {author}\nMessage-ID:\n <{sender}>\n"
         f"Content-Type: text/plain;\n\tcharset=utf-8\nContent-Transfer-Encoding: {encoding}\n\n"
     )
     return header.encode() + encode(body) + b"\n\n"
@@ -61,6 +61,7 @@ expected_rows, expected_counts = [], collections.Counter()
 with open("first.mbox", "wb") as first, open("second.mbox", "wb") as second:
     for number in range(SENDERS):
         sender = f"person{number}@example.org"
+        author = f"Person {number} <action@campaign.example>" if number % 2 else sender
         if rng.random() < 0.25:
             letter, paragraphs = [], ["Dear Minister,"] + [paragraph() for _ in range(4)]
         else:
@@ -68,11 +69,13 @@ with open("first.mbox", "wb") as first, open("second.mbox", "wb") as second:
             paragraphs = personalize(letter, sender)
             expected_counts["\n\n".join(letter)] += 1
         own = [text for text in paragraphs if text not in letter]
-        expected_rows += [(sender, "\n\n".join(letter), text) for text in own or [""]]
-        mail = message(sender, paragraphs)
-        first.write(mail)
+        expected_rows += [(author, "\n\n".join(letter), text) for text in own or [""]]
+        mail = message(sender, author, paragraphs)
         if rng.random() < 0.2:
             second.write(mail.replace(b"\n", b"\r\n"))
+            if number % 3:
+                mail = mail.replace(b"\n", b"\nReply-To: consult@ministry.example\n", 1)
+        first.write(mail)
 
 command = [os.environ["PROGRAM"], "--format", "csv", "first.mbox", "second.mbox"]
 output = subprocess.run(command, check=True, stdout=subprocess.PIPE).stdout.decode("utf-8-sig")
