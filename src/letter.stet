@@ -28,6 +28,25 @@ fn majority<T: Key + Copy + Owned>(cluster: [Size], items_of: fn(Size) -> List<T
   Set.of(votes.keys())
 }
 
+// Gives each paragraph with the number of times that it came before, so that a repeat gets a vote
+// of its own. A letter may have a refrain, but someone who pastes it twice mustn't make it longer.
+fn with_repeats(paragraphs: [Text]) -> List<(Text, Int)> {
+  var seen = Map<Text, Int>(), numbered = List<(Text, Int)>()
+  for paragraph in paragraphs {
+    numbered.push((paragraph, seen.get(paragraph) else 0))
+    seen.increment(paragraph)
+  }
+
+  numbered
+}
+
+// Returns, for each word of the paragraphs, whether it's in a repeat that most people didn't make.
+fn surplus_words(paragraphs: [(Text, Int)], agreed: Set<(Text, Int)>) -> List<Bool> {
+  paragraphs.flat_map(numbered => {
+    List.filled(numbered.0.words().count(), numbered.1 > 0 and not agreed.has(numbered))
+  })
+}
+
 // A stretch is a series of words whose phrases are all marked. Given a mark for each phrase of a
 // text, returns the number of the stretch that each word is in.
 fn stretches(is_marked: [Bool]) -> List<Size?> {
@@ -93,25 +112,32 @@ pub fn Letter.phrase_set(self) -> Set<Phrase> { Set.of(@phrases.filter_map(slot 
 // Returns none if what the cluster shares is too slight to be a form letter.
 pub fn Letter.behind(cluster: [Size], corpus: Corpus) -> Letter? {
   agreed_phrases = majority(cluster, member => corpus.phrases[member])
-  agreed_paragraphs = majority(cluster, member => unquoted(corpus.responses[member]))
+  agreed_paragraphs = majority(cluster, member => with_repeats(unquoted(corpus.responses[member])))
   typical = try cluster.max_by(
     member => (
       Set.of(corpus.phrases[member]).count(phrase => agreed_phrases.has(phrase)),
-      unquoted(corpus.responses[member]).count(paragraph => agreed_paragraphs.has(paragraph)),
+      with_repeats(unquoted(corpus.responses[member]))
+        .count(numbered => agreed_paragraphs.has(numbered)),
       -corpus.phrases[member].size,
     )
   )
 
-  phrases: List<Phrase?> =
-    corpus.phrases[typical].map(phrase => if agreed_phrases.has(phrase) { phrase } else { none })
+  paragraphs = with_repeats(unquoted(corpus.responses[typical]))
+  is_surplus = surplus_words(paragraphs, agreed_paragraphs)
+  var phrases = List<Phrase?>()
+  for at, phrase in corpus.phrases[typical] {
+    is_kept = agreed_phrases.has(phrase) and not is_surplus[at..at + phrase_words].has(true)
+    phrases.push(if is_kept { phrase } else { none })
+  }
+
   stretch_of_word = stretches(phrases.map(slot => slot is not none))
   runs = stretch_of_word.chunks_by(stretch => stretch)
   if not runs.any(run => run[0] is not none and run.size >= min_letter_words) { return none }
 
   var outline = List<Text>(), start = 0
-  for paragraph in unquoted(corpus.responses[typical]) {
+  for (paragraph, repeats) in paragraphs {
     end = start + paragraph.words().count()
-    is_agreed = agreed_paragraphs.has(paragraph)
+    is_agreed = agreed_paragraphs.has((paragraph, repeats))
     outline.push(
       if is_agreed { paragraph } else { blanked(paragraph, stretch_of_word[start..end]) }
     )

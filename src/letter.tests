@@ -67,3 +67,21 @@ test "a word that one sender used is never in the letter" (edits: List<List<u8>>
 
   if letter_text(texts) is some(paragraphs) { expect not paragraphs.join(" ").contains("own") }
 }
+
+test "a sender who repeats the letter doesn't make it longer" {
+  repeated: List<Text> = each([marsh, birds, marsh, birds], [marsh, birds, birds, birds])
+
+  // In the second case nobody else has all of the letter, so this sender is the typical one.
+  others: List<List<Text>> = each(
+    [[marsh, birds], [marsh, birds]],
+    [[marsh.replace("new", "ugly"), birds], [marsh, birds.replace("else", "safe")]],
+  )
+  letter = Letter.behind([0, 1, 2], Corpus.new(from_everyone([repeated] + others)))
+  expect letter?.paragraphs == [marsh, birds]
+  expect letter.map(found => found.word_count()) == "{marsh} {birds}".words().count()
+}
+
+test "a refrain that most people sent stays in the letter" {
+  letter: List<Text> = [marsh, "Stop it.", birds, "Stop it."]
+  expect letter_text([letter + ["Stop it."], letter, letter]) == letter
+}
