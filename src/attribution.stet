@@ -35,7 +35,8 @@ spec fn gained_reply_to(copies: [Response], sent: Response) -> Bool {
     and any original in copies { is_original_of(original, sent) }
 }
 
-// Returns the sender and author of each message's first copy with no Reply-To.
+// Returns the sender and author of each message's copy with no Reply-To. If there are several, it
+// takes the one that sorts first, since the one that's read first depends on the mailboxes' order.
 fn original_bylines(copies: [Response]) -> Map<Origin, (Sender, Text)> {
   claim every sent in copies { has_reply_to(sent) or result.has(origin_of(sent)) }
   claim every origin, byline in result {
@@ -46,9 +47,11 @@ fn original_bylines(copies: [Response]) -> Map<Origin, (Sender, Text)> {
 
   var bylines = Map<Origin, (Sender, Text)>()
   for sent in copies {
-    if not has_reply_to(sent) {
-      _ = bylines.get_or_insert(origin_of(sent), (sent.sender, sent.author))
-    }
+    if has_reply_to(sent) { continue }
+    origin = origin_of(sent)
+    byline = (sent.sender, sent.author)
+    if bylines.get(origin) is some(known) and known <= byline { continue }
+    bylines[origin] = byline
   }
 
   bylines

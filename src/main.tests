@@ -309,3 +309,25 @@ test "a message whose copies have different dates is listed by the one that's sh
     expect rows.last() is some(row) and row.ends_with("| ann | a:1, b:1")
   })
 }
+
+fn dated_mail(author: Str, day: Int, paragraphs: [Text]) -> Text {
+  header = "From: {author}\nMessage-ID: <1@c.org>\nDate: {day} Jan 2027 10:00 Z"
+  "From x@c.org Mon Jan  4 10:00:00 2027\n{header}\n\n{paragraphs.join("\n\n")}\n\n"
+}
+
+test "originals that spell a name differently give the same counts in either order" with scenarios {
+  // These texts are borderline, so the clusters depend on where Ann's comes among the others.
+  texts = ["a b d", "a b", "a b c d", "a b c d", "a c d"].map(
+    topics => topics.words().map(topic => filler(topic, 8))
+  )
+  relayed = dated_mail("Ann <ann@c.org>\nReply-To: list@m.org", 1, texts[0])
+  var a = relayed + dated_mail("Ann <ann@c.org>", 2, texts[0])
+  for at, name in ["Bob", "Cy", "Dee", "Eve"] {
+    a.add(dated_mail("{name} <{name}@c.org>", 1, texts[at + 1]))
+  }
+
+  b = dated_mail("ann <ann@c.org>", 2, texts[0])
+  with_tool(() => {
+    expect credits(each("a b", "b a"), a, b)[0] == "5 senders, 5 responses"
+  })
+}
