@@ -23,9 +23,25 @@ fn kind_of(word: [u8]) -> WordKind {
   if weekdays.any(weekday => weekday.bytes == name) { :weekday } else { :ordinary }
 }
 
+spec fn is_number(word: [u8]) -> Bool {
+  every byte in word { byte is '0'..='9' }
+}
+
+spec fn is_time(word: [u8]) -> Bool {
+  word.has(':') and every byte in word { byte is '0'..='9' | ':' }
+}
+
+spec fn is_one_of(word: [u8], names: [Text]) -> Bool {
+  any name in names { name.bytes == word }
+}
+
 // Whether the words are a timestamp in mbox's own form, such as "Mon Jan 4 10:00:00 2027", which
 // may have a time zone on either side of the year.
 fn is_standard_timestamp(words: [[u8]]) -> Bool {
+  claim if result {
+    words.any(word => is_one_of(word, months)) and words.any(word => is_time(word))
+  }
+
   kinds = words.map(word => kind_of(word)).filter(kind => kind != :zone)
   kinds is [:weekday, :month, :number, :time, :number]
 }
@@ -48,15 +64,43 @@ fn header_names_sender(lines: [[u8]]) -> Bool {
   false
 }
 
+// As in "From ann@example.org Mon Jan  4 10:00:00 2027".
+spec fn is_postmark(line: [u8]) -> Bool {
+  line.starts_with("From ")
+    and line.word_list() is [_, _, weekday, month, day, time, year]
+    and is_one_of(weekday, weekdays)
+    and is_one_of(month, months)
+    and is_number(day)
+    and is_time(time)
+    and is_number(year)
+}
+
+// As in "Subject: Roads".
+pub spec fn is_header_field(line: [u8]) -> Bool {
+  line.find(':') is some(end) and end > 0 and every byte in line[..end] { byte is '!'..='~' }
+}
+
 // Whether `line` starts a message, given all the lines that follow it.
 pub fn is_separator(line: [u8], following: [[u8]]) -> Bool {
   claim if result {
-    line.starts_with("From ") and following.size > 0 and following[0].has(':')
+    line.starts_with("From ") and following.size > 0 and is_header_field(following[0])
   }
+
+  // A separator in mbox's own form is never missed, so its message isn't added to the one above.
+  claim if is_postmark(line) and following.size > 0 and is_header_field(following[0]) { result }
 
   // A sentence has a word in lower case somewhere after its first two.
   claim if result {
     every at, word in line.words().list() { at < 2 or not (word.first() is some('a'..='z')) }
+  }
+
+  // That lets through "From Ann" or "From NOW ON", which have neither an address nor a timestamp.
+  claim if result
+      and line.word_list().get(1) is some(sender)
+      and sender != "-".bytes
+      and not sender.has('@') {
+    line.word_list().any(word => is_one_of(word, months))
+      and line.word_list().any(word => is_time(word))
   }
 
   if not line.starts_with("From ") { return false }
