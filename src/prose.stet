@@ -5,18 +5,57 @@ import unicode
 // Whether a line or a paragraph is quoted from another message.
 pub fn is_quoted(text: Str) -> Bool { text.trim_start().starts_with(">") }
 
-// Returns the paragraphs, each on one line with single spaces between its words. A paragraph ends
-// at a blank line, and where quoted lines begin or end.
-pub fn paragraphs(text: Str) -> List<Text> {
-  normalized = unicode.nfc(text)
-  var found = List<Text>()
-  for block in normalized.lines().split_where(line => unicode.trim(line).is_empty()) {
-    for lines in block.chunks_by(line => is_quoted(line)) {
-      found.push(lines.flat_map(line => unicode.words(line)).join(" "))
+// Returns the words of each paragraph, which ends at a blank line, and where quoted lines begin or
+// end.
+fn paragraph_words(lines: [Str]) -> List<List<Str>> {
+  claim result.flat_map(found => found) == lines.flat_map(line => unicode.words(line))
+  claim every found in result { not found.is_empty() }
+
+  var found = List<List<Str>>(), was_quoted: Bool? = none
+  for at, line in lines {
+    invariant found.flat_map(each => each) == lines[..at].flat_map(done => unicode.words(done))
+    invariant was_quoted is none or not found.is_empty()
+
+    line_words = unicode.words(line)
+    if line_words.is_empty() {
+      was_quoted = none
+    } else if was_quoted == is_quoted(line) {
+      found[found.size - 1] += line_words
+    } else {
+      found.push(line_words)
+      was_quoted = is_quoted(line)
     }
   }
 
   found
+}
+
+proof fn joining_in_parts(first: [[u8]], second: [[u8]]) {
+  require not first.is_empty(), not second.is_empty()
+  claim (first + second).join(" ") == first.join(" ") + " " + second.join(" ")
+}
+
+proof fn joining_in_two_steps(groups: [List<List<u8>>]) {
+  require every group in groups { not group.is_empty() }
+  claim groups.map(group => group.join(" ")).join(" ") == groups.flat_map(group => group).join(" ")
+
+  if groups.size > 1 {
+    last = groups.size - 1
+    joining_in_two_steps(groups[..last])
+    joining_in_parts(groups[..last].flat_map(group => group), groups[last])
+  }
+}
+
+// Returns the paragraphs, each on one line with single spaces between its words.
+pub fn paragraphs(text: Str) -> List<Text> {
+  // No word is lost, added, changed or moved.
+  claim result.join(" ")
+    == unicode.nfc(text).lines().flat_map(line => unicode.words(line)).join(" ")
+
+  normalized = unicode.nfc(text)
+  groups = paragraph_words(normalized.lines())
+  proof joining_in_two_steps(groups)
+  groups.map(group => group.join(" "))
 }
 
 pub fn words(passage: [Text]) -> List<Str> {
@@ -36,4 +75,20 @@ test "a reply is kept apart from what it quotes" {
 test "no word is lost or reordered" (lines: List<Text>) {
   text = "Dear\n{lines.join("\n")}"
   expect words(paragraphs(text)) == unicode.words(unicode.nfc(text))
+}
+
+table Line | text: Str {
+  empty    | ""
+  spaces   | " \t\u{a0}"
+  own      | "I object."
+  indented | "  to it"
+  quoted   | " > Do you"
+}
+
+test "paragraphs end where a plain model says" (lines: List<Line>) {
+  expected = lines
+    .split_where(line => line is :empty | :spaces)
+    .flat_map(block => block.chunks_by(line => line == :quoted))
+    .map(run => run.map(line => line.text.trim()).join(" "))
+  expect paragraphs(lines.map(line => line.text).join(each("\n", "\r\n"))) == expected
 }
