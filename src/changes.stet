@@ -1,5 +1,6 @@
 // Compares a sender's words with the letter's.
 import diff
+import ./containment
 
 // How many unchanged words are shown on each side of a change.
 const context_words = 4
@@ -13,12 +14,51 @@ pub fn resembles(original: [Str], written: [Str]) -> Bool {
 
 type Mark = same | removed | added
 
+// Returns the words that are left without those that have the mark.
+spec fn without(marked: [(Mark, Str)], mark: Mark) -> List<List<u8>> {
+  marked.flat_map(word => if word.0 == mark { [] } else { [word.1] })
+}
+
+fn mark_all(edit marked: List<(Mark, Str)>, mark: Mark, words: [Str]) {
+  from words
+
+  claim every other: Mark {
+    without(marked, other) == without(old marked, other) + if other == mark { [] } else { words }
+  }
+
+  for at, word in words {
+    invariant every other: Mark {
+      without(marked, other)
+        == without(old marked, other) + if other == mark { [] } else { words[..at] }
+    }
+
+    marked.push((mark, word))
+  }
+}
+
+// The diff isn't proved, so it only proposes which words are the same. All the rest are changes.
 fn marked_words(original: [Str], written: [Str]) -> List<(Mark, Str)> {
-  diff.items(original, written).map(change => match change {
-    :same(_, at) => (Mark.same, written[at])
-    :removed(at) => (Mark.removed, original[at])
-    :added(at) => (Mark.added, written[at])
-  })
+  // Both texts can be read from the marks, so a word that's marked the same really is.
+  claim without(result, :added) == original and without(result, :removed) == written
+
+  var marked = List<(Mark, Str)>(), before: Size = 0, after: Size = 0
+  for change in diff.items(original, written) {
+    invariant before <= original.size and after <= written.size
+    invariant without(marked, :added) == original[..before]
+      and without(marked, :removed) == written[..after]
+
+    :same(i, j) = change else continue
+    if i < before or j < after or original[i] != written[j] { continue }
+    mark_all(edit marked, :removed, original[before..i])
+    mark_all(edit marked, :added, written[after..j])
+    mark_all(edit marked, :same, written[j..j + 1])
+    before = i + 1
+    after = j + 1
+  }
+
+  mark_all(edit marked, :removed, original[before..])
+  mark_all(edit marked, :added, written[after..])
+  marked
 }
 
 fn abridged(words: [Str], leading: Size, trailing: Size) -> Text {
@@ -26,12 +66,36 @@ fn abridged(words: [Str], leading: Size, trailing: Size) -> Text {
   "{words.first_items(leading).join(" ")} … {words.last_items(trailing).join(" ")}".trim()
 }
 
+// A run of changed words is shown whole, inside the brackets for its mark.
+spec fn bracketed(run: [(Mark, Str)]) -> [u8] {
+  words = run.map(word => word.1).join(" ")
+  match run.first()?.0 {
+    some(:removed) => "[-" + words + "-]"
+    some(:added) => "\{+" + words + "+}"
+    else => ""
+  }
+}
+
+// Whether the text shows every step of some way to turn the original into what was written.
+pub spec fn shows_changes(text: [u8], original: [[u8]], written: [[u8]]) -> Bool {
+  any marked: List<(Mark, Str)> {
+    without(marked, :added) == original
+      and without(marked, :removed) == written
+      and every run in marked.chunks_by(word => word.0) { text.contains(bracketed(run)) }
+  }
+}
+
 // Shows every change with a little context, as in "… that I [-oppose-] {+support+} the new …".
 pub fn describe(original: [Str], written: [Str]) -> Text {
+  claim shows_changes(result, original, written)
+
   marked = marked_words(original, written)
   runs = marked.chunks_by(word => word.0)
   var pieces = List<Text>()
   for at, run in runs {
+    invariant pieces.size == at
+    invariant every i in 0..at { pieces[i].contains(bracketed(runs[i])) }
+
     words = run.map(word => word.1)
     leading = if at == 0 { 0 } else { context_words }
     trailing = if at == runs.size - 1 { 0 } else { context_words }
@@ -40,6 +104,12 @@ pub fn describe(original: [Str], written: [Str]) -> Text {
       :removed => "[-{words.join(" ")}-]"
       :added => "\{+{words.join(" ")}+}"
     })
+
+    proof containment.in_itself(pieces[at])
+  }
+
+  prove every i, run in runs { pieces.join(" ").contains(bracketed(run)) } by {
+    containment.in_joined(pieces, " ", i, bracketed(run))
   }
 
   pieces.join(" ")

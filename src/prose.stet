@@ -59,6 +59,8 @@ pub fn paragraphs(text: Str) -> List<Text> {
 }
 
 pub fn words(passage: [Text]) -> List<Str> {
+  claim result == passage.flat_map(paragraph => paragraph.word_list())
+
   passage.flat_map(paragraph => paragraph.words().list())
 }
 

@@ -81,12 +81,23 @@ fn own_passages(paragraphs: [Text], letter: [Text]) -> List<Passage> {
   passages
 }
 
+// Whether the finding shows every word that the sender added to these paragraphs, or took out.
+spec fn describes(finding: Finding, original: [Text]) -> Bool {
+  changes.shows_changes(
+    finding.changes,
+    original.flat_map(source => source.word_list()).filter(word => word != blank),
+    finding.paragraphs.flat_map(paragraph => paragraph.word_list()),
+  )
+}
+
 // Returns none if the sender only moved paragraph breaks.
 fn Passage.finding(self) -> Finding? {
   claim match result {
     some(finding) => finding.paragraphs == @written and finding.kind is :added | :edited
     none => @written.join(" ") == @original.join(" ")
   }
+
+  claim if result is some(finding) and finding.kind == :edited { describes(finding, @original) }
 
   if @original.is_empty() { return Finding { kind: :added, paragraphs: @written } }
   if @written.join(" ") == @original.join(" ") { return none }
@@ -127,6 +138,20 @@ pub fn findings(response: Response, letter: [Text]) -> List<Finding> {
   // No paragraph of the letter is passed off as the sender's own.
   claim every text: Text {
     if credits(result, text) { response.paragraphs.has(text) and not letter.has(text) }
+  }
+
+  // The text format gives just an edit's changes, so they mustn't leave one out.
+  claim every finding in result {
+    if finding.kind == :edited {
+      any original: List<Text> {
+        original.all(source => letter.has(source)) and describes(finding, original)
+      }
+    }
+  }
+
+  // Each warning is passed on.
+  claim every text in response.warnings {
+    result.any(finding => finding.kind == :warning and finding.paragraphs == [text])
   }
 
   claim not result.is_empty()
