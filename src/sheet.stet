@@ -1,8 +1,10 @@
 // The table as CSV, for a spreadsheet.
 import csv
-import ./grouping { Grouping }
+import ./containment
+
+import ./grouping { Campaign, Grouping }
 import ./response { Response, senders }
-import ./wording { findings }
+import ./wording { Finding, findings }
 
 // Only a campaign's "letter" row has the counts, so their columns can be added up.
 data Row {
@@ -18,9 +20,60 @@ data Row {
   source: Text = "",
 }
 
-Row is csv.Csv { author as "from" }
+const header: List<Text> = [
+  "campaign", "senders", "responses", "kind", "text", "changes", "from", "date", "subject",
+  "source",
+]
+
+fn count_cell(count: Int?) -> Text { count.map(number => "{number}") else "" }
+
+fn Row.cells(self) -> List<Text> {
+  [
+    @campaign,
+    count_cell(@senders),
+    count_cell(@responses),
+    @kind,
+    @text,
+    @changes,
+    @author,
+    @date,
+    @subject,
+    @source,
+  ]
+}
+
+spec fn is_row_for(row: Row, campaign: Str, response: Response, finding: Finding) -> Bool {
+  row.campaign == campaign
+    and row.senders is none
+    and row.responses is none
+    and row.kind == finding.kind.name
+    and row.text == finding.paragraphs.join("\n\n")
+    and row.changes == finding.changes
+    and (row.author, row.date, row.subject) == (response.author, response.date, response.subject)
+    and row.source == response.sources.join(", ")
+}
 
 fn response_rows(campaign: Str, letter: [Text], response: Response) -> List<Row> {
+  spec found = findings(response, letter)
+  claim result.size == found.size
+    and every at, row in result { is_row_for(row, campaign, response, found[at]) }
+
+  // Whatever isn't the letter's is in a cell.
+  claim every paragraph in response.paragraphs {
+    letter.has(paragraph)
+      or wording.is_reflowed(paragraph, response.paragraphs, letter)
+      or any row in result { row.text.contains(paragraph) }
+  }
+
+  prove every finding in found {
+    every at, paragraph in finding.paragraphs {
+      finding.paragraphs.join("\n\n").contains(paragraph)
+    }
+  } by {
+    containment.in_itself(paragraph)
+    containment.in_joined(finding.paragraphs, "\n\n", at, paragraph)
+  }
+
   findings(response, letter).map(finding => Row {
     campaign,
     kind: finding.kind.name,
@@ -33,32 +86,74 @@ fn response_rows(campaign: Str, letter: [Text], response: Response) -> List<Row>
   })
 }
 
-fn rows(grouping: Grouping) -> List<Row> {
-  var found = List<Row>()
-  for at, campaign in grouping.campaigns {
-    number = "{at + 1}"
-    found.push(Row {
-      campaign: number,
-      senders: senders(campaign.responses).size,
-      responses: campaign.responses.size,
-      kind: "letter",
-      text: campaign.letter.join("\n\n"),
-    })
+fn campaign_rows(number: Str, campaign: Campaign) -> List<Row> {
+  // The letter is given once, with its counts, and then each response.
+  claim result.first() is some(row)
+    and row.campaign == number
+    and row.kind == "letter"
+    and row.text == campaign.letter.join("\n\n")
+    and row.senders == senders(campaign.responses).size
+    and row.responses == campaign.responses.size
+  claim result[1..]
+    == campaign.responses.flat_map(response => response_rows(number, campaign.letter, response))
 
-    for response in campaign.responses { found += response_rows(number, campaign.letter, response) }
+  letter = Row {
+    campaign: number,
+    senders: senders(campaign.responses).size,
+    responses: campaign.responses.size,
+    kind: "letter",
+    text: campaign.letter.join("\n\n"),
   }
 
-  for response in grouping.individuals { found += response_rows("individual", [], response) }
+  [letter]
+    + campaign.responses.flat_map(response => response_rows(number, campaign.letter, response))
+}
 
-  found
+fn rows(grouping: Grouping) -> List<Row> {
+  // Each campaign and each individual response is there once, and nothing else is.
+  claim result
+    == range_list(0, grouping.campaigns.size)
+        .flat_map(at => campaign_rows("{at + 1}", grouping.campaigns[at]))
+      + grouping.individuals.flat_map(response => response_rows("individual", [], response))
+
+  var found = List<Row>()
+  for at, campaign in grouping.campaigns {
+    invariant found
+      == range_list(0, at).flat_map(done => campaign_rows("{done + 1}", grouping.campaigns[done]))
+
+    found += campaign_rows("{at + 1}", campaign)
+  }
+
+  found + grouping.individuals.flat_map(response => response_rows("individual", [], response))
+}
+
+fn written(table_rows: [List<Text>]) -> Text {
+  proved require every row in table_rows { not row.is_empty() }
+  claim csv.is_written_table(result, table_rows, ',', true)
+  claim csv.is_formula_free(result)
+
+  var writer = csv.Writer.for_people(',', List.filled(header.size, csv.ColumnFormat.words))
+  for at, row in table_rows {
+    invariant csv.is_written_table(writer.pending_text(), table_rows[..at], ',', true)
+    invariant writer.escapes_formulas() and writer.separator_byte() == ','
+
+    spec before = writer.pending_text()
+    writer.write_row(row)
+    proof csv.written_table_grows(writer.pending_text(), before, table_rows, at, writer)
+  }
+
+  writer.take_text()
 }
 
 pub fn render(grouping: Grouping) -> Text {
-  var writer = csv.Writer.for_people(',')
-  writer.write_header<Row>()
-  for row in rows(grouping) {
-    writer.write_record(row) catch _ { panic("each field of a Row fits in a cell") }
-  }
+  claim result.starts_with("\u{feff}")
+    and csv.is_written_table(
+      result.bytes[3..],
+      [header] + rows(grouping).map(row => row.cells()),
+      ',',
+      true,
+    )
 
-  "\u{feff}{writer.take_text()}"  // Excel needs the byte-order mark to read UTF-8.
+  // Excel needs the byte-order mark to read UTF-8.
+  "\u{feff}{written([header] + rows(grouping).map(row => row.cells()))}"
 }

@@ -28,7 +28,7 @@ spec fn is_drawn_from(passage: Passage, paragraphs: [Text], letter: [Text]) -> B
 
 // Whether a paragraph, together with others of the sender's, is word for word some whole paragraphs
 // of the letter. That's so if the sender only moved the breaks.
-spec fn is_reflowed(paragraph: Text, paragraphs: [Text], letter: [Text]) -> Bool {
+pub spec fn is_reflowed(paragraph: Text, paragraphs: [Text], letter: [Text]) -> Bool {
   any passage: Passage {
     passage.written.has(paragraph)
       and is_drawn_from(passage, paragraphs, letter)
