@@ -1,6 +1,6 @@
 // Compares a sender's words with the letter's.
 import diff
-import ./containment
+import ./lemmas
 
 // How many unchanged words are shown on each side of a change.
 const context_words = 4
@@ -105,11 +105,11 @@ pub fn describe(original: [Str], written: [Str]) -> Text {
       :added => "\{+{words.join(" ")}+}"
     })
 
-    proof containment.in_itself(pieces[at])
+    proof lemmas.in_itself(pieces[at])
   }
 
   prove every i, run in runs { pieces.join(" ").contains(bracketed(run)) } by {
-    containment.in_joined(pieces, " ", i, bracketed(run))
+    lemmas.in_joined(pieces, " ", i, bracketed(run))
   }
 
   pieces.join(" ")

@@ -1,10 +1,11 @@
 // The table as text, for a terminal: the counts first, and then a section for each campaign.
 import printf
 import unicode
-import unicode/wrapping
+
 import ./grouping { Grouping }
+import ./lemmas
 import ./response { Response, senders }
-import ./wording { findings }
+import ./wording { Finding, findings }
 
 const label_columns = 13
 const text_columns = 67
@@ -28,36 +29,115 @@ fn overview(grouping: Grouping) -> Text {
   unicode.format_table(rows, [:left, :right, :right, :left])
 }
 
-fn add_row(edit out: Text, label: Str, text: Str) {
-  lines =
-    wrapping.at_spaces(printable(text), F64(text_columns), line => F64(unicode.display_width(line)))
-  row = "  {label}".pad_end(label_columns) + lines.join("\n" + " ".repeat(label_columns))
-  out.add("{row.trim_end()}\n")
+fn spaces(count: Int) -> Text {
+  claim result.size == max(count, 0) and every byte in result.bytes { byte == ' ' }
+
+  " ".repeat(count)
 }
 
-fn add_response(edit out: Text, response: Response, letter: [Text]) {
-  details = [response.author, response.date, response.subject, response.sources.join(", ")]
-  out.add("\n{printable(details.filter(detail => not detail.is_empty()).join(" | "))}\n")
-  for finding in findings(response, letter) {
-    text = if finding.kind == :edited { finding.changes } else { finding.paragraphs.join(" ") }
-    add_row(edit out, finding.kind.name, text)
+// Wraps the text beside its label. unicode/wrapping isn't used, since it has no proof.
+fn row(label: Str, text: Str) -> Text {
+  claim result.word_list() == label.word_list() + printable(text).word_list()
+
+  shown = printable(text)
+  words = shown.words().list()
+  var out = "  {label}", used = 0
+  proof lemmas.words_around_gap([], "  ", label)
+  proof lemmas.words_are_words(shown)
+  for at, word in words {
+    invariant out.word_list() == label.word_list() + words[..at]
+
+    width = unicode.display_width(word)
+    fits = at > 0 and used + 1 + width <= text_columns
+    gap = if at == 0 {
+      spaces(max(label_columns - out.size, 1))
+    } else if fits {
+      " "
+    } else {
+      "\n{spaces(label_columns)}"
+    }
+
+    proof lemmas.words_around_gap(out, gap, word)
+    proof lemmas.one_word(word)
+    out.add(gap)
+    out.add(word)
+    used = if fits { used + 1 + width } else { width }
   }
+
+  proof lemmas.words_around(out, '\n', [])
+  out + "\n"
+}
+
+fn byline(response: Response) -> Text {
+  details = [response.author, response.date, response.subject, response.sources.join(", ")]
+  "\n{printable(details.filter(detail => not detail.is_empty()).join(" | "))}\n"
+}
+
+fn finding_row(finding: Finding) -> Text {
+  // An edit is shown by its changes, and anything else in full.
+  claim if finding.kind == :edited {
+    result == row("edited", finding.changes)
+  } else {
+    result == row(finding.kind.name, finding.paragraphs.join(" "))
+  }
+
+  row(
+    finding.kind.name,
+    if finding.kind == :edited { finding.changes } else { finding.paragraphs.join(" ") },
+  )
+}
+
+fn entry(response: Response, letter: [Text]) -> Text {
+  claim result
+    == byline(response).bytes
+      + findings(response, letter).flat_map(finding => finding_row(finding).bytes)
+
+  var out = byline(response)
+  for finding in findings(response, letter) { out.add(finding_row(finding)) }
+  out
 }
 
 fn heading(title: Str, responses: [Response]) -> Text {
   "\n=== {title}: {senders(responses).size.with_noun("sender", "senders")} ===\n"
 }
 
+fn section(title: Str, letter: [Text], responses: [Response]) -> Text {
+  // The letter is given once, and then each response.
+  claim result
+    == heading(title, responses).bytes
+      + range_list(0, letter.size).flat_map(at => row("{at + 1}.", letter[at]).bytes)
+      + responses.flat_map(response => entry(response, letter).bytes)
+
+  var out = heading(title, responses)
+  for at, paragraph in letter { out.add(row("{at + 1}.", paragraph)) }
+  for response in responses { out.add(entry(response, letter)) }
+  out
+}
+
 pub fn render(grouping: Grouping) -> Text {
+  // Each campaign and each individual response is there once, and nothing else is.
+  spec campaigns = grouping.campaigns
+  claim result
+    == overview(grouping).bytes
+      + range_list(0, campaigns.size).flat_map(
+        at => section("Campaign {at + 1}", campaigns[at].letter, campaigns[at].responses).bytes
+      )
+      + section("Individual responses", [], grouping.individuals).bytes
+
   var out = overview(grouping)
   for at, campaign in grouping.campaigns {
-    out.add(heading("Campaign {at + 1}", campaign.responses))
-    for number, paragraph in campaign.letter { add_row(edit out, "{number + 1}.", paragraph) }
-    for response in campaign.responses { add_response(edit out, response, campaign.letter) }
+    invariant out
+      == overview(grouping).bytes + range_list(0, at).flat_map(
+        done => section(
+          "Campaign {done + 1}",
+          campaigns[done].letter,
+          campaigns[done].responses,
+        ).bytes
+      )
+
+    out.add(section("Campaign {at + 1}", campaign.letter, campaign.responses))
   }
 
-  out.add(heading("Individual responses", grouping.individuals))
-  for response in grouping.individuals { add_response(edit out, response, []) }
-
+  out.add(section("Individual responses", [], grouping.individuals))
   out
 }

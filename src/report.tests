@@ -1,3 +1,4 @@
+import unicode/wrapping
 import ./grouping { Campaign }
 import ./samples { birds, marsh, sent_by }
 
@@ -42,4 +43,34 @@ test "control characters don't reach the terminal, and a long word isn't cut" {
   link = "x".repeat(200)
   text = render(Grouping { campaigns: [], individuals: [sent_by("\u{1b}[2J", "\u{1b}[2J {link}")] })
   expect not text.contains("\u{1b}") and text.contains(link)
+}
+
+test "a response has its sender, date, subject, sources and warnings" {
+  response = Response {
+    ..sent_by("Ann", ""),
+    date: "2027-01-04",
+    subject: "Road",
+    warnings: ["See a.pdf"],
+    sources: ["a:1", "b:9"],
+  }
+
+  expect entry(response, [])
+    == "\nAnn | 2027-01-04 | Road | a:1, b:9\n  empty\n  warning    See a.pdf\n"
+}
+
+type Piece = narrow(Width) | wide(Width) | space | no_break_space
+type Width = Int where 1 <= it <= 70
+
+test "rows are wrapped as the library would" (pieces: List<Piece>) {
+  text = pieces
+    .map(piece => match piece {
+      :narrow(count) => "{"x".repeat(count)} "
+      :wide(count) => "{"道".repeat(count)} "
+      :space => " "
+      :no_break_space => "a\u{a0}b"
+    })
+    .join("")
+  lines = wrapping.at_spaces(text, 67.0, line => F64(unicode.display_width(line)))
+  expected = "  added      " + lines.join("\n             ")
+  expect row("added", text) == "{expected.trim_end()}\n"
 }

@@ -1,6 +1,6 @@
 // The table as CSV, for a spreadsheet.
 import csv
-import ./containment
+import ./lemmas
 
 import ./grouping { Campaign, Grouping }
 import ./response { Response, senders }
@@ -70,8 +70,8 @@ fn response_rows(campaign: Str, letter: [Text], response: Response) -> List<Row>
       finding.paragraphs.join("\n\n").contains(paragraph)
     }
   } by {
-    containment.in_itself(paragraph)
-    containment.in_joined(finding.paragraphs, "\n\n", at, paragraph)
+    lemmas.in_itself(paragraph)
+    lemmas.in_joined(finding.paragraphs, "\n\n", at, paragraph)
   }
 
   findings(response, letter).map(finding => Row {
