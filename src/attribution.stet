@@ -13,7 +13,7 @@ fn origin_of(sent: Response) -> Origin {
 
 fn has_reply_to(sent: Response) -> Bool { not sent.sender.reply_to.is_empty() }
 
-spec fn is_original_of(original: Response, sent: Response) -> Bool {
+pub spec fn is_original_of(original: Response, sent: Response) -> Bool {
   origin_of(original) == origin_of(sent) and not has_reply_to(original)
 }
 
@@ -29,19 +29,41 @@ spec fn has_several_reply_tos(copies: [Response], origin: Origin) -> Bool {
   }
 }
 
-spec fn gained_reply_to(copies: [Response], sent: Response) -> Bool {
+pub spec fn gained_reply_to(copies: [Response], sent: Response) -> Bool {
   has_reply_to(sent)
     and not has_several_reply_tos(copies, origin_of(sent))
     and any original in copies { is_original_of(original, sent) }
 }
 
+spec fn is_chosen_original(copies: [Response], original: Response, sent: Response) -> Bool {
+  is_original_of(original, sent) and every other in copies {
+    if is_original_of(other, sent) {
+      (original.sender, original.author) <= (other.sender, other.author)
+    }
+  }
+}
+
+spec fn unrelayed(copies: [Response], sent: Response) -> Response {
+  if gained_reply_to(copies, sent)
+      and copies.first_where(other => is_chosen_original(copies, other, sent)) is some(original) {
+    Response { ..sent, sender: original.sender, author: original.author }
+  } else {
+    sent
+  }
+}
+
 // Returns the sender and author of each message's copy with no Reply-To. If there are several, it
 // takes the one that sorts first, since the one that's read first depends on the mailboxes' order.
 fn original_bylines(copies: [Response]) -> Map<Origin, (Sender, Text)> {
-  claim every sent in copies { has_reply_to(sent) or result.has(origin_of(sent)) }
   claim every origin, byline in result {
     any sent in copies {
       origin_of(sent) == origin and not has_reply_to(sent) and byline == (sent.sender, sent.author)
+    }
+  }
+
+  claim every sent in copies {
+    if not has_reply_to(sent) {
+      result.get(origin_of(sent)) is some(byline) and byline <= (sent.sender, sent.author)
     }
   }
 
@@ -100,6 +122,8 @@ fn drop_gained_reply_tos(edit copies: [Response]) {
     }
   }
 
+  claim copies == (old copies).map(sent => unrelayed(old copies, sent))
+
   originals = original_bylines(copies)
   disputed = with_several_reply_tos(copies)
   for edit sent in copies {
@@ -112,7 +136,7 @@ fn drop_gained_reply_tos(edit copies: [Response]) {
   }
 }
 
-spec fn names_of(copies: [Response], sender: Sender) -> SpecSet<Text> {
+pub spec fn names_of(copies: [Response], sender: Sender) -> SpecSet<Text> {
   SpecSet.of(
     copies.filter(sent => sent.sender == sender and sent.name != "").map(sent => sent.name)
   )
@@ -157,7 +181,7 @@ fn split_shared_addresses(edit copies: [Response]) {
   }
 }
 
-spec fn are_three_people(a: Response, b: Response, c: Response) -> Bool {
+pub spec fn are_three_people(a: Response, b: Response, c: Response) -> Bool {
   a.sender == b.sender
     and b.sender == c.sender
     and a.name != b.name
@@ -166,6 +190,15 @@ spec fn are_three_people(a: Response, b: Response, c: Response) -> Bool {
     and a.name != ""
     and b.name != ""
     and c.name != ""
+}
+
+// A relayed copy only counts if it's of the same message, as its Reply-To isn't really its
+// sender's.
+pub spec fn are_one_person(copies: [Response], a: Response, b: Response) -> Bool {
+  a.sender == b.sender
+    and a.name == b.name
+    and (a.fingerprint() == b.fingerprint()
+      or not (gained_reply_to(copies, a) or gained_reply_to(copies, b)))
 }
 
 proof fn three_people_make_three_names(copies: [Response], a: Response, b: Response, c: Response) {
@@ -179,8 +212,49 @@ proof fn three_people_make_three_names(copies: [Response], a: Response, b: Respo
   }
 }
 
+spec fn named(copies: [Response], sent: Response) -> Response {
+  if names_of(copies, sent.sender).size() >= 3 {
+    Response { ..sent, sender: Sender { ..sent.sender, name: sent.name } }
+  } else {
+    sent
+  }
+}
+
+pub spec fn settled(copies: [Response]) -> List<Response> {
+  direct = copies.map(sent => unrelayed(copies, sent))
+  direct.map(sent => named(direct, sent))
+}
+
+proof fn one_person_stays_one(copies: [Response], a: Response, b: Response) {
+  require are_one_person(copies, a, b)
+  claim unrelayed(copies, a).sender == unrelayed(copies, b).sender
+
+  if a.fingerprint() == b.fingerprint() {
+    prove origin_of(a) == origin_of(b)
+    prove gained_reply_to(copies, a) == gained_reply_to(copies, b)
+    prove every other in copies {
+      is_chosen_original(copies, other, a) == is_chosen_original(copies, other, b)
+    }
+  }
+}
+
 // Takes every copy in the run, each with the sender that its own header gives.
 pub fn settle_senders(edit copies: [Response]) {
+  claim copies == settled(old copies)
+
+  // Nothing changes but who a copy is credited to, and that's still someone at its address.
+  claim every at, before in old copies {
+    copies[at] == Response { ..before, sender: copies[at].sender, author: copies[at].author }
+      and copies[at].sender.address == before.sender.address
+  }
+
+  // Two copies with the same header get the same sender, and so do one person's other messages.
+  claim every i, a in old copies {
+    every j, b in old copies {
+      if are_one_person(old copies, a, b) { copies[i].sender == copies[j].sender }
+    }
+  }
+
   // A relayed copy ends up with the same sender as its original, even at a shared address.
   claim every at, before in old copies {
     if gained_reply_to(old copies, before) {
@@ -207,6 +281,16 @@ pub fn settle_senders(edit copies: [Response]) {
   // This comes first, so that a relayed copy's name counts toward the address that it was sent
   // from.
   drop_gained_reply_tos(edit copies)
+  prove every i, a in old copies {
+    every j, b in old copies {
+      if are_one_person(old copies, a, b) {
+        copies[i].sender == copies[j].sender and copies[i].name == copies[j].name
+      }
+    }
+  } by {
+    one_person_stays_one(old copies, a, b)
+  }
+
   prove every a in copies {
     every b in copies {
       every c in copies {

@@ -1,5 +1,5 @@
 // Collects the responses from all the mailboxes, and merges the copies of each.
-import ./attribution
+import ./attribution { are_one_person, are_three_people, gained_reply_to, is_original_of }
 import ./response { Canonical, Fingerprint, Response, Sender }
 
 // The sender always counts, since a campaign's site may use one Message-ID for everyone.
@@ -16,13 +16,20 @@ fn add_missing(edit kept: List<Text>, others: [Text]) {
   kept += others.filter(text => not known.has(text))
 }
 
-spec fn has_wording_of(kept: Response, sent: Response) -> Bool {
-  every paragraph in sent.paragraphs { kept.paragraphs.has(paragraph) }
+spec fn has_all_of(kept: Response, sent: Response) -> Bool {
+  (every paragraph in sent.paragraphs { kept.paragraphs.has(paragraph) })
+    and (every warning in sent.warnings { kept.warnings.has(warning) })
+    and every source in sent.sources { kept.sources.has(source) }
+}
+
+spec fn times_cited(responses: [Response], source: Text) -> Int {
+  responses.sum(response => response.sources.count_of(source))
 }
 
 // Keeps whatever another copy says that the first didn't.
 fn merge(edit kept: Response, other: Response) {
-  claim has_wording_of(kept, old kept) and has_wording_of(kept, other)
+  claim has_all_of(kept, old kept) and has_all_of(kept, other)
+  claim kept.sources == old kept.sources + other.sources
 
   if other.subject != kept.subject {
     kept.warnings.push_unique("Another copy has the subject: {other.subject}")
@@ -44,7 +51,10 @@ spec fn are_one_message(copies: [Response]) -> Bool {
 fn merged(copies: [Response]) -> Response {
   require not copies.is_empty()
   claim if are_one_message(copies) { identity_of(result) == identity_of(copies[0]) }
-  claim every sent in copies { has_wording_of(result, sent) }
+  claim every sent in copies { has_all_of(result, sent) }
+  claim every source: Text {
+    result.sources.count_of(source) == times_cited(copies, source)
+  }
 
   var kept = copies[0]
   for other in copies[1..] { merge(edit kept, other) }
@@ -63,7 +73,10 @@ fn canonical_of(copies: [Response]) -> Canonical? {
 fn response_from(copies: [Response]) -> Response {
   require not copies.is_empty()
   claim if are_one_message(copies) { identity_of(result) == identity_of(copies[0]) }
-  claim every sent in copies { has_wording_of(result, sent) }
+  claim every sent in copies { has_all_of(result, sent) }
+  claim every source: Text {
+    result.sources.count_of(source) == times_cited(copies, source)
+  }
 
   Response { ..merged(copies), canonical: canonical_of(copies) }
 }
@@ -76,20 +89,102 @@ fn without_duplicates(copies: [Response]) -> List<Response> {
     any sent in copies { identity_of(kept) == identity_of(sent) }
   }
 
-  // No message is lost, and nor is a paragraph of any copy.
+  // No message is lost, and nor is a paragraph, warning or source of any copy.
   claim every sent in copies {
     any kept in result {
-      identity_of(kept) == identity_of(sent) and has_wording_of(kept, sent)
+      identity_of(kept) == identity_of(sent) and has_all_of(kept, sent)
     }
   }
 
-  var responses = copies.group_by(sent => identity_of(sent)).map((_, found) => response_from(found))
+  claim every source: Text { times_cited(result, source) == times_cited(copies, source) }
+
+  groups = copies.group_by(sent => identity_of(sent))
+  var responses = groups.map((_, found) => response_from(found))
+  prove every source: Text {
+    times_cited(responses, source) == times_cited(copies, source)
+  } by {
+    sum_by_groups(copies, sent => identity_of(sent), groups, sent => sent.sources.count_of(source))
+  }
+
   responses.sort_by(response => (response.as_grouped(), response.sender))
   responses
 }
 
+spec fn stands_for(kept: Response, sent: Response) -> Bool {
+  kept.sender.address == sent.sender.address
+    and kept.fingerprint() == sent.fingerprint()
+    and has_all_of(kept, sent)
+}
+
+spec fn are_merged(responses: [Response], a: Response, b: Response) -> Bool {
+  any kept in responses { stands_for(kept, a) and stands_for(kept, b) }
+}
+
+// Whether the copies are in responses that have the same sender, or else different ones.
+spec fn are_credited(responses: [Response], a: Response, b: Response, to_one_sender: Bool) -> Bool {
+  any first in responses {
+    any second in responses {
+      stands_for(first, a)
+        and stands_for(second, b)
+        and (first.sender == second.sender) == to_one_sender
+    }
+  }
+}
+
 // Takes every copy in the run at once, since who sent one can depend on the others.
 pub fn collect(take copies: List<Response>) -> List<Response> {
+  spec read_in = old copies
+
+  // Each copy is in a response, with all its paragraphs and warnings, and it's cited just once.
+  claim every sent in read_in {
+    any kept in result { stands_for(kept, sent) }
+  }
+
+  claim every source: Text { times_cited(result, source) == times_cited(read_in, source) }
+
+  // No message counts twice, and none is made up.
+  claim result.all_distinct(kept => identity_of(kept))
+  claim every kept in result {
+    any sent in read_in { stands_for(kept, sent) }
+  }
+
+  // A message counts once however many mailboxes it's in, and even if a copy gained a Reply-To.
+  claim every a in read_in {
+    every b in read_in {
+      if a.sender == b.sender and a.name == b.name and a.fingerprint() == b.fingerprint() {
+        are_merged(result, a, b)
+      }
+    }
+  }
+
+  claim every relayed in read_in {
+    if gained_reply_to(read_in, relayed) {
+      any original in read_in {
+        is_original_of(original, relayed) and are_merged(result, relayed, original)
+      }
+    }
+  }
+
+  // One person is one sender, however often they write, and three at one address are three.
+  claim every a in read_in {
+    every b in read_in {
+      if are_one_person(read_in, a, b) { are_credited(result, a, b, true) }
+    }
+  }
+
+  claim every a in read_in {
+    every b in read_in {
+      every c in read_in {
+        if are_three_people(a, b, c)
+            and not gained_reply_to(read_in, a)
+            and not gained_reply_to(read_in, b)
+            and not gained_reply_to(read_in, c) {
+          are_credited(result, a, b, false)
+        }
+      }
+    }
+  }
+
   attribution.settle_senders(edit copies)
   without_duplicates(copies)
 }
