@@ -1,4 +1,6 @@
 // Works out who sent each message, where that takes more than the message's own header.
+part proofs/attribution
+
 import ./response { Fingerprint, Response, Sender }
 
 // It's more than two, since people spell their own name in more than one way.

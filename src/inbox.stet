@@ -1,4 +1,6 @@
 // Collects the responses from all the mailboxes, and merges the copies of each.
+part proofs/inbox
+
 import ./attribution { are_one_person, are_three_people, gained_reply_to, is_original_of }
 import ./response { Canonical, Fingerprint, Response, Sender }
 
@@ -9,8 +11,13 @@ fn identity_of(response: Response) -> Identity {
   Identity { sender: response.sender, fingerprint: response.fingerprint() }
 }
 
+spec fn with_missing(kept: [Text], others: [Text]) -> List<Text> {
+  kept + others.filter(text => not kept.has(text))
+}
+
 fn add_missing(edit kept: List<Text>, others: [Text]) {
   claim every text: Text { kept.has(text) == ((old kept).has(text) or others.has(text)) }
+  claim kept == with_missing(old kept, others)
 
   known = Set.of(kept)
   kept += others.filter(text => not known.has(text))
@@ -56,17 +63,53 @@ fn merged(copies: [Response]) -> Response {
     result.sources.count_of(source) == times_cited(copies, source)
   }
 
+  claim if copies.size == 1 { result == copies[0] }
+
   var kept = copies[0]
   for other in copies[1..] { merge(edit kept, other) }
   kept
 }
 
 // The fullest copy sets the order of the paragraphs, since the others may have been cut short.
+fn rank(sent: Response) -> (Int, [Text]) { (-sent.paragraphs.size, sent.paragraphs[..]) }
+
+spec fn is_ranking_of(versions: [(Int, [Text])], copies: [Response]) -> Bool {
+  is_permutation(versions, copies.map(sent => rank(sent))) and versions.sorted((a, b) => a < b)
+}
+
+spec fn combined(versions: [(Int, [Text])]) -> List<Text> {
+  last = versions.last() else return []
+  with_missing(combined(versions[..versions.size - 1]), last.1)
+}
+
+// Whether this is what a message with these copies is grouped by. Their order plays no part.
+spec fn is_version_of(version: (Str, Str, [Text]), copies: [Response]) -> Bool {
+  opaque
+  (date, author, paragraphs) = version
+  (any sent in copies { (sent.date, sent.author) == (date, author) })
+    and (every sent in copies { (date, author) <= (sent.date[..], sent.author[..]) })
+    and any versions: List<(Int, [Text])> {
+      is_ranking_of(versions, copies) and paragraphs == combined(versions)
+    }
+}
+
 fn canonical_of(copies: [Response]) -> Canonical? {
+  claim match result {
+    some(found) => is_version_of((found.date, found.author, found.paragraphs), copies)
+    none => copies.size < 2
+  }
+
   if copies.size < 2 { return none }
   earliest = try copies.min_by(sent => (sent.date[..], sent.author[..]))
-  fullest_first = copies.sorted_by(sent => (-sent.paragraphs.size, sent.paragraphs[..]))
-  paragraphs = merged(fullest_first).paragraphs
+  versions = copies.map(sent => rank(sent)).sorted()
+  var paragraphs = List<Text>()
+  for at, version in versions {
+    invariant paragraphs == combined(versions[..at])
+
+    add_missing(edit paragraphs, version.1)
+  }
+
+  prove is_ranking_of(versions, copies) and paragraphs == combined(versions)
   Canonical { date: earliest.date, author: earliest.author, paragraphs }
 }
 
@@ -78,7 +121,40 @@ fn response_from(copies: [Response]) -> Response {
     result.sources.count_of(source) == times_cited(copies, source)
   }
 
+  claim is_version_of(result.as_grouped(), copies)
+
+  prove if copies.size == 1 {
+    is_ranking_of([rank(copies[0])], copies) and combined([rank(copies[0])]) == copies[0].paragraphs
+  }
+
   Response { ..merged(copies), canonical: canonical_of(copies) }
+}
+
+fn grouping_key(kept: Response) -> ((Str, Str, [Text]), Sender) { (kept.as_grouped(), kept.sender) }
+
+fn sort_for_grouping(edit responses: [Response]) {
+  claim is_permutation(responses, old responses)
+  claim responses.sorted((a, b) => grouping_key(a) < grouping_key(b))
+
+  responses.sort_by(kept => grouping_key(kept))
+}
+
+spec fn copies_of(identity: Identity, copies: [Response]) -> List<Response> {
+  copies.filter(sent => identity_of(sent) == identity)
+}
+
+// Whether there's one response for each message, in an order that the copies' order plays no part
+// in.
+spec fn is_canonical(responses: [Response], copies: [Response]) -> Bool {
+  opaque
+  responses.all_distinct(kept => identity_of(kept))
+    and (every sent in copies {
+      any kept in responses { identity_of(kept) == identity_of(sent) }
+    })
+    and (every kept in responses {
+      is_version_of(kept.as_grouped(), copies_of(identity_of(kept), copies))
+    })
+    and responses.sorted((a, b) => grouping_key(a) < grouping_key(b))
 }
 
 // The order of the result affects the grouping, so it mustn't depend on the order of the mailboxes.
@@ -98,6 +174,8 @@ fn without_duplicates(copies: [Response]) -> List<Response> {
 
   claim every source: Text { times_cited(result, source) == times_cited(copies, source) }
 
+  claim is_canonical(result, copies)
+
   groups = copies.group_by(sent => identity_of(sent))
   var responses = groups.map((_, found) => response_from(found))
   prove every source: Text {
@@ -106,7 +184,13 @@ fn without_duplicates(copies: [Response]) -> List<Response> {
     sum_by_groups(copies, sent => identity_of(sent), groups, sent => sent.sources.count_of(source))
   }
 
-  responses.sort_by(response => (response.as_grouped(), response.sender))
+  prove every identity, found in groups { found == copies_of(identity, copies) }
+
+  prove every kept in responses {
+    is_version_of(kept.as_grouped(), copies_of(identity_of(kept), copies))
+  }
+
+  sort_for_grouping(edit responses)
   responses
 }
 
@@ -185,8 +269,31 @@ pub fn collect(take copies: List<Response>) -> List<Response> {
     }
   }
 
+  claim is_canonical(result, attribution.settled(read_in))
+
   attribution.settle_senders(edit copies)
-  without_duplicates(copies)
+  responses = without_duplicates(copies)
+  prove every at, sent in read_in {
+    any kept in responses {
+      identity_of(kept) == identity_of(copies[at]) and stands_for(kept, sent)
+    }
+  }
+
+  prove every i, a in read_in {
+    every j, b in read_in {
+      are_credited(responses, a, b, copies[i].sender == copies[j].sender)
+    }
+  }
+
+  prove every i, a in read_in {
+    every j, b in read_in {
+      if copies[i].sender == copies[j].sender and a.fingerprint() == b.fingerprint() {
+        are_merged(responses, a, b)
+      }
+    }
+  }
+
+  responses
 }
 
 // Where a message was found has no bearing on which message it is.
@@ -196,4 +303,19 @@ pub proof fn copies_are_one_message(response: Response, elsewhere: List<Text>) {
 
 pub proof fn two_people_are_never_merged(first: Response, second: Response) {
   claim if first.sender != second.sender { identity_of(first) != identity_of(second) }
+}
+
+// Grouping is given the same texts and senders, in the same order, however the copies are read.
+pub proof fn collecting_ignores_order(first: List<Response>, second: List<Response>) {
+  require is_permutation(first, second)
+  claim collect(first).map(kept => grouping_key(kept))
+    == collect(second).map(kept => grouping_key(kept))
+
+  attribution.settling_ignores_order(first, second)
+  the_keys_ignore_order(
+    collect(first),
+    attribution.settled(first),
+    collect(second),
+    attribution.settled(second),
+  )
 }

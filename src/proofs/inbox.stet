@@ -1,0 +1,85 @@
+// Proves that what the responses are grouped by doesn't depend on the order of their copies.
+part of inbox
+
+proof fn a_version_ignores_order(
+  a: (Str, Str, [Text]),
+  first: [Response],
+  b: (Str, Str, [Text]),
+  second: [Response],
+) {
+  require is_permutation(first, second), is_version_of(a, first), is_version_of(b, second)
+  claim a == b
+
+  permutation_has_same_items(first, second)
+  permutation_map(first, second, sent => rank(sent))
+  prove every ours: List<(Int, [Text])> {
+    every theirs: List<(Int, [Text])> {
+      if is_ranking_of(ours, first) and is_ranking_of(theirs, second) { ours == theirs }
+    }
+  } by {
+    prove is_permutation(ours, theirs)
+    permutation_sorted(ours, theirs, (x, y) => x < y)
+  }
+}
+
+proof fn a_message_ignores_order(
+  a: [Response],
+  first: [Response],
+  b: [Response],
+  second: [Response],
+  kept: Response,
+) {
+  require is_permutation(first, second),
+    is_canonical(a, first),
+    is_canonical(b, second),
+    a.has(kept)
+  claim any other in b {
+    identity_of(other) == identity_of(kept) and grouping_key(other) == grouping_key(kept)
+  }
+
+  ours = copies_of(identity_of(kept), first)
+  theirs = copies_of(identity_of(kept), second)
+  permutation_filter(first, second, sent => identity_of(sent) == identity_of(kept))
+  permutation_has_same_items(first, second)
+  prove any other in b { identity_of(other) == identity_of(kept) }
+  prove every other in b {
+    if identity_of(other) == identity_of(kept) { kept.as_grouped() == other.as_grouped() }
+  } by {
+    a_version_ignores_order(kept.as_grouped(), ours, other.as_grouped(), theirs)
+  }
+}
+
+proof fn sorted_keys_match<T: Exact, K: Ordered + Exact>(a: [T], b: [T], key: fn(T) -> K) {
+  require a.sorted((x, y) => key(x) < key(y)), b.sorted((x, y) => key(x) < key(y))
+  require is_permutation(a.map(key), b.map(key))
+  claim a.map(key) == b.map(key)
+
+  permutation_sorted(a.map(key), b.map(key), (x, y) => x < y)
+}
+
+proof fn the_keys_ignore_order(
+  a: [Response],
+  first: [Response],
+  b: [Response],
+  second: [Response],
+) {
+  require is_permutation(first, second), is_canonical(a, first), is_canonical(b, second)
+  claim a.map(kept => grouping_key(kept)) == b.map(kept => grouping_key(kept))
+
+  ours = a.map(kept => (identity_of(kept), grouping_key(kept)))
+  theirs = b.map(kept => (identity_of(kept), grouping_key(kept)))
+  prove every kept in a { theirs.has((identity_of(kept), grouping_key(kept))) } by {
+    a_message_ignores_order(a, first, b, second, kept)
+  }
+
+  prove every kept in b { ours.has((identity_of(kept), grouping_key(kept))) } by {
+    a_message_ignores_order(b, second, a, first, kept)
+  }
+
+  prove ours.all_distinct(pair => pair) and theirs.all_distinct(pair => pair)
+  prove is_permutation(ours, theirs)
+  permutation_map(ours, theirs, pair => pair.1)
+  prove ours.map(pair => pair.1) == a.map(kept => grouping_key(kept))
+  prove theirs.map(pair => pair.1) == b.map(kept => grouping_key(kept))
+  sorted_keys_match(a, b, kept => grouping_key(kept))
+}
