@@ -1,7 +1,7 @@
 import ./response { Response }
-import ./samples { birds, bypass, filler, from_everyone, lorries, marsh, sent_by, trains }
+import ./samples { birds, bypass, filler, from_everyone, lorries, marsh, sent_by, trains, writings }
 
-fn clustered(responses: [Response]) -> List<List<Size>> { find(Corpus.new(responses), 2) }
+fn clustered(responses: [Response]) -> List<List<Size>> { find(Corpus.new(writings(responses)), 2) }
 
 test "copies cluster despite edits, additions and lost paragraph breaks" {
   responses = from_everyone([

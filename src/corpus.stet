@@ -2,7 +2,7 @@
 // phrases when someone edits it or moves its breaks, so they find copies that whole paragraphs
 // miss.
 import ./prose
-import ./response { Response }
+import ./response { Writing }
 
 pub const phrase_words = 4
 
@@ -13,19 +13,18 @@ pub type Phrase = Size
 pub type MinSenders = Int where it >= 2
 
 pub type Corpus {
-  pub readonly responses: [Response],
+  pub readonly responses: [Writing],
   // For each response, the phrase that starts at each word of its `unquoted` paragraphs.
   pub readonly phrases: List<List<Phrase>>,
   pub readonly phrase_count: Size,
 }
 
 // People who quote the same invitation, or a letter that they dispute, aren't a campaign.
-pub fn unquoted(response: Response) -> List<Text> {
-  (_, _, paragraphs) = response.as_grouped()
-  paragraphs.filter(paragraph => not prose.is_quoted(paragraph))
+pub fn unquoted(response: Writing) -> List<Text> {
+  response.paragraphs.filter(paragraph => not prose.is_quoted(paragraph))
 }
 
-pub fn Corpus.new(responses: [Response]) -> Corpus {
+pub fn Corpus.new(responses: [Writing]) -> Corpus {
   var word_numbers = Map<Text, u32>(), phrase_numbers = Map<[u32; phrase_words], Phrase>()
   var phrases = List<List<Phrase>>()
   for response in responses {

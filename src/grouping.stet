@@ -1,7 +1,8 @@
 // Sorts the responses into campaigns and individual responses.
 import ./catalog { Catalog }
 import ./corpus { Corpus, MinSenders }
-import ./response { Response, senders }
+import ./inbox
+import ./response { Response, Sender, Writing, senders }
 
 pub data Campaign { letter: List<Text>, responses: List<Response> = [] }
 pub data Grouping { campaigns: List<Campaign>, individuals: List<Response> = [] }
@@ -11,16 +12,51 @@ pub data Grouping { campaigns: List<Campaign>, individuals: List<Response> = [] 
 fn choose_letters(corpus: Corpus, catalog: Catalog, min_senders: MinSenders) -> List<Size?> {
   var matches = corpus.phrases.map(phrases => catalog.matches(phrases))
   for number in reverse 0..catalog.letters.size {
-    var copies = List<Response>()
+    var chosen_by = Set<Sender>()
     for at, ranked in matches {
-      if ranked.first() == number { copies.push(corpus.responses[at]) }
+      if ranked.first() == number { chosen_by.add(corpus.responses[at].sender) }
     }
 
-    if senders(copies).size >= min_senders { continue }
+    if chosen_by.size >= min_senders { continue }
     for edit ranked in matches { ranked.retain(other => other != number) }
   }
 
   matches.map(ranked => ranked.first())
+}
+
+// The letters' texts, and the number of the one that each response goes under, if any.
+data Plan { letters: List<List<Text>>, choices: List<Size?> }
+
+fn Plan.of(writings: [Writing], min_senders: MinSenders) -> Plan {
+  corpus = Corpus.new(writings)
+  catalog = Catalog.discover(corpus, min_senders)
+  Plan {
+    letters: catalog.letters.map(letter => letter.paragraphs),
+    choices: choose_letters(corpus, catalog, min_senders),
+  }
+}
+
+spec fn times_from(responses: [Response], sender: Sender) -> Int {
+  responses.count(response => response.sender == sender)
+}
+
+// How many of the sender's responses are listed under this letter, or with none as individual ones.
+spec fn tally(grouping: Grouping, letter: List<Text>?, sender: Sender) -> Int {
+  if letter is none { return times_from(grouping.individuals, sender) }
+  grouping.campaigns.sum(campaign => if campaign.letter == letter {
+    times_from(campaign.responses, sender)
+  } else {
+    0
+  })
+}
+
+spec fn planned_letter(plan: Plan, at: Int) -> List<Text>? {
+  plan.letters.get(try (try plan.choices.get(at)))
+}
+
+spec fn planned_tally(plan: Plan, writings: [Writing], letter: List<Text>?, sender: Sender) -> Int {
+  range_list(0, writings.size)
+    .count(at => writings[at].sender == sender and planned_letter(plan, at) == letter)
 }
 
 spec fn times_in(responses: [Response], wanted: Response) -> Int {
@@ -38,10 +74,78 @@ fn Grouping.place(edit self, response: Response, letter: Size?) {
       == times_listed(old self, wanted) + if response == wanted { 1 } else { 0 }
   }
 
+  spec heading = if letter is some(number) { (old @campaigns).get(number)?.letter } else { none }
+  claim if letter is some(number) { number < @campaigns.size }
+  claim every other: List<Text>? {
+    every sender: Sender {
+      tally(self, other, sender)
+        == tally(old self, other, sender)
+          + if other == heading and sender == response.sender { 1 } else { 0 }
+    }
+  }
+
+  claim @campaigns.map(campaign => campaign.letter)
+    == (old @campaigns).map(campaign => campaign.letter)
+
   match letter {
     some(number) => @campaigns[number].responses.push(response)
     none => @individuals.push(response)
   }
+}
+
+fn Grouping.by_plan(responses: [Response], plan: Plan) -> Grouping {
+  claim every wanted: Response { times_listed(result, wanted) == times_in(responses, wanted) }
+  claim every letter: List<Text>? {
+    every sender: Sender {
+      tally(result, letter, sender) == planned_tally(plan, writings_of(responses), letter, sender)
+    }
+  }
+
+  claim result.campaigns.map(campaign => campaign.letter) == plan.letters
+
+  var grouping = Grouping { campaigns: plan.letters.map(letter => Campaign { letter }) }
+  for at, response in responses {
+    invariant grouping.campaigns.map(campaign => campaign.letter) == plan.letters
+    invariant every wanted: Response {
+      times_listed(grouping, wanted) == times_in(responses[..at], wanted)
+    }
+
+    invariant every letter: List<Text>? {
+      every sender: Sender {
+        tally(grouping, letter, sender) == range_list(0, at).count(
+          done => writings_of(responses)[done].sender == sender
+            and planned_letter(plan, done) == letter
+        )
+      }
+    }
+
+    grouping.place(response, plan.choices[at])
+  }
+
+  grouping
+}
+
+fn Grouping.sort(edit self) {
+  claim every wanted: Response { times_listed(self, wanted) == times_listed(old self, wanted) }
+  claim every letter: List<Text>? {
+    every sender: Sender {
+      tally(self, letter, sender) == tally(old self, letter, sender)
+    }
+  }
+
+  claim every campaign in @campaigns {
+    any before in old @campaigns { campaign.letter == before.letter }
+  }
+
+  @campaigns.retain(campaign => not campaign.responses.is_empty())
+  @campaigns.sort_by_int(campaign => -senders(campaign.responses).size)
+  for edit campaign in @campaigns { campaign.responses.sort_by(response => response.as_shown()) }
+
+  @individuals.sort_by(response => response.as_shown())
+}
+
+spec fn writings_of(responses: [Response]) -> List<Writing> {
+  responses.map(response => response.writing())
 }
 
 // The campaign with the most senders comes first, and responses are listed by date.
@@ -49,28 +153,41 @@ pub fn Grouping.of(responses: [Response], min_senders: MinSenders) -> Grouping {
   // No response is lost, repeated or altered.
   claim every wanted: Response { times_listed(result, wanted) == times_in(responses, wanted) }
 
-  corpus = Corpus.new(responses)
-  catalog = Catalog.discover(corpus, min_senders)
-  choices = choose_letters(corpus, catalog, min_senders)
-
-  var grouping = Grouping {
-    campaigns: catalog.letters.map(letter => Campaign { letter: letter.paragraphs }),
-  }
-
-  for at, response in responses {
-    invariant every wanted: Response {
-      times_listed(grouping, wanted) == times_in(responses[..at], wanted)
+  // Where they go depends on nothing but their writings.
+  spec writings = writings_of(responses)
+  claim Plan.of(writings, min_senders) returns _
+  claim every letter: List<Text>? {
+    every sender: Sender {
+      tally(result, letter, sender)
+        == planned_tally(Plan.of(writings, min_senders), writings, letter, sender)
     }
-
-    grouping.place(response, choices[at])
   }
 
-  grouping.campaigns.retain(campaign => not campaign.responses.is_empty())
-  grouping.campaigns.sort_by_int(campaign => -senders(campaign.responses).size)
-  for edit campaign in grouping.campaigns {
-    campaign.responses.sort_by(response => response.as_shown())
-  }
-
-  grouping.individuals.sort_by(response => response.as_shown())
+  plan = Plan.of(responses.map(response => response.writing()), min_senders)
+  var grouping = Grouping.by_plan(responses, plan)
+  grouping.sort()
   grouping
+}
+
+// In whatever order the copies are read, each sender has the same number of responses under each
+// letter, and the same number of individual ones.
+pub proof fn order_never_changes_a_count(
+  first: List<Response>,
+  second: List<Response>,
+  min_senders: MinSenders,
+  letter: List<Text>?,
+  sender: Sender,
+) {
+  require is_permutation(first, second)
+  claim if inbox.collect(first) returns a
+      and inbox.collect(second) returns b
+      and Grouping.of(a, min_senders) returns ours
+      and Grouping.of(b, min_senders) returns theirs {
+    tally(ours, letter, sender) == tally(theirs, letter, sender)
+  }
+
+  inbox.collecting_ignores_order(first, second)
+  if inbox.collect(first) returns a and inbox.collect(second) returns b {
+    prove identical(writings_of(a), writings_of(b))
+  }
 }

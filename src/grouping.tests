@@ -1,5 +1,5 @@
 import random
-import ./inbox
+
 import ./samples { birds, bypass, filler, from_everyone, lorries, marsh, sent_by, trains }
 
 fn copies(count: Size, take paragraphs: List<Text>) -> List<List<Text>> {

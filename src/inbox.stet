@@ -308,8 +308,7 @@ pub proof fn two_people_are_never_merged(first: Response, second: Response) {
 // Grouping is given the same texts and senders, in the same order, however the copies are read.
 pub proof fn collecting_ignores_order(first: List<Response>, second: List<Response>) {
   require is_permutation(first, second)
-  claim collect(first).map(kept => grouping_key(kept))
-    == collect(second).map(kept => grouping_key(kept))
+  claim collect(first).map(kept => kept.writing()) == collect(second).map(kept => kept.writing())
 
   attribution.settling_ignores_order(first, second)
   the_keys_ignore_order(
@@ -318,4 +317,6 @@ pub proof fn collecting_ignores_order(first: List<Response>, second: List<Respon
     collect(second),
     attribution.settled(second),
   )
+  prove collect(first).size == collect(second).size
+  prove every at, kept in collect(first) { grouping_key(kept) == grouping_key(collect(second)[at]) }
 }

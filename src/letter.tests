@@ -1,8 +1,9 @@
-import ./samples { birds, filler, from_everyone, marsh, trains }
+import ./samples { birds, filler, from_everyone, marsh, trains, writings }
 
 fn letter_text(texts: [List<Text>]) -> List<Text>? {
   responses = from_everyone(texts)
-  letter = try Letter.behind(List.filled_by(texts.size, at => Size(at)), Corpus.new(responses))
+  letter =
+    try Letter.behind(List.filled_by(texts.size, at => Size(at)), Corpus.new(writings(responses)))
   letter.paragraphs
 }
 
@@ -76,7 +77,7 @@ test "a sender who repeats the letter doesn't make it longer" {
     [[marsh, birds], [marsh, birds]],
     [[marsh.replace("new", "ugly"), birds], [marsh, birds.replace("else", "safe")]],
   )
-  letter = Letter.behind([0, 1, 2], Corpus.new(from_everyone([repeated] + others)))
+  letter = Letter.behind([0, 1, 2], Corpus.new(writings(from_everyone([repeated] + others))))
   expect letter?.paragraphs == [marsh, birds]
   expect letter.map(found => found.word_count()) == "{marsh} {birds}".words().count()
 }

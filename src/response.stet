@@ -41,6 +41,13 @@ pub fn Response.as_grouped(self) -> (Str, Str, [Text]) {
   (version.date, version.author, version.paragraphs)
 }
 
+// All that the search for form letters gets to see of a response.
+pub data Writing { sender: Sender, paragraphs: [Text] }
+
+pub fn Response.writing(self) -> Writing {
+  Writing { sender: @sender, paragraphs: @as_grouped().2 }
+}
+
 // What two copies of one message have in common. Mail servers add headers, banners and footers on
 // the way, so the text only counts where there's no Message-ID.
 pub type Fingerprint =

@@ -1,6 +1,6 @@
 // Texts and helpers that several modules' tests share.
 import ./prose
-import ./response { Response, Sender }
+import ./response { Response, Sender, Writing }
 
 pub const marsh = "I oppose the new road because it would drain the last salt marsh on our coast."
 pub const birds = "Thousands of wading birds winter there, and they have nowhere else to go."
@@ -18,6 +18,10 @@ pub fn sent_by(name: Str, text: Str) -> Response {
 // Returns a response for each list of paragraphs, each from a different person.
 pub fn from_everyone(texts: [List<Text>]) -> List<Response> {
   List.filled_by(texts.size, at => sent_by("sender{at}", texts[at].join("\n\n")))
+}
+
+pub fn writings(responses: [Response]) -> List<Writing> {
+  responses.map(response => response.writing())
 }
 
 // Returns a paragraph that has no word in common with one on another topic.
