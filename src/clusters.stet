@@ -43,21 +43,40 @@ fn SharedText.alike(self, seed: Size, is_taken: [Bool]) -> List<Size> {
   })
 }
 
+pub spec fn has_one_from_each(cluster: [Size], corpus: Corpus) -> Bool {
+  (every member in cluster { member < corpus.responses.size })
+    and cluster.all_distinct(member => corpus.responses[member].sender)
+}
+
+fn one_from_each(members: [Size], corpus: Corpus) -> List<Size> {
+  claim has_one_from_each(result, corpus)
+
+  var by_sender = Map<Sender, Size>()
+  for member in members {
+    invariant every sender, kept in by_sender { corpus.responses.get(kept)?.sender == sender }
+
+    by_sender[corpus.responses[member].sender] = member
+  }
+
+  by_sender.values()
+}
+
 // Returns the clusters, largest first. Each lists one response from each of its senders.
 pub fn find(corpus: Corpus, min_senders: MinSenders) -> List<List<Size>> {
-  claim every cluster in result { cluster.size >= min_senders }
+  claim every cluster in result {
+    cluster.size >= min_senders and has_one_from_each(cluster, corpus)
+  }
 
   shared = SharedText.new(corpus, min_senders)
   var clusters = List<List<Size>>(), is_taken = List.filled(corpus.responses.size, false)
   for seed in 0..corpus.responses.size {
     if is_taken[seed] { continue }
     members = shared.alike(seed, is_taken)
-    var by_sender = Map<Sender, Size>()
-    for member in members { by_sender[corpus.responses[member].sender] = member }
-    if by_sender.size < min_senders { continue }
+    voters = one_from_each(members, corpus)
+    if voters.size < min_senders { continue }
 
     for member in members { is_taken[member] = true }
-    clusters.push(by_sender.values())
+    clusters.push(voters)
   }
 
   clusters.sorted_by(cluster => -cluster.size)
