@@ -1,7 +1,7 @@
 // The form letters that were discovered, and which of them a response is a copy of.
 import ./clusters
 import ./corpus { Corpus, MinSenders, Phrase, phrase_words }
-import ./letter { Letter, min_letter_words }
+import ./letter { Letter, has_only_shared_wording, min_letter_words }
 
 pub type Catalog {
   pub readonly letters: List<Letter> = [],
@@ -49,6 +49,10 @@ fn Catalog.add(edit self, take letter: Letter) {
 }
 
 pub fn Catalog.discover(corpus: Corpus, min_senders: MinSenders) -> Catalog {
+  claim every found in result.letters {
+    every paragraph in found.paragraphs { has_only_shared_wording(paragraph, corpus.responses) }
+  }
+
   var catalog = Catalog {}
   for cluster in clusters.find(corpus, min_senders) {
     letter = Letter.behind(cluster, corpus) else continue

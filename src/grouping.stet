@@ -2,6 +2,7 @@
 import ./catalog { Catalog }
 import ./corpus { Corpus, MinSenders }
 import ./inbox
+import ./letter { has_only_shared_wording }
 import ./response { Response, Sender, Writing, senders }
 
 pub data Campaign { letter: List<Text>, responses: List<Response> = [] }
@@ -28,6 +29,10 @@ fn choose_letters(corpus: Corpus, catalog: Catalog, min_senders: MinSenders) -> 
 data Plan { letters: List<List<Text>>, choices: List<Size?> }
 
 fn Plan.of(writings: [Writing], min_senders: MinSenders) -> Plan {
+  claim every text in result.letters {
+    every paragraph in text { has_only_shared_wording(paragraph, writings) }
+  }
+
   corpus = Corpus.new(writings)
   catalog = Catalog.discover(corpus, min_senders)
   Plan {
@@ -152,6 +157,13 @@ spec fn writings_of(responses: [Response]) -> List<Writing> {
 pub fn Grouping.of(responses: [Response], min_senders: MinSenders) -> Grouping {
   // No response is lost, repeated or altered.
   claim every wanted: Response { times_listed(result, wanted) == times_in(responses, wanted) }
+
+  // A letter has no wording that only one sender used.
+  claim every campaign in result.campaigns {
+    every paragraph in campaign.letter {
+      has_only_shared_wording(paragraph, writings_of(responses))
+    }
+  }
 
   // Where they go depends on nothing but their writings.
   spec writings = writings_of(responses)

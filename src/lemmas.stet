@@ -88,3 +88,15 @@ pub proof fn words_around_gap(first: [u8], gap: [u8], second: [u8]) {
   words_around(first + gap[..last], gap[last], second)
   if last > 0 { words_around_gap(first, gap[..last], []) }
 }
+
+pub proof fn joined_words_read_back(words: [[u8]]) {
+  require every word in words { is_word(word) }
+  claim words.join(" ").word_list() == words
+
+  if words.size > 0 {
+    last = words.size - 1
+    one_word(words[last])
+    joined_words_read_back(words[..last])
+    words_around(words[..last].join(" "), ' ', words[last])
+  }
+}

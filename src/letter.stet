@@ -1,6 +1,12 @@
 // Works out the form letter behind a cluster. Nobody may have sent it unchanged, so it's taken from
 // the most typical response, less any wording that most of the cluster doesn't share.
-import ./corpus { Corpus, Phrase, phrase_words, unquoted }
+part proofs/letter
+
+import ./clusters { has_one_from_each }
+import ./corpus { Corpus, Phrase, phrase_words, unquoted, words_of }
+import ./lemmas
+import ./prose
+import ./response { Writing }
 
 // Stands in a letter's text where its senders wrote different things.
 pub const blank = "___"
@@ -17,20 +23,53 @@ pub type Letter {
   pub readonly phrases: List<Phrase?>,
 }
 
-// Returns what more than half of the cluster's responses have.
-fn majority<T: Key + Copy + Owned>(cluster: [Size], items_of: fn(Size) -> List<T>) -> Set<T> {
+spec fn has_run_of(words: [[u8]], run: [[u8]]) -> Bool {
+  any at in 0..=words.size - run.size { words[at..at + run.size] == run }
+}
+
+// Whether two different people wrote these words in a row, not counting what they quoted.
+spec fn is_shared(run: [[u8]], writings: [Writing]) -> Bool {
+  any a in writings {
+    any b in writings {
+      a.sender != b.sender and has_run_of(words_of(a), run) and has_run_of(words_of(b), run)
+    }
+  }
+}
+
+// Whether every word of the paragraph is shared, and so are any two, three or four in a row that
+// have no blank among them.
+pub spec fn has_only_shared_wording(paragraph: [u8], writings: [Writing]) -> Bool {
+  opaque
+  words = paragraph.word_list()
+  every start in 0..words.size {
+    every end in start + 1..=min(start + 4, words.size) {
+      words[start..end].has(blank) or is_shared(words[start..end], writings)
+    }
+  }
+}
+
+// Returns what more than half of the lists have.
+fn majority<T: Key + Copy + Owned>(lists: [[T]]) -> Set<T> {
+  claim every item in result { 2 * lists.count(list => list.has(item)) > lists.size }
+
   var votes = Map<T, Int>()
-  for member in cluster {
-    for item in Set.of(items_of(member)) { votes.increment(item) }
+  for at, list in lists {
+    invariant every item: T {
+      (votes.get(item) else 0) == lists[..at].count(done => done.has(item))
+    }
+
+    for item in Set.of(list) { votes.increment(item) }
   }
 
-  votes.retain((_, count) => 2 * count > cluster.size)
+  votes.retain((_, count) => 2 * count > lists.size)
   Set.of(votes.keys())
 }
 
 // Gives each paragraph with the number of times that it came before, so that a repeat gets a vote
 // of its own. A letter may have a refrain, but someone who pastes it twice mustn't make it longer.
 fn with_repeats(paragraphs: [Text]) -> List<(Text, Int)> {
+  claim result.map(numbered => numbered.0) == paragraphs
+
   var seen = Map<Text, Int>(), numbered = List<(Text, Int)>()
   for paragraph in paragraphs {
     numbered.push((paragraph, seen.get(paragraph) else 0))
@@ -47,11 +86,34 @@ fn surplus_words(paragraphs: [(Text, Int)], agreed: Set<(Text, Int)>) -> List<Bo
   })
 }
 
+spec fn is_in_a_phrase(first: Int, last: Int, is_marked: [Bool]) -> Bool {
+  any at, marked in is_marked { marked and at <= first and last < at + phrase_words }
+}
+
+// Whether every few words in a row that are in one stretch are also in one marked phrase.
+spec fn are_stretches(numbers: [Size?], is_marked: [Bool]) -> Bool {
+  numbers.size == is_marked.size + phrase_words - 1 and every first in 0..numbers.size {
+    every last in first..min(first + phrase_words, numbers.size) {
+      if numbers[first] is not none and numbers[first] == numbers[last] {
+        is_in_a_phrase(first, last, is_marked)
+      }
+    }
+  }
+}
+
 // A stretch is a series of words whose phrases are all marked. Given a mark for each phrase of a
 // text, returns the number of the stretch that each word is in.
 fn stretches(is_marked: [Bool]) -> List<Size?> {
+  claim are_stretches(result, is_marked)
+
   var numbers = List<Size?>.filled(is_marked.size + phrase_words - 1, none), start: Size = 0
   for at, marked in is_marked {
+    invariant are_stretches(numbers, is_marked)
+    invariant start <= at and every done in start..at { is_marked[done] }
+    invariant every word, number in numbers {
+      if number is some(begins) { begins <= word < at + phrase_words - 1 }
+    }
+
     if not marked {
       start = at + 1
       continue
@@ -70,18 +132,62 @@ fn is_personal(stretch_of_word: [Size?]) -> Bool {
   shared < 2 or (shared < phrase_words and 3 * shared < stretch_of_word.size)
 }
 
+// Whether every few words in a row that are in one stretch are shared.
+spec fn has_shared_stretches(words: [[u8]], stretch_of_word: [Size?], writings: [Writing]) -> Bool {
+  words.size == stretch_of_word.size and every first in 0..words.size {
+    every last in first..min(first + 4, words.size) {
+      if stretch_of_word[first] is not none and stretch_of_word[first] == stretch_of_word[last] {
+        is_shared(words[first..last + 1], writings)
+      }
+    }
+  }
+}
+
+// Whether `kept` has just blanks, and words from the places that `sources` gives. Those that are
+// side by side were so in the text too, in one stretch.
+spec fn is_excerpt(kept: [[u8]], sources: [Int], words: [[u8]], stretch_of_word: [Size?]) -> Bool {
+  sources.size == kept.size
+    and (every at, word in kept {
+      word == blank
+        or (words.get(sources[at]) == word and stretch_of_word.get(sources[at]) is some(some(_)))
+    })
+    and every at in 1..kept.size {
+      kept[at - 1] == blank
+        or kept[at] == blank
+        or (sources[at] == sources[at - 1] + 1
+          and stretch_of_word.get(sources[at]) == stretch_of_word.get(sources[at - 1]))
+    }
+}
+
 // Returns the paragraph with a blank for the words in no stretch. A blank also goes where two
 // stretches meet, since the writer left something out there.
-fn blanked(paragraph: Str, stretch_of_word: [Size?]) -> Text {
+fn blanked(paragraph: Str, stretch_of_word: [Size?], writings: ProofOnly<List<Writing>>) -> Text {
+  proved require has_shared_stretches(paragraph.word_list(), stretch_of_word, writings)
+  claim has_only_shared_wording(result, writings)
+
+  proof a_blank_is_shared(writings)
   if is_personal(stretch_of_word) { return blank }
+  words = paragraph.words().list()
   var kept = List<Str>()
-  for at, word in paragraph.words().list() {
-    is_shared = stretch_of_word[at] is not none
+  spec var sources = List<Int>()
+  for at, word in words {
+    invariant is_excerpt(kept, sources, words, stretch_of_word)
+    invariant kept.last() is none or kept.last() == blank or sources.last() == at - 1
+
+    is_common = stretch_of_word[at] is not none
     is_boundary = at > 0 and stretch_of_word[at] != stretch_of_word[at - 1]
-    if (is_boundary or not is_shared) and kept.last() != blank { kept.push(blank) }
-    if is_shared { kept.push(word) }
+    if (is_boundary or not is_common) and kept.last() != blank {
+      kept.push(blank)
+      spec sources += [at]
+    }
+
+    if is_common {
+      kept.push(word)
+      spec sources += [at]
+    }
   }
 
+  proof an_excerpt_is_shared(kept, sources, paragraph, stretch_of_word, writings)
   kept.join(" ")
 }
 
@@ -109,10 +215,103 @@ pub fn Letter.word_count(self) -> Int { @words_in(_ => true) }
 
 pub fn Letter.phrase_set(self) -> Set<Phrase> { Set.of(@phrases.filter_map(slot => slot)) }
 
+fn agreed_phrases_of(cluster: [Size], corpus: Corpus) -> Set<Phrase> {
+  proved require cluster.size >= 2 and has_one_from_each(cluster, corpus)
+  claim every phrase in result { is_shared_phrase(phrase, corpus) }
+
+  lists = cluster.map(member => corpus.phrases[member][..])
+  agreed = majority(lists)
+  prove every phrase in agreed { is_shared_phrase(phrase, corpus) } by {
+    two_have_it(lists, phrase)
+  }
+
+  agreed
+}
+
+fn agreed_paragraphs_of(cluster: [Size], corpus: Corpus) -> Set<(Text, Int)> {
+  proved require cluster.size >= 2 and has_one_from_each(cluster, corpus)
+  claim every numbered in result { has_only_shared_wording(numbered.0, corpus.responses) }
+
+  texts = cluster.map(member => with_repeats(unquoted(corpus.responses[member])))
+  lists = texts.map(text => text[..])
+  agreed = majority(lists)
+  prove every at, list in lists {
+    every numbered in list { has_paragraph(corpus.responses[cluster[at]], numbered.0) }
+  }
+
+  prove every numbered in agreed { has_only_shared_wording(numbered.0, corpus.responses) } by {
+    two_have_it(lists, numbered)
+    a_common_paragraph_is_shared(numbered.0, corpus.responses)
+  }
+
+  agreed
+}
+
+// Returns the phrase at each word of the typical response, or none if it's not in the letter.
+fn kept_phrases(used: [Phrase], agreed: Set<Phrase>, is_surplus: [Bool]) -> List<Phrase?> {
+  claim result.size == used.size
+    and every at, slot in result { slot is none or agreed.has(used[at]) }
+
+  var phrases = List<Phrase?>()
+  for at, phrase in used {
+    is_kept = agreed.has(phrase) and not is_surplus[at..at + phrase_words].has(true)
+    phrases.push(if is_kept { phrase } else { none })
+  }
+
+  phrases
+}
+
+// Returns the letter's paragraphs, with a blank for each one that's the sender's own.
+fn outline_of(
+  paragraphs: [(Text, Int)],
+  agreed: Set<(Text, Int)>,
+  stretch_of_word: [Size?],
+  writings: ProofOnly<List<Writing>>,
+) -> List<Text> {
+  proved require every numbered in agreed { has_only_shared_wording(numbered.0, writings) }
+  proved require has_shared_stretches(
+    paragraphs.flat_map(numbered => numbered.0.word_list()),
+    stretch_of_word,
+    writings,
+  )
+  claim every paragraph in result { has_only_shared_wording(paragraph, writings) }
+
+  var outline = List<Text>(), start = 0
+  for at, numbered in paragraphs {
+    invariant start == paragraphs[..at].flat_map(done => done.0.word_list()).size
+    invariant every paragraph in outline { has_only_shared_wording(paragraph, writings) }
+
+    end = start + numbered.0.words().count()
+    proof piece_in_place(paragraphs, at, each => each.0.word_list())
+    proof part_has_shared_stretches(
+      paragraphs.flat_map(each => each.0.word_list()),
+      stretch_of_word,
+      start,
+      end,
+      writings,
+    )
+    outline.push(
+      if agreed.has(numbered) {
+        numbered.0
+      } else {
+        blanked(numbered.0, stretch_of_word[start..end], writings)
+      }
+    )
+    start = end
+  }
+
+  outline
+}
+
 // Returns none if what the cluster shares is too slight to be a form letter.
 pub fn Letter.behind(cluster: [Size], corpus: Corpus) -> Letter? {
-  agreed_phrases = majority(cluster, member => corpus.phrases[member])
-  agreed_paragraphs = majority(cluster, member => with_repeats(unquoted(corpus.responses[member])))
+  proved require cluster.size >= 2 and has_one_from_each(cluster, corpus)
+  claim if result is some(found) {
+    every paragraph in found.paragraphs { has_only_shared_wording(paragraph, corpus.responses) }
+  }
+
+  agreed_phrases = agreed_phrases_of(cluster, corpus)
+  agreed_paragraphs = agreed_paragraphs_of(cluster, corpus)
   typical = try cluster.max_by(
     member => (
       Set.of(corpus.phrases[member]).count(phrase => agreed_phrases.has(phrase)),
@@ -123,26 +322,27 @@ pub fn Letter.behind(cluster: [Size], corpus: Corpus) -> Letter? {
   )
 
   paragraphs = with_repeats(unquoted(corpus.responses[typical]))
-  is_surplus = surplus_words(paragraphs, agreed_paragraphs)
-  var phrases = List<Phrase?>()
-  for at, phrase in corpus.phrases[typical] {
-    is_kept = agreed_phrases.has(phrase) and not is_surplus[at..at + phrase_words].has(true)
-    phrases.push(if is_kept { phrase } else { none })
-  }
-
-  stretch_of_word = stretches(phrases.map(slot => slot is not none))
+  phrases = kept_phrases(
+    corpus.phrases[typical],
+    agreed_phrases,
+    surplus_words(paragraphs, agreed_paragraphs),
+  )
+  is_marked = phrases.map(slot => slot is not none)
+  stretch_of_word = stretches(is_marked)
   runs = stretch_of_word.chunks_by(stretch => stretch)
   if not runs.any(run => run[0] is not none and run.size >= min_letter_words) { return none }
 
-  var outline = List<Text>(), start = 0
-  for (paragraph, repeats) in paragraphs {
-    end = start + paragraph.words().count()
-    is_agreed = agreed_paragraphs.has((paragraph, repeats))
-    outline.push(
-      if is_agreed { paragraph } else { blanked(paragraph, stretch_of_word[start..end]) }
-    )
-    start = end
-  }
+  prove is_marked.size > 0
+  proof stretches_are_shared(corpus, typical, is_marked, stretch_of_word)
+  proof flat_map_same(
+    paragraphs,
+    numbered => numbered.0.word_list(),
+    unquoted(corpus.responses[typical]),
+    paragraph => paragraph.word_list(),
+  )
+  prove paragraphs.flat_map(numbered => numbered.0.word_list())
+    == words_of(corpus.responses[typical])
+  outline = outline_of(paragraphs, agreed_paragraphs, stretch_of_word, proof_only(corpus.responses))
 
   // A lone paragraph among people's own is likelier to be a question that they're all answering,
   // or their employer's disclaimer.
