@@ -29,13 +29,22 @@ fn read_ignored(file: cli.File?) -> List<Text> {
   if file is some(named) { prose.paragraphs(io.read_text(named.path())) } else { [] }
 }
 
+fn copy_of(message: mailbox.Message, file_name: Str, ignored: [Text]) -> Response {
+  // Only whole paragraphs that are word for word in the list are left out.
+  spec decoded = Response.decode(message.bytes, "{file_name}:{message.line_number}")
+  claim result == Response {
+    ..decoded,
+    paragraphs: decoded.paragraphs.filter(paragraph => not ignored.has(paragraph)),
+  }
+
+  var response = Response.decode(message.bytes, "{file_name}:{message.line_number}")
+  response.paragraphs.retain(paragraph => not ignored.has(paragraph))
+  response
+}
+
 fn read_mailbox(edit copies: List<Response>, file: cli.FileOrDash, ignored: [Text]) {
   reader = io.reader_or_stdin(file.path())
-  for message in mailbox.split(reader.read_all()) {
-    var response = Response.decode(message.bytes, "{file.text()}:{message.line_number}")
-    response.paragraphs.retain(paragraph => not ignored.has(paragraph))
-    copies.push(response)
-  }
+  copies += mailbox.split(reader.read_all()).map(message => copy_of(message, file.text(), ignored))
 }
 
 fn log_summary(responses: [Response]) {

@@ -90,6 +90,15 @@ test "a footer on every message looks like a campaign until it's ignored" with s
   })
 }
 
+test "a paragraph that differs at all from an ignored one is kept" with scenarios {
+  own = each("{marsh} No.", marsh.replace(".", ""), marsh.upper_ascii())
+  with_tool(() => {
+    scenarios.write_file("footer.txt", marsh)
+    expect sheet_of("- --ignore footer.txt", mail("ann", 1, [own, marsh])).map(row => row.text)
+      == [own]
+  })
+}
+
 type Habit = copies | sends_twice | adds_a_story | changes_a_word | writes_their_own
 data Person { is_in_favor: Bool, habit: Habit = :copies, is_in_both_mailboxes: Bool = false }
 

@@ -109,8 +109,19 @@ fn Passage.finding(self) -> Finding? {
   }
 }
 
+spec fn names_omission(found: [Finding], at: Int) -> Bool {
+  found.any(
+    finding => finding.kind == :omitted
+      and finding.paragraphs is [text]
+      and text == "paragraph " + signed_decimal(at + 1)
+  )
+}
+
 fn omissions(paragraphs: [Text], letter: [Text], passages: [Passage]) -> List<Finding> {
   claim every finding in result { finding.kind == :omitted }
+  claim every at, source in letter {
+    paragraphs.has(source) or reworks(passages, source) or names_omission(result, at)
+  }
 
   var omitted = List<Finding>()
   for at, source in letter {
@@ -124,6 +135,16 @@ fn omissions(paragraphs: [Text], letter: [Text], passages: [Passage]) -> List<Fi
 // Whether the findings give the whole paragraph as the sender's own.
 pub spec fn credits(found: [Finding], paragraph: Text) -> Bool {
   found.any(finding => finding.kind is :added | :edited and finding.paragraphs.has(paragraph))
+}
+
+// Whether the findings show all that the passage changed, if it did more than move the breaks.
+spec fn shows(found: [Finding], passage: Passage) -> Bool {
+  passage.written.join(" ") == passage.original.join(" ")
+    or found.any(
+      finding => finding.kind == :edited
+        and finding.paragraphs == passage.written
+        and describes(finding, passage.original)
+    )
 }
 
 // Returns how the response differs from the letter, which is empty for an individual response.
@@ -149,6 +170,15 @@ pub fn findings(response: Response, letter: [Text]) -> List<Finding> {
     }
   }
 
+  // Leaving out a part of the letter is a change too.
+  claim every at, source in letter {
+    response.paragraphs.has(source) or names_omission(result, at) or any passage: Passage {
+      passage.original.has(source)
+        and is_drawn_from(passage, response.paragraphs, letter)
+        and shows(result, passage)
+    }
+  }
+
   // Each warning is passed on.
   claim every text in response.warnings {
     result.any(finding => finding.kind == :warning and finding.paragraphs == [text])
@@ -163,6 +193,11 @@ pub fn findings(response: Response, letter: [Text]) -> List<Finding> {
     if holds(passages, text) {
       credits(found, text) or is_reflowed(text, response.paragraphs, letter)
     }
+  }
+
+  prove every passage in passages {
+    is_drawn_from(passage, response.paragraphs, letter)
+      and (passage.original.is_empty() or shows(found, passage))
   }
 
   found += omissions(response.paragraphs, letter, passages)

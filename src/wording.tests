@@ -34,6 +34,7 @@ test "a paragraph that was left out is named" {
     Finding { kind: :added, paragraphs: ["I don't care about the wildlife."] },
     Finding { kind: :omitted, paragraphs: ["paragraph 2"] },
   ]
+  expect found_in(birds) == [Finding { kind: :omitted, paragraphs: ["paragraph 1"] }]
 }
 
 test "filling in a blank removes nothing" {
