@@ -52,7 +52,8 @@
 - A letter needs ten words in a row. It also has to have two adjacent paragraphs of seven words or
   more, or be over half of most of those responses, or be three quarters of one in ten of them.
 - A text that only shortens, combines or extends more popular letters isn't another campaign, unless
-  it keeps no more than half of any of them, or is over four times as long.
+  it keeps no more than half of any of them, or is over four times as long. With ten new words or
+  more, it also has to keep three quarters of one to stay in that campaign.
 - A response joins the one letter that it matches best, if it has over half of that letter's words.
 
 ### Output

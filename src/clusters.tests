@@ -21,6 +21,12 @@ test "two letters that share a paragraph stay apart" {
   expect clustered(responses) == [[0, 2], [1, 3]]
 }
 
+test "it takes two thirds of the phrases to be alike" {
+  long: List<Text> = [filler("a", 15)]  // This has 12 phrases.
+  expect clustered(from_everyone([long, long, [filler("a", 11)]])) == [[0, 1, 2]]
+  expect clustered(from_everyone([long, long, [filler("a", 10)]])) == [[0, 1]]
+}
+
 test "one person who writes again and again isn't a cluster" {
   expect clustered(List.filled(5, sent_by("ann", marsh))).is_empty()
 }

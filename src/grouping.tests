@@ -58,6 +58,48 @@ test "a disclaimer doesn't make a campaign of people's own letters" {
     .is_empty()
 }
 
+test "a response has to have over half of a letter to join it" {
+  letter: List<Text> = [filler("a", 20)]
+  (word_count, members) = each((10, 3), (11, 4))
+  expect campaigns_in(copies(3, letter) + copies(1, [filler("a", word_count)]))
+    == [(letter, members)]
+}
+
+test "a shortened letter is a campaign of its own if it keeps no more than half" {
+  letter: List<Text> = [filler("a", 40)]
+  half: List<Text> = [filler("a", 20)]
+  expect campaigns_in(copies(5, letter) + copies(3, [filler("a", 21)])) == [(letter, 8)]
+  expect campaigns_in(copies(5, letter) + copies(3, half)) == [(letter, 5), (half, 3)]
+}
+
+test "an extended letter is a campaign of its own if it keeps under three quarters" {
+  letter: List<Text> = [filler("a", 40)]
+  rewritten: List<Text> = [filler("a", 29), filler("b", 40)]
+  expect campaigns_in(copies(5, letter) + copies(3, [filler("a", 30), filler("b", 40)]))
+    == [(letter, 8)]
+  expect campaigns_in(copies(5, letter) + copies(3, rewritten)) == [(letter, 5), (rewritten, 3)]
+}
+
+test "a letter is withdrawn if too many of its senders match another better" {
+  (a, b, c) = (filler("a", 12), filler("b", 12), filler("c", 12))
+  grouping = Grouping.of(from_everyone([[a, c], [a, c], [a, b, c], [b, c]]), 2)
+  expect grouping.campaigns.map(campaign => campaign.letter) == [[a, c]]
+  expect grouping.individuals.map(response => response.paragraphs) == [[b, c]]
+}
+
+test "every campaign has enough senders, and a letter of its own" (seed: u64) {
+  var rng = random.new(seed)
+  min_senders = 2 + rng.below(2)
+  responses = List.filled_by(12, _ => {
+    topics = ["a", "b", "c", "d", "e"].filter(_ => rng.below(5) < 3)
+    sent_by("sender{rng.below(9)}", topics.map(topic => filler(topic, 12)).join("\n\n"))
+  })
+
+  campaigns = Grouping.of(responses, min_senders).campaigns
+  expect campaigns.all(campaign => senders(campaign.responses).size >= min_senders)
+  expect Set.of(campaigns.map(campaign => campaign.letter)).size == campaigns.size
+}
+
 // Returns a copy of one of a few messages. Copies may differ in any part but the address and ID.
 fn random_copy(edit rng: random.Rng) -> Response {
   name = ["Ann", "ANN", "Bob", "Cy"][rng.below(4)]

@@ -45,6 +45,18 @@ test "a stock phrase isn't a letter" {
   expect letter_text(List.filled(3, ["No thanks.", "Sent from my phone"])) is none
 }
 
+test "a letter needs ten words in a row" {
+  expect letter_text(List.filled(3, [filler("a", 9)])) is none
+  expect letter_text(List.filled(3, [filler("a", 10)])) == [filler("a", 10)]
+}
+
+test "each paragraph of a run needs seven words" {
+  word_count = each(6, 7)
+  texts: List<List<Text>> =
+    ["a", "b", "c"].map(topic => [filler(topic, 90), marsh, filler("short", word_count)])
+  expect (letter_text(texts) is not none) == (word_count == 7)
+}
+
 test "among long personal texts, it takes a run of paragraphs to make a letter" {
   topics: List<Text> = ["a", "b", "c"]
   expect letter_text(topics.map(topic => [filler(topic, 90), marsh])) is none
