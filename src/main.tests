@@ -70,6 +70,14 @@ fn mail(author: Str, id: Int, paragraphs: [Text]) -> Text {
   "From {author} Mon Jan  4 10:00:00 2027\n{header}\n\n{paragraphs.join("\n\n")}\n\n"
 }
 
+test "the summary counts the responses that have a warning" with scenarios {
+  input = mail("ann", 1, ["No."]) + mail("ann", 1, ["No.", "Scanned."]) + mail("bob", 2, ["Yes."])
+  with_tool(() => {
+    expect run_command("-", input: input).stderr
+      == "mailsort: 3 read, 1 merged as duplicates, 1 with warnings\n"
+  })
+}
+
 test "a spreadsheet can't run a sender's text as a formula" with scenarios {
   with_tool(() => {
     expect sheet_of("-", mail("ann", 1, ["=1+1"]))[0].text == "'=1+1"

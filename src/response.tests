@@ -43,6 +43,27 @@ test "the same words come out of each encoding" {
   expect response.warnings.is_empty()
 }
 
+test "words are only joined across lines where the message says so" {
+  response = decoded(
+    each(
+      "Content-Type: text/plain; format=flowed\n\nnot \nable\n-- \nAnn",
+      "Content-Type: text/plain; delsp=yes\n\nnot \nable\n-- \nAnn",
+      "Content-Type: text/plain; format=flowed; delsp=yes\n\nnot  \nable\n-- \nAnn",
+      "Content-Type: text/html\n\nnot<br>able<td>--</td>Ann",
+    )
+  )
+  expect response.paragraphs == ["not able -- Ann"]
+}
+
+test "HTML's headings and blank lines end paragraphs, and its scripts aren't text" {
+  response = decoded("Content-Type: text/html\n\n<h1>Road</h1>No.<script>x()</script><br><br>Ann")
+  expect response.paragraphs == ["Road", "No.", "Ann"]
+}
+
+test "an attachment with no name is known by its type" {
+  expect decoded("Content-Type: image/png\n\nPNG").warnings == ["See the attachment: image/png"]
+}
+
 test "one version of the text is read, and attachments are named" {
   response = decoded("""
     Content-Type: multipart/mixed; boundary=outer
@@ -91,10 +112,15 @@ fn is_same_sender(first: Str, second: Str) -> Bool {
 test "a sender is known by their address, however it's written" {
   expect is_same_sender("From: Ann <ANN@a.org>", "From: ann@a.org\nReply-To: ann@a.org")
   expect not is_same_sender("From: Ann <ann@a.org>", "From: Ann <ann@b.org>")
+  expect is_same_sender(
+    "From: act@c.org\nReply-To: ANN@a.org",
+    "From: act@c.org\nReply-To: ann@a.org",
+  )
 }
 
 test "people who write through a campaign's site are told apart" {
-  expect not is_same_sender("From: Ann <no-reply@c.org>", "From: Bob <no-reply@c.org>")
+  user = each("no-reply", "NoReply", "do_not_reply", "do.not.reply")
+  expect not is_same_sender("From: Ann <{user}@c.org>", "From: Bob <{user}@c.org>")
   expect not is_same_sender(
     "From: act@c.org\nReply-To: a@a.org",
     "From: act@c.org\nReply-To: b@a.org",

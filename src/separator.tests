@@ -29,6 +29,7 @@ test "a sentence isn't a separator, even above a header" {
     "From - and I mean this - the start",
     "From NOW ON NO MORE",
     "From Ann",
+    "From Ann Until Jan 4 10:00 2027",
     "From: ann@example.org",
   )
   expect not splits(line, each("From: ann@example.org\nDate: today\n", "and so on", ""))
@@ -43,4 +44,5 @@ test "a separator needs a header below it" {
 
 test "a signature that gives an address isn't a separator" {
   expect not splits("From ann@example.org", "Phone: 555 0100\n\nFrom: the marsh")
+  expect not splits("From ann@example.org", "Phone: 555 0100")
 }
