@@ -25,6 +25,7 @@ test "it takes two thirds of the phrases to be alike" {
   long: List<Text> = [filler("a", 15)]  // This has 12 phrases.
   expect clustered(from_everyone([long, long, [filler("a", 11)]])) == [[0, 1, 2]]
   expect clustered(from_everyone([long, long, [filler("a", 10)]])) == [[0, 1]]
+  expect clustered(from_everyone([[filler("a", 10)], long, long])) == [[1, 2]]
 }
 
 test "one person who writes again and again isn't a cluster" {
