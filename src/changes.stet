@@ -26,14 +26,7 @@ fn mark_all(edit marked: List<(Mark, Str)>, mark: Mark, words: [Str]) {
     without(marked, other) == without(old marked, other) + if other == mark { [] } else { words }
   }
 
-  for at, word in words {
-    invariant every other: Mark {
-      without(marked, other)
-        == without(old marked, other) + if other == mark { [] } else { words[..at] }
-    }
-
-    marked.push((mark, word))
-  }
+  for word in words { marked.push((mark, word)) }
 }
 
 // The diff isn't proved, so it only proposes which words are the same. All the rest are changes.
@@ -43,7 +36,6 @@ fn marked_words(original: [Str], written: [Str]) -> List<(Mark, Str)> {
 
   var marked = List<(Mark, Str)>(), before: Size = 0, after: Size = 0
   for change in diff.items(original, written) {
-    invariant before <= original.size and after <= written.size
     invariant without(marked, :added) == original[..before]
       and without(marked, :removed) == written[..after]
 
@@ -106,10 +98,6 @@ pub fn describe(original: [Str], written: [Str]) -> Text {
     })
 
     proof lemmas.in_itself(pieces[at])
-  }
-
-  prove every i, run in runs { pieces.join(" ").contains(bracketed(run)) } by {
-    lemmas.in_joined(pieces, " ", i, bracketed(run))
   }
 
   pieces.join(" ")

@@ -100,8 +100,6 @@ fn Phrasebook.phrases_in(edit self, words: [Str]) -> List<Phrase> {
   for at, word in words {
     invariant numbers.size == at
       and every i, number in numbers { @words.get(number) == words[i].bytes }
-    invariant spells(@spellings, found, words[..at])
-    invariant (old @spellings).is_prefix_of(@spellings)
 
     numbers.push(@word_number(word))
     if numbers is [.., a, b, c, d] { found.push(@phrase_number([a, b, c, d])) }

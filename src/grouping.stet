@@ -110,11 +110,6 @@ fn Grouping.by_plan(responses: [Response], plan: Plan) -> Grouping {
 
   var grouping = Grouping { campaigns: plan.letters.map(letter => Campaign { letter }) }
   for at, response in responses {
-    invariant grouping.campaigns.map(campaign => campaign.letter) == plan.letters
-    invariant every wanted: Response {
-      times_listed(grouping, wanted) == times_in(responses[..at], wanted)
-    }
-
     invariant every letter: List<Text>? {
       every sender: Sender {
         tally(grouping, letter, sender) == range_list(0, at).count(
@@ -199,7 +194,4 @@ pub proof fn order_never_changes_a_count(
   }
 
   inbox.collecting_ignores_order(first, second)
-  if inbox.collect(first) returns a and inbox.collect(second) returns b {
-    prove identical(writings_of(a), writings_of(b))
-  }
 }

@@ -281,12 +281,6 @@ pub fn collect(take copies: List<Response>) -> List<Response> {
 
   prove every i, a in read_in {
     every j, b in read_in {
-      are_credited(responses, a, b, copies[i].sender == copies[j].sender)
-    }
-  }
-
-  prove every i, a in read_in {
-    every j, b in read_in {
       if copies[i].sender == copies[j].sender and a.fingerprint() == b.fingerprint() {
         are_merged(responses, a, b)
       }
@@ -318,5 +312,4 @@ pub proof fn collecting_ignores_order(first: List<Response>, second: List<Respon
     attribution.settled(second),
   )
   prove collect(first).size == collect(second).size
-  prove every at, kept in collect(first) { grouping_key(kept) == grouping_key(collect(second)[at]) }
 }

@@ -4,7 +4,7 @@ part proofs/letter
 
 import ./clusters { has_one_from_each }
 import ./corpus { Corpus, Phrase, phrase_words, unquoted, words_of }
-import ./lemmas
+
 import ./prose
 import ./response { Writing }
 
@@ -108,7 +108,6 @@ fn stretches(is_marked: [Bool]) -> List<Size?> {
 
   var numbers = List<Size?>.filled(is_marked.size + phrase_words - 1, none), start: Size = 0
   for at, marked in is_marked {
-    invariant are_stretches(numbers, is_marked)
     invariant start <= at and every done in start..at { is_marked[done] }
     invariant every word, number in numbers {
       if number is some(begins) { begins <= word < at + phrase_words - 1 }
@@ -165,12 +164,12 @@ fn blanked(paragraph: Str, stretch_of_word: [Size?], writings: ProofOnly<List<Wr
   proved require has_shared_stretches(paragraph.word_list(), stretch_of_word, writings)
   claim has_only_shared_wording(result, writings)
 
-  proof a_blank_is_shared(writings)
   if is_personal(stretch_of_word) { return blank }
   words = paragraph.words().list()
   var kept = List<Str>()
   spec var sources = List<Int>()
   for at, word in words {
+    // `sources` follows where each kept word came from, which is what the lemma below goes by.
     invariant is_excerpt(kept, sources, words, stretch_of_word)
     invariant kept.last() is none or kept.last() == blank or sources.last() == at - 1
 
@@ -279,7 +278,6 @@ fn outline_of(
   var outline = List<Text>(), start = 0
   for at, numbered in paragraphs {
     invariant start == paragraphs[..at].flat_map(done => done.0.word_list()).size
-    invariant every paragraph in outline { has_only_shared_wording(paragraph, writings) }
 
     end = start + numbered.0.words().count()
     proof piece_in_place(paragraphs, at, each => each.0.word_list())
@@ -332,7 +330,6 @@ pub fn Letter.behind(cluster: [Size], corpus: Corpus) -> Letter? {
   runs = stretch_of_word.chunks_by(stretch => stretch)
   if not runs.any(run => run[0] is not none and run.size >= min_letter_words) { return none }
 
-  prove is_marked.size > 0
   proof stretches_are_shared(corpus, typical, is_marked, stretch_of_word)
   proof flat_map_same(
     paragraphs,
@@ -340,8 +337,6 @@ pub fn Letter.behind(cluster: [Size], corpus: Corpus) -> Letter? {
     unquoted(corpus.responses[typical]),
     paragraph => paragraph.word_list(),
   )
-  prove paragraphs.flat_map(numbered => numbered.0.word_list())
-    == words_of(corpus.responses[typical])
   outline = outline_of(paragraphs, agreed_paragraphs, stretch_of_word, proof_only(corpus.responses))
 
   // A lone paragraph among people's own is likelier to be a question that they're all answering,

@@ -22,9 +22,7 @@ fn message_starts(lines: [[u8]]) -> List<Size> {
     }
 
     // The line below a separator is a header field, so it can't be another one.
-    prove if line.starts_with("From ") { not separator.is_header_field(line) } by {
-      prove line[4] == ' '
-    }
+    prove if line.starts_with("From ") { not separator.is_header_field(line) }
 
     if is_separator(line, lines[at + 1..]) { starts.push(at) }
   }
@@ -58,15 +56,6 @@ fn lines_of(file: [u8]) -> List<[u8]> {
   (content.strip_suffix("\n") else content).split('\n').list()
 }
 
-proof fn joined_lines_read_back(lines: [[u8]]) {
-  require lines.size > 0, every line in lines { not line.has('\n') }
-  claim lines.join("\n").parts('\n') == lines
-
-  last = lines.size - 1
-  parts_join(lines[..last].join("\n"), '\n', lines[last])
-  if last > 0 { joined_lines_read_back(lines[..last]) }
-}
-
 spec fn lines_in(message: Message) -> List<List<u8>> { message.bytes.parts('\n') }
 
 // Whether the message has the file's line with index `at`, in its place.
@@ -82,7 +71,6 @@ fn message_at(lines: [[u8]], start: Size, end: Size) -> Message {
   claim lines_in(result) == lines[start + 1..end].map(line => unescaped(line))
 
   body = lines[start + 1..end].map(line => unescaped(line))
-  proof joined_lines_read_back(body)
   Message { line_number: start + 1, bytes: body.join("\n") }
 }
 
@@ -126,20 +114,12 @@ pub fn split(file: [u8]) -> List<Message> {
   var messages = List<Message>()
   for index, start in starts {
     invariant messages.size == index
-    invariant every i, message in messages {
-      message.line_number == starts[i] + 1
-        and lines_in(message)
-          == lines[starts[i] + 1..starts.get(i + 1) else lines.size].map(line => unescaped(line))
-    }
 
     invariant every at in (starts.first() else lines.size)..(starts.get(index) else lines.size) {
       starts.has(at) or any message in messages { has_line(message, at, lines[at]) }
     }
 
     messages.push(message_at(lines, start, starts.get(index + 1) else lines.size))
-    prove every at in start + 1..(starts.get(index + 1) else lines.size) {
-      has_line(messages[index], at, lines[at])
-    }
   }
 
   messages

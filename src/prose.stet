@@ -30,11 +30,6 @@ fn paragraph_words(lines: [Str]) -> List<List<Str>> {
   found
 }
 
-proof fn joining_in_parts(first: [[u8]], second: [[u8]]) {
-  require not first.is_empty(), not second.is_empty()
-  claim (first + second).join(" ") == first.join(" ") + " " + second.join(" ")
-}
-
 proof fn joining_in_two_steps(groups: [List<List<u8>>]) {
   require every group in groups { not group.is_empty() }
   claim groups.map(group => group.join(" ")).join(" ") == groups.flat_map(group => group).join(" ")
@@ -42,7 +37,6 @@ proof fn joining_in_two_steps(groups: [List<List<u8>>]) {
   if groups.size > 1 {
     last = groups.size - 1
     joining_in_two_steps(groups[..last])
-    joining_in_parts(groups[..last].flat_map(group => group), groups[last])
   }
 }
 

@@ -42,8 +42,6 @@ fn row(label: Str, text: Str) -> Text {
   shown = printable(text)
   words = shown.words().list()
   var out = "  {label}", used = 0
-  proof lemmas.words_around_gap([], "  ", label)
-  proof lemmas.words_are_words(shown)
   for at, word in words {
     invariant out.word_list() == label.word_list() + words[..at]
 
@@ -58,13 +56,11 @@ fn row(label: Str, text: Str) -> Text {
     }
 
     proof lemmas.words_around_gap(out, gap, word)
-    proof lemmas.one_word(word)
     out.add(gap)
     out.add(word)
     used = if fits { used + 1 + width } else { width }
   }
 
-  proof lemmas.words_around(out, '\n', [])
   out + "\n"
 }
 

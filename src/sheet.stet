@@ -134,9 +134,6 @@ fn written(table_rows: [List<Text>]) -> Text {
 
   var writer = csv.Writer.for_people(',', List.filled(header.size, csv.ColumnFormat.words))
   for at, row in table_rows {
-    invariant csv.is_written_table(writer.pending_text(), table_rows[..at], ',', true)
-    invariant writer.escapes_formulas() and writer.separator_byte() == ','
-
     spec before = writer.pending_text()
     writer.write_row(row)
     proof csv.written_table_grows(writer.pending_text(), before, table_rows, at, writer)

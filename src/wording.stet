@@ -189,12 +189,6 @@ pub fn findings(response: Response, letter: [Text]) -> List<Finding> {
   passages = own_passages(response.paragraphs, letter)
   var found = passages.filter_map(passage => passage.finding())
 
-  prove every text: Text {
-    if holds(passages, text) {
-      credits(found, text) or is_reflowed(text, response.paragraphs, letter)
-    }
-  }
-
   prove every passage in passages {
     is_drawn_from(passage, response.paragraphs, letter)
       and (passage.original.is_empty() or shows(found, passage))

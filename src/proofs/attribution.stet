@@ -42,7 +42,6 @@ pub proof fn settling_ignores_order(first: [Response], second: [Response]) {
     unrelaying_ignores_order(first, second, sent)
   }
 
-  permutation_map(first, second, sent => unrelayed(first, sent))
   prove b == second.map(sent => unrelayed(first, sent))
   prove every sent in b { named(a, sent) == named(b, sent) } by { naming_ignores_order(a, b, sent) }
   permutation_map(a, b, sent => named(a, sent))

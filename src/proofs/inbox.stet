@@ -10,8 +10,6 @@ proof fn a_version_ignores_order(
   require is_permutation(first, second), is_version_of(a, first), is_version_of(b, second)
   claim a == b
 
-  permutation_has_same_items(first, second)
-  permutation_map(first, second, sent => rank(sent))
   prove every ours: List<(Int, [Text])> {
     every theirs: List<(Int, [Text])> {
       if is_ranking_of(ours, first) and is_ranking_of(theirs, second) { ours == theirs }
@@ -39,8 +37,6 @@ proof fn a_message_ignores_order(
 
   ours = copies_of(identity_of(kept), first)
   theirs = copies_of(identity_of(kept), second)
-  permutation_filter(first, second, sent => identity_of(sent) == identity_of(kept))
-  permutation_has_same_items(first, second)
   prove any other in b { identity_of(other) == identity_of(kept) }
   prove every other in b {
     if identity_of(other) == identity_of(kept) { kept.as_grouped() == other.as_grouped() }

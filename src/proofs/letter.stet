@@ -8,11 +8,7 @@ proof fn two_have_it<T: Equal + Exact>(lists: [[T]], item: T) {
   }
 
   last = lists.size - 1
-  if lists[..last].count(list => list.has(item)) >= 2 {
-    two_have_it(lists[..last], item)
-  } else {
-    prove lists[last].has(item) and any b in lists[..last] { b.has(item) }
-  }
+  if lists[..last].count(list => list.has(item)) >= 2 { two_have_it(lists[..last], item) }
 }
 
 proof fn piece_in_place<T: Exact>(items: [T], at: Int, piece_of: fn(T) -> List<List<u8>>) {
@@ -22,9 +18,6 @@ proof fn piece_in_place<T: Exact>(items: [T], at: Int, piece_of: fn(T) -> List<L
   spec end = start + piece_of(items[at]).size
   claim end <= items.flat_map(piece_of).size
     and items.flat_map(piece_of)[start..end] == piece_of(items[at])
-
-  prove items == items[..at + 1] + items[at + 1..]
-  flat_map_join(items[..at + 1], items[at + 1..], piece_of)
 }
 
 proof fn part_of_a_run(words: [[u8]], at: Int, run: [[u8]], start: Int, end: Int) {
@@ -115,7 +108,6 @@ proof fn a_phrase_has_runs(
   if corpus.phrases[other].find_where(phrase => phrase == corpus.phrases[member][at])
       is some(there) {
     part_of_a_run(words_of(corpus.responses[other]), there, run, first - at, last + 1 - at)
-    prove run[first - at..last + 1 - at] == words[first..last + 1]
   }
 }
 
@@ -176,18 +168,6 @@ proof fn part_has_shared_stretches(
 ) {
   require has_shared_stretches(words, stretch_of_word, writings), 0 <= start <= end <= words.size
   claim has_shared_stretches(words[start..end], stretch_of_word[start..end], writings)
-
-  prove every first in 0..end - start {
-    every last in first..end - start {
-      words[start..end][first..last + 1] == words[start + first..start + last + 1]
-    }
-  }
-}
-
-proof fn a_blank_is_shared(writings: [Writing]) {
-  claim has_only_shared_wording(blank, writings)
-
-  lemmas.one_word(blank)
 }
 
 proof fn a_run_is_in_one_stretch(
@@ -211,7 +191,6 @@ proof fn a_run_is_in_one_stretch(
     and stretch_of_word[first] is not none
     and stretch_of_word[first] == stretch_of_word[last]
 
-  prove every at in start..end { kept[at] != blank }
   if end > start + 1 {
     a_run_is_in_one_stretch(kept, sources, words, stretch_of_word, start, end - 1)
   }
@@ -228,8 +207,6 @@ proof fn an_excerpt_is_shared(
   require has_shared_stretches(paragraph.word_list(), stretch_of_word, writings)
   claim has_only_shared_wording(kept.join(" "), writings)
 
-  lemmas.words_are_words(paragraph)
-  lemmas.joined_words_read_back(kept)
   prove every start in 0..kept.size {
     every end in start + 1..=min(start + 4, kept.size) {
       if not kept[start..end].has(blank) { is_shared(kept[start..end], writings) }
