@@ -12,7 +12,15 @@ const text_columns = 67
 const opening_columns = 48
 
 // A sender's text mustn't be able to control the analyst's terminal.
-fn printable(text: Str) -> Text { printf.replace_control_chars(text) }
+fn printable(text: Str) -> Text {
+  spec before = text.chars.remaining()
+  spec after = result.chars.remaining()
+  claim after.size == before.size
+    and every at, char in before { after[at] == char or char.is_unsafe_to_print() }
+  claim every byte in result.bytes { byte >= ' ' and byte != 127 }
+
+  printf.replace_control_chars(text)
+}
 
 fn count_row(name: Str, responses: [Response], letter: [Text]) -> List<Text> {
   opening = unicode.truncate(printable(letter.join(" ")), opening_columns)

@@ -64,6 +64,12 @@ test "an attachment with no name is known by its type" {
   expect decoded("Content-Type: image/png\n\nPNG").warnings == ["See the attachment: image/png"]
 }
 
+test "any plain text keeps all its words" (lines: List<Text>) {
+  text = "Dear\n{lines.join("\n")}"
+  response = decoded("Content-Type: text/plain; charset=utf-8\n\n{text}")
+  expect prose.words(response.paragraphs) == unicode.words(unicode.nfc(text))
+}
+
 test "one version of the text is read, and attachments are named" {
   response = decoded("""
     Content-Type: multipart/mixed; boundary=outer

@@ -18,6 +18,12 @@ test "the separators that mail programs write are recognized" {
   expect splits(line, "Received: by one\n\tand another\nFROM: ann@example.org\n\nHello")
 }
 
+test "every weekday and month is known" {
+  weekday = each("Mon Tue Wed Thu Fri Sat Sun".words().list())
+  month = each("Jan Feb Mar Apr May Jun Jul Aug Sep Oct Nov Dec".words().list())
+  expect splits("From ann {weekday} {month} 4 10:00:00 2027", "Subject: x")
+}
+
 test "a sentence isn't a separator, even above a header" {
   line = each(
     "From my window I can see the marsh.",
