@@ -8,6 +8,8 @@
 - **Should a name count toward the three under both of its message's senders?** It only counts under
   the one with no Reply-To, as the owner asked. So if three people at one address come through a
   list, and just one of them also comes directly, the other two are one sender, despite rule 7.
+- **Does "only one sender" in rule 5 mean in the campaign, or in the run?** It's taken as the run.
+  Some of those who voted for a letter's wording may then join another letter that they match better.
 
 ## Rules that must always hold
 1. None of my own wording is discarded as boilerplate, even if I changed just one word.
@@ -37,6 +39,8 @@
   paragraphs have to match. If copies differ, all their paragraphs are kept, with a warning. The
   table has the date, subject and order of paragraphs of the first copy that was read. Grouping goes
   by the earliest date, and by the order in the copy with the most paragraphs.
+- A copy that gained a Reply-To is shown with the From of a copy without one. If those spell it in
+  several ways, it's the one that sorts first.
 
 ### Wording
 - White space and Unicode normalization don't count as changes. Case and punctuation do.

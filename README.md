@@ -61,27 +61,66 @@ or more different Reply-To addresses, they stay apart, since a site may use one 
 
 ## What's proved
 
-These are about responses once they're decoded into paragraphs, and before the table is written.
+Each proof covers one stage, for any input on which that stage finishes. Decoding a message isn't
+proved, and nor is main, which passes each stage's result to the next.
 
+**Splitting a mailbox**
+- A line such as `From ann@example.org Mon Jan 4 10:00:00 2027` above a header field always starts a
+  message. Its variants, with a time zone or no timestamp, are only tested.
+- A line can only start a message if it begins with "From ", it's above a header field, and none of
+  its words after the second begins with a letter from a to z. A second word has to be an address or
+  a dash, unless the line has a month and a time.
+- Every other line is in the message above it, once and in its place, and loses only the ">" that
+  escapes a From. A file is only refused for text above its first message.
+
+**Paragraphs**
+- Cutting a decoded text into paragraphs loses, adds and moves no word. Normalizing it and finding
+  each line's words are left to the unicode library. Where paragraphs end is only tested.
+- `--ignore` only removes paragraphs that match word for word.
+
+**Senders and duplicates,** given each copy's decoded address, name and ID
+- A copy that gained a Reply-To, by the rule above, is merged with a copy without it. After that, a
+  sender with three or more names is split by name, and one with fewer is left as it is.
+- Copies with the same sender and Message-ID count once, whichever mailboxes they're in. So do a
+  sender's identical copies with no ID. Different senders' messages each have a response of their own.
+- One name at one address and Reply-To is one sender, and three names there are three. This leaves
+  out copies that gained their Reply-To (see the open questions in NOTES.md).
+- Merging keeps every copy's paragraphs and warnings, and gives its file and line exactly once.
+
+**Grouping**
+- Each response is put in exactly one place, unaltered.
+- Every word of a letter, and every two, three or four in a row with no blank or paragraph break
+  between them, was written by at least two different senders, outside quoted lines. They may be
+  anywhere in the run: that they're in the letter's campaign isn't proved.
+- The order of the mailboxes never changes how many responses a sender has under a letter, or among
+  the individual ones.
+- A campaign's senders are exactly those of its responses, each counted once.
+
+**A sender's own wording**
 - Every paragraph of a response is reported whole as the sender's own, unless it's word for word
   the letter's, apart from where paragraphs break. No exact paragraph of the letter is reported as
   the sender's own.
-- A copy that gained a Reply-To, by the rule above, gets the same sender as a copy without it. After
-  that, a sender with three or more names is split by name, and one with fewer is left as it is.
-- Copies with the same sender and Message-ID count once, whichever mailboxes they're in. So do a
-  sender's identical copies with no ID. Merging copies loses no paragraph, and different senders'
-  messages each have a response of their own.
-- Grouping puts each response in exactly one place, unaltered.
-- A campaign's senders are exactly those of its responses, each counted once.
+- An edit shows every word that was added or removed, in its brackets. That it marks no more words
+  than it has to is only tested.
+- A paragraph of the letter that a response lacks is named as omitted or is part of an edit, unless
+  only its breaks moved. Every warning is reported.
 
-And a line can only start a message if it begins with "From ", none of its words after the second
-begins with a letter from a to z, and the next line has a colon.
+**The table**
+- The CSV reads back as a header, one row for each letter with its counts, and one for each thing
+  that's reported of each response, apart from the ' that stops a formula. That each cell is under
+  the right column name is only tested.
+- The text has each letter once, and each response once, with a row for each thing that's reported.
+  Wrapping a row keeps its words in order, and only characters that are unsafe to print are replaced.
+  The overview, the headings and each response's line of details are only tested.
 
 ## What's only tested
 
-The rest of splitting a mailbox, decoding, reading and comparing names and addresses, discovering the
-letters and choosing one for each response, marking the changed words, `--ignore`, and writing the
-text and the CSV. That the order of the mailboxes never changes a count is also only tested.
+Besides what's named above:
+- Decoding MIME, charsets and HTML, and reading and comparing names and addresses.
+- Which letters are found, and which one each response joins. That includes the thresholds in
+  NOTES.md's rules for campaigns, that a campaign has `--min-senders` senders, that no two have the
+  same letter, and that one sender's repeats don't get into it.
+- The order of campaigns and responses, the summary on standard error, and the exit codes.
 
 test/large.py checks every row for 10,000 made-up senders. With 100,000 senders and 270 MB of mail,
-a run took under 20 seconds and 1.2 GB of memory.
+a run took 15 to 25 seconds, depending on the machine, and 1.2 GB of memory.
