@@ -71,7 +71,8 @@ proved, and nor is main, which passes each stage's result to the next.
   its words after the second begins with a letter from a to z. A second word has to be an address or
   a dash, unless the line has a month and a time.
 - Every other line is in the message above it, once and in its place, and loses only the ">" that
-  escapes a From. A file is only refused for text above its first message.
+  escapes a From. Blank lines above the first message are skipped, and a file is only refused if it
+  has text there.
 
 **Paragraphs**
 - Cutting a decoded text into paragraphs loses, adds and moves no word. Normalizing it and finding
