@@ -348,3 +348,20 @@ test "originals that spell a name differently give the same counts in either ord
     expect credits(each("a b", "b a"), a, b)[0] == "5 senders, 5 responses"
   })
 }
+
+fn questionnaire(answers: [Text]) -> List<Text> {
+  questions: List<Text> = [
+    "Should the new road cross the last salt marsh?",
+    "Should the old railway be reopened in its place?",
+    "Should the island's ferry stop running in winter?",
+  ]
+  List.filled_by(3, at => "{questions[at]}\n\n{answers[at]}")
+}
+
+test "a changed answer is shown, even if the letter has that word elsewhere" with scenarios {
+  faithful = ["ann", "bob", "cat"].map(name => mail(name, 1, questionnaire(["No", "Yes", "No"])))
+  input = faithful.join("") + mail("dee", 1, questionnaire(["No", "Yes", "Yes"]))
+  with_tool(() => {
+    expect run_command("-", input: input).stdout.contains(`running in winter? [-No-] {+Yes+}`)
+  })
+}
