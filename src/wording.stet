@@ -179,6 +179,11 @@ pub fn findings(response: Response, letter: [Text]) -> List<Finding> {
     }
   }
 
+  // Nobody is said to have sent the letter unless they wrote just its words, in its order.
+  claim if result.any(finding => finding.kind == :unchanged) {
+    words(response.paragraphs) == words(letter)
+  }
+
   // Each warning is passed on.
   claim every text in response.warnings {
     result.any(finding => finding.kind == :warning and finding.paragraphs == [text])

@@ -71,3 +71,28 @@ test "whatever the edits, each new word is in the text and in the changes" (edit
     )
   }
 }
+
+table Part | text: Str {
+  road     | "Should the road be built?"
+  rail     | "Do you want more trains?"
+  yes      | "Yes"
+  no       | "No"
+}
+
+test "only the letter's words in its order are unchanged" (rest: List<Part>, swap: u8) {
+  letter = [Part.road, :no, :rail, :yes] + rest
+  var sent = copy letter
+  at = Int(swap) % letter.size
+  match each(0..4) {
+    0 => sent.swap(1, at)
+    1 => sent[at] = letter[1]
+    2 => sent.push(letter[at])
+    else => _ = sent.remove(at)
+  }
+
+  found = findings(
+    sent_by("ann", sent.map(part => part.text).join("\n\n")),
+    letter.map(part => "{part.text}"),
+  )
+  expect (found == [Finding { kind: :unchanged }]) == (sent == letter)
+}
