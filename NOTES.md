@@ -44,7 +44,7 @@
 
 ### Wording
 - White space and Unicode normalization don't count as changes. Case and punctuation do.
-- Reordering or repeating the letter's paragraphs, or moving their breaks, isn't reported.
+- Moving the letter's paragraph breaks isn't reported. Nor is the place where a paragraph was added.
 - Subjects are always shown, and play no part in grouping.
 - Lines quoted with ">" are shown, but play no part in grouping either.
 - `--ignore` only removes whole paragraphs that match word for word.

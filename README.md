@@ -27,6 +27,7 @@ response has its sender, date and subject, the file and line of each copy, and o
 | `added` | A paragraph of the sender's own. |
 | `edited` | A change to the letter, as in `money on [-trains-] {+ferries+} and buses`. The CSV also has the whole paragraph as it was written. |
 | `omitted` | The number of a paragraph of the letter that the sender left out. |
+| `rearranged` | They moved, repeated or swapped some of the letter's paragraphs, such as a "Yes" and a "No". It gives every difference from the letter, including those in their other rows. |
 | `unchanged`, `empty` | Nothing: they sent just the letter, or no text at all. |
 | `warning` | A reason to open the original, such as an attachment or a damaged encoding. |
 
@@ -100,7 +101,10 @@ proved, and nor is main, which passes each stage's result to the next.
 **A sender's own wording**
 - Every paragraph of a response is reported whole as the sender's own, unless it's word for word
   the letter's, apart from where paragraphs break. No exact paragraph of the letter is reported as
-  the sender's own.
+  added or edited.
+- A response is only called unchanged if it has just the letter's words, in the letter's order. A
+  `rearranged` row shows every difference. That a response with other changes gets that row when its
+  order differs is only tested.
 - An edit shows every word that was added or removed, in its brackets. That it marks no more words
   than it has to is only tested.
 - A paragraph of the letter that a response lacks is named as omitted or is part of an edit, unless

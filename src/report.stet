@@ -78,17 +78,15 @@ fn byline(response: Response) -> Text {
 }
 
 fn finding_row(finding: Finding) -> Text {
-  // An edit is shown by its changes, and anything else in full.
-  claim if finding.kind == :edited {
-    result == row("edited", finding.changes)
+  // An edit or a rearrangement is shown by its changes, and anything else in full.
+  claim if finding.kind is :edited | :rearranged {
+    result == row(finding.kind.name, finding.changes)
   } else {
     result == row(finding.kind.name, finding.paragraphs.join(" "))
   }
 
-  row(
-    finding.kind.name,
-    if finding.kind == :edited { finding.changes } else { finding.paragraphs.join(" ") },
-  )
+  has_changes = finding.kind is :edited | :rearranged
+  row(finding.kind.name, if has_changes { finding.changes } else { finding.paragraphs.join(" ") })
 }
 
 fn entry(response: Response, letter: [Text]) -> Text {

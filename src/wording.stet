@@ -5,9 +5,10 @@ import ./letter { blank }
 import ./prose { words }
 import ./response { Response }
 
-pub type Kind = added | edited | omitted | unchanged | empty | warning
+pub type Kind = added | edited | omitted | rearranged | unchanged | empty | warning
 
-// One thing to tell the analyst about a response. Only an `edited` one has `changes`.
+// One thing to tell the analyst about a response. Only an `edited` or `rearranged` one has
+// `changes`.
 pub data Finding { kind: Kind, paragraphs: List<Text> = [], changes: Text = "" }
 
 // Paragraphs that the letter doesn't have, and those of the letter that they seem to rework.
@@ -34,6 +35,11 @@ pub spec fn is_reflowed(paragraph: Text, paragraphs: [Text], letter: [Text]) -> 
       and is_drawn_from(passage, paragraphs, letter)
       and passage.written.join(" ") == passage.original.join(" ")
   }
+}
+
+// Whether the sender did more than move paragraph breaks.
+fn Passage.is_change(self) -> Bool {
+  @original.is_empty() or @written.join(" ") != @original.join(" ")
 }
 
 // A blank isn't a word, so filling one in removes nothing.
@@ -81,13 +87,21 @@ fn own_passages(paragraphs: [Text], letter: [Text]) -> List<Passage> {
   passages
 }
 
-// Whether the finding shows every word that the sender added to these paragraphs, or took out.
-spec fn describes(finding: Finding, original: [Text]) -> Bool {
+// Whether the text shows every word that the sender added to the original, or took out.
+spec fn describes(text: [u8], original: [Text], written: [Text]) -> Bool {
   changes.shows_changes(
-    finding.changes,
+    text,
     original.flat_map(source => source.word_list()).filter(word => word != blank),
-    finding.paragraphs.flat_map(paragraph => paragraph.word_list()),
+    written.flat_map(paragraph => paragraph.word_list()),
   )
+}
+
+fn changes_between(original: [Text], written: [Text]) -> Text {
+  claim describes(result, original, written)
+
+  before = without_blanks(words(original))
+  prove before == original.flat_map(source => source.word_list()).filter(word => word != blank)
+  changes.describe(before, words(written))
 }
 
 // Returns none if the sender only moved paragraph breaks.
@@ -97,16 +111,14 @@ fn Passage.finding(self) -> Finding? {
     none => @written.join(" ") == @original.join(" ")
   }
 
-  claim if result is some(finding) and finding.kind == :edited { describes(finding, @original) }
-
-  if @original.is_empty() { return Finding { kind: :added, paragraphs: @written } }
-  if @written.join(" ") == @original.join(" ") { return none }
-
-  Finding {
-    kind: :edited,
-    paragraphs: @written,
-    changes: changes.describe(without_blanks(words(@original)), words(@written)),
+  claim if result is some(finding) and finding.kind == :edited {
+    describes(finding.changes, @original, @written)
   }
+
+  if not @is_change() { return none }
+  if @original.is_empty() { return Finding { kind: :added, paragraphs: @written } }
+
+  Finding { kind: :edited, paragraphs: @written, changes: changes_between(@original, @written) }
 }
 
 spec fn names_omission(found: [Finding], at: Int) -> Bool {
@@ -117,19 +129,73 @@ spec fn names_omission(found: [Finding], at: Int) -> Bool {
   )
 }
 
+fn is_omitted(source: Text, paragraphs: [Text], passages: [Passage]) -> Bool {
+  not paragraphs.has(source) and not passages.any(passage => passage.original.has(source))
+}
+
 fn omissions(paragraphs: [Text], letter: [Text], passages: [Passage]) -> List<Finding> {
   claim every finding in result { finding.kind == :omitted }
   claim every at, source in letter {
     paragraphs.has(source) or reworks(passages, source) or names_omission(result, at)
   }
 
+  claim if result.is_empty() {
+    every source in letter { not is_omitted(source, paragraphs, passages) }
+  }
+
   var omitted = List<Finding>()
   for at, source in letter {
-    if paragraphs.has(source) or passages.any(passage => passage.original.has(source)) { continue }
+    if not is_omitted(source, paragraphs, passages) { continue }
     omitted.push(Finding { kind: :omitted, paragraphs: ["paragraph {at + 1}"] })
   }
 
   omitted
+}
+
+// Returns the paragraphs with each of these passages put back as the letter has it.
+fn undone(paragraphs: [Text], passages: [Passage]) -> List<Text> {
+  claim if passages.is_empty() { result == paragraphs }
+
+  var passage_of = Map<Text, Size>()
+  for at, passage in passages {
+    for paragraph in passage.written { passage_of[paragraph] = at }
+  }
+
+  var restored = List<Text>(), previous: Size? = none
+  for paragraph in paragraphs {
+    number = passage_of.get(paragraph)
+    if number is some(at) {
+      if passages[at].original.is_empty() { continue }
+      if number != previous { restored += passages[at].original }
+    } else {
+      restored.push(paragraph)
+    }
+
+    previous = number
+  }
+
+  restored
+}
+
+// Passages take no account of order, but the letter's paragraphs can say something else in another,
+// as when "Yes" and "No" change places. So if undoing the changes doesn't give back the letter, the
+// response is compared with it as a whole.
+fn rearrangement(paragraphs: [Text], letter: [Text], passages: [Passage]) -> Finding? {
+  claim if result is some(finding) {
+    finding.kind == :rearranged and describes(finding.changes, letter, paragraphs)
+  }
+
+  claim if result is none
+      and passages.all(passage => not passage.is_change())
+      and letter.all(source => not is_omitted(source, paragraphs, passages)) {
+    words(paragraphs) == words(letter)
+  }
+
+  restored = undone(paragraphs, passages.filter(passage => passage.is_change()))
+  kept = letter.filter(source => not is_omitted(source, paragraphs, passages))
+  if words(restored) == words(kept) { return none }
+
+  Finding { kind: :rearranged, changes: changes_between(letter, paragraphs) }
 }
 
 // Whether the findings give the whole paragraph as the sender's own.
@@ -143,7 +209,7 @@ spec fn shows(found: [Finding], passage: Passage) -> Bool {
     or found.any(
       finding => finding.kind == :edited
         and finding.paragraphs == passage.written
-        and describes(finding, passage.original)
+        and describes(finding.changes, passage.original, passage.written)
     )
 }
 
@@ -165,7 +231,8 @@ pub fn findings(response: Response, letter: [Text]) -> List<Finding> {
   claim every finding in result {
     if finding.kind == :edited {
       any original: List<Text> {
-        original.all(source => letter.has(source)) and describes(finding, original)
+        original.all(source => letter.has(source))
+          and describes(finding.changes, original, finding.paragraphs)
       }
     }
   }
@@ -184,6 +251,11 @@ pub fn findings(response: Response, letter: [Text]) -> List<Finding> {
     words(response.paragraphs) == words(letter)
   }
 
+  // A rearrangement shows every difference between the whole letter and the whole response.
+  claim every finding in result {
+    if finding.kind == :rearranged { describes(finding.changes, letter, response.paragraphs) }
+  }
+
   // Each warning is passed on.
   claim every text in response.warnings {
     result.any(finding => finding.kind == :warning and finding.paragraphs == [text])
@@ -200,6 +272,7 @@ pub fn findings(response: Response, letter: [Text]) -> List<Finding> {
   }
 
   found += omissions(response.paragraphs, letter, passages)
+  if rearrangement(response.paragraphs, letter, passages) is some(finding) { found.push(finding) }
   if found.is_empty() {
     found.push(Finding { kind: if letter.is_empty() { :empty } else { :unchanged } })
   }

@@ -96,3 +96,19 @@ test "only the letter's words in its order are unchanged" (rest: List<Part>, swa
   )
   expect (found == [Finding { kind: :unchanged }]) == (sent == letter)
 }
+
+test "a swap is shown, even if its breaks moved or its paragraphs were edited" {
+  (gap, ending) = each(("\n\n", ""), (" ", ""), ("\n\n", " indeed"))
+  text = "{marsh}{gap}Yes{ending}\n\n{birds}{gap}No"
+  found = findings(sent_by("ann", text), [marsh, "No", birds, "Yes"])
+  expect found.last() == Finding {
+    kind: :rearranged,
+    changes: "… marsh on our coast. [-No-] \{+Yes{ending}+} Thousands of wading birds … nowhere else"
+      + " to go. [-Yes-] \{+No+}",
+  }
+}
+
+test "a story in the middle of an edited paragraph doesn't rearrange the letter" {
+  text = marsh.replace("new", "ugly").replace(" drain", "\n\nWe farm.\n\ndrain")
+  expect found_in("{text}\n\n{birds}").map(finding => finding.kind) == [:edited, :added]
+}
