@@ -365,3 +365,19 @@ test "a changed answer is shown, even if the letter has that word elsewhere" wit
     expect run_command("-", input: input).stdout.contains(`running in winter? [-No-] {+Yes+}`)
   })
 }
+
+test "a message whose separator isn't recognized doesn't vanish without a warning" with scenarios {
+  separator = each(
+    "From bob at example.org  Mon Jan  4 10:00:00 2027",
+    `From "bob tan"@example.org Mon Jan  4 10:00:00 2027`,
+    "From  Mon Jan  4 10:00:00 2027",
+    "From bob Mon Jan  4 10:00:00 2027 remote from farm",
+    "From bob Mon Jan  4 10:00:00 2027\n>From bob Mon Jan  4 10:00:00 2027",
+    "\u{feff}From bob Mon Jan  4 10:00:00 2027",
+  )
+  ann = "From: ann\nContent-Type: multipart/mixed; boundary=b\n\n--b\n\nNo.\n--b--\n"
+  input = "From ann Mon Jan  4 10:00:00 2027\n{ann}\n{separator}\nFrom: bob\n\nYes.\n"
+  with_tool(() => {
+    expect sheet_of("-", input).map(row => row.text) == ["No.", "Another message may start at -:10"]
+  })
+}
