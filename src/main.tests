@@ -381,3 +381,16 @@ test "a message whose separator isn't recognized doesn't vanish without a warnin
     expect sheet_of("-", input).map(row => row.text) == ["No.", "Another message may start at -:10"]
   })
 }
+
+test "whatever its From line says, a message is listed or pointed to" (words: List<Text>)
+    with scenarios {
+  separator = "From {words.join(" ").replace("\n", " ")}"
+  header = each("From: bob", "Received: by a\r\n\tand b\r\nnot a field\r\nFROM: bob")
+  input = mail("ann", 1, ["No."]) + "{separator}\n{header}\n\nYes.\n"
+  with_tool(() => {
+    rows = sheet_of("-", input)
+    is_listed = rows.any(row => row.author == "bob")
+    is_pointed_to = rows.any(row => row.kind == "warning" and row.text.ends_with("-:7"))
+    expect is_listed != is_pointed_to
+  })
+}
