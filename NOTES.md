@@ -28,6 +28,8 @@
 - A message starts at a line with "From ", a sender and a timestamp, above a header field. If the
   timestamp is missing or unusual, the sender has to be an address, a dash or absent, and the header
   has to have a From field. Content-Length is ignored.
+- Any other line that begins with "From " and has a From field below it, before a blank line, gives
+  its message the warning that another may start there.
 - A line that begins with ">From ", ">>From " and so on loses one ">".
 - HTML is read only where there's no plain text version. Attachments are named, and not read.
 - Addresses are compared in any case. A Reply-To that repeats the From address, or is a no-reply

@@ -1,8 +1,12 @@
 // Splits an mbox file into its messages.
-import ./separator { is_separator }
+import ./separator { is_separator, resembles_separator }
 
 // A message as it was sent, and the number of the separator line that's above it in the file.
-pub data Message { line_number: Int, bytes: List<u8> }
+pub data Message {
+  line_number: Int,
+  bytes: List<u8>,
+  doubtful_lines: List<Int>,  // the numbers of its lines that may really start another message
+}
 
 // The file has something other than blank lines before its first separator.
 pub data NotMbox {}
@@ -71,7 +75,12 @@ fn message_at(lines: [[u8]], start: Size, end: Size) -> Message {
   claim lines_in(result) == lines[start + 1..end].map(line => unescaped(line))
 
   body = lines[start + 1..end].map(line => unescaped(line))
-  Message { line_number: start + 1, bytes: body.join("\n") }
+  var doubtful_lines = List<Int>()
+  for at in start + 1..end {
+    if resembles_separator(lines[at], lines[at + 1..end]) { doubtful_lines.push(at + 1) }
+  }
+
+  Message { line_number: start + 1, bytes: body.join("\n"), doubtful_lines }
 }
 
 pub fn split(file: [u8]) -> List<Message> {

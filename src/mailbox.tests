@@ -41,3 +41,14 @@ test "sentences that nobody escaped don't split a message" (bodies: List<List<Li
     bodies.map(body => message_of(body.filter(line => not (line is :escaped | :pasted_separator))))
   expect texts(sent.map(message => "{postmark}\n{message}\n").join("")) == sent
 }
+
+test "a line is only doubtful if it's not escaped, and its paragraph has a From field" {
+  (body, doubtful): (Str, List<Int>) = each(
+    ("From here on\nI object.\nFrom: Ann", [4]),
+    ("From here\nFrom there\nFrom: Ann", [5]),
+    ("From here on\n\r\nFrom: Ann", []),
+    (">{postmark}\nFrom: Ann", []),
+    ("Forwarded:\nFrom: Ann", []),
+  )
+  expect split("{postmark}\nA: 1\n\n{body}").map(message => message.doubtful_lines) == [doubtful]
+}

@@ -29,16 +29,22 @@ fn read_ignored(file: cli.File?) -> List<Text> {
   if file is some(named) { prose.paragraphs(io.read_text(named.path())) } else { [] }
 }
 
+fn splitting_warnings(message: mailbox.Message, file_name: Str) -> List<Text> {
+  message.doubtful_lines.map(number => "Another message may start at {file_name}:{number}")
+}
+
 fn copy_of(message: mailbox.Message, file_name: Str, ignored: [Text]) -> Response {
   // Only whole paragraphs that are word for word in the list are left out.
   spec decoded = Response.decode(message.bytes, "{file_name}:{message.line_number}")
   claim result == Response {
     ..decoded,
     paragraphs: decoded.paragraphs.filter(paragraph => not ignored.has(paragraph)),
+    warnings: decoded.warnings + splitting_warnings(message, file_name),
   }
 
   var response = Response.decode(message.bytes, "{file_name}:{message.line_number}")
   response.paragraphs.retain(paragraph => not ignored.has(paragraph))
+  response.warnings += splitting_warnings(message, file_name)
   response
 }
 

@@ -116,3 +116,20 @@ pub fn is_separator(line: [u8], following: [[u8]]) -> Bool {
   if words.get(1) is some(sender) and sender != "-".bytes and not sender.has('@') { return false }
   header_names_sender(following)
 }
+
+// A byte-order mark is left in the middle of a file if two were joined.
+fn begins_with_from(line: [u8]) -> Bool {
+  line.starts_with("From ") or line.starts_with("\u{feff}From ")
+}
+
+// Whether `line` could be a separator in some other form, since there's a From field below it in
+// the same paragraph. It could be a sentence too, so this isn't enough to split a message.
+pub fn resembles_separator(line: [u8], following: [[u8]]) -> Bool {
+  if not begins_with_from(line) { return false }
+  for below in following {
+    if below.trim().is_empty() or begins_with_from(below) { return false }
+    if field_name(below) is some(name) and name.equals_no_case_ascii("from") { return true }
+  }
+
+  false
+}
