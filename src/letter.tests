@@ -98,3 +98,17 @@ test "a refrain that most people sent stays in the letter" {
   letter: List<Text> = [marsh, "Stop it.", birds, "Stop it."]
   expect letter_text([letter + ["Stop it."], letter, letter]) == letter
 }
+
+test "a sender's repeat stays out of the letter, even if it isn't a whole paragraph" {
+  repeated: List<Text> = each(
+    ["{marsh} {marsh}", birds],
+    [marsh, birds, marsh.replace("last", "only"), "{birds} Ann"],
+    ["As they say, they have nowhere else to go. Nor do I.", marsh, birds],
+  )
+  others: List<List<Text>> = [
+    [marsh.replace("new", "ugly"), birds],
+    [marsh, birds.replace("else", "safe")],
+  ]
+  expect letter_text([repeated] + others).map(text => text.map(line => line.trim_suffix(" ___")))
+    == [marsh, birds]
+}
