@@ -112,3 +112,22 @@ test "a sender's repeat stays out of the letter, even if it isn't a whole paragr
   expect letter_text([repeated] + others).map(text => text.map(line => line.trim_suffix(" ___")))
     == [marsh, birds]
 }
+
+// Someone writes a phrase or more of the letter again, before one of its paragraphs or at its end.
+data Repeat { start: u8, length: u8, place: u8, has_own_paragraph: Bool }
+
+test "whatever one sender repeats, the letter has each word once" (repeats: List<Repeat>) {
+  letter = ["a", "b", "c"].map(topic => filler(topic, 20))
+  words = prose.words(letter)
+  var pieces: List<Text> = letter.map(paragraph => "{paragraph}\n\n") + [""]
+  for repeat in repeats {
+    again = words[Int(repeat.start) % 57..].first_items(phrase_words + Int(repeat.length) % 60)
+    ending = if repeat.has_own_paragraph { "\n\n" } else { " " }
+    pieces[Int(repeat.place) % 4].insert(0, "own {again.join(" ")} own{ending}")
+  }
+
+  // The others each change a word, so the one who repeats is the typical sender.
+  others = ["a10", "b10"].map(word => letter.map(paragraph => paragraph.replace(word, "x")))
+  text = letter_text([[pieces.join("")]] + others) else panic("it's a form letter")
+  expect prose.words(text).filter(word => word != blank).sorted() == words.sorted()
+}
