@@ -54,7 +54,7 @@
 ### Campaigns
 - A letter is the wording that over half of a group of similar responses share, with one vote for
   each sender. Responses are similar if they have two thirds of their widely shared phrases in common.
-- A letter only has a paragraph twice if over half of those responses do.
+- A letter only has a paragraph, or a phrase of four words, twice if over half of those responses do.
 - A letter needs ten words in a row. It also has to have two adjacent paragraphs of seven words or
   more, or be over half of most of those responses, or be three quarters of one in ten of them.
 - A text that only shortens, combines or extends more popular letters isn't another campaign, unless

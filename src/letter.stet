@@ -65,25 +65,52 @@ fn majority<T: Key + Copy + Owned>(lists: [[T]]) -> Set<T> {
   Set.of(votes.keys())
 }
 
-// Gives each paragraph with the number of times that it came before, so that a repeat gets a vote
-// of its own. A letter may have a refrain, but someone who pastes it twice mustn't make it longer.
-fn with_repeats(paragraphs: [Text]) -> List<(Text, Int)> {
-  claim result.map(numbered => numbered.0) == paragraphs
+// Gives each item with the number of times that it came before, so that a repeat gets a vote of its
+// own. A letter may have a refrain, but someone who pastes it twice mustn't make it longer.
+fn with_repeats<T: Key + Copy + Owned>(items: [T]) -> List<(T, Int)> {
+  claim result.map(numbered => numbered.0) == items
 
-  var seen = Map<Text, Int>(), numbered = List<(Text, Int)>()
-  for paragraph in paragraphs {
-    numbered.push((paragraph, seen.get(paragraph) else 0))
-    seen.increment(paragraph)
+  var seen = Map<T, Int>(), numbered = List<(T, Int)>()
+  for item in items {
+    numbered.push((item, seen.get(item) else 0))
+    seen.increment(item)
   }
 
   numbered
 }
 
-// Returns, for each word of the paragraphs, whether it's in a repeat that most people didn't make.
-fn surplus_words(paragraphs: [(Text, Int)], agreed: Set<(Text, Int)>) -> List<Bool> {
-  paragraphs.flat_map(numbered => {
-    List.filled(numbered.0.words().count(), numbered.1 > 0 and not agreed.has(numbered))
-  })
+// Returns, for each word of the paragraphs, whether its paragraph passes the test.
+fn by_word(paragraphs: [(Text, Int)], passes: fn((Text, Int)) -> Bool) -> List<Bool> {
+  paragraphs.flat_map(numbered => List.filled(numbered.0.words().count(), passes(numbered)))
+}
+
+// Returns, for each word of a text with these phrases, whether it's in a repeat that most people
+// didn't make. The letter's own use of a phrase is taken to be the one in a paragraph that most
+// people sent, or else the one in the longest stretch.
+fn repeated_words(
+  phrases: [Phrase?],
+  is_in_agreed_paragraph: [Bool],
+  agreed_repeats: Set<(Phrase, Int)>,
+) -> List<Bool> {
+  stretch_lengths =
+    phrases.chunks_by(slot => slot is none).flat_map(run => List.filled(run.size, run.size))
+  likeliest_first = List
+    .filled_by(phrases.size, at => at)
+    .sorted_by(
+      at => (is_in_agreed_paragraph[at..at + phrase_words].has(false), -stretch_lengths[at])
+    )
+
+  var is_repeated = List.filled(is_in_agreed_paragraph.size, false), seen = Map<Phrase, Int>()
+  for at in likeliest_first {
+    phrase = phrases[at] else continue
+    if seen.get(phrase) is some(count) and not agreed_repeats.has((phrase, count)) {
+      for word in at..at + phrase_words { is_repeated[word] = true }
+    }
+
+    seen.increment(phrase)
+  }
+
+  is_repeated
 }
 
 spec fn is_in_a_phrase(first: Int, last: Int, is_marked: [Bool]) -> Bool {
@@ -246,7 +273,12 @@ fn agreed_paragraphs_of(cluster: [Size], corpus: Corpus) -> Set<(Text, Int)> {
   agreed
 }
 
-// Returns the phrase at each word of the typical response, or none if it's not in the letter.
+fn agreed_repeats_of(cluster: [Size], corpus: Corpus) -> Set<(Phrase, Int)> {
+  repeats =
+    cluster.map(member => with_repeats(corpus.phrases[member]).filter(((_, before)) => before > 0))
+  majority(repeats.map(list => list[..]))
+}
+
 fn kept_phrases(used: [Phrase], agreed: Set<Phrase>, is_surplus: [Bool]) -> List<Phrase?> {
   claim result.size == used.size
     and every at, slot in result { slot is none or agreed.has(used[at]) }
@@ -258,6 +290,32 @@ fn kept_phrases(used: [Phrase], agreed: Set<Phrase>, is_surplus: [Bool]) -> List
   }
 
   phrases
+}
+
+// Returns the phrase at each word of the typical response, or none if it's not in the letter.
+fn letter_phrases(
+  used: [Phrase],
+  paragraphs: [(Text, Int)],
+  agreed_phrases: Set<Phrase>,
+  agreed_paragraphs: Set<(Text, Int)>,
+  agreed_repeats: Set<(Phrase, Int)>,
+) -> List<Phrase?> {
+  claim result.size == used.size
+    and every at, slot in result { slot is none or agreed_phrases.has(used[at]) }
+
+  // Repeats of whole paragraphs go first, since one may be too short to have a phrase of its own.
+  is_pasted =
+    by_word(paragraphs, numbered => numbered.1 > 0 and not agreed_paragraphs.has(numbered))
+  is_repeated = repeated_words(
+    kept_phrases(used, agreed_phrases, is_pasted),
+    by_word(paragraphs, numbered => agreed_paragraphs.has(numbered)),
+    agreed_repeats,
+  )
+  kept_phrases(
+    used,
+    agreed_phrases,
+    List.filled_by(is_pasted.size, at => is_pasted[at] or is_repeated[at]),
+  )
 }
 
 // Returns the letter's paragraphs, with a blank for each one that's the sender's own.
@@ -320,10 +378,12 @@ pub fn Letter.behind(cluster: [Size], corpus: Corpus) -> Letter? {
   )
 
   paragraphs = with_repeats(unquoted(corpus.responses[typical]))
-  phrases = kept_phrases(
+  phrases = letter_phrases(
     corpus.phrases[typical],
+    paragraphs,
     agreed_phrases,
-    surplus_words(paragraphs, agreed_paragraphs),
+    agreed_paragraphs,
+    agreed_repeats_of(cluster, corpus),
   )
   is_marked = phrases.map(slot => slot is not none)
   stretch_of_word = stretches(is_marked)

@@ -109,25 +109,55 @@ test "a sender's repeat stays out of the letter, even if it isn't a whole paragr
     [marsh.replace("new", "ugly"), birds],
     [marsh, birds.replace("else", "safe")],
   ]
-  expect letter_text([repeated] + others).map(text => text.map(line => line.trim_suffix(" ___")))
-    == [marsh, birds]
+  text = letter_text([repeated] + others) else panic("it's a form letter")
+  expect text.map(paragraph => copy paragraph.replace(blank, "").trim()) == [marsh, birds]
 }
 
 // Someone writes a phrase or more of the letter again, before one of its paragraphs or at its end.
 data Repeat { start: u8, length: u8, place: u8, has_own_paragraph: Bool }
 
-test "whatever one sender repeats, the letter has each word once" (repeats: List<Repeat>) {
+fn Repeat.first(self) -> Int { Int(@start) % 57 }
+fn Repeat.word_count(self) -> Int { phrase_words + Int(@length) % 60 }
+
+fn phrases_in(paragraph: Str) -> List<Text> {
+  words = paragraph.words().list()
+  List
+    .filled_by(max(words.size - phrase_words + 1, 0), at => words[at..at + phrase_words].join(" "))
+    .filter(phrase => not phrase.contains(blank))
+}
+
+test "whatever one sender repeats, the letter has each phrase once" (repeats: List<Repeat>) {
   letter = ["a", "b", "c"].map(topic => filler(topic, 20))
   words = prose.words(letter)
   var pieces: List<Text> = letter.map(paragraph => "{paragraph}\n\n") + [""]
   for repeat in repeats {
-    again = words[Int(repeat.start) % 57..].first_items(phrase_words + Int(repeat.length) % 60)
+    again = words[repeat.first()..].first_items(repeat.word_count())
     ending = if repeat.has_own_paragraph { "\n\n" } else { " " }
     pieces[Int(repeat.place) % 4].insert(0, "own {again.join(" ")} own{ending}")
   }
 
-  // The others each change a word, so the one who repeats is the typical sender.
-  others = ["a10", "b10"].map(word => letter.map(paragraph => paragraph.replace(word, "x")))
+  // The others each lose more phrases by their changes, so the one who repeats is the typical
+  // sender.
+  others = [("a10", "c6"), ("b10", "c13")].map(((first, second)) => {
+    letter.map(paragraph => paragraph.replace(first, "x").replace(second, "y"))
+  })
+
   text = letter_text([[pieces.join("")]] + others) else panic("it's a form letter")
-  expect prose.words(text).filter(word => word != blank).sorted() == words.sorted()
+  shown = prose.words(text)
+  phrases = text.flat_map(paragraph => phrases_in(paragraph))
+  expect Set.of(phrases).size == phrases.size
+  expect not shown.has("own")
+
+  // If the real copy is in pieces, a repeat that joins two of them has phrases that it lacks.
+  is_in_pieces = repeats.any(repeat => repeat.place % 4 is 1 | 2)
+  spans_a_break = repeats.any(repeat => repeat.first() % 20 + repeat.word_count() > 20)
+  if not (is_in_pieces and spans_a_break) {
+    expect shown.filter(word => word != blank).sorted() == words.sorted()
+  }
+}
+
+test "a line that most people repeat stays in the letter, even where they all wrote more" {
+  names: List<Text> = ["Ann", "Bob", "Cat"]
+  expect letter_text(names.map(name => ["{marsh} {birds} {marsh} {name}"]))
+    == ["{marsh} {birds} {marsh} ___"]
 }
