@@ -152,3 +152,20 @@ test "a name tells people apart even if From is in the older form, or damaged" {
   form = each("From: no-reply@c.org (NAME)", "From: NAME <no-reply@c.org", "From: NAME")
   expect not is_same_sender(form.replace("NAME", "Ann Lee"), form.replace("NAME", "Bob Tan"))
 }
+
+test "the HTML is read if the plain version is blank" {
+  response = decoded("""
+    Content-Type: multipart/alternative; boundary=b
+
+    --b
+    Content-Type: text/plain
+
+
+    --b
+    Content-Type: text/html
+
+    <p>I object.
+    --b--
+    """)
+  expect response.paragraphs == ["I object."]
+}
