@@ -169,3 +169,33 @@ test "the HTML is read if the plain version is blank" {
     """)
   expect response.paragraphs == ["I object."]
 }
+
+// The ways that one section of a message can hold its words.
+type Section = plain | html | both | blank_plain_and_html | plain_and_blank_html | blank
+
+fn multipart(kind: Str, parts: [Text]) -> Text {
+  inside = parts.map(part => "--{kind}\n{part}\n").join("")
+  "Content-Type: multipart/{kind}; boundary={kind}\n\n{inside}--{kind}--"
+}
+
+fn Section.holding(self, words: Str) -> Text {
+  (plain, html) = ("Content-Type: text/plain\n\n", "Content-Type: text/html\n\n<p>")
+  match self {
+    :plain => plain + words
+    :html => html + words
+    :both => multipart("alternative", [plain + words, html + words])
+    :blank_plain_and_html => multipart("alternative", ["{plain} \u{a0}\n", html + words])
+    :plain_and_blank_html => multipart("alternative", [plain + words, html])
+    :blank => plain
+  }
+}
+
+test "each section's words are read once, whichever version has them" (rest: List<Section>) {
+  sections = [Section.plain] + rest
+  parts = List.filled_by(sections.size, at => sections[at].holding("part{at}"))
+  expected = List
+    .filled_by(sections.size, at => at)
+    .filter(at => sections[at] != :blank)
+    .map(at => "part{at}")
+  expect decoded(multipart("mixed", parts)).paragraphs == expected
+}
