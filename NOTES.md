@@ -31,7 +31,8 @@
 - Any other line that begins with "From " and has a From field below it, before a blank line, gives
   its message the warning that another may start there.
 - A line that begins with ">From ", ">>From " and so on loses one ">".
-- HTML is read only where there's no plain text version. Attachments are named, and not read.
+- HTML is read only where there's no plain text version, or a blank one. Attachments are named, and
+  not read.
 - Addresses are compared in any case. A Reply-To that repeats the From address, or is a no-reply
   address, counts as none.
 - Names are compared with no white space at all, so "A. B. Lee" is "A.B. Lee". Accents count.

@@ -1,5 +1,6 @@
 // Decodes the text of a message, whatever its MIME structure, transfer encoding and charset.
 import html
+import unicode
 import extra/mime
 
 // `warnings` tell the analyst what the text may lack.
@@ -59,9 +60,21 @@ fn Body.add(edit self, part: mime.Part) {
   @text.add("{plain_text(part, decoded)}\n\n")
 }
 
+// Returns the HTML of each section whose plain version has no words.
+fn stand_ins(part: mime.Part) -> List<mime.Part> {
+  if not part.is_multipart { return [] }
+  if part.headers.content_type() == "multipart/alternative"
+      and part.body_parts("text/plain").all(plain => unicode.trim(plain.text_lossy()).is_empty()) {
+    return part.body_parts("text/html")
+  }
+
+  part.parts.flat_map(inner => stand_ins(inner))
+}
+
 pub fn Body.of(message: mime.Part) -> Body {
   var body = Body { text: "", warnings: [] }
-  for part in message.body_parts("text/plain") { body.add(part) }
+  parts = message.body_parts("text/plain") + stand_ins(message)
+  for part in parts.sorted_by(part => part.start) { body.add(part) }
   for part in message.attachments() {
     content_type = part.headers.content_type()
 
