@@ -199,3 +199,10 @@ test "each section's words are read once, whichever version has them" (rest: Lis
     .map(at => "part{at}")
   expect decoded(multipart("mixed", parts)).paragraphs == expected
 }
+
+const flowed = "Content-Type: text/plain; format=flowed; delsp=yes\n\n"
+
+test "a flowed line doesn't run into a reply or a signature" {
+  expect decoded("{flowed}> Do you  \n> agree? \nNo, I don't. \n-- \nAnn").paragraphs
+    == ["> Do you agree?", "No, I don't. -- Ann"]
+}
