@@ -206,3 +206,28 @@ test "a flowed line doesn't run into a reply or a signature" {
   expect decoded("{flowed}> Do you  \n> agree? \nNo, I don't. \n-- \nAnn").paragraphs
     == ["> Do you agree?", "No, I don't. -- Ann"]
 }
+
+table Piece | text: Str {
+  word      | "marsh"
+  space     | " "
+  mark      | ">"
+  soft_wrap | ""
+}
+
+data FlowedLine { is_quoted: Bool, pieces: List<Piece> }
+
+fn FlowedLine.plain(self) -> Text {
+  "{if @is_quoted { "> " } else { "" }}No{@pieces.map(piece => piece.text).join("")}."
+}
+
+// Wraps the line as RFC 3676 says, with a space stuffed in after any quote mark.
+fn FlowedLine.wrapped(self) -> Text {
+  prefix = if @is_quoted { "> " } else { " " }
+  pieces = @pieces.map(piece => if piece == :soft_wrap { " \r\n{prefix}" } else { "{piece.text}" })
+  "{prefix}No{pieces.join("")}."
+}
+
+test "flowed text reads as it did before it was wrapped" (lines: List<FlowedLine>) {
+  expect decoded(flowed + lines.map(line => line.wrapped()).join("\r\n")).paragraphs
+    == prose.paragraphs(lines.map(line => line.plain()).join("\n"))
+}
