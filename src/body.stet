@@ -40,12 +40,30 @@ fn has_parameter(part: mime.Part, name: Str, value: Str) -> Bool {
     and given.equals_no_case_ascii(value)
 }
 
+// Joins each line that ends in a space to the next, and deletes that space (RFC 3676). A line never
+// runs into the "-- " above a signature, or into a line with another number of quote marks.
+fn unflowed(flowed: Str) -> Text {
+  var text = "", open_depth: Size? = none
+  for line in flowed.lines() {
+    depth = line.bytes.skip(0, ">")
+    content = line[depth..].trim_prefix(" ")
+    is_signature_mark = content == "-- "
+    if open_depth != depth or is_signature_mark { text.add("\n{line[..line.size - content.size]}") }
+
+    is_open = content.ends_with(" ") and not is_signature_mark
+    text.add(if is_open { content.trim_suffix(" ") } else { content })
+    open_depth = if is_open { depth } else { none }
+  }
+
+  text
+}
+
 fn plain_text(part: mime.Part, take decoded: Text) -> Text {
   if part.headers.content_type() == "text/html" { return html_to_text(decoded) }
 
   // With these parameters, a line may be wrapped in the middle of a word (RFC 3676).
   if has_parameter(part, "format", "flowed") and has_parameter(part, "delsp", "yes") {
-    return decoded.replace("\r\n", "\n").replace("\n-- \n", "\n--\n").replace(" \n", "")
+    return unflowed(decoded)
   }
 
   decoded
