@@ -116,3 +116,8 @@ test "senders and duplicates are those of a slow model" (deliveries: List<Delive
     }
   }
 }
+
+test "a Message-ID counts even if it lacks its angle brackets" {
+  header = "From: ann@a.org\nMessage-ID: 1@a.org"
+  expect collected(["{header}\n\nI object.", "{header}\n\nI object.\n\nScanned."]).size == 1
+}
