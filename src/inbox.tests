@@ -121,3 +121,27 @@ test "a Message-ID counts even if it lacks its angle brackets" {
   header = "From: ann@a.org\nMessage-ID: 1@a.org"
   expect collected(["{header}\n\nI object.", "{header}\n\nI object.\n\nScanned."]).size == 1
 }
+
+table IdForm | written: Str {
+  bracketed  | "<ID>"
+  folded     | "\n <ID>"
+  commented  | "<ID> (added by postmaster)"
+  bare       | "ID"
+  spaced     | "\n\tID "
+}
+
+test "copies are one message if their IDs are the same, however those are written" (
+  copies: List<(IdForm, u8)>,
+) {
+  ids = copies.map(((_, number)) => "{number % 3}@a.org")
+  messages = List.filled_by(copies.size, at => {
+    "From: ann@a.org\nMessage-ID: {copies[at].0.written.replace("ID", ids[at])}\n\nNo.\n\nFooter {at}"
+  })
+
+  expect collected(messages).size == Set.of(ids).size
+}
+
+test "a placeholder for an ID doesn't make two messages one" {
+  header = "From: ann@a.org\nMessage-ID: {each("", "null", "<>", "made by form@a.org")}"
+  expect collected(["{header}\n\nI agree.", "{header}\n\nI object."]).size == 2
+}
