@@ -42,6 +42,7 @@
   paragraphs have to match. If copies differ, all their paragraphs are kept, with a warning. The
   table has the date, subject and order of paragraphs of the first copy that was read. Grouping goes
   by the earliest date, and by the order in the copy with the most paragraphs.
+- A Message-ID with no angle brackets counts if it's one word with an @.
 - A copy that gained a Reply-To is shown with the From of a copy without one. If those spell it in
   several ways, it's the one that sorts first.
 

@@ -127,7 +127,11 @@ fn date_of(headers: mime.Headers) -> Text {
 
 fn message_id_of(headers: mime.Headers) -> Text? {
   ids = mime.parse_message_ids(try headers.get("message-id"))
-  ids.first_where(id => not id.is_empty())
+  if ids.first_where(id => not id.is_empty()) is some(id) { return id }
+
+  // Some web forms leave out the angle brackets.
+  written = field_text(headers, "message-id")
+  if written.has('@') and not written.has(' ') { written } else { none }
 }
 
 // Reads as much as it can of any message, and gives a warning for what it can't.
