@@ -231,3 +231,9 @@ test "flowed text reads as it did before it was wrapped" (lines: List<FlowedLine
   expect decoded(flowed + lines.map(line => line.wrapped()).join("\r\n")).paragraphs
     == prose.paragraphs(lines.map(line => line.plain()).join("\n"))
 }
+
+test "words that were struck out don't pass for the sender's without a warning" {
+  response = decoded("Content-Type: text/html\n\nI do <s>not</s> want the road.")
+  expect response.paragraphs == ["I do not want the road."]
+  expect response.warnings == ["Some of its words are struck out"]
+}
