@@ -237,3 +237,19 @@ test "words that were struck out don't pass for the sender's without a warning" 
   expect response.paragraphs == ["I do not want the road."]
   expect response.warnings == ["Some of its words are struck out"]
 }
+
+table Markup | html: Str            | is_struck: Bool {
+  bare       | "a"                  | false
+  bold       | "<b>a</b>"           | false
+  underlined | `<span style="text-decoration: underline">a</span>` | false
+  s          | "<s>a</s>"           | true
+  strike     | "<STRIKE>a</STRIKE>" | true
+  del        | "<del>a</del>"       | true
+  styled     | `<span style="color: red; text-decoration:line-through">a</span>` | true
+}
+
+test "HTML has a warning exactly if it strikes something out" (pieces: List<Markup>) {
+  response = decoded("Content-Type: text/html\n\n{pieces.map(piece => piece.html).join(" ")}")
+  expect response.warnings.size == min(pieces.count(piece => piece.is_struck), 1)
+  expect prose.words(response.paragraphs).size == pieces.size
+}
