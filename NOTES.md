@@ -33,6 +33,7 @@
 - A line that begins with ">From ", ">>From " and so on loses one ">".
 - HTML is read only where there's no plain text version, or a blank one. Attachments are named, and
   not read.
+- Words that are struck out in HTML are read like the rest, and give a warning.
 - Addresses are compared in any case. A Reply-To that repeats the From address, or is a no-reply
   address, counts as none.
 - Names are compared with no white space at all, so "A. B. Lee" is "A.B. Lee". Accents count.

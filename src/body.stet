@@ -2,6 +2,7 @@
 import html
 import unicode
 import extra/mime
+import html/appearance
 
 // `warnings` tell the analyst what the text may lack.
 pub data Body { text: Text, warnings: List<Text> }
@@ -33,6 +34,14 @@ fn html_to_text(source: Str) -> Text {
   }
 
   text
+}
+
+fn strikes_out(source: Str) -> Bool {
+  html.tokenizer(source).any(token => {
+    :start(tag) = token else return false
+    tag.name is "s" | "strike" | "del"
+      or appearance.read_style(tag.get("style") else "", none).is_struck
+  })
 }
 
 fn has_parameter(part: mime.Part, name: Str, value: Str) -> Bool {
@@ -73,6 +82,10 @@ fn Body.add(edit self, part: mime.Part) {
   decoded = part.text_strict() catch problem {
     @warnings.push_unique("The text may be garbled: {problem}")
     part.text_lossy()
+  }
+
+  if part.headers.content_type() == "text/html" and strikes_out(decoded) {
+    @warnings.push_unique("Some of its words are struck out")
   }
 
   @text.add("{plain_text(part, decoded)}\n\n")
