@@ -8,8 +8,28 @@
 - **Should a name count toward the three under both of its message's senders?** It only counts under
   the one with no Reply-To, as the owner asked. So if three people at one address come through a
   list, and just one of them also comes directly, the other two are one sender, despite rule 7.
+  That can hide a campaign of three, and if they share a Message-ID, their messages are merged.
 - **Does "only one sender" in rule 5 mean in the campaign, or in the run?** It's taken as the run.
   Some of those who voted for a letter's wording may then join another letter that they match better.
+  So a letter can have a paragraph that only one of its remaining senders wrote. The alternative is
+  to work each letter out again from those who joined it.
+- **Should a letter have a paragraph that most of its senders sent, but the most typical one didn't?**
+  It doesn't. If five people each drop a different paragraph, one of those is shown as an addition by
+  the other four. The alternative is to piece a letter together from several responses.
+- **Which doubtful From lines should start a message?** "From bob at example.org Mon Jan 4 10:00:00
+  2027", as in a list's archive, only gives a warning, so Bob isn't counted. But an unescaped "From
+  noon Mon Jan 4 10:00 2027" above a URL does split a message, as does "From ann@example.org AND
+  FAMILY" above "From: Ann". Knowing which program writes the mailboxes would settle both.
+- **Is it the same message if a list rewrote its From,** as in "Ann via Consult <list@…>"? It counts
+  twice, despite rule 2. And Ann is two senders, despite rule 6, if she writes twice and a list adds a
+  Reply-To to one. The alternative is an option that names the ministry's own list addresses.
+- **Is "Ann" part of the name in an unquoted "Our Site (Ann) <action@…>"?** It isn't, so everyone who
+  writes that way is one sender. If it were, "Ann (work)" and "Ann (home)" would be two names.
+- **Should a merged message show each of its copies' names?** It shows the first. So if just Ann and
+  Bob write through a site that has one address and one Message-ID, his words are under her name.
+- **How far should HTML be read,** when the spec speaks of plain text? A `<blockquote>` isn't taken as
+  quoted, so three replies that quote the invitation make a campaign. And a plain version that only
+  says "view this as HTML" is read in place of the HTML.
 
 ## Rules that must always hold
 1. None of my own wording is discarded as boilerplate, even if I changed just one word.
@@ -50,6 +70,8 @@
 ### Wording
 - White space and Unicode normalization don't count as changes. Case and punctuation do.
 - Moving the letter's paragraph breaks isn't reported. Nor is the place where a paragraph was added.
+- A sender who leaves one of the letter's blanks empty gets an `edited` row with nothing marked.
+- A paragraph that's just "___" is never in a letter, so it's shown as each sender's addition.
 - Subjects are always shown, and play no part in grouping.
 - Lines quoted with ">" are shown, but play no part in grouping either.
 - `--ignore` only removes whole paragraphs that match word for word.
@@ -57,6 +79,8 @@
 ### Campaigns
 - A letter is the wording that over half of a group of similar responses share, with one vote for
   each sender. Responses are similar if they have two thirds of their widely shared phrases in common.
+- It's read from the most typical of those responses. Where that one differs from the rest, the
+  letter has a blank, or lacks the paragraph.
 - A letter only has a paragraph, or a phrase of four words, twice if over half of those responses do.
 - A letter needs ten words in a row. It also has to have two adjacent paragraphs of seven words or
   more, or be over half of most of those responses, or be three quarters of one in ten of them.

@@ -15,7 +15,8 @@ prints a table with each campaign's text once, its count of senders and every pe
 | `--ignore FILE` | Paragraphs to leave out everywhere, with blank lines between them. Use it if your mail server adds a banner or a footer, which could pass for part of a form letter. |
 
 It exits with 2 for a wrong argument or a file that can't be read as a mailbox, and with 3 if the
-table couldn't be written. A damaged message only gets a warning in the table.
+table couldn't be written, or quietly with 141 if that's because a pipe was closed. A damaged message
+only gets a warning in the table.
 
 ## The table
 
@@ -29,7 +30,7 @@ response has its sender, date and subject, the file and line of each copy, and o
 | `omitted` | The number of a paragraph of the letter that the sender left out. |
 | `rearranged` | They moved, repeated or swapped some of the letter's paragraphs, such as a "Yes" and a "No". It gives every difference from the letter, including those in their other rows. |
 | `unchanged`, `empty` | Nothing: they sent just the letter, or no text at all. |
-| `warning` | A reason to open the original, such as an attachment or a damaged encoding. |
+| `warning` | A reason to open the original, such as an attachment, a damaged encoding, struck-out words or a line that may start another message. |
 
 In the CSV, a campaign's text and counts are in its `letter` row. `___` in a letter marks a place
 where senders wrote different things, such as their names. NOTES.md has the rules for grouping.
@@ -59,6 +60,9 @@ or more different Reply-To addresses, they stay apart, since a site may use one 
   into one campaign. `--ignore` takes it out.
 - Letters in languages without spaces, such as Chinese, may not be discovered. They're then listed
   as individual responses.
+- Two odd kinds of mail take time that grows with the square of their number. 8,000 different
+  messages with one sender and Message-ID took 6 seconds, and 20,000 that were each a different mix
+  of 300 stock phrases took 15.
 
 ## What's proved
 
@@ -121,6 +125,7 @@ proved, and nor is main, which passes each stage's result to the next.
 ## What's only tested
 
 Besides what's named above:
+- The warning that another message may start at a line.
 - Decoding MIME, charsets and HTML, and reading and comparing names and addresses.
 - Which letters are found, and which one each response joins. That includes the thresholds in
   NOTES.md's rules for campaigns, that a campaign has `--min-senders` senders, that no two have the
