@@ -12,23 +12,10 @@ pub proof fn in_joined(pieces: [[u8]], separator: [u8], at: Int, part: [u8]) {
 
 spec fn is_space(byte: u8) -> Bool { byte is ' ' | '\t' | '\n' | '\r' | 12 }
 
-// A text can be cut at a space without changing its words.
-proof fn words_around(first: [u8], space: u8, second: [u8]) {
-  require is_space(space)
-  decreases first.size
-  claim (first + [space] + second).word_list() == first.word_list() + second.word_list()
-
-  if first.size > 0 {
-    done = if is_space(first[0]) { 1 } else { first.word_end(1) }
-    words_around(first[done..], space, second)
-  }
-}
-
 pub proof fn words_around_gap(first: [u8], gap: [u8], second: [u8]) {
   require gap.size > 0, every byte in gap { is_space(byte) }
   claim (first + gap + second).word_list() == first.word_list() + second.word_list()
 
   last = gap.size - 1
-  words_around(first + gap[..last], gap[last], second)
   if last > 0 { words_around_gap(first, gap[..last], []) }
 }

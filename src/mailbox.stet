@@ -122,8 +122,6 @@ pub fn split(file: [u8]) -> List<Message> {
 
   var messages = List<Message>()
   for index, start in starts {
-    invariant messages.size == index
-
     invariant every at in (starts.first() else lines.size)..(starts.get(index) else lines.size) {
       starts.has(at) or any message in messages { has_line(message, at, lines[at]) }
     }

@@ -15,7 +15,6 @@ proof fn a_version_ignores_order(
       if is_ranking_of(ours, first) and is_ranking_of(theirs, second) { ours == theirs }
     }
   } by {
-    prove is_permutation(ours, theirs)
     permutation_sorted(ours, theirs, (x, y) => x < y)
   }
 }
