@@ -394,3 +394,26 @@ test "whatever its From line says, a message is listed or pointed to" (words: Li
     expect is_listed != is_pointed_to
   })
 }
+
+fn mail_in_two_versions(author: Str, plain: Str, html: Str) -> Text {
+  header = "From: {author}\nContent-Type: multipart/alternative; boundary=b"
+  parts = "--b\nContent-Type: text/plain\n\n{plain}\n--b\nContent-Type: text/html\n\n{html}\n--b--"
+  "From x@example.org Mon Jan  4 10:00:00 2027\n{header}\n\n{parts}\n\n"
+}
+
+test "the HTML is read too if over half of its words aren't in the plain version" with scenarios {
+  kept = "Keep the marsh."
+  input = mail_in_two_versions("ann", "Please view this as HTML.", "<p>My farm floods.</p>")
+    + mail_in_two_versions("bob", kept, "<p>{kept}</p><p>Sent by phone</p>")
+    + mail_in_two_versions("cy", kept, "<p>{kept}</p><p>Our school is nearby.</p>")
+  with_tool(() => {
+    expect sheet_of("-", input).map(row => "{row.author}: {row.text}") == [
+      "ann: Please view this as HTML.",
+      "ann: My farm floods.",
+      "bob: Keep the marsh.",
+      "cy: Keep the marsh.",
+      "cy: Keep the marsh.",
+      "cy: Our school is nearby.",
+    ]
+  })
+}
