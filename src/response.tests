@@ -1,3 +1,5 @@
+import codec
+
 fn decoded(message: Str) -> Response { Response.decode(message, "inbox:1") }
 
 test "folded and encoded headers are decoded" {
@@ -252,4 +254,58 @@ test "HTML has a warning exactly if it strikes something out" (pieces: List<Mark
   response = decoded("Content-Type: text/html\n\n{pieces.map(piece => piece.html).join(" ")}")
   expect response.warnings.size == min(pieces.count(piece => piece.is_struck), 1)
   expect prose.words(response.paragraphs).size == pieces.size
+}
+
+// These differ in case, in punctuation or just in how an accent is encoded.
+table Word | text: Str     | normalized: Str {
+  lower    | "no"          | "no"
+  capital  | "No"          | "No"
+  stopped  | "no."         | "no."
+  composed | "café"        | "café"
+  combined | "cafe\u{301}" | "café"
+}
+
+// Where a section's HTML stands. Its markup and its transfer encoding aren't words.
+type Layout = plain_first | html_first | html_with_images | html_in_pieces
+
+data Versions { plain: List<Word>, html: List<Word>, layout: Layout }
+
+fn html_part(words: [Word]) -> Text {
+  source = words.map(word => `<b class="a b">` + "{word.text}</b>").join("&nbsp;")
+  "Content-Type: text/html\nContent-Transfer-Encoding: base64\n\n{codec.base64(source)}"
+}
+
+fn Versions.written(self) -> Text {
+  plain = "Content-Type: text/plain\n\n{@plain.map(word => word.text).join("\n")}"
+  half = @html.size / 2
+  multipart("alternative", match @layout {
+    :plain_first => [plain, html_part(@html)]
+    :html_first => [html_part(@html), plain]
+    :html_with_images => [
+      plain,
+      multipart("related", [html_part(@html), "Content-Type: image/png\n\nPNG"]),
+    ]
+    :html_in_pieces => [
+      plain,
+      multipart("parallel", [html_part(@html[..half]), html_part(@html[half..])]),
+    ]
+  })
+}
+
+fn Versions.words_to_read(self) -> List<Word> {
+  shared = @html.count(word => @plain.any(other => other.normalized == word.normalized))
+  if @html.size - shared > shared { @plain + @html } else { @plain }
+}
+
+test "each section's plain words are read, and then its HTML's if most of those are new" (
+  sections: List<Versions>,
+) {
+  parts = [Section.plain.holding("Dear")] + sections.map(section => section.written())
+  expected = sections.flat_map(section => section.words_to_read()).map(word => word.normalized)
+  expect prose.words(decoded(multipart("mixed", parts)).paragraphs)[1..] == expected
+}
+
+test "HTML that's too damaged to have words gets a warning if the plain version is blank" {
+  html = "Content-Type: text/html\nContent-Transfer-Encoding: base64\n\n?"
+  expect decoded(multipart("alternative", [Section.blank.holding(""), html])).warnings.size == 1
 }
