@@ -28,8 +28,7 @@
 - **Should a merged message show each of its copies' names?** It shows the first. So if just Ann and
   Bob write through a site that has one address and one Message-ID, his words are under her name.
 - **How far should HTML be read,** when the spec speaks of plain text? A `<blockquote>` isn't taken as
-  quoted, so three replies that quote the invitation make a campaign. And a plain version that only
-  says "view this as HTML" is read in place of the HTML.
+  quoted, so three replies that quote the invitation make a campaign.
 
 ## Rules that must always hold
 1. None of my own wording is discarded as boilerplate, even if I changed just one word.
@@ -51,8 +50,10 @@
 - Any other line that begins with "From " and has a From field below it, before a blank line, gives
   its message the warning that another may start there.
 - A line that begins with ">From ", ">>From " and so on loses one ">".
-- HTML is read only where there's no plain text version, or a blank one. Attachments are named, and
-  not read.
+- A section's HTML is read if it has no plain version. It's also read, after the plain version, if
+  over half of its words aren't words of that version. Every use of a word in the HTML counts, with
+  its case and punctuation, and one use in the plain version covers them all.
+- Attachments are named, and not read.
 - Words that are struck out in HTML are read like the rest, and give a warning.
 - Addresses are compared in any case. A Reply-To that repeats the From address, or is a no-reply
   address, counts as none.

@@ -58,6 +58,10 @@ or more different Reply-To addresses, they stay apart, since a site may use one 
 - Someone who reverses a letter's meaning stays in its campaign, with the change shown.
 - A shared footer or questionnaire may pass for a letter, and a long footer can join short letters
   into one campaign. `--ignore` takes it out.
+- If half or more of the words of a section's HTML are also in its plain version, just the plain
+  version is read. Anything that's only in the HTML is then missed, with no warning. Where both are
+  read, what they share is shown twice, and "Please view this as HTML." is shown as the sender's
+  words, or may become part of a letter. `--ignore` takes that line out.
 - Letters in languages without spaces, such as Chinese, may not be discovered. They're then listed
   as individual responses.
 - Two odd kinds of mail take time that grows with the square of their number. 8,000 different

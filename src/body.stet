@@ -91,21 +91,42 @@ fn Body.add(edit self, part: mime.Part) {
   @text.add("{plain_text(part, decoded)}\n\n")
 }
 
-// Returns the HTML of each section whose plain version has no words.
-fn stand_ins(part: mime.Part) -> List<mime.Part> {
-  if not part.is_multipart { return [] }
-  if part.headers.content_type() == "multipart/alternative"
-      and part.body_parts("text/plain").all(plain => unicode.trim(plain.text_lossy()).is_empty()) {
-    return part.body_parts("text/html")
+fn text_of(parts: [mime.Part]) -> Text {
+  unicode.nfc(parts.map(part => plain_text(part, part.text_lossy())).join(" "))
+}
+
+// Whether a section's plain version fails to stand for its HTML, as "View this as HTML." does.
+fn falls_short(plain: Str, rich: Str) -> Bool {
+  known = Set.of(unicode.words(plain))
+  words = unicode.words(rich)
+  known.is_empty() or 2 * words.count(word => not known.has(word)) > words.size
+}
+
+// A part to read, and the offset in the message at which to read it.
+type Placed { offset: Size, part: mime.Part }
+
+// Returns the HTML of each section whose plain version falls short, to read at the section's end.
+fn supplements(section: mime.Part) -> List<Placed> {
+  if not section.is_multipart { return [] }
+  if section.headers.content_type() == "multipart/alternative" {
+    plain = section.body_parts("text/plain")
+    plain_starts = Set.of(plain.map(part => part.start))
+    rich = section.body_parts("text/html").filter(part => not plain_starts.has(part.start))
+    if falls_short(text_of(plain), text_of(rich)) {
+      return rich.map(part => Placed { offset: section.end, part })
+    }
   }
 
-  part.parts.flat_map(inner => stand_ins(inner))
+  section.parts.flat_map(inner => supplements(inner))
 }
 
 pub fn Body.of(message: mime.Part) -> Body {
   var body = Body { text: "", warnings: [] }
-  parts = message.body_parts("text/plain") + stand_ins(message)
-  for part in parts.sorted_by(part => part.start) { body.add(part) }
+  plain = message.body_parts("text/plain").map(part => Placed { offset: part.start, part })
+  for placed in (plain + supplements(message)).sorted_by(placed => placed.offset) {
+    body.add(placed.part)
+  }
+
   for part in message.attachments() {
     content_type = part.headers.content_type()
 

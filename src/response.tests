@@ -85,7 +85,7 @@ test "one version of the text is read, and attachments are named" {
     --inner
     Content-Type: text/html
 
-    <p>Rich
+    <p>Plain <i>Rich
     --inner--
     --outer
     Content-Type: application/pdf; name=map.pdf
