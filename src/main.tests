@@ -417,3 +417,19 @@ test "the HTML is read too if over half of its words aren't in the plain version
     ]
   })
 }
+
+test "people whose names are in parentheses before one address are a campaign" with scenarios {
+  authors = ["Ann Lee", "Bob Tan", "Cy Young", "Dee Cole"].map(
+    name => "Save the Marsh ({name}) <action@c.org>"
+  ) + [`"Save the Marsh (Ann Lee)" <action@c.org>`]
+  with_tool(() => {
+    expect credits("a", road_letters(authors)) == [
+      "4 senders, 5 responses",
+      "unchanged | Save the Marsh (Ann Lee) <action@c.org> | a:1",
+      "unchanged | Save the Marsh (Bob Tan) <action@c.org> | a:11",
+      "unchanged | Save the Marsh (Cy Young) <action@c.org> | a:21",
+      "unchanged | Save the Marsh (Dee Cole) <action@c.org> | a:31",
+      `unchanged | "Save the Marsh (Ann Lee)" <action@c.org> | a:41`,
+    ]
+  })
+}
