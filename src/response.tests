@@ -155,6 +155,38 @@ test "a name tells people apart even if From is in the older form, or damaged" {
   expect not is_same_sender(form.replace("NAME", "Ann Lee"), form.replace("NAME", "Bob Tan"))
 }
 
+// A piece of a name, as it's written in From and as it reads.
+table NamePiece | written: Str                 | read: Str {
+  word          | "Marsh"                      | "Marsh"
+  quoted        | `"Lee, (A) <3"`              | "Lee, (A) <3"
+  encoded       | "=?utf-8?Q?Ren=C3=A9e_(R)?=" | "Renée (R)"
+  aside         | "(Ann\n Lee)"                | "(Ann Lee)"
+  nested        | "(Ann (Nan) Lee)"            | "(Ann (Nan) Lee)"
+  punctuated    | `(Lee, "Nan: <ann@a.org>;)`  | `(Lee, "Nan: <ann@a.org>;)`
+  escaped       | `(Ann \" :-\))`              | `(Ann " :-))`
+  encoded_aside | "(=?iso-8859-1?Q?Ren=E9e?=)" | "(Renée)"
+}
+
+test "all that comes before the address is the name" (first: NamePiece, rest: List<NamePiece>) {
+  pieces = [first] + rest
+  name = pieces.map(piece => piece.written).join(" ")
+  response = decoded("From: {name} <action@c.org>{each("", " (work)", ", Bob (B) <b@c.org>")}\n\n")
+  expect response.name == name_key(pieces.map(piece => piece.read).join(" "))
+  expect response.sender == Sender { address: "action@c.org" }
+}
+
+test "parentheses after an address only give the name if there's no other" {
+  (from, name) = each(
+    ("ann@a.org (Ann Lee)", "annlee"),
+    ("<ann@a.org> (Ann Lee)", "annlee"),
+    ("ann@a.org (Ann <3)", "ann<3"),
+    ("ann@a.org (Ann Lee), Bob <bob@a.org>", "annlee"),
+    ("Ann Lee <ann@a.org> (work)", "annlee"),
+  )
+  expect decoded("From: {from}\n\n").name == name
+  expect decoded("From: {from}\n\n").sender == Sender { address: "ann@a.org" }
+}
+
 test "the HTML is read if the plain version is blank" {
   response = decoded("""
     Content-Type: multipart/alternative; boundary=b
