@@ -23,8 +23,6 @@
 - **Is it the same message if a list rewrote its From,** as in "Ann via Consult <list@…>"? It counts
   twice, despite rule 2. And Ann is two senders, despite rule 6, if she writes twice and a list adds a
   Reply-To to one. The alternative is an option that names the ministry's own list addresses.
-- **Is "Ann" part of the name in an unquoted "Our Site (Ann) <action@…>"?** It isn't, so everyone who
-  writes that way is one sender. If it were, "Ann (work)" and "Ann (home)" would be two names.
 - **Should a merged message show each of its copies' names?** It shows the first. So if just Ann and
   Bob write through a site that has one address and one Message-ID, his words are under her name.
 - **How far should HTML be read,** when the spec speaks of plain text? A `<blockquote>` isn't taken as
@@ -60,6 +58,8 @@
 - Names are compared with no white space at all, so "A. B. Lee" is "A.B. Lee". Accents count.
 - The name in "ann@example.org (Ann Lee)" counts as a display name. So does all of a From field that
   can't be parsed.
+- Parentheses before the "<" are part of the name, with what's in them. So "Ann (work)" and "Ann
+  (home)" are two names, and "(Ann)" isn't "Ann".
 - Two messages are the same if their senders and Message-IDs are. With no ID, the date, subject and
   paragraphs have to match. If copies differ, all their paragraphs are kept, with a warning. The
   table has the date, subject and order of paragraphs of the first copy that was read. Grouping goes

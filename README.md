@@ -45,7 +45,8 @@ alike. A missing name doesn't count toward the three, and `--min-senders` doesn'
 With one or two names it stays one sender, since people spell their own name in more than one way.
 But a no-reply or missing address with no personal Reply-To is always told apart by name.
 
-A name is the decoded display name in From. Case, white space and enclosing quotes make no difference.
+A name is the decoded display name in From, with any words in parentheses before the `<`. Case, white
+space and enclosing quotes make no difference.
 
 A distribution list may add a Reply-To to a copy. So messages with the same From address, name and
 Message-ID, of which some have no Reply-To and the rest all have the same one, are one message. Its

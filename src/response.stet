@@ -95,8 +95,41 @@ fn name_key(name: Str) -> Text {
   unicode.name_key(inner.map(char => "{char}").join(""))
 }
 
+// Returns all that comes before the "<" of From's first address, if it has parentheses. The parser
+// would drop those as comments.
+fn name_with_comments(from: [u8]) -> Text? {
+  var name = List<u8>(), depth = 0, is_quoted = false, is_escaped = false, has_address = false
+  for byte in from {
+    match byte {
+      _ if is_escaped => is_escaped = false
+      '\\' if is_quoted or depth > 0 => {
+        is_escaped = true
+        continue
+      }
+      '"' if depth == 0 => {
+        is_quoted = not is_quoted
+        continue
+      }
+      _ if is_quoted => {}
+      '(' => depth += 1
+      ')' if depth > 0 => depth -= 1
+      _ if depth > 0 => {}
+      '@' => has_address = true
+      ',' if has_address => return none
+      '<' => return if name.has('(') { mime.decode_header_text(name.trim()) } else { none }
+      else => {}
+    }
+
+    name.push(byte)
+  }
+
+  none
+}
+
 // The older form of From has the name in parentheses, as in "ann@example.org (Ann Lee)".
 fn display_name(headers: mime.Headers) -> Text {
+  if name_with_comments(headers.get("from") else []) is some(whole) { return whole }
+
   written = field_text(headers, "from")
   name = mailboxes(headers, "from").first()?.name else return written
   if name.is_empty() and written.cut('(').1 is some(rest) { rest.cut_last(')').0 } else { name }

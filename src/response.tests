@@ -156,15 +156,15 @@ test "a name tells people apart even if From is in the older form, or damaged" {
 }
 
 // A piece of a name, as it's written in From and as it reads.
-table NamePiece | written: Str                 | read: Str {
-  word          | "Marsh"                      | "Marsh"
-  quoted        | `"Lee, (A) <3"`              | "Lee, (A) <3"
-  encoded       | "=?utf-8?Q?Ren=C3=A9e_(R)?=" | "Renée (R)"
-  aside         | "(Ann\n Lee)"                | "(Ann Lee)"
-  nested        | "(Ann (Nan) Lee)"            | "(Ann (Nan) Lee)"
-  punctuated    | `(Lee, "Nan: <ann@a.org>;)`  | `(Lee, "Nan: <ann@a.org>;)`
-  escaped       | `(Ann \" :-\))`              | `(Ann " :-))`
-  encoded_aside | "(=?iso-8859-1?Q?Ren=E9e?=)" | "(Renée)"
+table NamePiece | written: Str                  | read: Str {
+  word          | "Marsh"                       | "Marsh"
+  quoted        | `"Lee, (A) <3"`               | "Lee, (A) <3"
+  encoded       | "=?utf-8?Q?Ren=C3=A9e:_(R)?=" | "Renée: (R)"
+  aside         | "(Ann\n Lee)"                 | "(Ann Lee)"
+  nested        | "(Ann (Nan) Lee)"             | "(Ann (Nan) Lee)"
+  punctuated    | `(Lee, "Nan: <ann@a.org>;)`   | `(Lee, "Nan: <ann@a.org>;)`
+  escaped       | `(Ann \" :-\))`               | `(Ann " :-))`
+  encoded_aside | "(=?iso-8859-1?Q?Ren=E9e?=)"  | "(Renée)"
 }
 
 test "all that comes before the address is the name" (first: NamePiece, rest: List<NamePiece>) {
