@@ -433,3 +433,17 @@ test "people whose names are in parentheses before one address are a campaign" w
     ]
   })
 }
+
+test "three people who came through a list are still three if one also came directly"
+    with scenarios {
+  authors = ["Ann Lee", "Bob Tan", "Cy Young"].map(name => "{name} <action@c.org>")
+  relayed = road_letters(authors, ["Reply-To: consult@m.org"])
+  with_tool(() => {
+    expect credits("a b", relayed, road_letters(authors[..1])) == [
+      "3 senders, 3 responses",
+      "unchanged | Ann Lee <action@c.org> | a:1, b:1",
+      "unchanged | Bob Tan <action@c.org> (reply to consult@m.org) | a:12",
+      "unchanged | Cy Young <action@c.org> (reply to consult@m.org) | a:23",
+    ]
+  })
+}
