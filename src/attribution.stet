@@ -266,14 +266,13 @@ pub fn settle_senders(edit copies: [Response]) {
     }
   }
 
-  // Three people at one address stay apart, unless a relayed copy is all that put them there.
+  // Any two of three people at one address stay apart, unless both are counted without its
+  // Reply-To.
   claim every i, a in old copies {
     every j, b in old copies {
       every c in old copies {
         if are_three_people(a, b, c)
-            and not gained_reply_to(old copies, a)
-            and not gained_reply_to(old copies, b)
-            and not gained_reply_to(old copies, c) {
+            and not (gained_reply_to(old copies, a) and gained_reply_to(old copies, b)) {
           copies[i].sender != copies[j].sender
         }
       }

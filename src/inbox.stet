@@ -260,9 +260,7 @@ pub fn collect(take copies: List<Response>) -> List<Response> {
     every b in read_in {
       every c in read_in {
         if are_three_people(a, b, c)
-            and not gained_reply_to(read_in, a)
-            and not gained_reply_to(read_in, b)
-            and not gained_reply_to(read_in, c) {
+            and not (gained_reply_to(read_in, a) and gained_reply_to(read_in, b)) {
           are_credited(result, a, b, false)
         }
       }

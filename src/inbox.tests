@@ -86,20 +86,28 @@ fn Mail.sender(self, run: [Mail]) -> (Address, ReplyTo, Name) {
 }
 
 // Few short lists would have a shared address or a relayed copy by chance.
-type Delivery = single(Mail) | under_three_names(Mail) | with_and_without_reply_to(Mail)
+type Delivery =
+  | single(Mail)
+  | under_three_names(Mail)
+  | with_and_without_reply_to(Mail)
+  | under_three_names_and_without_reply_to(Mail)
 
 fn Delivery.mails(self) -> List<Mail> {
   match self {
     :single(mail) => [mail]
     :under_three_names(mail) => [Name.ann, :bob, :renee].map(name => Mail { ..mail, name })
     :with_and_without_reply_to(mail) => [mail, Mail { ..mail, reply_to: :missing }]
+    :under_three_names_and_without_reply_to(mail) =>
+      Delivery.under_three_names(mail).mails() + [Mail { ..mail, reply_to: :missing }]
   }
 }
 
 test "senders and duplicates are those of a slow model" (deliveries: List<Delivery>) {
   run = deliveries.flat_map(delivery => delivery.mails())
   originals = run.map(mail => mail.as_sent(run))
-  senders = originals.map(mail => mail.sender(originals))
+
+  // A name counts toward the three both with a Reply-To that it gained and without.
+  senders = originals.map(mail => mail.sender(run + originals))
 
   responses = collected(run.map(mail => mail.written()))
   expect responses.sum(response => response.sources.size) == run.size
