@@ -5,10 +5,10 @@
   names the ID, but rule 2 below has no exception. So it is, if its date, subject and paragraphs match.
 - **What if a list replaced a Reply-To that only repeated From, or was a no-reply address?** Such a
   Reply-To counts as none, so the copies are one message, and not two with different Reply-Tos.
-- **Should a name count toward the three under both of its message's senders?** It only counts under
-  the one with no Reply-To, as the owner asked. So if three people at one address come through a
-  list, and just one of them also comes directly, the other two are one sender, despite rule 7.
-  That can hide a campaign of three, and if they share a Message-ID, their messages are merged.
+- **Should two of three people at one address stay apart if both also come directly?** If all three
+  come through a list that isn't named, those two have the sender of their direct copies. That has
+  just two names, so they count as one, despite rule 7. Naming the list mends it. The alternative is
+  to treat an address as shared whenever it's shared with a Reply-To that some copy gained.
 - **Does "only one sender" in rule 5 mean in the campaign, or in the run?** It's taken as the run.
   Some of those who voted for a letter's wording may then join another letter that they match better.
   So a letter can have a paragraph that only one of its remaining senders wrote. The alternative is

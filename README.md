@@ -50,8 +50,9 @@ space and enclosing quotes make no difference.
 
 A distribution list may add a Reply-To to a copy. So messages with the same From address, name and
 Message-ID, of which some have no Reply-To and the rest all have the same one, are one message. Its
-sender is that of a copy with no Reply-To, both in the table and for the rule above. If they have two
-or more different Reply-To addresses, they stay apart, since a site may use one ID for everyone.
+sender is that of a copy with no Reply-To, and its name counts toward the three both with that
+Reply-To and without. If they have two or more different Reply-To addresses, they stay apart, since a
+site may use one ID for everyone.
 
 ## Limits
 
@@ -90,12 +91,12 @@ proved, and nor is main, which passes each stage's result to the next.
 - `--ignore` only removes paragraphs that match word for word.
 
 **Senders and duplicates,** given each copy's decoded address, name and ID
-- A copy that gained a Reply-To, by the rule above, is merged with a copy without it. After that, a
-  sender with three or more names is split by name, and one with fewer is left as it is.
+- A copy that gained a Reply-To, by the rule above, is merged with a copy without it. A sender that
+  came with three or more names is split by name, and one with fewer is left as it is.
 - Copies with the same sender and Message-ID count once, whichever mailboxes they're in. So do a
   sender's identical copies with no ID. Different senders' messages each have a response of their own.
-- One name at one address and Reply-To is one sender, and three names there are three. This leaves
-  out copies that gained their Reply-To (see the open questions in NOTES.md).
+- One name at one address and Reply-To is one sender, leaving out copies that gained their Reply-To.
+  Three names there are three senders, unless two of them gained it (see the limits).
 - Merging keeps every copy's paragraphs and warnings, and gives its file and line exactly once.
 
 **Grouping**

@@ -167,17 +167,16 @@ fn shared_senders(copies: [Response]) -> Set<Sender> {
 }
 
 // Makes each name at a shared address a sender of its own, and its nameless messages one more.
-fn split_shared_addresses(edit copies: [Response]) {
+fn split_shared_addresses(edit copies: [Response], shared: Set<Sender>) {
   claim every at, before in old copies {
     copies[at]
-      == if names_of(old copies, before.sender).size() >= 3 {
+      == if shared.has(before.sender) {
         Response { ..before, sender: Sender { ..before.sender, name: before.name } }
       } else {
         before
       }
   }
 
-  shared = shared_senders(copies)
   for edit sent in copies {
     if shared.has(sent.sender) { sent.sender.name = sent.name }
   }
@@ -223,8 +222,7 @@ spec fn named(copies: [Response], sent: Response) -> Response {
 }
 
 pub spec fn settled(copies: [Response]) -> List<Response> {
-  direct = copies.map(sent => unrelayed(copies, sent))
-  direct.map(sent => named(direct, sent))
+  copies.map(sent => named(copies, unrelayed(copies, sent)))
 }
 
 proof fn one_person_stays_one(copies: [Response], a: Response, b: Response) {
@@ -279,8 +277,9 @@ pub fn settle_senders(edit copies: [Response]) {
     }
   }
 
-  // This comes first, so that a relayed copy's name counts toward the address that it was sent
-  // from.
+  // Names are counted first, so a relayed copy's counts with its Reply-To, and its original's
+  // without.
+  shared = shared_senders(copies)
   drop_gained_reply_tos(edit copies)
   prove every i, a in old copies {
     every j, b in old copies {
@@ -292,15 +291,15 @@ pub fn settle_senders(edit copies: [Response]) {
     one_person_stays_one(old copies, a, b)
   }
 
-  prove every a in copies {
-    every b in copies {
-      every c in copies {
-        if are_three_people(a, b, c) { names_of(copies, a.sender).size() >= 3 }
+  prove every a in old copies {
+    every b in old copies {
+      every c in old copies {
+        if are_three_people(a, b, c) { shared.has(a.sender) }
       }
     }
   } by {
-    three_people_make_three_names(copies, a, b, c)
+    three_people_make_three_names(old copies, a, b, c)
   }
 
-  split_shared_addresses(edit copies)
+  split_shared_addresses(edit copies, shared)
 }

@@ -36,14 +36,13 @@ pub proof fn settling_ignores_order(first: [Response], second: [Response]) {
   require is_permutation(first, second)
   claim is_permutation(settled(first), settled(second))
 
-  a = first.map(sent => unrelayed(first, sent))
-  b = second.map(sent => unrelayed(second, sent))
-  prove every sent in second { unrelayed(first, sent) == unrelayed(second, sent) } by {
+  prove every sent in second {
+    named(first, unrelayed(first, sent)) == named(second, unrelayed(second, sent))
+  } by {
     unrelaying_ignores_order(first, second, sent)
+    naming_ignores_order(first, second, unrelayed(first, sent))
   }
 
-  prove b == second.map(sent => unrelayed(first, sent))
-  prove every sent in b { named(a, sent) == named(b, sent) } by { naming_ignores_order(a, b, sent) }
-  permutation_map(a, b, sent => named(a, sent))
-  prove settled(second) == b.map(sent => named(a, sent))
+  permutation_map(first, second, sent => named(first, unrelayed(first, sent)))
+  prove settled(second) == second.map(sent => named(first, unrelayed(first, sent)))
 }
