@@ -447,3 +447,30 @@ test "three people who came through a list are still three if one also came dire
     ]
   })
 }
+
+const named_lists = "--list-address LIST@m.org --list-address consult@m.org"
+
+test "our own lists don't make a message or a person count twice" with scenarios {
+  (rewritten, bare) = ("Ann Lee via Consult <list@m.org>", "list@m.org")
+  relayed = road_letter(rewritten, 1, ["Message-ID: <0@example.org>", "Reply-To: ann@a.org"])
+    + road_letter("Ann Lee <ann@a.org>", 4, ["Message-ID: <4@a.org>", "Reply-To: consult@m.org"])
+    + road_letter(bare, 3, ["Message-ID: <3@a.org>", "Reply-To: cy@a.org"])
+  direct = road_letters(["Ann Lee <ann@a.org>", "Bob Tan <bob@a.org>"])
+  with_tool(() => {
+    expect credits("{named_lists} a b", relayed, direct) == [
+      "3 senders, 4 responses",
+      "unchanged | Ann Lee <ann@a.org> | a:1, b:1",
+      "unchanged | Bob Tan <bob@a.org> | b:11",
+      "unchanged | cy@a.org | a:23",
+      "unchanged | Ann Lee <ann@a.org> | a:12",
+    ]
+  })
+}
+
+test "a list's address needs an @" with scenarios {
+  with_tool(() => {
+    run = run_command("--list-address consult minister.mbox")
+    expect run.exit_code == 2 and run.stdout == ""
+    expect run.stderr.contains("--list-address") and run.stderr.contains("@")
+  })
+}
