@@ -474,3 +474,68 @@ test "a list's address needs an @" with scenarios {
     expect run.stderr.contains("--list-address") and run.stderr.contains("@")
   })
 }
+
+// Ann spells her name in two ways, and the last three people share an address.
+table Writer | name: Str      | address: Str {
+  ann        | "Ann Lee"      | "ann@a.org"
+  annie      | "Annie"        | "ann@a.org"
+  nameless   | ""             | "bob@a.org"
+  traveler   | "Cy via Ferry" | "cy@a.org"
+  dee        | "Marsh (Dee)"  | "action@c.org"
+  eve        | "Marsh (Eve)"  | "action@c.org"
+  renee      | "Renée"        | "action@c.org"
+}
+
+fn Writer.author(self) -> Text {
+  if @name.is_empty() { @address } else { "{@name} <{@address}>" }
+}
+
+type Route = direct | gains_reply_to | rewritten | rewritten_and_folded | rewritten_with_both
+
+// Returns the From and Reply-To that the writer's message arrives with.
+fn Route.byline(self, writer: Writer) -> Text {
+  via = if writer.name.is_empty() { "" } else { "{writer.name} via Consult" }
+  match self {
+    :direct => writer.author()
+    :gains_reply_to => "{writer.author()}\nReply-To: Consult <CONSULT@m.org>"
+    :rewritten => "{via} <list@m.org>\nReply-To: {writer.address}"
+    :rewritten_and_folded =>
+      "\"{via.replace(" via", "\n\tvia")}\" <List@M.org>\nReply-To: {writer.author()}"
+    :rewritten_with_both => "{via} <list@m.org>\nReply-To: consult@m.org, {writer.address}"
+  }
+}
+
+data Arrival { writer: Writer, route: Route, is_second_message: Bool, has_id: Bool }
+
+fn Arrival.written(self, route: Route) -> Text {
+  day = if @is_second_message { 2 } else { 1 }
+  road_letter(route.byline(@writer), day, if @has_id { ["Message-ID: <{day}@a.org>"] } else { [] })
+}
+
+test "the table is as if each message had come directly, whichever named list it came through" (
+  arrivals: List<Arrival>,
+) with scenarios {
+  // The line numbers would differ, so only the rest of each row is compared.
+  relayed = arrivals.map(arrival => arrival.written(arrival.route)).join("")
+  direct = arrivals.map(arrival => arrival.written(:direct)).join("")
+  with_tool(() => {
+    expect sheet_of("{named_lists} -", relayed) == sheet_of("-", direct)
+  })
+}
+
+test "a message stays the list's own if it has no Reply-To that counts" with scenarios {
+  author = "Ann via Consult <list@m.org>"
+  reply_to = each("", "list@m.org", "consult@m.org", "no-reply@a.org")
+  with_tool(() => {
+    expect credits("{named_lists} a", road_letter(author, 1, ["Reply-To: {reply_to}"]))[0]
+      == "added | {author} | a:1"
+  })
+}
+
+test "a list that isn't named is read like any other sender" with scenarios {
+  author = "Ann via Friends <friends@m.org>"
+  with_tool(() => {
+    expect credits("{named_lists} a", road_letter(author, 1, ["Reply-To: ann@a.org"]))[0]
+      == "added | {author} (reply to ann@a.org) | a:1"
+  })
+}
