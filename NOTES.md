@@ -20,9 +20,11 @@
   2027", as in a list's archive, only gives a warning, so Bob isn't counted. But an unescaped "From
   noon Mon Jan 4 10:00 2027" above a URL does split a message, as does "From ann@example.org AND
   FAMILY" above "From: Ann". Knowing which program writes the mailboxes would settle both.
-- **Is it the same message if a list rewrote its From,** as in "Ann via Consult <list@…>"? It counts
-  twice, despite rule 2. And Ann is two senders, despite rule 6, if she writes twice and a list adds a
-  Reply-To to one. The alternative is an option that names the ministry's own list addresses.
+- **Should a named list's copy be matched to its original by name and Message-ID alone?** It isn't, so
+  rule 9 fails where the header that arrives doesn't have the sender's From address. A site may send
+  Ann's message with her address in Reply-To. If a list rewrites From and keeps that Reply-To, its
+  copy is from Ann and the direct one is from the site, so they count twice. And a rewritten copy
+  whose Reply-To is no-reply, or was replaced by a second list, is from the list itself.
 - **Should a merged message show each of its copies' names?** It shows the first. So if just Ann and
   Bob write through a site that has one address and one Message-ID, his words are under her name.
 - **How far should HTML be read,** when the spec speaks of plain text? A `<blockquote>` isn't taken as
@@ -39,6 +41,7 @@
 7. Three or more people who write under their own names through one address each count once, and
    none is merged into another's message.
 8. The order of the mailboxes never changes a count.
+9. My message counts once, and I count once, whichever of the named lists it came through.
 
 ## Other rules
 ### Mail
@@ -55,6 +58,8 @@
 - Words that are struck out in HTML are read like the rest, and give a warning.
 - Addresses are compared in any case. A Reply-To that repeats the From address, or is a no-reply
   address, counts as none.
+- Of several addresses in Reply-To, only the first that isn't a named list is read.
+- An address that's taken from Reply-To is shown in lower case.
 - Names are compared with no white space at all, so "A. B. Lee" is "A.B. Lee". Accents count.
 - The name in "ann@example.org (Ann Lee)" counts as a display name. So does all of a From field that
   can't be parsed.

@@ -13,6 +13,7 @@ prints a table with each campaign's text once, its count of senders and every pe
 | `--format text\|csv` | Text to read, which is the default, or CSV for a spreadsheet. |
 | `--min-senders N` | How many different people make a campaign. The default is 3. |
 | `--ignore FILE` | Paragraphs to leave out everywhere, with blank lines between them. Use it if your mail server adds a banner or a footer, which could pass for part of a form letter. |
+| `--list-address ADDRESS` | One of your own distribution lists, in any case. Give it once for each list, so that people who come through them aren't counted twice. |
 
 It exits with 2 for a wrong argument or a file that can't be read as a mailbox, and with 3 if the
 table couldn't be written, or quietly with 141 if that's because a pipe was closed. A damaged message
@@ -37,6 +38,11 @@ where senders wrote different things, such as their names. NOTES.md has the rule
 
 ## Who counts as a sender
 
+The lists that `--list-address` names are dealt with first. A Reply-To that's a named list counts as
+none. A message from a named list, with a Reply-To that counts, is read as if it came from that
+address with no Reply-To, and its name loses its last " via " and what follows. So `Ann Lee via
+Consult <list@ministry.example>` is shown as `Ann Lee <ann@example.org>`.
+
 A sender is a From address, with its Reply-To if there is one. If that comes with three or more
 different names, over all the mailboxes of the run, it's shared: each name is a sender of its own,
 and its nameless messages are together one more. This goes for duplicates, discovery and counts
@@ -57,6 +63,11 @@ site may use one ID for everyone.
 ## Limits
 
 - Namesakes at a shared address count as one, and one person who uses three names counts as three.
+- A list that isn't named can change the counts. If it rewrites From, a message that also came
+  directly counts twice. If it adds a Reply-To to just one of someone's messages, they're two senders.
+  If three people at one address come through it, and two also come directly, those two count as one.
+- A named list's copy still counts twice if the list rewrote From, and its Reply-To isn't the
+  original From address or is no-reply (see the open questions in NOTES.md).
 - Someone who reverses a letter's meaning stays in its campaign, with the change shown.
 - A shared footer or questionnaire may pass for a letter, and a long footer can join short letters
   into one campaign. `--ignore` takes it out.
@@ -133,6 +144,7 @@ proved, and nor is main, which passes each stage's result to the next.
 Besides what's named above:
 - The warning that another message may start at a line.
 - Decoding MIME, charsets and HTML, and reading and comparing names and addresses.
+- All that `--list-address` does. The proofs about senders start from the address and name it gives.
 - Which letters are found, and which one each response joins. That includes the thresholds in
   NOTES.md's rules for campaigns, that a campaign has `--min-senders` senders, that no two have the
   same letter, and that one sender's repeats don't get into it.

@@ -9,7 +9,7 @@ import ./inbox
 import ./mailbox
 import ./prose
 import ./report
-import ./response { Response }
+import ./response { ListAddress, Response }
 import ./sheet
 
 // Finds the form letters in a consultation's mailboxes, and what each sender added to them.
@@ -18,12 +18,15 @@ data Options {
   format: Format = :text,  // text to read, or csv for a spreadsheet
   min_senders: MinSenders = 3,  // how many people have to send a text for it to be a campaign
   ignore: cli.File?,  // paragraphs to leave out everywhere, such as your mail server's banner
+  lists: List<ListAddress>,  // the address of one of your own distribution lists
 }
 
 type Format = text | csv
 type Mailboxes = List<cli.FileOrDash> where it.size > 0
 
-Options is cli.Cli { mailboxes as "MBOX", format as "--format" }
+Options is cli.Cli {
+  mailboxes as "MBOX", format as "--format", lists as "--list-address ADDRESS"
+}
 
 fn read_ignored(file: cli.File?) -> List<Text> {
   if file is some(named) { prose.paragraphs(io.read_text(named.path())) } else { [] }
@@ -33,24 +36,35 @@ fn splitting_warnings(message: mailbox.Message, file_name: Str) -> List<Text> {
   message.doubtful_lines.map(number => "Another message may start at {file_name}:{number}")
 }
 
-fn copy_of(message: mailbox.Message, file_name: Str, ignored: [Text]) -> Response {
+fn copy_of(
+  message: mailbox.Message,
+  file_name: Str,
+  ignored: [Text],
+  lists: [ListAddress],
+) -> Response {
   // Only whole paragraphs that are word for word in the list are left out.
-  spec decoded = Response.decode(message.bytes, "{file_name}:{message.line_number}")
+  spec decoded = Response.decode(message.bytes, "{file_name}:{message.line_number}", lists)
   claim result == Response {
     ..decoded,
     paragraphs: decoded.paragraphs.filter(paragraph => not ignored.has(paragraph)),
     warnings: decoded.warnings + splitting_warnings(message, file_name),
   }
 
-  var response = Response.decode(message.bytes, "{file_name}:{message.line_number}")
+  var response = Response.decode(message.bytes, "{file_name}:{message.line_number}", lists)
   response.paragraphs.retain(paragraph => not ignored.has(paragraph))
   response.warnings += splitting_warnings(message, file_name)
   response
 }
 
-fn read_mailbox(edit copies: List<Response>, file: cli.FileOrDash, ignored: [Text]) {
+fn read_mailbox(
+  edit copies: List<Response>,
+  file: cli.FileOrDash,
+  ignored: [Text],
+  lists: [ListAddress],
+) {
   reader = io.reader_or_stdin(file.path())
-  copies += mailbox.split(reader.read_all()).map(message => copy_of(message, file.text(), ignored))
+  messages = mailbox.split(reader.read_all())
+  copies += messages.map(message => copy_of(message, file.text(), ignored, lists))
 }
 
 fn log_summary(responses: [Response]) {
@@ -65,7 +79,7 @@ fn main() -> u8 {
   ignored = read_ignored(options.ignore) catch e { return io.report(2, "mailsort: {e}") }
   var copies = List<Response>()
   for file in options.mailboxes {
-    read_mailbox(edit copies, file, ignored) catch e {
+    read_mailbox(edit copies, file, ignored, options.lists) catch e {
       return match e {
         io.Error(reason) => io.report(2, "mailsort: {reason}")
         mailbox.NotMbox(_) => io.report(2, "mailsort: {file} doesn't begin with an mbox message")

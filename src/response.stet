@@ -73,8 +73,11 @@ fn mailboxes(headers: mime.Headers, field: Str) -> List<mime.Mailbox> {
   mime.parse_mailboxes_lossy(headers.get(field) else [])
 }
 
-fn first_address(headers: mime.Headers, field: Str) -> Text {
-  mailboxes(headers, field).first()?.address else ""
+// One of the ministry's own distribution lists.
+pub type ListAddress = Text where it.has('@'), "an address needs an @"
+
+fn is_list(address: Str, lists: [ListAddress]) -> Bool {
+  lists.any(list => list.equals_no_case_ascii(address))
 }
 
 // Returns a field's decoded value with single spaces, since mailboxes may fold it differently.
@@ -142,13 +145,32 @@ fn address_key(address: Str) -> Text {
 }
 
 // Returns the sender as far as one header can tell. attribution.stet does the rest.
-fn sender_of(headers: mime.Headers, name: Str) -> Sender {
-  address = address_key(first_address(headers, "from"))
-  reply_to = first_address(headers, "reply-to").lower_ascii()
+fn sender_of(headers: mime.Headers, name: Str, lists: [ListAddress]) -> Sender {
+  address = address_key(mailboxes(headers, "from").first()?.address else "")
+  reply_tos = mailboxes(headers, "reply-to").map(mailbox => mailbox.address.lower_ascii())
+  reply_to = reply_tos.first_where(written => not is_list(written, lists)) else ""
   is_personal = address_key(reply_to) != address and not is_impersonal(reply_to)
   if is_personal { return Sender { address, reply_to } }
   if is_impersonal(address) { return Sender { address, name } }
   Sender { address }
+}
+
+// Returns a Response's sender, name and author.
+fn byline_of(headers: mime.Headers, lists: [ListAddress]) -> (Sender, Text, Text) {
+  name = display_name(headers)
+  key = name_key(name)
+  sender = sender_of(headers, key, lists)
+  author = field_text(headers, "from")
+  if sender.reply_to.is_empty() { return (sender, key, author) }
+  if not is_list(sender.address, lists) {
+    return (sender, key, "{author} (reply to {sender.reply_to})")
+  }
+
+  // The list rewrote From as "Ann Lee via Consult", and put her address in Reply-To.
+  spaced = prose.paragraphs(name).join(" ")
+  own_name = spaced.cut_last_text(" via ").0
+  own_author = if own_name.is_empty() { sender.reply_to } else { "{own_name} <{sender.reply_to}>" }
+  (Sender { address: address_key(sender.reply_to) }, name_key(own_name), own_author)
 }
 
 fn date_of(headers: mime.Headers) -> Text {
@@ -168,14 +190,10 @@ fn message_id_of(headers: mime.Headers) -> Text? {
 }
 
 // Reads as much as it can of any message, and gives a warning for what it can't.
-pub fn Response.decode(bytes: [u8], source: Str) -> Response {
+pub fn Response.decode(bytes: [u8], source: Str, lists: [ListAddress] = []) -> Response {
   (message, problems) = mime.parse(bytes, mime.Limits {})
   body = Body.of(message)
-  name = name_key(display_name(message.headers))
-  sender = sender_of(message.headers, name)
-
-  var author = field_text(message.headers, "from")
-  if not sender.reply_to.is_empty() { author.add(" (reply to {sender.reply_to})") }
+  (sender, name, author) = byline_of(message.headers, lists)
 
   Response {
     sender,
