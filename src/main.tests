@@ -539,3 +539,18 @@ test "a list that isn't named is read like any other sender" with scenarios {
       == "added | {author} (reply to ann@a.org) | a:1"
   })
 }
+
+test "the table names Bob if his message is merged with Ann's" with scenarios {
+  (ann, bob) = ("Ann Lee <action@c.org>", "Bob Tan <action@c.org>")
+  input = dated_mail(ann, 4, ["My farm floods."])
+    + dated_mail(bob, 4, ["Our school is nearby."]).repeat(2)
+    + dated_mail("action@c.org", 4, ["My farm floods."])
+  with_tool(() => {
+    expect sheet_of("-", input).map(row => "{row.kind} | {row.text} | {row.author}") == [
+      "added | My farm floods. | {ann}",
+      "added | Our school is nearby. | {ann}",
+      "warning | Another copy is from: {bob} | {ann}",
+      "warning | Its copies differ, so the paragraphs of them all are used | {ann}",
+    ]
+  })
+}
