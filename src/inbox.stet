@@ -29,6 +29,16 @@ spec fn has_all_of(kept: Response, sent: Response) -> Bool {
     and every source in sent.sources { kept.sources.has(source) }
 }
 
+// Whether the response's author, or one of its warnings, gives the name that this copy was sent
+// under, as one of the copies spells it.
+spec fn gives_name(kept: Response, sent: Response, copies: [Response]) -> Bool {
+  sent.name == "" or any other in copies {
+    other.name == sent.name
+      and (kept.author == other.author
+        or any warning in kept.warnings { warning.bytes.ends_with(other.author) })
+  }
+}
+
 spec fn times_cited(responses: [Response], source: Text) -> Int {
   responses.sum(response => response.sources.count_of(source))
 }
@@ -219,9 +229,10 @@ spec fn are_credited(responses: [Response], a: Response, b: Response, to_one_sen
 pub fn collect(take copies: List<Response>) -> List<Response> {
   spec read_in = old copies
 
-  // Each copy is in a response, with all its paragraphs and warnings, and it's cited just once.
+  // Each copy is in a response, with its name and all its paragraphs and warnings, and it's cited
+  // just once.
   claim every sent in read_in {
-    any kept in result { stands_for(kept, sent) }
+    any kept in result { stands_for(kept, sent) and gives_name(kept, sent, read_in) }
   }
 
   claim every source: Text { times_cited(result, source) == times_cited(read_in, source) }

@@ -125,6 +125,30 @@ test "senders and duplicates are those of a slow model" (deliveries: List<Delive
   }
 }
 
+fn name_in(author: Str) -> Name {
+  Name.all.first_where(name => author.lower_ascii().contains(name.name[..3])) else :missing
+}
+
+test "each name among a message's copies is given once, as its author or in a warning" (
+  deliveries: List<Delivery>,
+) {
+  run = deliveries.flat_map(delivery => delivery.mails())
+  for response in collected(run.map(mail => mail.written())) {
+    names = response.sources.map(source => {
+      run[source.trim_prefix("box").to_int() else panic("unexpected: {source}")].name
+    })
+
+    others = response.warnings.map(warning => {
+      author = warning.strip_prefix("Another copy is from: ") else panic("unexpected: {warning}")
+      name_in(author)
+    })
+
+    expect name_in(response.author) == names[0]
+    expect others.sorted_by(name => Int(name))
+      == Name.all.filter(name => names.has(name) and name != names[0] and name != :missing)
+  }
+}
+
 test "a Message-ID counts even if it lacks its angle brackets" {
   header = "From: ann@a.org\nMessage-ID: 1@a.org"
   expect collected(["{header}\n\nI object.", "{header}\n\nI object.\n\nScanned."]).size == 1
