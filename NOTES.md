@@ -25,8 +25,9 @@
   Ann's message with her address in Reply-To. If a list rewrites From and keeps that Reply-To, its
   copy is from Ann and the direct one is from the site, so they count twice. And a rewritten copy
   whose Reply-To is no-reply, or was replaced by a second list, is from the list itself.
-- **Should a merged message show each of its copies' names?** It shows the first. So if just Ann and
-  Bob write through a site that has one address and one Message-ID, his words are under her name.
+- **Does rule 8 cover the summary's count of responses with warnings?** It's taken to mean the counts
+  of senders and responses. If one copy has a name and another has none, that name is the author when
+  its copy is read first, and is in a warning otherwise.
 - **How far should HTML be read,** when the spec speaks of plain text? A `<blockquote>` isn't taken as
   quoted, so three replies that quote the invitation make a campaign.
 
@@ -42,6 +43,7 @@
    none is merged into another's message.
 8. The order of the mailboxes never changes a count.
 9. My message counts once, and I count once, whichever of the named lists it came through.
+10. If my message is merged with one under another name, the table gives my name too.
 
 ## Other rules
 ### Mail
@@ -69,6 +71,8 @@
   paragraphs have to match. If copies differ, all their paragraphs are kept, with a warning. The
   table has the date, subject and order of paragraphs of the first copy that was read. Grouping goes
   by the earliest date, and by the order in the copy with the most paragraphs.
+- A merged message's author is that of its first copy, even if that has no name. Each other name gets
+  one warning, with the From of the first copy that has it. A missing name gets none.
 - A Message-ID with no angle brackets counts if it's one word with an @.
 - A copy that gained a Reply-To is shown with the From of a copy without one. If those spell it in
   several ways, it's the one that sorts first.

@@ -31,7 +31,7 @@ response has its sender, date and subject, the file and line of each copy, and o
 | `omitted` | The number of a paragraph of the letter that the sender left out. |
 | `rearranged` | They moved, repeated or swapped some of the letter's paragraphs, such as a "Yes" and a "No". It gives every difference from the letter, including those in their other rows. |
 | `unchanged`, `empty` | Nothing: they sent just the letter, or no text at all. |
-| `warning` | A reason to open the original, such as an attachment, a damaged encoding, struck-out words or a line that may start another message. |
+| `warning` | A reason to open the original, such as an attachment, a damaged encoding, struck-out words, a copy under another name or a line that may start another message. |
 
 In the CSV, a campaign's text and counts are in its `letter` row. `___` in a letter marks a place
 where senders wrote different things, such as their names. NOTES.md has the rules for grouping.
@@ -109,6 +109,8 @@ proved, and nor is main, which passes each stage's result to the next.
 - One name at one address and Reply-To is one sender, leaving out copies that gained their Reply-To.
   Three names there are three senders, unless two of them gained it (see the limits).
 - Merging keeps every copy's paragraphs and warnings, and gives its file and line exactly once.
+- Every copy's name is given by its response, as the author or in a warning. That each gets just one
+  warning is only tested.
 
 **Grouping**
 - Each response is put in exactly one place, unaltered.

@@ -68,15 +68,33 @@ spec fn are_one_message(copies: [Response]) -> Bool {
 fn merged(copies: [Response]) -> Response {
   require not copies.is_empty()
   claim if are_one_message(copies) { identity_of(result) == identity_of(copies[0]) }
-  claim every sent in copies { has_all_of(result, sent) }
+  claim every sent in copies {
+    has_all_of(result, sent) and gives_name(result, sent, copies)
+  }
+
   claim every source: Text {
     result.sources.count_of(source) == times_cited(copies, source)
   }
 
   claim if copies.size == 1 { result == copies[0] }
 
-  var kept = copies[0]
-  for other in copies[1..] { merge(edit kept, other) }
+  var kept = copies[0], names = Set.of([kept.name])
+  for at in 1..copies.size {
+    invariant kept.author == copies[0].author
+    invariant every sent in copies[..at] { has_all_of(kept, sent) }
+    invariant every sent in copies[..at] { gives_name(kept, sent, copies) }
+    invariant every name in names {
+      any sent in copies[..at] { sent.name == name }
+    }
+
+    other = copies[at]
+    if not other.name.is_empty() and names.add(other.name) {
+      kept.warnings.push("Another copy is from: {other.author}")
+    }
+
+    merge(edit kept, other)
+  }
+
   kept
 }
 
@@ -126,7 +144,10 @@ fn canonical_of(copies: [Response]) -> Canonical? {
 fn response_from(copies: [Response]) -> Response {
   require not copies.is_empty()
   claim if are_one_message(copies) { identity_of(result) == identity_of(copies[0]) }
-  claim every sent in copies { has_all_of(result, sent) }
+  claim every sent in copies {
+    has_all_of(result, sent) and gives_name(result, sent, copies)
+  }
+
   claim every source: Text {
     result.sources.count_of(source) == times_cited(copies, source)
   }
@@ -175,10 +196,12 @@ fn without_duplicates(copies: [Response]) -> List<Response> {
     any sent in copies { identity_of(kept) == identity_of(sent) }
   }
 
-  // No message is lost, and nor is a paragraph, warning or source of any copy.
+  // No message is lost, and nor is the name, or a paragraph, warning or source of any copy.
   claim every sent in copies {
     any kept in result {
-      identity_of(kept) == identity_of(sent) and has_all_of(kept, sent)
+      identity_of(kept) == identity_of(sent)
+        and has_all_of(kept, sent)
+        and gives_name(kept, sent, copies)
     }
   }
 
@@ -198,6 +221,14 @@ fn without_duplicates(copies: [Response]) -> List<Response> {
 
   prove every kept in responses {
     is_version_of(kept.as_grouped(), copies_of(identity_of(kept), copies))
+  }
+
+  prove every sent in copies {
+    any kept in responses {
+      identity_of(kept) == identity_of(sent)
+        and has_all_of(kept, sent)
+        and gives_name(kept, sent, copies_of(identity_of(sent), copies))
+    }
   }
 
   sort_for_grouping(edit responses)
@@ -284,7 +315,9 @@ pub fn collect(take copies: List<Response>) -> List<Response> {
   responses = without_duplicates(copies)
   prove every at, sent in read_in {
     any kept in responses {
-      identity_of(kept) == identity_of(copies[at]) and stands_for(kept, sent)
+      identity_of(kept) == identity_of(copies[at])
+        and stands_for(kept, sent)
+        and gives_name(kept, sent, read_in)
     }
   }
 
