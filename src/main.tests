@@ -554,3 +554,17 @@ test "the table names Bob if his message is merged with Ann's" with scenarios {
     ]
   })
 }
+
+test "a sentence with a timestamp doesn't split a message, even above a URL" with scenarios {
+  (sentence, url) = ("From noon Mon Jan 4 12:00 2027", "https://example.org/closure")
+  input = mail("ann", 1, ["The times are below.", "{sentence}\n{url}", "That is too soon."])
+    + mail("MAILER-DAEMON", 2, ["Keep the marsh."])
+  with_tool(() => {
+    expect sheet_of("-", input).map(row => "{row.author}: {row.text}").sorted() == [
+      "MAILER-DAEMON: Keep the marsh.",
+      "ann: From noon Mon Jan 4 12:00 2027 https://example.org/closure",
+      "ann: That is too soon.",
+      "ann: The times are below.",
+    ]
+  })
+}
