@@ -42,6 +42,39 @@ test "sentences that nobody escaped don't split a message" (bodies: List<List<Li
   expect texts(sent.map(message => "{postmark}\n{message}\n").join("")) == sent
 }
 
+table Prose | text: Str {
+  blank     | ""
+  sentence  | "From then on it's shut."
+  timetable | "From noon Mon Jan 4 12:00 2027"
+  url       | "https://example.org/closure"
+  note      | "Dates: all of them"
+  indented  | " Subject: the road"
+  new_topic | "\r\nSubject: the road"
+}
+
+table Opening | separator: Str                                  | header: Str {
+  address     | "From ann@example.org Mon Jan  4 10:00:00 2027" | "To: us"
+  dash        | "From - Mon Jan  4 10:00:00 2027"               | "To: us"
+  from        | "From root Mon Jan  4 10:00:00 2027"            | "Received: by a\n\tand b\nFROM: ann"
+  date        | "From root Mon Jan  4 10:00:00 2027"            | "To: us\nnot a field\nDate: today"
+  subject     | "From root Mon Jan  4 10:00:00 2027"            | "To: us\nFrom : ann\nsubject:"
+  id          | "From root Mon Jan  4 10:00:00 2027"            | "Message-Id: <1@a.org>"
+}
+
+// No blank line comes between these messages, so one's last paragraph runs into the next's header.
+test "messages are split where they start, and never at a sentence with no real header below it" (
+  sent: List<(Opening, List<Prose>)>,
+) {
+  var file = "", expected = List<Text>()
+  for (opening, body) in sent {
+    message = "{opening.header}\n\n{body.map(line => line.text).join("\n")}"
+    file.add("{opening.separator}\n{message}\n")
+    expected.push(message)
+  }
+
+  expect texts(file) == expected
+}
+
 test "a line is only doubtful if it's not escaped, and its paragraph has a From field" {
   (body, doubtful): (Str, List<Int>) = each(
     ("From here on\nI object.\nFrom: Ann", [4]),

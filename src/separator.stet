@@ -80,6 +80,13 @@ pub spec fn is_header_field(line: [u8]) -> Bool {
   line.find(':') is some(end) and end > 0 and every byte in line[..end] { byte is '!'..='~' }
 }
 
+// A URL or a "Note:" passes for a header field too, but these show that there's a real header.
+spec fn is_mail_field(line: [u8]) -> Bool {
+  line.find(':') is some(end) and any name in ["from", "date", "subject", "message-id"] {
+    line[..end].equals_no_case_ascii(name)
+  }
+}
+
 // Whether `line` starts a message, given all the lines that follow it.
 pub fn is_separator(line: [u8], following: [[u8]]) -> Bool {
   claim if result {
@@ -94,13 +101,17 @@ pub fn is_separator(line: [u8], following: [[u8]]) -> Bool {
     every at, word in line.words().list() { at < 2 or not (word.first() is some('a'..='z')) }
   }
 
-  // That lets through "From Ann" or "From NOW ON", which have neither an address nor a timestamp.
+  // That lets through "From Ann" or "From NOW ON", which have neither an address nor a timestamp,
+  // and "From noon Mon Jan 4 12:00 2027", which has no real header below it.
   claim if result
       and line.word_list().get(1) is some(sender)
       and sender != "-".bytes
       and not sender.has('@') {
     line.word_list().any(word => is_one_of(word, months))
       and line.word_list().any(word => is_time(word))
+      and any at, below in following {
+        is_mail_field(below) and every above in following[..at] { not above.trim().is_empty() }
+      }
   }
 
   if not line.starts_with("From ") { return false }
