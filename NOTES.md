@@ -18,8 +18,8 @@
   the other four. The alternative is to piece a letter together from several responses.
 - **Which doubtful From lines should start a message?** "From bob at example.org Mon Jan 4 10:00:00
   2027", as in a list's archive, only gives a warning, so Bob isn't counted. But an unescaped "From
-  noon Mon Jan 4 10:00 2027" above a URL does split a message, as does "From ann@example.org AND
-  FAMILY" above "From: Ann". Knowing which program writes the mailboxes would settle both.
+  ann@example.org AND FAMILY" above "From: Ann" does split a message.
+  Knowing which program writes the mailboxes would settle both.
 - **Should a named list's copy be matched to its original by name and Message-ID alone?** It isn't, so
   rule 9 fails where the header that arrives doesn't have the sender's From address. A site may send
   Ann's message with her address in Reply-To. If a list rewrites From and keeps that Reply-To, its
@@ -50,6 +50,8 @@
 - A message starts at a line with "From ", a sender and a timestamp, above a header field. If the
   timestamp is missing or unusual, the sender has to be an address, a dash or absent, and the header
   has to have a From field. Content-Length is ignored.
+- If that sender is neither an address nor a dash, the line also needs a From, Date, Subject or
+  Message-ID field below it, before the next blank line. The next message's fields don't count.
 - Any other line that begins with "From " and has a From field below it, before a blank line, gives
   its message the warning that another may start there.
 - A line that begins with ">From ", ">>From " and so on loses one ">".

@@ -62,6 +62,13 @@ site may use one ID for everyone.
 
 ## Limits
 
+- An unescaped line that has a separator's form still splits a message, and is lost. "From noon Mon
+  Jan 4 12:00 2027" does if it's right above something like a header field, with "From:", "Date:",
+  "Subject:" or "Message-ID:" starting a line before the next blank one. With an address or a dash for
+  "noon", a URL below it is enough.
+- A real message whose separator has no address or dash, and whose header has none of those four
+  fields, is read as more of the message above, with no warning. At the top of a file, it makes the
+  file be refused.
 - Namesakes at a shared address count as one, and one person who uses three names counts as three.
 - A list that isn't named can change the counts. If it rewrites From, a message that also came
   directly counts twice. If it adds a Reply-To to just one of someone's messages, they're two senders.
@@ -88,10 +95,13 @@ proved, and nor is main, which passes each stage's result to the next.
 
 **Splitting a mailbox**
 - A line such as `From ann@example.org Mon Jan 4 10:00:00 2027` above a header field always starts a
-  message. Its variants, with a time zone or no timestamp, are only tested.
+  message. With a name such as `root` for the address, it does if a From, Date, Subject or Message-ID
+  field comes before the next blank line or From line. Its variants, with a time zone or no
+  timestamp, are only tested.
 - A line can only start a message if it begins with "From ", it's above a header field, and none of
   its words after the second begins with a letter from a to z. A second word has to be an address or
-  a dash, unless the line has a month and a time.
+  a dash, unless the line has a month and a time, and one of those four fields below it, before the
+  next blank line.
 - Every other line is in the message above it, once and in its place, and loses only the ">" that
   escapes a From. Blank lines above the first message are skipped, and a file is only refused if it
   has text there.

@@ -9,6 +9,8 @@ const months: List<Text> = [
   "Jan", "Feb", "Mar", "Apr", "May", "Jun", "Jul", "Aug", "Sep", "Oct", "Nov", "Dec",
 ]
 
+const mail_fields: List<Text> = ["From", "Date", "Subject", "Message-ID"]
+
 // The part that a word can play in a timestamp. An `ordinary` word can play none.
 type WordKind = weekday | month | number | time | zone | ordinary
 
@@ -87,6 +89,55 @@ spec fn is_mail_field(line: [u8]) -> Bool {
   }
 }
 
+spec fn begins_with_real_header(lines: [[u8]]) -> Bool {
+  any at, line in lines {
+    is_mail_field(line) and every above in lines[..at] {
+      not above.trim().is_empty() and not above.starts_with("From ")
+    }
+  }
+}
+
+// Whether the line has a second word that's neither an address nor a dash.
+fn has_odd_sender(line: [u8]) -> Bool {
+  line.words().list().get(1) is some(sender) and sender != "-".bytes and not sender.has('@')
+}
+
+fn has_separator_form(line: [u8], following: [[u8]]) -> Bool {
+  if not line.starts_with("From ") { return false }
+  if following.is_empty() or field_name(following[0]) is none { return false }
+
+  words = line.words().list()
+  timestamp = words[min(2, words.size)..]
+  if timestamp.any(word => kind_of(word) == :ordinary) { return false }
+  if is_standard_timestamp(timestamp) { return true }
+
+  // Some mail programs leave out the timestamp or write it another way. A person might write such
+  // a line too, so it takes more evidence.
+  not has_odd_sender(line) and header_names_sender(following)
+}
+
+// Whether a mail field comes before the next blank line. The search also ends at what may be the
+// next message's separator, since the fields below that are its own.
+fn has_mail_field(lines: [[u8]]) -> Bool {
+  claim if begins_with_real_header(lines) { result }
+  claim if result {
+    any at, line in lines {
+      is_mail_field(line) and every above in lines[..at] { not above.trim().is_empty() }
+    }
+  }
+
+  for at, line in lines {
+    if field_name(line) is some(name)
+        and mail_fields.any(known => name.equals_no_case_ascii(known)) {
+      return true
+    }
+
+    if line.trim().is_empty() or has_separator_form(line, lines[at + 1..]) { return false }
+  }
+
+  false
+}
+
 // Whether `line` starts a message, given all the lines that follow it.
 pub fn is_separator(line: [u8], following: [[u8]]) -> Bool {
   claim if result {
@@ -94,7 +145,15 @@ pub fn is_separator(line: [u8], following: [[u8]]) -> Bool {
   }
 
   // A separator in mbox's own form is never missed, so its message isn't added to the one above.
-  claim if is_postmark(line) and following.size > 0 and is_header_field(following[0]) { result }
+  // Without an address or a dash, it needs a real header of its own.
+  claim if is_postmark(line)
+      and following.size > 0
+      and is_header_field(following[0])
+      and (line.word_list()[1] == "-".bytes
+        or line.word_list()[1].has('@')
+        or begins_with_real_header(following)) {
+    result
+  }
 
   // A sentence has a word in lower case somewhere after its first two.
   claim if result {
@@ -114,18 +173,7 @@ pub fn is_separator(line: [u8], following: [[u8]]) -> Bool {
       }
   }
 
-  if not line.starts_with("From ") { return false }
-  if following.is_empty() or field_name(following[0]) is none { return false }
-
-  words = line.words().list()
-  timestamp = words[min(2, words.size)..]
-  if timestamp.any(word => kind_of(word) == :ordinary) { return false }
-  if is_standard_timestamp(timestamp) { return true }
-
-  // Some mail programs leave out the timestamp or write it another way. A person might write such
-  // a line too, so it takes more evidence.
-  if words.get(1) is some(sender) and sender != "-".bytes and not sender.has('@') { return false }
-  header_names_sender(following)
+  has_separator_form(line, following) and (not has_odd_sender(line) or has_mail_field(following))
 }
 
 // A byte-order mark is left in the middle of a file if two were joined.
