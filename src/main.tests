@@ -568,3 +568,17 @@ test "a sentence with a timestamp doesn't split a message, even above a URL" wit
     ]
   })
 }
+
+test "a sender is counted where a file that began with a byte-order mark was joined on"
+    with scenarios {
+  first = road_letters(["Ann Lee <ann@a.org>", "Bob Tan <bob@a.org>"])
+  second = road_letter("Cy Young <cy@a.org>", 3)
+  with_tool(() => {
+    expect credits("a", "\u{feff}{first}\u{feff}{second}") == [
+      "3 senders, 3 responses",
+      "unchanged | Ann Lee <ann@a.org> | a:1",
+      "unchanged | Bob Tan <bob@a.org> | a:11",
+      "unchanged | Cy Young <cy@a.org> | a:21",
+    ]
+  })
+}
