@@ -61,18 +61,38 @@ table Opening | separator: Str                                  | header: Str {
   id          | "From root Mon Jan  4 10:00:00 2027"            | "Message-Id: <1@a.org>"
 }
 
+fn Opening.above(self, body: [Prose]) -> Text {
+  "{@header}\n\n{body.map(line => line.text).join("\n")}"
+}
+
+fn file_of(sent: [(Opening, List<Prose>)]) -> Text {
+  sent.map(((opening, body)) => "{opening.separator}\n{opening.above(body)}\n").join("")
+}
+
 // No blank line comes between these messages, so one's last paragraph runs into the next's header.
 test "messages are split where they start, and never at a sentence with no real header below it" (
   sent: List<(Opening, List<Prose>)>,
 ) {
-  var file = "", expected = List<Text>()
-  for (opening, body) in sent {
-    message = "{opening.header}\n\n{body.map(line => line.text).join("\n")}"
-    file.add("{opening.separator}\n{message}\n")
-    expected.push(message)
-  }
+  expect texts(file_of(sent)) == sent.map(((opening, body)) => opening.above(body))
+}
 
-  expect texts(file) == expected
+data Export { has_mark: Bool, sent: List<(Opening, List<Prose>)> }
+
+test "joined files have the messages of each, with or without byte-order marks" (
+  exports: List<Export>,
+  last: Opening,
+) {
+  files = (exports + [Export { has_mark: each(false, true), sent: [(last, [])] }]).map(export => {
+    "{if export.has_mark { "\u{feff}" } else { "" }}{file_of(export.sent)}"
+  })
+
+  expect texts(files.join("")) == files.flat_map(file => texts(file))
+}
+
+test "a byte-order mark doesn't make a sentence split a message" {
+  sentence = each(Prose.sentence, Prose.timetable).text
+  message = "To: us\n\n\u{feff}{sentence}\n{Prose.url.text}"
+  expect texts("{postmark}\n{message}\n") == [message]
 }
 
 test "a line is only doubtful if it's not escaped, and its paragraph has a From field" {
