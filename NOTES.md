@@ -52,6 +52,7 @@
   has to have a From field. Content-Length is ignored.
 - If that sender is neither an address nor a dash, the line also needs a From, Date, Subject or
   Message-ID field below it, before the next blank line. The next message's fields don't count.
+- Byte-order marks before a line make no difference to whether it starts a message.
 - Any other line that begins with "From " and has a From field below it, before a blank line, gives
   its message the warning that another may start there.
 - A line that begins with ">From ", ">>From " and so on loses one ">".

@@ -93,7 +93,7 @@ site may use one ID for everyone.
 Each proof covers one stage, for any input on which that stage finishes. Decoding a message isn't
 proved, and nor is main, which passes each stage's result to the next.
 
-**Splitting a mailbox**
+**Splitting a mailbox,** where a line is judged without any byte-order marks before it
 - A line such as `From ann@example.org Mon Jan 4 10:00:00 2027` above a header field always starts a
   message. With a name such as `root` for the address, it does if a From, Date, Subject or Message-ID
   field comes before the next blank line or From line. Its variants, with a time zone or no

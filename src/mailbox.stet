@@ -26,7 +26,9 @@ fn message_starts(lines: [[u8]]) -> List<Size> {
     }
 
     // The line below a separator is a header field, so it can't be another one.
-    prove if line.starts_with("From ") { not separator.is_header_field(line) }
+    prove if separator.after_marks(line).starts_with("From ") {
+      not separator.is_header_field(line)
+    }
 
     if is_separator(line, lines[at + 1..]) { starts.push(at) }
   }

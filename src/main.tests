@@ -373,7 +373,7 @@ test "a message whose separator isn't recognized doesn't vanish without a warnin
     "From  Mon Jan  4 10:00:00 2027",
     "From bob Mon Jan  4 10:00:00 2027 remote from farm",
     "From bob Mon Jan  4 10:00:00 2027\n>From bob Mon Jan  4 10:00:00 2027",
-    "\u{feff}From bob Mon Jan  4 10:00:00 2027",
+    "\u{feff}From bob at example.org  Mon Jan  4 10:00:00 2027",
   )
   ann = "From: ann\nContent-Type: multipart/mixed; boundary=b\n\n--b\n\nNo.\n--b--\n"
   input = "From ann Mon Jan  4 10:00:00 2027\n{ann}\n{separator}\nFrom: bob\n\nYes.\n"

@@ -48,6 +48,22 @@ fn is_standard_timestamp(words: [[u8]]) -> Bool {
   kinds is [:weekday, :month, :number, :time, :number]
 }
 
+pub spec fn after_marks(line: [u8]) -> [u8] {
+  if line.starts_with("\u{feff}") { after_marks(line[3..]) } else { line }
+}
+
+// A byte-order mark is left in the middle of a file if two were joined, and an empty file between
+// them may leave another.
+fn unmarked(line: [u8]) -> [u8] {
+  claim result == after_marks(line)
+
+  var rest = line
+  while rest.strip_prefix("\u{feff}") is some(shorter) { rest = shorter }
+  rest
+}
+
+fn begins_with_from(line: [u8]) -> Bool { unmarked(line).starts_with("From ") }
+
 // Returns the name of the header field that the line begins, if it begins one.
 fn field_name(line: [u8]) -> [u8]? {
   name = line[..try line.find(':')]
@@ -92,7 +108,7 @@ spec fn is_mail_field(line: [u8]) -> Bool {
 spec fn begins_with_real_header(lines: [[u8]]) -> Bool {
   any at, line in lines {
     is_mail_field(line) and every above in lines[..at] {
-      not above.trim().is_empty() and not above.starts_with("From ")
+      not above.trim().is_empty() and not after_marks(above).starts_with("From ")
     }
   }
 }
@@ -132,7 +148,9 @@ fn has_mail_field(lines: [[u8]]) -> Bool {
       return true
     }
 
-    if line.trim().is_empty() or has_separator_form(line, lines[at + 1..]) { return false }
+    if line.trim().is_empty() or has_separator_form(unmarked(line), lines[at + 1..]) {
+      return false
+    }
   }
 
   false
@@ -140,45 +158,42 @@ fn has_mail_field(lines: [[u8]]) -> Bool {
 
 // Whether `line` starts a message, given all the lines that follow it.
 pub fn is_separator(line: [u8], following: [[u8]]) -> Bool {
+  spec text = after_marks(line)
   claim if result {
-    line.starts_with("From ") and following.size > 0 and is_header_field(following[0])
+    text.starts_with("From ") and following.size > 0 and is_header_field(following[0])
   }
 
   // A separator in mbox's own form is never missed, so its message isn't added to the one above.
   // Without an address or a dash, it needs a real header of its own.
-  claim if is_postmark(line)
+  claim if is_postmark(text)
       and following.size > 0
       and is_header_field(following[0])
-      and (line.word_list()[1] == "-".bytes
-        or line.word_list()[1].has('@')
+      and (text.word_list()[1] == "-".bytes
+        or text.word_list()[1].has('@')
         or begins_with_real_header(following)) {
     result
   }
 
   // A sentence has a word in lower case somewhere after its first two.
   claim if result {
-    every at, word in line.words().list() { at < 2 or not (word.first() is some('a'..='z')) }
+    every at, word in text.words().list() { at < 2 or not (word.first() is some('a'..='z')) }
   }
 
   // That lets through "From Ann" or "From NOW ON", which have neither an address nor a timestamp,
   // and "From noon Mon Jan 4 12:00 2027", which has no real header below it.
   claim if result
-      and line.word_list().get(1) is some(sender)
+      and text.word_list().get(1) is some(sender)
       and sender != "-".bytes
       and not sender.has('@') {
-    line.word_list().any(word => is_one_of(word, months))
-      and line.word_list().any(word => is_time(word))
+    text.word_list().any(word => is_one_of(word, months))
+      and text.word_list().any(word => is_time(word))
       and any at, below in following {
         is_mail_field(below) and every above in following[..at] { not above.trim().is_empty() }
       }
   }
 
-  has_separator_form(line, following) and (not has_odd_sender(line) or has_mail_field(following))
-}
-
-// A byte-order mark is left in the middle of a file if two were joined.
-fn begins_with_from(line: [u8]) -> Bool {
-  line.starts_with("From ") or line.starts_with("\u{feff}From ")
+  bare = unmarked(line)
+  has_separator_form(bare, following) and (not has_odd_sender(bare) or has_mail_field(following))
 }
 
 // Whether `line` could be a separator in some other form, since there's a From field below it in
