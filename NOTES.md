@@ -1,25 +1,10 @@
 # Notes
 
 ## Open questions
-- **Is a copy that gained a Reply-To the same message if it has no Message-ID?** The owner's rule
-  names the ID, but rule 2 below has no exception. So it is, if its date, subject and paragraphs match.
-- **What if a list replaced a Reply-To that only repeated From, or was a no-reply address?** Such a
-  Reply-To counts as none, so the copies are one message, and not two with different Reply-Tos.
 - **Should two of three people at one address stay apart if both also come directly?** If all three
   come through a list that isn't named, those two have the sender of their direct copies. That has
   just two names, so they count as one, despite rule 7. Naming the list mends it. The alternative is
   to treat an address as shared whenever it's shared with a Reply-To that some copy gained.
-- **Does "only one sender" in rule 5 mean in the campaign, or in the run?** It's taken as the run.
-  Some of those who voted for a letter's wording may then join another letter that they match better.
-  So a letter can have a paragraph that only one of its remaining senders wrote. The alternative is
-  to work each letter out again from those who joined it.
-- **Should a letter have a paragraph that most of its senders sent, but the most typical one didn't?**
-  It doesn't. If five people each drop a different paragraph, one of those is shown as an addition by
-  the other four. The alternative is to piece a letter together from several responses.
-- **Which doubtful From lines should start a message?** "From bob at example.org Mon Jan 4 10:00:00
-  2027", as in a list's archive, only gives a warning, so Bob isn't counted. But an unescaped "From
-  ann@example.org AND FAMILY" above "From: Ann" does split a message.
-  Knowing which program writes the mailboxes would settle both.
 - **Should a named list's copy be matched to its original by name and Message-ID alone?** It isn't, so
   rule 9 fails where the header that arrives doesn't have the sender's From address. A site may send
   Ann's message with her address in Reply-To. If a list rewrites From and keeps that Reply-To, its
@@ -28,8 +13,6 @@
 - **Does rule 8 cover the summary's count of responses with warnings?** It's taken to mean the counts
   of senders and responses. If one copy has a name and another has none, that name is the author when
   its copy is read first, and is in a warning otherwise.
-- **How far should HTML be read,** when the spec speaks of plain text? A `<blockquote>` isn't taken as
-  quoted, so three replies that quote the invitation make a campaign.
 
 ## Rules that must always hold
 1. None of my own wording is discarded as boilerplate, even if I changed just one word.
@@ -37,7 +20,7 @@
    gained a Reply-To.
 3. An ordinary sentence of mine that begins with "From" never splits my message.
 4. My response is in the table exactly once, in a campaign or among the individual responses.
-5. A campaign's text is given once, and has no wording that only one sender used.
+5. A campaign's text is given once, and has no wording that only one sender in the run used.
 6. I count as one sender of a campaign, however often I sent its letter.
 7. Three or more people who write under their own names through one address each count once, and
    none is merged into another's message.
@@ -50,7 +33,7 @@
 - A message starts at a line with "From ", a sender and a timestamp, above a header field. If the
   timestamp is missing or unusual, the sender has to be an address, a dash or absent, and the header
   has to have a From field. Content-Length is ignored.
-- If that sender is neither an address nor a dash, the line also needs a From, Date, Subject or
+- A From line whose second word is neither an address nor a dash also needs a From, Date, Subject or
   Message-ID field below it, before the next blank line. The next message's fields don't count.
 - Byte-order marks before a line make no difference to whether it starts a message.
 - Any other line that begins with "From " and has a From field below it, before a blank line, gives
@@ -61,8 +44,9 @@
   its case and punctuation, and one use in the plain version covers them all.
 - Attachments are named, and not read.
 - Words that are struck out in HTML are read like the rest, and give a warning.
+- An HTML `<blockquote>` isn't a quotation, so its words are read as the sender's.
 - Addresses are compared in any case. A Reply-To that repeats the From address, or is a no-reply
-  address, counts as none.
+  address, counts as none. So a copy in which a list replaced such a Reply-To has gained one.
 - Of several addresses in Reply-To, only the first that isn't a named list is read.
 - An address that's taken from Reply-To is shown in lower case.
 - Names are compared with no white space at all, so "A. B. Lee" is "A.B. Lee". Accents count.
@@ -76,6 +60,7 @@
   by the earliest date, and by the order in the copy with the most paragraphs.
 - A merged message's author is that of its first copy, even if that has no name. Each other name gets
   one warning, with the From of the first copy that has it. A missing name gets none.
+- A copy with no Message-ID may have gained a Reply-To too, if its date, subject and paragraphs match.
 - A Message-ID with no angle brackets counts if it's one word with an @.
 - A copy that gained a Reply-To is shown with the From of a copy without one. If those spell it in
   several ways, it's the one that sorts first.

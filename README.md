@@ -65,23 +65,33 @@ site may use one ID for everyone.
 - An unescaped line that has a separator's form still splits a message, and is lost. "From noon Mon
   Jan 4 12:00 2027" does if it's right above something like a header field, with "From:", "Date:",
   "Subject:" or "Message-ID:" starting a line before the next blank one. With an address or a dash for
-  "noon", a URL below it is enough.
+  "noon", a URL below it is enough. "From ann@example.org AND FAMILY" above "From: Ann" splits too.
+- "From bob at example.org Mon Jan 4 10:00:00 2027", as in a list's archive, only gives a warning, so
+  Bob isn't counted.
 - A real message whose separator has no address or dash, and whose header has none of those four
   fields, is read as more of the message above, with no warning. At the top of a file, it makes the
   file be refused.
 - Namesakes at a shared address count as one, and one person who uses three names counts as three.
+- If just two people use a site with one address and one Message-ID, their messages are merged under
+  the first one's name, and a warning gives the other's.
 - A list that isn't named can change the counts. If it rewrites From, a message that also came
   directly counts twice. If it adds a Reply-To to just one of someone's messages, they're two senders.
   If three people at one address come through it, and two also come directly, those two count as one.
 - A named list's copy still counts twice if the list rewrote From, and its Reply-To isn't the
   original From address or is no-reply (see the open questions in NOTES.md).
 - Someone who reverses a letter's meaning stays in its campaign, with the change shown.
+- A letter is read from its most typical response. If five people each drop a different paragraph, one
+  of those is shown as an addition by the other four.
+- Some of those whose wording made a letter may join another that they match better. So it can have a
+  paragraph that only one of its remaining senders wrote.
 - A shared footer or questionnaire may pass for a letter, and a long footer can join short letters
   into one campaign. `--ignore` takes it out.
 - If half or more of the words of a section's HTML are also in its plain version, just the plain
   version is read. Anything that's only in the HTML is then missed, with no warning. Where both are
-  read, what they share is shown twice, and "Please view this as HTML." is shown as the sender's
-  words, or may become part of a letter. `--ignore` takes that line out.
+  read, what they share is shown twice, even in a letter. "Please view this as HTML." is shown as the
+  sender's words, or may become part of a letter, unless `--ignore` takes it out.
+- Words that are struck out in HTML only get a warning. An HTML blockquote isn't taken as a quotation,
+  so three replies that quote the invitation that way make a campaign.
 - Letters in languages without spaces, such as Chinese, may not be discovered. They're then listed
   as individual responses.
 - Two odd kinds of mail take time that grows with the square of their number. 8,000 different
@@ -155,7 +165,8 @@ proved, and nor is main, which passes each stage's result to the next.
 
 Besides what's named above:
 - The warning that another message may start at a line.
-- Decoding MIME, charsets and HTML, and reading and comparing names and addresses.
+- Decoding MIME, charsets and HTML, which versions of a section are read, and reading and comparing
+  names and addresses.
 - All that `--list-address` does. The proofs about senders start from the address and name it gives.
 - Which letters are found, and which one each response joins. That includes the thresholds in
   NOTES.md's rules for campaigns, that a campaign has `--min-senders` senders, that no two have the
