@@ -6,6 +6,7 @@ An argument sets the number of senders.
 import base64
 import collections
 import csv
+import email.utils
 import io
 import itertools
 import os
@@ -17,6 +18,7 @@ import textwrap
 
 SENDERS = int(sys.argv[1]) if len(sys.argv) > 1 else 10_000
 CAMPAIGNS = 40
+NAMED_LIST = "list@ministry.example"
 
 # A few words are far commoner than the rest, so strangers share some phrases by chance.
 VOCABULARY = ["the", "of", "From", "café"] + [f"word{n}" for n in range(5000)]
@@ -75,9 +77,15 @@ with open("first.mbox", "wb") as first, open("second.mbox", "wb") as second:
             second.write(mail.replace(b"\n", b"\r\n"))
             if number % 3:
                 mail = mail.replace(b"\n", b"\nReply-To: consult@ministry.example\n", 1)
+        elif number % 7 == 0:
+            name, address = email.utils.parseaddr(author)
+            via = f"{name} via Consult" if name else ""
+            rewritten = f"From: {via} <{NAMED_LIST}>\nReply-To: {address}"
+            mail = mail.replace(f"From: {author}".encode(), rewritten.encode(), 1)
         first.write(mail)
 
-command = [os.environ["PROGRAM"], "--format", "csv", "first.mbox", "second.mbox"]
+command = [os.environ["PROGRAM"], "--format", "csv", "--list-address", NAMED_LIST]
+command += ["first.mbox", "second.mbox"]
 output = subprocess.run(command, check=True, stdout=subprocess.PIPE).stdout.decode("utf-8-sig")
 rows, counts, letter_of = [], {}, {"individual": ""}
 for row in csv.DictReader(io.StringIO(output, newline="")):
