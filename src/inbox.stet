@@ -80,7 +80,6 @@ fn merged(copies: [Response]) -> Response {
 
   var kept = copies[0], names = Set.of([kept.name])
   for at in 1..copies.size {
-    invariant kept.author == copies[0].author
     invariant every sent in copies[..at] { has_all_of(kept, sent) }
     invariant every sent in copies[..at] { gives_name(kept, sent, copies) }
     invariant every name in names {

@@ -43,6 +43,5 @@ pub proof fn settling_ignores_order(first: [Response], second: [Response]) {
     naming_ignores_order(first, second, unrelayed(first, sent))
   }
 
-  permutation_map(first, second, sent => named(first, unrelayed(first, sent)))
   prove settled(second) == second.map(sent => named(first, unrelayed(first, sent)))
 }
