@@ -1,18 +1,10 @@
 # Notes
 
 ## Open questions
-- **Should two of three people at one address stay apart if both also come directly?** If all three
-  come through a list that isn't named, those two have the sender of their direct copies. That has
-  just two names, so they count as one, despite rule 7. Naming the list mends it. The alternative is
-  to treat an address as shared whenever it's shared with a Reply-To that some copy gained.
-- **Should a named list's copy be matched to its original by name and Message-ID alone?** It isn't, so
-  rule 9 fails where the header that arrives doesn't have the sender's From address. A site may send
-  Ann's message with her address in Reply-To. If a list rewrites From and keeps that Reply-To, its
-  copy is from Ann and the direct one is from the site, so they count twice. And a rewritten copy
-  whose Reply-To is no-reply, or was replaced by a second list, is from the list itself.
-- **Does rule 8 cover the summary's count of responses with warnings?** It's taken to mean the counts
-  of senders and responses. If one copy has a name and another has none, that name is the author when
-  its copy is read first, and is in a warning otherwise.
+- **Should the order of the answers matter to who's in a campaign?** Letters are found and matched in
+  the order written, by phrases of four words that run from one answer into the next. So someone who
+  gives a letter's answers in another order may be listed as an individual, if most of them are under
+  four words. Sorting the answers by question first would mend that, but would also reorder letters.
 
 ## Rules that must always hold
 1. None of my own wording is discarded as boilerplate, even if I changed just one word.
@@ -23,10 +15,14 @@
 5. A campaign's text is given once, and has no wording that only one sender in the run used.
 6. I count as one sender of a campaign, however often I sent its letter.
 7. Three or more people who write under their own names through one address each count once, and
-   none is merged into another's message.
-8. The order of the mailboxes never changes a count.
-9. My message counts once, and I count once, whichever of the named lists it came through.
+   none is merged into another's message. Any list that they come through has to be named.
+8. The order of the mailboxes never changes a count of senders or responses, whether it's a
+   campaign's, the individual responses' or a question's.
+9. My message counts once, and I count once, whichever of the named lists it came through, so long as
+   each copy still has my From address, in From or as the Reply-To that counts.
 10. If my message is merged with one under another name, the table gives my name too.
+11. My words are only ever shown under the question that I put them under.
+12. `--questions` leaves out nothing but the questions and their labels.
 
 ## Other rules
 ### Mail
@@ -74,6 +70,21 @@
 - Lines quoted with ">" are shown, but play no part in grouping either.
 - `--ignore` only removes whole paragraphs that match word for word.
 
+### Questions
+- A question or a label is made of whole words, in one paragraph. So "q2.", "Q02.", "(Q2)" and "Q2.No"
+  aren't labels, and don't warn.
+- A paragraph's start is where the sender began it, after any ">" marks, and not where it was cut.
+- A label is only right before its own question if that's the question that's found there, and not a
+  longer one that begins with the same words.
+- A label inside a paragraph warns even if that's quoted or ignored, but not if it's part of a question
+  that was found. These warnings come in the order of their labels.
+- A piece of a quoted paragraph keeps the marks that it has, and gains "> " if it doesn't begin with
+  one. A piece of any other paragraph is never quoted, even if it begins with ">".
+- A paragraph in which nothing is found stays as it is, even if it has only marks.
+- `--ignore` goes by the paragraphs as they were sent, and never removes just a piece.
+- Copies differ if their paragraphs do, either as they were sent or with their questions.
+- A byte-order mark at the top of the file of questions is skipped.
+
 ### Campaigns
 - A letter is the wording that over half of a group of similar responses share, with one vote for
   each sender. Responses are similar if they have two thirds of their widely shared phrases in common.
@@ -86,6 +97,12 @@
   it keeps no more than half of any of them, or is over four times as long. With ten new words or
   more, it also has to keep three quarters of one to stay in that campaign.
 - A response joins the one letter that it matches best, if it has over half of that letter's words.
+- The campaign's senders vote on the question of each paragraph of its letter. Each has one vote for
+  each question that they put it under. If they lack the paragraph, their closest edit of it counts.
+- A paragraph that's in a letter twice takes the two places with the most votes. Those may be under one
+  question, if that's where people put it twice.
+- The letter's paragraph under another question is `edited`, and not `added`, if it's like one that's
+  missing there.
 
 ### Output
 - Responses are listed by date, which is in UTC if it can be read.

@@ -78,7 +78,10 @@ site may use one ID for everyone.
   directly counts twice. If it adds a Reply-To to just one of someone's messages, they're two senders.
   If three people at one address come through it, and two also come directly, those two count as one.
 - A named list's copy still counts twice if the list rewrote From, and its Reply-To isn't the
-  original From address or is no-reply (see the open questions in NOTES.md).
+  original From address or is no-reply. That happens if a site sent Ann's message with her address in
+  Reply-To, or if a second list replaced it.
+- The summary's number of responses with warnings can depend on the order of the mailboxes. If one
+  copy has a name and another has none, that name is the author if it's read first, or else a warning.
 - Someone who reverses a letter's meaning stays in its campaign, with the change shown.
 - A letter is read from its most typical response. If five people each drop a different paragraph, one
   of those is shown as an addition by the other four.
