@@ -39,12 +39,13 @@ pub type Corpus {
 
 // People who quote the same invitation, or a letter that they dispute, aren't a campaign.
 pub fn unquoted(response: Writing) -> List<Text> {
-  response.paragraphs.filter(paragraph => not prose.is_quoted(paragraph))
+  response.paragraphs.filter(paragraph => not paragraph.is_quoted).map(paragraph => paragraph.text)
 }
 
 pub spec fn words_of(response: Writing) -> List<List<u8>> {
   response.paragraphs
-    .filter(paragraph => not prose.is_quoted(paragraph))
+    .filter(paragraph => not paragraph.is_quoted)
+    .map(paragraph => paragraph.text)
     .flat_map(paragraph => paragraph.word_list())
 }
 

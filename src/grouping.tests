@@ -1,5 +1,6 @@
 import random
 
+import ./prose
 import ./samples { birds, bypass, filler, from_everyone, lorries, marsh, sent_by, trains }
 
 fn copies(count: Size, take paragraphs: List<Text>) -> List<List<Text>> {
@@ -84,7 +85,7 @@ test "a letter is withdrawn if too many of its senders match another better" {
   (a, b, c) = (filler("a", 12), filler("b", 12), filler("c", 12))
   grouping = Grouping.of(from_everyone([[a, c], [a, c], [a, b, c], [b, c]]), 2)
   expect grouping.campaigns.map(campaign => campaign.letter) == [[a, c]]
-  expect grouping.individuals.map(response => response.paragraphs) == [[b, c]]
+  expect grouping.individuals.map(response => prose.texts(response.paragraphs)) == [[b, c]]
 }
 
 test "every campaign has enough senders, and a letter of its own" (seed: u64) {

@@ -2,6 +2,7 @@
 part proofs/inbox
 
 import ./attribution { are_one_person, are_three_people, gained_reply_to, is_original_of }
+import ./prose { Paragraph }
 import ./response { Canonical, Fingerprint, Response, Sender }
 
 // The sender always counts, since a campaign's site may use one Message-ID for everyone.
@@ -11,16 +12,16 @@ fn identity_of(response: Response) -> Identity {
   Identity { sender: response.sender, fingerprint: response.fingerprint() }
 }
 
-spec fn with_missing(kept: [Text], others: [Text]) -> List<Text> {
-  kept + others.filter(text => not kept.has(text))
+spec fn with_missing<T: Equal + Exact>(kept: [T], others: [T]) -> List<T> {
+  kept + others.filter(item => not kept.has(item))
 }
 
-fn add_missing(edit kept: List<Text>, others: [Text]) {
-  claim every text: Text { kept.has(text) == ((old kept).has(text) or others.has(text)) }
+fn add_missing<T: Key + Copy + Owned>(edit kept: List<T>, others: [T]) {
+  claim every item: T { kept.has(item) == ((old kept).has(item) or others.has(item)) }
   claim kept == with_missing(old kept, others)
 
   known = Set.of(kept)
-  kept += others.filter(text => not known.has(text))
+  kept += others.filter(item => not known.has(item))
 }
 
 spec fn has_all_of(kept: Response, sent: Response) -> Bool {
@@ -98,24 +99,24 @@ fn merged(copies: [Response]) -> Response {
 }
 
 // The fullest copy sets the order of the paragraphs, since the others may have been cut short.
-fn rank(sent: Response) -> (Int, [Text]) { (-sent.paragraphs.size, sent.paragraphs[..]) }
+fn rank(sent: Response) -> (Int, [Paragraph]) { (-sent.paragraphs.size, sent.paragraphs[..]) }
 
-spec fn is_ranking_of(versions: [(Int, [Text])], copies: [Response]) -> Bool {
+spec fn is_ranking_of(versions: [(Int, [Paragraph])], copies: [Response]) -> Bool {
   is_permutation(versions, copies.map(sent => rank(sent))) and versions.sorted((a, b) => a < b)
 }
 
-spec fn combined(versions: [(Int, [Text])]) -> List<Text> {
+spec fn combined(versions: [(Int, [Paragraph])]) -> List<Paragraph> {
   last = versions.last() else return []
   with_missing(combined(versions[..versions.size - 1]), last.1)
 }
 
 // Whether this is what a message with these copies is grouped by. Their order plays no part.
-spec fn is_version_of(version: (Str, Str, [Text]), copies: [Response]) -> Bool {
+spec fn is_version_of(version: (Str, Str, [Paragraph]), copies: [Response]) -> Bool {
   opaque
   (date, author, paragraphs) = version
   (any sent in copies { (sent.date, sent.author) == (date, author) })
     and (every sent in copies { (date, author) <= (sent.date[..], sent.author[..]) })
-    and any versions: List<(Int, [Text])> {
+    and any versions: List<(Int, [Paragraph])> {
       is_ranking_of(versions, copies) and paragraphs == combined(versions)
     }
 }
@@ -129,7 +130,7 @@ fn canonical_of(copies: [Response]) -> Canonical? {
   if copies.size < 2 { return none }
   earliest = try copies.min_by(sent => (sent.date[..], sent.author[..]))
   versions = copies.map(sent => rank(sent)).sorted()
-  var paragraphs = List<Text>()
+  var paragraphs = List<Paragraph>()
   for at, version in versions {
     invariant paragraphs == combined(versions[..at])
 
@@ -160,7 +161,9 @@ fn response_from(copies: [Response]) -> Response {
   Response { ..merged(copies), canonical: canonical_of(copies) }
 }
 
-fn grouping_key(kept: Response) -> ((Str, Str, [Text]), Sender) { (kept.as_grouped(), kept.sender) }
+fn grouping_key(kept: Response) -> ((Str, Str, [Paragraph]), Sender) {
+  (kept.as_grouped(), kept.sender)
+}
 
 fn sort_for_grouping(edit responses: [Response]) {
   claim is_permutation(responses, old responses)

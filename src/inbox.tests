@@ -13,7 +13,7 @@ test "a message that took two routes counts once" {
 test "copies that differ count once, and lose nothing" {
   header = "From: ann@a.org\nMessage-ID: <1@a.org>\nSubject:"
   responses = collected(["{header} No\n\nI object.", "{header} [EXT] No\n\nI object.\n\nScanned."])
-  expect responses.map(response => response.paragraphs) == [["I object.", "Scanned."]]
+  expect responses.map(response => prose.texts(response.paragraphs)) == [["I object.", "Scanned."]]
   expect responses[0].warnings.has("Another copy has the subject: [EXT] No")
 }
 
@@ -34,7 +34,7 @@ test "without an ID, one changed word makes another message" {
 test "responses come out by date" {
   responses =
     collected(["Date: 4 Jan 2027 09:00 -0500\n\nlate", "Date: 4 Jan 2027 10:00 Z\n\nearly"])
-  expect responses.map(response => response.paragraphs) == [["early"], ["late"]]
+  expect responses.map(response => prose.texts(response.paragraphs)) == [["early"], ["late"]]
 }
 
 // What follows is a slow model of who is who. It has few values, so that drawn messages overlap.

@@ -46,12 +46,12 @@ fn copy_of(
   spec decoded = Response.decode(message.bytes, "{file_name}:{message.line_number}", lists)
   claim result == Response {
     ..decoded,
-    paragraphs: decoded.paragraphs.filter(paragraph => not ignored.has(paragraph)),
+    paragraphs: decoded.paragraphs.filter(paragraph => not ignored.has(paragraph.text)),
     warnings: decoded.warnings + splitting_warnings(message, file_name),
   }
 
   var response = Response.decode(message.bytes, "{file_name}:{message.line_number}", lists)
-  response.paragraphs.retain(paragraph => not ignored.has(paragraph))
+  response.paragraphs.retain(paragraph => not ignored.has(paragraph.text))
   response.warnings += splitting_warnings(message, file_name)
   response
 }

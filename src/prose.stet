@@ -5,6 +5,20 @@ import unicode
 // Whether a line or a paragraph is quoted from another message.
 pub fn is_quoted(text: Str) -> Bool { text.trim_start().starts_with(">") }
 
+// The number of one of the consultation's questions, or `no_question`, which sorts before them all.
+pub type Question = Size
+
+pub const no_question = 0
+
+// A paragraph of a response or a letter, and the question that it's under, if any.
+pub data Paragraph { text: Text, is_quoted: Bool = false, question: Question = no_question }
+
+pub Paragraph is Ordered
+
+pub fn Paragraph.of(take text: Text) -> Paragraph { Paragraph { is_quoted: is_quoted(text), text } }
+
+pub fn texts(passage: [Paragraph]) -> List<Text> { passage.map(paragraph => paragraph.text) }
+
 // Returns the words of each paragraph, which ends at a blank line, and where quoted lines begin or
 // end.
 fn paragraph_words(lines: [Str]) -> List<List<Str>> {

@@ -3,7 +3,7 @@ import unicode
 import zone
 import extra/mime
 import ./body { Body }
-import ./prose
+import ./prose { Paragraph }
 
 // Two responses are from the same person if their Senders are equal. Campaign sites often send
 // everyone's letters from one address, and tell people apart by Reply-To or just by name.
@@ -17,7 +17,7 @@ pub Sender is Ordered
 
 // The table shows a message as it was first read. If its copies differ, that depends on the order
 // of the mailboxes, so it's grouped by this version, which doesn't.
-pub data Canonical { date: Text, author: Text, paragraphs: List<Text> }
+pub data Canonical { date: Text, author: Text, paragraphs: List<Paragraph> }
 
 pub data Response {
   sender: Sender,
@@ -26,23 +26,23 @@ pub data Response {
   message_id: Text? = none,
   date: Text = "",  // in UTC, or as it was written if that can't be worked out
   subject: Text = "",
-  paragraphs: List<Text>,
+  paragraphs: List<Paragraph>,
   warnings: List<Text> = [],
   sources: List<Text> = [],      // FILE:LINE for each copy that was found
   canonical: Canonical? = none,  // if there's more than one copy
 }
 
 // Returns the date, author and paragraphs that the table shows.
-pub fn Response.as_shown(self) -> (Str, Str, [Text]) { (@date, @author, @paragraphs) }
+pub fn Response.as_shown(self) -> (Str, Str, [Paragraph]) { (@date, @author, @paragraphs) }
 
 // Returns the ones that grouping goes by.
-pub fn Response.as_grouped(self) -> (Str, Str, [Text]) {
+pub fn Response.as_grouped(self) -> (Str, Str, [Paragraph]) {
   version = @canonical else return @as_shown()
   (version.date, version.author, version.paragraphs)
 }
 
 // All that the search for form letters gets to see of a response.
-pub data Writing { sender: Sender, paragraphs: [Text] }
+pub data Writing { sender: Sender, paragraphs: [Paragraph] }
 
 pub fn Response.writing(self) -> Writing {
   Writing { sender: @sender, paragraphs: @as_grouped().2 }
@@ -52,7 +52,7 @@ pub fn Response.writing(self) -> Writing {
 // the way, so the text only counts where there's no Message-ID.
 pub type Fingerprint =
   | by_id(message_id: Text)
-  | by_content(date: Text, subject: Text, paragraphs: List<Text>)
+  | by_content(date: Text, subject: Text, paragraphs: List<Paragraph>)
 
 pub fn Response.fingerprint(self) -> Fingerprint {
   if @message_id is some(id) { :by_id(id) } else { :by_content(@date, @subject, @paragraphs) }
@@ -202,7 +202,7 @@ pub fn Response.decode(bytes: [u8], source: Str, lists: [ListAddress] = []) -> R
     message_id: message_id_of(message.headers),
     date: date_of(message.headers),
     subject: field_text(message.headers, "subject"),
-    paragraphs: prose.paragraphs(body.text),
+    paragraphs: prose.paragraphs(body.text).map(text => Paragraph.of(text)),
     warnings: problems.map(problem => "Text may be missing: {problem}") + body.warnings,
     sources: [source],
   }

@@ -1,6 +1,9 @@
 import codec
+import ./samples
 
 fn decoded(message: Str) -> Response { Response.decode(message, "inbox:1") }
+
+fn Response.texts(self) -> List<Text> { prose.texts(@paragraphs) }
 
 test "folded and encoded headers are decoded" {
   message = """
@@ -24,7 +27,7 @@ test "folded and encoded headers are decoded" {
     message_id: "1@example.org",
     date: "2027-01-04T10:00:00Z",
     subject: "The marsh café",
-    paragraphs: ["Keep it open.", "Renée"],
+    paragraphs: samples.plain(["Keep it open.", "Renée"]),
     sources: ["inbox:1"],
   }
 }
@@ -41,7 +44,7 @@ test "the same words come out of each encoding" {
       "Content-Type: text/html\n\n<div>The</div><div>café</div><div><br></div><div>Ann</div>",
     )
   )
-  expect response.paragraphs == ["The café", "Ann"]
+  expect response.texts() == ["The café", "Ann"]
   expect response.warnings.is_empty()
 }
 
@@ -54,12 +57,12 @@ test "words are only joined across lines where the message says so" {
       "Content-Type: text/html\n\nnot<br>able<td>--</td>Ann",
     )
   )
-  expect response.paragraphs == ["not able -- Ann"]
+  expect response.texts() == ["not able -- Ann"]
 }
 
 test "HTML's headings and blank lines end paragraphs, and its scripts aren't text" {
   response = decoded("Content-Type: text/html\n\n<h1>Road</h1>No.<script>x()</script><br><br>Ann")
-  expect response.paragraphs == ["Road", "No.", "Ann"]
+  expect response.texts() == ["Road", "No.", "Ann"]
 }
 
 test "an attachment with no name is known by its type" {
@@ -69,7 +72,7 @@ test "an attachment with no name is known by its type" {
 test "any plain text keeps all its words" (lines: List<Text>) {
   text = "Dear\n{lines.join("\n")}"
   response = decoded("Content-Type: text/plain; charset=utf-8\n\n{text}")
-  expect prose.words(response.paragraphs) == unicode.words(unicode.nfc(text))
+  expect prose.words(response.texts()) == unicode.words(unicode.nfc(text))
 }
 
 test "one version of the text is read, and attachments are named" {
@@ -96,7 +99,7 @@ test "one version of the text is read, and attachments are named" {
     Postscript
     --outer--
     """)
-  expect response.paragraphs == ["Plain", "Postscript"]
+  expect response.texts() == ["Plain", "Postscript"]
   expect response.warnings == ["See the attachment: map.pdf"]
 }
 
@@ -109,7 +112,7 @@ test "a damaged message keeps its words, and gets a warning" {
     "Subject: wrapped\nwithout an indent\nTo: us",
   )
   response = decoded("{header}\n\nMy café")
-  expect response.paragraphs == ["My café"]
+  expect response.texts() == ["My café"]
   expect response.warnings.size == 1
 }
 
@@ -201,7 +204,7 @@ test "the HTML is read if the plain version is blank" {
     <p>I object.
     --b--
     """)
-  expect response.paragraphs == ["I object."]
+  expect response.texts() == ["I object."]
 }
 
 // The ways that one section of a message can hold its words.
@@ -231,13 +234,13 @@ test "each section's words are read once, whichever version has them" (rest: Lis
     .filled_by(sections.size, at => at)
     .filter(at => sections[at] != :blank)
     .map(at => "part{at}")
-  expect decoded(multipart("mixed", parts)).paragraphs == expected
+  expect decoded(multipart("mixed", parts)).texts() == expected
 }
 
 const flowed = "Content-Type: text/plain; format=flowed; delsp=yes\n\n"
 
 test "a flowed line doesn't run into a reply or a signature" {
-  expect decoded("{flowed}> Do you  \n> agree? \nNo, I don't. \n-- \nAnn").paragraphs
+  expect decoded("{flowed}> Do you  \n> agree? \nNo, I don't. \n-- \nAnn").texts()
     == ["> Do you agree?", "No, I don't. -- Ann"]
 }
 
@@ -262,13 +265,13 @@ fn FlowedLine.wrapped(self) -> Text {
 }
 
 test "flowed text reads as it did before it was wrapped" (lines: List<FlowedLine>) {
-  expect decoded(flowed + lines.map(line => line.wrapped()).join("\r\n")).paragraphs
+  expect decoded(flowed + lines.map(line => line.wrapped()).join("\r\n")).texts()
     == prose.paragraphs(lines.map(line => line.plain()).join("\n"))
 }
 
 test "words that were struck out don't pass for the sender's without a warning" {
   response = decoded("Content-Type: text/html\n\nI do <s>not</s> want the road.")
-  expect response.paragraphs == ["I do not want the road."]
+  expect response.texts() == ["I do not want the road."]
   expect response.warnings == ["Some of its words are struck out"]
 }
 
@@ -285,7 +288,7 @@ table Markup | html: Str            | is_struck: Bool {
 test "HTML has a warning exactly if it strikes something out" (pieces: List<Markup>) {
   response = decoded("Content-Type: text/html\n\n{pieces.map(piece => piece.html).join(" ")}")
   expect response.warnings.size == min(pieces.count(piece => piece.is_struck), 1)
-  expect prose.words(response.paragraphs).size == pieces.size
+  expect prose.words(response.texts()).size == pieces.size
 }
 
 // These differ in case, in punctuation or just in how an accent is encoded.
@@ -334,7 +337,7 @@ test "each section's plain words are read, and then its HTML's if most of those 
 ) {
   parts = [Section.plain.holding("Dear")] + sections.map(section => section.written())
   expected = sections.flat_map(section => section.words_to_read()).map(word => word.normalized)
-  expect prose.words(decoded(multipart("mixed", parts)).paragraphs)[1..] == expected
+  expect prose.words(decoded(multipart("mixed", parts)).texts())[1..] == expected
 }
 
 test "HTML that's too damaged to have words gets a warning if the plain version is blank" {

@@ -1,5 +1,5 @@
 // Texts and helpers that several modules' tests share.
-import ./prose
+import ./prose { Paragraph }
 import ./response { Response, Sender, Writing }
 
 pub const marsh = "I oppose the new road because it would drain the last salt marsh on our coast."
@@ -12,8 +12,15 @@ pub const lorries =
 pub const bypass = "Build the bypass without any more delay, as was promised twenty years ago."
 
 pub fn sent_by(name: Str, text: Str) -> Response {
-  Response { sender: Sender { address: name }, author: name, paragraphs: prose.paragraphs(text) }
+  Response {
+    sender: Sender { address: name },
+    author: name,
+    paragraphs: plain(prose.paragraphs(text)),
+  }
 }
+
+// Returns the texts as paragraphs that are under no question.
+pub fn plain(texts: [Text]) -> List<Paragraph> { texts.map(text => Paragraph.of(text)) }
 
 // Returns a response for each list of paragraphs, each from a different person.
 pub fn from_everyone(texts: [List<Text>]) -> List<Response> {

@@ -3,6 +3,7 @@ import csv
 import ./lemmas
 
 import ./grouping { Campaign, Grouping }
+import ./prose
 import ./response { Response, senders }
 import ./wording { Finding, findings }
 
@@ -59,9 +60,9 @@ fn response_rows(campaign: Str, letter: [Text], response: Response) -> List<Row>
     and every at, row in result { is_row_for(row, campaign, response, found[at]) }
 
   // Whatever isn't the letter's is in a cell.
-  claim every paragraph in response.paragraphs {
+  claim every paragraph in prose.texts(response.paragraphs) {
     letter.has(paragraph)
-      or wording.is_reflowed(paragraph, response.paragraphs, letter)
+      or wording.is_reflowed(paragraph, prose.texts(response.paragraphs), letter)
       or any row in result { row.text.contains(paragraph) }
   }
 

@@ -216,15 +216,17 @@ spec fn shows(found: [Finding], passage: Passage) -> Bool {
 // Returns how the response differs from the letter, which is empty for an individual response.
 pub fn findings(response: Response, letter: [Text]) -> List<Finding> {
   // Every paragraph is reported whole, unless it's word for word the letter's.
-  claim every paragraph in response.paragraphs {
+  claim every paragraph in prose.texts(response.paragraphs) {
     credits(result, paragraph)
       or letter.has(paragraph)
-      or is_reflowed(paragraph, response.paragraphs, letter)
+      or is_reflowed(paragraph, prose.texts(response.paragraphs), letter)
   }
 
   // No paragraph of the letter is passed off as the sender's own.
   claim every text: Text {
-    if credits(result, text) { response.paragraphs.has(text) and not letter.has(text) }
+    if credits(result, text) {
+      prose.texts(response.paragraphs).has(text) and not letter.has(text)
+    }
   }
 
   // The text format gives just an edit's changes, so they mustn't leave one out.
@@ -239,21 +241,25 @@ pub fn findings(response: Response, letter: [Text]) -> List<Finding> {
 
   // Leaving out a part of the letter is a change too.
   claim every at, source in letter {
-    response.paragraphs.has(source) or names_omission(result, at) or any passage: Passage {
-      passage.original.has(source)
-        and is_drawn_from(passage, response.paragraphs, letter)
-        and shows(result, passage)
-    }
+    prose.texts(response.paragraphs).has(source)
+      or names_omission(result, at)
+      or any passage: Passage {
+        passage.original.has(source)
+          and is_drawn_from(passage, prose.texts(response.paragraphs), letter)
+          and shows(result, passage)
+      }
   }
 
   // Nobody is said to have sent the letter unless they wrote just its words, in its order.
   claim if result.any(finding => finding.kind == :unchanged) {
-    words(response.paragraphs) == words(letter)
+    words(prose.texts(response.paragraphs)) == words(letter)
   }
 
   // A rearrangement shows every difference between the whole letter and the whole response.
   claim every finding in result {
-    if finding.kind == :rearranged { describes(finding.changes, letter, response.paragraphs) }
+    if finding.kind == :rearranged {
+      describes(finding.changes, letter, prose.texts(response.paragraphs))
+    }
   }
 
   // Each warning is passed on.
@@ -263,16 +269,17 @@ pub fn findings(response: Response, letter: [Text]) -> List<Finding> {
 
   claim not result.is_empty()
 
-  passages = own_passages(response.paragraphs, letter)
+  paragraphs = prose.texts(response.paragraphs)
+  passages = own_passages(paragraphs, letter)
   var found = passages.filter_map(passage => passage.finding())
 
   prove every passage in passages {
-    is_drawn_from(passage, response.paragraphs, letter)
+    is_drawn_from(passage, prose.texts(response.paragraphs), letter)
       and (passage.original.is_empty() or shows(found, passage))
   }
 
-  found += omissions(response.paragraphs, letter, passages)
-  if rearrangement(response.paragraphs, letter, passages) is some(finding) { found.push(finding) }
+  found += omissions(paragraphs, letter, passages)
+  if rearrangement(paragraphs, letter, passages) is some(finding) { found.push(finding) }
   if found.is_empty() {
     found.push(Finding { kind: if letter.is_empty() { :empty } else { :unchanged } })
   }

@@ -2,16 +2,16 @@
 part of inbox
 
 proof fn a_version_ignores_order(
-  a: (Str, Str, [Text]),
+  a: (Str, Str, [Paragraph]),
   first: [Response],
-  b: (Str, Str, [Text]),
+  b: (Str, Str, [Paragraph]),
   second: [Response],
 ) {
   require is_permutation(first, second), is_version_of(a, first), is_version_of(b, second)
   claim a == b
 
-  prove every ours: List<(Int, [Text])> {
-    every theirs: List<(Int, [Text])> {
+  prove every ours: List<(Int, [Paragraph])> {
+    every theirs: List<(Int, [Paragraph])> {
       if is_ranking_of(ours, first) and is_ranking_of(theirs, second) { ours == theirs }
     }
   } by {

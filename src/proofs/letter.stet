@@ -31,7 +31,7 @@ proof fn part_of_a_run(words: [[u8]], at: Int, run: [[u8]], start: Int, end: Int
 }
 
 spec fn has_paragraph(writing: Writing, paragraph: Text) -> Bool {
-  writing.paragraphs.filter(other => not prose.is_quoted(other)).has(paragraph)
+  writing.paragraphs.filter(other => not other.is_quoted).map(other => other.text).has(paragraph)
 }
 
 proof fn a_paragraph_has_runs(writing: Writing, paragraph: Text, start: Int, end: Int) {
@@ -40,7 +40,7 @@ proof fn a_paragraph_has_runs(writing: Writing, paragraph: Text, start: Int, end
     has_run_of(words_of(writing), paragraph.word_list()[start..end])
   }
 
-  own = writing.paragraphs.filter(other => not prose.is_quoted(other))
+  own = writing.paragraphs.filter(other => not other.is_quoted).map(other => other.text)
   if own.find_where(other => other == paragraph) is some(at) {
     piece_in_place(own, at, other => other.word_list())
     part_of_a_run(
