@@ -1,5 +1,5 @@
 // Finds the consultation's own questions, and their labels, in what people wrote.
-import ./prose { Paragraph, Question }
+import ./prose { Paragraph, Question, no_question }
 
 // One way to start a question: its wording, or a label such as "Q2.".
 data Heading { question: Question, words: List<Text>, is_label: Bool }
@@ -43,7 +43,11 @@ pub fn Questions.parse(text: Str) -> Questions {
 }
 
 // The words of a paragraph. If it's quoted, its lines' marks may be among them, or stuck to them.
-data Wording { words: [Str], is_quoted: Bool }
+data Wording { words: List<Str>, is_quoted: Bool }
+
+fn Wording.of(paragraph: Paragraph) -> Wording {
+  Wording { words: paragraph.text.words().list(), is_quoted: paragraph.is_quoted }
+}
 
 fn Wording.is_mark(self, at: Size) -> Bool {
   @is_quoted and at < @words.size and is_only_marks(@words[at])
@@ -118,4 +122,65 @@ fn Questions.cut(self, wording: Wording) -> List<Piece> {
 
   if done < wording.words.size { pieces.push(wording.piece(done, wording.words.size)) }
   pieces
+}
+
+fn Piece.is_only_marks(self) -> Bool {
+  @starts is none and @wording.is_quoted and @wording.words.all(word => is_only_marks(word))
+}
+
+// An ignored paragraph still starts the questions that it holds.
+fn pieces_to_keep(pieces: [Piece], is_ignored: Bool) -> List<Piece> {
+  if is_ignored { return pieces.filter(piece => piece.starts is not none) }
+  pieces.filter(piece => pieces.size == 1 or not piece.is_only_marks())
+}
+
+fn Wording.under(self, question: Question) -> Paragraph {
+  text = @words.join(" ")
+  lacks_mark = @is_quoted and not prose.is_quoted(text)
+  Paragraph { text: if lacks_mark { "> " + text } else { text }, is_quoted: @is_quoted, question }
+}
+
+fn answers_in(pieces: [Piece]) -> List<Paragraph> {
+  var answers = List<Paragraph>(), question: Question = no_question
+  for piece in pieces {
+    match piece.starts {
+      some(next) => question = next
+      none => answers.push(piece.wording.under(question))
+    }
+  }
+
+  answers
+}
+
+// Returns the question of each label that was left in the sender's wording.
+fn Questions.stray_labels(self, pieces: [Piece]) -> List<Question> {
+  var strays = List<Question>()
+  for piece in pieces {
+    if piece.starts is not none { continue }
+    for at in 0..piece.wording.words.size {
+      for found in @matches(piece.wording, at) {
+        if found.is_label { strays.push(found.question) }
+      }
+    }
+  }
+
+  strays
+}
+
+pub data Answers { paragraphs: List<Paragraph>, warnings: List<Text> }
+
+// Takes the questions and labels out of one copy of a message, along with the ignored paragraphs,
+// and puts what's left under its questions.
+pub fn Questions.sort(self, paragraphs: [Paragraph], ignored: [Text]) -> Answers {
+  var kept = List<Piece>(), strays = Set<Question>()
+  for paragraph in paragraphs {
+    pieces = @cut(Wording.of(paragraph))
+    kept += pieces_to_keep(pieces, ignored.has(paragraph.text))
+    strays.extend(@stray_labels(pieces))
+  }
+
+  Answers {
+    paragraphs: answers_in(kept),
+    warnings: strays.map(question => "Question {question} may start inside a paragraph"),
+  }
 }
