@@ -3,9 +3,10 @@ import ./catalog { Catalog }
 import ./corpus { Corpus, MinSenders }
 import ./inbox
 import ./letter { has_only_shared_wording }
+import ./prose { Paragraph }
 import ./response { Response, Sender, Writing, senders }
 
-pub data Campaign { letter: List<Text>, responses: List<Response> = [] }
+pub data Campaign { letter: List<Paragraph>, responses: List<Response> = [] }
 pub data Grouping { campaigns: List<Campaign>, individuals: List<Response> = [] }
 
 // Returns the letter that each response is a copy of, if any. A letter that's left with too few
@@ -26,17 +27,17 @@ fn choose_letters(corpus: Corpus, catalog: Catalog, min_senders: MinSenders) -> 
 }
 
 // The letters' texts, and the number of the one that each response goes under, if any.
-data Plan { letters: List<List<Text>>, choices: List<Size?> }
+data Plan { letters: List<List<Paragraph>>, choices: List<Size?> }
 
 fn Plan.of(writings: [Writing], min_senders: MinSenders) -> Plan {
   claim every text in result.letters {
-    every paragraph in text { has_only_shared_wording(paragraph, writings) }
+    every paragraph in text { has_only_shared_wording(paragraph.text, writings) }
   }
 
   corpus = Corpus.new(writings)
   catalog = Catalog.discover(corpus, min_senders)
   Plan {
-    letters: catalog.letters.map(letter => letter.paragraphs),
+    letters: catalog.letters.map(letter => letter.paragraphs.map(text => Paragraph { text })),
     choices: choose_letters(corpus, catalog, min_senders),
   }
 }
@@ -46,7 +47,7 @@ spec fn times_from(responses: [Response], sender: Sender) -> Int {
 }
 
 // How many of the sender's responses are listed under this letter, or with none as individual ones.
-spec fn tally(grouping: Grouping, letter: List<Text>?, sender: Sender) -> Int {
+spec fn tally(grouping: Grouping, letter: List<Paragraph>?, sender: Sender) -> Int {
   if letter is none { return times_from(grouping.individuals, sender) }
   grouping.campaigns.sum(campaign => if campaign.letter == letter {
     times_from(campaign.responses, sender)
@@ -55,11 +56,16 @@ spec fn tally(grouping: Grouping, letter: List<Text>?, sender: Sender) -> Int {
   })
 }
 
-spec fn planned_letter(plan: Plan, at: Int) -> List<Text>? {
+spec fn planned_letter(plan: Plan, at: Int) -> List<Paragraph>? {
   plan.letters.get(try (try plan.choices.get(at)))
 }
 
-spec fn planned_tally(plan: Plan, writings: [Writing], letter: List<Text>?, sender: Sender) -> Int {
+spec fn planned_tally(
+  plan: Plan,
+  writings: [Writing],
+  letter: List<Paragraph>?,
+  sender: Sender,
+) -> Int {
   range_list(0, writings.size)
     .count(at => writings[at].sender == sender and planned_letter(plan, at) == letter)
 }
@@ -81,7 +87,7 @@ fn Grouping.place(edit self, response: Response, letter: Size?) {
 
   spec heading = if letter is some(number) { (old @campaigns).get(number)?.letter } else { none }
   claim if letter is some(number) { number < @campaigns.size }
-  claim every other: List<Text>? {
+  claim every other: List<Paragraph>? {
     every sender: Sender {
       tally(self, other, sender)
         == tally(old self, other, sender)
@@ -100,7 +106,7 @@ fn Grouping.place(edit self, response: Response, letter: Size?) {
 
 fn Grouping.by_plan(responses: [Response], plan: Plan) -> Grouping {
   claim every wanted: Response { times_listed(result, wanted) == times_in(responses, wanted) }
-  claim every letter: List<Text>? {
+  claim every letter: List<Paragraph>? {
     every sender: Sender {
       tally(result, letter, sender) == planned_tally(plan, writings_of(responses), letter, sender)
     }
@@ -110,7 +116,7 @@ fn Grouping.by_plan(responses: [Response], plan: Plan) -> Grouping {
 
   var grouping = Grouping { campaigns: plan.letters.map(letter => Campaign { letter }) }
   for at, response in responses {
-    invariant every letter: List<Text>? {
+    invariant every letter: List<Paragraph>? {
       every sender: Sender {
         tally(grouping, letter, sender) == range_list(0, at).count(
           done => writings_of(responses)[done].sender == sender
@@ -127,7 +133,7 @@ fn Grouping.by_plan(responses: [Response], plan: Plan) -> Grouping {
 
 fn Grouping.sort(edit self) {
   claim every wanted: Response { times_listed(self, wanted) == times_listed(old self, wanted) }
-  claim every letter: List<Text>? {
+  claim every letter: List<Paragraph>? {
     every sender: Sender {
       tally(self, letter, sender) == tally(old self, letter, sender)
     }
@@ -156,14 +162,14 @@ pub fn Grouping.of(responses: [Response], min_senders: MinSenders) -> Grouping {
   // A letter has no wording that only one sender used.
   claim every campaign in result.campaigns {
     every paragraph in campaign.letter {
-      has_only_shared_wording(paragraph, writings_of(responses))
+      has_only_shared_wording(paragraph.text, writings_of(responses))
     }
   }
 
   // Where they go depends on nothing but their writings.
   spec writings = writings_of(responses)
   claim Plan.of(writings, min_senders) returns _
-  claim every letter: List<Text>? {
+  claim every letter: List<Paragraph>? {
     every sender: Sender {
       tally(result, letter, sender)
         == planned_tally(Plan.of(writings, min_senders), writings, letter, sender)
@@ -182,7 +188,7 @@ pub proof fn order_never_changes_a_count(
   first: List<Response>,
   second: List<Response>,
   min_senders: MinSenders,
-  letter: List<Text>?,
+  letter: List<Paragraph>?,
   sender: Sender,
 ) {
   require is_permutation(first, second)

@@ -10,7 +10,7 @@ fn copies(count: Size, take paragraphs: List<Text>) -> List<List<Text>> {
 // Returns each campaign's letter and its number of responses.
 fn campaigns_in(texts: [List<Text>]) -> List<(List<Text>, Int)> {
   Grouping.of(from_everyone(texts), 3).campaigns
-    .map(campaign => (campaign.letter, Int(campaign.responses.size)))
+    .map(campaign => (prose.texts(campaign.letter), Int(campaign.responses.size)))
 }
 
 test "campaigns that share a greeting and a paragraph are told apart, largest first" {
@@ -84,7 +84,7 @@ test "an extended letter is a campaign of its own if it keeps under three quarte
 test "a letter is withdrawn if too many of its senders match another better" {
   (a, b, c) = (filler("a", 12), filler("b", 12), filler("c", 12))
   grouping = Grouping.of(from_everyone([[a, c], [a, c], [a, b, c], [b, c]]), 2)
-  expect grouping.campaigns.map(campaign => campaign.letter) == [[a, c]]
+  expect grouping.campaigns.map(campaign => prose.texts(campaign.letter)) == [[a, c]]
   expect grouping.individuals.map(response => prose.texts(response.paragraphs)) == [[b, c]]
 }
 

@@ -19,6 +19,10 @@ pub fn Paragraph.of(take text: Text) -> Paragraph { Paragraph { is_quoted: is_qu
 
 pub fn texts(passage: [Paragraph]) -> List<Text> { passage.map(paragraph => paragraph.text) }
 
+pub fn texts_under(passage: [Paragraph], question: Question) -> List<Text> {
+  passage.filter(paragraph => paragraph.question == question).map(paragraph => paragraph.text)
+}
+
 // Returns the words of each paragraph, which ends at a blank line, and where quoted lines begin or
 // end.
 fn paragraph_words(lines: [Str]) -> List<List<Str>> {

@@ -4,6 +4,7 @@ import unicode
 
 import ./grouping { Grouping }
 import ./lemmas
+import ./prose { Paragraph }
 import ./response { Response, senders }
 import ./wording { Finding, findings }
 
@@ -22,8 +23,8 @@ fn printable(text: Str) -> Text {
   printf.replace_control_chars(text)
 }
 
-fn count_row(name: Str, responses: [Response], letter: [Text]) -> List<Text> {
-  opening = unicode.truncate(printable(letter.join(" ")), opening_columns)
+fn count_row(name: Str, responses: [Response], letter: [Paragraph]) -> List<Text> {
+  opening = unicode.truncate(printable(prose.texts(letter).join(" ")), opening_columns)
   [name, "{senders(responses).size}", "{responses.size}", opening]
 }
 
@@ -89,7 +90,7 @@ fn finding_row(finding: Finding) -> Text {
   row(finding.kind.name, if has_changes { finding.changes } else { finding.paragraphs.join(" ") })
 }
 
-fn entry(response: Response, letter: [Text]) -> Text {
+fn entry(response: Response, letter: [Paragraph]) -> Text {
   claim result
     == byline(response).bytes
       + findings(response, letter).flat_map(finding => finding_row(finding).bytes)
@@ -103,15 +104,15 @@ fn heading(title: Str, responses: [Response]) -> Text {
   "\n=== {title}: {senders(responses).size.with_noun("sender", "senders")} ===\n"
 }
 
-fn section(title: Str, letter: [Text], responses: [Response]) -> Text {
+fn section(title: Str, letter: [Paragraph], responses: [Response]) -> Text {
   // The letter is given once, and then each response.
   claim result
     == heading(title, responses).bytes
-      + range_list(0, letter.size).flat_map(at => row("{at + 1}.", letter[at]).bytes)
+      + range_list(0, letter.size).flat_map(at => row("{at + 1}.", letter[at].text).bytes)
       + responses.flat_map(response => entry(response, letter).bytes)
 
   var out = heading(title, responses)
-  for at, paragraph in letter { out.add(row("{at + 1}.", paragraph)) }
+  for at, paragraph in letter { out.add(row("{at + 1}.", paragraph.text)) }
   for response in responses { out.add(entry(response, letter)) }
   out
 }

@@ -1,10 +1,10 @@
 import unicode/wrapping
 import ./grouping { Campaign }
-import ./samples { birds, marsh, sent_by }
+import ./samples { birds, marsh, plain, sent_by }
 
 test "the letter is given once, and then what each sender did" {
   campaign = Campaign {
-    letter: [marsh, birds],
+    letter: plain([marsh, birds]),
     responses: [
       sent_by("Ann", "{marsh}\n\n{birds}"),
       sent_by("Ann", "{marsh.replace("new", "ugly")}\n\nI farm."),

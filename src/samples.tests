@@ -1,5 +1,5 @@
 // Texts and helpers that several modules' tests share.
-import ./prose { Paragraph }
+import ./prose { Paragraph, Question }
 import ./response { Response, Sender, Writing }
 
 pub const marsh = "I oppose the new road because it would drain the last salt marsh on our coast."
@@ -21,6 +21,15 @@ pub fn sent_by(name: Str, text: Str) -> Response {
 
 // Returns the texts as paragraphs that are under no question.
 pub fn plain(texts: [Text]) -> List<Paragraph> { texts.map(text => Paragraph.of(text)) }
+
+// Returns a response with each text under the question that's beside it.
+pub fn answered_by(name: Str, answers: [(Question, Text)]) -> Response {
+  Response { ..sent_by(name, ""), paragraphs: under(answers) }
+}
+
+pub fn under(answers: [(Question, Text)]) -> List<Paragraph> {
+  answers.map(((question, text)) => Paragraph { ..Paragraph.of(text), question })
+}
 
 // Returns a response for each list of paragraphs, each from a different person.
 pub fn from_everyone(texts: [List<Text>]) -> List<Response> {

@@ -3,7 +3,7 @@ import csv
 import ./lemmas
 
 import ./grouping { Campaign, Grouping }
-import ./prose
+import ./prose { Paragraph }
 import ./response { Response, senders }
 import ./wording { Finding, findings }
 
@@ -54,16 +54,15 @@ spec fn is_row_for(row: Row, campaign: Str, response: Response, finding: Finding
     and row.source == response.sources.join(", ")
 }
 
-fn response_rows(campaign: Str, letter: [Text], response: Response) -> List<Row> {
+fn response_rows(campaign: Str, letter: [Paragraph], response: Response) -> List<Row> {
   spec found = findings(response, letter)
   claim result.size == found.size
     and every at, row in result { is_row_for(row, campaign, response, found[at]) }
 
   // Whatever isn't the letter's is in a cell.
-  claim every paragraph in prose.texts(response.paragraphs) {
-    letter.has(paragraph)
-      or wording.is_reflowed(paragraph, prose.texts(response.paragraphs), letter)
-      or any row in result { row.text.contains(paragraph) }
+  claim every paragraph in response.paragraphs {
+    wording.is_copied(paragraph, response.paragraphs, letter)
+      or any row in result { row.text.contains(paragraph.text) }
   }
 
   prove every finding in found {
@@ -92,7 +91,7 @@ fn campaign_rows(number: Str, campaign: Campaign) -> List<Row> {
   claim result.first() is some(row)
     and row.campaign == number
     and row.kind == "letter"
-    and row.text == campaign.letter.join("\n\n")
+    and row.text == prose.texts(campaign.letter).join("\n\n")
     and row.senders == senders(campaign.responses).size
     and row.responses == campaign.responses.size
   claim result[1..]
@@ -103,7 +102,7 @@ fn campaign_rows(number: Str, campaign: Campaign) -> List<Row> {
     senders: senders(campaign.responses).size,
     responses: campaign.responses.size,
     kind: "letter",
-    text: campaign.letter.join("\n\n"),
+    text: prose.texts(campaign.letter).join("\n\n"),
   }
 
   [letter]

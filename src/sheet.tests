@@ -1,5 +1,5 @@
 import ./grouping { Campaign }
-import ./samples { birds, marsh, sent_by }
+import ./samples { birds, marsh, plain, sent_by }
 
 test "each column has its own field, and a spreadsheet won't change a sender's text" {
   edited = marsh.replace("new", `"new"`)
@@ -12,7 +12,7 @@ test "each column has its own field, and a spreadsheet won't change a sender's t
   }
 
   campaign = Campaign {
-    letter: [marsh, birds],
+    letter: plain([marsh, birds]),
     responses: [ann, sent_by("Ann", "{marsh} {birds}")],
   }
 

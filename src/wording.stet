@@ -2,14 +2,19 @@
 // labeled, but only an exact match with the letter can leave it out.
 import ./changes
 import ./letter { blank }
-import ./prose { words }
+import ./prose { Paragraph, Question, no_question, texts_under, words }
 import ./response { Response }
 
 pub type Kind = added | edited | omitted | rearranged | unchanged | empty | warning
 
 // One thing to tell the analyst about a response. Only an `edited` or `rearranged` one has
 // `changes`.
-pub data Finding { kind: Kind, paragraphs: List<Text> = [], changes: Text = "" }
+pub data Finding {
+  kind: Kind,
+  paragraphs: List<Text> = [],
+  changes: Text = "",
+  question: Question = no_question,
+}
 
 // Paragraphs that the letter doesn't have, and those of the letter that they seem to rework.
 data Passage { written: List<Text>, original: List<Text> }
@@ -105,9 +110,11 @@ fn changes_between(original: [Text], written: [Text]) -> Text {
 }
 
 // Returns none if the sender only moved paragraph breaks.
-fn Passage.finding(self) -> Finding? {
+fn Passage.finding(self, question: Question) -> Finding? {
   claim match result {
-    some(finding) => finding.paragraphs == @written and finding.kind is :added | :edited
+    some(finding) => finding.paragraphs == @written
+      and finding.kind is :added | :edited
+      and finding.question == question
     none => @written.join(" ") == @original.join(" ")
   }
 
@@ -116,14 +123,22 @@ fn Passage.finding(self) -> Finding? {
   }
 
   if not @is_change() { return none }
-  if @original.is_empty() { return Finding { kind: :added, paragraphs: @written } }
+  if @original.is_empty() {
+    return Finding { kind: :added, paragraphs: @written, question }
+  }
 
-  Finding { kind: :edited, paragraphs: @written, changes: changes_between(@original, @written) }
+  Finding {
+    kind: :edited,
+    paragraphs: @written,
+    changes: changes_between(@original, @written),
+    question,
+  }
 }
 
-spec fn names_omission(found: [Finding], at: Int) -> Bool {
+spec fn names_omission(found: [Finding], at: Int, question: Question) -> Bool {
   found.any(
     finding => finding.kind == :omitted
+      and finding.question == question
       and finding.paragraphs is [text]
       and text == "paragraph " + signed_decimal(at + 1)
   )
@@ -133,20 +148,30 @@ fn is_omitted(source: Text, paragraphs: [Text], passages: [Passage]) -> Bool {
   not paragraphs.has(source) and not passages.any(passage => passage.original.has(source))
 }
 
-fn omissions(paragraphs: [Text], letter: [Text], passages: [Passage]) -> List<Finding> {
-  claim every finding in result { finding.kind == :omitted }
+// Takes the whole letter, since its paragraphs are numbered through all its questions.
+fn omissions(
+  paragraphs: [Text],
+  letter: [Paragraph],
+  passages: [Passage],
+  question: Question,
+) -> List<Finding> {
+  claim every finding in result { finding.kind == :omitted and finding.question == question }
   claim every at, source in letter {
-    paragraphs.has(source) or reworks(passages, source) or names_omission(result, at)
+    if source.question == question {
+      paragraphs.has(source.text)
+        or reworks(passages, source.text)
+        or names_omission(result, at, question)
+    }
   }
 
   claim if result.is_empty() {
-    every source in letter { not is_omitted(source, paragraphs, passages) }
+    every source in texts_under(letter, question) { not is_omitted(source, paragraphs, passages) }
   }
 
   var omitted = List<Finding>()
   for at, source in letter {
-    if not is_omitted(source, paragraphs, passages) { continue }
-    omitted.push(Finding { kind: :omitted, paragraphs: ["paragraph {at + 1}"] })
+    if source.question != question or not is_omitted(source.text, paragraphs, passages) { continue }
+    omitted.push(Finding { kind: :omitted, paragraphs: ["paragraph {at + 1}"], question })
   }
 
   omitted
@@ -179,10 +204,17 @@ fn undone(paragraphs: [Text], passages: [Passage]) -> List<Text> {
 
 // Passages take no account of order, but the letter's paragraphs can say something else in another,
 // as when "Yes" and "No" change places. So if undoing the changes doesn't give back the letter, the
-// response is compared with it as a whole.
-fn rearrangement(paragraphs: [Text], letter: [Text], passages: [Passage]) -> Finding? {
+// two are compared as a whole, under this question.
+fn rearrangement(
+  paragraphs: [Text],
+  letter: [Text],
+  passages: [Passage],
+  question: Question,
+) -> Finding? {
   claim if result is some(finding) {
-    finding.kind == :rearranged and describes(finding.changes, letter, paragraphs)
+    finding.kind == :rearranged
+      and finding.question == question
+      and describes(finding.changes, letter, paragraphs)
   }
 
   claim if result is none
@@ -195,70 +227,132 @@ fn rearrangement(paragraphs: [Text], letter: [Text], passages: [Passage]) -> Fin
   kept = letter.filter(source => not is_omitted(source, paragraphs, passages))
   if words(restored) == words(kept) { return none }
 
-  Finding { kind: :rearranged, changes: changes_between(letter, paragraphs) }
+  Finding { kind: :rearranged, changes: changes_between(letter, paragraphs), question }
 }
 
-// Whether the findings give the whole paragraph as the sender's own.
-pub spec fn credits(found: [Finding], paragraph: Text) -> Bool {
-  found.any(finding => finding.kind is :added | :edited and finding.paragraphs.has(paragraph))
+// Whether the findings give the whole paragraph as the sender's own, under this question.
+pub spec fn credits(found: [Finding], paragraph: Text, question: Question) -> Bool {
+  found.any(
+    finding => finding.kind is :added | :edited
+      and finding.question == question
+      and finding.paragraphs.has(paragraph)
+  )
 }
 
 // Whether the findings show all that the passage changed, if it did more than move the breaks.
-spec fn shows(found: [Finding], passage: Passage) -> Bool {
+spec fn shows(found: [Finding], passage: Passage, question: Question) -> Bool {
   passage.written.join(" ") == passage.original.join(" ")
     or found.any(
       finding => finding.kind == :edited
+        and finding.question == question
         and finding.paragraphs == passage.written
         and describes(finding.changes, passage.original, passage.written)
     )
 }
 
-// Returns how the response differs from the letter, which is empty for an individual response.
-pub fn findings(response: Response, letter: [Text]) -> List<Finding> {
-  // Every paragraph is reported whole, unless it's word for word the letter's.
-  claim every paragraph in prose.texts(response.paragraphs) {
-    credits(result, paragraph)
-      or letter.has(paragraph)
-      or is_reflowed(paragraph, prose.texts(response.paragraphs), letter)
-  }
+// Whether the letter has the paragraph under the same question, apart from where paragraphs break.
+pub spec fn is_copied(paragraph: Paragraph, sent: [Paragraph], letter: [Paragraph]) -> Bool {
+  original = texts_under(letter, paragraph.question)
+  original.has(paragraph.text)
+    or is_reflowed(paragraph.text, texts_under(sent, paragraph.question), original)
+}
 
-  // No paragraph of the letter is passed off as the sender's own.
-  claim every text: Text {
-    if credits(result, text) {
-      prose.texts(response.paragraphs).has(text) and not letter.has(text)
-    }
-  }
+// Whether what the finding says is so of the paragraphs under its question.
+spec fn is_true_of(finding: Finding, sent: [Paragraph], letter: [Paragraph]) -> Bool {
+  written = texts_under(sent, finding.question)
+  original = texts_under(letter, finding.question)
 
-  // The text format gives just an edit's changes, so they mustn't leave one out.
-  claim every finding in result {
-    if finding.kind == :edited {
-      any original: List<Text> {
-        original.all(source => letter.has(source))
-          and describes(finding.changes, original, finding.paragraphs)
+  // It only credits the sender with what they put there, and never with a paragraph of the
+  // letter's.
+  (if finding.kind is :added | :edited {
+    every text in finding.paragraphs { written.has(text) and not original.has(text) }
+  })
+    // The text format gives just an edit's changes, so they mustn't leave one out.
+    and (if finding.kind == :edited {
+      any sources: List<Text> {
+        sources.all(source => original.has(source))
+          and describes(finding.changes, sources, finding.paragraphs)
       }
+    })
+    // A rearrangement shows every difference under its question.
+    and if finding.kind == :rearranged { describes(finding.changes, original, written) }
+}
+
+// Whether the sender has the letter's paragraph under its question, or the findings say what became
+// of it.
+spec fn accounts_for(found: [Finding], at: Int, sent: [Paragraph], letter: [Paragraph]) -> Bool {
+  source = letter.get(at) else return false
+  written = texts_under(sent, source.question)
+  written.has(source.text) or names_omission(found, at, source.question) or any passage: Passage {
+    passage.original.has(source.text)
+      and is_drawn_from(passage, written, texts_under(letter, source.question))
+      and shows(found, passage, source.question)
+  }
+}
+
+// Returns how what was sent differs from the letter under one question.
+fn differences(sent: [Paragraph], letter: [Paragraph], question: Question) -> List<Finding> {
+  claim every finding in result {
+    finding.question == question
+      and finding.kind is :added | :edited | :omitted | :rearranged
+      and is_true_of(finding, sent, letter)
+  }
+
+  claim every paragraph in sent {
+    if paragraph.question == question {
+      credits(result, paragraph.text, question) or is_copied(paragraph, sent, letter)
     }
   }
+
+  claim every at, source in letter {
+    if source.question == question { accounts_for(result, at, sent, letter) }
+  }
+
+  claim if result.is_empty() {
+    words(texts_under(sent, question)) == words(texts_under(letter, question))
+  }
+
+  written = texts_under(sent, question)
+  original = texts_under(letter, question)
+  passages = own_passages(written, original)
+  var found = passages.filter_map(passage => passage.finding(question))
+
+  prove every passage in passages {
+    is_drawn_from(passage, written, original)
+      and (passage.original.is_empty() or shows(found, passage, question))
+  }
+
+  found += omissions(written, letter, passages, question)
+  if rearrangement(written, original, passages, question) is some(finding) { found.push(finding) }
+  found
+}
+
+fn questions_in(sent: [Paragraph], letter: [Paragraph]) -> List<Question> {
+  var questions = Set.of(sent.map(paragraph => paragraph.question))
+  questions.extend(letter.map(paragraph => paragraph.question))
+  questions.keys().sorted()
+}
+
+// Returns how the response differs from the letter, one question at a time. The letter is empty for
+// an individual response.
+pub fn findings(response: Response, letter: [Paragraph]) -> List<Finding> {
+  spec sent = response.paragraphs
+
+  // Every paragraph is reported whole under its question, unless it's word for word the letter's.
+  claim every paragraph in sent {
+    credits(result, paragraph.text, paragraph.question) or is_copied(paragraph, sent, letter)
+  }
+
+  claim every finding in result { is_true_of(finding, sent, letter) }
 
   // Leaving out a part of the letter is a change too.
-  claim every at, source in letter {
-    prose.texts(response.paragraphs).has(source)
-      or names_omission(result, at)
-      or any passage: Passage {
-        passage.original.has(source)
-          and is_drawn_from(passage, prose.texts(response.paragraphs), letter)
-          and shows(result, passage)
-      }
-  }
+  claim every at in 0..letter.size { accounts_for(result, at, sent, letter) }
 
-  // Nobody is said to have sent the letter unless they wrote just its words, in its order.
+  // Nobody is said to have sent the letter unless they wrote just its words under each question, in
+  // its order.
   claim if result.any(finding => finding.kind == :unchanged) {
-    words(prose.texts(response.paragraphs)) == words(letter)
-  }
-
-  // A rearrangement shows every difference between the whole letter and the whole response.
-  claim every finding in result {
-    if finding.kind == :rearranged {
-      describes(finding.changes, letter, prose.texts(response.paragraphs))
+    every question: Question {
+      words(texts_under(sent, question)) == words(texts_under(letter, question))
     }
   }
 
@@ -269,17 +363,8 @@ pub fn findings(response: Response, letter: [Text]) -> List<Finding> {
 
   claim not result.is_empty()
 
-  paragraphs = prose.texts(response.paragraphs)
-  passages = own_passages(paragraphs, letter)
-  var found = passages.filter_map(passage => passage.finding())
-
-  prove every passage in passages {
-    is_drawn_from(passage, prose.texts(response.paragraphs), letter)
-      and (passage.original.is_empty() or shows(found, passage))
-  }
-
-  found += omissions(paragraphs, letter, passages)
-  if rearrangement(paragraphs, letter, passages) is some(finding) { found.push(finding) }
+  var found = questions_in(response.paragraphs, letter)
+    .flat_map(question => differences(response.paragraphs, letter, question))
   if found.is_empty() {
     found.push(Finding { kind: if letter.is_empty() { :empty } else { :unchanged } })
   }

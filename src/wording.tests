@@ -1,8 +1,8 @@
-import ./samples { birds, marsh, sent_by }
+import ./samples { answered_by, birds, marsh, plain, sent_by, under }
 
 const form_letter: List<Text> = [marsh, birds]
 
-fn found_in(text: Str) -> List<Finding> { findings(sent_by("ann", text), form_letter) }
+fn found_in(text: Str) -> List<Finding> { findings(sent_by("ann", text), plain(form_letter)) }
 
 test "a copy is unchanged, wherever its lines and paragraphs break" {
   text =
@@ -38,7 +38,7 @@ test "a paragraph that was left out is named" {
 }
 
 test "filling in a blank removes nothing" {
-  expect findings(sent_by("ann", "Yours,\nAnn Lee"), ["Yours, ___"])
+  expect findings(sent_by("ann", "Yours,\nAnn Lee"), plain(["Yours, ___"]))
     == [Finding { kind: :edited, paragraphs: ["Yours, Ann Lee"], changes: `Yours, {+Ann Lee+}` }]
 }
 
@@ -92,7 +92,7 @@ test "only the letter's words in its order are unchanged" (rest: List<Part>, swa
 
   found = findings(
     sent_by("ann", sent.map(part => part.text).join("\n\n")),
-    letter.map(part => "{part.text}"),
+    plain(letter.map(part => "{part.text}")),
   )
   expect (found == [Finding { kind: :unchanged }]) == (sent == letter)
 }
@@ -100,7 +100,7 @@ test "only the letter's words in its order are unchanged" (rest: List<Part>, swa
 test "a swap is shown, even if its breaks moved or its paragraphs were edited" {
   (gap, ending) = each(("\n\n", ""), (" ", ""), ("\n\n", " indeed"))
   text = "{marsh}{gap}Yes{ending}\n\n{birds}{gap}No"
-  found = findings(sent_by("ann", text), [marsh, "No", birds, "Yes"])
+  found = findings(sent_by("ann", text), plain([marsh, "No", birds, "Yes"]))
   expect found.last() == Finding {
     kind: :rearranged,
     changes: "… marsh on our coast. [-No-] \{+Yes{ending}+} Thousands of wading birds … nowhere else"
@@ -111,4 +111,36 @@ test "a swap is shown, even if its breaks moved or its paragraphs were edited" {
 test "a story in the middle of an edited paragraph doesn't rearrange the letter" {
   text = marsh.replace("new", "ugly").replace(" drain", "\n\nWe farm.\n\ndrain")
   expect found_in("{text}\n\n{birds}").map(finding => finding.kind) == [:edited, :added]
+}
+
+fn rows_for(answers: [(Question, Text)]) -> List<Text> {
+  letter = under([(0, "Dear Minister,"), (1, "No."), (1, marsh), (2, birds), (3, "No.")])
+  findings(Response { ..answered_by("ann", answers), warnings: ["See a.pdf"] }, letter).map(
+    finding => copy "{finding.question} {finding.kind.name} {finding.paragraphs.join("")}".trim()
+  )
+}
+
+test "answering in another order is no change" {
+  expect rows_for([(0, "Dear Minister,"), (3, "No."), (1, "No."), (2, birds), (1, marsh)])
+    == ["0 unchanged", "0 warning See a.pdf"]
+}
+
+test "the letter's paragraph under another question is added there, and omitted from its own" {
+  expect rows_for([(0, "Dear Minister,"), (1, "No."), (1, marsh), (3, birds), (3, "No.")])
+    == ["2 omitted paragraph 4", "3 added {birds}", "0 warning See a.pdf"]
+}
+
+test "rows go by question, with none first and warnings last" {
+  edited = birds.replace("wading", "rare")
+  expect rows_for([(0, "Hello."), (3, "Yes."), (2, edited), (1, marsh), (1, "No."), (4, "No.")])
+    == [
+      "0 added Hello.",
+      "0 omitted paragraph 1",
+      "1 rearranged",
+      "2 edited {edited}",
+      "3 added Yes.",
+      "3 omitted paragraph 5",
+      "4 added No.",
+      "0 warning See a.pdf",
+    ]
 }
