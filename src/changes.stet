@@ -5,10 +5,14 @@ import ./lemmas
 // How many unchanged words are shown on each side of a change.
 const context_words = 4
 
+pub fn common_words(original: [Str], written: [Str]) -> Int {
+  diff.items(original, written).count(change => change is :same(_, _))
+}
+
 // Whether one text reads as an edit of the other: they're half alike, or one is mostly inside the
 // other, as when a paragraph is cut short, split or joined to the next.
 pub fn resembles(original: [Str], written: [Str]) -> Bool {
-  common = diff.items(original, written).count(change => change is :same(_, _))
+  common = common_words(original, written)
   4 * common >= original.size + written.size or 3 * common >= 2 * min(original.size, written.size)
 }
 

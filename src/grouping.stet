@@ -3,6 +3,7 @@ import ./catalog { Catalog }
 import ./corpus { Corpus, MinSenders }
 import ./inbox
 import ./letter { has_only_shared_wording }
+import ./placement
 import ./prose { Paragraph }
 import ./response { Response, Sender, Writing, senders }
 
@@ -36,10 +37,17 @@ fn Plan.of(writings: [Writing], min_senders: MinSenders) -> Plan {
 
   corpus = Corpus.new(writings)
   catalog = Catalog.discover(corpus, min_senders)
-  Plan {
-    letters: catalog.letters.map(letter => letter.paragraphs.map(text => Paragraph { text })),
-    choices: choose_letters(corpus, catalog, min_senders),
+  choices = choose_letters(corpus, catalog, min_senders)
+  var members = List.filled(catalog.letters.size, List<Writing>())
+  for at, choice in choices {
+    if choice is some(number) { members[number].push(writings[at]) }
   }
+
+  letters = List.filled_by(
+    members.size,
+    number => placement.placed(catalog.letters[number].paragraphs, members[number]),
+  )
+  Plan { letters, choices }
 }
 
 spec fn times_from(responses: [Response], sender: Sender) -> Int {

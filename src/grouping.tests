@@ -1,7 +1,9 @@
 import random
 
 import ./prose
-import ./samples { birds, bypass, filler, from_everyone, lorries, marsh, sent_by, trains }
+import ./samples {
+  answered_by, birds, bypass, filler, from_everyone, lorries, marsh, sent_by, trains,
+}
 
 fn copies(count: Size, take paragraphs: List<Text>) -> List<List<Text>> {
   List.filled(count, paragraphs)
@@ -99,6 +101,17 @@ test "every campaign has enough senders, and a letter of its own" (seed: u64) {
   campaigns = Grouping.of(responses, min_senders).campaigns
   expect campaigns.all(campaign => senders(campaign.responses).size >= min_senders)
   expect Set.of(campaigns.map(campaign => campaign.letter)).size == campaigns.size
+}
+
+test "each letter's questions are chosen by its own senders" {
+  responses = List.filled_by(7, at => {
+    question = if at < 3 { 2 } else { 1 }
+    text = if at < 3 { marsh } else { lorries }
+    answered_by("sender{at}", [(0, "Dear Minister,"), (question, text), (question, "No.")])
+  })
+
+  letters = Grouping.of(responses, 3).campaigns.map(campaign => campaign.letter)
+  expect letters == [responses[3].paragraphs, responses[0].paragraphs]
 }
 
 // Returns a copy of one of a few messages. Copies may differ in any part but the address and ID.

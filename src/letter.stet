@@ -67,7 +67,7 @@ fn majority<T: Key + Copy + Owned>(lists: [[T]]) -> Set<T> {
 
 // Gives each item with the number of times that it came before, so that a repeat gets a vote of its
 // own. A letter may have a refrain, but someone who pastes it twice mustn't make it longer.
-fn with_repeats<T: Key + Copy + Owned>(items: [T]) -> List<(T, Int)> {
+pub fn with_repeats<T: Key + Copy + Owned>(items: [T]) -> List<(T, Int)> {
   claim result.map(numbered => numbered.0) == items
 
   var seen = Map<T, Int>(), numbered = List<(T, Int)>()

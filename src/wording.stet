@@ -48,7 +48,7 @@ fn Passage.is_change(self) -> Bool {
 }
 
 // A blank isn't a word, so filling one in removes nothing.
-fn without_blanks(original: [Str]) -> List<Str> { original.filter(word => word != blank) }
+pub fn without_blanks(original: [Str]) -> List<Str> { original.filter(word => word != blank) }
 
 // A paragraph of the letter may have been split, so those that rework the same one go together.
 fn add_paragraph(edit passages: List<Passage>, paragraph: Text, original: [Text]) {
