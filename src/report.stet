@@ -4,8 +4,9 @@ import unicode
 
 import ./grouping { Grouping }
 import ./lemmas
-import ./prose { Paragraph }
+import ./prose { Paragraph, Question, no_question }
 import ./response { Response, senders }
+import ./turnout { Turnout }
 import ./wording { Finding, findings }
 
 const label_columns = 13
@@ -23,19 +24,30 @@ fn printable(text: Str) -> Text {
   printf.replace_control_chars(text)
 }
 
+fn opening(text: Str) -> Text { unicode.truncate(printable(text), opening_columns) }
+
 fn count_row(name: Str, responses: [Response], letter: [Paragraph]) -> List<Text> {
-  opening = unicode.truncate(printable(prose.texts(letter).join(" ")), opening_columns)
-  [name, "{senders(responses).size}", "{responses.size}", opening]
+  [name, "{senders(responses).size}", "{responses.size}", opening(prose.texts(letter).join(" "))]
 }
 
-fn overview(grouping: Grouping) -> Text {
+fn question_overview(turnouts: [Turnout]) -> Text {
+  if turnouts.is_empty() { return "" }
+  var rows: List<List<Text>> = [["Question", "Senders", "Responses", "Wording"]]
+  for at, turnout in turnouts {
+    rows.push(["{at + 1}", "{turnout.senders}", "{turnout.responses}", opening(turnout.wording)])
+  }
+
+  "\n" + unicode.format_table(rows, [:left, :right, :right, :left])
+}
+
+fn overview(grouping: Grouping, turnouts: [Turnout]) -> Text {
   var rows: List<List<Text>> = [["Campaign", "Senders", "Responses", "Letter"]]
   for at, campaign in grouping.campaigns {
     rows.push(count_row("{at + 1}", campaign.responses, campaign.letter))
   }
 
   rows.push(count_row("individual", grouping.individuals, []))
-  unicode.format_table(rows, [:left, :right, :right, :left])
+  unicode.format_table(rows, [:left, :right, :right, :left]) + question_overview(turnouts)
 }
 
 fn spaces(count: Int) -> Text {
@@ -78,16 +90,28 @@ fn byline(response: Response) -> Text {
   "\n{printable(details.filter(detail => not detail.is_empty()).join(" | "))}\n"
 }
 
+fn row_under(question: Question, label: Str, text: Str) -> Text {
+  if question == no_question { row(label, text) } else { row(label, "[Q{question}] {text}") }
+}
+
+fn letter_row(letter: [Paragraph], at: Size) -> Text {
+  row_under(letter[at].question, "{at + 1}.", letter[at].text)
+}
+
 fn finding_row(finding: Finding) -> Text {
   // An edit or a rearrangement is shown by its changes, and anything else in full.
   claim if finding.kind is :edited | :rearranged {
-    result == row(finding.kind.name, finding.changes)
+    result == row_under(finding.question, finding.kind.name, finding.changes)
   } else {
-    result == row(finding.kind.name, finding.paragraphs.join(" "))
+    result == row_under(finding.question, finding.kind.name, finding.paragraphs.join(" "))
   }
 
   has_changes = finding.kind is :edited | :rearranged
-  row(finding.kind.name, if has_changes { finding.changes } else { finding.paragraphs.join(" ") })
+  row_under(
+    finding.question,
+    finding.kind.name,
+    if has_changes { finding.changes } else { finding.paragraphs.join(" ") },
+  )
 }
 
 fn entry(response: Response, letter: [Paragraph]) -> Text {
@@ -108,29 +132,30 @@ fn section(title: Str, letter: [Paragraph], responses: [Response]) -> Text {
   // The letter is given once, and then each response.
   claim result
     == heading(title, responses).bytes
-      + range_list(0, letter.size).flat_map(at => row("{at + 1}.", letter[at].text).bytes)
+      + range_list(0, letter.size).flat_map(at => letter_row(letter, at).bytes)
       + responses.flat_map(response => entry(response, letter).bytes)
 
   var out = heading(title, responses)
-  for at, paragraph in letter { out.add(row("{at + 1}.", paragraph.text)) }
+  for at in 0..letter.size { out.add(letter_row(letter, at)) }
   for response in responses { out.add(entry(response, letter)) }
   out
 }
 
-pub fn render(grouping: Grouping) -> Text {
+// There are no `turnouts` unless the questions were given.
+pub fn render(grouping: Grouping, turnouts: [Turnout] = []) -> Text {
   // Each campaign and each individual response is there once, and nothing else is.
   spec campaigns = grouping.campaigns
   claim result
-    == overview(grouping).bytes
+    == overview(grouping, turnouts).bytes
       + range_list(0, campaigns.size).flat_map(
         at => section("Campaign {at + 1}", campaigns[at].letter, campaigns[at].responses).bytes
       )
       + section("Individual responses", [], grouping.individuals).bytes
 
-  var out = overview(grouping)
+  var out = overview(grouping, turnouts)
   for at, campaign in grouping.campaigns {
     invariant out
-      == overview(grouping).bytes + range_list(0, at).flat_map(
+      == overview(grouping, turnouts).bytes + range_list(0, at).flat_map(
         done => section(
           "Campaign {done + 1}",
           campaigns[done].letter,

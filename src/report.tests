@@ -1,6 +1,6 @@
 import unicode/wrapping
 import ./grouping { Campaign }
-import ./samples { birds, marsh, plain, sent_by }
+import ./samples { answered_by, birds, marsh, plain, sent_by, under }
 
 test "the letter is given once, and then what each sender did" {
   campaign = Campaign {
@@ -35,6 +35,43 @@ test "the letter is given once, and then what each sender did" {
 
     Bob
       added      Build it.
+
+    """
+}
+
+test "the questions have an overview, and each row says which it's under" {
+  campaign = Campaign {
+    letter: under([(0, "Sir,"), (2, "No."), (1, marsh)]),
+    responses: [
+      answered_by("Ann", [(0, "Sir,"), (1, marsh.replace("new", "ugly")), (1, "I farm.")]),
+    ],
+  }
+
+  turnouts = [
+    Turnout { wording: "Why?", senders: 1, responses: 2 },
+    Turnout { wording: birds, senders: 0, responses: 0 },
+  ]
+  expect render(Grouping { campaigns: [campaign] }, turnouts) == """
+    Campaign    Senders  Responses  Letter
+    1                 1          1  Sir, No. I oppose the new road because it would…
+    individual        0          0
+
+    Question  Senders  Responses  Wording
+    1               1          2  Why?
+    2               0          0  Thousands of wading birds winter there, and the…
+
+    === Campaign 1: 1 sender ===
+      1.         Sir,
+      2.         [Q2] No.
+      3.         [Q1] I oppose the new road because it would drain the last salt
+                 marsh on our coast.
+
+    Ann
+      edited     [Q1] I oppose the [-new-] \{+ugly+} road because it would …
+      added      [Q1] I farm.
+      omitted    [Q2] paragraph 2
+
+    === Individual responses: 0 senders ===
 
     """
 }

@@ -3,11 +3,12 @@ import csv
 import ./lemmas
 
 import ./grouping { Campaign, Grouping }
-import ./prose { Paragraph }
+import ./prose { Paragraph, Question, no_question }
 import ./response { Response, senders }
+import ./turnout { Turnout }
 import ./wording { Finding, findings }
 
-// Only a campaign's "letter" row has the counts, so their columns can be added up.
+// Only one of a campaign's rows has its counts, so those of all the campaigns can be added up.
 data Row {
   campaign: Text,
   senders: Int? = none,
@@ -19,6 +20,7 @@ data Row {
   date: Text = "",
   subject: Text = "",
   source: Text = "",
+  question: Question = no_question,
 }
 
 const header: List<Text> = [
@@ -28,8 +30,8 @@ const header: List<Text> = [
 
 fn count_cell(count: Int?) -> Text { count.map(number => "{number}") else "" }
 
-fn Row.cells(self) -> List<Text> {
-  [
+fn Row.cells(self, has_questions: Bool) -> List<Text> {
+  var cells: List<Text> = [
     @campaign,
     count_cell(@senders),
     count_cell(@responses),
@@ -41,6 +43,11 @@ fn Row.cells(self) -> List<Text> {
     @subject,
     @source,
   ]
+  if has_questions {
+    cells.push(if @question == no_question { "" } else { "{@question}" })
+  }
+
+  cells
 }
 
 spec fn is_row_for(row: Row, campaign: Str, response: Response, finding: Finding) -> Bool {
@@ -50,6 +57,7 @@ spec fn is_row_for(row: Row, campaign: Str, response: Response, finding: Finding
     and row.kind == finding.kind.name
     and row.text == finding.paragraphs.join("\n\n")
     and row.changes == finding.changes
+    and row.question == finding.question
     and (row.author, row.date, row.subject) == (response.author, response.date, response.subject)
     and row.source == response.sources.join(", ")
 }
@@ -59,10 +67,11 @@ fn response_rows(campaign: Str, letter: [Paragraph], response: Response) -> List
   claim result.size == found.size
     and every at, row in result { is_row_for(row, campaign, response, found[at]) }
 
-  // Whatever isn't the letter's is in a cell.
+  // Whatever isn't the letter's is in a cell, under its question.
   claim every paragraph in response.paragraphs {
-    wording.is_copied(paragraph, response.paragraphs, letter)
-      or any row in result { row.text.contains(paragraph.text) }
+    wording.is_copied(paragraph, response.paragraphs, letter) or any row in result {
+      row.text.contains(paragraph.text) and row.question == paragraph.question
+    }
   }
 
   prove every finding in found {
@@ -83,30 +92,59 @@ fn response_rows(campaign: Str, letter: [Paragraph], response: Response) -> List
     date: response.date,
     subject: response.subject,
     source: response.sources.join(", "),
+    question: finding.question,
   })
 }
 
-fn campaign_rows(number: Str, campaign: Campaign) -> List<Row> {
-  // The letter is given once, with its counts, and then each response.
-  claim result.first() is some(row)
-    and row.campaign == number
-    and row.kind == "letter"
-    and row.text == prose.texts(campaign.letter).join("\n\n")
-    and row.senders == senders(campaign.responses).size
-    and row.responses == campaign.responses.size
-  claim result[1..]
-    == campaign.responses.flat_map(response => response_rows(number, campaign.letter, response))
+fn letter_row(number: Str, run: [Paragraph]) -> Row {
+  question = run.first()?.question else no_question
+  Row { campaign: number, kind: "letter", text: prose.texts(run).join("\n\n"), question }
+}
 
-  letter = Row {
-    campaign: number,
-    senders: senders(campaign.responses).size,
-    responses: campaign.responses.size,
-    kind: "letter",
-    text: prose.texts(campaign.letter).join("\n\n"),
+// Returns a row for each run of paragraphs under one question.
+fn letter_rows(number: Str, campaign: Campaign) -> List<Row> {
+  spec runs = campaign.letter.chunks_by(paragraph => paragraph.question)
+  claim result.size == max(runs.size, 1)
+  claim every row in result { row.campaign == number and row.kind == "letter" }
+  claim every at, run in runs {
+    result[at].text == prose.texts(run).join("\n\n")
+      and every paragraph in run { paragraph.question == result[at].question }
   }
 
-  [letter]
+  // Only the first has the counts.
+  claim result[0].senders == senders(campaign.responses).size
+    and result[0].responses == campaign.responses.size
+  claim every row in result[1..] { row.senders is none and row.responses is none }
+
+  var found =
+    campaign.letter.chunks_by(paragraph => paragraph.question).map(run => letter_row(number, run))
+
+  // A letter may be all blanks, and then it has no paragraphs.
+  if found.is_empty() { found.push(letter_row(number, [])) }
+  found[0].senders = senders(campaign.responses).size
+  found[0].responses = campaign.responses.size
+  found
+}
+
+fn campaign_rows(number: Str, campaign: Campaign) -> List<Row> {
+  // The letter is given once, and then each response.
+  claim result
+    == letter_rows(number, campaign)
+      + campaign.responses.flat_map(response => response_rows(number, campaign.letter, response))
+
+  letter_rows(number, campaign)
     + campaign.responses.flat_map(response => response_rows(number, campaign.letter, response))
+}
+
+fn question_rows(turnouts: [Turnout]) -> List<Row> {
+  List.filled_by(turnouts.size, at => Row {
+    campaign: "all",
+    senders: turnouts[at].senders,
+    responses: turnouts[at].responses,
+    kind: "question",
+    text: turnouts[at].wording,
+    question: at + 1,
+  })
 }
 
 fn rows(grouping: Grouping) -> List<Row> {
@@ -132,7 +170,8 @@ fn written(table_rows: [List<Text>]) -> Text {
   claim csv.is_written_table(result, table_rows, ',', true)
   claim csv.is_formula_free(result)
 
-  var writer = csv.Writer.for_people(',', List.filled(header.size, csv.ColumnFormat.words))
+  columns = table_rows.first()?.size else 0
+  var writer = csv.Writer.for_people(',', List.filled(columns, csv.ColumnFormat.words))
   for at, row in table_rows {
     spec before = writer.pending_text()
     writer.write_row(row)
@@ -142,15 +181,20 @@ fn written(table_rows: [List<Text>]) -> Text {
   writer.take_text()
 }
 
-pub fn render(grouping: Grouping) -> Text {
+// There are no `turnouts` unless the questions were given, and then there's no column for them.
+fn lines(grouping: Grouping, turnouts: [Turnout]) -> List<List<Text>> {
+  claim result.size == 1 + turnouts.size + rows(grouping).size
+  claim every line in result { not line.is_empty() }
+
+  has_questions = not turnouts.is_empty()
+  names = if has_questions { header + ["question"] } else { header }
+  [names] + (question_rows(turnouts) + rows(grouping)).map(row => row.cells(has_questions))
+}
+
+pub fn render(grouping: Grouping, turnouts: [Turnout] = []) -> Text {
   claim result.starts_with("\u{feff}")
-    and csv.is_written_table(
-      result.bytes[3..],
-      [header] + rows(grouping).map(row => row.cells()),
-      ',',
-      true,
-    )
+    and csv.is_written_table(result.bytes[3..], lines(grouping, turnouts), ',', true)
 
   // Excel needs the byte-order mark to read UTF-8.
-  "\u{feff}{written([header] + rows(grouping).map(row => row.cells()))}"
+  "\u{feff}{written(lines(grouping, turnouts))}"
 }

@@ -1,5 +1,5 @@
 import ./grouping { Campaign }
-import ./samples { birds, marsh, plain, sent_by }
+import ./samples { answered_by, birds, marsh, plain, sent_by, under }
 
 test "each column has its own field, and a spreadsheet won't change a sender's text" {
   edited = marsh.replace("new", `"new"`)
@@ -29,4 +29,29 @@ test "each column has its own field, and a spreadsheet won't change a sender's t
     "1|||unchanged|||Ann|||",
     "individual|||added|'007||Bob|||",
   ]
+}
+
+test "the questions have rows and a column, and a letter has a row for each run" {
+  answers: List<(Question, Text)> = [(2, "No."), (2, marsh), (0, birds), (2, "Ann")]
+  campaign = Campaign { letter: under(answers), responses: [answered_by("Ann", answers[1..])] }
+  turnouts = [
+    Turnout { wording: "Agree?", senders: 0, responses: 0 },
+    Turnout { wording: "Why?", senders: 1, responses: 2 },
+  ]
+  text = render(Grouping { campaigns: [campaign] }, turnouts)
+  expect csv.rows(text, ',').map(cells => cells.join("|")) == [
+    "campaign|senders|responses|kind|text|changes|from|date|subject|source|question",
+    "all|0|0|question|Agree?||||||1",
+    "all|1|2|question|Why?||||||2",
+    "1|1|1|letter|No.\n\n{marsh}||||||2",
+    "1|||letter|{birds}||||||",
+    "1|||letter|Ann||||||2",
+    "1|||omitted|paragraph 1||Ann||||2",
+  ]
+}
+
+test "a letter with no paragraphs still has its counts" {
+  campaign = Campaign { letter: [], responses: [sent_by("Ann", "No.")] }
+  expect csv.rows(render(Grouping { campaigns: [campaign] }), ',')[1].join("|")
+    == "1|1|1|letter||||||"
 }
