@@ -53,8 +53,9 @@ fn merge(edit kept: Response, other: Response) {
     kept.warnings.push_unique("Another copy has the subject: {other.subject}")
   }
 
-  if other.paragraphs != kept.paragraphs {
+  if other.paragraphs != kept.paragraphs or other.as_sent() != kept.as_sent() {
     kept.warnings.push_unique("Its copies differ, so the paragraphs of them all are used")
+    if kept.original is none { kept.original = kept.paragraphs }
     add_missing(edit kept.paragraphs, other.paragraphs)
   }
 

@@ -8,9 +8,11 @@ import ./grouping { Grouping }
 import ./inbox
 import ./mailbox
 import ./prose
+import ./questions { Questions }
 import ./report
 import ./response { ListAddress, Response }
 import ./sheet
+import ./turnout
 
 // Finds the form letters in a consultation's mailboxes, and what each sender added to them.
 data Options {
@@ -19,6 +21,7 @@ data Options {
   min_senders: MinSenders = 3,  // how many people have to send a text for it to be a campaign
   ignore: cli.File?,  // paragraphs to leave out everywhere, such as your mail server's banner
   lists: List<ListAddress>,  // the address of one of your own distribution lists
+  questions: cli.File?,  // your own questions, one to a paragraph, to sort the answers by
 }
 
 type Format = text | csv
@@ -32,6 +35,10 @@ fn read_ignored(file: cli.File?) -> List<Text> {
   if file is some(named) { prose.paragraphs(io.read_text(named.path())) } else { [] }
 }
 
+fn read_questions(file: cli.File?) -> Questions? {
+  Questions.parse(io.read_text((try file).path()))
+}
+
 fn splitting_warnings(message: mailbox.Message, file_name: Str) -> List<Text> {
   message.doubtful_lines.map(number => "Another message may start at {file_name}:{number}")
 }
@@ -41,18 +48,38 @@ fn copy_of(
   file_name: Str,
   ignored: [Text],
   lists: [ListAddress],
+  asked: Questions?,
 ) -> Response {
   // Only whole paragraphs that are word for word in the list are left out.
   spec decoded = Response.decode(message.bytes, "{file_name}:{message.line_number}", lists)
-  claim result == Response {
+  spec whole = Response {
     ..decoded,
     paragraphs: decoded.paragraphs.filter(paragraph => not ignored.has(paragraph.text)),
     warnings: decoded.warnings + splitting_warnings(message, file_name),
   }
 
+  claim match asked {
+    none => result == whole
+    some(known) => result == Response {
+      ..whole,
+      paragraphs: known.sort(decoded.paragraphs, ignored).paragraphs,
+      warnings: whole.warnings + known.sort(decoded.paragraphs, ignored).warnings,
+      original: whole.paragraphs,
+    }
+  }
+
+  // The questions have no bearing on who sent it, or on which message it is.
+  claim result.sender == whole.sender and result.fingerprint() == whole.fingerprint()
+
   var response = Response.decode(message.bytes, "{file_name}:{message.line_number}", lists)
+  answers = asked.map(known => known.sort(response.paragraphs, ignored))
   response.paragraphs.retain(paragraph => not ignored.has(paragraph.text))
   response.warnings += splitting_warnings(message, file_name)
+  if take answers is some(found) {
+    response.original = replace(edit response.paragraphs, found.paragraphs)
+    response.warnings += found.warnings
+  }
+
   response
 }
 
@@ -61,10 +88,11 @@ fn read_mailbox(
   file: cli.FileOrDash,
   ignored: [Text],
   lists: [ListAddress],
+  asked: Questions?,
 ) {
   reader = io.reader_or_stdin(file.path())
   messages = mailbox.split(reader.read_all())
-  copies += messages.map(message => copy_of(message, file.text(), ignored, lists))
+  copies += messages.map(message => copy_of(message, file.text(), ignored, lists, asked))
 }
 
 fn log_summary(responses: [Response]) {
@@ -77,9 +105,18 @@ fn log_summary(responses: [Response]) {
 fn main() -> u8 {
   options = cli.read<Options>("mailsort") catch e { return cli.report(e) }
   ignored = read_ignored(options.ignore) catch e { return io.report(2, "mailsort: {e}") }
+  asked = read_questions(options.questions) catch e {
+    return match e {
+      io.Error(reason) => io.report(2, "mailsort: {reason}")
+      questions.Problem(:no_question) => io.report(2, "mailsort: the --questions file is empty")
+      questions.Problem(:repeats(later, earlier)) =>
+        io.report(2, "mailsort: question {later} repeats question {earlier}")
+    }
+  }
+
   var copies = List<Response>()
   for file in options.mailboxes {
-    read_mailbox(edit copies, file, ignored, options.lists) catch e {
+    read_mailbox(edit copies, file, ignored, options.lists, asked) catch e {
       return match e {
         io.Error(reason) => io.report(2, "mailsort: {reason}")
         mailbox.NotMbox(_) => io.report(2, "mailsort: {file} doesn't begin with an mbox message")
@@ -89,9 +126,10 @@ fn main() -> u8 {
 
   responses = inbox.collect(copies)
   grouping = Grouping.of(responses, options.min_senders)
+  turnouts = asked.map(known => turnout.count(known.wordings, responses)) else []
   output = match options.format {
-    :text => report.render(grouping)
-    :csv => sheet.render(grouping)
+    :text => report.render(grouping, turnouts)
+    :csv => sheet.render(grouping, turnouts)
   }
 
   io.with_stdout(print => print(output)) catch e {

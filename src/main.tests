@@ -582,3 +582,299 @@ test "a sender is counted where a file that began with a byte-order mark was joi
     ]
   })
 }
+
+const on_route = "Do you agree with the route?"
+const on_survey = "What do you think of the environmental survey of the marsh?"
+const on_lorries = "Should lorries use the old road?"
+const our_questions = "{on_route}\n\n{on_survey}\n\n{on_lorries}\n"
+const opposed = "I oppose the new road because it would drain the last salt marsh."
+const winter = "The survey was made in winter and so it missed every nesting bird."
+
+const respondents: List<Text> = [
+  "Ann Lee <ann@example.org>",
+  "Bob Tan <bob@example.org>",
+  "Cy Young <cy@example.org>",
+  "Dee Cole <dee@example.org>",
+  "Ed Fox <ed@example.org>",
+  "Flo Gray <flo@example.org>",
+]
+
+fn reply(author: Str, number: Int, paragraphs: [Text]) -> Text {
+  header = "From: {author}\nDate: {number + 3} Jan 2027 10:00:00 +0000\nSubject: Road"
+  "From x@example.org Mon Jan  4 10:00:00 2027\n{header}\nMessage-ID: <{number}@example.org>\n\n"
+    + "{paragraphs.join("\n\n")}\n\n"
+}
+
+// Returns a mailbox with the first text from Ann, the second from Bob, and so on.
+fn replies(texts: [List<Text>]) -> Text {
+  List.filled_by(texts.size, at => reply(respondents[at], at + 1, texts[at])).join("")
+}
+
+fn run_with_questions(arguments: Str, a: Str, file: Str = our_questions) -> CommandResult {
+  scenarios.write_file("q.txt", file)
+  scenarios.write_file("a.mbox", a)
+  run_command("--questions q.txt a.mbox {arguments}".trim())
+}
+
+// Returns the CSV's rows, each with the cells that aren't empty, less the From, date and subject.
+fn sorted_rows(arguments: Str, a: Str, file: Str = our_questions) -> List<Text> {
+  output = run_with_questions("--format csv {arguments}", a, file).stdout
+  rows = csv.rows(output, ',') catch e { panic("the sheet isn't valid: {e}") }
+  rows[1..].map(cells => (cells[..6] + cells[9..]).filter(cell => not cell.is_empty()).join("|"))
+}
+
+test "people who repeat our questions aren't a campaign" with scenarios {
+  birds_counted = "It counted the birds in January, when most of them are still in Africa."
+  input = replies([
+    [
+      "Dear Minister,",
+      on_route,
+      "No.",
+      "My farm floods.",
+      on_survey,
+      "It is thin.",
+      "{on_lorries}\n",
+    ],
+    ["{on_route}\nYes.\n{on_survey.replace(" survey", "\nsurvey")}\n{birds_counted}\n{on_lorries}"],
+    ["{on_survey} It seems fair. {on_route} No.", on_lorries],
+    ["Keep the marsh."],
+  ])
+  with_tool(() => {
+    expect run_with_questions("", input).stdout == """
+      Campaign    Senders  Responses  Letter
+      individual        4          4
+
+      Question  Senders  Responses  Wording
+      1               3          3  Do you agree with the route?
+      2               3          3  What do you think of the environmental survey o…
+      3               0          0  Should lorries use the old road?
+
+      === Individual responses: 4 senders ===
+
+      Ann Lee <ann@example.org> | 2027-01-04T10:00:00Z | Road | a.mbox:1
+        added      Dear Minister,
+        added      [Q1] No.
+        added      [Q1] My farm floods.
+        added      [Q2] It is thin.
+
+      Bob Tan <bob@example.org> | 2027-01-05T10:00:00Z | Road | a.mbox:22
+        added      [Q1] Yes.
+        added      [Q2] It counted the birds in January, when most of them are still
+                   in Africa.
+
+      Cy Young <cy@example.org> | 2027-01-06T10:00:00Z | Road | a.mbox:35
+        added      [Q1] No.
+        added      [Q2] It seems fair.
+
+      Dee Cole <dee@example.org> | 2027-01-07T10:00:00Z | Road | a.mbox:45
+        added      Keep the marsh.
+
+      """
+  })
+}
+
+test "labels start questions, and only warn inside a paragraph" with scenarios {
+  input = replies([
+    ["Q1. No.", "Question 3)", "Only by day. Q2: {on_survey} It is thin."],
+    ["Question 1: Yes. Q2. It seems fair, as I said.", "Q4. Build it soon."],
+    ["Q1) No.", "Question 2 is biased.", "Should lorries use the new road? Never."],
+  ])
+  with_tool(() => {
+    expect sorted_rows("", input) == [
+      "all|3|3|question|{on_route}|1",
+      "all|1|1|question|{on_survey}|2",
+      "all|1|1|question|{on_lorries}|3",
+      "individual|added|No.|a.mbox:1|1",
+      "individual|added|It is thin.|a.mbox:1|2",
+      "individual|added|Only by day.|a.mbox:1|3",
+      "individual|added|Yes. Q2. It seems fair, as I said.|a.mbox:13|1",
+      "individual|added|Q4. Build it soon.|a.mbox:13|1",
+      "individual|warning|Question 2 may start inside a paragraph|a.mbox:13",
+      "individual|added|No.|a.mbox:23|1",
+      "individual|added|Question 2 is biased.|a.mbox:23|1",
+      "individual|added|Should lorries use the new road? Never.|a.mbox:23|1",
+    ]
+  })
+}
+
+test "a campaign's answers are compared one question at a time" with scenarios {
+  start: List<Text> = ["Dear Minister,", on_route, "No.", opposed, on_survey]
+  january = winter.replace("winter", "January")
+  input = replies([
+    start + [winter, on_lorries, "No."],
+    start + [winter, on_lorries, "No."],
+    ["Dear Minister,", "Q2. {winter}", "Q1. No.", opposed, "Q3. No."],
+    start + [winter, on_lorries, "Yes."],
+    start + [january, on_lorries, "No."],
+    start + [on_lorries, winter, "No."],
+  ])
+  changes = `The survey was made in [-winter-] {+January+} and so it missed …`
+  with_tool(() => {
+    expect sorted_rows("", input) == [
+      "all|6|6|question|{on_route}|1",
+      "all|5|5|question|{on_survey}|2",
+      "all|6|6|question|{on_lorries}|3",
+      "1|6|6|letter|Dear Minister,",
+      "1|letter|No.\n\n{opposed}|1",
+      "1|letter|{winter}|2",
+      "1|letter|No.|3",
+      "1|unchanged|a.mbox:1",
+      "1|unchanged|a.mbox:23",
+      "1|unchanged|a.mbox:45",
+      "1|added|Yes.|a.mbox:61|3",
+      "1|omitted|paragraph 5|a.mbox:61|3",
+      "1|edited|{january}|{changes}|a.mbox:83|2",
+      "1|omitted|paragraph 4|a.mbox:105|2",
+      "1|added|{winter}|a.mbox:105|3",
+    ]
+  })
+}
+
+test "shared answers make a campaign" with scenarios {
+  start: List<Text> = ["{on_route}\n{opposed}", "{on_survey}\n{winter}"]
+  input = replies([
+    start + [on_lorries],
+    start + ["{on_lorries}\nNot past our school."],
+    ["I live nearby.", start[0], start[1], on_lorries],
+    ["{on_route}\nYes.", on_survey, "{on_lorries}\nNo."],
+  ])
+  with_tool(() => {
+    expect run_with_questions("", input).stdout == """
+      Campaign    Senders  Responses  Letter
+      1                 3          3  I oppose the new road because it would drain th…
+      individual        1          1
+
+      Question  Senders  Responses  Wording
+      1               4          4  Do you agree with the route?
+      2               3          3  What do you think of the environmental survey o…
+      3               2          2  Should lorries use the old road?
+
+      === Campaign 1: 3 senders ===
+        1.         [Q1] I oppose the new road because it would drain the last salt
+                   marsh.
+        2.         [Q2] The survey was made in winter and so it missed every nesting
+                   bird.
+
+      Ann Lee <ann@example.org> | 2027-01-04T10:00:00Z | Road | a.mbox:1
+        unchanged
+
+      Bob Tan <bob@example.org> | 2027-01-05T10:00:00Z | Road | a.mbox:15
+        added      [Q3] Not past our school.
+
+      Cy Young <cy@example.org> | 2027-01-06T10:00:00Z | Road | a.mbox:30
+        added      I live nearby.
+
+      === Individual responses: 1 sender ===
+
+      Dee Cole <dee@example.org> | 2027-01-07T10:00:00Z | Road | a.mbox:46
+        added      [Q1] Yes.
+        added      [Q3] No.
+
+      """
+  })
+}
+
+test "quoted and ignored paragraphs start questions, and questions alone are empty" with scenarios {
+  (tick, scanned) = ("{on_route} Tick one box.", "Scanned for viruses.")
+  quoted = "> {on_survey.replace(" survey", "\n> survey")}\n>\n> {on_lorries}\n> Give your reasons."
+  input = replies([
+    ["> {on_route}\nNo.", quoted],
+    [tick, "Yes.", on_lorries, "Only by day.", scanned],
+    [on_route, on_survey, "Q3."],
+  ])
+  with_tool(() => {
+    scenarios.write_file("i.txt", "{tick}\n\n{on_lorries}\n\n{scanned}\n")
+    expect sorted_rows("--ignore i.txt", input) == [
+      "all|2|2|question|{on_route}|1",
+      "all|0|0|question|{on_survey}|2",
+      "all|1|1|question|{on_lorries}|3",
+      "individual|added|No.|a.mbox:1|1",
+      "individual|added|> Give your reasons.|a.mbox:1|3",
+      "individual|added|Yes.|a.mbox:16|1",
+      "individual|added|Only by day.|a.mbox:16|3",
+      "individual|empty|a.mbox:32",
+    ]
+  })
+}
+
+const copies_differ = "Its copies differ, so the paragraphs of them all are used"
+
+test "each paragraph keeps the question that it had in its own copy" with scenarios {
+  ann = respondents[0]
+  a = reply(ann, 1, [on_route, "No.", on_lorries, "Only by day."])
+    + reply(ann, 2, ["Q1. I still object."])
+  b = reply(ann, 1, [
+    on_route,
+    "No.",
+    "My farm floods.",
+    on_survey,
+    "No.",
+    on_lorries,
+    "Only by day.",
+  ])
+  with_tool(() => {
+    scenarios.write_file("b.mbox", b)
+    expect sorted_rows("b.mbox", a) == [
+      "all|1|2|question|{on_route}|1",
+      "all|1|1|question|{on_survey}|2",
+      "all|1|1|question|{on_lorries}|3",
+      "individual|added|No.|a.mbox:1, b.mbox:1|1",
+      "individual|added|My farm floods.|a.mbox:1, b.mbox:1|1",
+      "individual|added|No.|a.mbox:1, b.mbox:1|2",
+      "individual|added|Only by day.|a.mbox:1, b.mbox:1|3",
+      "individual|warning|{copies_differ}|a.mbox:1, b.mbox:1",
+      "individual|added|I still object.|a.mbox:15|1",
+    ]
+  })
+}
+
+test "duplicates are as without the questions" with scenarios {
+  // Only the labels tell Ann's two messages apart, and only an ignored one tells Bob's copies
+  // apart.
+  no_ids = mail("ann", 1, ["Q1. No."])
+    + mail("ann", 1, ["Q1: No."])
+    + mail("bob", 1, ["Q2.", "Yes."])
+    + mail("bob", 1, ["Q3.", "Yes."])
+  input =
+    no_ids.replace("Message-ID", "X") + mail("cy", 1, ["Q1. Why?"]) + mail("cy", 1, ["Q1: Why?"])
+  with_tool(() => {
+    scenarios.write_file("i.txt", "Q2.\n\nQ3.")
+    expect sorted_rows("--ignore i.txt", input)[3..] == [
+      "individual|added|No.|a.mbox:1|1",
+      "individual|added|No.|a.mbox:7|1",
+      "individual|added|Yes.|a.mbox:13, a.mbox:21|2",
+      "individual|added|Yes.|a.mbox:13, a.mbox:21|3",
+      "individual|warning|{copies_differ}|a.mbox:13, a.mbox:21",
+      "individual|added|Why?|a.mbox:29, a.mbox:35|1",
+      "individual|warning|{copies_differ}|a.mbox:29, a.mbox:35",
+    ]
+  })
+}
+
+test "one question may begin with another, or with its own label" with scenarios {
+  (agree, why, more) =
+    ("Do you agree?", "Do you agree? If not say why.", "Question 3: Is there anything else?")
+  input = replies([["{agree} Yes. {why} It costs too much. {more} Keep the marsh."]])
+  with_tool(() => {
+    expect sorted_rows("", input, "{agree}\n\n{why}\n\n{more}\n") == [
+      "all|1|1|question|{agree}|1",
+      "all|1|1|question|{why}|2",
+      "all|1|1|question|{more}|3",
+      "individual|added|Yes.|a.mbox:1|1",
+      "individual|added|It costs too much.|a.mbox:1|2",
+      "individual|added|Keep the marsh.|a.mbox:1|3",
+    ]
+  })
+}
+
+test "a file of questions that's unreadable, has none or repeats one stops the run" with scenarios {
+  repeating = "{on_route}\n\n{on_lorries}\n\nDo you agree\nwith the route?\n"
+  with_tool(() => {
+    expect run_with_questions("", replies([["No."]]), repeating)
+      == CommandResult { exit_code: 2, stderr: "mailsort: question 3 repeats question 1\n" }
+    expect run_with_questions("", replies([["No."]]), " \n")
+      == CommandResult { exit_code: 2, stderr: "mailsort: the --questions file is empty\n" }
+    expect run_command("--questions x minister.mbox")
+      == CommandResult { exit_code: 2, stderr: "mailsort: \"x\": no such file or folder\n" }
+  })
+}

@@ -28,8 +28,14 @@ pub data Response {
   subject: Text = "",
   paragraphs: List<Paragraph>,
   warnings: List<Text> = [],
-  sources: List<Text> = [],      // FILE:LINE for each copy that was found
-  canonical: Canonical? = none,  // if there's more than one copy
+  sources: List<Text> = [],           // FILE:LINE for each copy that was found
+  canonical: Canonical? = none,       // if there's more than one copy
+  original: List<Paragraph>? = none,  // if the paragraphs have since been cut up or added to
+}
+
+// Returns the paragraphs as they were read, with their questions and labels still in them.
+pub fn Response.as_sent(self) -> [Paragraph] {
+  if @original is some(paragraphs) { paragraphs } else { @paragraphs }
 }
 
 // Returns the date, author and paragraphs that the table shows.
@@ -55,7 +61,7 @@ pub type Fingerprint =
   | by_content(date: Text, subject: Text, paragraphs: List<Paragraph>)
 
 pub fn Response.fingerprint(self) -> Fingerprint {
-  if @message_id is some(id) { :by_id(id) } else { :by_content(@date, @subject, @paragraphs) }
+  if @message_id is some(id) { :by_id(id) } else { :by_content(@date, @subject, @as_sent()) }
 }
 
 pub proof fn an_id_decides_the_fingerprint(first: Response, second: Response) {
