@@ -82,6 +82,7 @@
   one. A piece of any other paragraph is never quoted, even if it begins with ">".
 - A paragraph in which nothing is found stays as it is, even if it has only marks.
 - `--ignore` goes by the paragraphs as they were sent, and never removes just a piece.
+- Where a section's HTML is read after a plain version that has words, it starts under no question.
 - Copies differ if their paragraphs do, either as they were sent or with their questions.
 - A byte-order mark at the top of the file of questions is skipped.
 

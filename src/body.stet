@@ -4,8 +4,9 @@ import unicode
 import extra/mime
 import html/appearance
 
-// `warnings` tell the analyst what the text may lack.
-pub data Body { text: Text, warnings: List<Text> }
+// Another of the `texts` begins wherever a section starts over in HTML, after its plain version.
+// `warnings` tell the analyst what they may lack.
+pub data Body { texts: List<Text>, warnings: List<Text> }
 
 // Returns the white space that an element's tags stand for.
 table spacing(element: Str) -> Str {
@@ -88,7 +89,7 @@ fn Body.add(edit self, part: mime.Part) {
     @warnings.push_unique("Some of its words are struck out")
   }
 
-  @text.add("{plain_text(part, decoded)}\n\n")
+  @texts[@texts.size - 1].add("{plain_text(part, decoded)}\n\n")
 }
 
 fn text_of(parts: [mime.Part]) -> Text {
@@ -103,7 +104,7 @@ fn falls_short(plain: Str, rich: Str) -> Bool {
 }
 
 // A part to read, and the offset in the message at which to read it.
-type Placed { offset: Size, part: mime.Part }
+type Placed { offset: Size, part: mime.Part, starts_over: Bool = false }
 
 // Returns the HTML of each section whose plain version falls short, to read at the section's end.
 fn supplements(section: mime.Part) -> List<Placed> {
@@ -112,8 +113,13 @@ fn supplements(section: mime.Part) -> List<Placed> {
     plain = section.body_parts("text/plain")
     plain_starts = Set.of(plain.map(part => part.start))
     rich = section.body_parts("text/html").filter(part => not plain_starts.has(part.start))
-    if falls_short(text_of(plain), text_of(rich)) {
-      return rich.map(part => Placed { offset: section.end, part })
+    plain_version = text_of(plain)
+    if falls_short(plain_version, text_of(rich)) {
+      return List.filled_by(rich.size, at => Placed {
+        offset: section.end,
+        part: rich[at],
+        starts_over: at == 0 and not unicode.trim(plain_version).is_empty(),
+      })
     }
   }
 
@@ -121,9 +127,10 @@ fn supplements(section: mime.Part) -> List<Placed> {
 }
 
 pub fn Body.of(message: mime.Part) -> Body {
-  var body = Body { text: "", warnings: [] }
+  var body = Body { texts: [""], warnings: [] }
   plain = message.body_parts("text/plain").map(part => Placed { offset: part.start, part })
   for placed in (plain + supplements(message)).sorted_by(placed => placed.offset) {
+    if placed.starts_over { body.texts.push("") }
     body.add(placed.part)
   }
 

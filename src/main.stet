@@ -62,8 +62,8 @@ fn copy_of(
     none => result == whole
     some(known) => result == Response {
       ..whole,
-      paragraphs: known.sort(decoded.paragraphs, ignored).paragraphs,
-      warnings: whole.warnings + known.sort(decoded.paragraphs, ignored).warnings,
+      paragraphs: known.sort(decoded.paragraphs, ignored, decoded.restarts).paragraphs,
+      warnings: whole.warnings + known.sort(decoded.paragraphs, ignored, decoded.restarts).warnings,
       original: whole.paragraphs,
     }
   }
@@ -72,7 +72,7 @@ fn copy_of(
   claim result.sender == whole.sender and result.fingerprint() == whole.fingerprint()
 
   var response = Response.decode(message.bytes, "{file_name}:{message.line_number}", lists)
-  answers = asked.map(known => known.sort(response.paragraphs, ignored))
+  answers = asked.map(known => known.sort(response.paragraphs, ignored, response.restarts))
   response.paragraphs.retain(paragraph => not ignored.has(paragraph.text))
   response.warnings += splitting_warnings(message, file_name)
   if take answers is some(found) {

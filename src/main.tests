@@ -878,3 +878,15 @@ test "a file of questions that's unreadable, has none or repeats one stops the r
       == CommandResult { exit_code: 2, stderr: "mailsort: \"x\": no such file or folder\n" }
   })
 }
+
+test "the start of the HTML isn't under the plain version's last question" with scenarios {
+  html = "<p>My farm floods each winter.</p><p>Q2. It is thin.</p>"
+  input = mail_in_two_versions("ann", "Q1. No.", html)
+  with_tool(() => {
+    expect sorted_rows("", input)[3..] == [
+      "individual|added|My farm floods each winter.|a.mbox:1",
+      "individual|added|No.|a.mbox:1|1",
+      "individual|added|It is thin.|a.mbox:1|2",
+    ]
+  })
+}

@@ -167,13 +167,24 @@ fn Questions.stray_labels(self, pieces: [Piece]) -> List<Question> {
   strays
 }
 
+// A second version of a text is under no question until it finds one of its own.
+fn restart() -> Piece {
+  Piece { wording: Wording { words: [], is_quoted: false }, starts: no_question }
+}
+
 pub data Answers { paragraphs: List<Paragraph>, warnings: List<Text> }
 
 // Takes the questions and labels out of one copy of a message, along with the ignored paragraphs,
 // and puts what's left under its questions.
-pub fn Questions.sort(self, paragraphs: [Paragraph], ignored: [Text]) -> Answers {
+pub fn Questions.sort(
+  self,
+  paragraphs: [Paragraph],
+  ignored: [Text],
+  restarts: [Size] = [],
+) -> Answers {
   var kept = List<Piece>(), strays = Set<Question>()
-  for paragraph in paragraphs {
+  for at, paragraph in paragraphs {
+    if restarts.has(at) { kept.push(restart()) }
     pieces = @cut(Wording.of(paragraph))
     kept += pieces_to_keep(pieces, ignored.has(paragraph.text))
     strays.extend(@stray_labels(pieces))

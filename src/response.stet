@@ -27,6 +27,7 @@ pub data Response {
   date: Text = "",  // in UTC, or as it was written if that can't be worked out
   subject: Text = "",
   paragraphs: List<Paragraph>,
+  restarts: List<Size> = [],  // the paragraphs, as decoded, at which a section starts over in HTML
   warnings: List<Text> = [],
   sources: List<Text> = [],           // FILE:LINE for each copy that was found
   canonical: Canonical? = none,       // if there's more than one copy
@@ -200,6 +201,11 @@ pub fn Response.decode(bytes: [u8], source: Str, lists: [ListAddress] = []) -> R
   (message, problems) = mime.parse(bytes, mime.Limits {})
   body = Body.of(message)
   (sender, name, author) = byline_of(message.headers, lists)
+  var paragraphs = List<Paragraph>(), restarts = List<Size>()
+  for at, text in body.texts {
+    if at > 0 { restarts.push(paragraphs.size) }
+    for paragraph in take prose.paragraphs(text) { paragraphs.push(Paragraph.of(paragraph)) }
+  }
 
   Response {
     sender,
@@ -208,7 +214,8 @@ pub fn Response.decode(bytes: [u8], source: Str, lists: [ListAddress] = []) -> R
     message_id: message_id_of(message.headers),
     date: date_of(message.headers),
     subject: field_text(message.headers, "subject"),
-    paragraphs: prose.paragraphs(body.text).map(text => Paragraph.of(text)),
+    paragraphs,
+    restarts,
     warnings: problems.map(problem => "Text may be missing: {problem}") + body.warnings,
     sources: [source],
   }

@@ -344,3 +344,9 @@ test "HTML that's too damaged to have words gets a warning if the plain version 
   html = "Content-Type: text/html\nContent-Transfer-Encoding: base64\n\n?"
   expect decoded(multipart("alternative", [Section.blank.holding(""), html])).warnings.size == 1
 }
+
+test "a section only starts over if its HTML is read after a plain version with words" {
+  (text, restarts): (Str, List<Size>) = each(("One.\n\nTwo.", [2]), ("", []), ("My own words", []))
+  parts: List<Text> = ["\n{text}", "Content-Type: text/html\n\n<p>My own words</p>"]
+  expect decoded(multipart("alternative", parts)).restarts == restarts
+}
