@@ -890,3 +890,58 @@ test "the start of the HTML isn't under the plain version's last question" with 
     ]
   })
 }
+
+// A copy of one of a few messages, which has some of a few answers under any of the questions.
+data Form { sender: Digit, id: Digit, answers: List<(Digit, Digit)> }
+type Digit = Int where 0 <= it <= 3
+
+fn Form.paragraphs(self) -> List<(Int, Text)> {
+  texts: List<Text> = ["No.", marsh, birds, "> Say why."]
+  @answers.map(((question, text)) => (1 + question % 3, texts[text]))
+}
+
+fn Form.written(self) -> Text {
+  paragraphs = @paragraphs().flat_map(((question, text)) => ["Q{question}.", text])
+  mail("person{@sender}", @id, paragraphs)
+}
+
+data Sorted { senders: Int?, responses: Int?, kind: Text, text: Text, author: Text, question: Int? }
+
+Sorted is csv.Csv { author as "from" }
+
+fn sorted_forms(forms: [Form]) -> List<Sorted> {
+  run = run_with_questions(
+    "--format csv --min-senders 2",
+    forms.map(form => form.written()).join(""),
+  )
+  csv.decode<Sorted>(run.stdout, ',') catch e { panic("the sheet isn't valid: {e}") }
+}
+
+fn counts_in(rows: [Sorted]) -> List<Sorted> {
+  rows.filter(row => row.kind is "question" | "letter")
+}
+
+test "words are shown and counted under their own questions, in any order of copies" (
+  forms: List<Form>,
+) with scenarios {
+  with_tool(() => {
+    rows = sorted_forms(forms)
+    expect counts_in(rows) == counts_in(sorted_forms(forms.reversed()))
+    for row in rows.filter(row => row.kind is "added" | "edited") {
+      own = forms
+        .filter(form => "person{form.sender}" == row.author)
+        .flat_map(form => form.paragraphs())
+      for text in row.text.split_text("\n\n") { expect own.has((row.question else 0, text)) }
+    }
+
+    for question in 1..=3 {
+      answered = forms.filter(form => {
+        form.paragraphs().any(((number, text)) => number == question and not text.starts_with(">"))
+      })
+
+      expect rows[question - 1].senders == Set.of(answered.map(form => form.sender)).size
+      expect rows[question - 1].responses
+        == Set.of(answered.map(form => (form.sender, form.id))).size
+    }
+  })
+}
