@@ -220,6 +220,9 @@ fn without_duplicates(copies: [Response]) -> List<Response> {
     sum_by_groups(copies, sent => identity_of(sent), groups, sent => sent.sources.count_of(source))
   }
 
+  prove every _, found in groups { are_one_message(found) }
+  prove responses.map(kept => identity_of(kept)) == groups.keys()
+  prove responses.all_distinct(kept => identity_of(kept))
   prove every identity, found in groups { found == copies_of(identity, copies) }
 
   prove every kept in responses {

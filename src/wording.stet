@@ -290,6 +290,19 @@ spec fn accounts_for(found: [Finding], at: Int, sent: [Paragraph], letter: [Para
   }
 }
 
+proof fn accounts_survive(
+  first: [Finding],
+  second: [Finding],
+  sent: [Paragraph],
+  letter: [Paragraph],
+) {
+  claim every at in 0..letter.size {
+    if accounts_for(first, at, sent, letter) or accounts_for(second, at, sent, letter) {
+      accounts_for(first + second, at, sent, letter)
+    }
+  }
+}
+
 // Returns how what was sent differs from the letter under one question.
 fn differences(sent: [Paragraph], letter: [Paragraph], question: Question) -> List<Finding> {
   claim every finding in result {
@@ -328,9 +341,64 @@ fn differences(sent: [Paragraph], letter: [Paragraph], question: Question) -> Li
 }
 
 fn questions_in(sent: [Paragraph], letter: [Paragraph]) -> List<Question> {
+  claim every paragraph in sent { result.has(paragraph.question) }
+  claim every paragraph in letter { result.has(paragraph.question) }
+
   var questions = Set.of(sent.map(paragraph => paragraph.question))
   questions.extend(letter.map(paragraph => paragraph.question))
   questions.keys().sorted()
+}
+
+fn all_differences(sent: [Paragraph], letter: [Paragraph]) -> List<Finding> {
+  claim every finding in result {
+    finding.kind != :unchanged and is_true_of(finding, sent, letter)
+  }
+
+  claim every paragraph in sent {
+    credits(result, paragraph.text, paragraph.question) or is_copied(paragraph, sent, letter)
+  }
+
+  claim every at in 0..letter.size { accounts_for(result, at, sent, letter) }
+  claim if result.is_empty() {
+    every question: Question {
+      words(texts_under(sent, question)) == words(texts_under(letter, question))
+    }
+  }
+
+  questions = questions_in(sent, letter)
+  var found = List<Finding>()
+  for done, question in questions {
+    invariant every finding in found {
+      finding.kind != :unchanged and is_true_of(finding, sent, letter)
+    }
+
+    invariant every paragraph in sent {
+      if questions[..done].has(paragraph.question) {
+        credits(found, paragraph.text, paragraph.question) or is_copied(paragraph, sent, letter)
+      }
+    }
+
+    invariant every at, source in letter {
+      if questions[..done].has(source.question) { accounts_for(found, at, sent, letter) }
+    }
+
+    invariant if found.is_empty() {
+      every other in questions[..done] {
+        words(texts_under(sent, other)) == words(texts_under(letter, other))
+      }
+    }
+
+    more = differences(sent, letter, question)
+    proof accounts_survive(found, more, sent, letter)
+    found += more
+  }
+
+  prove every question: Question {
+    questions.has(question)
+      or (texts_under(sent, question).is_empty() and texts_under(letter, question).is_empty())
+  }
+
+  found
 }
 
 // Returns how the response differs from the letter, one question at a time. The letter is empty for
@@ -363,8 +431,7 @@ pub fn findings(response: Response, letter: [Paragraph]) -> List<Finding> {
 
   claim not result.is_empty()
 
-  var found = questions_in(response.paragraphs, letter)
-    .flat_map(question => differences(response.paragraphs, letter, question))
+  var found = all_differences(response.paragraphs, letter)
   if found.is_empty() {
     found.push(Finding { kind: if letter.is_empty() { :empty } else { :unchanged } })
   }
