@@ -30,6 +30,14 @@ spec fn has_all_of(kept: Response, sent: Response) -> Bool {
     and every source in sent.sources { kept.sources.has(source) }
 }
 
+// Whether each paragraph was in one of the copies, and under the same question there.
+spec fn has_only_paragraphs_of(kept: Response, copies: [Response]) -> Bool {
+  opaque
+  every paragraph in kept.paragraphs {
+    any sent in copies { sent.paragraphs.has(paragraph) }
+  }
+}
+
 // Whether the response's author, or one of its warnings, gives the name that this copy was sent
 // under, as one of the copies spells it.
 spec fn gives_name(kept: Response, sent: Response, copies: [Response]) -> Bool {
@@ -48,6 +56,9 @@ spec fn times_cited(responses: [Response], source: Text) -> Int {
 fn merge(edit kept: Response, other: Response) {
   claim has_all_of(kept, old kept) and has_all_of(kept, other)
   claim kept.sources == old kept.sources + other.sources
+  claim every paragraph in kept.paragraphs {
+    (old kept.paragraphs).has(paragraph) or other.paragraphs.has(paragraph)
+  }
 
   if other.subject != kept.subject {
     kept.warnings.push_unique("Another copy has the subject: {other.subject}")
@@ -74,6 +85,8 @@ fn merged(copies: [Response]) -> Response {
     has_all_of(result, sent) and gives_name(result, sent, copies)
   }
 
+  claim has_only_paragraphs_of(result, copies)
+
   claim every source: Text {
     result.sources.count_of(source) == times_cited(copies, source)
   }
@@ -84,6 +97,7 @@ fn merged(copies: [Response]) -> Response {
   for at in 1..copies.size {
     invariant every sent in copies[..at] { has_all_of(kept, sent) }
     invariant every sent in copies[..at] { gives_name(kept, sent, copies) }
+    invariant has_only_paragraphs_of(kept, copies)
     invariant every name in names {
       any sent in copies[..at] { sent.name == name }
     }
@@ -149,6 +163,8 @@ fn response_from(copies: [Response]) -> Response {
     has_all_of(result, sent) and gives_name(result, sent, copies)
   }
 
+  claim has_only_paragraphs_of(result, copies)
+
   claim every source: Text {
     result.sources.count_of(source) == times_cited(copies, source)
   }
@@ -209,6 +225,10 @@ fn without_duplicates(copies: [Response]) -> List<Response> {
   }
 
   claim every source: Text { times_cited(result, source) == times_cited(copies, source) }
+
+  claim every kept in result {
+    has_only_paragraphs_of(kept, copies_of(identity_of(kept), copies))
+  }
 
   claim is_canonical(result, copies)
 
@@ -313,6 +333,11 @@ pub fn collect(take copies: List<Response>) -> List<Response> {
         }
       }
     }
+  }
+
+  // A response only has its own copies' paragraphs, each under the question that it had there.
+  claim every kept in result {
+    has_only_paragraphs_of(kept, copies_of(identity_of(kept), attribution.settled(read_in)))
   }
 
   claim is_canonical(result, attribution.settled(read_in))

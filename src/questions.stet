@@ -8,6 +8,24 @@ pub type Questions {
   pub readonly wordings: List<Text>,   // question 1 is first
   headings: Map<Text, List<Heading>>,  // by their first word without its marks, longest first
 }
+  claim every _, group in @headings {
+    every heading in group { is_heading(heading.words, heading.question, @wordings) }
+  }
+
+spec fn is_label(words: [[u8]], number: [u8]) -> Bool {
+  words == ["Q" + number + "."]
+    or words == ["Q" + number + ":"]
+    or words == ["Q" + number + ")"]
+    or words == ["Question", number + "."]
+    or words == ["Question", number + ":"]
+    or words == ["Question", number + ")"]
+}
+
+// Whether the words are those of a question in the file, or of one of its labels.
+spec fn is_heading(words: [[u8]], question: Int, wordings: [Text]) -> Bool {
+  wordings.get(question - 1) is some(wording)
+    and (words == wording.word_list() or is_label(words, signed_decimal(question)))
+}
 
 pub type Problem = no_question | repeats(later: Question, earlier: Question)
 
@@ -16,6 +34,12 @@ fn unmarked(word: Str) -> Str { word[word.bytes.skip(0, ">")..] }
 fn is_only_marks(word: Str) -> Bool { word.bytes.all(byte => byte == '>') }
 
 fn headings_for(question: Question, wording: Str) -> List<Heading> {
+  claim every heading in result {
+    heading.question == question
+      and (heading.words == wording.word_list()
+        or is_label(heading.words, signed_decimal(question)))
+  }
+
   var headings: List<Heading> = [
     Heading { question, words: wording.words().map(word => copy word), is_label: false },
   ]
@@ -29,11 +53,17 @@ fn headings_for(question: Question, wording: Str) -> List<Heading> {
 
 // Each paragraph of the text is a question.
 pub fn Questions.parse(text: Str) -> Questions {
+  claim if succeeds {
+    result.wordings == prose.paragraphs(text.trim_prefix("\u{feff}"))
+  }
+
   wordings = prose.paragraphs(text.trim_prefix("\u{feff}"))
   if wordings.is_empty() { fail Problem.no_question }
 
   var headings = List<Heading>()
   for at, wording in wordings {
+    invariant every heading in headings { is_heading(heading.words, heading.question, wordings) }
+
     if wordings[..at].find(wording) is some(earlier) { fail Problem.repeats(at + 1, earlier + 1) }
     headings += headings_for(at + 1, wording)
   }
@@ -46,10 +76,16 @@ pub fn Questions.parse(text: Str) -> Questions {
 data Wording { words: List<Str>, is_quoted: Bool }
 
 fn Wording.of(paragraph: Paragraph) -> Wording {
+  claim result.words == paragraph.text.word_list() and result.is_quoted == paragraph.is_quoted
+
   Wording { words: paragraph.text.words().list(), is_quoted: paragraph.is_quoted }
 }
 
 fn Wording.is_mark(self, at: Size) -> Bool {
+  claim if result {
+    @is_quoted and at < @words.size and without_marks(@words[at]).is_empty()
+  }
+
   @is_quoted and at < @words.size and is_only_marks(@words[at])
 }
 
@@ -60,16 +96,47 @@ fn Wording.skip_marks(self, start: Size) -> Size {
 }
 
 fn Wording.has_at(self, at: Size, wanted: Str) -> Bool {
+  claim if result {
+    at < @words.size
+      and if @is_quoted {
+        without_marks(@words[at]) == without_marks(wanted)
+      } else {
+        @words[at] == wanted
+      }
+  }
+
   word = @words.get(at) else return false
   if not @is_quoted { return word == wanted }
   word.strip_suffix(wanted) is some(marks) and is_only_marks(marks)
 }
 
+spec fn without_marks(word: [u8]) -> List<List<u8>> {
+  rest = word.filter(byte => byte != '>')
+  if rest.is_empty() { [] } else { [rest] }
+}
+
+// Whether they're the same words, apart from any ">" if they're quoted.
+spec fn reads_as(written: [[u8]], wanted: [[u8]], is_quoted: Bool) -> Bool {
+  if not is_quoted { return written == wanted }
+  written.flat_map(word => without_marks(word)) == wanted.flat_map(word => without_marks(word))
+}
+
 // Returns where the heading ends, if it's here word for word.
 fn Wording.end_of(self, heading: Heading, start: Size) -> Size? {
+  proved require start <= @words.size
+  claim if result is some(end) {
+    start <= end <= @words.size and reads_as(@words[start..end], heading.words, @is_quoted)
+  }
+
   var at = start
-  for wanted in heading.words {
+  for done, wanted in heading.words {
+    invariant start <= at <= @words.size
+      and reads_as(@words[start..at], heading.words[..done], @is_quoted)
+
     while not @has_at(at, wanted) {
+      invariant start <= at <= @words.size
+        and reads_as(@words[start..at], heading.words[..done], @is_quoted)
+
       if not @is_mark(at) { return none }
       at += 1
     }
@@ -80,11 +147,29 @@ fn Wording.end_of(self, heading: Heading, start: Size) -> Size? {
   at
 }
 
+// Whether the words are just the question or one of its labels.
+spec fn spells_heading(written: [[u8]], is_quoted: Bool, question: Int, wordings: [Text]) -> Bool {
+  opaque
+  any heading: Heading {
+    is_heading(heading.words, question, wordings) and reads_as(written, heading.words, is_quoted)
+  }
+}
+
 // A heading that a paragraph has, up to the word at `end`.
 data Match { question: Question, is_label: Bool, end: Size }
 
 // Returns the headings that start at this word, longest first.
 fn Questions.matches(self, wording: Wording, start: Size) -> List<Match> {
+  claim every found in result {
+    start <= found.end <= wording.words.size
+      and spells_heading(
+        wording.words[start..found.end],
+        wording.is_quoted,
+        found.question,
+        @wordings,
+      )
+  }
+
   word = wording.words.get(start) else return []
   candidates = @headings.get(unmarked(word)) else return []
   candidates.filter_map(heading => {
@@ -106,10 +191,25 @@ fn Wording.piece(self, start: Size, end: Size, starts: Question? = none) -> Piec
   Piece { wording: Wording { words: @words[start..end], is_quoted: @is_quoted }, starts }
 }
 
+spec fn is_piece_of(piece: Piece, wording: Wording, wordings: [Text]) -> Bool {
+  piece.wording.is_quoted == wording.is_quoted
+    and if piece.starts is some(question) {
+      spells_heading(piece.wording.words, wording.is_quoted, question, wordings)
+    }
+}
+
 fn Questions.cut(self, wording: Wording) -> List<Piece> {
+  // Every word is in one piece, in order, and only a question or its label starts that question.
+  claim result.flat_map(piece => piece.wording.words) == wording.words
+  claim every piece in result { is_piece_of(piece, wording, @wordings) }
+
   first = wording.skip_marks(0)
   var pieces = List<Piece>(), done: Size = 0
   for at in 0..wording.words.size {
+    invariant done <= wording.words.size
+      and pieces.flat_map(piece => piece.wording.words) == wording.words[..done]
+    invariant every piece in pieces { is_piece_of(piece, wording, @wordings) }
+
     if at < done { continue }
     matches = @matches(wording, at)
     found = matches.first_where(
@@ -130,19 +230,59 @@ fn Piece.is_only_marks(self) -> Bool {
 
 // An ignored paragraph still starts the questions that it holds.
 fn pieces_to_keep(pieces: [Piece], is_ignored: Bool) -> List<Piece> {
+  claim result == pieces.filter(
+    piece => piece.starts is not none
+      or not (is_ignored
+        or (pieces.size > 1 and piece.wording.is_quoted and every word in piece.wording.words {
+          every byte in word.bytes { byte == '>' }
+        }))
+  )
+
   if is_ignored { return pieces.filter(piece => piece.starts is not none) }
   pieces.filter(piece => pieces.size == 1 or not piece.is_only_marks())
 }
 
+// Whether the paragraph has just these words, but for a ">" that keeps it quoted.
+spec fn has_wording(paragraph: Paragraph, wording: Wording) -> Bool {
+  spec text = wording.words.join(" ")
+  paragraph.is_quoted == wording.is_quoted
+    and (paragraph.text == text or (wording.is_quoted and paragraph.text == "> " + text))
+}
+
 fn Wording.under(self, question: Question) -> Paragraph {
+  claim has_wording(result, self) and result.question == question
+
   text = @words.join(" ")
   lacks_mark = @is_quoted and not prose.is_quoted(text)
   Paragraph { text: if lacks_mark { "> " + text } else { text }, is_quoted: @is_quoted, question }
 }
 
+spec fn last_started(pieces: [Piece]) -> Int {
+  last = pieces.last() else return no_question
+  if last.starts is some(question) { question } else { last_started(pieces[..pieces.size - 1]) }
+}
+
+// Returns each piece of the sender's, with the last question that was started before it.
+spec fn own_pieces(pieces: [Piece]) -> List<(Wording, Int)> {
+  last = pieces.last() else return []
+  before = pieces[..pieces.size - 1]
+  own_pieces(before) + if last.starts is none { [(last.wording, last_started(before))] } else { [] }
+}
+
+spec fn are_answers_in(answers: [Paragraph], pieces: [Piece]) -> Bool {
+  own = own_pieces(pieces)
+  answers.size == own.size and every at, answer in answers {
+    has_wording(answer, own[at].0) and answer.question == own[at].1
+  }
+}
+
 fn answers_in(pieces: [Piece]) -> List<Paragraph> {
+  claim are_answers_in(result, pieces)
+
   var answers = List<Paragraph>(), question: Question = no_question
-  for piece in pieces {
+  for at, piece in pieces {
+    invariant question == last_started(pieces[..at]) and are_answers_in(answers, pieces[..at])
+
     match piece.starts {
       some(next) => question = next
       none => answers.push(piece.wording.under(question))
@@ -182,8 +322,21 @@ pub fn Questions.sort(
   ignored: [Text],
   restarts: [Size] = [],
 ) -> Answers {
+  claim are_answers_in(
+    result.paragraphs,
+    range_list(0, paragraphs.size).flat_map(
+      at => (if restarts.has(at) { [restart()] } else { [] })
+        + pieces_to_keep(@cut(Wording.of(paragraphs[at])), ignored.has(paragraphs[at].text))
+    ),
+  )
+
   var kept = List<Piece>(), strays = Set<Question>()
   for at, paragraph in paragraphs {
+    invariant kept == range_list(0, at).flat_map(
+      done => (if restarts.has(done) { [restart()] } else { [] })
+        + pieces_to_keep(@cut(Wording.of(paragraphs[done])), ignored.has(paragraphs[done].text))
+    )
+
     if restarts.has(at) { kept.push(restart()) }
     pieces = @cut(Wording.of(paragraph))
     kept += pieces_to_keep(pieces, ignored.has(paragraph.text))
