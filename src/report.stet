@@ -91,10 +91,16 @@ fn byline(response: Response) -> Text {
 }
 
 fn row_under(question: Question, label: Str, text: Str) -> Text {
+  claim if question == no_question { result == row(label, text) }
+  claim if question != no_question { result == row(label, "[Q{question}] {text}") }
+
   if question == no_question { row(label, text) } else { row(label, "[Q{question}] {text}") }
 }
 
 fn letter_row(letter: [Paragraph], at: Size) -> Text {
+  claim letter.get(at) is some(paragraph)
+    and result == row_under(paragraph.question, "{at + 1}.", paragraph.text)
+
   row_under(letter[at].question, "{at + 1}.", letter[at].text)
 }
 

@@ -137,6 +137,12 @@ fn campaign_rows(number: Str, campaign: Campaign) -> List<Row> {
 }
 
 fn question_rows(turnouts: [Turnout]) -> List<Row> {
+  claim result.size == turnouts.size and every at, row in result {
+    (row.question, row.text) == (at + 1, turnouts[at].wording)
+      and row.senders == turnouts[at].senders
+      and row.responses == turnouts[at].responses
+  }
+
   List.filled_by(turnouts.size, at => Row {
     campaign: "all",
     senders: turnouts[at].senders,
@@ -183,7 +189,9 @@ fn written(table_rows: [List<Text>]) -> Text {
 
 // There are no `turnouts` unless the questions were given, and then there's no column for them.
 fn lines(grouping: Grouping, turnouts: [Turnout]) -> List<List<Text>> {
-  claim result.size == 1 + turnouts.size + rows(grouping).size
+  claim result.first() == if turnouts.is_empty() { header } else { header + ["question"] }
+  claim result[1..]
+    == (question_rows(turnouts) + rows(grouping)).map(row => row.cells(not turnouts.is_empty()))
   claim every line in result { not line.is_empty() }
 
   has_questions = not turnouts.is_empty()
