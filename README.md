@@ -14,10 +14,12 @@ prints a table with each campaign's text once, its count of senders and every pe
 | `--min-senders N` | How many different people make a campaign. The default is 3. |
 | `--ignore FILE` | Paragraphs to leave out everywhere, with blank lines between them. Use it if your mail server adds a banner or a footer, which could pass for part of a form letter. |
 | `--list-address ADDRESS` | One of your own distribution lists, in any case. Give it once for each list, so that people who come through them aren't counted twice. |
+| `--questions FILE` | Your own questions, with blank lines between them, to sort the answers by. They're numbered from 1. |
 
-It exits with 2 for a wrong argument or a file that can't be read as a mailbox, and with 3 if the
-table couldn't be written, or quietly with 141 if that's because a pipe was closed. A damaged message
-only gets a warning in the table.
+It exits with 2 for a wrong argument, a file that can't be read as a mailbox, or a file of questions
+that's unreadable, has none or repeats one. It exits with 3 if the table couldn't be written, or
+quietly with 141 if that's because a pipe was closed. A damaged message only gets a warning in the
+table.
 
 ## The table
 
@@ -31,10 +33,36 @@ response has its sender, date and subject, the file and line of each copy, and o
 | `omitted` | The number of a paragraph of the letter that the sender left out. |
 | `rearranged` | They moved, repeated or swapped some of the letter's paragraphs, such as a "Yes" and a "No". It gives every difference from the letter, including those in their other rows. |
 | `unchanged`, `empty` | Nothing: they sent just the letter, or no text at all. |
-| `warning` | A reason to open the original, such as an attachment, a damaged encoding, struck-out words, a copy under another name or a line that may start another message. |
+| `warning` | A reason to open the original, such as an attachment, a damaged encoding, struck-out words, a copy under another name, a line that may start another message or a label inside a paragraph. |
 
 In the CSV, a campaign's text and counts are in its `letter` row. `___` in a letter marks a place
 where senders wrote different things, such as their names. NOTES.md has the rules for grouping.
+
+## Sorting by question
+
+With `--questions`, a question is found wherever a paragraph has it word for word, even across the
+">" marks of quoted lines. A label is `Q2` or `Question 2` ending in ".", ":" or ")", for a number in
+the file. It's found at a paragraph's start or right before its own question. Of two that overlap, the
+earlier wins, and then the longer.
+
+What's found is left out, and cuts its paragraph. The words after it are under that question until
+another is found, and those before the first are under none. The pieces of a quoted paragraph stay
+quoted, and those with only marks go. A paragraph that `--ignore` removes still starts its questions.
+Senders and duplicates are as without the option, and if copies differ, each paragraph keeps the
+question that it had in its own copy.
+
+Letters are found from what's left, so shared answers can make a campaign, but shared questions can't.
+Each paragraph of a letter is under the question where most of its senders put it. A tie goes to none,
+or else to the lowest. A response is compared with its letter one question at a time, so answering in
+another order is no change. `unchanged` and `empty` describe the whole response, and someone who sends
+only the questions is `empty`.
+
+- A response's rows go by question, with none first and warnings last.
+- In the text, a row or a letter's paragraph that's under a question begins `[Q2] `. A second overview
+  counts the senders and responses that have unquoted words under each question.
+- The CSV has those counts in a `question` row for each, with the campaign `all`, and a last column,
+  `question`. A letter has a row for each run of paragraphs under one question, and only the first has
+  its counts.
 
 ## Who counts as a sender
 
@@ -88,7 +116,15 @@ site may use one ID for everyone.
 - Some of those whose wording made a letter may join another that they match better. So it can have a
   paragraph that only one of its remaining senders wrote.
 - A shared footer or questionnaire may pass for a letter, and a long footer can join short letters
-  into one campaign. `--ignore` takes it out.
+  into one campaign. `--ignore` takes out a footer, and `--questions` your own questionnaire.
+- A reworded question isn't found, even if only its case or punctuation differs. It and its answer
+  stay under the question before, with no warning.
+- A label inside a paragraph only warns, even at the start of a line. It and the words after it stay
+  under the question before.
+- A sign-off falls under the last question, and counts as an answer to it.
+- Someone who repeats a question word for word in passing starts that question too.
+- Someone who gives a letter's answers in another order may miss its campaign, if most of them are
+  under four words (see the open question in NOTES.md).
 - If half or more of the words of a section's HTML are also in its plain version, just the plain
   version is read. Anything that's only in the HTML is then missed, with no warning. Where both are
   read, what they share is shown twice, even in a letter. "Please view this as HTML." is shown as the
@@ -124,6 +160,17 @@ proved, and nor is main, which passes each stage's result to the next.
   each line's words are left to the unicode library. Where paragraphs end is only tested.
 - `--ignore` only removes paragraphs that match word for word.
 
+**Questions**
+- Cutting a paragraph at its questions loses, adds and moves no word. What's taken for a question or a
+  label is word for word that question or one of its labels, apart from any ">" in a quoted paragraph.
+- Only those, ignored paragraphs and quoted pieces with only marks are left out. Every other piece is
+  kept, in order, under the last question that was taken before it in its copy, or under none if the
+  text started over in HTML since. That each question and label is found where it should be is only
+  tested, and so are the warnings about labels.
+- Taking out the questions changes neither a copy's sender nor what its duplicates are known by.
+- The order of the mailboxes never changes a question's count of senders or responses. That those
+  agree with the rows is only tested.
+
 **Senders and duplicates,** given each copy's decoded address, name and ID
 - A copy that gained a Reply-To, by the rule above, is merged with a copy without it. A sender that
   came with three or more names is split by name, and one with fewer is left as it is.
@@ -131,7 +178,8 @@ proved, and nor is main, which passes each stage's result to the next.
   sender's identical copies with no ID. Different senders' messages each have a response of their own.
 - One name at one address and Reply-To is one sender, leaving out copies that gained their Reply-To.
   Three names there are three senders, unless two of them gained it (see the limits).
-- Merging keeps every copy's paragraphs and warnings, and gives its file and line exactly once.
+- Merging keeps every copy's paragraphs and warnings, and gives its file and line exactly once. A
+  response has only its own copies' paragraphs, each under the question that it had there.
 - Every copy's name is given by its response, as the author or in a warning. That each gets just one
   warning is only tested.
 
@@ -144,25 +192,28 @@ proved, and nor is main, which passes each stage's result to the next.
   the individual ones.
 - A campaign's senders are exactly those of its responses, each counted once.
 
-**A sender's own wording**
+**A sender's own wording,** where "the letter's" means under the same question, if there are any
 - Every paragraph of a response is reported whole as the sender's own, unless it's word for word
-  the letter's, apart from where paragraphs break. No exact paragraph of the letter is reported as
+  the letter's, apart from where paragraphs break. No exact paragraph of the letter's is reported as
   added or edited.
-- A response is only called unchanged if it has just the letter's words, in the letter's order. A
-  `rearranged` row shows every difference. That a response with other changes gets that row when its
-  order differs is only tested.
+- An `added` or `edited` row only has paragraphs that the response has under that row's question.
+- A response is only called unchanged if it has just the letter's words, in the letter's order, under
+  each question. A `rearranged` row shows every difference under its question. That a response with
+  other changes gets that row when its order differs is only tested.
 - An edit shows every word that was added or removed, in its brackets. That it marks no more words
   than it has to is only tested.
 - A paragraph of the letter that a response lacks is named as omitted or is part of an edit, unless
   only its breaks moved. Every warning is reported.
 
 **The table**
-- The CSV reads back as a header, one row for each letter with its counts, and one for each thing
-  that's reported of each response, apart from the ' that stops a formula. That each cell is under
-  the right column name is only tested.
-- The text has each letter once, and each response once, with a row for each thing that's reported.
-  Wrapping a row keeps its words in order, and only characters that are unsafe to print are replaced.
-  The overview, the headings and each response's line of details are only tested.
+- The CSV reads back as a header, a row for each question, one for each run of a letter's paragraphs,
+  with its counts in the first, and one for each thing that's reported of each response, apart from
+  the ' that stops a formula. That each cell, including the question, is written under the right
+  column name is only tested.
+- The text has each letter once, and each response once, with a row for each thing that's reported,
+  marked with its question. Wrapping a row keeps its words in order, and only characters that are
+  unsafe to print are replaced. The overviews, the headings and each response's line of details are
+  only tested.
 
 ## What's only tested
 
@@ -174,7 +225,10 @@ Besides what's named above:
 - Which letters are found, and which one each response joins. That includes the thresholds in
   NOTES.md's rules for campaigns, that a campaign has `--min-senders` senders, that no two have the
   same letter, and that one sender's repeats don't get into it.
-- The order of campaigns and responses, the summary on standard error, and the exit codes.
+- Which question each paragraph of a letter is under.
+- The order of campaigns, responses and rows, the summary on standard error, and the exit codes.
 
 test/large.py checks every row for 10,000 made-up senders. With 100,000 senders and 270 MB of mail,
 a run took 15 to 25 seconds, depending on the machine, and 1.2 GB of memory.
+test/large_questions.py does the same with 30 questions. With 100,000 senders and 300 MB of mail that
+had no Message-IDs, a run took 12 seconds and 2.2 GB.
