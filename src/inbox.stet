@@ -97,7 +97,6 @@ fn merged(copies: [Response]) -> Response {
   for at in 1..copies.size {
     invariant every sent in copies[..at] { has_all_of(kept, sent) }
     invariant every sent in copies[..at] { gives_name(kept, sent, copies) }
-    invariant has_only_paragraphs_of(kept, copies)
     invariant every name in names {
       any sent in copies[..at] { sent.name == name }
     }

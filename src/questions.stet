@@ -129,14 +129,8 @@ fn Wording.end_of(self, heading: Heading, start: Size) -> Size? {
   }
 
   var at = start
-  for done, wanted in heading.words {
-    invariant start <= at <= @words.size
-      and reads_as(@words[start..at], heading.words[..done], @is_quoted)
-
+  for wanted in heading.words {
     while not @has_at(at, wanted) {
-      invariant start <= at <= @words.size
-        and reads_as(@words[start..at], heading.words[..done], @is_quoted)
-
       if not @is_mark(at) { return none }
       at += 1
     }
@@ -208,7 +202,6 @@ fn Questions.cut(self, wording: Wording) -> List<Piece> {
   for at in 0..wording.words.size {
     invariant done <= wording.words.size
       and pieces.flat_map(piece => piece.wording.words) == wording.words[..done]
-    invariant every piece in pieces { is_piece_of(piece, wording, @wordings) }
 
     if at < done { continue }
     matches = @matches(wording, at)

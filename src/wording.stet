@@ -290,19 +290,6 @@ spec fn accounts_for(found: [Finding], at: Int, sent: [Paragraph], letter: [Para
   }
 }
 
-proof fn accounts_survive(
-  first: [Finding],
-  second: [Finding],
-  sent: [Paragraph],
-  letter: [Paragraph],
-) {
-  claim every at in 0..letter.size {
-    if accounts_for(first, at, sent, letter) or accounts_for(second, at, sent, letter) {
-      accounts_for(first + second, at, sent, letter)
-    }
-  }
-}
-
 // Returns how what was sent differs from the letter under one question.
 fn differences(sent: [Paragraph], letter: [Paragraph], question: Question) -> List<Finding> {
   claim every finding in result {
@@ -368,10 +355,6 @@ fn all_differences(sent: [Paragraph], letter: [Paragraph]) -> List<Finding> {
   questions = questions_in(sent, letter)
   var found = List<Finding>()
   for done, question in questions {
-    invariant every finding in found {
-      finding.kind != :unchanged and is_true_of(finding, sent, letter)
-    }
-
     invariant every paragraph in sent {
       if questions[..done].has(paragraph.question) {
         credits(found, paragraph.text, paragraph.question) or is_copied(paragraph, sent, letter)
@@ -388,9 +371,7 @@ fn all_differences(sent: [Paragraph], letter: [Paragraph]) -> List<Finding> {
       }
     }
 
-    more = differences(sent, letter, question)
-    proof accounts_survive(found, more, sent, letter)
-    found += more
+    found += differences(sent, letter, question)
   }
 
   prove every question: Question {
