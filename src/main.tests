@@ -945,3 +945,56 @@ test "words are shown and counted under their own questions, in any order of cop
     }
   })
 }
+
+const six_questions = """
+  Do you agree with the route?
+
+  Is the survey good enough?
+
+  Should lorries use the old road?
+
+  Should there be a toll?
+
+  Should there be a cycle path?
+
+  Should work start this year?
+  """
+
+const railway = "A path beside the old railway line would serve both schools."
+
+// Returns the first text as the answer to question 1, the second to question 2, and so on.
+fn labeled(answers: [Text]) -> List<Text> {
+  List.filled_by(answers.size, at => "Q{at + 1}. {answers[at]}")
+}
+
+// Returns the rows that come after those of the six questions.
+fn rows_for(texts: [List<Text>]) -> List<Text> {
+  sorted_rows("", replies(texts), six_questions)[6..]
+}
+
+test "a letter goes by question, though most of its senders answered backward" with scenarios {
+  answers = labeled(["No.", winter, "Yes.", "No.", railway, "No."])
+  with_tool(() => {
+    expect rows_for(List.filled(3, answers.reversed()) + [answers]) == [
+      "1|4|4|letter|No.|1",
+      "1|letter|{winter}|2",
+      "1|letter|Yes.|3",
+      "1|letter|No.|4",
+      "1|letter|{railway}|5",
+      "1|letter|No.|6",
+      "1|unchanged|a.mbox:1",
+      "1|unchanged|a.mbox:19",
+      "1|unchanged|a.mbox:37",
+      "1|unchanged|a.mbox:55",
+    ]
+  })
+}
+
+test "a campaign is found though its senders answered a question of their own in the middle"
+    with scenarios {
+  texts: List<List<Text>> =
+    ["a", "b", "c"].map(topic => ["Q1. {opposed}", "Q3. {filler(topic, 90)}", "Q2. {winter}"])
+  with_tool(() => {
+    expect rows_for(texts)[..2] == ["1|3|3|letter|{opposed}|1", "1|letter|{winter}|2"]
+  })
+}
