@@ -1,5 +1,6 @@
 // These tests run the real main on a simulated machine.
 import csv
+import random
 import server/scenarios { CommandResult, run_command }
 import ./samples { birds, bypass, filler, lorries, marsh }
 
@@ -996,5 +997,67 @@ test "a campaign is found though its senders answered a question of their own in
     ["a", "b", "c"].map(topic => ["Q1. {opposed}", "Q3. {filler(topic, 90)}", "Q2. {winter}"])
   with_tool(() => {
     expect rows_for(texts)[..2] == ["1|3|3|letter|{opposed}|1", "1|letter|{winter}|2"]
+  })
+}
+
+// A message, with its paragraphs under no question, then those under question 1, and so on.
+data Draft { sender: Int, id: Int, answers: List<List<Text>> }
+
+fn Draft.written(self, order: [Int] = [1, 2, 3, 4]) -> Text {
+  paragraphs = @answers[0] + order.flat_map(question => ["Q{question}."] + @answers[question])
+  mail("person{@sender}", @id, paragraphs).replace("Message-ID:", "Subject: {@id}\nMessage-ID:")
+}
+
+// Returns some paragraphs that others may write too. Their lengths are on both sides of ten words.
+fn stock_answer(edit rng: random.Rng) -> List<Text> {
+  var answer = List<Text>()
+  if rng.below(3) > 0 { answer.push(["Yes.", "No."][rng.below(2)]) }
+  for _ in 0..rng.below(3) {
+    answer.push(filler("stock{rng.below(4)}-", [4, 6, 9, 10, 14][rng.below(5)]))
+  }
+
+  answer
+}
+
+// Returns messages that each follow one of two patterns, more or less. Some people write twice.
+fn drafts(edit rng: random.Rng) -> List<Draft> {
+  patterns = List.filled_by(2, _ => List.filled_by(5, _ => stock_answer(edit rng)))
+  List.filled_by(10, id => {
+    var answers = patterns[rng.below(2)]
+    for question, edit answer in answers {
+      if rng.below(5) == 0 { answer = stock_answer(edit rng) }
+      if rng.below(4) == 0 {
+        answer.insert(rng.below(answer.size + 1), filler("own{id}-{question}-", 1 + rng.below(40)))
+      }
+    }
+
+    Draft { sender: rng.below(7), id, answers }
+  })
+}
+
+data Listed { campaign: Text, kind: Text, text: Text, changes: Text, subject: Text, question: Int? }
+
+Listed is csv.Csv
+
+fn listed(messages: [Text]) -> List<Listed> {
+  run = run_with_questions("--format csv --min-senders 2", messages.join(""), six_questions)
+  rows = csv.decode<Listed>(run.stdout, ',') catch e { panic("the sheet isn't valid: {e}") }
+  rows.filter(row => row.kind is not "question" | "warning")
+}
+
+test "the table is the same in whatever order each person answers" (seed: u64) with scenarios {
+  var rng = random.new(seed)
+  var sent = drafts(edit rng)
+
+  // This is another copy of the first message, which says something else.
+  sent.push(Draft { ..sent[0], answers: sent[1].answers })
+  shuffled = sent.map(draft => {
+    var order: List<Int> = [1, 2, 3, 4]
+    rng.shuffle(edit order)
+    draft.written(order)
+  })
+
+  with_tool(() => {
+    expect listed(shuffled) == listed(sent.map(draft => draft.written()))
   })
 }
