@@ -1,10 +1,7 @@
 # Notes
 
 ## Open questions
-- **Should the order of the answers matter to who's in a campaign?** Letters are found and matched in
-  the order written, by phrases of four words that run from one answer into the next. So someone who
-  gives a letter's answers in another order may be listed as an individual, if most of them are under
-  four words. Sorting the answers by question first would mend that, but would also reorder letters.
+None.
 
 ## Rules that must always hold
 1. None of my own wording is discarded as boilerplate, even if I changed just one word.
@@ -23,6 +20,7 @@
 10. If my message is merged with one under another name, the table gives my name too.
 11. My words are only ever shown under the question that I put them under.
 12. `--questions` leaves out nothing but the questions and their labels.
+13. The order in which I answer never changes which campaign I'm in.
 
 ## Other rules
 ### Mail

@@ -53,9 +53,12 @@ question that it had in its own copy.
 
 Letters are found from what's left, so shared answers can make a campaign, but shared questions can't.
 Each paragraph of a letter is under the question where most of its senders put it. A tie goes to none,
-or else to the lowest. A response is compared with its letter one question at a time, so answering in
-another order is no change. `unchanged` and `empty` describe the whole response, and someone who sends
-only the questions is `empty`.
+or else to the lowest. A letter's paragraphs go by question, with none first, and are numbered in that
+order.
+
+The order in which people answer makes no difference. A response is compared with its letter one
+question at a time. `unchanged` and `empty` describe the whole response, and someone who sends only
+the questions is `empty`.
 
 - A response's rows go by question, with none first and warnings last.
 - In the text, a row or a letter's paragraph that's under a question begins `[Q2] `. A second overview
@@ -123,8 +126,6 @@ site may use one ID for everyone.
   under the question before.
 - A sign-off falls under the last question, and counts as an answer to it.
 - Someone who repeats a question word for word in passing starts that question too.
-- Someone who gives a letter's answers in another order may miss its campaign, if most of them are
-  under four words (see the open question in NOTES.md).
 - If half or more of the words of a section's HTML are also in its plain version, just the plain
   version is read. Anything that's only in the HTML is then missed, with no warning. Where both are
   read, what they share is shown twice, even in a letter. "Please view this as HTML." is shown as the

@@ -45,7 +45,9 @@ fn Plan.of(writings: [Writing], min_senders: MinSenders) -> Plan {
 
   letters = List.filled_by(
     members.size,
-    number => placement.placed(catalog.letters[number].paragraphs, members[number]),
+    number => prose.by_question(
+      placement.placed(catalog.letters[number].paragraphs, members[number])
+    ),
   )
   Plan { letters, choices }
 }

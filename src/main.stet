@@ -62,7 +62,9 @@ fn copy_of(
     none => result == whole
     some(known) => result == Response {
       ..whole,
-      paragraphs: known.sort(decoded.paragraphs, ignored, decoded.restarts).paragraphs,
+      paragraphs: prose.by_question(
+        known.sort(decoded.paragraphs, ignored, decoded.restarts).paragraphs
+      ),
       warnings: whole.warnings + known.sort(decoded.paragraphs, ignored, decoded.restarts).warnings,
       original: whole.paragraphs,
     }
@@ -76,7 +78,8 @@ fn copy_of(
   response.paragraphs.retain(paragraph => not ignored.has(paragraph.text))
   response.warnings += splitting_warnings(message, file_name)
   if take answers is some(found) {
-    response.original = replace(edit response.paragraphs, found.paragraphs)
+    // From here on, nothing can depend on the order in which the questions were answered.
+    response.original = replace(edit response.paragraphs, prose.by_question(found.paragraphs))
     response.warnings += found.warnings
   }
 

@@ -1,7 +1,5 @@
 // Works out which question each paragraph of a letter is under, by a vote of its senders.
-import diff
 import ./changes
-import ./corpus { unquoted }
 import ./letter { with_repeats }
 import ./prose { Paragraph, Question, no_question }
 import ./response { Sender, Writing }
@@ -44,18 +42,11 @@ fn elected(count: Size, ballots: [(Writing, List<Question>)]) -> List<Question> 
 // Returns a question for each time that the letter has the text.
 fn questions_for(text: Text, letter: [Text], writings: [Writing]) -> List<Question> {
   ballots = writings.map(writing => (writing, places_of(text, letter, writing)))
-  places = elected(letter.count(other => other == text), ballots)
-  if places.size == 1 { return places }
-
-  // People answer in any order, so which "No." is which goes by someone who kept the letter's.
-  agreeing = ballots.filter(((_, own)) => own.sorted() == places)
-  closest = agreeing.max_by(
-    ((writing, _)) => diff.items(letter, unquoted(writing)).count(change => change is :same(_, _))
-  ) else return places
-  closest.1
+  elected(letter.count(other => other == text), ballots)
 }
 
-// Takes the letter's paragraphs and the responses in its campaign.
+// Takes the letter's paragraphs and the responses in its campaign. The letter was read from a
+// response that went by question, so the first use of a text takes the lowest of its places.
 pub fn placed(letter: [Text], writings: [Writing]) -> List<Paragraph> {
   claim prose.texts(result) == letter
 

@@ -25,12 +25,11 @@ test "someone's closest edit has their vote, and what they quote has none" {
 }
 
 test "a paragraph that's there twice keeps its places, whatever order people answer in" {
-  (one, other): (Question, Question) = each((1, 2), (2, 1))
-  first: List<(Question, Text)> = [(one, "No."), (one, marsh)]
-  second: List<(Question, Text)> = [(other, "No."), (other, birds)]
+  first: List<(Question, Text)> = [(1, "No."), (1, marsh)]
+  second: List<(Question, Text)> = [(2, "No."), (2, birds)]
   sent = [("ann", second + first), ("bob", first + second), ("cy", second + first)]
   expect voted(["No.", marsh, "No.", birds], sent.map(((name, answers)) => ("{name}", answers)))
-    == [one, one, other, other]
+    == [1, 1, 2, 2]
 }
 
 test "a refrain may be under one question twice" {

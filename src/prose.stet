@@ -23,6 +23,16 @@ pub fn texts_under(passage: [Paragraph], question: Question) -> List<Text> {
   passage.filter(paragraph => paragraph.question == question).map(paragraph => paragraph.text)
 }
 
+// Returns the paragraphs by question, with none first. Those under one question stay in order.
+pub fn by_question(take passage: List<Paragraph>) -> List<Paragraph> {
+  claim is_permutation(result, old passage)
+  claim result.sorted((a, b) => a.question < b.question)
+  claim keeps_ties(result, old passage, (a, b) => a.question < b.question)
+
+  passage.sort_by_int(paragraph => paragraph.question)
+  passage
+}
+
 // Returns the words of each paragraph, which ends at a blank line, and where quoted lines begin or
 // end.
 fn paragraph_words(lines: [Str]) -> List<List<Str>> {

@@ -79,10 +79,10 @@ for row in csv.DictReader(io.StringIO(output, newline="")):
         if row["senders"]:
             senders[row["campaign"]] = int(row["senders"])
     else:
-        key = tuple(sorted(letter_of[row["campaign"]]))
+        key = tuple(letter_of[row["campaign"]])
         rows.append((row["from"], key, row["kind"], row["question"], row["text"]))
 
 del expected_senders[()]
 assert counts == {number: turnouts[number] for number in QUESTIONS}, counts
-assert {tuple(sorted(letter_of[name])): count for name, count in senders.items()} == expected_senders
+assert {tuple(letter_of[name]): count for name, count in senders.items()} == expected_senders
 assert sorted(rows) == sorted(expected_rows), sorted(set(rows) ^ set(expected_rows))[:2]
