@@ -1061,3 +1061,37 @@ test "the table is the same in whatever order each person answers" (seed: u64) w
     expect listed(shuffled) == listed(sent.map(draft => draft.written()))
   })
 }
+
+test "a letter's short answers are what over half of its senders put there" with scenarios {
+  ann = labeled(["No.", winter, "No.", "No.", "Yes.", "Yes."])
+  input = replies([
+    ann,
+    labeled(["Yes.", winter, "No.", "Yes.", "Yes.", "No."]),
+    labeled(["Yes.", winter, "No.", "No.", "No.", "Yes."]),
+    labeled(["Yes.", winter, "Yes.", "Yes.", "Yes.", "Yes."]),
+  ]) + reply(respondents[0], 5, ann)
+  with_tool(() => {
+    expect sorted_rows("", input, six_questions)[6..] == [
+      "1|4|5|letter|Yes.|1",
+      "1|letter|{winter}|2",
+      "1|letter|No.|3",
+      "1|letter|Yes.|5",
+      "1|letter|Yes.|6",
+      "1|added|No.|a.mbox:1|1",
+      "1|omitted|paragraph 1|a.mbox:1|1",
+      "1|added|No.|a.mbox:1|4",
+      "1|added|Yes.|a.mbox:19|4",
+      "1|added|No.|a.mbox:19|6",
+      "1|omitted|paragraph 5|a.mbox:19|6",
+      "1|added|No.|a.mbox:37|4",
+      "1|added|No.|a.mbox:37|5",
+      "1|omitted|paragraph 4|a.mbox:37|5",
+      "1|added|Yes.|a.mbox:55|3",
+      "1|omitted|paragraph 3|a.mbox:55|3",
+      "1|added|Yes.|a.mbox:55|4",
+      "1|added|No.|a.mbox:73|1",
+      "1|omitted|paragraph 1|a.mbox:73|1",
+      "1|added|No.|a.mbox:73|4",
+    ]
+  })
+}
