@@ -1095,3 +1095,46 @@ test "a letter's short answers are what over half of its senders put there" with
     ]
   })
 }
+
+fn length_of(answer: [Text]) -> Int {
+  answer.sum(text => text.words().filter(word => word != "___").size)
+}
+
+// Returns what the campaign's letter has under the question.
+fn letter_answer(rows: [Listed], campaign: Str, question: Int) -> List<Text> {
+  rows
+    .filter(row => row.campaign == campaign and row.kind == "letter")
+    .filter(row => (row.question else 0) == question)
+    .flat_map(row => row.text.split_text("\n\n").map(text => copy text))
+}
+
+fn campaigns_in(rows: [Listed]) -> Set<Text> {
+  Set.of(rows.filter(row => row.kind == "letter").map(row => row.campaign))
+}
+
+fn Draft.campaign_in(self, rows: [Listed]) -> Text {
+  rows.first_where(row => row.subject == "{@id}")?.campaign else panic("every message is listed")
+}
+
+test "a letter's short answer has just what over half of its senders put there" (seed: u64)
+    with scenarios {
+  var rng = random.new(seed)
+  sent = drafts(edit rng)
+  with_tool(() => {
+    rows = listed(sent.map(draft => draft.written()))
+    for campaign in campaigns_in(rows) {
+      members = sent.filter(draft => draft.campaign_in(rows) == campaign)
+      everyone = Set.of(members.map(draft => draft.sender))
+      for question in 0..=4 {
+        answer = letter_answer(rows, campaign, question)
+        if length_of(answer) >= 10 { continue }
+        agreed = members.flat_map(draft => draft.answers[question]).filter(text => {
+          writers = members.filter(draft => draft.answers[question].has(text))
+          2 * Set.of(writers.map(draft => draft.sender)).size > everyone.size
+        })
+
+        expect Set.of(answer) == Set.of(agreed)
+      }
+    }
+  })
+}
