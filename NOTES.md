@@ -21,6 +21,7 @@ None.
 11. My words are only ever shown under the question that I put them under.
 12. `--questions` leaves out nothing but the questions and their labels.
 13. The order in which I answer never changes which campaign I'm in.
+14. A letter's short answer never has a paragraph that half or more of its senders didn't put there.
 
 ## Other rules
 ### Mail
@@ -100,6 +101,11 @@ None.
   each question that they put it under. If they lack the paragraph, their closest edit of it counts.
 - A paragraph that's in a letter twice takes the two places with the most votes. Those may be under one
   question, if that's where people put it twice.
+- "___" isn't a word in the length of an answer.
+- In the vote on a letter's short answer, a sender counts for each paragraph that's there in any of
+  their responses in the campaign, even in a long answer. A repeat needs a majority of its own.
+- What's voted in stays even if it comes to ten words or more. Its order is that of the responses with
+  the most of it, and if they differ, the one that the most senders used.
 - The letter's paragraph under another question is `edited`, and not `added`, if it's like one that's
   missing there.
 

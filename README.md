@@ -51,10 +51,14 @@ quoted, and those with only marks go. A paragraph that `--ignore` removes still 
 Senders and duplicates are as without the option, and if copies differ, each paragraph keeps the
 question that it had in its own copy.
 
+An *answer* is all the unquoted words that a response or a letter has under one question, or under
+none. It's *short* if it has fewer than ten.
+
 Letters are found from what's left, so shared answers can make a campaign, but shared questions can't.
 Each paragraph of a letter is under the question where most of its senders put it. A tie goes to none,
-or else to the lowest. A letter's paragraphs go by question, with none first, and are numbered in that
-order.
+or else to the lowest. Where its answer would be short or missing, it has just the paragraphs that over
+half of its senders put there word for word, with each sender counted once. Its paragraphs go by
+question, with none first, and are numbered in that order.
 
 The order in which people answer makes no difference. A response is compared with its letter one
 question at a time. `unchanged` and `empty` describe the whole response, and someone who sends only

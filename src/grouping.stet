@@ -1,4 +1,5 @@
 // Sorts the responses into campaigns and individual responses.
+import ./answers
 import ./catalog { Catalog }
 import ./corpus { Corpus, MinSenders }
 import ./inbox
@@ -30,7 +31,7 @@ fn choose_letters(corpus: Corpus, catalog: Catalog, min_senders: MinSenders) -> 
 // The letters' texts, and the number of the one that each response goes under, if any.
 data Plan { letters: List<List<Paragraph>>, choices: List<Size?> }
 
-fn Plan.of(writings: [Writing], min_senders: MinSenders) -> Plan {
+fn Plan.of(writings: [Writing], min_senders: MinSenders, has_questions: Bool) -> Plan {
   claim every text in result.letters {
     every paragraph in text { has_only_shared_wording(paragraph.text, writings) }
   }
@@ -43,12 +44,11 @@ fn Plan.of(writings: [Writing], min_senders: MinSenders) -> Plan {
     if choice is some(number) { members[number].push(writings[at]) }
   }
 
-  letters = List.filled_by(
-    members.size,
-    number => prose.by_question(
-      placement.placed(catalog.letters[number].paragraphs, members[number])
-    ),
-  )
+  letters = List.filled_by(members.size, number => {
+    placed = placement.placed(catalog.letters[number].paragraphs, members[number])
+    if has_questions { answers.completed(placed, members[number]) } else { placed }
+  })
+
   Plan { letters, choices }
 }
 
@@ -165,7 +165,11 @@ spec fn writings_of(responses: [Response]) -> List<Writing> {
 }
 
 // The campaign with the most senders comes first, and responses are listed by date.
-pub fn Grouping.of(responses: [Response], min_senders: MinSenders) -> Grouping {
+pub fn Grouping.of(
+  responses: [Response],
+  min_senders: MinSenders,
+  has_questions: Bool = false,
+) -> Grouping {
   // No response is lost, repeated or altered.
   claim every wanted: Response { times_listed(result, wanted) == times_in(responses, wanted) }
 
@@ -178,15 +182,15 @@ pub fn Grouping.of(responses: [Response], min_senders: MinSenders) -> Grouping {
 
   // Where they go depends on nothing but their writings.
   spec writings = writings_of(responses)
-  claim Plan.of(writings, min_senders) returns _
+  claim Plan.of(writings, min_senders, has_questions) returns _
   claim every letter: List<Paragraph>? {
     every sender: Sender {
       tally(result, letter, sender)
-        == planned_tally(Plan.of(writings, min_senders), writings, letter, sender)
+        == planned_tally(Plan.of(writings, min_senders, has_questions), writings, letter, sender)
     }
   }
 
-  plan = Plan.of(responses.map(response => response.writing()), min_senders)
+  plan = Plan.of(responses.map(response => response.writing()), min_senders, has_questions)
   var grouping = Grouping.by_plan(responses, plan)
   grouping.sort()
   grouping
@@ -198,14 +202,15 @@ pub proof fn order_never_changes_a_count(
   first: List<Response>,
   second: List<Response>,
   min_senders: MinSenders,
+  has_questions: Bool,
   letter: List<Paragraph>?,
   sender: Sender,
 ) {
   require is_permutation(first, second)
   claim if inbox.collect(first) returns a
       and inbox.collect(second) returns b
-      and Grouping.of(a, min_senders) returns ours
-      and Grouping.of(b, min_senders) returns theirs {
+      and Grouping.of(a, min_senders, has_questions) returns ours
+      and Grouping.of(b, min_senders, has_questions) returns theirs {
     tally(ours, letter, sender) == tally(theirs, letter, sender)
   }
 

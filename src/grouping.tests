@@ -110,7 +110,8 @@ test "each letter's questions are chosen by its own senders" {
     answered_by("sender{at}", [(0, "Dear Minister,"), (question, text), (question, "No.")])
   })
 
-  letters = Grouping.of(responses, 3).campaigns.map(campaign => campaign.letter)
+  letters =
+    Grouping.of(responses, 3, has_questions: true).campaigns.map(campaign => campaign.letter)
   expect letters == [responses[3].paragraphs, responses[0].paragraphs]
 }
 

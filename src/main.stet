@@ -128,7 +128,7 @@ fn main() -> u8 {
   }
 
   responses = inbox.collect(copies)
-  grouping = Grouping.of(responses, options.min_senders)
+  grouping = Grouping.of(responses, options.min_senders, has_questions: asked is not none)
   turnouts = asked.map(known => turnout.count(known.wordings, responses)) else []
   output = match options.format {
     :text => report.render(grouping, turnouts)
