@@ -1138,3 +1138,78 @@ test "a letter's short answer has just what over half of its senders put there" 
     }
   })
 }
+
+const greeting = "Dear Sir or Madam,"
+
+// Returns the rows of an individual who sent the greeting and these answers.
+fn rows_of_individual(answers: [Text], line: Int) -> List<Text> {
+  List.filled(1, "individual|added|{greeting}|a.mbox:{line}")
+    + List.filled_by(answers.size, at => "individual|added|{answers[at]}|a.mbox:{line}|{at + 1}")
+}
+
+fn greeted(answers: [Text]) -> List<Text> { List.filled(1, "{greeting}") + labeled(answers) }
+
+test "people who answer Yes and No aren't a campaign" with scenarios {
+  sent: List<List<Text>> = [
+    ["No.", "No.", "No.", "No.", "Yes.", "No."],
+    ["No.", "No.", "No.", "Yes.", "Yes.", "Yes."],
+    ["No.", "No.", "No.", "No.", "Yes.", "Yes."],
+    ["No.", "No.", "Yes.", "No.", "Yes.", "No."],
+  ]
+  with_tool(() => {
+    expect rows_for(sent.map(answers => greeted(answers)))
+      == [0, 1, 2, 3].flat_map(at => rows_of_individual(sent[at], 1 + 20 * at))
+  })
+}
+
+fn short_answers_with(survey: Str) -> List<Text> {
+  ["No.", survey, "Only by day.", "No.", "Neither agree nor disagree.", "No."]
+}
+
+const nine_words = "The survey was made in winter and missed birds."
+
+test "identical short answers aren't a campaign" with scenarios {
+  answers = short_answers_with(nine_words)
+  with_tool(() => {
+    expect rows_for(List.filled(3, greeted(answers)))
+      == [1, 21, 41].flat_map(line => rows_of_individual(answers, line))
+  })
+}
+
+test "without the questions, they still are" with scenarios {
+  letter = greeted(short_answers_with(nine_words))
+  with_tool(() => {
+    rows = sheet_of("-", replies(List.filled(3, letter)))
+    expect rows.map(row => row.kind) == ["letter", "unchanged", "unchanged", "unchanged"]
+    expect rows[0].senders == 3 and rows[0].text == letter.join("\n\n")
+  })
+}
+
+test "only a letter's long answers decide who joins it" with scenarios {
+  ten_words = "The survey was made in winter and missed every bird."
+  thin = short_answers_with("It is thin.")
+  texts = List.filled(3, greeted(short_answers_with(ten_words)))
+    + [greeted(thin), labeled(["Yes.", ten_words])]
+  campaign: List<Text> = [
+    "1|4|4|letter|{greeting}",
+    "1|letter|No.|1",
+    "1|letter|{ten_words}|2",
+    "1|letter|Only by day.|3",
+    "1|letter|No.|4",
+    "1|letter|Neither agree nor disagree.|5",
+    "1|letter|No.|6",
+    "1|unchanged|a.mbox:1",
+    "1|unchanged|a.mbox:21",
+    "1|unchanged|a.mbox:41",
+    "1|omitted|paragraph 1|a.mbox:81",
+    "1|added|Yes.|a.mbox:81|1",
+    "1|omitted|paragraph 2|a.mbox:81|1",
+    "1|omitted|paragraph 4|a.mbox:81|3",
+    "1|omitted|paragraph 5|a.mbox:81|4",
+    "1|omitted|paragraph 6|a.mbox:81|5",
+    "1|omitted|paragraph 7|a.mbox:81|6",
+  ]
+  with_tool(() => {
+    expect rows_for(texts) == campaign + rows_of_individual(thin, 61)
+  })
+}
