@@ -1213,3 +1213,40 @@ test "only a letter's long answers decide who joins it" with scenarios {
     expect rows_for(texts) == campaign + rows_of_individual(thin, 61)
   })
 }
+
+fn campaign_of_each(sent: [Draft]) -> List<Text> {
+  rows = listed(sent.map(draft => draft.written()))
+  sent.map(draft => draft.campaign_in(rows))
+}
+
+test "everyone is in the same campaign, or none, without their short answers" (seed: u64)
+    with scenarios {
+  var rng = random.new(seed)
+  sent = drafts(edit rng)
+  shortened = sent.map(draft => Draft {
+    ..draft,
+    answers: draft.answers.map(answer => answer.filter(_ => length_of(answer) >= 10)),
+  })
+
+  with_tool(() => { expect campaign_of_each(sent) == campaign_of_each(shortened) })
+}
+
+test "people who share only short answers aren't a campaign, whatever comments they add" (seed: u64)
+    with scenarios {
+  var rng = random.new(seed)
+  shared = List.filled_by(5, question => filler("stock{question}-", 1 + rng.below(9)))
+  sent = List.filled_by(8, id => {
+    answers = List.filled_by(5, question => {
+      var answer: List<Text> = [shared[question]]
+      comment = filler("own{id}-{question}-", 1 + rng.below(12))
+      if rng.below(4) > 0 { answer.insert(rng.below(2), comment) }
+      answer
+    })
+
+    Draft { sender: id, id, answers }
+  })
+
+  with_tool(() => {
+    expect campaign_of_each(sent).all(campaign => campaign == "individual")
+  })
+}
