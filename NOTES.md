@@ -22,6 +22,7 @@ None.
 12. `--questions` leaves out nothing but the questions and their labels.
 13. The order in which I answer never changes which campaign I'm in.
 14. A letter's short answer never has a paragraph that half or more of its senders didn't put there.
+15. With `--questions`, short answers never put me in a campaign.
 
 ## Other rules
 ### Mail
@@ -97,8 +98,11 @@ None.
   it keeps no more than half of any of them, or is over four times as long. With ten new words or
   more, it also has to keep three quarters of one to stay in that campaign.
 - A response joins the one letter that it matches best, if it has over half of that letter's words.
-- The campaign's senders vote on the question of each paragraph of its letter. Each has one vote for
-  each question that they put it under. If they lack the paragraph, their closest edit of it counts.
+- With `--questions`, the rules above see only the long answers, in order of question.
+- The campaign's senders vote on the question of each paragraph of its letter's long answers. Each has
+  one vote for each long answer that they put it in. If they lack it, their closest edit of it counts.
+- A paragraph of under ten words stays under the question that the most typical response has it under,
+  if over half of the senders voted for that, even if another has as many votes or more.
 - A paragraph that's in a letter twice takes the two places with the most votes. Those may be under one
   question, if that's where people put it twice.
 - "___" isn't a word in the length of an answer.

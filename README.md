@@ -54,11 +54,15 @@ question that it had in its own copy.
 An *answer* is all the unquoted words that a response or a letter has under one question, or under
 none. It's *short* if it has fewer than ten.
 
-Letters are found from what's left, so shared answers can make a campaign, but shared questions can't.
-Each paragraph of a letter is under the question where most of its senders put it. A tie goes to none,
-or else to the lowest. Where its answer would be short or missing, it has just the paragraphs that over
-half of its senders put there word for word, with each sender counted once. Its paragraphs go by
-question, with none first, and are numbered in that order.
+Short answers play no part in finding letters or in who joins them, even if they're identical. A
+response joins a letter if its long answers have over half of the words of the letter's long answers,
+under any question or none. Shared questions can't make a campaign either. Short answers are still
+shown, compared with the letter and counted for their questions.
+
+Each paragraph of a letter's long answers is under the question where most of its senders put it. A tie
+goes to none, or else to the lowest. Where its answer would be short or missing, it has just the
+paragraphs that over half of its senders put there word for word, with each sender counted once. Its
+paragraphs go by question, with none first, and are numbered in that order.
 
 The order in which people answer makes no difference. A response is compared with its letter one
 question at a time. `unchanged` and `empty` describe the whole response, and someone who sends only
@@ -124,6 +128,7 @@ site may use one ID for everyone.
   paragraph that only one of its remaining senders wrote.
 - A shared footer or questionnaire may pass for a letter, and a long footer can join short letters
   into one campaign. `--ignore` takes out a footer, and `--questions` your own questionnaire.
+- With `--questions`, a campaign whose answers are all short is listed as individual responses.
 - A reworded question isn't found, even if only its case or punctuation differs. It and its answer
   stay under the question before, with no warning.
 - A label inside a paragraph only warns, even at the start of a line. It and the words after it stay

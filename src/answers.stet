@@ -8,18 +8,26 @@ const min_long_words = 10
 
 fn word_count(text: Str) -> Int { text.words().filter(word => word != blank).size }
 
-// Returns the paragraphs of the answers that aren't short.
-pub fn long_ones(passage: [Paragraph]) -> List<Paragraph> {
+// Whether an answer of just this paragraph would be short.
+pub fn is_short_alone(text: Str) -> Bool { word_count(text) < min_long_words }
+
+// Returns the questions whose answers aren't short.
+pub fn long_questions(passage: [Paragraph]) -> Set<Question> {
   var lengths = Map<Question, Int>()
   for paragraph in passage {
     if paragraph.is_quoted { continue }
     lengths.get_or_insert(paragraph.question, 0) += word_count(paragraph.text)
   }
 
-  passage.filter(
-    paragraph => not paragraph.is_quoted
-      and lengths.get(paragraph.question) is some(length)
-      and length >= min_long_words
+  lengths.retain((_, length) => length >= min_long_words)
+  Set.of(lengths.keys())
+}
+
+// Returns the paragraphs of those answers, by question.
+pub fn long_ones(passage: [Paragraph]) -> List<Paragraph> {
+  long = long_questions(passage)
+  prose.by_question(
+    passage.filter(paragraph => not paragraph.is_quoted and long.has(paragraph.question))
   )
 }
 

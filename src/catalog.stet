@@ -48,14 +48,28 @@ fn Catalog.add(edit self, take letter: Letter) {
   @letters.push(letter)
 }
 
-pub fn Catalog.discover(corpus: Corpus, min_senders: MinSenders) -> Catalog {
-  claim every found in result.letters {
-    every paragraph in found.paragraphs { has_only_shared_wording(paragraph, corpus.responses) }
+// Returns the letter behind each cluster that has one, most popular first.
+pub fn candidates(corpus: Corpus, min_senders: MinSenders) -> List<Letter> {
+  claim every found in result {
+    every paragraph in found.paragraphs {
+      has_only_shared_wording(paragraph.text, corpus.responses)
+    }
   }
 
-  var catalog = Catalog {}
+  var letters = List<Letter>()
   for cluster in clusters.find(corpus, min_senders) {
-    letter = Letter.behind(cluster, corpus) else continue
+    if Letter.behind(cluster, corpus) is some(letter) { letters.push(letter) }
+  }
+
+  letters
+}
+
+// Leaves out each letter that's a version of earlier ones.
+pub fn Catalog.of(letters: [Letter]) -> Catalog {
+  claim every found in result.letters { letters.has(found) }
+
+  var catalog = Catalog {}
+  for letter in letters {
     if not catalog.has_original_of(letter) { catalog.add(letter) }
   }
 

@@ -1,6 +1,6 @@
 // Sorts the responses into campaigns and individual responses.
 import ./answers
-import ./catalog { Catalog }
+import ./catalog { Catalog, candidates }
 import ./corpus { Corpus, MinSenders }
 import ./inbox
 import ./letter { has_only_shared_wording }
@@ -31,25 +31,69 @@ fn choose_letters(corpus: Corpus, catalog: Catalog, min_senders: MinSenders) -> 
 // The letters' texts, and the number of the one that each response goes under, if any.
 data Plan { letters: List<List<Paragraph>>, choices: List<Size?> }
 
+fn Plan.without_questions(writings: [Writing], min_senders: MinSenders) -> Plan {
+  corpus = Corpus.new(writings)
+  catalog = Catalog.of(candidates(corpus, min_senders))
+  letters = catalog.letters.map(letter => letter.paragraphs)
+  Plan { letters, choices: choose_letters(corpus, catalog, min_senders) }
+}
+
+// Returns the responses that chose each of the letters.
+fn members_of(letter_count: Size, choices: [Size?], writings: [Writing]) -> List<List<Writing>> {
+  var members = List.filled(letter_count, List<Writing>())
+  for at, choice in choices {
+    if choice is some(number) { members[number].push(writings[at]) }
+  }
+
+  members
+}
+
+// Takes responses that have no short answers, and returns letters that have none either.
+fn Plan.of_long_answers(writings: [Writing], min_senders: MinSenders) -> Plan {
+  corpus = Corpus.new(writings)
+  letters = candidates(corpus, min_senders).filter_map(letter => letter.without_short_answers())
+  catalog = Catalog.of(letters)
+  choices = choose_letters(corpus, catalog, min_senders)
+  members = members_of(catalog.letters.size, choices, writings)
+  placed = List.filled_by(
+    members.size,
+    number => placement.placed(catalog.letters[number].paragraphs, members[number]),
+  )
+  Plan { letters: placed, choices }
+}
+
+fn Plan.with_questions(writings: [Writing], min_senders: MinSenders) -> Plan {
+  long = writings.map(writing => answers.long_ones(writing.paragraphs))
+
+  // The search settles ties by the order of the responses, so short answers mustn't affect that.
+  order = List
+    .filled_by(writings.size, at => at)
+    .sorted_by(at => (writings[at].date, writings[at].author, long[at][..], writings[at].sender))
+  found = Plan.of_long_answers(
+    order.map(at => Writing { ..writings[at], paragraphs: long[at] }),
+    min_senders,
+  )
+  var choices = List<Size?>.filled(writings.size, none)
+  for rank, at in order { choices[at] = found.choices[rank] }
+
+  members = members_of(found.letters.size, choices, writings)
+  letters = List.filled_by(
+    members.size,
+    number => answers.completed(found.letters[number], members[number]),
+  )
+  Plan { letters, choices }
+}
+
 fn Plan.of(writings: [Writing], min_senders: MinSenders, has_questions: Bool) -> Plan {
   claim every text in result.letters {
     every paragraph in text { has_only_shared_wording(paragraph.text, writings) }
   }
 
-  corpus = Corpus.new(writings)
-  catalog = Catalog.discover(corpus, min_senders)
-  choices = choose_letters(corpus, catalog, min_senders)
-  var members = List.filled(catalog.letters.size, List<Writing>())
-  for at, choice in choices {
-    if choice is some(number) { members[number].push(writings[at]) }
+  if has_questions {
+    Plan.with_questions(writings, min_senders)
+  } else {
+    Plan.without_questions(writings, min_senders)
   }
-
-  letters = List.filled_by(members.size, number => {
-    placed = placement.placed(catalog.letters[number].paragraphs, members[number])
-    if has_questions { answers.completed(placed, members[number]) } else { placed }
-  })
-
-  Plan { letters, choices }
 }
 
 spec fn times_from(responses: [Response], sender: Sender) -> Int {

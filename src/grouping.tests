@@ -1,8 +1,8 @@
 import random
 
-import ./prose
+import ./prose { Question }
 import ./samples {
-  answered_by, birds, bypass, filler, from_everyone, lorries, marsh, sent_by, trains,
+  answered_by, birds, bypass, filler, from_everyone, lorries, marsh, sent_by, trains, under,
 }
 
 fn copies(count: Size, take paragraphs: List<Text>) -> List<List<Text>> {
@@ -143,4 +143,16 @@ test "the order in which the copies are read never changes a count" (seed: u64) 
   expected = counts(run)
   rng.shuffle(edit run)
   expect counts(run) == expected
+}
+
+// Returns the letters that these senders' answers make.
+fn letters_in(sent: [List<(Question, Text)>]) -> List<List<Paragraph>> {
+  responses = List.filled_by(sent.size, at => answered_by("sender{at}", sent[at]))
+  Grouping.of(responses, 3, has_questions: true).campaigns.map(campaign => campaign.letter)
+}
+
+test "a long answer keeps its No, though everyone says No elsewhere too, with a comment" {
+  sent: List<List<(Question, Text)>> =
+    ["a", "b", "c"].map(topic => [(1, "No."), (1, filler(topic, 10)), (2, "No."), (2, marsh)])
+  expect letters_in(sent) == [under([(1, "No."), (2, "No."), (2, marsh)])]
 }

@@ -2,10 +2,11 @@
 // the most typical response, less any wording that most of the cluster doesn't share.
 part proofs/letter
 
+import ./answers
 import ./clusters { has_one_from_each }
 import ./corpus { Corpus, Phrase, phrase_words, unquoted, words_of }
 
-import ./prose
+import ./prose { Paragraph }
 import ./response { Writing }
 
 // Stands in a letter's text where its senders wrote different things.
@@ -17,10 +18,15 @@ pub const min_letter_words = 10
 // Shorter paragraphs, such as headings and greetings, don't make a run of paragraphs.
 const min_paragraph_words = 7
 
+// Some of the typical response's words, by their positions.
+data Span { start: Size, end: Size }
+
 pub type Letter {
-  pub readonly paragraphs: List<Text>,
+  pub readonly paragraphs: List<Paragraph>,
+  spans: List<Span>,  // where each paragraph was read from
   // The phrase at each word of the typical response, or none if it's not in the letter.
   pub readonly phrases: List<Phrase?>,
+  response_lengths: List<Int>,  // in words, for each response of the cluster
 }
 
 spec fn has_run_of(words: [[u8]], run: [[u8]]) -> Bool {
@@ -217,10 +223,18 @@ fn blanked(paragraph: Str, stretch_of_word: [Size?], writings: ProofOnly<List<Wr
   kept.join(" ")
 }
 
-fn is_substantial(paragraph: Str) -> Bool { paragraph.words().count() >= min_paragraph_words }
+fn is_substantial(paragraph: Paragraph) -> Bool {
+  paragraph.text.words().count() >= min_paragraph_words
+}
 
-fn has_run(paragraphs: [Text]) -> Bool {
-  paragraphs.split_where(paragraph => not is_substantial(paragraph)).any(run => run.size >= 2)
+// Whether two substantial paragraphs follow each other, with none of the sender's own between them.
+fn Letter.has_run(self) -> Bool {
+  for at in 1..@paragraphs.size {
+    are_adjacent = @spans[at - 1].end == @spans[at].start
+    if are_adjacent and @paragraphs[at - 1..at + 1].all(is_substantial) { return true }
+  }
+
+  false
 }
 
 // Whether a text is sent for its own sake, given the lengths in words of the responses that have
@@ -240,6 +254,16 @@ pub fn Letter.words_in(self, is_used: fn(Phrase) -> Bool) -> Int {
 pub fn Letter.word_count(self) -> Int { @words_in(_ => true) }
 
 pub fn Letter.phrase_set(self) -> Set<Phrase> { Set.of(@phrases.filter_map(slot => slot)) }
+
+// Whether it's too slight to be a form letter.
+fn Letter.is_slight(self) -> Bool {
+  runs = stretches(@phrases.map(slot => slot is not none)).chunks_by(stretch => stretch)
+  if not runs.any(run => run[0] is not none and run.size >= min_letter_words) { return true }
+
+  // A lone paragraph among people's own is likelier to be a question that they're all answering,
+  // or their employer's disclaimer.
+  not @has_run() and not stands_alone(@word_count(), @response_lengths)
+}
 
 fn agreed_phrases_of(cluster: [Size], corpus: Corpus) -> Set<Phrase> {
   proved require cluster.size >= 2 and has_one_from_each(cluster, corpus)
@@ -363,7 +387,9 @@ fn outline_of(
 pub fn Letter.behind(cluster: [Size], corpus: Corpus) -> Letter? {
   proved require cluster.size >= 2 and has_one_from_each(cluster, corpus)
   claim if result is some(found) {
-    every paragraph in found.paragraphs { has_only_shared_wording(paragraph, corpus.responses) }
+    every paragraph in found.paragraphs {
+      has_only_shared_wording(paragraph.text, corpus.responses)
+    }
   }
 
   agreed_phrases = agreed_phrases_of(cluster, corpus)
@@ -377,6 +403,8 @@ pub fn Letter.behind(cluster: [Size], corpus: Corpus) -> Letter? {
     )
   )
 
+  if corpus.phrases[typical].is_empty() { return none }
+
   paragraphs = with_repeats(unquoted(corpus.responses[typical]))
   phrases = letter_phrases(
     corpus.phrases[typical],
@@ -387,9 +415,6 @@ pub fn Letter.behind(cluster: [Size], corpus: Corpus) -> Letter? {
   )
   is_marked = phrases.map(slot => slot is not none)
   stretch_of_word = stretches(is_marked)
-  runs = stretch_of_word.chunks_by(stretch => stretch)
-  if not runs.any(run => run[0] is not none and run.size >= min_letter_words) { return none }
-
   proof stretches_are_shared(corpus, typical, is_marked, stretch_of_word)
   proof flat_map_same(
     paragraphs,
@@ -399,9 +424,39 @@ pub fn Letter.behind(cluster: [Size], corpus: Corpus) -> Letter? {
   )
   outline = outline_of(paragraphs, agreed_paragraphs, stretch_of_word, proof_only(corpus.responses))
 
-  // A lone paragraph among people's own is likelier to be a question that they're all answering,
-  // or their employer's disclaimer.
-  letter = Letter { paragraphs: outline.filter(paragraph => paragraph != blank), phrases }
-  lengths: List<Int> = cluster.map(member => corpus.phrases[member].size + phrase_words - 1)
-  if has_run(outline) or stands_alone(letter.word_count(), lengths) { letter } else { none }
+  response_lengths: List<Int> =
+    cluster.map(member => corpus.phrases[member].size + phrase_words - 1)
+  var letter = Letter { paragraphs: [], spans: [], phrases, response_lengths }, start: Size = 0
+  for at, written in corpus.responses[typical].paragraphs.filter(other => not other.is_quoted) {
+    span = Span { start, end: start + written.text.words().count() }
+    start = span.end
+    if outline[at] == blank { continue }
+    letter.paragraphs.push(Paragraph { text: outline[at], question: written.question })
+    letter.spans.push(span)
+  }
+
+  if letter.is_slight() { none } else { letter }
+}
+
+// Returns none if what's left is too slight to be a form letter.
+pub fn Letter.without_short_answers(self) -> Letter? {
+  claim if result is some(found) {
+    every paragraph in found.paragraphs { @paragraphs.has(paragraph) }
+  }
+
+  long = answers.long_questions(@paragraphs)
+  var letter = Letter { ..self, paragraphs: [], spans: [] }
+  var is_kept = List.filled(@phrases.size + phrase_words - 1, false)
+  for at, paragraph in @paragraphs {
+    if not long.has(paragraph.question) { continue }
+    letter.paragraphs.push(paragraph)
+    letter.spans.push(@spans[at])
+    for word in @spans[at].start..@spans[at].end { is_kept[word] = true }
+  }
+
+  for at, edit slot in letter.phrases {
+    if is_kept[at..at + phrase_words].has(false) { slot = none }
+  }
+
+  if letter.is_slight() { none } else { letter }
 }

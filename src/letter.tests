@@ -4,7 +4,7 @@ fn letter_text(texts: [List<Text>]) -> List<Text>? {
   responses = from_everyone(texts)
   letter =
     try Letter.behind(List.filled_by(texts.size, at => Size(at)), Corpus.new(writings(responses)))
-  letter.paragraphs
+  prose.texts(letter.paragraphs)
 }
 
 test "the letter is what most people sent" {
@@ -90,7 +90,7 @@ test "a sender who repeats the letter doesn't make it longer" {
     [[marsh.replace("new", "ugly"), birds], [marsh, birds.replace("else", "safe")]],
   )
   letter = Letter.behind([0, 1, 2], Corpus.new(writings(from_everyone([repeated] + others))))
-  expect letter?.paragraphs == [marsh, birds]
+  expect letter.map(found => prose.texts(found.paragraphs)) == [marsh, birds]
   expect letter.map(found => found.word_count()) == "{marsh} {birds}".words().count()
 }
 

@@ -1,4 +1,5 @@
 // Works out which question each paragraph of a letter is under, by a vote of its senders.
+import ./answers
 import ./changes
 import ./letter { with_repeats }
 import ./prose { Paragraph, Question, no_question }
@@ -25,38 +26,45 @@ fn places_of(text: Text, letter: [Text], writing: Writing) -> List<Question> {
   found.sorted().map(at => sent[at].question)
 }
 
-// Returns the places that the most senders chose, lowest first. A second use of the text under one
-// question is a place of its own.
-fn elected(count: Size, ballots: [(Writing, List<Question>)]) -> List<Question> {
+// Returns a question for each time that the letter has the text, lowest first. A second use of the
+// text under one question is a place of its own.
+fn questions_for(text: Text, letter: [Paragraph], writings: [Writing]) -> List<Question> {
+  texts = prose.texts(letter)
   var voters = Map<(Question, Int), Set<Sender>>()
-  for (writing, places) in ballots {
-    for place in with_repeats(places) { voters.get_or_insert(place, Set()).add(writing.sender) }
+  for writing in writings {
+    for place in with_repeats(places_of(text, texts, writing)) {
+      voters.get_or_insert(place, Set()).add(writing.sender)
+    }
   }
 
-  ranked = voters.map((place, senders) => (-senders.size, place)).sorted()
-  var places = ranked.first_items(count).map(((_, place)) => place.0)
-  places.grow_to(count, no_question)
-  places.sorted()
-}
+  // A "No." that most people put in one of the letter's answers stays there. As many may have said
+  // it to another question, with a comment of their own, but that's a short answer of the letter.
+  is_brief = answers.is_short_alone(text)
+  held = with_repeats(letter.filter(other => other.text == text).map(other => other.question))
+  everyone = Set.of(writings.map(writing => writing.sender))
+  ranked = voters.map((place, senders) => {
+    is_confirmed = is_brief and held.has(place) and 2 * senders.size > everyone.size
+    (not is_confirmed, -senders.size, place.0)
+  })
 
-// Returns a question for each time that the letter has the text.
-fn questions_for(text: Text, letter: [Text], writings: [Writing]) -> List<Question> {
-  ballots = writings.map(writing => (writing, places_of(text, letter, writing)))
-  elected(letter.count(other => other == text), ballots)
+  var places = ranked.sorted().first_items(held.size).map(((_, _, question)) => question)
+  places.grow_to(held.size, no_question)
+  places.sorted()
 }
 
 // Takes the letter's paragraphs and the responses in its campaign. The letter was read from a
 // response that went by question, so the first use of a text takes the lowest of its places.
-pub fn placed(letter: [Text], writings: [Writing]) -> List<Paragraph> {
-  claim prose.texts(result) == letter
+pub fn placed(letter: [Paragraph], writings: [Writing]) -> List<Paragraph> {
+  claim prose.texts(result) == prose.texts(letter)
 
+  texts = prose.texts(letter)
   if writings.all(writing => writing.paragraphs.all(sent => sent.question == no_question)) {
-    return letter.map(text => Paragraph { text })
+    return texts.map(text => Paragraph { text })
   }
 
   var questions = Map<Text, List<Question>>()
-  for text in Set.of(letter) { questions[text] = questions_for(text, letter, writings) }
-  with_repeats(letter).map(((text, before)) => {
+  for text in Set.of(texts) { questions[text] = questions_for(text, letter, writings) }
+  with_repeats(texts).map(((text, before)) => {
     places = questions.get(text) else panic("each text had a vote")
     Paragraph { text, question: places[before] }
   })

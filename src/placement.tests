@@ -1,9 +1,9 @@
-import ./samples { answered_by, birds, marsh, writings }
+import ./samples { answered_by, birds, marsh, plain, writings }
 
 // Returns the question of each paragraph, given each response's sender and answers.
 fn voted(letter: [Text], sent: [(Text, List<(Question, Text)>)]) -> List<Question> {
   responses = sent.map(((name, answers)) => answered_by(name, answers))
-  placed(letter, writings(responses)).map(paragraph => paragraph.question)
+  placed(plain(letter), writings(responses)).map(paragraph => paragraph.question)
 }
 
 type Few = Int where 0 <= it <= 3

@@ -48,11 +48,13 @@ pub fn Response.as_grouped(self) -> (Str, Str, [Paragraph]) {
   (version.date, version.author, version.paragraphs)
 }
 
-// All that the search for form letters gets to see of a response.
-pub data Writing { sender: Sender, paragraphs: [Paragraph] }
+// All that the search for form letters gets to see of a response. The date and author only say
+// which of two comes first.
+pub data Writing { date: Str, author: Str, paragraphs: [Paragraph], sender: Sender }
 
 pub fn Response.writing(self) -> Writing {
-  Writing { sender: @sender, paragraphs: @as_grouped().2 }
+  (date, author, paragraphs) = @as_grouped()
+  Writing { date, author, paragraphs, sender: @sender }
 }
 
 // What two copies of one message have in common. Mail servers add headers, banners and footers on
