@@ -103,6 +103,8 @@ None.
   one vote for each long answer that they put it in. If they lack it, their closest edit of it counts.
 - A paragraph of under ten words stays under the question that the most typical response has it under,
   if over half of the senders voted for that, even if another has as many votes or more.
+- If that vote leaves a letter with a short answer, the answer stops counting, and everyone's letter is
+  chosen again.
 - A paragraph that's in a letter twice takes the two places with the most votes. Those may be under one
   question, if that's where people put it twice.
 - "___" isn't a word in the length of an answer.

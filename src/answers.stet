@@ -31,6 +31,11 @@ pub fn long_ones(passage: [Paragraph]) -> List<Paragraph> {
   )
 }
 
+pub fn are_all_long(letter: [Paragraph]) -> Bool {
+  long = long_questions(letter)
+  letter.all(paragraph => long.has(paragraph.question))
+}
+
 // Returns a response's votes for the paragraphs under a question. A repeat is a vote of its own.
 fn ballot(writing: Writing, question: Question) -> List<(Paragraph, Int)> {
   with_repeats(

@@ -51,15 +51,30 @@ fn members_of(letter_count: Size, choices: [Size?], writings: [Writing]) -> List
 // Takes responses that have no short answers, and returns letters that have none either.
 fn Plan.of_long_answers(writings: [Writing], min_senders: MinSenders) -> Plan {
   corpus = Corpus.new(writings)
-  letters = candidates(corpus, min_senders).filter_map(letter => letter.without_short_answers())
-  catalog = Catalog.of(letters)
-  choices = choose_letters(corpus, catalog, min_senders)
-  members = members_of(catalog.letters.size, choices, writings)
-  placed = List.filled_by(
-    members.size,
-    number => placement.placed(catalog.letters[number].paragraphs, members[number]),
-  )
-  Plan { letters: placed, choices }
+  var letters = candidates(corpus, min_senders)
+    .filter_map(letter => letter.without_short_answers(letter.paragraphs))
+
+  // A letter's senders may vote its paragraphs apart, into short answers. Those then go too, and
+  // everyone chooses again.
+  loop {
+    catalog = Catalog.of(letters)
+    choices = choose_letters(corpus, catalog, min_senders)
+    members = members_of(catalog.letters.size, choices, writings)
+    placed = List.filled_by(
+      members.size,
+      number => placement.placed(catalog.letters[number].paragraphs, members[number]),
+    )
+    if placed.all(answers.are_all_long) { return Plan { letters: placed, choices } }
+
+    letters.clear()
+    for number, letter in catalog.letters {
+      if answers.are_all_long(placed[number]) {
+        letters.push(letter)
+      } else if letter.without_short_answers(placed[number]) is some(rest) {
+        letters.push(rest)
+      }
+    }
+  }
 }
 
 fn Plan.with_questions(writings: [Writing], min_senders: MinSenders) -> Plan {

@@ -156,3 +156,23 @@ test "a long answer keeps its No, though everyone says No elsewhere too, with a 
     ["a", "b", "c"].map(topic => [(1, "No."), (1, filler(topic, 10)), (2, "No."), (2, marsh)])
   expect letters_in(sent) == [under([(1, "No."), (2, "No."), (2, marsh)])]
 }
+
+// Returns two short answers that others give too, each with a comment that makes it long.
+fn commented(topic: Str) -> List<(Question, Text)> {
+  [(1, filler(topic, 4)), (1, filler("x", 8)), (2, filler("y", 8)), (2, filler("{topic}-", 4))]
+}
+
+test "short answers aren't a letter because its most typical sender ran them together" {
+  together: List<(Question, Text)> = [(1, filler("x", 8)), (1, filler("y", 8))]
+  expect letters_in(["a", "b", "c"].map(topic => commented(topic)) + [together]).is_empty()
+}
+
+test "nor do they then count for or against joining a real letter" {
+  real: List<(Question, Text)> = [(3, filler("real", 7)), (3, filler("more", 7))]
+  together: List<(Question, Text)> = [(1, filler("x", 8)), (1, filler("y", 8))]
+  sent =
+    ["a", "b", "c"].map(topic => commented(topic) + real) + [together + real, real, commented("d")]
+  responses = List.filled_by(sent.size, at => answered_by("sender{at}", sent[at]))
+  grouping = Grouping.of(responses, 3, has_questions: true)
+  expect grouping.campaigns.map(campaign => campaign.responses) == [responses[..5]]
+}

@@ -438,16 +438,18 @@ pub fn Letter.behind(cluster: [Size], corpus: Corpus) -> Letter? {
   if letter.is_slight() { none } else { letter }
 }
 
-// Returns none if what's left is too slight to be a form letter.
-pub fn Letter.without_short_answers(self) -> Letter? {
+// Takes the letter's paragraphs, each under the question that it belongs to. Returns none if what's
+// left is too slight to be a form letter.
+pub fn Letter.without_short_answers(self, placed: [Paragraph]) -> Letter? {
+  require placed.size == @paragraphs.size
   claim if result is some(found) {
-    every paragraph in found.paragraphs { @paragraphs.has(paragraph) }
+    every paragraph in found.paragraphs { placed.has(paragraph) }
   }
 
-  long = answers.long_questions(@paragraphs)
+  long = answers.long_questions(placed)
   var letter = Letter { ..self, paragraphs: [], spans: [] }
   var is_kept = List.filled(@phrases.size + phrase_words - 1, false)
-  for at, paragraph in @paragraphs {
+  for at, paragraph in placed {
     if not long.has(paragraph.question) { continue }
     letter.paragraphs.push(paragraph)
     letter.spans.push(@spans[at])
