@@ -1,20 +1,42 @@
 // An answer is all the unquoted words that a response or a letter has under one question, or under
 // none. Nobody can tell a copied "No." from an independent one, so short answers are set apart.
-import ./letter { blank, majority, with_repeats }
+import ./letter { a_common_paragraph_is_shared, blank, has_only_shared_wording, with_repeats }
 import ./prose { Paragraph, Question }
 import ./response { Sender, Writing }
 
 const min_long_words = 10
 
-fn word_count(text: Str) -> Int { text.words().filter(word => word != blank).size }
+fn word_count(text: Str) -> Int {
+  claim result == text.word_list().count(word => word != blank)
+
+  text.words().list().count(word => word != blank)
+}
 
 // Whether an answer of just this paragraph would be short.
 pub fn is_short_alone(text: Str) -> Bool { word_count(text) < min_long_words }
 
+spec fn length_under(passage: [Paragraph], question: Int) -> Int {
+  passage.sum(paragraph => if paragraph.question == question and not paragraph.is_quoted {
+    paragraph.text.word_list().count(word => word != blank)
+  } else {
+    0
+  })
+}
+
+pub spec fn is_short(passage: [Paragraph], question: Int) -> Bool {
+  length_under(passage, question) < 10
+}
+
 // Returns the questions whose answers aren't short.
 pub fn long_questions(passage: [Paragraph]) -> Set<Question> {
+  claim every question: Question { result.has(question) == not is_short(passage, question) }
+
   var lengths = Map<Question, Int>()
-  for paragraph in passage {
+  for at, paragraph in passage {
+    invariant every question: Question {
+      (lengths.get(question) else 0) == length_under(passage[..at], question)
+    }
+
     if paragraph.is_quoted { continue }
     lengths.get_or_insert(paragraph.question, 0) += word_count(paragraph.text)
   }
@@ -23,21 +45,54 @@ pub fn long_questions(passage: [Paragraph]) -> Set<Question> {
   Set.of(lengths.keys())
 }
 
+proof fn filtering_by_question(passage: [Paragraph], long: Set<Question>, question: Question) {
+  claim length_under(
+    passage.filter(paragraph => not paragraph.is_quoted and long.has(paragraph.question)),
+    question,
+  ) == if long.has(question) { length_under(passage, question) } else { 0 }
+
+  if passage.size > 0 {
+    filtering_by_question(passage[..passage.size - 1], long, question)
+  }
+}
+
 // Returns the paragraphs of those answers, by question.
 pub fn long_ones(passage: [Paragraph]) -> List<Paragraph> {
+  claim every paragraph: Paragraph {
+    result.has(paragraph)
+      == (passage.has(paragraph)
+        and not paragraph.is_quoted
+        and not is_short(passage, paragraph.question))
+  }
+
+  claim every question: Question { is_short(result, question) == is_short(passage, question) }
+
   long = long_questions(passage)
-  prose.by_question(
-    passage.filter(paragraph => not paragraph.is_quoted and long.has(paragraph.question))
-  )
+  kept = passage.filter(paragraph => not paragraph.is_quoted and long.has(paragraph.question))
+  prove every question: Question { is_short(kept, question) == is_short(passage, question) } by {
+    filtering_by_question(passage, long, question)
+  }
+
+  spec before = kept
+  sorted = prose.by_question(kept)
+  prove every question: Question {
+    length_under(sorted, question) == length_under(before, question)
+  }
+
+  sorted
 }
 
 pub fn are_all_long(letter: [Paragraph]) -> Bool {
+  claim result == every paragraph in letter { not is_short(letter, paragraph.question) }
+
   long = long_questions(letter)
   letter.all(paragraph => long.has(paragraph.question))
 }
 
 // Returns a response's votes for the paragraphs under a question. A repeat is a vote of its own.
 fn ballot(writing: Writing, question: Question) -> List<(Paragraph, Int)> {
+  claim every vote in result { writing.paragraphs.has(vote.0) and not vote.0.is_quoted }
+
   with_repeats(
     writing.paragraphs.filter(
       paragraph => paragraph.question == question
@@ -47,22 +102,73 @@ fn ballot(writing: Writing, question: Question) -> List<(Paragraph, Int)> {
   )
 }
 
+// Whether the sender has the paragraph under its question, unquoted, in one of their responses.
+spec fn put_there(sender: Sender, paragraph: Paragraph, writings: [Writing]) -> Bool {
+  not paragraph.is_quoted and any writing in writings {
+    writing.sender == sender and writing.paragraphs.has(paragraph)
+  }
+}
+
+spec fn everyone_in(writings: [Writing]) -> SpecSet<Sender> {
+  SpecSet.of(writings.map(writing => writing.sender))
+}
+
+// Whether over half of the senders put it there.
+pub spec fn is_agreed(paragraph: Paragraph, writings: [Writing]) -> Bool {
+  opaque
+  any agreeing: Set<Sender> {
+    2 * agreeing.size > everyone_in(writings).size()
+      and every sender in agreeing { put_there(sender, paragraph, writings) }
+  }
+}
+
 // Returns the votes that over half of the senders cast, in any of their responses.
 fn carried(writings: [Writing], question: Question) -> Set<(Paragraph, Int)> {
-  votes = writings
-    .group_by(writing => writing.sender)
-    .map((_, sent) => sent.flat_map(writing => ballot(writing, question)))
-  majority(votes.map(list => list[..]))
+  claim every vote in result { is_agreed(vote.0, writings) }
+
+  var voters = Map<(Paragraph, Int), Set<Sender>>()
+  for writing in writings {
+    invariant every vote, senders in voters {
+      every sender in senders { put_there(sender, vote.0, writings) }
+    }
+
+    for vote in ballot(writing, question) {
+      invariant every cast, senders in voters {
+        every sender in senders { put_there(sender, cast.0, writings) }
+      }
+
+      voters.get_or_insert(vote, Set()).add(writing.sender)
+    }
+  }
+
+  everyone = senders_of(writings)
+  prove SpecSet.of(everyone.keys()) == everyone_in(writings)
+  prove everyone.size == everyone_in(writings).size()
+  voters.retain((_, senders) => 2 * senders.size > everyone.size)
+  Set.of(voters.keys())
 }
 
 // Returns the paragraphs that over half of the senders put under the question. Those who have the
 // most of them set the order, and if they differ, it's the one that the most senders used.
 fn agreed_answer(writings: [Writing], question: Question) -> List<Paragraph> {
+  claim every paragraph in result { is_agreed(paragraph, writings) }
+
   agreed = carried(writings, question)
   versions = writings
     .group_by(writing => ballot(writing, question).filter(vote => agreed.has(vote)))
     .map((version, sent) => (-version.size, -senders_of(sent).size, version))
-  Set.of(versions.sorted().flat_map(version => version.2)).map(vote => vote.0)
+  prove every version in versions {
+    every vote in version.2 { agreed.has(vote) }
+  }
+
+  ranked = versions.sorted()
+  prove every version in ranked {
+    every vote in version.2 { agreed.has(vote) }
+  }
+
+  votes = ranked.flat_map(version => version.2)
+  prove every vote in votes { agreed.has(vote) }
+  Set.of(votes).keys().map(vote => vote.0)
 }
 
 fn senders_of(writings: [Writing]) -> Set<Sender> {
@@ -72,9 +178,74 @@ fn senders_of(writings: [Writing]) -> Set<Sender> {
 // Returns the letter by question. Where its answer is short or missing, it has what over half of
 // its senders put there. Takes the responses in its campaign.
 pub fn completed(letter: [Paragraph], writings: [Writing]) -> List<Paragraph> {
+  claim every paragraph in result {
+    is_agreed(paragraph, writings)
+      or (letter.has(paragraph) and not is_short(result, paragraph.question))
+  }
+
+  claim result.sorted((a, b) => a.question < b.question)
+
   kept = long_ones(letter)
   answered = Set.of(writings.flat_map(writing => writing.paragraphs.map(sent => sent.question)))
   open =
     answered.keys().filter(question => not kept.any(paragraph => paragraph.question == question))
-  prose.by_question(kept + open.flat_map(question => agreed_answer(writings, question)))
+  voted = open.flat_map(question => agreed_answer(writings, question))
+  prove every paragraph in voted { is_agreed(paragraph, writings) }
+  spec long = kept
+  spec unsorted = kept + voted
+  whole = prose.by_question(kept + voted)
+  prove every question: Question {
+    length_under(whole, question) == length_under(unsorted, question)
+  }
+
+  prove every question: Question {
+    length_under(whole, question) >= length_under(long, question)
+  }
+
+  whole
+}
+
+pub spec fn has_two_senders(writings: [Writing]) -> Bool {
+  any a in writings {
+    any b in writings { a.sender != b.sender }
+  }
+}
+
+pub proof fn what_is_agreed_is_shared(
+  paragraph: Paragraph,
+  members: [Writing],
+  writings: [Writing],
+) {
+  require is_agreed(paragraph, members), members.is_empty() or has_two_senders(members)
+  require every member in members { writings.has(member) }
+  claim has_only_shared_wording(paragraph.text, writings)
+
+  prove every agreeing: Set<Sender> {
+    if 2 * agreeing.size > everyone_in(members).size()
+        and (every sender in agreeing { put_there(sender, paragraph, members) }) {
+      agreeing.size >= 2
+        and agreeing.keys()[0] != agreeing.keys()[1]
+        and put_there(agreeing.keys()[0], paragraph, members)
+        and put_there(agreeing.keys()[1], paragraph, members)
+    }
+  }
+
+  prove any a in writings {
+    any b in writings {
+      a.sender != b.sender
+        and a.paragraphs.has(paragraph)
+        and b.paragraphs.has(paragraph)
+        and not paragraph.is_quoted
+    }
+  }
+
+  a_common_paragraph_is_shared(paragraph.text, writings)
+}
+
+pub proof fn agreement_ignores_order(paragraph: Paragraph, first: [Writing], second: [Writing]) {
+  require is_permutation(first, second)
+  claim if is_agreed(paragraph, first) { is_agreed(paragraph, second) }
+
+  prove everyone_in(first) == everyone_in(second)
+  prove everyone_in(first).size() == everyone_in(second).size()
 }

@@ -11,6 +11,9 @@ pub type Catalog {
 
 // Returns how many of a letter's words the phrases cover, for every letter where that's over half.
 fn Catalog.mostly_covered(self, phrases: Set<Phrase>) -> List<(Size, Int)> {
+  claim if phrases.is_empty() { result.is_empty() }
+  claim every found in result { found.0 < @letters.size }
+
   var hits = Map<Size, Int>()
   for phrase in phrases {
     numbers = @letters_with.get(phrase) else continue
@@ -79,6 +82,9 @@ pub fn Catalog.of(letters: [Letter]) -> Catalog {
 // Returns the letters that a text has more than half of, best match first. Each word of a letter
 // counts for it if the text has it, and against it if not.
 pub fn Catalog.matches(self, phrases: [Phrase]) -> List<Size> {
+  claim if phrases.is_empty() { result.is_empty() }
+  claim every number in result { number < @letters.size }
+
   @mostly_covered(Set.of(phrases))
     .sorted_by(((number, covered)) => (@word_counts[number] - 2 * covered, number))
     .map(((number, _)) => number)

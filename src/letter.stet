@@ -55,7 +55,7 @@ pub spec fn has_only_shared_wording(paragraph: [u8], writings: [Writing]) -> Boo
 }
 
 // Returns what more than half of the lists have.
-pub fn majority<T: Key + Copy + Owned>(lists: [[T]]) -> Set<T> {
+fn majority<T: Key + Copy + Owned>(lists: [[T]]) -> Set<T> {
   claim every item in result { 2 * lists.count(list => list.has(item)) > lists.size }
 
   var votes = Map<T, Int>()

@@ -30,7 +30,7 @@ proof fn part_of_a_run(words: [[u8]], at: Int, run: [[u8]], start: Int, end: Int
   prove words[at + start..at + start + run[start..end].size] == run[start..end]
 }
 
-spec fn has_paragraph(writing: Writing, paragraph: Text) -> Bool {
+pub spec fn has_paragraph(writing: Writing, paragraph: Text) -> Bool {
   writing.paragraphs.filter(other => not other.is_quoted).map(other => other.text).has(paragraph)
 }
 
@@ -53,7 +53,7 @@ proof fn a_paragraph_has_runs(writing: Writing, paragraph: Text, start: Int, end
   }
 }
 
-proof fn a_common_paragraph_is_shared(paragraph: Text, writings: [Writing]) {
+pub proof fn a_common_paragraph_is_shared(paragraph: Text, writings: [Writing]) {
   claim every a in writings {
     every b in writings {
       if a.sender != b.sender and has_paragraph(a, paragraph) and has_paragraph(b, paragraph) {
