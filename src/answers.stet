@@ -45,17 +45,6 @@ pub fn long_questions(passage: [Paragraph]) -> Set<Question> {
   Set.of(lengths.keys())
 }
 
-proof fn filtering_by_question(passage: [Paragraph], long: Set<Question>, question: Question) {
-  claim length_under(
-    passage.filter(paragraph => not paragraph.is_quoted and long.has(paragraph.question)),
-    question,
-  ) == if long.has(question) { length_under(passage, question) } else { 0 }
-
-  if passage.size > 0 {
-    filtering_by_question(passage[..passage.size - 1], long, question)
-  }
-}
-
 // Returns the paragraphs of those answers, by question.
 pub fn long_ones(passage: [Paragraph]) -> List<Paragraph> {
   claim every paragraph: Paragraph {
@@ -68,18 +57,9 @@ pub fn long_ones(passage: [Paragraph]) -> List<Paragraph> {
   claim every question: Question { is_short(result, question) == is_short(passage, question) }
 
   long = long_questions(passage)
-  kept = passage.filter(paragraph => not paragraph.is_quoted and long.has(paragraph.question))
-  prove every question: Question { is_short(kept, question) == is_short(passage, question) } by {
-    filtering_by_question(passage, long, question)
-  }
-
-  spec before = kept
-  sorted = prose.by_question(kept)
-  prove every question: Question {
-    length_under(sorted, question) == length_under(before, question)
-  }
-
-  sorted
+  prose.by_question(
+    passage.filter(paragraph => not paragraph.is_quoted and long.has(paragraph.question))
+  )
 }
 
 pub fn are_all_long(letter: [Paragraph]) -> Bool {
@@ -157,9 +137,6 @@ fn agreed_answer(writings: [Writing], question: Question) -> List<Paragraph> {
   versions = writings
     .group_by(writing => ballot(writing, question).filter(vote => agreed.has(vote)))
     .map((version, sent) => (-version.size, -senders_of(sent).size, version))
-  prove every version in versions {
-    every vote in version.2 { agreed.has(vote) }
-  }
 
   ranked = versions.sorted()
   prove every version in ranked {
@@ -192,11 +169,7 @@ pub fn completed(letter: [Paragraph], writings: [Writing]) -> List<Paragraph> {
   voted = open.flat_map(question => agreed_answer(writings, question))
   prove every paragraph in voted { is_agreed(paragraph, writings) }
   spec long = kept
-  spec unsorted = kept + voted
   whole = prose.by_question(kept + voted)
-  prove every question: Question {
-    length_under(whole, question) == length_under(unsorted, question)
-  }
 
   prove every question: Question {
     length_under(whole, question) >= length_under(long, question)
@@ -247,5 +220,4 @@ pub proof fn agreement_ignores_order(paragraph: Paragraph, first: [Writing], sec
   claim if is_agreed(paragraph, first) { is_agreed(paragraph, second) }
 
   prove everyone_in(first) == everyone_in(second)
-  prove everyone_in(first).size() == everyone_in(second).size()
 }

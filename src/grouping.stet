@@ -138,9 +138,6 @@ fn members_of(letter_count: Size, choices: [Size?], writings: [Writing]) -> List
 
   var members = List.filled(letter_count, List<Writing>())
   for at, choice in choices {
-    invariant members.size == letter_count
-      and every number, found in members { found == choosers(number, choices, writings, at) }
-
     if choice is some(number) { members[number].push(writings[at]) }
   }
 
@@ -179,8 +176,6 @@ fn Plan.of_long_answers(writings: [Writing], min_senders: MinSenders) -> Plan {
 
     letters.clear()
     for number, letter in catalog.letters {
-      invariant every kept in letters { is_shared_text(kept.paragraphs, writings) }
-
       if answers.are_all_long(placed[number]) {
         letters.push(letter)
       } else if letter.without_short_answers(placed[number]) is some(rest) {
@@ -433,7 +428,6 @@ proof fn soundness_ignores_order(campaign: Campaign, before: Campaign) {
   claim is_sound(campaign)
 
   (ours, theirs) = (writings_of(campaign.responses), writings_of(before.responses))
-  permutation_map(before.responses, campaign.responses, response => response.writing())
   prove every paragraph in campaign.letter {
     if is_agreed(paragraph, theirs) { is_agreed(paragraph, ours) }
   } by {
