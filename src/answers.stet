@@ -1,5 +1,7 @@
 // An answer is all the unquoted words that a response or a letter has under one question, or under
 // none. Nobody can tell a copied "No." from an independent one, so short answers are set apart.
+part proofs/answers
+
 import ./letter { a_common_paragraph_is_shared, blank, has_only_shared_wording, with_repeats }
 import ./prose { Paragraph, Question }
 import ./response { Sender, Writing }
@@ -176,48 +178,4 @@ pub fn completed(letter: [Paragraph], writings: [Writing]) -> List<Paragraph> {
   }
 
   whole
-}
-
-pub spec fn has_two_senders(writings: [Writing]) -> Bool {
-  any a in writings {
-    any b in writings { a.sender != b.sender }
-  }
-}
-
-pub proof fn what_is_agreed_is_shared(
-  paragraph: Paragraph,
-  members: [Writing],
-  writings: [Writing],
-) {
-  require is_agreed(paragraph, members), members.is_empty() or has_two_senders(members)
-  require every member in members { writings.has(member) }
-  claim has_only_shared_wording(paragraph.text, writings)
-
-  prove every agreeing: Set<Sender> {
-    if 2 * agreeing.size > everyone_in(members).size()
-        and (every sender in agreeing { put_there(sender, paragraph, members) }) {
-      agreeing.size >= 2
-        and agreeing.keys()[0] != agreeing.keys()[1]
-        and put_there(agreeing.keys()[0], paragraph, members)
-        and put_there(agreeing.keys()[1], paragraph, members)
-    }
-  }
-
-  prove any a in writings {
-    any b in writings {
-      a.sender != b.sender
-        and a.paragraphs.has(paragraph)
-        and b.paragraphs.has(paragraph)
-        and not paragraph.is_quoted
-    }
-  }
-
-  a_common_paragraph_is_shared(paragraph.text, writings)
-}
-
-pub proof fn agreement_ignores_order(paragraph: Paragraph, first: [Writing], second: [Writing]) {
-  require is_permutation(first, second)
-  claim if is_agreed(paragraph, first) { is_agreed(paragraph, second) }
-
-  prove everyone_in(first) == everyone_in(second)
 }
