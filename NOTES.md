@@ -1,7 +1,11 @@
 # Notes
 
 ## Open questions
-None.
+- **Should a "Yes." or "No." inside a letter's long answer need a majority too?** Only short answers
+  do. So if a campaign supplies a long text for many questions, and each sender picks "Yes." or "No."
+  above each, the letter may have the minority's word under a question, or both words, or neither. Each
+  sender's rows are still right. Voting on every paragraph of under ten words would mend that, but
+  would drop lines such as "Yours truly, ___" from long answers.
 
 ## Rules that must always hold
 1. None of my own wording is discarded as boilerplate, even if I changed just one word.

@@ -60,9 +60,10 @@ under any question or none. Shared questions can't make a campaign either. Short
 shown, compared with the letter and counted for their questions.
 
 Each paragraph of a letter's long answers is under the question where most of its senders put it. A tie
-goes to none, or else to the lowest. Where its answer would be short or missing, it has just the
-paragraphs that over half of its senders put there word for word, with each sender counted once. Its
-paragraphs go by question, with none first, and are numbered in that order.
+goes to none, or else to the lowest, with one exception that NOTES.md gives. Where its answer would be
+short or missing, it has just the paragraphs that over half of its senders put there word for word,
+with each sender counted once. Its paragraphs go by question, with none first, and are numbered in that
+order.
 
 The order in which people answer makes no difference. A response is compared with its letter one
 question at a time. `unchanged` and `empty` describe the whole response, and someone who sends only
@@ -129,6 +130,8 @@ site may use one ID for everyone.
 - A shared footer or questionnaire may pass for a letter, and a long footer can join short letters
   into one campaign. `--ignore` takes out a footer, and `--questions` your own questionnaire.
 - With `--questions`, a campaign whose answers are all short is listed as individual responses.
+- A "Yes." or "No." inside a letter's long answer doesn't need a majority (see the open question in
+  NOTES.md).
 - A reworded question isn't found, even if only its case or punctuation differs. It and its answer
   stay under the question before, with no warning.
 - A label inside a paragraph only warns, even at the start of a line. It and the words after it stay
@@ -174,9 +177,9 @@ proved, and nor is main, which passes each stage's result to the next.
 - Cutting a paragraph at its questions loses, adds and moves no word. What's taken for a question or a
   label is word for word that question or one of its labels, apart from any ">" in a quoted paragraph.
 - Only those, ignored paragraphs and quoted pieces with only marks are left out. Every other piece is
-  kept, in order, under the last question that was taken before it in its copy, or under none if the
-  text started over in HTML since. That each question and label is found where it should be is only
-  tested, and so are the warnings about labels.
+  kept under the last question that was taken before it in its copy, or under none if the text started
+  over in HTML since. Those under one question stay in order. That each question and label is found
+  where it should be is only tested, and so are the warnings about labels.
 - Taking out the questions changes neither a copy's sender nor what its duplicates are known by.
 - The order of the mailboxes never changes a question's count of senders or responses. That those
   agree with the rows is only tested.
@@ -197,7 +200,12 @@ proved, and nor is main, which passes each stage's result to the next.
 - Each response is put in exactly one place, unaltered.
 - Every word of a letter, and every two, three or four in a row with no blank or paragraph break
   between them, was written by at least two different senders, outside quoted lines. They may be
-  anywhere in the run: that they're in the letter's campaign isn't proved.
+  anywhere in the run: that they're in the letter's campaign isn't proved. With `--questions`, "in a
+  row" may mean in a sender's long answers, read one after another by question.
+- With `--questions`, everyone in a campaign has an answer that isn't short. That their short answers
+  make no difference to where they go is only tested, and so is that the order of their answers doesn't.
+- With `--questions`, a letter's paragraphs go by question, and each paragraph of its short answers was
+  put there by over half of its senders. That it has every such paragraph is only tested.
 - The order of the mailboxes never changes how many responses a sender has under a letter, or among
   the individual ones.
 - A campaign's senders are exactly those of its responses, each counted once.
@@ -235,7 +243,7 @@ Besides what's named above:
 - Which letters are found, and which one each response joins. That includes the thresholds in
   NOTES.md's rules for campaigns, that a campaign has `--min-senders` senders, that no two have the
   same letter, and that one sender's repeats don't get into it.
-- Which question each paragraph of a letter is under.
+- Which question each paragraph of a letter's long answers is under, and the order within a short one.
 - The order of campaigns, responses and rows, the summary on standard error, and the exit codes.
 
 test/large.py checks every row for 10,000 made-up senders. With 100,000 senders and 270 MB of mail,
