@@ -130,8 +130,9 @@ site may use one ID for everyone.
 - A shared footer or questionnaire may pass for a letter, and a long footer can join short letters
   into one campaign. `--ignore` takes out a footer, and `--questions` your own questionnaire.
 - With `--questions`, a campaign whose answers are all short is listed as individual responses.
-- A "Yes." or "No." inside a letter's long answer doesn't need a majority (see the open question in
-  NOTES.md).
+- A "Yes." or "No." inside a letter's long answer doesn't need a majority. So if senders pick one
+  above each of a campaign's long texts, the letter may have the minority's word, both or neither. Each
+  sender's rows are still right.
 - A reworded question isn't found, even if only its case or punctuation differs. It and its answer
   stay under the question before, with no warning.
 - A label inside a paragraph only warns, even at the start of a line. It and the words after it stay
