@@ -26,6 +26,7 @@ fn add_missing<T: Key + Copy + Owned>(edit kept: List<T>, others: [T]) {
 
 spec fn has_all_of(kept: Response, sent: Response) -> Bool {
   (every paragraph in sent.paragraphs { kept.paragraphs.has(paragraph) })
+    and (every text in sent.sign_off { kept.sign_off.has(text) })
     and (every warning in sent.warnings { kept.warnings.has(warning) })
     and every source in sent.sources { kept.sources.has(source) }
 }
@@ -70,6 +71,7 @@ fn merge(edit kept: Response, other: Response) {
     add_missing(edit kept.paragraphs, other.paragraphs)
   }
 
+  add_missing(edit kept.sign_off, other.sign_off)
   add_missing(edit kept.warnings, other.warnings)
   kept.sources.extend(other.sources)
 }

@@ -17,6 +17,16 @@ test "copies that differ count once, and lose nothing" {
   expect responses[0].warnings.has("Another copy has the subject: [EXT] No")
 }
 
+test "a message has each paragraph of its copies' sign-offs once" {
+  first = Response {
+    ..Response.decode("Message-ID: <1@a.org>\n\nI object.", "box"),
+    sign_off: ["Regards, Ann"],
+  }
+
+  second = Response { ..first, sign_off: ["Regards, Ann", "Eastwick"] }
+  expect collect([first, second, first]).map(kept => kept.sign_off) == [second.sign_off]
+}
+
 test "different messages with the same text both count" {
   (first, second) = each(
     ("From: ann@a.org\nMessage-ID: <1@c.org>", "From: bob@a.org\nMessage-ID: <1@c.org>"),

@@ -27,6 +27,7 @@ pub data Response {
   date: Text = "",  // in UTC, or as it was written if that can't be worked out
   subject: Text = "",
   paragraphs: List<Paragraph>,
+  sign_off: List<Text> = [],  // the paragraphs that were set apart from those, if any
   restarts: List<Size> = [],  // the paragraphs, as decoded, at which a section starts over in HTML
   warnings: List<Text> = [],
   sources: List<Text> = [],           // FILE:LINE for each copy that was found
@@ -34,7 +35,7 @@ pub data Response {
   original: List<Paragraph>? = none,  // if the paragraphs have since been cut up or added to
 }
 
-// Returns the paragraphs as they were read, with their questions and labels still in them.
+// Returns the paragraphs as they were read, with their questions, labels and sign-offs.
 pub fn Response.as_sent(self) -> [Paragraph] {
   if @original is some(paragraphs) { paragraphs } else { @paragraphs }
 }

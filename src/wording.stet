@@ -5,7 +5,7 @@ import ./letter { blank }
 import ./prose { Paragraph, Question, no_question, texts_under, words }
 import ./response { Response }
 
-pub type Kind = added | edited | omitted | rearranged | unchanged | empty | warning
+pub type Kind = added | edited | omitted | rearranged | unchanged | empty | signed | warning
 
 // One thing to tell the analyst about a response. Only an `edited` or `rearranged` one has
 // `changes`.
@@ -405,6 +405,14 @@ pub fn findings(response: Response, letter: [Paragraph]) -> List<Finding> {
     }
   }
 
+  // The sign-off is given whole, under no question.
+  claim response.sign_off.is_empty()
+    or result.any(
+      finding => finding.kind == :signed
+        and finding.paragraphs == [response.sign_off.join(" ")]
+        and finding.question == no_question
+    )
+
   // Each warning is passed on.
   claim every text in response.warnings {
     result.any(finding => finding.kind == :warning and finding.paragraphs == [text])
@@ -415,6 +423,10 @@ pub fn findings(response: Response, letter: [Paragraph]) -> List<Finding> {
   var found = all_differences(response.paragraphs, letter)
   if found.is_empty() {
     found.push(Finding { kind: if letter.is_empty() { :empty } else { :unchanged } })
+  }
+
+  if not response.sign_off.is_empty() {
+    found.push(Finding { kind: :signed, paragraphs: [response.sign_off.join(" ")] })
   }
 
   found + response.warnings.map(text => Finding { kind: :warning, paragraphs: [text] })

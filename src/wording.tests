@@ -47,6 +47,20 @@ test "a response with no text is still listed, with its warnings" {
   expect findings(response, []).map(finding => finding.kind) == [:empty, :warning]
 }
 
+test "a sign-off is one row, after the others and before the warnings" {
+  (text, letter, kind) =
+    each(("", "", Kind.empty), (marsh, marsh, Kind.unchanged), (marsh, "", Kind.added))
+  response = Response {
+    ..sent_by("ann", text),
+    sign_off: ["Regards,", "Ann Lee"],
+    warnings: ["See a.pdf"],
+  }
+
+  found = findings(response, sent_by("", letter).paragraphs)
+  expect found.map(finding => finding.kind) == [kind, :signed, :warning]
+  expect found[1] == Finding { kind: :signed, paragraphs: ["Regards, Ann Lee"] }
+}
+
 type Edit = insert(u8) | replace(u8) | remove(u8) | swap(u8, u8) | break_paragraph(u8)
 
 test "whatever the edits, each new word is in the text and in the changes" (edits: List<Edit>) {
