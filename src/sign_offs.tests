@@ -1,0 +1,55 @@
+import ./samples { marsh, sent_by }
+
+fn found_in(texts: [Text]) -> List<Size> { find(sent_by("ann", texts.join("\n\n"))).keys() }
+
+test "each closing starts a sign-off, in any case, with or without a comma" {
+  closing = each(
+    "Yours sincerely",
+    "Yours faithfully",
+    "Yours truly",
+    "Kind regards",
+    "Best regards",
+    "Best wishes",
+    "Regards",
+    "Sincerely",
+  )
+  written =
+    each("{closing}", closing.upper_ascii(), closing.lower_ascii(), closing.replace(" ", "\n"))
+  expect found_in([marsh, written + each("", ",") + each("", " Ann", "\nAnn")]) == [1]
+}
+
+test "nothing else does" {
+  text = each(
+    "Regardless of the cost, build it.",
+    "Sincerely-held views differ.",
+    "Regards.",
+    "Regards,Ann",
+    "Yours, Ann",
+    "Cheers,\nAnn",
+    "Régards, Ann",
+    "Save the marsh.\nKind regards,\nBob",
+    "> Yours faithfully,\n> The Ministry",
+  )
+  expect found_in([text, "Eastwick"]).is_empty()
+}
+
+test "a name and an address may have any form" (name: Text, address: List<Text>) {
+  sent = sent_by("ann", "{marsh}\n\nRegards, {name.replace(">", "")}")
+  lines = address.map(line => Paragraph { text: "1 {line}" })
+  whole = Response {
+    ..sent,
+    paragraphs: sent.paragraphs[..2] + lines + [Paragraph { text: marsh }],
+  }
+
+  expect find(whole).keys() == List.filled_by(address.size + 2, at => at + 1)
+}
+
+test "a sign-off ends at a quoted paragraph" {
+  expect found_in(["Regards,", "Ann", "> Do you agree?", "No."]) == [0, 1]
+  expect found_in(["Regards,\n> Do you agree?", "No.", "Regards,", "Ann"]) == [0, 3, 4]
+}
+
+test "a sign-off ends where the text starts over in HTML" {
+  sent = sent_by("ann", "Regards,\n\nThe web team\n\n{marsh}")
+  expect find(Response { ..sent, restarts: [2] }).keys() == [0, 1]
+}
