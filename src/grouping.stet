@@ -117,6 +117,10 @@ spec fn is_reordering(campaign: Campaign, before: Campaign) -> Bool {
   campaign.letter == before.letter and is_permutation(campaign.responses, before.responses)
 }
 
+fn listing_key(response: Response) -> ((Str, Str, [Paragraph]), [Text]) {
+  (response.as_shown(), response.sign_off)
+}
+
 fn Grouping.sort(edit self) {
   claim every wanted: Response { times_listed(self, wanted) == times_listed(old self, wanted) }
   claim every letter: List<Paragraph>? {
@@ -131,9 +135,11 @@ fn Grouping.sort(edit self) {
 
   @campaigns.retain(campaign => not campaign.responses.is_empty())
   @campaigns.sort_by_int(campaign => -senders(campaign.responses).size)
-  for edit campaign in @campaigns { campaign.responses.sort_by(response => response.as_shown()) }
+  for edit campaign in @campaigns {
+    campaign.responses.sort_by(response => listing_key(response))
+  }
 
-  @individuals.sort_by(response => response.as_shown())
+  @individuals.sort_by(response => listing_key(response))
 }
 
 spec fn writings_of(responses: [Response]) -> List<Writing> {

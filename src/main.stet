@@ -7,11 +7,12 @@ import ./corpus { MinSenders }
 import ./grouping { Grouping }
 import ./inbox
 import ./mailbox
-import ./prose
+import ./prose { Paragraph }
 import ./questions { Questions }
 import ./report
 import ./response { ListAddress, Response }
 import ./sheet
+import ./sign_offs
 import ./turnout
 
 // Finds the form letters in a consultation's mailboxes, and what each sender added to them.
@@ -22,6 +23,7 @@ data Options {
   ignore: cli.File?,  // paragraphs to leave out everywhere, such as your mail server's banner
   lists: List<ListAddress>,  // the address of one of your own distribution lists
   questions: cli.File?,  // your own questions, one to a paragraph, to sort the answers by
+  sign_offs: Bool,  // show each closing, with its name and address, apart from the response
 }
 
 type Format = text | csv
@@ -49,6 +51,7 @@ fn copy_of(
   ignored: [Text],
   lists: [ListAddress],
   asked: Questions?,
+  has_sign_offs: Bool,
 ) -> Response {
   // Only whole paragraphs that are word for word in the list are left out.
   spec decoded = Response.decode(message.bytes, "{file_name}:{message.line_number}", lists)
@@ -58,29 +61,49 @@ fn copy_of(
     warnings: decoded.warnings + splitting_warnings(message, file_name),
   }
 
+  spec places = if has_sign_offs { sign_offs.find(decoded, asked) } else { Set<Size>() }
+  spec sign_off = sign_offs.texts(decoded.paragraphs, places, ignored, asked)
   claim match asked {
-    none => result == whole
+    none if places.is_empty() => result == whole
+    none => result == Response {
+      ..whole,
+      paragraphs: sign_offs.rest(decoded.paragraphs, places, ignored),
+      sign_off,
+      original: whole.paragraphs,
+    }
     some(known) => result == Response {
       ..whole,
       paragraphs: prose.by_question(
-        known.sort(decoded.paragraphs, ignored, decoded.restarts).paragraphs
+        known.sort(decoded.paragraphs, ignored, decoded.restarts, places).paragraphs
       ),
-      warnings: whole.warnings + known.sort(decoded.paragraphs, ignored, decoded.restarts).warnings,
+      sign_off,
+      warnings: whole.warnings
+        + known.sort(decoded.paragraphs, ignored, decoded.restarts, places).warnings,
       original: whole.paragraphs,
     }
   }
 
-  // The questions have no bearing on who sent it, or on which message it is.
+  // The questions and the sign-off have no bearing on who sent it, or on which message it is.
   claim result.sender == whole.sender and result.fingerprint() == whole.fingerprint()
 
   var response = Response.decode(message.bytes, "{file_name}:{message.line_number}", lists)
-  answers = asked.map(known => known.sort(response.paragraphs, ignored, response.restarts))
-  response.paragraphs.retain(paragraph => not ignored.has(paragraph.text))
   response.warnings += splitting_warnings(message, file_name)
-  if take answers is some(found) {
+  signed = if has_sign_offs { sign_offs.find(response, asked) } else { Set<Size>() }
+  response.sign_off = sign_offs.texts(response.paragraphs, signed, ignored, asked)
+  var own: List<Paragraph>? = none
+  if asked is some(known) {
+    answers = known.sort(response.paragraphs, ignored, response.restarts, signed)
+    response.warnings += answers.warnings
+
     // From here on, nothing can depend on the order in which the questions were answered.
-    response.original = replace(edit response.paragraphs, prose.by_question(found.paragraphs))
-    response.warnings += found.warnings
+    own = prose.by_question(answers.paragraphs)
+  } else if not signed.is_empty() {
+    own = sign_offs.rest(response.paragraphs, signed, ignored)
+  }
+
+  response.paragraphs.retain(paragraph => not ignored.has(paragraph.text))
+  if take own is some(paragraphs) {
+    response.original = replace(edit response.paragraphs, paragraphs)
   }
 
   response
@@ -92,10 +115,13 @@ fn read_mailbox(
   ignored: [Text],
   lists: [ListAddress],
   asked: Questions?,
+  has_sign_offs: Bool,
 ) {
   reader = io.reader_or_stdin(file.path())
   messages = mailbox.split(reader.read_all())
-  copies += messages.map(message => copy_of(message, file.text(), ignored, lists, asked))
+  copies += messages.map(
+    message => copy_of(message, file.text(), ignored, lists, asked, has_sign_offs)
+  )
 }
 
 fn log_summary(responses: [Response]) {
@@ -119,7 +145,7 @@ fn main() -> u8 {
 
   var copies = List<Response>()
   for file in options.mailboxes {
-    read_mailbox(edit copies, file, ignored, options.lists, asked) catch e {
+    read_mailbox(edit copies, file, ignored, options.lists, asked, options.sign_offs) catch e {
       return match e {
         io.Error(reason) => io.report(2, "mailsort: {reason}")
         mailbox.NotMbox(_) => io.report(2, "mailsort: {file} doesn't begin with an mbox message")

@@ -2,7 +2,7 @@
 import csv
 import random
 import server/scenarios { CommandResult, run_command }
-import ./samples { birds, bypass, filler, lorries, marsh }
+import ./samples { birds, bypass, filler, lorries, marsh, trains }
 
 const consultation: [u8] = embed "../examples/consultation.mbox"
 const minister: [u8] = embed "../examples/minister.mbox"
@@ -1248,5 +1248,196 @@ test "people who share only short answers aren't a campaign, whatever comments t
 
   with_tool(() => {
     expect campaign_of_each(sent).all(campaign => campaign == "individual")
+  })
+}
+
+// Returns the CSV's rows, each with its campaign, kind, text and sender's first name.
+fn signed_rows(input: Str, arguments: Str = "--sign-offs") -> List<Text> {
+  sheet_of("- {arguments}".trim(), input).map(row => {
+    cells = [row.campaign[..], row.kind, row.text, row.author.cut(' ').0]
+    cells.filter(cell => not cell.is_empty()).join("|")
+  })
+}
+
+const watched = "I have watched birds there for forty years."
+const office = "Marsh and Partners Limited, Unit 4, The Old Granary, Station Road, Eastwick EW1 9ZZ"
+
+fn signed_letters() -> Text {
+  replies([
+    [marsh, trains, "Yours sincerely,\nAnn Lee\n1 High Street, Eastwick"],
+    [marsh, trains, watched, "Yours sincerely,", "Bob Tan", "22 Mill Lane\nEastwick EW1 2CD"],
+    [marsh, trains.replace("trains", "ferries"), "KIND REGARDS\nCy"],
+    [marsh, trains],
+  ])
+}
+
+test "a sign-off is one signed row, and isn't an addition" with scenarios {
+  with_tool(() => {
+    expect run_command("--sign-offs -", input: signed_letters()).stdout == """
+      Campaign    Senders  Responses  Letter
+      1                 4          4  I oppose the new road because it would drain th…
+      individual        0          0
+
+      === Campaign 1: 4 senders ===
+        1.         I oppose the new road because it would drain the last salt marsh on
+                   our coast.
+        2.         Please spend the money on trains and buses that everyone can
+                   afford.
+
+      Ann Lee <ann@example.org> | 2027-01-04T10:00:00Z | Road | -:1
+        unchanged
+        signed     Yours sincerely, Ann Lee 1 High Street, Eastwick
+
+      Bob Tan <bob@example.org> | 2027-01-05T10:00:00Z | Road | -:15
+        added      I have watched birds there for forty years.
+        signed     Yours sincerely, Bob Tan 22 Mill Lane Eastwick EW1 2CD
+
+      Cy Young <cy@example.org> | 2027-01-06T10:00:00Z | Road | -:34
+        edited     Please spend the money on [-trains-] \{+ferries+} and buses that
+                   everyone …
+        signed     KIND REGARDS Cy
+
+      Dee Cole <dee@example.org> | 2027-01-07T10:00:00Z | Road | -:47
+        unchanged
+
+      === Individual responses: 0 senders ===
+
+      """
+  })
+}
+
+test "without --sign-offs, it's an addition" with scenarios {
+  with_tool(() => {
+    expect signed_rows(signed_letters(), "")[1..] == [
+      "1|added|Yours sincerely, Ann Lee 1 High Street, Eastwick|Ann",
+      "1|added|{watched}|Bob",
+      "1|added|Yours sincerely,|Bob",
+      "1|added|Bob Tan|Bob",
+      "1|added|22 Mill Lane Eastwick EW1 2CD|Bob",
+      "1|edited|{trains.replace("trains", "ferries")}|Cy",
+      "1|added|KIND REGARDS Cy|Cy",
+      "1|unchanged|Dee",
+    ]
+  })
+}
+
+test "a closing that everyone used isn't part of their letter" with scenarios {
+  names = ["Ann", "Bob", "Cy"]
+  input = replies(names.map(name => [marsh, trains, "Yours faithfully,\n{name}"]))
+  with_tool(() => {
+    expect signed_rows(input)
+      == List.filled(1, "1|letter|{marsh}\n\n{trains}")
+        + names.flat_map(name => ["1|unchanged|{name}", "1|signed|Yours faithfully, {name}|{name}"])
+  })
+}
+
+test "a sign-off is under no question, and isn't an answer" with scenarios {
+  input = replies([
+    [on_route, "No.", on_survey, "Best wishes,\nAnn Lee"],
+    ["Q1. Yes.", "Q2. A cycle lane.", "Regards", "Bob Tan"],
+    [on_route, on_survey, "Sincerely, Cy Young"],
+  ])
+  with_tool(() => {
+    expect sorted_rows("--sign-offs", input, "{on_route}\n\n{on_survey}") == [
+      "all|2|2|question|{on_route}|1",
+      "all|1|1|question|{on_survey}|2",
+      "individual|added|No.|a.mbox:1|1",
+      "individual|signed|Best wishes, Ann Lee|a.mbox:1",
+      "individual|added|Yes.|a.mbox:16|1",
+      "individual|added|A cycle lane.|a.mbox:16|2",
+      "individual|signed|Regards Bob Tan|a.mbox:16",
+      "individual|empty|a.mbox:30",
+      "individual|signed|Sincerely, Cy Young|a.mbox:30",
+    ]
+  })
+}
+
+test "colleagues with one address aren't a campaign" with scenarios {
+  sent = [("Ann", "Build it soon."), ("Bob", "Save the marsh."), ("Cy", "Try a tunnel.")]
+  input = replies(sent.map(((name, text)) => [text, "Best regards,\n{name}", office]))
+  with_tool(() => {
+    expect signed_rows(input) == sent.flat_map(((name, text)) => [
+      "individual|added|{text}|{name}",
+      "individual|signed|Best regards, {name} {office}|{name}",
+    ])
+  })
+}
+
+test "other closings, and those that are quoted or inside a paragraph, are read as before"
+    with scenarios {
+  input = replies([
+    ["Regardless of the cost, build it.", "Cheers,\nAnn"],
+    ["Save the marsh.\nKind regards,\nBob"],
+    ["Try a tunnel.", "> Yours faithfully,\n> The Ministry"],
+    ["Q2. Sincerely, no.", "{on_lorries}\nRegards, Dee"],
+  ])
+  with_tool(() => {
+    expect signed_rows(input) == signed_rows(input, "")
+    expect sorted_rows("--sign-offs", input) == sorted_rows("", input)
+  })
+}
+
+test "duplicates are as without --sign-offs" with scenarios {
+  (ann, robert, bob) = (
+    mail("ann", 1, ["Build it soon.", "Yours truly,\nAnn Lee"]),
+    mail("bob", 2, ["Save the marsh.", "Regards, Robert Tan"]).replace("Message-ID", "X"),
+    mail("bob", 2, ["Save the marsh.", "Regards, Bob"]).replace("Message-ID", "X"),
+  )
+  cy = mail("cy", 3, ["Regards, Cy"]) + mail("cy", 3, ["Regards, Cy", "Scanned."])
+  with_tool(() => {
+    expect signed_rows(ann + each(bob + robert, robert + bob) + ann + cy) == [
+      "individual|added|Build it soon.|ann",
+      "individual|signed|Yours truly, Ann Lee|ann",
+      "individual|added|Save the marsh.|bob",
+      "individual|signed|Regards, Bob|bob",
+      "individual|added|Save the marsh.|bob",
+      "individual|signed|Regards, Robert Tan|bob",
+      "individual|empty|cy",
+      "individual|signed|Regards, Cy Scanned.|cy",
+      "individual|warning|{copies_differ}|cy",
+    ]
+  })
+}
+
+test "answers below a sign-off are still answers" with scenarios {
+  (gap, heading) = (each("\n", "\n\n"), each("{on_survey}", "Q2. {on_survey}"))
+  input = replies([
+    ["Q1. No.", "Regards,\nAnn{gap}{heading}{gap}It is thin.", "Q3. By day.", "Regards, A. Lee"],
+  ])
+  with_tool(() => {
+    expect sorted_rows("--sign-offs", input)[3..] == [
+      "individual|added|No.|a.mbox:1|1",
+      "individual|added|It is thin.|a.mbox:1|2",
+      "individual|added|By day.|a.mbox:1|3",
+      "individual|signed|Regards, Ann Regards, A. Lee|a.mbox:1",
+    ]
+  })
+}
+
+test "a question that begins with a closing isn't one" with scenarios {
+  question = "Regards the route, do you agree?"
+  with_tool(() => {
+    expect sorted_rows("--sign-offs", replies([[question, "No."]]), question)[1..]
+      == ["individual|added|No.|a.mbox:1|1"]
+  })
+}
+
+test "a label inside a sign-off still warns" with scenarios {
+  with_tool(() => {
+    expect sorted_rows("--sign-offs", replies([["Regards,\nAnn\nQ2. No."]]))[4..] == [
+      "individual|signed|Regards, Ann Q2. No.|a.mbox:1",
+      "individual|warning|Question 2 may start inside a paragraph|a.mbox:1",
+    ]
+  })
+}
+
+test "ignored paragraphs are left out of a sign-off, but may start one" with scenarios {
+  input = mail("ann", 1, ["Banner.", "No.", "Regards,", "Ann", "Scanned.", "Eastwick"])
+  with_tool(() => {
+    scenarios.write_file("i.txt", "Banner.\n\nRegards,\n\nScanned.")
+    scenarios.write_file("q.txt", our_questions)
+    rows = signed_rows(input, "--sign-offs --ignore i.txt" + each("", " --questions q.txt"))
+    expect rows.filter(row => not row.starts_with("all|"))
+      == ["individual|added|No.|ann", "individual|signed|Ann Eastwick|ann"]
   })
 }

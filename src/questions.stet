@@ -217,6 +217,19 @@ fn Questions.cut(self, wording: Wording) -> List<Piece> {
   pieces
 }
 
+// Returns the words before the paragraph's first question or label, if it has one.
+pub fn Questions.lead_in(self, paragraph: Paragraph) -> Text? {
+  pieces = @cut(Wording.of(paragraph))
+  first = try pieces.find_where(piece => piece.starts is not none)
+  pieces[..first].flat_map(piece => piece.wording.words).join(" ")
+}
+
+// In a paragraph that holds a sign-off, the words before the first question or label are that.
+fn without_sign_off(pieces: [Piece], is_signed: Bool) -> [Piece] {
+  if not is_signed { return pieces }
+  pieces[(pieces.find_where(piece => piece.starts is not none) else pieces.size)..]
+}
+
 fn Piece.is_only_marks(self) -> Bool {
   @starts is none and @wording.is_quoted and @wording.words.all(word => is_only_marks(word))
 }
@@ -307,32 +320,37 @@ fn restart() -> Piece {
 
 pub data Answers { paragraphs: List<Paragraph>, warnings: List<Text> }
 
-// Takes the questions and labels out of one copy of a message, along with the ignored paragraphs,
-// and puts what's left under its questions.
+// Takes the questions and labels out of one copy of a message, along with the ignored paragraphs
+// and the sign-offs, and puts what's left under its questions.
 pub fn Questions.sort(
   self,
   paragraphs: [Paragraph],
   ignored: [Text],
   restarts: [Size] = [],
+  signed: Set<Size> = Set(),
 ) -> Answers {
   claim are_answers_in(
     result.paragraphs,
     range_list(0, paragraphs.size).flat_map(
-      at => (if restarts.has(at) { [restart()] } else { [] })
-        + pieces_to_keep(@cut(Wording.of(paragraphs[at])), ignored.has(paragraphs[at].text))
+      at => (if restarts.has(at) { [restart()] } else { [] }) + pieces_to_keep(
+        without_sign_off(@cut(Wording.of(paragraphs[at])), signed.has(at)),
+        ignored.has(paragraphs[at].text),
+      )
     ),
   )
 
   var kept = List<Piece>(), strays = Set<Question>()
   for at, paragraph in paragraphs {
     invariant kept == range_list(0, at).flat_map(
-      done => (if restarts.has(done) { [restart()] } else { [] })
-        + pieces_to_keep(@cut(Wording.of(paragraphs[done])), ignored.has(paragraphs[done].text))
+      done => (if restarts.has(done) { [restart()] } else { [] }) + pieces_to_keep(
+        without_sign_off(@cut(Wording.of(paragraphs[done])), signed.has(done)),
+        ignored.has(paragraphs[done].text),
+      )
     )
 
     if restarts.has(at) { kept.push(restart()) }
     pieces = @cut(Wording.of(paragraph))
-    kept += pieces_to_keep(pieces, ignored.has(paragraph.text))
+    kept += pieces_to_keep(without_sign_off(pieces, signed.has(at)), ignored.has(paragraph.text))
     strays.extend(@stray_labels(pieces))
   }
 

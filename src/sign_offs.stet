@@ -1,6 +1,7 @@
 // Finds sign-offs. Each is a closing, such as "Kind regards", with the name and any address after
 // it. Those come in every form, so a sign-off only ends where something else clearly begins.
 import ./prose { Paragraph }
+import ./questions { Questions }
 import ./response { Response }
 
 const closings: List<Text> = [
@@ -21,8 +22,8 @@ fn after(text: [u8], phrase: [u8]) -> [u8]? {
 fn after_closing(paragraph: Paragraph) -> [u8]? {
   if paragraph.is_quoted { return none }
   for closing in closings {
-    rest = after(paragraph.text, closing) else continue
-    name = rest.strip_prefix(",") else rest
+    tail = after(paragraph.text, closing) else continue
+    name = tail.strip_prefix(",") else tail
     if name is [] | [' ', ..] { return name }
   }
 
@@ -31,27 +32,60 @@ fn after_closing(paragraph: Paragraph) -> [u8]? {
 
 fn has_closing(paragraph: Paragraph) -> Bool { after_closing(paragraph) is not none }
 
+fn lead_in(paragraph: Paragraph, asked: Questions?) -> Text? { (try asked).lead_in(paragraph) }
+
 // Whether there's a paragraph here that a sign-off may run on into, from the one before.
-fn runs_on(sent: Response, at: Size) -> Bool {
+fn runs_on(sent: Response, at: Size, asked: Questions?) -> Bool {
   sent.paragraphs.get(at) is some(paragraph)
     and not paragraph.is_quoted
     and not sent.restarts.has(at)
+    and sent.paragraphs.get(at - 1) is some(before)
+    and lead_in(before, asked) is none
 }
 
 // Returns where the paragraphs that belong to this closing end.
-fn end_of(sent: Response, start: Size) -> Size {
+fn end_of(sent: Response, start: Size, asked: Questions?) -> Size {
   var end = start + 1
-  while runs_on(sent, end) and not has_closing(sent.paragraphs[end]) { end += 1 }
+  while runs_on(sent, end, asked) and not has_closing(sent.paragraphs[end]) { end += 1 }
   end
 }
 
-// Returns the positions of the paragraphs that hold a copy's sign-offs. Takes it as it was decoded.
-pub fn find(sent: Response) -> Set<Size> {
+// Returns the positions of the paragraphs that hold a copy's sign-offs. If one has a question or a
+// label, only the words before that are signed. Takes the copy as it was decoded.
+pub fn find(sent: Response, asked: Questions? = none) -> Set<Size> {
   var signed = Set<Size>()
   for start, paragraph in sent.paragraphs {
     if not has_closing(paragraph) { continue }
-    for at in start..end_of(sent, start) { signed.add(at) }
+    for at in start..end_of(sent, start, asked) { signed.add(at) }
   }
 
   signed
+}
+
+// Returns the words of each signed paragraph that isn't ignored.
+pub fn texts(
+  paragraphs: [Paragraph],
+  signed: Set<Size>,
+  ignored: [Text],
+  asked: Questions?,
+) -> List<Text> {
+  var found = List<Text>()
+  for at, paragraph in paragraphs {
+    if not signed.has(at) or ignored.has(paragraph.text) { continue }
+    text = lead_in(paragraph, asked) else paragraph.text
+    if not text.is_empty() { found.push(text) }
+  }
+
+  found
+}
+
+// Returns the paragraphs that are neither signed nor ignored. With questions, `Questions.sort`
+// does.
+pub fn rest(paragraphs: [Paragraph], signed: Set<Size>, ignored: [Text]) -> List<Paragraph> {
+  var found = List<Paragraph>()
+  for at, paragraph in paragraphs {
+    if not signed.has(at) and not ignored.has(paragraph.text) { found.push(paragraph) }
+  }
+
+  found
 }
