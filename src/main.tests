@@ -1441,3 +1441,22 @@ test "ignored paragraphs are left out of a sign-off, but may start one" with sce
       == ["individual|added|No.|ann", "individual|signed|Ann Eastwick|ann"]
   })
 }
+
+test "a postscript is still an addition, or a part of the letter" with scenarios {
+  input = replies([
+    [marsh, "Regards, Ann", "P.S. {birds}"],
+    [marsh, "Regards,", "Bob", office, "P.S. {birds}"],
+    [marsh, "Regards, Cy", "P.S. {birds}", "PPS {watched}"],
+  ])
+  with_tool(() => {
+    expect signed_rows(input) == [
+      "1|letter|{marsh}\n\nP.S. {birds}",
+      "1|unchanged|Ann",
+      "1|signed|Regards, Ann|Ann",
+      "1|unchanged|Bob",
+      "1|signed|Regards, Bob {office}|Bob",
+      "1|added|PPS {watched}|Cy",
+      "1|signed|Regards, Cy|Cy",
+    ]
+  })
+}

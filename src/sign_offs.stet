@@ -9,6 +9,9 @@ const closings: List<Text> = [
   "Best wishes", "Regards", "Sincerely",
 ]
 
+const postscripts: List<Text> = ["PS", "P.S", "P. S", "PPS", "P.P.S", "P. P. S", "Postscript"]
+const punctuation = ascii_set(".,:-")
+
 // Returns the rest of the text, if it begins with the phrase in any case.
 fn after(text: [u8], phrase: [u8]) -> [u8]? {
   if text.first_items(phrase.size).equals_no_case_ascii(phrase) {
@@ -32,6 +35,13 @@ fn after_closing(paragraph: Paragraph) -> [u8]? {
 
 fn has_closing(paragraph: Paragraph) -> Bool { after_closing(paragraph) is not none }
 
+fn is_postscript(paragraph: Paragraph) -> Bool {
+  postscripts.any(mark => {
+    tail = after(paragraph.text, mark) else return false
+    tail[tail.skip(0, punctuation)..] is [] | [' ', ..]
+  })
+}
+
 fn lead_in(paragraph: Paragraph, asked: Questions?) -> Text? { (try asked).lead_in(paragraph) }
 
 // Whether there's a paragraph here that a sign-off may run on into, from the one before.
@@ -45,8 +55,14 @@ fn runs_on(sent: Response, at: Size, asked: Questions?) -> Bool {
 
 // Returns where the paragraphs that belong to this closing end.
 fn end_of(sent: Response, start: Size, asked: Questions?) -> Size {
-  var end = start + 1
-  while runs_on(sent, end, asked) and not has_closing(sent.paragraphs[end]) { end += 1 }
+  // The name is below a closing that stands alone, even if it's "P.S. Jones".
+  is_alone = after_closing(sent.paragraphs[start]) is some([])
+  var end = start + if is_alone and runs_on(sent, start + 1, asked) { 2 } else { 1 }
+  while runs_on(sent, end, asked) {
+    if is_postscript(sent.paragraphs[end]) or has_closing(sent.paragraphs[end]) { break }
+    end += 1
+  }
+
   end
 }
 

@@ -53,3 +53,16 @@ test "a sign-off ends where the text starts over in HTML" {
   sent = sent_by("ann", "Regards,\n\nThe web team\n\n{marsh}")
   expect find(Response { ..sent, restarts: [2] }).keys() == [0, 1]
 }
+
+test "a sign-off ends at a postscript" {
+  mark = each("P.S.", "PS", "ps:", "P. S.", "Ps.", "PS-", "P.P.S.", "PPS,", "Postscript:")
+  postscript = mark + each(" I farm here.", "\n\nI farm here.")
+  expect found_in(["Regards, Ann", postscript, "So did my father."]) == [0]
+  expect found_in(["Regards,", "Ann", "Eastwick", postscript]) == [0, 1, 2]
+}
+
+test "a name or an address may look like one" {
+  expect found_in(["Regards,", "P.S. Jones", "Eastwick"]) == [0, 1, 2]
+  expect found_in(["Regards, Ann", each("PS1 2AB", "Psalter Lane", "P.S.R. Ltd", "P. Smith")])
+    == [0, 1]
+}
