@@ -1460,3 +1460,15 @@ test "a postscript is still an addition, or a part of the letter" with scenarios
     ]
   })
 }
+
+test "signing a cover note doesn't take the letter below it out of its campaign" with scenarios {
+  input = replies([
+    [marsh, trains],
+    [marsh, trains],
+    ["Please see below.", "Regards,\nCy", marsh, trains, "Yours truly,\nCy Young"],
+  ])
+  with_tool(() => {
+    expect signed_rows(input)[3..]
+      == ["1|added|Please see below.|Cy", "1|signed|Regards, Cy Yours truly, Cy Young|Cy"]
+  })
+}

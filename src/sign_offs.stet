@@ -1,5 +1,6 @@
 // Finds sign-offs. Each is a closing, such as "Kind regards", with the name and any address after
 // it. Those come in every form, so a sign-off only ends where something else clearly begins.
+import ./letter { min_letter_words }
 import ./prose { Paragraph }
 import ./questions { Questions }
 import ./response { Response }
@@ -57,9 +58,15 @@ fn runs_on(sent: Response, at: Size, asked: Questions?) -> Bool {
 fn end_of(sent: Response, start: Size, asked: Questions?) -> Size {
   // The name is below a closing that stands alone, even if it's "P.S. Jones".
   is_alone = after_closing(sent.paragraphs[start]) is some([])
-  var end = start + if is_alone and runs_on(sent, start + 1, asked) { 2 } else { 1 }
-  while runs_on(sent, end, asked) {
-    if is_postscript(sent.paragraphs[end]) or has_closing(sent.paragraphs[end]) { break }
+  name_end = start + if is_alone and runs_on(sent, start + 1, asked) { 2 } else { 1 }
+  var end = name_end, word_count = 0
+  while runs_on(sent, end, asked) and not is_postscript(sent.paragraphs[end]) {
+    // Text that has a closing of its own may be a letter, below a cover note.
+    if has_closing(sent.paragraphs[end]) {
+      return if word_count >= min_letter_words { name_end } else { end }
+    }
+
+    word_count += sent.paragraphs[end].text.words().count()
     end += 1
   }
 

@@ -1,4 +1,4 @@
-import ./samples { marsh, sent_by }
+import ./samples { filler, marsh, sent_by }
 
 fn found_in(texts: [Text]) -> List<Size> { find(sent_by("ann", texts.join("\n\n"))).keys() }
 
@@ -65,4 +65,13 @@ test "a name or an address may look like one" {
   expect found_in(["Regards,", "P.S. Jones", "Eastwick"]) == [0, 1, 2]
   expect found_in(["Regards, Ann", each("PS1 2AB", "Psalter Lane", "P.S.R. Ltd", "P. Smith")])
     == [0, 1]
+}
+
+test "ten words between two closings are in neither sign-off" {
+  between = filler("word", 8)
+  expect found_in(["Regards,", "Ann Lee", "Eastwick", between, "Regards, Bob", marsh])
+    == [0, 1, 2, 3, 4, 5]
+  expect found_in(["Regards,", "Ann Lee", "Dear Minister,", between, "Regards, Bob", marsh])
+    == [0, 1, 4, 5]
+  expect found_in(["Best wishes,", "Yours sincerely,", "P.S. Jones", marsh]) == [0, 1, 2, 3]
 }
