@@ -1472,3 +1472,48 @@ test "signing a cover note doesn't take the letter below it out of its campaign"
       == ["1|added|Please see below.|Cy", "1|signed|Regards, Cy Yours truly, Cy Young|Cy"]
   })
 }
+
+// Returns a sign-off whose address may be long, may be shared, and may even be a letter's
+// paragraph.
+fn drawn_sign_off(edit rng: random.Rng) -> List<Text> {
+  closing = ["Regards", "yours truly,", "Sincerely, Ann"][rng.below(3)]
+  List.filled(1, "{closing}") + stock_answer(edit rng) + List.filled(rng.below(2), "{office}")
+}
+
+// Returns the CSV's cells, less the sources, since a sign-off moves the lines below it.
+fn cells_for(sent: [Draft], arguments: Str) -> List<List<Text>> {
+  scenarios.write_file("q.txt", six_questions)
+  input = sent.map(draft => draft.written()).join("")
+  run = run_command("--format csv --min-senders 2 - {arguments}".trim(), input: input)
+  rows = csv.rows(run.stdout, ',') catch e { panic("the sheet isn't valid: {e}") }
+  rows.map(cells => cells[..9] + cells[10..])
+}
+
+test "signing changes nothing in the table but the signed rows" (seed: u64, has_questions: Bool)
+    with scenarios {
+  var rng = random.new(seed)
+  var sent = drafts(edit rng)
+
+  // This is another copy of the first message, which says something else.
+  sent.push(Draft { ..sent[0], answers: sent[1].answers })
+  var signed = copy sent, expected = Map<Text, List<Text>>()
+  for edit draft in signed {
+    if rng.below(5) == 0 { continue }
+    sign_off = drawn_sign_off(edit rng)
+    draft.answers[if has_questions { rng.below(5) } else { 4 }] += sign_off
+    edit whole = expected.get_or_insert("{draft.id}", [])
+    whole += sign_off.filter(text => not whole.has(text))
+  }
+
+  arguments = if has_questions { "--questions q.txt" } else { "" }
+  with_tool(() => {
+    (kind, text, subject, question) = (3, 4, 8, 9)
+    rows = cells_for(signed, "--sign-offs {arguments}")
+    expect rows.filter(row => row[kind] != "signed") == cells_for(sent, arguments)
+
+    shown = rows.filter(row => row[kind] == "signed")
+    expect not has_questions or shown.all(row => row[question].is_empty())
+    expect shown.map(row => (copy row[subject], copy row[text])).sorted()
+      == expected.map((id, texts) => (copy id, texts.join(" "))).sorted()
+  })
+}
