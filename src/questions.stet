@@ -219,6 +219,16 @@ fn Questions.cut(self, wording: Wording) -> List<Piece> {
 
 // Returns the words before the paragraph's first question or label, if it has one.
 pub fn Questions.lead_in(self, paragraph: Paragraph) -> Text? {
+  // They're just the words that `sort` leaves out if the paragraph is signed.
+  spec others = without_sign_off(@cut(Wording.of(paragraph)), true)
+  claim (result is none) == others.is_empty()
+  claim if result is some(text) {
+    any words: List<List<u8>> {
+      text == words.join(" ")
+        and words + others.flat_map(piece => piece.wording.words) == paragraph.text.word_list()
+    }
+  }
+
   pieces = @cut(Wording.of(paragraph))
   first = try pieces.find_where(piece => piece.starts is not none)
   pieces[..first].flat_map(piece => piece.wording.words).join(" ")
@@ -226,6 +236,11 @@ pub fn Questions.lead_in(self, paragraph: Paragraph) -> Text? {
 
 // In a paragraph that holds a sign-off, the words before the first question or label are that.
 fn without_sign_off(pieces: [Piece], is_signed: Bool) -> [Piece] {
+  spec dropped = pieces.size - result.size
+  claim dropped >= 0 and result == pieces[dropped..]
+  claim every piece in pieces[..dropped] { is_signed and piece.starts is none }
+  claim if is_signed and result.first() is some(piece) { piece.starts is not none }
+
   if not is_signed { return pieces }
   pieces[(pieces.find_where(piece => piece.starts is not none) else pieces.size)..]
 }

@@ -58,6 +58,11 @@ pub fn Response.writing(self) -> Writing {
   Writing { date, author, paragraphs, sender: @sender }
 }
 
+// So once a sign-off has been set apart, it can't decide a campaign or count as an answer.
+pub proof fn a_writing_has_no_sign_off(response: Response, sign_off: List<Text>) {
+  claim Response { ..response, sign_off }.writing() == response.writing()
+}
+
 // What two copies of one message have in common. Mail servers add headers, banners and footers on
 // the way, so the text only counts where there's no Message-ID.
 pub type Fingerprint =

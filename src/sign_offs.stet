@@ -54,8 +54,25 @@ fn runs_on(sent: Response, at: Size, asked: Questions?) -> Bool {
     and lead_in(before, asked) is none
 }
 
+// A postscript can only be taken for the name below a closing that stands alone.
+spec fn may_follow(sent: Response, at: Size, asked: Questions?) -> Bool {
+  runs_on(sent, at, asked)
+    and (not is_postscript(sent.paragraphs[at])
+      or after_closing(sent.paragraphs[at - 1]) is some([]))
+}
+
+spec fn is_last_closing(sent: Response, start: Int) -> Bool {
+  every at, paragraph in sent.paragraphs { at <= start or not has_closing(paragraph) }
+}
+
 // Returns where the paragraphs that belong to this closing end.
 fn end_of(sent: Response, start: Size, asked: Questions?) -> Size {
+  claim result > start
+  claim every at in start + 1..result { may_follow(sent, at, asked) }
+  claim if is_last_closing(sent, start) {
+    not runs_on(sent, result, asked) or is_postscript(sent.paragraphs[result])
+  }
+
   // The name is below a closing that stands alone, even if it's "P.S. Jones".
   is_alone = after_closing(sent.paragraphs[start]) is some([])
   name_end = start + if is_alone and runs_on(sent, start + 1, asked) { 2 } else { 1 }
@@ -73,13 +90,49 @@ fn end_of(sent: Response, start: Size, asked: Questions?) -> Size {
   end
 }
 
+spec fn has_only_sign_offs(signed: Set<Size>, sent: Response, asked: Questions?) -> Bool {
+  every at in signed {
+    sent.paragraphs.get(at) is some(paragraph)
+      and not paragraph.is_quoted
+      and (has_closing(paragraph)
+        or (at > 0 and signed.has(at - 1) and may_follow(sent, at, asked)))
+  }
+}
+
 // Returns the positions of the paragraphs that hold a copy's sign-offs. If one has a question or a
 // label, only the words before that are signed. Takes the copy as it was decoded.
 pub fn find(sent: Response, asked: Questions? = none) -> Set<Size> {
+  // Every closing starts a sign-off, and nothing else does.
+  claim every at, paragraph in sent.paragraphs {
+    if has_closing(paragraph) { result.has(at) }
+  }
+
+  claim has_only_sign_offs(result, sent, asked)
+  claim every at in result {
+    any start, paragraph in sent.paragraphs { start <= at and has_closing(paragraph) }
+  }
+
+  // Whatever its name and address are, the last one only ends where something else begins.
+  claim every start, paragraph in sent.paragraphs {
+    if has_closing(paragraph) and is_last_closing(sent, start) {
+      every at in start..sent.paragraphs.size {
+        result.has(at) or any stop in start + 1..at + 1 {
+          not runs_on(sent, stop, asked) or is_postscript(sent.paragraphs[stop])
+        }
+      }
+    }
+  }
+
   var signed = Set<Size>()
   for start, paragraph in sent.paragraphs {
+    invariant has_only_sign_offs(signed, sent, asked)
+
     if not has_closing(paragraph) { continue }
-    for at in start..end_of(sent, start, asked) { signed.add(at) }
+    for at in start..end_of(sent, start, asked) {
+      invariant has_only_sign_offs(signed, sent, asked) and (at == start or signed.has(at - 1))
+
+      signed.add(at)
+    }
   }
 
   signed
@@ -92,6 +145,15 @@ pub fn texts(
   ignored: [Text],
   asked: Questions?,
 ) -> List<Text> {
+  claim every at, paragraph in paragraphs {
+    if signed.has(at) and not ignored.has(paragraph.text) {
+      spec words = lead_in(paragraph, asked) else paragraph.text
+      words.is_empty() or result.has(words)
+    }
+  }
+
+  claim if signed.is_empty() { result.is_empty() }
+
   var found = List<Text>()
   for at, paragraph in paragraphs {
     if not signed.has(at) or ignored.has(paragraph.text) { continue }
@@ -105,10 +167,26 @@ pub fn texts(
 // Returns the paragraphs that are neither signed nor ignored. With questions, `Questions.sort`
 // does.
 pub fn rest(paragraphs: [Paragraph], signed: Set<Size>, ignored: [Text]) -> List<Paragraph> {
+  claim result
+    == range_list(0, paragraphs.size)
+      .filter(at => not signed.has(at) and not ignored.has(paragraphs[at].text))
+      .map(at => paragraphs[at])
+
   var found = List<Paragraph>()
   for at, paragraph in paragraphs {
     if not signed.has(at) and not ignored.has(paragraph.text) { found.push(paragraph) }
   }
 
   found
+}
+
+// If someone signs once, at the end, just the paragraphs above their closing are left unsigned.
+pub proof fn signing_leaves_the_text_above(sent: Response, start: Size, asked: Questions?) {
+  require start < sent.paragraphs.size
+  require every at, paragraph in sent.paragraphs { has_closing(paragraph) == (at == start) }
+  require every at in start + 1..sent.paragraphs.size {
+    runs_on(sent, at, asked) and not is_postscript(sent.paragraphs[at])
+  }
+
+  claim every at in 0..sent.paragraphs.size { find(sent, asked).has(at) == (at >= start) }
 }
