@@ -125,8 +125,6 @@ pub fn find(sent: Response, asked: Questions? = none) -> Set<Size> {
 
   var signed = Set<Size>()
   for start, paragraph in sent.paragraphs {
-    invariant has_only_sign_offs(signed, sent, asked)
-
     if not has_closing(paragraph) { continue }
     for at in start..end_of(sent, start, asked) {
       invariant has_only_sign_offs(signed, sent, asked) and (at == start or signed.has(at - 1))

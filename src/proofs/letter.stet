@@ -42,7 +42,6 @@ proof fn a_paragraph_has_runs(writing: Writing, paragraph: Text, start: Int, end
 
   own = writing.paragraphs.filter(other => not other.is_quoted).map(other => other.text)
   if own.find_where(other => other == paragraph) is some(at) {
-    piece_in_place(own, at, other => other.word_list())
     part_of_a_run(
       words_of(writing),
       own[..at].flat_map(other => other.word_list()).size,
