@@ -58,7 +58,7 @@ pub fn Response.writing(self) -> Writing {
   Writing { date, author, paragraphs, sender: @sender }
 }
 
-// So once a sign-off has been set apart, it can't decide a campaign or count as an answer.
+// Campaigns and answers go by writings, so a sign-off that was set apart can't count toward either.
 pub proof fn a_writing_has_no_sign_off(response: Response, sign_off: List<Text>) {
   claim Response { ..response, sign_off }.writing() == response.writing()
 }

@@ -47,6 +47,11 @@ fn lead_in(paragraph: Paragraph, asked: Questions?) -> Text? { (try asked).lead_
 
 // Whether there's a paragraph here that a sign-off may run on into, from the one before.
 fn runs_on(sent: Response, at: Size, asked: Questions?) -> Bool {
+  claim if 0 < at < sent.paragraphs.size {
+    spec has_question = asked is some(known) and known.lead_in(sent.paragraphs[at - 1]) is not none
+    result == not (has_question or sent.paragraphs[at].is_quoted or sent.restarts.has(at))
+  }
+
   sent.paragraphs.get(at) is some(paragraph)
     and not paragraph.is_quoted
     and not sent.restarts.has(at)
