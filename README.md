@@ -15,6 +15,7 @@ prints a table with each campaign's text once, its count of senders and every pe
 | `--ignore FILE` | Paragraphs to leave out everywhere, with blank lines between them. Use it if your mail server adds a banner or a footer, which could pass for part of a form letter. |
 | `--list-address ADDRESS` | One of your own distribution lists, in any case. Give it once for each list, so that people who come through them aren't counted twice. |
 | `--questions FILE` | Your own questions, with blank lines between them, to sort the answers by. They're numbered from 1. |
+| `--sign-offs` | Show each closing, with its name and address, in a row of its own, and not as an addition or an answer. |
 
 It exits with 2 for a wrong argument, a file that can't be read as a mailbox, or a file of questions
 that's unreadable, has none or repeats one. It exits with 3 if the table couldn't be written, or
@@ -32,7 +33,8 @@ response has its sender, date and subject, the file and line of each copy, and o
 | `edited` | A change to the letter, as in `money on [-trains-] {+ferries+} and buses`. The CSV also has the whole paragraph as it was written. |
 | `omitted` | The number of a paragraph of the letter that the sender left out. |
 | `rearranged` | They moved, repeated or swapped some of the letter's paragraphs, such as a "Yes" and a "No". It gives every difference from the letter, including those in their other rows. |
-| `unchanged`, `empty` | Nothing: they sent just the letter, or no text at all. |
+| `unchanged`, `empty` | Nothing: they sent just the letter, or no text at all, apart from any `signed` row. |
+| `signed` | With `--sign-offs`, their sign-off, with its paragraphs joined by spaces. |
 | `warning` | A reason to open the original, such as an attachment, a damaged encoding, struck-out words, a copy under another name, a line that may start another message or a label inside a paragraph. |
 
 In the CSV, a campaign's text and counts are in its `letter` row. `___` in a letter marks a place
@@ -75,6 +77,21 @@ the questions is `empty`.
 - The CSV has those counts in a `question` row for each, with the campaign `all`, and a last column,
   `question`. A letter has a row for each run of paragraphs under one question, and only the first has
   its counts.
+
+## Sign-offs
+
+With `--sign-offs`, a *sign-off* is a closing with the name and any address after it, in the same
+paragraph or in the ones that follow. A *closing* begins an unquoted paragraph. It's "Yours sincerely",
+"Yours faithfully", "Yours truly", "Kind regards", "Best regards", "Best wishes", "Regards" or
+"Sincerely", as whole words in any case, with or without a comma.
+
+Names and addresses aren't checked. So a sign-off runs to the end of the text, or to a quoted
+paragraph, a postscript, or one of your questions or labels. If another closing comes first, with ten
+words or more between the name and that, those words aren't in it. NOTES.md has the details.
+
+A sign-off plays no part in finding letters or in who joins them, and isn't compared with the letter.
+It's under no question, and isn't an answer. Its `signed` row comes after the response's other rows,
+and before its warnings. Senders and duplicates are as without the option.
 
 ## Who counts as a sender
 
@@ -137,7 +154,16 @@ site may use one ID for everyone.
   stay under the question before, with no warning.
 - A label inside a paragraph only warns, even at the start of a line. It and the words after it stay
   under the question before.
-- A sign-off falls under the last question, and counts as an answer to it.
+- Without `--sign-offs`, a sign-off falls under the last question, and counts as an answer to it.
+- Other closings, such as "Cheers", and those inside a paragraph, even at the start of a line, are read
+  as they are without `--sign-offs`.
+- Whatever comes before the end of a sign-off is taken for a name or an address, even if it's an
+  afterthought or a whole letter with no closing of its own. So is a "P.S." in the same paragraph as the
+  name, and the rest of a sentence that begins "Sincerely" or "Best wishes". It's all shown, but only in
+  the `signed` row (see the open question in NOTES.md).
+- An address is read as the sender's words if it has ten words or more and is between two closings, in
+  paragraphs of its own. So is a later line of a sign-off that begins a paragraph like a postscript, as
+  in "PS Marsh Ltd".
 - Someone who repeats a question word for word in passing starts that question too.
 - If half or more of the words of a section's HTML are also in its plain version, just the plain
   version is read. Anything that's only in the HTML is then missed, with no warning. Where both are
@@ -177,13 +203,23 @@ proved, and nor is main, which passes each stage's result to the next.
 **Questions**
 - Cutting a paragraph at its questions loses, adds and moves no word. What's taken for a question or a
   label is word for word that question or one of its labels, apart from any ">" in a quoted paragraph.
-- Only those, ignored paragraphs and quoted pieces with only marks are left out. Every other piece is
-  kept under the last question that was taken before it in its copy, or under none if the text started
-  over in HTML since. Those under one question stay in order. That each question and label is found
-  where it should be is only tested, and so are the warnings about labels.
+- Only those, ignored paragraphs and quoted pieces with only marks are left out, and only sign-offs are
+  set apart. Every other piece is kept under the last question that was taken before it in its copy, or
+  under none if the text started over in HTML since. Those under one question stay in order. That each
+  question and label is found where it should be is only tested, and so are the warnings about labels.
 - Taking out the questions changes neither a copy's sender nor what its duplicates are known by.
 - The order of the mailboxes never changes a question's count of senders or responses. That those
   agree with the rows is only tested.
+
+**Sign-offs,** given which paragraphs begin with a closing or a postscript, which is only tested
+- Every closing starts a sign-off, and nothing else does. The last one takes in all that follows it, in
+  any form, up to a quoted paragraph, a postscript, a question or a fresh start in HTML.
+- No sign-off goes past one of those, except that the name below a lone closing may look like a
+  postscript. What happens between two closings is otherwise only tested.
+- A sign-off's words are taken out of its copy before that's grouped or counted as an answer. Those that
+  aren't ignored are kept through merging, and given in a `signed` row under no question.
+- Setting it apart changes neither a copy's sender nor what its duplicates are known by.
+- That the rest of the table is just what it would be if nobody had signed is only tested.
 
 **Senders and duplicates,** given each copy's decoded address, name and ID
 - A copy that gained a Reply-To, by the rule above, is merged with a copy without it. A sender that
@@ -211,7 +247,8 @@ proved, and nor is main, which passes each stage's result to the next.
   the individual ones.
 - A campaign's senders are exactly those of its responses, each counted once.
 
-**A sender's own wording,** where "the letter's" means under the same question, if there are any
+**A sender's own wording,** where "the letter's" means under the same question, if there are any, and
+a response is taken without any sign-off that was set apart
 - Every paragraph of a response is reported whole as the sender's own, unless it's word for word
   the letter's, apart from where paragraphs break. No exact paragraph of the letter's is reported as
   added or edited.
@@ -251,3 +288,5 @@ test/large.py checks every row for 10,000 made-up senders. With 100,000 senders 
 a run took 15 to 25 seconds, depending on the machine, and 1.2 GB of memory.
 test/large_questions.py does the same with 30 questions. With 100,000 senders and 300 MB of mail that
 had no Message-IDs, a run took 12 seconds and 2.2 GB.
+test/large_sign_offs.py compares the table with that of the same mail unsigned. With 100,000 senders
+and 125 MB of mail, a run took 4 seconds and 1.2 GB, with or without questions.
