@@ -180,7 +180,8 @@ site may use one ID for everyone.
 ## What's proved
 
 Each proof covers one stage, for any input on which that stage finishes. Decoding a message isn't
-proved, and nor is main, which passes each stage's result to the next.
+proved, so nothing below covers words that decoding misses, such as those that are only in the HTML.
+Nor is it proved that each stage's result is passed on to the next.
 
 **Splitting a mailbox,** where a line is judged without any byte-order marks before it
 - A line such as `From ann@example.org Mon Jan 4 10:00:00 2027` above a header field always starts a
@@ -211,15 +212,17 @@ proved, and nor is main, which passes each stage's result to the next.
 - The order of the mailboxes never changes a question's count of senders or responses. That those
   agree with the rows is only tested.
 
-**Sign-offs,** given which paragraphs begin with a closing or a postscript, which is only tested
-- Every closing starts a sign-off, and nothing else does. The last one takes in all that follows it, in
-  any form, up to a quoted paragraph, a postscript, a question or a fresh start in HTML.
-- No sign-off goes past one of those, except that the name below a lone closing may look like a
-  postscript. What happens between two closings is otherwise only tested.
-- A sign-off's words are taken out of its copy before that's grouped or counted as an answer. Those that
-  aren't ignored are kept through merging, and given in a `signed` row under no question.
-- Setting it apart changes neither a copy's sender nor what its duplicates are known by.
-- That the rest of the table is just what it would be if nobody had signed is only tested.
+**Sign-offs,** where recognizing a closing, a postscript or a question is only tested
+- Every closing starts a sign-off, and nothing else does.
+- A sign-off never runs on into a quoted paragraph, a postscript, a question, a label or a fresh start
+  in HTML. But a postscript right below a closing with no name is taken for the name.
+- A message's last sign-off takes in everything up to one of those, even the sender's own views. How
+  much an earlier one takes in is only tested.
+- What's taken for a sign-off is left out of grouping and of the counts of answers. Unless it's ignored,
+  it's given in a `signed` row, under no question, even if copies are merged.
+- Sign-offs change neither who sent a message nor which messages are duplicates.
+- It isn't proved that signing never changes your campaign, or never counts as an answer. That's only
+  tested, and it can fail if you close twice or write more below your name (see REVIEWS.md).
 
 **Senders and duplicates,** given each copy's decoded address, name and ID
 - A copy that gained a Reply-To, by the rule above, is merged with a copy without it. A sender that
@@ -249,9 +252,9 @@ proved, and nor is main, which passes each stage's result to the next.
 
 **A sender's own wording,** where "the letter's" means under the same question, if there are any, and
 a response is taken without any sign-off that was set apart
-- Every paragraph of a response is reported whole as the sender's own, unless it's word for word
-  the letter's, apart from where paragraphs break. No exact paragraph of the letter's is reported as
-  added or edited.
+- Every paragraph of a response is reported as the sender's own, unless it's word for word the
+  letter's, apart from where paragraphs break. The CSV has it whole, but the text has just the changes
+  of an edited one. No exact paragraph of the letter's is reported as added or edited.
 - An `added` or `edited` row only has paragraphs that the response has under that row's question.
 - A response is only called unchanged if it has just the letter's words, in the letter's order, under
   each question. A `rearranged` row shows every difference under its question. That a response with
@@ -259,7 +262,8 @@ a response is taken without any sign-off that was set apart
 - An edit shows every word that was added or removed, in its brackets. That it marks no more words
   than it has to is only tested.
 - A paragraph of the letter that a response lacks is named as omitted or is part of an edit, unless
-  only its breaks moved. Every warning is reported.
+  only its breaks moved. That nobody wrongly gets an `omitted` or `empty` row is only tested.
+- Every warning is reported.
 
 **The table**
 - The CSV reads back as a header, a row for each question, one for each run of a letter's paragraphs,
