@@ -90,3 +90,91 @@ With or without it:
 - `From noon Mon Jan 4 12:00 2027\nSubject: road closed` in a body splits the message. `From root Mon
   Jan 4 10:00:00 2027\nTo: a@b` doesn't start one, so its words go to the sender above. Nor does `From
   bob at example.org …`, though that warns.
+
+## 2027-01-08, a second review, at 91cae6d
+
+Five more bugs, of which the first loses words. The code is as in the review above, so its four still
+stand. LETTER, ` / ` and `\n` mean the same here. I left sign-offs aside, and ran the built program on:
+- Copies that differ, named lists together with Reply-To, and odd From fields and dates.
+- Two letters with their paragraph breaks at every choice of sentence ends, and double-spaced mail.
+- Campaigns that share an opening or a footer, ties, and letters with personal details or stories.
+- Nested MIME, formulas in the CSV, a link, a folder, an empty file, a full disk, and its own output.
+- 1,500 drawn consultations with known letters, in which people added, edited, moved and repeated
+  paragraphs. Each letter's paragraphs and count were right, and nobody's own words were lost.
+- Large input: 50,000 names or copies with one Message-ID, 60,000 individual responses, a letter of
+  30,000 words, and 5,000 senders who each edit 30 answers. The last was slowest, at 22 s.
+
+### Bugs, worst first
+
+**1. A repeated paragraph is lost if a copy that was cut short is read first.**
+- Input, with no options: `cut.mbox full.mbox`. full.mbox has Ann's `Do you support the bypass? / No. /
+  Do you support a toll? / No. / Do you support more trains? / Yes.`, with a Message-ID. cut.mbox is
+  the same file, cut after the first `No.`
+- Right: all six paragraphs, as `full.mbox cut.mbox` gives. SPEC.md says that no sender's own wording is
+  discarded, and NOTES.md says "If copies differ, all their paragraphs are kept". README.md lists
+  "Merging keeps every copy's paragraphs" as proved.
+- Seen: five rows. Her `No.` to the toll is gone, so the table reads `Do you support a toll? / Do you
+  support more trains? / Yes.` The only warning is "Its copies differ, so the paragraphs of them all
+  are used".
+
+**2. A named list can still make one person count as two or three, and so make a campaign.**
+- Input A, with `--list-address list@ministry.example`: Bob sends LETTER. Ann sends it twice, with two
+  Message-IDs, each from `ann@example.org` with `Reply-To: home@example.org`. Her first message also
+  comes through the list, which keeps From and replaces Reply-To with its own address.
+- Input B, with both lists named: one message of LETTER comes directly from `Ann Lee <ann@example.org>`,
+  and also as `"Ann Lee" (via roads Mailing List) <roads@ministry.example>` and the same for `rail`.
+  Both lists put `ann@example.org` in Reply-To, and keep the Message-ID.
+- Right: no campaign. A has 2 senders, as it does without the list's copy. B has 1, as it does with
+  `Ann Lee via roads`. NOTES.md's rule 9 says "My message counts once, and I count once, whichever of
+  the named lists it came through", and every copy here has her address, as that rule asks. Both cases
+  follow README.md's detailed rules for senders, so those rules break rule 9. No limit admits either.
+- Seen: a campaign of 3 senders in each, with no warning. In B it's made of a single message.
+
+**3. Someone who only moves a paragraph break is said to have cut, added or omitted words.**
+- Input, with no options: three people send LETTER with `The otters would die. Our homes would flood.`
+  as a middle paragraph. Ann sends the same words in the same order, with her only break after `die.`
+- Right: `unchanged`. NOTES.md says "Moving the letter's paragraph breaks isn't reported".
+- Seen: `omitted  paragraph 2`, and two `edited` rows that give `{+The otters would die.+}` and
+  `{+Our homes would flood.+}` as her own. For one letter of six paragraphs, 64 of the 128 ways to put
+  breaks between its greeting and sentences gave false rows.
+- Also: if the letter has `Save the marsh.` as a paragraph after each of LETTER's two, and a sender
+  joins the first of those to the paragraph above, they get `edited  … {+Save the marsh.+}`, and a
+  `rearranged` row that's just `…`.
+
+**4. Strangers' mail hides a campaign, if they have the same footer as one of its senders.**
+- Input, with no options: Ann, Bob and Cy send LETTER, and Ann's ends with ` / FOOTER`. Two others send
+  `Build it. / FOOTER` and `Try a tunnel. / FOOTER`. FOOTER is "This email and any files sent with it
+  are confidential and meant only for the person to whom they are addressed."
+- Right: a campaign of 3, as there is without those two. Three people sent the letter word for word,
+  and README.md says that three make a campaign. This follows NOTES.md's rule for similar responses,
+  but the limit on footers only says that they can make or join campaigns.
+- Seen: no campaign, 5 individual responses, and no warning.
+
+**5. Different addresses count as one sender, if their names match up to an unquoted semicolon.**
+- Input, with no options: LETTER from `Lee; Ann <ann@a.example>`, `Lee; Bob <bob@b.example>` and
+  `Lee; Cy <cy@c.example>`. That's malformed, but a web form that doesn't quote names may send it.
+- Right: a campaign of 3, as there is with an unquoted comma. README.md says "A sender is a From
+  address", and NOTES.md takes all of a From field that can't be parsed for the name.
+- Seen: no campaign, and 1 sender with 3 individual responses, with no warning.
+
+### More gaps that could hurt, for the owner to decide
+
+I saw each of these, and none gives a warning. These follow rules in README.md or NOTES.md:
+- **Opposed campaigns can be counted as one.** 45 people send a stock opening of 37 words with LETTER,
+  and 45 send it with a letter for the road. If 50 more send only the opening, there's one campaign of
+  140. With nobody sending the opening alone, the two letters are two campaigns.
+- **A large campaign can be missed.** 100 people send LETTER as one paragraph, and 95 add 40 words of
+  their own: all are individual responses. So are 50 who send a one-sentence letter in which their town
+  and street leave no ten words in a row.
+- **A question's number counts as an answer.** With `--questions`, `1. Do you support the bypass? /
+  2. What else should we consider? / Trains.` answers question 1 with `2.`, and counts toward it.
+- A name after the address, as in `Save the Marsh <action@marsh.example> (Ann Lee)`, isn't read. Three
+  such people are one sender. If the site uses one Message-ID, two of their names are nowhere in the table.
+- An invisible character changes a word. A zero-width space gives an `edited` or `added` row with nothing
+  to see. U+FEFF before a quoted question hides it, so the answer below it isn't counted.
+
+Neither file mentions these:
+- In a message that's only HTML, a link's address and an image's `alt` text are dropped, so "My evidence
+  is here." has no evidence. `10<sup>6</sup>` reads `106`, and a ticked "Yes" box beside "No" reads `Yes No`.
+- Of two plain parts in one `multipart/alternative`, such as English and Welsh, only the last is read.
+  Text below the last MIME boundary isn't read either.
