@@ -1517,3 +1517,89 @@ test "signing changes nothing in the table but the signed rows" (seed: u64, has_
       == expected.map((id, texts) => (copy id, texts.join(" "))).sorted()
   })
 }
+
+test "views below a sign-off are the sender's own, and so is a letter below a cover note"
+    with scenarios {
+  letter: List<Text> = ["Dear Minister,", marsh, trains]
+  input = replies([
+    letter + ["Yours sincerely,\nAnn Lee, Head of Planning and Transport."],
+    letter + ["Regards, Bob", "Actually I support the bypass."],
+    letter + ["Kind regards,\nCy", "Sent from my iPhone"],
+    ["Kind regards,\nDee"] + letter,
+    ["Best wishes for the new year."] + letter,
+    letter + ["Yours sincerely,\nFlo\nP.S. My farm floods each winter."],
+  ])
+  with_tool(() => {
+    expect signed_rows(input) == [
+      "1|letter|{letter.join("\n\n")}",
+      "1|unchanged|Ann",
+      "1|signed|Yours sincerely, Ann Lee, Head of Planning and Transport.|Ann",
+      "1|added|Actually I support the bypass.|Bob",
+      "1|signed|Regards, Bob|Bob",
+      "1|unchanged|Cy",
+      "1|signed|Kind regards, Cy Sent from my iPhone|Cy",
+      "1|unchanged|Dee",
+      "1|signed|Kind regards, Dee|Dee",
+      "1|added|Best wishes for the new year.|Ed",
+      "1|added|Yours sincerely, Flo P.S. My farm floods each winter.|Flo",
+    ]
+  })
+}
+
+test "prose near a closing is an answer, and an address above a signed footer isn't"
+    with scenarios {
+  footer: List<Text> = [
+    "CAUTION: This email came from outside the ministry. Do not click links or open attachments.",
+    "Regards, IT Helpdesk",
+  ]
+  letter: List<Text> = [marsh, trains, "Q1. No."]
+  input = replies([
+    ["My response is below.", "Kind regards,\nAnn"] + letter + ["Yours sincerely,\nAnn"],
+    letter + ["Yours sincerely,\nBob"],
+    letter + ["Yours sincerely,\nCy"],
+    ["Q1. Yes.", "Q2.", "Kind regards,", "Dee Cole", "1 High Street"] + footer,
+    ["Q1.", "Sincerely hope you drop it."],
+  ])
+  with_tool(() => {
+    scenarios.write_file("i.txt", footer.join("\n\n"))
+    expect sorted_rows("--sign-offs --ignore i.txt", input, "{on_route}\n\n{on_survey}") == [
+      "all|5|5|question|{on_route}|1",
+      "all|0|0|question|{on_survey}|2",
+      "1|3|3|letter|{marsh}\n\n{trains}",
+      "1|letter|No.|1",
+      "1|added|My response is below.|a.mbox:1",
+      "1|signed|Kind regards, Ann Yours sincerely, Ann|a.mbox:1",
+      "1|unchanged|a.mbox:21",
+      "1|signed|Yours sincerely, Bob|a.mbox:21",
+      "1|unchanged|a.mbox:36",
+      "1|signed|Yours sincerely, Cy|a.mbox:36",
+      "individual|added|Yes.|a.mbox:51|1",
+      "individual|signed|Kind regards, Dee Cole 1 High Street|a.mbox:51",
+      "individual|added|Sincerely hope you drop it.|a.mbox:71|1",
+    ]
+  })
+}
+
+test "a long address between two closings is signed, and ten lower-case words aren't"
+    with scenarios {
+  sent = [("Ann", "No."), ("Bob", "Build it."), ("Cy", "Too dear.")]
+  floods = "my farm floods every winter and nobody ever listens anyway"
+  input = replies(
+    sent.map(((name, text)) => [text, "Kind regards,", name, office, "Regards,", name])
+      + [["Stop.", "Regards, Dee", floods], ["Best wishes, Ed", "Chair of the Eastwick Society."]]
+  )
+  with_tool(() => {
+    expect signed_rows(input)
+      == sent.flat_map(((name, text)) => [
+        "individual|added|{text}|{name}",
+        "individual|signed|Kind regards, {name} {office} Regards, {name}|{name}",
+      ])
+        + [
+          "individual|added|Stop.|Dee",
+          "individual|added|{floods}|Dee",
+          "individual|signed|Regards, Dee|Dee",
+          "individual|empty|Ed",
+          "individual|signed|Best wishes, Ed Chair of the Eastwick Society.|Ed",
+        ]
+  })
+}
