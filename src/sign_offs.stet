@@ -13,6 +13,10 @@ const closings: List<Text> = [
 const postscripts: List<Text> = ["PS", "P.S", "P. S", "PPS", "P.P.S", "P. P. S", "Postscript"]
 const punctuation = ascii_set(".,:-")
 
+// How many lower-case words make prose. Names and addresses have a few, such as "of" and "and".
+const min_prose_words = 10
+const min_sentence_words = 3  // if it ends as a sentence does
+
 // Returns the rest of the text, if it begins with the phrase in any case.
 fn after(text: [u8], phrase: [u8]) -> [u8]? {
   if text.first_items(phrase.size).equals_no_case_ascii(phrase) {
@@ -22,11 +26,10 @@ fn after(text: [u8], phrase: [u8]) -> [u8]? {
   }
 }
 
-// Returns what follows the closing and any comma, if the paragraph begins with one.
-fn after_closing(paragraph: Paragraph) -> [u8]? {
-  if paragraph.is_quoted { return none }
+// Returns what follows the closing and any comma, if the text begins with one.
+fn after_closing(text: [u8]) -> [u8]? {
   for closing in closings {
-    tail = after(paragraph.text, closing) else continue
+    tail = after(text, closing) else continue
     name = tail.strip_prefix(",") else tail
     if name is [] | [' ', ..] { return name }
   }
@@ -34,7 +37,9 @@ fn after_closing(paragraph: Paragraph) -> [u8]? {
   none
 }
 
-fn has_closing(paragraph: Paragraph) -> Bool { after_closing(paragraph) is not none }
+fn has_closing(paragraph: Paragraph) -> Bool {
+  not paragraph.is_quoted and after_closing(paragraph.text) is not none
+}
 
 fn is_postscript(paragraph: Paragraph) -> Bool {
   postscripts.any(mark => {
@@ -43,7 +48,19 @@ fn is_postscript(paragraph: Paragraph) -> Bool {
   })
 }
 
+fn is_prose(text: [u8]) -> Bool {
+  if text.words().first() == "Dear" { return true }
+  lower_case = (after_closing(text) else text).words().list().count(word => word[0] is 'a'..='z')
+  is_sentence = text is [.., '.' | '!' | '?']
+  lower_case >= if is_sentence { min_sentence_words } else { min_prose_words }
+}
+
 fn lead_in(paragraph: Paragraph, asked: Questions?) -> Text? { (try asked).lead_in(paragraph) }
+
+// Returns the words that a sign-off may have, which are those before any question or label.
+fn opening(paragraph: Paragraph, asked: Questions?) -> Text {
+  lead_in(paragraph, asked) else paragraph.text
+}
 
 // Whether there's a paragraph here that a sign-off may run on into, from the one before.
 fn runs_on(sent: Response, at: Size, asked: Questions?) -> Bool {
@@ -63,7 +80,7 @@ fn runs_on(sent: Response, at: Size, asked: Questions?) -> Bool {
 spec fn may_follow(sent: Response, at: Size, asked: Questions?) -> Bool {
   runs_on(sent, at, asked)
     and (not is_postscript(sent.paragraphs[at])
-      or after_closing(sent.paragraphs[at - 1]) is some([]))
+      or after_closing(sent.paragraphs[at - 1].text) is some([]))
 }
 
 spec fn is_last_closing(sent: Response, start: Int) -> Bool {
@@ -79,7 +96,7 @@ fn end_of(sent: Response, start: Size, asked: Questions?) -> Size {
   }
 
   // The name is below a closing that stands alone, even if it's "P.S. Jones".
-  is_alone = after_closing(sent.paragraphs[start]) is some([])
+  is_alone = after_closing(sent.paragraphs[start].text) is some([])
   name_end = start + if is_alone and runs_on(sent, start + 1, asked) { 2 } else { 1 }
   var end = name_end, word_count = 0
   while runs_on(sent, end, asked) and not is_postscript(sent.paragraphs[end]) {
@@ -107,6 +124,11 @@ spec fn has_only_sign_offs(signed: Set<Size>, sent: Response, asked: Questions?)
 // Returns the positions of the paragraphs that hold a copy's sign-offs. If one has a question or a
 // label, only the words before that are signed. Takes the copy as it was decoded.
 pub fn find(sent: Response, asked: Questions? = none) -> Set<Size> {
+  // Nobody's prose is taken for a sign-off.
+  claim every at, paragraph in sent.paragraphs {
+    if result.has(at) { not is_prose(opening(paragraph, asked)) }
+  }
+
   // Every closing starts a sign-off, and nothing else does.
   claim every at, paragraph in sent.paragraphs {
     if has_closing(paragraph) { result.has(at) }
@@ -150,17 +172,19 @@ pub fn texts(
 ) -> List<Text> {
   claim every at, paragraph in paragraphs {
     if signed.has(at) and not ignored.has(paragraph.text) {
-      spec words = lead_in(paragraph, asked) else paragraph.text
+      spec words = opening(paragraph, asked)
       words.is_empty() or result.has(words)
     }
   }
 
-  claim if signed.is_empty() { result.is_empty() }
+  claim every text in result {
+    any at, paragraph in paragraphs { signed.has(at) and text == opening(paragraph, asked) }
+  }
 
   var found = List<Text>()
   for at, paragraph in paragraphs {
     if not signed.has(at) or ignored.has(paragraph.text) { continue }
-    text = lead_in(paragraph, asked) else paragraph.text
+    text = opening(paragraph, asked)
     if not text.is_empty() { found.push(text) }
   }
 

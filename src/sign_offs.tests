@@ -75,3 +75,42 @@ test "ten words between two closings are in neither sign-off" {
     == [0, 1, 4, 5]
   expect found_in(["Best wishes,", "Yours sincerely,", "P.S. Jones", marsh]) == [0, 1, 2, 3]
 }
+
+// What a paragraph is to a sign-off.
+type Role = closing | detail | prose
+
+table Line         | role: Role | text: Str {
+  alone            | :closing   | "Kind regards,"
+  with_name        | :closing   | "Yours sincerely, Ann of the Mill."
+  with_nine        | :closing   | "Best wishes {filler("word", 9)}"
+  name             | :detail    | "Ann Lee"
+  title            | :detail    | "Chair of the Eastwick Society."
+  long_address     | :detail    | "{filler("Street", 30)}."
+  nine_words       | :detail    | "My {filler("word", 9)}"
+  other_letters    | :detail    | "Rue élan 4th (the) über van der Meer."
+  like_a_greeting  | :detail    | "Dearing House, Dear Lane"
+  greeting         | :prose     | "Dear Minister,"
+  statement        | :prose     | "I support the bypass."
+  exclamation      | :prose     | "Please save a zoo!"
+  query            | :prose     | "Why not a tunnel?"
+  ten_words        | :prose     | "{filler("word", 10)}"
+  wishes           | :prose     | "Best wishes for the year."
+  closing_with_ten | :prose     | "Regards, Ann {filler("word", 10)}"
+}
+
+test "a sign-off has all from its closing to the next prose, and no prose" (lines: List<Line>) {
+  var expected = List<Size>(), is_open = false
+  for at, line in lines {
+    is_open = line.role == :closing or (is_open and line.role == :detail)
+    if is_open { expected.push(at) }
+  }
+
+  expect found_in(lines.map(line => "{line.text}")) == expected
+}
+
+test "only the words before a question or a label are judged" {
+  line = each(Line.all)
+  rest = each("Q1. Do you agree?", "Do you agree? No, I do not agree at all.")
+  sent = sent_by("ann", "Regards, Ann\n\n{line.text} {rest}")
+  expect find(sent, Questions.parse("Do you agree?")).has(1) == (line.role != :prose)
+}
