@@ -1,13 +1,7 @@
 # Notes
 
 ## Open questions
-- **Where should a sign-off end, if more text follows with nothing to mark it?** Names and addresses
-  aren't checked, so that text can't be told from an address. A sign-off ends where something else
-  clearly begins (see "Sign-offs" below). But an afterthought with no "P.S.", or a letter that's pasted
-  below a signature and has no closing of its own, is in the `signed` row. So is the rest of an unsigned
-  response after "Best wishes for the new year." It's shown in full, but isn't an addition or an answer,
-  and its sender may be `empty`, or miss their campaign. A warning on long sign-offs would point these
-  out, if you can say how long is too long.
+None.
 
 ## Rules that must always hold
 1. None of my own wording is discarded as boilerplate, even if I changed just one word.
@@ -31,6 +25,7 @@
 15. With `--questions`, short answers never put me in a campaign.
 16. With `--sign-offs`, my sign-off never changes which campaign I'm in.
 17. With `--sign-offs`, my sign-off never counts as an answer to a question.
+18. My prose is never shown as a sign-off.
 
 ## Other rules
 ### Mail
@@ -97,15 +92,15 @@
 ### Sign-offs
 - A closing is at a paragraph's start as it was sent, so "Q2. Regards, Ann" has none. Nor do "Regards."
   and "Regards,Ann", since words end at white space.
-- A sign-off ends at a quoted paragraph, a question or a label that's found, a postscript, or where a
-  section starts over in HTML. What follows is read as if the sign-off weren't there.
+- A sign-off ends at prose, a quoted paragraph, a question or a label that's found, a postscript, or
+  where a section starts over in HTML. What follows is read as if the sign-off weren't there.
+- The "Dear" that makes prose is exactly that word, so "DEAR", "dear" and "Dear," don't.
 - A postscript is a paragraph that begins with "PS", "PPS" or "Postscript", in any case, and with or
-  without periods. But the paragraph after a closing that stands alone is the name, even "P.S. Jones".
-- If there are ten words or more between one closing's name and the next closing, they're in neither
-  sign-off, since they may be a letter below a cover note.
+  without periods. But the paragraph after a closing that stands alone is the name, even "P.S. Jones",
+  unless it's prose.
 - A response has one `signed` row, even if it has several sign-offs, or its copies' sign-offs differ.
 - `--ignore` removes a sign-off's paragraphs too, but only once sign-offs have been found. So an ignored
-  closing still starts one.
+  closing still starts one, and ignored prose still ends one.
 
 ### Campaigns
 - A letter is the wording that over half of a group of similar responses share, with one vote for

@@ -85,9 +85,14 @@ paragraph or in the ones that follow. A *closing* begins an unquoted paragraph. 
 "Yours faithfully", "Yours truly", "Kind regards", "Best regards", "Best wishes", "Regards" or
 "Sincerely", as whole words in any case, with or without a comma.
 
-Names and addresses aren't checked. So a sign-off runs to the end of the text, or to a quoted
-paragraph, a postscript, or one of your questions or labels. If another closing comes first, with ten
-words or more between the name and that, those words aren't in it. NOTES.md has the details.
+*Prose* starts no sign-off, and ends any above it. A paragraph is prose if:
+- its first word is "Dear", or
+- after any closing, ten or more of its words begin with a letter from a to z, in lower case, or
+- three or more do, and it ends in ".", "!" or "?".
+
+Only its words before any question or label are judged. Anything else may be a name or an address. So
+a sign-off runs to the end of the text, or to prose, a quoted paragraph, a postscript, or one of your
+questions or labels. NOTES.md has the details.
 
 A sign-off plays no part in finding letters or in who joins them, and isn't compared with the letter.
 It's under no question, and isn't an answer. Its `signed` row comes after the response's other rows,
@@ -157,13 +162,16 @@ site may use one ID for everyone.
 - Without `--sign-offs`, a sign-off falls under the last question, and counts as an answer to it.
 - Other closings, such as "Cheers", and those inside a paragraph, even at the start of a line, are read
   as they are without `--sign-offs`.
-- Whatever comes before the end of a sign-off is taken for a name or an address, even if it's an
-  afterthought or a whole letter with no closing of its own. So is a "P.S." in the same paragraph as the
-  name, and the rest of a sentence that begins "Sincerely" or "Best wishes". It's all shown, but only in
-  the `signed` row (see the open question in NOTES.md).
-- An address is read as the sender's words if it has ten words or more and is between two closings, in
-  paragraphs of its own. So is a later line of a sign-off that begins a paragraph like a postscript, as
-  in "PS Marsh Ltd".
+- Below a closing, whatever isn't prose is taken for a name or an address, and only shown in the
+  `signed` row. That includes a short view such as "No." or "I support it.", one in capitals or in
+  another alphabet, and one of under ten lower-case words that ends in a quotation mark or in nothing.
+  A letter below a cover note loses any such heading or greeting, as in "To the Minister".
+- So is a postscript that isn't prose, if it's in the same paragraph as the name, is right below a
+  closing with no name, or begins like "P.S.—I" or "PS:I".
+- A name or an address that reads as prose is the sender's own words, as is all that follows it, and
+  can count as an answer or toward a campaign. "Chair of the friends of Eastwick." does. So does a
+  closing with prose in its own paragraph, such as a postscript or a disclaimer, and a later line of a
+  sign-off that begins like a postscript, as in "PS Marsh Ltd".
 - Someone who repeats a question word for word in passing starts that question too.
 - If half or more of the words of a section's HTML are also in its plain version, just the plain
   version is read. Anything that's only in the HTML is then missed, with no warning. Where both are
@@ -212,17 +220,17 @@ Nor is it proved that each stage's result is passed on to the next.
 - The order of the mailboxes never changes a question's count of senders or responses. That those
   agree with the rows is only tested.
 
-**Sign-offs,** where recognizing a closing, a postscript or a question is only tested
-- Every closing starts a sign-off, and nothing else does.
-- A sign-off never runs on into a quoted paragraph, a postscript, a question, a label or a fresh start
-  in HTML. But a postscript right below a closing with no name is taken for the name.
-- A message's last sign-off takes in everything up to one of those, even the sender's own views. How
-  much an earlier one takes in is only tested.
+**Sign-offs,** where recognizing a closing, prose, a postscript or a question is only tested
+- Prose is never taken for a sign-off.
+- Every other closing starts a sign-off, and nothing else does.
+- A sign-off takes in everything up to prose, a quoted paragraph, a postscript, a question, a label or
+  a fresh start in HTML, and never runs on into one. But a postscript right below a closing with no name
+  is taken for the name, unless it's prose.
 - What's taken for a sign-off is left out of grouping and of the counts of answers. Unless it's ignored,
   it's given in a `signed` row, under no question, even if copies are merged.
 - Sign-offs change neither who sent a message nor which messages are duplicates.
 - It isn't proved that signing never changes your campaign, or never counts as an answer. That's only
-  tested, and it can fail if you close twice or write more below your name (see REVIEWS.md).
+  tested, and it can fail if your name or address reads as prose (see the limits).
 
 **Senders and duplicates,** given each copy's decoded address, name and ID
 - A copy that gained a Reply-To, by the rule above, is merged with a copy without it. A sender that

@@ -1474,10 +1474,12 @@ test "signing a cover note doesn't take the letter below it out of its campaign"
 }
 
 // Returns a sign-off whose address may be long, may be shared, and may even be a letter's
-// paragraph.
+// paragraph. One of ten words or more is in capitals, or it would be prose.
 fn drawn_sign_off(edit rng: random.Rng) -> List<Text> {
   closing = ["Regards", "yours truly,", "Sincerely, Ann"][rng.below(3)]
-  List.filled(1, "{closing}") + stock_answer(edit rng) + List.filled(rng.below(2), "{office}")
+  address = stock_answer(edit rng)
+    .map(text => if length_of([text]) < 10 { text } else { text.upper_ascii() })
+  List.filled(1, "{closing}") + address + List.filled(rng.below(2), "{office}")
 }
 
 // Returns the CSV's cells, less the sources, since a sign-off moves the lines below it.

@@ -1,6 +1,5 @@
 // Finds sign-offs. Each is a closing, such as "Kind regards", with the name and any address after
-// it. Those come in every form, so a sign-off only ends where something else clearly begins.
-import ./letter { min_letter_words }
+// it. Those come in every form, so a sign-off only ends where prose or something else begins.
 import ./prose { Paragraph }
 import ./questions { Questions }
 import ./response { Response }
@@ -83,44 +82,6 @@ spec fn may_follow(sent: Response, at: Size, asked: Questions?) -> Bool {
       or after_closing(sent.paragraphs[at - 1].text) is some([]))
 }
 
-spec fn is_last_closing(sent: Response, start: Int) -> Bool {
-  every at, paragraph in sent.paragraphs { at <= start or not has_closing(paragraph) }
-}
-
-// Returns where the paragraphs that belong to this closing end.
-fn end_of(sent: Response, start: Size, asked: Questions?) -> Size {
-  claim result > start
-  claim every at in start + 1..result { may_follow(sent, at, asked) }
-  claim if is_last_closing(sent, start) {
-    not runs_on(sent, result, asked) or is_postscript(sent.paragraphs[result])
-  }
-
-  // The name is below a closing that stands alone, even if it's "P.S. Jones".
-  is_alone = after_closing(sent.paragraphs[start].text) is some([])
-  name_end = start + if is_alone and runs_on(sent, start + 1, asked) { 2 } else { 1 }
-  var end = name_end, word_count = 0
-  while runs_on(sent, end, asked) and not is_postscript(sent.paragraphs[end]) {
-    // Text that has a closing of its own may be a letter, below a cover note.
-    if has_closing(sent.paragraphs[end]) {
-      return if word_count >= min_letter_words { name_end } else { end }
-    }
-
-    word_count += sent.paragraphs[end].text.words().count()
-    end += 1
-  }
-
-  end
-}
-
-spec fn has_only_sign_offs(signed: Set<Size>, sent: Response, asked: Questions?) -> Bool {
-  every at in signed {
-    sent.paragraphs.get(at) is some(paragraph)
-      and not paragraph.is_quoted
-      and (has_closing(paragraph)
-        or (at > 0 and signed.has(at - 1) and may_follow(sent, at, asked)))
-  }
-}
-
 // Returns the positions of the paragraphs that hold a copy's sign-offs. If one has a question or a
 // label, only the words before that are signed. Takes the copy as it was decoded.
 pub fn find(sent: Response, asked: Questions? = none) -> Set<Size> {
@@ -129,35 +90,36 @@ pub fn find(sent: Response, asked: Questions? = none) -> Set<Size> {
     if result.has(at) { not is_prose(opening(paragraph, asked)) }
   }
 
-  // Every closing starts a sign-off, and nothing else does.
+  // Every other closing starts a sign-off, which takes in any name and address that follow.
   claim every at, paragraph in sent.paragraphs {
-    if has_closing(paragraph) { result.has(at) }
+    if has_closing(paragraph) or (at > 0 and result.has(at - 1) and may_follow(sent, at, asked)) {
+      result.has(at) or is_prose(opening(paragraph, asked))
+    }
   }
 
-  claim has_only_sign_offs(result, sent, asked)
+  // Nothing else is signed.
+  claim every at in result {
+    sent.paragraphs.get(at) is some(paragraph)
+      and not paragraph.is_quoted
+      and (has_closing(paragraph)
+        or (at > 0 and result.has(at - 1) and may_follow(sent, at, asked)))
+  }
+
   claim every at in result {
     any start, paragraph in sent.paragraphs { start <= at and has_closing(paragraph) }
   }
 
-  // Whatever its name and address are, the last one only ends where something else begins.
-  claim every start, paragraph in sent.paragraphs {
-    if has_closing(paragraph) and is_last_closing(sent, start) {
-      every at in start..sent.paragraphs.size {
-        result.has(at) or any stop in start + 1..at + 1 {
-          not runs_on(sent, stop, asked) or is_postscript(sent.paragraphs[stop])
-        }
-      }
-    }
-  }
-
   var signed = Set<Size>()
-  for start, paragraph in sent.paragraphs {
-    if not has_closing(paragraph) { continue }
-    for at in start..end_of(sent, start, asked) {
-      invariant has_only_sign_offs(signed, sent, asked) and (at == start or signed.has(at - 1))
+  for at, paragraph in sent.paragraphs {
+    if not has_closing(paragraph) {
+      if at == 0 or not signed.has(at - 1) or not runs_on(sent, at, asked) { continue }
 
-      signed.add(at)
+      // The name is below a closing that stands alone, even if it's "P.S. Jones".
+      is_name = after_closing(sent.paragraphs[at - 1].text) is some([])
+      if is_postscript(paragraph) and not is_name { continue }
     }
+
+    if not is_prose(opening(paragraph, asked)) { signed.add(at) }
   }
 
   signed
@@ -207,12 +169,17 @@ pub fn rest(paragraphs: [Paragraph], signed: Set<Size>, ignored: [Text]) -> List
   found
 }
 
-// If someone signs once, at the end, just the paragraphs above their closing are left unsigned.
+// If someone signs once, with no prose below, just the paragraphs above their closing are left
+// unsigned.
 pub proof fn signing_leaves_the_text_above(sent: Response, start: Size, asked: Questions?) {
   require start < sent.paragraphs.size
   require every at, paragraph in sent.paragraphs { has_closing(paragraph) == (at == start) }
   require every at in start + 1..sent.paragraphs.size {
     runs_on(sent, at, asked) and not is_postscript(sent.paragraphs[at])
+  }
+
+  require every at in start..sent.paragraphs.size {
+    not is_prose(opening(sent.paragraphs[at], asked))
   }
 
   claim every at in 0..sent.paragraphs.size { find(sent, asked).has(at) == (at >= start) }

@@ -33,15 +33,15 @@ test "nothing else does" {
   expect found_in([text, "Eastwick"]).is_empty()
 }
 
-test "a name and an address may have any form" (name: Text, address: List<Text>) {
-  sent = sent_by("ann", "{marsh}\n\nRegards, {name.replace(">", "")}")
-  lines = address.map(line => Paragraph { text: "1 {line}" })
+test "a name and an address may have any form but that of prose" (name: Text, address: List<Text>) {
+  sent = sent_by("ann", "{marsh}\n\nRegards, {name.replace(">", "").upper_ascii()}")
+  lines = address.map(line => Paragraph { text: "1 {line.upper_ascii()}" })
   whole = Response {
     ..sent,
     paragraphs: sent.paragraphs[..2] + lines + [Paragraph { text: marsh }],
   }
 
-  expect find(whole).keys() == List.filled_by(address.size + 2, at => at + 1)
+  expect find(whole).keys() == List.filled_by(address.size + 1, at => at + 1)
 }
 
 test "a sign-off ends at a quoted paragraph" {
@@ -67,13 +67,13 @@ test "a name or an address may look like one" {
     == [0, 1]
 }
 
-test "ten words between two closings are in neither sign-off" {
+test "only prose between two closings is in neither sign-off" {
   between = filler("word", 8)
-  expect found_in(["Regards,", "Ann Lee", "Eastwick", between, "Regards, Bob", marsh])
+  expect found_in(["Regards,", "Ann Lee", "Eastwick", between, between, "Regards, Bob", marsh])
     == [0, 1, 2, 3, 4, 5]
   expect found_in(["Regards,", "Ann Lee", "Dear Minister,", between, "Regards, Bob", marsh])
-    == [0, 1, 4, 5]
-  expect found_in(["Best wishes,", "Yours sincerely,", "P.S. Jones", marsh]) == [0, 1, 2, 3]
+    == [0, 1, 4]
+  expect found_in(["Best wishes,", "Yours sincerely,", "P.S. Jones", marsh]) == [0, 1, 2]
 }
 
 // What a paragraph is to a sign-off.

@@ -33,13 +33,13 @@ def rows_of(mailbox, options):
 
 
 letters = [answers() for _ in range(20)]
-offices = [sentence() for _ in range(20)]
+offices = [sentence().title() for _ in range(20)]
 expected = {}
 with open("signed.mbox", "w") as signed, open("unsigned.mbox", "w") as unsigned:
     for person in range(SENDERS):
         sender = f"person{person}@example.org"
         body = rng.choice(letters) if person % 4 else answers()
-        below = rng.choice([[], [], [f"P.S. {sentence()}"], ["> Tell us what you think."]])
+        below = rng.choice([[], [sentence()], [f"P.S. {sentence()}"], ["> Tell us what you think."]])
         lines = [rng.choice(CLOSINGS), f"Person {person}"] + rng.sample(offices, rng.randint(0, 1))
         expected[sender] = " ".join(lines)
         sign_off = [rng.choice(["\n", "\n\n"]).join(lines)]
