@@ -1605,3 +1605,20 @@ test "a long address between two closings is signed, and ten lower-case words ar
         ]
   })
 }
+
+test "a repeated answer is kept, even if a copy that was cut short is read first" with scenarios {
+  whole: List<Text> = [on_route, "No.", on_lorries, "No.", on_survey, "It is thin."]
+  (cut_short, full) = (mail("ann", 1, whole[..2]), mail("ann", 1, whole))
+  with_tool(() => {
+    expect sheet_of("-", each(cut_short + full, full + cut_short)).map(row => row.text)
+      == whole + [copies_differ]
+  })
+}
+
+test "so is a repeated paragraph of a sign-off" with scenarios {
+  whole: List<Text> = ["Regards,", "Ann", marsh, "Sincerely,", "Ann"]
+  with_tool(() => {
+    expect signed_rows(mail("ann", 1, whole[..3]) + mail("ann", 1, whole))[1]
+      == "individual|signed|Regards, Ann Sincerely, Ann|ann"
+  })
+}
