@@ -24,18 +24,25 @@ fn add_missing<T: Key + Copy + Owned>(edit kept: List<T>, others: [T]) {
   kept += others.filter(item => not known.has(item))
 }
 
+// Whether each item is kept at least as often as it was sent.
+spec fn has_each_use<T: Exact>(kept: [T], sent: [T]) -> Bool {
+  every item in sent { kept.count_of(item) >= sent.count_of(item) }
+}
+
 spec fn has_all_of(kept: Response, sent: Response) -> Bool {
-  (every paragraph in sent.paragraphs { kept.paragraphs.has(paragraph) })
-    and (every text in sent.sign_off { kept.sign_off.has(text) })
+  has_each_use(kept.paragraphs, sent.paragraphs)
+    and has_each_use(kept.sign_off, sent.sign_off)
     and (every warning in sent.warnings { kept.warnings.has(warning) })
     and every source in sent.sources { kept.sources.has(source) }
 }
 
-// Whether each paragraph was in one of the copies, and under the same question there.
+// Whether each paragraph was in one of the copies just as often, and under the same question there.
 spec fn has_only_paragraphs_of(kept: Response, copies: [Response]) -> Bool {
   opaque
   every paragraph in kept.paragraphs {
-    any sent in copies { sent.paragraphs.has(paragraph) }
+    any sent in copies {
+      sent.paragraphs.count_of(paragraph) == kept.paragraphs.count_of(paragraph)
+    }
   }
 }
 
@@ -57,8 +64,9 @@ spec fn times_cited(responses: [Response], source: Text) -> Int {
 fn merge(edit kept: Response, other: Response) {
   claim has_all_of(kept, old kept) and has_all_of(kept, other)
   claim kept.sources == old kept.sources + other.sources
-  claim every paragraph in kept.paragraphs {
-    (old kept.paragraphs).has(paragraph) or other.paragraphs.has(paragraph)
+  claim every paragraph: Paragraph {
+    kept.paragraphs.count_of(paragraph)
+      == max((old kept.paragraphs).count_of(paragraph), other.paragraphs.count_of(paragraph))
   }
 
   if other.subject != kept.subject {

@@ -27,6 +27,41 @@ test "a message has each paragraph of its copies' sign-offs once" {
   expect collect([first, second, first]).map(kept => kept.sign_off) == [second.sign_off]
 }
 
+// There are few of these, so that drawn copies repeat them.
+table Said | text: Str | question: Size {
+  no       | "No."     | 1
+  no_again | "No."     | 2
+  yes      | "Yes."    | 1
+}
+
+fn copy_saying(said: [Said]) -> Response {
+  Response {
+    ..Response.decode("Message-ID: <1@a.org>\n\n", "box"),
+    paragraphs: said.map(part => Paragraph { text: part.text, question: part.question }),
+    sign_off: said.map(part => "{part.name}"),
+  }
+}
+
+test "a merged message has each paragraph as often as the copy that has it most" (
+  first: List<Said>,
+  others: List<List<Said>>,
+) {
+  // What earlier copies lack comes after theirs, in order.
+  var expected = first
+  for said in others {
+    for at, part in said {
+      if said[..=at].count(other => other == part) > expected.count(other => other == part) {
+        expected.push(part)
+      }
+    }
+  }
+
+  whole = copy_saying(expected)
+  kept = collect(([first] + others).map(said => copy_saying(said)))[0]
+  expect kept.paragraphs == whole.paragraphs and kept.sign_off == whole.sign_off
+  expect kept.writing().paragraphs.sorted() == whole.paragraphs.sorted()
+}
+
 test "different messages with the same text both count" {
   (first, second) = each(
     ("From: ann@a.org\nMessage-ID: <1@c.org>", "From: bob@a.org\nMessage-ID: <1@c.org>"),
