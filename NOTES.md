@@ -26,6 +26,7 @@ None.
 16. With `--sign-offs`, my sign-off never changes which campaign I'm in.
 17. With `--sign-offs`, my sign-off never counts as an answer to a question.
 18. My prose is never shown as a sign-off.
+19. Merging never loses a paragraph of mine, even a repeated one, whichever copy is read first.
 
 ## Other rules
 ### Mail
@@ -54,9 +55,11 @@ None.
 - Parentheses before the "<" are part of the name, with what's in them. So "Ann (work)" and "Ann
   (home)" are two names, and "(Ann)" isn't "Ann".
 - Two messages are the same if their senders and Message-IDs are. With no ID, the date, subject and
-  paragraphs have to match. If copies differ, all their paragraphs are kept, with a warning. The
-  table has the date, subject and order of paragraphs of the first copy that was read. Grouping goes
-  by the earliest date, and by the order in the copy with the most paragraphs.
+  paragraphs have to match. If copies differ, there's a warning. The table has the date and subject
+  of the first copy that was read. Grouping goes by the earliest date, and by the order in the copy
+  with the most paragraphs.
+- A merged message has each paragraph as often as the copy that has it most, under each question. Those
+  that earlier copies lack come after theirs, in order. Its sign-offs and warnings are merged that way too.
 - A merged message's author is that of its first copy, even if that has no name. Each other name gets
   one warning, with the From of the first copy that has it. A missing name gets none.
 - A copy with no Message-ID may have gained a Reply-To too, if its date, subject and paragraphs match.

@@ -239,8 +239,9 @@ Nor is it proved that each stage's result is passed on to the next.
   sender's identical copies with no ID. Different senders' messages each have a response of their own.
 - One name at one address and Reply-To is one sender, leaving out copies that gained their Reply-To.
   Three names there are three senders, unless two of them gained it (see the limits).
-- Merging keeps every copy's paragraphs and warnings, and gives its file and line exactly once. A
-  response has only its own copies' paragraphs, each under the question that it had there.
+- Merging keeps every copy's warnings, and gives its file and line exactly once. A response has each
+  paragraph, under each question, as often as the one of its own copies that has it most. No paragraph
+  of a sign-off is lost either, even a repeated one. Their order is only tested.
 - Every copy's name is given by its response, as the author or in a warning. That each gets just one
   warning is only tested.
 

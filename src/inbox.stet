@@ -12,16 +12,44 @@ fn identity_of(response: Response) -> Identity {
   Identity { sender: response.sender, fingerprint: response.fingerprint() }
 }
 
-spec fn with_missing<T: Equal + Exact>(kept: [T], others: [T]) -> List<T> {
-  kept + others.filter(item => not kept.has(item))
+spec fn with_missing<T: Exact>(kept: [T], others: [T]) -> List<T> {
+  claim if kept.is_empty() { result == others }
+
+  last = others.last() else return kept
+  with_missing(kept, others[..others.size - 1])
+    + if others.count_of(last) > kept.count_of(last) { [last] } else { [] }
 }
 
+// Adds the uses of each item that go beyond those that are kept, in order.
 fn add_missing<T: Key + Copy + Owned>(edit kept: List<T>, others: [T]) {
-  claim every item: T { kept.has(item) == ((old kept).has(item) or others.has(item)) }
+  claim every item: T {
+    kept.count_of(item) == max((old kept).count_of(item), others.count_of(item))
+  }
+
   claim kept == with_missing(old kept, others)
 
-  known = Set.of(kept)
-  kept += others.filter(item => not known.has(item))
+  var unmatched = Map<T, Int>()
+  for at, item in kept {
+    invariant every other: T { (unmatched.get(other) else 0) == kept[..at].count_of(other) }
+
+    unmatched.increment(item)
+  }
+
+  for at, item in others {
+    invariant every other: T {
+      (unmatched.get(other) else 0) == (old kept).count_of(other) - others[..at].count_of(other)
+    }
+
+    invariant every other: T {
+      kept.count_of(other) == max((old kept).count_of(other), others[..at].count_of(other))
+    }
+
+    invariant kept == with_missing(old kept, others[..at])
+
+    edit count = unmatched.get_or_insert(item, 0)
+    count -= 1
+    if count < 0 { kept.push(item) }
+  }
 }
 
 // Whether each item is kept at least as often as it was sent.
