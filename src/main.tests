@@ -1622,3 +1622,26 @@ test "so is a repeated paragraph of a sign-off" with scenarios {
       == "individual|signed|Regards, Ann Sincerely, Ann|ann"
   })
 }
+
+test "a question's number isn't an answer to the question before" with scenarios {
+  input = replies([
+    ["1. {on_route}", "2. {on_survey}", "It is thin."],
+    ["1) {on_route}\nNo.", "2) {on_survey}"],
+    ["> 1. {on_route}", "> 2. {on_survey}"],
+    [on_route, "1. It costs too much.", "2. It floods."],
+    [on_route, "Out of ten I give it 2. {on_survey} Poor."],
+  ])
+  with_tool(() => {
+    expect sorted_rows("", input, "{on_route}\n\n{on_survey}") == [
+      "all|3|3|question|{on_route}|1",
+      "all|2|2|question|{on_survey}|2",
+      "individual|added|It is thin.|a.mbox:1|2",
+      "individual|added|No.|a.mbox:13|1",
+      "individual|empty|a.mbox:24",
+      "individual|added|1. It costs too much.|a.mbox:34|1",
+      "individual|added|2. It floods.|a.mbox:34|1",
+      "individual|added|Out of ten I give it 2.|a.mbox:46|1",
+      "individual|added|Poor.|a.mbox:46|2",
+    ]
+  })
+}
