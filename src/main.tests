@@ -1645,3 +1645,41 @@ test "a question's number isn't an answer to the question before" with scenarios
     ]
   })
 }
+
+// The ways to head an answer, where # is the question's number and WORDING is the question.
+table Style       | form: Str {
+  bare            | "WORDING"
+  label           | "Q#."
+  labeled         | "Question #: WORDING"
+  numbered        | "#. WORDING"
+  bracketed       | "#)\nWORDING"
+  quoted          | "> WORDING"
+  quoted_numbered | "> #.\n> WORDING"
+}
+
+data Slot { style: Style, is_answered: Bool }
+
+test "a question counts just those who answered it, however they headed it" (sent: List<[Slot; 3]>)
+    with scenarios {
+  wordings = [on_route, on_survey, on_lorries]
+  input = List.filled_by(sent.size, person => {
+    var paragraphs = List<Text>()
+    for at, slot in sent[person] {
+      paragraphs.push(slot.style.form.replace("#", "{at + 1}").replace("WORDING", wordings[at]))
+      if slot.is_answered { paragraphs.push("{at + 1}. No.") }
+    }
+
+    mail("person{person}", 1, paragraphs)
+  })
+
+  with_tool(() => {
+    rows = sorted_rows("", input.join(""))
+    for at, wording in wordings {
+      count = sent.count(slots => slots[at].is_answered)
+      expect rows[at] == "all|{count}|{count}|question|{wording}|{at + 1}"
+    }
+
+    expect rows.count(row => row.contains("|added|"))
+      == sent.sum(slots => slots.count(slot => slot.is_answered))
+  })
+}

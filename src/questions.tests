@@ -122,6 +122,8 @@ table Phrase     | text: Str               | starts: Int | label: Int {
   second         | lorries                 | 2           | 0
   labeled_second | "Question 2) {lorries}" | 2           | 0
   first_label    | "Q1."                   | 0           | 1
+  first_number   | "1."                    | 0           | 0
+  second_number  | "2)"                    | 0           | 0
 }
 
 data Block { opening: Phrase, rest: List<Phrase>, is_quoted: Bool, is_ignored: Bool }
@@ -134,6 +136,10 @@ test "whatever people write, their own words are kept under the questions that t
   for number, block in blocks {
     phrases = [block.opening] + block.rest
     for at, phrase in phrases {
+      if at == 0 and phrases is [:first_number, :first, ..] | [:second_number, :second, ..] {
+        continue
+      }
+
       is_label = phrase.label > 0 and (at == 0 or phrases.get(at + 1) == :first)
       if is_label or phrase.starts > 0 {
         question = max(phrase.starts, phrase.label)
