@@ -1,7 +1,8 @@
 # Notes
 
 ## Open questions
-None.
+- **Is "2:" a label too?** The ticket names `2.` and `2)`, so only those are, though `Q2:` is a label.
+  Before its question, "2:" or "(2)" still counts as an answer to the question above.
 
 ## Rules that must always hold
 1. None of my own wording is discarded as boilerplate, even if I changed just one word.

@@ -44,8 +44,9 @@ where senders wrote different things, such as their names. NOTES.md has the rule
 
 With `--questions`, a question is found wherever a paragraph has it word for word, even across the
 ">" marks of quoted lines. A label is `Q2` or `Question 2` ending in ".", ":" or ")", for a number in
-the file. It's found at a paragraph's start or right before its own question. Of two that overlap, the
-earlier wins, and then the longer.
+the file. It's found at a paragraph's start or right before its own question. A bare `2.` or `2)` is a
+label too, but only if it starts a paragraph and its own question comes next in that paragraph. Anywhere
+else it's the sender's word, and never warns. Of two that overlap, the earlier wins, and then the longer.
 
 What's found is left out, and cuts its paragraph. The words after it are under that question until
 another is found, and those before the first are under none. The pieces of a quoted paragraph stay
@@ -159,6 +160,9 @@ site may use one ID for everyone.
   stay under the question before, with no warning.
 - A label inside a paragraph only warns, even at the start of a line. It and the words after it stay
   under the question before.
+- A question's number still counts as an answer to the question before, with no warning, if it's in a
+  paragraph of its own, is inside a paragraph, even at the start of a line, or is written "2", "2:" or
+  "(2)". A number that's given without its question, as in "2. Trains.", starts no question.
 - Without `--sign-offs`, a sign-off falls under the last question, and counts as an answer to it.
 - Other closings, such as "Cheers", and those inside a paragraph, even at the start of a line, are read
   as they are without `--sign-offs`.

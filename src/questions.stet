@@ -1,8 +1,10 @@
 // Finds the consultation's own questions, and their labels, in what people wrote.
 import ./prose { Paragraph, Question, no_question }
 
-// One way to start a question: its wording, or a label such as "Q2.".
-data Heading { question: Question, words: List<Text>, is_label: Bool }
+// The ways to start a question: its wording, a label such as "Q2.", or a bare number such as "2.".
+type Form = wording | label | number
+
+data Heading { question: Question, words: List<Text>, form: Form }
 
 pub type Questions {
   pub readonly wordings: List<Text>,   // question 1 is first
@@ -19,6 +21,8 @@ spec fn is_label(words: [[u8]], number: [u8]) -> Bool {
     or words == ["Question", number + "."]
     or words == ["Question", number + ":"]
     or words == ["Question", number + ")"]
+    or words == [number + "."]
+    or words == [number + ")"]
 }
 
 // Whether the words are those of a question in the file, or of one of its labels.
@@ -41,11 +45,15 @@ fn headings_for(question: Question, wording: Str) -> List<Heading> {
   }
 
   var headings: List<Heading> = [
-    Heading { question, words: wording.words().map(word => copy word), is_label: false },
+    Heading { question, words: wording.words().map(word => copy word), form: :wording },
   ]
   for ending in [".", ":", ")"] {
-    headings.push(Heading { question, words: ["Q{question}{ending}"], is_label: true })
-    headings.push(Heading { question, words: ["Question", "{question}{ending}"], is_label: true })
+    headings.push(Heading { question, words: ["Q{question}{ending}"], form: :label })
+    headings.push(Heading { question, words: ["Question", "{question}{ending}"], form: :label })
+  }
+
+  for ending in [".", ")"] {
+    headings.push(Heading { question, words: ["{question}{ending}"], form: :number })
   }
 
   headings
@@ -68,7 +76,7 @@ pub fn Questions.parse(text: Str) -> Questions {
     headings += headings_for(at + 1, wording)
   }
 
-  headings.sort_by(heading => (-heading.words.join(" ").size, heading.is_label))
+  headings.sort_by(heading => (-heading.words.join(" ").size, heading.form != :wording))
   Questions { wordings, headings: headings.group_by(heading => copy unmarked(heading.words[0])) }
 }
 
@@ -150,7 +158,7 @@ spec fn spells_heading(written: [[u8]], is_quoted: Bool, question: Int, wordings
 }
 
 // A heading that a paragraph has, up to the word at `end`.
-data Match { question: Question, is_label: Bool, end: Size }
+data Match { question: Question, form: Form, end: Size }
 
 // Returns the headings that start at this word, longest first.
 fn Questions.matches(self, wording: Wording, start: Size) -> List<Match> {
@@ -168,13 +176,22 @@ fn Questions.matches(self, wording: Wording, start: Size) -> List<Match> {
   candidates = @headings.get(unmarked(word)) else return []
   candidates.filter_map(heading => {
     end = try wording.end_of(heading, start)
-    Match { question: heading.question, is_label: heading.is_label, end }
+    Match { question: heading.question, form: heading.form, end }
   })
 }
 
 fn Questions.is_before_own_question(self, wording: Wording, label: Match) -> Bool {
   next = @matches(wording, wording.skip_marks(label.end))
-  next.first_where(other => not other.is_label)?.question == label.question
+  next.first_where(other => other.form == :wording)?.question == label.question
+}
+
+// People number their own points too, so a bare number needs more to show that it's ours.
+fn Questions.is_in_place(self, wording: Wording, found: Match, starts_paragraph: Bool) -> Bool {
+  match found.form {
+    :wording => true
+    :label => starts_paragraph or @is_before_own_question(wording, found)
+    :number => starts_paragraph and @is_before_own_question(wording, found)
+  }
 }
 
 // Some of a paragraph's words. They're a question or a label if they start one, or else the
@@ -205,9 +222,7 @@ fn Questions.cut(self, wording: Wording) -> List<Piece> {
 
     if at < done { continue }
     matches = @matches(wording, at)
-    found = matches.first_where(
-      found => not found.is_label or at == first or @is_before_own_question(wording, found)
-    ) else continue
+    found = matches.first_where(found => @is_in_place(wording, found, at == first)) else continue
     if done < at { pieces.push(wording.piece(done, at)) }
     pieces.push(wording.piece(at, found.end, found.question))
     done = found.end
@@ -313,14 +328,14 @@ fn answers_in(pieces: [Piece]) -> List<Paragraph> {
   answers
 }
 
-// Returns the question of each label that was left in the sender's wording.
+// Returns the question of each label that was left in the sender's wording, but for bare numbers.
 fn Questions.stray_labels(self, pieces: [Piece]) -> List<Question> {
   var strays = List<Question>()
   for piece in pieces {
     if piece.starts is not none { continue }
     for at in 0..piece.wording.words.size {
       for found in @matches(piece.wording, at) {
-        if found.is_label { strays.push(found.question) }
+        if found.form == :label { strays.push(found.question) }
       }
     }
   }

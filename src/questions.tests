@@ -68,6 +68,21 @@ test "a label has an exact form, and a number in the file" {
   expect cut_up(text) == [text]
 }
 
+test "a bare number is a label at a paragraph's start, if its own question comes next" {
+  number = each("2.", "2)")
+  expect cut_up("{number} {lorries} No.") == ["<2>", "<2>", "No."]
+  expect cut_up("> {number} > {lorries}") == [">", "<2>", ">", "<2>"]
+  expect cut_up("{number} {route}") == [number, "<1>"]
+  expect cut_up("{number} Q2. {lorries}") == [number, "<2>", "<2>"]
+  expect cut_up("Yes. {number} {lorries}") == ["Yes. {number}", "<2>"]
+  expect sorted_out("{number}\n\n{lorries}").shown() == ["0 {number}"]
+}
+
+test "a bare number has an exact form" {
+  number = each("2", "2:", "02.", "(2)", "2.1")
+  expect cut_up("{number} {lorries}") == [number, "<2>"]
+}
+
 test "of two that overlap, the earlier wins, and then the longer" {
   file = "Agree?\n\nAgree? Say why.\n\nwhy. And how?\n\nQ1. Or not?\n\nQ2."
   expect cut_up("Agree? Yes. Agree? Say why. And how?", file) == ["<1>", "Yes.", "<2>", "And how?"]

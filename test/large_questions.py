@@ -39,6 +39,7 @@ def heading(number):
     question = textwrap.fill(QUESTIONS[number], rng.randint(50, 90))
     quoted = textwrap.indent(question, rng.choice([">", "> ", ">> "]))
     ways = [question, f"Question {number}: {question}", quoted + "\n", f"Q{number})"]
+    ways.append(f"{number}. {question}")
     return rng.choice(ways) + rng.choice([" ", "\n", "\n\n"])
 
 
