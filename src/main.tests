@@ -468,6 +468,40 @@ test "our own lists don't make a message or a person count twice" with scenarios
   })
 }
 
+test "a list that replaces Ann's own Reply-To doesn't make her two senders" with scenarios {
+  ann = "Ann Lee <ann@a.org>"
+  direct = road_letters([ann, ann, ann], ["Reply-To: home@a.org"])
+  relayed = road_letters([ann], ["Reply-To: list@m.org"])
+    + road_letter("Ann Lee via Consult <consult@m.org>", 2, [
+      "Message-ID: <1@example.org>",
+      "Reply-To: ann@a.org",
+    ])
+  (order, first, second) =
+    each(("a b", "a:1, b:1", "a:12, b:12"), ("b a", "b:1, a:1", "b:12, a:12"))
+  bob = road_letter("bob@a.org", 4)
+  with_tool(() => {
+    expect credits("{named_lists} --min-senders 2 {order}", direct + bob, relayed) == [
+      "2 senders, 4 responses",
+      "unchanged | {ann} (reply to home@a.org) | {first}",
+      "unchanged | {ann} (reply to home@a.org) | {second}",
+      "unchanged | {ann} (reply to home@a.org) | a:23",
+      "unchanged | bob@a.org | a:34",
+    ]
+  })
+}
+
+test "lists that name themselves in parentheses don't make one message a campaign" with scenarios {
+  relayed = ["list", "consult"].map(list => {
+    author = "\"Bob Tan\" (via {list} Mailing List) <{list}@m.org>"
+    road_letters([author], ["Reply-To: bob@a.org"])
+  })
+
+  with_tool(() => {
+    expect credits("{named_lists} a b", road_letters(["Bob Tan <bob@a.org>"]), relayed.join(""))
+      == List.filled(2, "added | Bob Tan <bob@a.org> | a:1, b:1, b:12")
+  })
+}
+
 test "a list's address needs an @" with scenarios {
   with_tool(() => {
     run = run_command("--list-address consult minister.mbox")
