@@ -525,7 +525,13 @@ fn Writer.author(self) -> Text {
   if @name.is_empty() { @address } else { "{@name} <{@address}>" }
 }
 
-type Route = direct | gains_reply_to | rewritten | rewritten_and_folded | rewritten_with_both
+type Route =
+  | direct
+  | gains_reply_to
+  | rewritten
+  | rewritten_and_folded
+  | rewritten_with_both
+  | rewritten_in_parentheses
 
 // Returns the From and Reply-To that the writer's message arrives with.
 fn Route.byline(self, writer: Writer) -> Text {
@@ -537,14 +543,21 @@ fn Route.byline(self, writer: Writer) -> Text {
     :rewritten_and_folded =>
       "\"{via.replace(" via", "\n\tvia")}\" <List@M.org>\nReply-To: {writer.author()}"
     :rewritten_with_both => "{via} <list@m.org>\nReply-To: consult@m.org, {writer.address}"
+    :rewritten_in_parentheses => {
+      name = if writer.name.is_empty() { "" } else { "\"{writer.name}\" (via Consult List)" }
+      "{name} <list@m.org>\nReply-To: {writer.address}"
+    }
   }
 }
 
 data Arrival { writer: Writer, route: Route, is_second_message: Bool, has_id: Bool }
 
-fn Arrival.written(self, route: Route) -> Text {
+// Every list replaces the writer's own Reply-To, if they gave one.
+fn Arrival.written(self, route: Route, reply_to: Str = "") -> Text {
   day = if @is_second_message { 2 } else { 1 }
-  road_letter(route.byline(@writer), day, if @has_id { ["Message-ID: <{day}@a.org>"] } else { [] })
+  var fields: List<Text> = if @has_id { ["Message-ID: <{day}@a.org>"] } else { [] }
+  if route == :direct and not reply_to.is_empty() { fields.push("Reply-To: {reply_to}") }
+  road_letter(route.byline(@writer), day, fields)
 }
 
 test "the table is as if each message had come directly, whichever named list it came through" (
@@ -555,6 +568,20 @@ test "the table is as if each message had come directly, whichever named list it
   direct = arrivals.map(arrival => arrival.written(:direct)).join("")
   with_tool(() => {
     expect sheet_of("{named_lists} -", relayed) == sheet_of("-", direct)
+  })
+}
+
+test "so it is if the lists replace people's own Reply-To, and each message also came directly" (
+  arrivals: List<Arrival>,
+  choices: [Digit; 7],
+  is_direct_first: Bool,
+) with scenarios {
+  reply_tos = choices.map(choice => ["", "home@a.org", "home@a.org", "work@a.org"][choice])
+  relayed = arrivals.map(sent => sent.written(sent.route, reply_tos[Int(sent.writer)])).join("")
+  direct = arrivals.map(sent => sent.written(:direct, reply_tos[Int(sent.writer)])).join("")
+  with_tool(() => {
+    input = if is_direct_first { direct + relayed } else { relayed + direct }
+    expect sheet_of("{named_lists} -", input) == sheet_of("-", direct)
   })
 }
 
