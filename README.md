@@ -103,8 +103,8 @@ and before its warnings. Senders and duplicates are as without the option.
 
 The lists that `--list-address` names are dealt with first. A Reply-To that's a named list counts as
 none. A message from a named list, with a Reply-To that counts, is read as if it came from that
-address with no Reply-To, and its name loses its last " via " and what follows. So `Ann Lee via
-Consult <list@ministry.example>` is shown as `Ann Lee <ann@example.org>`.
+address with no Reply-To, and its name loses its last " via " or " (via ", and what follows. So `Ann Lee
+via Consult <list@ministry.example>` is shown as `Ann Lee <ann@example.org>`.
 
 A sender is a From address, with its Reply-To if there is one. If that comes with three or more
 different names, over all the mailboxes of the run, it's shared: each name is a sender of its own,

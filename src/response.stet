@@ -170,6 +170,12 @@ fn sender_of(headers: mime.Headers, name: Str, lists: [ListAddress]) -> Sender {
   Sender { address }
 }
 
+// Takes off the last " via " or " (via ", and what follows.
+fn without_list_name(name: Str) -> Str {
+  starts = [" via ", " (via "].filter_map(mark => name.bytes.find_last_bytes(mark))
+  name[..(starts.max() else name.size)]
+}
+
 // Returns a Response's sender, name and author.
 fn byline_of(headers: mime.Headers, lists: [ListAddress]) -> (Sender, Text, Text) {
   name = display_name(headers)
@@ -183,7 +189,7 @@ fn byline_of(headers: mime.Headers, lists: [ListAddress]) -> (Sender, Text, Text
 
   // The list rewrote From as "Ann Lee via Consult", and put her address in Reply-To.
   spaced = prose.paragraphs(name).join(" ")
-  own_name = spaced.cut_last_text(" via ").0
+  own_name = without_list_name(spaced)
   own_author = if own_name.is_empty() { sender.reply_to } else { "{own_name} <{sender.reply_to}>" }
   (Sender { address: address_key(sender.reply_to) }, name_key(own_name), own_author)
 }

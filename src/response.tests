@@ -190,6 +190,13 @@ test "parentheses after an address only give the name if there's no other" {
   expect decoded("From: {from}\n\n").sender == Sender { address: "ann@a.org" }
 }
 
+test "a list's copy loses just the last via in its name, in either form" {
+  name = each("Ann", "Ann via Ferry", "Ann (via Ferry)", "Ann (viable)")
+  from = "From: {name} {each("via roads", "(via roads Mailing List)")} <roads@m.org>"
+  expect Response.decode("{from}\nReply-To: ann@a.org\n\n", "inbox:1", ["roads@m.org"]).author
+    == "{name} <ann@a.org>"
+}
+
 test "the HTML is read if the plain version is blank" {
   response = decoded("""
     Content-Type: multipart/alternative; boundary=b
