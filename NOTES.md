@@ -17,7 +17,8 @@
 8. The order of the mailboxes never changes a count of senders or responses, whether it's a
    campaign's, the individual responses' or a question's.
 9. My message counts once, and I count once, whichever of the named lists it came through, so long as
-   each copy still has my From address, in From or as the Reply-To that counts.
+   each copy still has my From address, in From or as the Reply-To that counts. If a list replaced my
+   own Reply-To, the message has to have come directly too.
 10. If my message is merged with one under another name, the table gives my name too.
 11. My words are only ever shown under the question that I put them under.
 12. `--questions` leaves out nothing but the questions and their labels.
@@ -66,7 +67,10 @@
 - A copy with no Message-ID may have gained a Reply-To too, if its date, subject and paragraphs match.
 - A Message-ID with no angle brackets counts if it's one word with an @.
 - A copy that gained a Reply-To is shown with the From of a copy without one. If those spell it in
-  several ways, it's the one that sorts first.
+  several ways, it's the one that sorts first. A copy that takes its direct copies' Reply-To is shown
+  with their From in the same way.
+- A copy came through a named list if that's its From address, or any of the addresses in its Reply-To.
+  Every other copy is direct.
 
 ### Wording
 - White space and Unicode normalization don't count as changes. Case and punctuation do.

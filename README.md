@@ -106,6 +106,10 @@ none. A message from a named list, with a Reply-To that counts, is read as if it
 address with no Reply-To, and its name loses its last " via " or " (via ", and what follows. So `Ann Lee
 via Consult <list@ministry.example>` is shown as `Ann Lee <ann@example.org>`.
 
+A list may have replaced the sender's own Reply-To. So a copy that came through a named list, by From or
+Reply-To, and is left with no Reply-To, takes that of the message's direct copies, if they all have the
+same one. Those are the copies with its From address, name and Message-ID that came through no named list.
+
 A sender is a From address, with its Reply-To if there is one. If that comes with three or more
 different names, over all the mailboxes of the run, it's shared: each name is a sender of its own,
 and its nameless messages are together one more. This goes for duplicates, discovery and counts
@@ -143,6 +147,9 @@ site may use one ID for everyone.
 - A named list's copy still counts twice if the list rewrote From, and its Reply-To isn't the
   original From address or is no-reply. That happens if a site sent Ann's message with her address in
   Reply-To, or if a second list replaced it.
+- If a message came only through a list that replaced its Reply-To, that's lost, with no warning. Its
+  writer is then two senders if another of their messages has the Reply-To. The same goes if the list
+  changed the name in any other way than by a "via".
 - The summary's number of responses with warnings can depend on the order of the mailboxes. If one
   copy has a name and another has none, that name is the author if it's read first, or else a warning.
 - Someone who reverses a letter's meaning stays in its campaign, with the change shown.

@@ -7,13 +7,13 @@ import ./response { Fingerprint, Response, Sender }
 const min_shared_names = 3
 
 // What the copies of a message have in common, even if a distribution list gave some a Reply-To.
-type Origin { address: Text, name: Text, fingerprint: Fingerprint }
+pub type Origin { address: Text, name: Text, fingerprint: Fingerprint }
 
-fn origin_of(sent: Response) -> Origin {
+pub fn origin_of(sent: Response) -> Origin {
   Origin { address: sent.sender.address, name: sent.name, fingerprint: sent.fingerprint() }
 }
 
-fn has_reply_to(sent: Response) -> Bool { not sent.sender.reply_to.is_empty() }
+pub fn has_reply_to(sent: Response) -> Bool { not sent.sender.reply_to.is_empty() }
 
 pub spec fn is_original_of(original: Response, sent: Response) -> Bool {
   origin_of(original) == origin_of(sent) and not has_reply_to(original)

@@ -585,6 +585,28 @@ test "so it is if the lists replace people's own Reply-To, and each message also
   })
 }
 
+test "a list's copy takes no Reply-To unless it has none, and the direct copies all have one"
+    with scenarios {
+  (direct, relayed, expected): (List<Text>, Str, List<Text>) = each(
+    (["home@a.org", ""], "list@m.org", ["ann@a.org"]),
+    (
+      ["home@a.org", "work@a.org"],
+      "list@m.org",
+      ["ann@a.org", "ann@a.org (reply to home@a.org)", "ann@a.org (reply to work@a.org)"],
+    ),
+    (
+      ["home@a.org"],
+      "list@m.org, work@a.org",
+      ["ann@a.org (reply to home@a.org)", "ann@a.org (reply to work@a.org)"],
+    ),
+  )
+  input =
+    (direct + [relayed]).map(reply_to => dated_mail("ann@a.org\nReply-To: {reply_to}", 1, ["No."]))
+  with_tool(() => {
+    expect sheet_of("{named_lists} -", input.join("")).map(row => row.author) == expected
+  })
+}
+
 test "a message stays the list's own if it has no Reply-To that counts" with scenarios {
   author = "Ann via Consult <list@m.org>"
   reply_to = each("", "list@m.org", "consult@m.org", "no-reply@a.org")

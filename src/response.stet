@@ -21,8 +21,9 @@ pub data Canonical { date: Text, author: Text, paragraphs: List<Paragraph> }
 
 pub data Response {
   sender: Sender,
-  name: Text = "",    // the `name_key` of the name in From, or empty if there's none
-  author: Text = "",  // the sender's name and address, for display
+  name: Text = "",             // the `name_key` of the name in From, or empty if there's none
+  author: Text = "",           // the sender's name and address, for display
+  is_from_list: Bool = false,  // whether its From or Reply-To is a named list
   message_id: Text? = none,
   date: Text = "",  // in UTC, or as it was written if that can't be worked out
   subject: Text = "",
@@ -93,6 +94,12 @@ pub type ListAddress = Text where it.has('@'), "an address needs an @"
 
 fn is_list(address: Str, lists: [ListAddress]) -> Bool {
   lists.any(list => list.equals_no_case_ascii(address))
+}
+
+fn is_from_list(headers: mime.Headers, lists: [ListAddress]) -> Bool {
+  if lists.is_empty() { return false }
+  named = mailboxes(headers, "from").first_items(1) + mailboxes(headers, "reply-to")
+  named.any(mailbox => is_list(mailbox.address, lists))
 }
 
 // Returns a field's decoded value with single spaces, since mailboxes may fold it differently.
@@ -225,6 +232,7 @@ pub fn Response.decode(bytes: [u8], source: Str, lists: [ListAddress] = []) -> R
     sender,
     name,
     author,
+    is_from_list: is_from_list(message.headers, lists),
     message_id: message_id_of(message.headers),
     date: date_of(message.headers),
     subject: field_text(message.headers, "subject"),
