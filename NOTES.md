@@ -71,6 +71,9 @@
   with their From in the same way.
 - A copy came through a named list if that's its From address, or any of the addresses in its Reply-To.
   Every other copy is direct.
+- The name of a copy that takes a Reply-To counts toward the three with that Reply-To, and not without.
+  But if three names at an address arrive with none, and a list's copy among them has no direct one,
+  those copies' senders are all told apart by name, with or without the Reply-To that they take.
 
 ### Wording
 - White space and Unicode normalization don't count as changes. Case and punctuation do.

@@ -149,7 +149,8 @@ site may use one ID for everyone.
   Reply-To, or if a second list replaced it.
 - If a message came only through a list that replaced its Reply-To, that's lost, with no warning. Its
   writer is then two senders if another of their messages has the Reply-To. The same goes if the list
-  changed the name in any other way than by a "via".
+  changed the name in any other way than by a "via". Three people who share an address and a Reply-To
+  may count as two if one came only that way, and another only directly.
 - The summary's number of responses with warnings can depend on the order of the mailboxes. If one
   copy has a name and another has none, that name is the author if it's read first, or else a warning.
 - Someone who reverses a letter's meaning stays in its campaign, with the change shown.

@@ -144,7 +144,7 @@ pub spec fn names_of(copies: [Response], sender: Sender) -> SpecSet<Text> {
   )
 }
 
-fn shared_senders(copies: [Response]) -> Set<Sender> {
+pub fn shared_senders(copies: [Response]) -> Set<Sender> {
   claim every sender: Sender { result.has(sender) == (names_of(copies, sender).size() >= 3) }
 
   var names = Map<Sender, Set<Text>>()
@@ -167,7 +167,7 @@ fn shared_senders(copies: [Response]) -> Set<Sender> {
 }
 
 // Makes each name at a shared address a sender of its own, and its nameless messages one more.
-fn split_shared_addresses(edit copies: [Response], shared: Set<Sender>) {
+pub fn split_shared_addresses(edit copies: [Response], shared: Set<Sender>) {
   claim every at, before in old copies {
     copies[at]
       == if shared.has(before.sender) {

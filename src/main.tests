@@ -607,6 +607,18 @@ test "a list's copy takes no Reply-To unless it has none, and the direct copies 
   })
 }
 
+test "three people whose shared Reply-To a list replaced are three, whoever also came directly"
+    with scenarios {
+  address = each("action@c.org", "no-reply@c.org")
+  authors = ["Ann Lee", "Bob Tan", "Cy Young"].map(name => "{name} <{address}>")
+  direct = road_letters(authors[..each(0..=3)], ["Reply-To: info@c.org"])
+  relayed = road_letters(authors, ["Reply-To: list@m.org"])
+  with_tool(() => {
+    expect credits("{named_lists} {each("a b", "b a")}", direct, relayed)[0]
+      == "3 senders, 3 responses"
+  })
+}
+
 test "a message stays the list's own if it has no Reply-To that counts" with scenarios {
   author = "Ann via Consult <list@m.org>"
   reply_to = each("", "list@m.org", "consult@m.org", "no-reply@a.org")

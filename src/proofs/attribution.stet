@@ -14,8 +14,9 @@ proof fn unrelaying_ignores_order(first: [Response], second: [Response], sent: R
   }
 }
 
-proof fn naming_ignores_order(first: [Response], second: [Response], sent: Response) {
+pub proof fn naming_ignores_order(first: [Response], second: [Response], sent: Response) {
   require is_permutation(first, second)
+  claim names_of(first, sent.sender) == names_of(second, sent.sender)
   claim named(first, sent) == named(second, sent)
 
   permutation_has_same_items(first, second)
@@ -28,8 +29,6 @@ proof fn naming_ignores_order(first: [Response], second: [Response], sent: Respo
     names_of(second, sent.sender).has(name)
       == second.any(other => other.sender == sent.sender and other.name == name and name != "")
   }
-
-  prove names_of(first, sent.sender) == names_of(second, sent.sender)
 }
 
 pub proof fn settling_ignores_order(first: [Response], second: [Response]) {
