@@ -1778,3 +1778,23 @@ test "a question counts just those who answered it, however they headed it" (sen
       == sent.sum(slots => slots.count(slot => slot.is_answered))
   })
 }
+
+test "moving the letter's breaks is no change, with or without a paragraph of one's own"
+    with scenarios {
+  letter: List<Text> = [marsh, "The otters would die. Our homes would flood.", trains]
+  moved: List<Text> = ["{marsh} The otters would die.", "Our homes would flood. {trains}"]
+  with_tool(() => {
+    expect signed_rows(replies(List.filled(4, letter) + [moved, moved + [watched]]), "")[5..]
+      == ["1|unchanged|Ed", "1|added|{watched}|Flo"]
+  })
+}
+
+test "leaving a blank empty is no change" with scenarios {
+  fillers = ["Ann says ", "Bob writes ", "Cy adds ", ""]
+  input = replies(fillers.map(words => ["Dear Minister, please take note: {words}{marsh}", trains]))
+  with_tool(() => {
+    rows = sheet_of("-", input)
+    expect rows[0].text == "Dear Minister, please take note: ___ {marsh}\n\n{trains}"
+    expect rows[1..].map(row => row.kind) == ["edited", "edited", "edited", "unchanged"]
+  })
+}
