@@ -32,6 +32,14 @@ spec fn is_drawn_from(passage: Passage, paragraphs: [Text], letter: [Text]) -> B
     and passage.original.all(text => letter.has(text))
 }
 
+// Whether they're word for word the original, wherever their breaks are. Its blanks may be left
+// empty.
+spec fn is_copy(written: [Text], original: [Text]) -> Bool {
+  ours = written.flat_map(paragraph => paragraph.word_list())
+  theirs = original.flat_map(source => source.word_list())
+  ours == theirs or ours == theirs.filter(word => word != blank)
+}
+
 // Whether a paragraph, together with others of the sender's, is word for word some whole paragraphs
 // of the letter. That's so if the sender only moved the breaks.
 pub spec fn is_reflowed(paragraph: Text, paragraphs: [Text], letter: [Text]) -> Bool {
@@ -262,11 +270,13 @@ spec fn is_true_of(finding: Finding, sent: [Paragraph], letter: [Paragraph]) -> 
   written = texts_under(sent, finding.question)
   original = texts_under(letter, finding.question)
 
-  // It only credits the sender with what they put there, and never with a paragraph of the
-  // letter's.
-  (if finding.kind is :added | :edited {
-    every text in finding.paragraphs { written.has(text) and not original.has(text) }
-  })
+  // No change is reported if they wrote just the letter's words.
+  (if finding.kind is :added | :edited | :omitted | :rearranged { not is_copy(written, original) })
+    // It only credits the sender with what they put there, and never with a paragraph of the
+    // letter's.
+    and (if finding.kind is :added | :edited {
+      every text in finding.paragraphs { written.has(text) and not original.has(text) }
+    })
     // The text format gives just an edit's changes, so they mustn't leave one out.
     and (if finding.kind == :edited {
       any sources: List<Text> {
@@ -403,6 +413,15 @@ pub fn findings(response: Response, letter: [Paragraph]) -> List<Finding> {
     every question: Question {
       words(texts_under(sent, question)) == words(texts_under(letter, question))
     }
+  }
+
+  // Everyone who did is, wherever they put its breaks.
+  spec is_faithful = every question: Question {
+    is_copy(texts_under(sent, question), texts_under(letter, question))
+  }
+
+  claim if is_faithful and not letter.is_empty() {
+    result.any(finding => finding.kind == :unchanged)
   }
 
   // The sign-off is given whole, under no question.

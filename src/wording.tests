@@ -111,6 +111,48 @@ test "only the letter's words in its order are unchanged" (rest: List<Part>, swa
   expect (found == [Finding { kind: :unchanged }]) == (sent == letter)
 }
 
+// There are few of these, so that a drawn letter has repeats and paragraphs that are alike.
+table Clause | text: Str {
+  no         | "No."
+  refrain    | "Save the marsh."
+  otters     | "The otters would die."
+  homes      | "Our homes would flood."
+  with_blank | "I live in ___ by the marsh."
+}
+
+type Gap = space | paragraph_break | own_paragraph | own_paragraph_like_the_letter
+
+test "wherever the breaks are, a sender's separate paragraphs are their only changes" (
+  drawn: List<(Clause, List<Clause>)>,
+  gaps: List<(u8, Gap)>,
+) {
+  letter = plain(
+    ["{marsh}"]
+      + drawn.map(((first, rest)) => ([first] + rest).map(clause => clause.text).join(" "))
+  )
+  wording = without_blanks(words(prose.texts(letter))).map(word => "{word}")
+  gap_before = Map.of(gaps, ((at, gap)) => (Int(at) % (wording.size + 1), gap))
+  var text = "", own = List<Text>()
+  for at in 0..=wording.size {
+    gap = gap_before.get(at) else :space
+    text.add(if gap == :space { " " } else { "\n\n" })
+    if gap is :own_paragraph | :own_paragraph_like_the_letter {
+      echo = if gap == :own_paragraph { [] } else { wording[at..].first_items(6) }
+      own.push((echo + ["<own{at}>"]).join(" "))
+      text.add("{own[own.size - 1]}\n\n")
+    }
+
+    text.add(wording.get(at) else "")
+  }
+
+  found = findings(sent_by("ann", text), letter)
+  if own.is_empty() {
+    expect found == [Finding { kind: :unchanged }]
+  } else {
+    expect found == own.map(paragraph => Finding { kind: :added, paragraphs: [paragraph] })
+  }
+}
+
 test "a swap is shown, even if its breaks moved or its paragraphs were edited" {
   (gap, ending) = each(("\n\n", ""), (" ", ""), ("\n\n", " indeed"))
   text = "{marsh}{gap}Yes{ending}\n\n{birds}{gap}No"
