@@ -29,6 +29,7 @@
 17. With `--sign-offs`, my sign-off never counts as an answer to a question.
 18. My prose is never shown as a sign-off.
 19. Merging never loses a paragraph of mine, even a repeated one, whichever copy is read first.
+20. Moving the letter's paragraph breaks is never reported as a change.
 
 ## Other rules
 ### Mail
@@ -77,8 +78,8 @@
 
 ### Wording
 - White space and Unicode normalization don't count as changes. Case and punctuation do.
-- Moving the letter's paragraph breaks isn't reported. Nor is the place where a paragraph was added.
-- A sender who leaves one of the letter's blanks empty gets an `edited` row with nothing marked.
+- The place where a paragraph was added isn't reported.
+- A second use of one of the letter's paragraphs isn't the sender's own, so it's `rearranged`.
 - A paragraph that's just "___" is never in a letter, so it's shown as each sender's addition.
 - Subjects are always shown, and play no part in grouping.
 - Lines quoted with ">" are shown, but play no part in grouping either.

@@ -40,6 +40,10 @@ response has its sender, date and subject, the file and line of each copy, and o
 In the CSV, a campaign's text and counts are in its `letter` row. `___` in a letter marks a place
 where senders wrote different things, such as their names. NOTES.md has the rules for grouping.
 
+Moving the letter's paragraph breaks, or leaving a blank empty, isn't a change. A response with just the
+letter's words in order, under each question, is `unchanged`. If it also has separate paragraphs of its
+own, those are its only changes.
+
 ## Sorting by question
 
 With `--questions`, a question is found wherever a paragraph has it word for word, even across the

@@ -1,5 +1,6 @@
 // Pulls a sender's own wording out of their response. A guess may decide how a paragraph is
 // labeled, but only an exact match with the letter can leave it out.
+import ./breaks
 import ./changes
 import ./letter { blank }
 import ./prose { Paragraph, Question, no_question, texts_under, words }
@@ -40,23 +41,58 @@ spec fn is_copy(written: [Text], original: [Text]) -> Bool {
   ours == theirs or ours == theirs.filter(word => word != blank)
 }
 
+// Whether they have the same words in the same order, where a blank isn't a word.
+spec fn has_same_words(written: [Text], original: [Text]) -> Bool {
+  written.flat_map(paragraph => paragraph.word_list()).filter(word => word != blank)
+    == original.flat_map(source => source.word_list()).filter(word => word != blank)
+}
+
 // Whether a paragraph, together with others of the sender's, is word for word some whole paragraphs
 // of the letter. That's so if the sender only moved the breaks.
 pub spec fn is_reflowed(paragraph: Text, paragraphs: [Text], letter: [Text]) -> Bool {
   any passage: Passage {
     passage.written.has(paragraph)
       and is_drawn_from(passage, paragraphs, letter)
-      and passage.written.join(" ") == passage.original.join(" ")
+      and is_copy(passage.written, passage.original)
   }
 }
 
-// Whether the sender did more than move paragraph breaks.
+// Whether the sender did more than move paragraph breaks, or leave blanks empty.
 fn Passage.is_change(self) -> Bool {
-  @original.is_empty() or @written.join(" ") != @original.join(" ")
+  claim result == not is_copy(@written, @original)
+
+  (written, original) = (words(@written), words(@original))
+  written != original and written != without_blanks(original)
 }
 
 // A blank isn't a word, so filling one in removes nothing.
 pub fn without_blanks(original: [Str]) -> List<Str> { original.filter(word => word != blank) }
+
+// Returns the sender's own paragraphs, if the others have just the letter's words, in order.
+fn additions(paragraphs: [Text], letter: [Text]) -> List<Text>? {
+  claim (result is some([])) == is_copy(paragraphs, letter)
+  claim if result is some(own) {
+    (every text in own { paragraphs.has(text) and not letter.has(text) }) and any copied: Passage {
+      copied.original == letter
+        and is_copy(copied.written, letter)
+        and is_drawn_from(copied, paragraphs, letter)
+        and every text in paragraphs { own.has(text) or copied.written.has(text) }
+    }
+  }
+
+  if not Passage { written: paragraphs, original: letter }.is_change() { return [] }
+
+  // A template's own "___" may have been left as it was.
+  wanted = words(letter)
+  places = try (breaks.spelling(without_blanks(wanted), paragraphs, letter)
+    else breaks.spelling(wanted, paragraphs, letter))
+  var copied = Passage { written: [], original: letter }, own = List<Text>()
+  for at, paragraph in paragraphs {
+    if places.has(at) { copied.written.push(paragraph) } else { own.push(paragraph) }
+  }
+
+  if copied.is_change() or own.any(text => letter.has(text)) { none } else { own }
+}
 
 // A paragraph of the letter may have been split, so those that rework the same one go together.
 fn add_paragraph(edit passages: List<Passage>, paragraph: Text, original: [Text]) {
@@ -117,13 +153,13 @@ fn changes_between(original: [Text], written: [Text]) -> Text {
   changes.describe(before, words(written))
 }
 
-// Returns none if the sender only moved paragraph breaks.
+// Returns none if it isn't a change.
 fn Passage.finding(self, question: Question) -> Finding? {
   claim match result {
     some(finding) => finding.paragraphs == @written
       and finding.kind is :added | :edited
       and finding.question == question
-    none => @written.join(" ") == @original.join(" ")
+    none => is_copy(@written, @original)
   }
 
   claim if result is some(finding) and finding.kind == :edited {
@@ -228,12 +264,12 @@ fn rearrangement(
   claim if result is none
       and passages.all(passage => not passage.is_change())
       and letter.all(source => not is_omitted(source, paragraphs, passages)) {
-    words(paragraphs) == words(letter)
+    has_same_words(paragraphs, letter)
   }
 
   restored = undone(paragraphs, passages.filter(passage => passage.is_change()))
   kept = letter.filter(source => not is_omitted(source, paragraphs, passages))
-  if words(restored) == words(kept) { return none }
+  if without_blanks(words(restored)) == without_blanks(words(kept)) { return none }
 
   Finding { kind: :rearranged, changes: changes_between(letter, paragraphs), question }
 }
@@ -249,7 +285,7 @@ pub spec fn credits(found: [Finding], paragraph: Text, question: Question) -> Bo
 
 // Whether the findings show all that the passage changed, if it did more than move the breaks.
 spec fn shows(found: [Finding], passage: Passage, question: Question) -> Bool {
-  passage.written.join(" ") == passage.original.join(" ")
+  is_copy(passage.written, passage.original)
     or found.any(
       finding => finding.kind == :edited
         and finding.question == question
@@ -319,11 +355,15 @@ fn differences(sent: [Paragraph], letter: [Paragraph], question: Question) -> Li
   }
 
   claim if result.is_empty() {
-    words(texts_under(sent, question)) == words(texts_under(letter, question))
+    has_same_words(texts_under(sent, question), texts_under(letter, question))
   }
 
   written = texts_under(sent, question)
   original = texts_under(letter, question)
+  if additions(written, original) is some(own) {
+    return own.map(text => Finding { kind: :added, paragraphs: [text], question })
+  }
+
   passages = own_passages(written, original)
   var found = passages.filter_map(passage => passage.finding(question))
 
@@ -358,7 +398,7 @@ fn all_differences(sent: [Paragraph], letter: [Paragraph]) -> List<Finding> {
   claim every at in 0..letter.size { accounts_for(result, at, sent, letter) }
   claim if result.is_empty() {
     every question: Question {
-      words(texts_under(sent, question)) == words(texts_under(letter, question))
+      has_same_words(texts_under(sent, question), texts_under(letter, question))
     }
   }
 
@@ -377,7 +417,7 @@ fn all_differences(sent: [Paragraph], letter: [Paragraph]) -> List<Finding> {
 
     invariant if found.is_empty() {
       every other in questions[..done] {
-        words(texts_under(sent, other)) == words(texts_under(letter, other))
+        has_same_words(texts_under(sent, other), texts_under(letter, other))
       }
     }
 
@@ -411,7 +451,7 @@ pub fn findings(response: Response, letter: [Paragraph]) -> List<Finding> {
   // its order.
   claim if result.any(finding => finding.kind == :unchanged) {
     every question: Question {
-      words(texts_under(sent, question)) == words(texts_under(letter, question))
+      has_same_words(texts_under(sent, question), texts_under(letter, question))
     }
   }
 

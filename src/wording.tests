@@ -42,6 +42,19 @@ test "filling in a blank removes nothing" {
     == [Finding { kind: :edited, paragraphs: ["Yours, Ann Lee"], changes: `Yours, {+Ann Lee+}` }]
 }
 
+test "leaving a blank empty, or as it is, isn't a change beside one that is" {
+  text = each("Yours,", "Yours, ___")
+  edited = marsh.replace("new", "ugly")
+  found = findings(sent_by("ann", "{edited}\n\n{text}"), plain([marsh, "Yours, ___"]))
+  expect found.map(finding => finding.paragraphs) == [[edited]]
+}
+
+test "a ___ that the letter lacks is the sender's own" {
+  (text, kind) =
+    each(("{marsh}\n\n___\n\n{birds}", Kind.added), ("{marsh} ___ {birds}", Kind.edited))
+  expect found_in(text).map(finding => finding.kind) == [kind]
+}
+
 test "a response with no text is still listed, with its warnings" {
   response = Response { ..sent_by("ann", ""), warnings: ["See the attachment: a.pdf"] }
   expect findings(response, []).map(finding => finding.kind) == [:empty, :warning]
