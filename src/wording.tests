@@ -1,4 +1,4 @@
-import ./samples { answered_by, birds, marsh, plain, sent_by, under }
+import ./samples { answered_by, birds, bypass, lorries, marsh, plain, sent_by, trains, under }
 
 const form_letter: List<Text> = [marsh, birds]
 
@@ -164,6 +164,71 @@ test "wherever the breaks are, a sender's separate paragraphs are their only cha
   } else {
     expect found == own.map(paragraph => Finding { kind: :added, paragraphs: [paragraph] })
   }
+}
+
+test "moved breaks aren't shown as changes beside a word that was changed" {
+  letter = plain([marsh, "The otters would die. Our homes would flood.", birds])
+  moved: List<Text> = ["{marsh} The otters would die.", "Our farms would flood. {birds}"]
+  expect findings(sent_by("ann", moved.join("\n\n")), letter) == [
+    Finding {
+      kind: :edited,
+      paragraphs: moved,
+      changes: `… otters would die. Our [-homes-] {+farms+} would flood. Thousands of …`,
+    },
+  ]
+}
+
+// Returns the words that the findings give as added or removed.
+fn marked_in(found: [Finding]) -> List<Text> {
+  var marked = List<Text>(), is_inside = false
+  for finding in found {
+    if finding.kind is :added | :omitted { marked += finding.paragraphs }
+    for word in finding.changes.words() {
+      is_inside = is_inside or word.starts_with("[-") or word.starts_with(`{+`)
+      if is_inside { marked.push(word.trim_chars(ascii_set(`[]{}+-`))) }
+      if word.ends_with("-]") or word.ends_with(`+}`) { is_inside = false }
+    }
+  }
+
+  marked
+}
+
+type Change = replaces_a_word | inserts_a_word | removes_a_word | adds_a_sentence | omits_the_end
+
+test "the words that are marked as changed are the same wherever the breaks are" (
+  gaps: List<u8>,
+  change: Change,
+  place: u8,
+) {
+  refrain = "Save the marsh."
+  letter: List<Text> = [marsh, refrain, birds, trains, refrain, lorries, bypass]
+  var wording: List<Text> = words(letter).map(word => "{word}")
+  last = wording.size - bypass.words().count()
+  at = Int(place) % last
+  var written = copy wording
+  match change {
+    :replaces_a_word => written[at] = "own"
+    :inserts_a_word => written[at] = "own {wording[at]}"
+    :removes_a_word => written[at] = ""
+    :adds_a_sentence => written[at] = "{wording[at]} My farm floods each winter."
+    :omits_the_end => written.truncate(last)
+  }
+
+  // Right beside a change, a word or two may be taken for a part of it.
+  for gap in gaps {
+    before = Int(gap) % written.size
+    if not (at - 3 <= before <= at + 4) { written[before].insert(0, "\n\n") }
+  }
+
+  expected: List<Text> = match change {
+    :replaces_a_word => [wording[at], "own"]
+    :inserts_a_word => ["own"]
+    :removes_a_word => [wording[at]]
+    :adds_a_sentence => ["My", "farm", "floods", "each", "winter."]
+    :omits_the_end => ["paragraph 7"]
+  }
+
+  expect marked_in(findings(sent_by("ann", written.join(" ")), plain(letter))) == expected
 }
 
 test "a swap is shown, even if its breaks moved or its paragraphs were edited" {
