@@ -79,6 +79,8 @@
 ### Wording
 - White space and Unicode normalization don't count as changes. Case and punctuation do.
 - The place where a paragraph was added isn't reported.
+- If a sender changes words where they also moved the breaks, one `edited` row has all the paragraphs
+  that those breaks tie together, and marks just the changed words.
 - A second use of one of the letter's paragraphs isn't the sender's own, so it's `rearranged`.
 - A paragraph that's just "___" is never in a letter, so it's shown as each sender's addition.
 - Subjects are always shown, and play no part in grouping.

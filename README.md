@@ -160,6 +160,8 @@ site may use one ID for everyone.
 - Someone who reverses a letter's meaning stays in its campaign, with the change shown.
 - A letter is read from its most typical response. If five people each drop a different paragraph, one
   of those is shown as an addition by the other four.
+- If someone both moves a break and changes the words right beside it, or in a paragraph of a few words
+  that they joined to another, some of the letter's words there may be shown as theirs.
 - Some of those whose wording made a letter may join another that they match better. So it can have a
   paragraph that only one of its remaining senders wrote.
 - A shared footer or questionnaire may pass for a letter, and a long footer can join short letters

@@ -1,6 +1,6 @@
 // Pulls a sender's own wording out of their response. A guess may decide how a paragraph is
 // labeled, but only an exact match with the letter can leave it out.
-import ./breaks
+import ./breaks { Link }
 import ./changes
 import ./letter { blank }
 import ./prose { Paragraph, Question, no_question, texts_under, words }
@@ -18,7 +18,11 @@ pub data Finding {
 }
 
 // Paragraphs that the letter doesn't have, and those of the letter that they seem to rework.
-data Passage { written: List<Text>, original: List<Text> }
+data Passage {
+  written: List<Text>,
+  original: List<Text>,
+  places: List<Size> = [],  // where the written ones are in the response
+}
 
 spec fn holds(passages: [Passage], paragraph: Text) -> Bool {
   passages.any(passage => passage.written.has(paragraph))
@@ -94,46 +98,74 @@ fn additions(paragraphs: [Text], letter: [Text]) -> List<Text>? {
   if copied.is_change() or own.any(text => letter.has(text)) { none } else { own }
 }
 
-// A paragraph of the letter may have been split, so those that rework the same one go together.
-fn add_paragraph(edit passages: List<Passage>, paragraph: Text, original: [Text]) {
-  claim every text: Text {
-    holds(passages, text) == (holds(old passages, text) or text == paragraph)
-  }
-
-  claim every text: Text {
-    if reworks(passages, text) { reworks(old passages, text) or original.has(text) }
-  }
-
-  if not original.is_empty()
-      and passages.find_where(passage => original.any(text => passage.original.has(text)))
-        is some(at) {
-    passages[at].written.push(paragraph)
-    passages[at].original += original.filter(source => not passages[at].original.has(source))
-  } else {
-    passages.push(Passage { written: [paragraph], original })
+fn Passage.of(link: Link, paragraphs: [Text], letter: [Text]) -> Passage {
+  Passage {
+    written: link.places.map(at => paragraphs[at]),
+    original: link.sources.map(at => letter[at]),
+    places: link.places,
   }
 }
 
+// A paragraph of the letter may have been split, so those that rework the same one go together.
+fn add_paragraph(edit links: List<Link>, place: Size, sources: [Size]) {
+  claim every other: Size {
+    links.any(link => link.places.has(other))
+      == ((old links).any(link => link.places.has(other)) or other == place)
+  }
+
+  if links.find_where(link => sources.any(source => link.sources.has(source))) is some(at) {
+    links[at].places.push(place)
+    links[at].sources += sources.filter(source => not links[at].sources.has(source))
+  } else {
+    links.push(Link { places: [place], sources })
+  }
+}
+
+// Returns the positions of the letter's paragraphs that the one at this place seems to rework.
+fn sources_of(
+  place: Size,
+  paragraph: Text,
+  letter: [Text],
+  missing: [Size],
+  reflows: [Link],
+) -> List<Size> {
+  written = paragraph.words().list()
+  alike =
+    missing.filter(at => changes.resembles(without_blanks(letter[at].words().list()), written))
+  others = alike.filter(at => not reflows.any(link => link.sources.has(at)))
+
+  // A short piece resembles many paragraphs, so it only takes in one that was moved into it whole.
+  if reflows.first_where(link => link.places.has(place)) is some(reflow) {
+    return (reflow.sources + others.filter(at => paragraph.contains(letter[at]))).sorted()
+  }
+
+  // A piece may be too short, or changed too much, to have been lined up with the rest.
+  beside = reflows.first_where(
+    link => link.is_beside(place) and alike.any(at => link.sources.has(at))
+  ) else return others
+  (beside.sources + others).sorted()
+}
+
 fn own_passages(paragraphs: [Text], letter: [Text]) -> List<Passage> {
-  claim every text: Text {
-    holds(result, text) == (paragraphs.has(text) and not letter.has(text))
+  claim every text in paragraphs { letter.has(text) or holds(result, text) }
+  claim every passage in result {
+    is_drawn_from(passage, paragraphs, letter)
+      and (is_copy(passage.written, passage.original)
+        or every text in passage.written { not letter.has(text) })
   }
 
-  missing = letter.filter(source => not paragraphs.has(source))
-  var passages = List<Passage>()
-  for paragraph in paragraphs {
-    invariant every text: Text {
-      if reworks(passages, text) { letter.has(text) }
-    }
-
-    if letter.has(paragraph) { continue }
-    written = paragraph.words().list()
-    original =
-      missing.filter(source => changes.resembles(without_blanks(source.words().list()), written))
-    add_paragraph(edit passages, paragraph, original)
+  reflows = breaks.reflows(paragraphs, letter)
+  copies = reflows.filter(link => not Passage.of(link, paragraphs, letter).is_change())
+  missing = List
+    .filled_by(letter.size, at => Size(at))
+    .filter(at => not paragraphs.has(letter[at]) and not copies.any(link => link.sources.has(at)))
+  var links = List<Link>()
+  for at, paragraph in paragraphs {
+    if letter.has(paragraph) or copies.any(link => link.places.has(at)) { continue }
+    add_paragraph(edit links, at, sources_of(at, paragraph, letter, missing, reflows))
   }
 
-  passages
+  (copies + links).map(link => Passage.of(link, paragraphs, letter))
 }
 
 // Whether the text shows every word that the sender added to the original, or took out.
@@ -225,14 +257,14 @@ fn omissions(
 fn undone(paragraphs: [Text], passages: [Passage]) -> List<Text> {
   claim if passages.is_empty() { result == paragraphs }
 
-  var passage_of = Map<Text, Size>()
+  var passage_of = Map<Size, Size>()
   for at, passage in passages {
-    for paragraph in passage.written { passage_of[paragraph] = at }
+    for place in passage.places { passage_of[place] = at }
   }
 
   var restored = List<Text>(), previous: Size? = none
-  for paragraph in paragraphs {
-    number = passage_of.get(paragraph)
+  for place, paragraph in paragraphs {
+    number = passage_of.get(place)
     if number is some(at) {
       if passages[at].original.is_empty() { continue }
       if number != previous { restored += passages[at].original }
