@@ -1798,3 +1798,20 @@ test "leaving a blank empty is no change" with scenarios {
     expect rows[1..].map(row => row.kind) == ["edited", "edited", "edited", "unchanged"]
   })
 }
+
+test "people who all send the same words are unchanged, wherever each puts the breaks" (
+  gaps: [List<u8>; 3],
+) with scenarios {
+  letter = "Minister, {marsh} Stop. {birds} Stop. {trains}"
+  texts = gaps.map(drawn => {
+    var written: List<Text> = letter.words().map(word => "{word}")
+    for gap in drawn { written[Int(gap) % written.size].add("\n\n") }
+    List.filled(1, written.join(" "))
+  })
+
+  with_tool(() => {
+    rows = sheet_of("-", replies(texts))
+    expect rows[0].text.words().list() == letter.words().list()
+    expect rows[1..].map(row => row.kind) == List.filled(3, "unchanged")
+  })
+}
