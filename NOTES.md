@@ -120,7 +120,8 @@
 - A letter is the wording that over half of a group of similar responses share, with one vote for
   each sender. Responses are similar if they have two thirds of their widely shared phrases in common.
 - It's read from the most typical of those responses. Where that one differs from the rest, the
-  letter has a blank, or lacks the paragraph.
+  letter has a blank, or lacks the paragraph. If over half have just its words, the letter has all
+  its paragraphs, wherever they put their breaks.
 - A letter only has a paragraph, or a phrase of four words, twice if over half of those responses do.
 - A letter needs ten words in a row. It also has to have two adjacent paragraphs of seven words or
   more, or be over half of most of those responses, or be three quarters of one in ten of them.

@@ -162,6 +162,9 @@ site may use one ID for everyone.
   of those is shown as an addition by the other four.
 - If someone both moves a break and changes the words right beside it, or in a paragraph of a few words
   that they joined to another, some of the letter's words there may be shown as theirs.
+- If most of a letter's senders change it, and they don't agree on its breaks, it may lack a paragraph of
+  one word or a refrain. With `--questions`, so may a short answer that they break differently. Those
+  words are then shown as each sender's own.
 - Some of those whose wording made a letter may join another that they match better. So it can have a
   paragraph that only one of its remaining senders wrote.
 - A shared footer or questionnaire may pass for a letter, and a long footer can join short letters

@@ -297,6 +297,37 @@ fn agreed_paragraphs_of(cluster: [Size], corpus: Corpus) -> Set<(Text, Int)> {
   agreed
 }
 
+// Returns the typical response's paragraphs if most of the cluster wrote just its words. They're
+// all the letter's then, even one of a single word that nobody else set apart.
+fn reflowed_paragraphs_of(typical: Size, cluster: [Size], corpus: Corpus) -> List<(Text, Int)> {
+  proved require cluster.size >= 2 and has_one_from_each(cluster, corpus) and cluster.has(typical)
+  claim every numbered in result { has_only_shared_wording(numbered.0, corpus.responses) }
+
+  texts = unquoted(corpus.responses[typical])
+  words = prose.words(texts)
+  copiers = cluster.filter(member => prose.words(unquoted(corpus.responses[member])) == words)
+  if 2 * copiers.size <= cluster.size { return [] }
+
+  prove every member in copiers {
+    cluster.has(member)
+      and words_of(corpus.responses[member]) == words_of(corpus.responses[typical])
+  }
+
+  prove copiers.all_distinct(member => corpus.responses[member].sender)
+  prove corpus.responses[copiers[0]].sender != corpus.responses[copiers[1]].sender
+  prove every text in texts { has_only_shared_wording(text, corpus.responses) } by {
+    a_reflowed_paragraph_is_shared(
+      text,
+      corpus.responses[typical],
+      corpus.responses[copiers[0]],
+      corpus.responses[copiers[1]],
+      corpus.responses,
+    )
+  }
+
+  with_repeats(texts)
+}
+
 fn agreed_repeats_of(cluster: [Size], corpus: Corpus) -> Set<(Phrase, Int)> {
   repeats =
     cluster.map(member => with_repeats(corpus.phrases[member]).filter(((_, before)) => before > 0))
@@ -393,7 +424,7 @@ pub fn Letter.behind(cluster: [Size], corpus: Corpus) -> Letter? {
   }
 
   agreed_phrases = agreed_phrases_of(cluster, corpus)
-  agreed_paragraphs = agreed_paragraphs_of(cluster, corpus)
+  var agreed_paragraphs = agreed_paragraphs_of(cluster, corpus)
   typical = try cluster.max_by(
     member => (
       Set.of(corpus.phrases[member]).count(phrase => agreed_phrases.has(phrase)),
@@ -405,6 +436,7 @@ pub fn Letter.behind(cluster: [Size], corpus: Corpus) -> Letter? {
 
   if corpus.phrases[typical].is_empty() { return none }
 
+  agreed_paragraphs.extend(reflowed_paragraphs_of(typical, cluster, corpus))
   paragraphs = with_repeats(unquoted(corpus.responses[typical]))
   phrases = letter_phrases(
     corpus.phrases[typical],

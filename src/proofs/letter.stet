@@ -73,6 +73,25 @@ pub proof fn a_common_paragraph_is_shared(paragraph: Text, writings: [Writing]) 
   }
 }
 
+proof fn a_reflowed_paragraph_is_shared(
+  paragraph: Text,
+  source: Writing,
+  a: Writing,
+  b: Writing,
+  writings: [Writing],
+) {
+  require has_paragraph(source, paragraph), writings.has(a), writings.has(b), a.sender != b.sender
+  require words_of(a) == words_of(source), words_of(b) == words_of(source)
+  claim has_only_shared_wording(paragraph, writings)
+
+  words = paragraph.word_list()
+  prove every start in 0..words.size {
+    every end in start + 1..=words.size { is_shared(words[start..end], writings) }
+  } by {
+    a_paragraph_has_runs(source, paragraph, start, end)
+  }
+}
+
 spec fn is_shared_phrase(phrase: Int, corpus: Corpus) -> Bool {
   any a, ours in corpus.phrases {
     any b, theirs in corpus.phrases {
