@@ -65,12 +65,18 @@ pub spec fn is_reflowed(paragraph: Text, paragraphs: [Text], letter: [Text]) -> 
 fn Passage.is_change(self) -> Bool {
   claim result == not is_copy(@written, @original)
 
-  (written, original) = (words(@written), words(@original))
-  written != original and written != without_blanks(original)
+  written = words(@written)
+  written != words_without_blanks(@original) and written != words(@original)
 }
 
 // A blank isn't a word, so filling one in removes nothing.
 pub fn without_blanks(original: [Str]) -> List<Str> { original.filter(word => word != blank) }
+
+fn words_without_blanks(passage: [Text]) -> List<Str> {
+  claim result == passage.flat_map(text => text.word_list()).filter(word => word != blank)
+
+  without_blanks(words(passage))
+}
 
 // Returns the sender's own paragraphs, if the others have just the letter's words, in order.
 fn additions(paragraphs: [Text], letter: [Text]) -> List<Text>? {
@@ -92,6 +98,11 @@ fn additions(paragraphs: [Text], letter: [Text]) -> List<Text>? {
     else breaks.spelling(wanted, paragraphs, letter))
   var copied = Passage { written: [], original: letter }, own = List<Text>()
   for at, paragraph in paragraphs {
+    invariant copied.original == letter
+    invariant if own.is_empty() { copied.written == paragraphs[..at] }
+    invariant every text in own + copied.written { paragraphs.has(text) }
+    invariant every text in paragraphs[..at] { own.has(text) or copied.written.has(text) }
+
     if places.has(at) { copied.written.push(paragraph) } else { own.push(paragraph) }
   }
 
@@ -99,6 +110,10 @@ fn additions(paragraphs: [Text], letter: [Text]) -> List<Text>? {
 }
 
 fn Passage.of(link: Link, paragraphs: [Text], letter: [Text]) -> Passage {
+  claim is_drawn_from(result, paragraphs, letter)
+  claim result.written.size == link.places.size
+    and every at, place in link.places { paragraphs.get(place) == result.written[at] }
+
   Passage {
     written: link.places.map(at => paragraphs[at]),
     original: link.sources.map(at => letter[at]),
@@ -161,6 +176,18 @@ fn own_passages(paragraphs: [Text], letter: [Text]) -> List<Passage> {
     .filter(at => not paragraphs.has(letter[at]) and not copies.any(link => link.sources.has(at)))
   var links = List<Link>()
   for at, paragraph in paragraphs {
+    invariant every done in 0..at {
+      letter.has(paragraphs[done])
+        or copies.any(link => link.places.has(done))
+        or links.any(link => link.places.has(done))
+    }
+
+    invariant every other: Size {
+      if links.any(link => link.places.has(other)) {
+        other < at and not letter.has(paragraphs[other])
+      }
+    }
+
     if letter.has(paragraph) or copies.any(link => link.places.has(at)) { continue }
     add_paragraph(edit links, at, sources_of(at, paragraph, letter, missing, reflows))
   }
@@ -180,9 +207,7 @@ spec fn describes(text: [u8], original: [Text], written: [Text]) -> Bool {
 fn changes_between(original: [Text], written: [Text]) -> Text {
   claim describes(result, original, written)
 
-  before = without_blanks(words(original))
-  prove before == original.flat_map(source => source.word_list()).filter(word => word != blank)
-  changes.describe(before, words(written))
+  changes.describe(words_without_blanks(original), words(written))
 }
 
 // Returns none if it isn't a change.
@@ -301,7 +326,7 @@ fn rearrangement(
 
   restored = undone(paragraphs, passages.filter(passage => passage.is_change()))
   kept = letter.filter(source => not is_omitted(source, paragraphs, passages))
-  if without_blanks(words(restored)) == without_blanks(words(kept)) { return none }
+  if words_without_blanks(restored) == words_without_blanks(kept) { return none }
 
   Finding { kind: :rearranged, changes: changes_between(letter, paragraphs), question }
 }
