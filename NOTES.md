@@ -27,7 +27,7 @@
 15. With `--questions`, short answers never put me in a campaign.
 16. With `--sign-offs`, my sign-off never changes which campaign I'm in.
 17. With `--sign-offs`, my sign-off never counts as an answer to a question.
-18. My prose is never shown as a sign-off.
+18. My prose is never shown as a sign-off. It's no part of one, so rules 16 and 17 don't cover it.
 19. Merging never loses a paragraph of mine, even a repeated one, whichever copy is read first.
 20. Moving the letter's paragraph breaks is never reported as a change.
 

@@ -143,6 +143,12 @@ site may use one ID for everyone.
   fields, is read as more of the message above, with no warning. At the top of a file, it makes the
   file be refused.
 - Namesakes at a shared address count as one, and one person who uses three names counts as three.
+- A couple at one address count as one sender, which can hide a campaign of three. So do all who write
+  through a site with one address and one name, and their letter may then be printed in full each time.
+- A name after the address, as in `Save the Marsh <action@marsh.example> (Ann Lee)`, isn't read. Three
+  such people are one sender, and if the site uses one Message-ID, two of their names aren't in the table.
+- Different addresses count as one sender if their names match up to an unquoted semicolon, as in
+  `Lee; Ann <ann@a.example>` and `Lee; Bob <bob@b.example>`.
 - If just two people use a site with one address and one Message-ID, their messages are merged under
   the first one's name, and a warning gives the other's.
 - A list that isn't named can change the counts. If it rewrites From, a message that also came
@@ -165,10 +171,19 @@ site may use one ID for everyone.
 - If most of a letter's senders change it, and they don't agree on its breaks, it may lack a paragraph of
   one word or a refrain. With `--questions`, so may a short answer that they break differently. Those
   words are then shown as each sender's own.
+- If two copies of a message break its paragraphs differently, both versions are kept, so the second is
+  shown as the sender's own, with the warning that the copies differ.
 - Some of those whose wording made a letter may join another that they match better. So it can have a
   paragraph that only one of its remaining senders wrote.
 - A shared footer or questionnaire may pass for a letter, and a long footer can join short letters
   into one campaign. `--ignore` takes out a footer, and `--questions` your own questionnaire.
+- A footer can also hide a small campaign, if one of its senders has the same footer as two strangers.
+- Opposed campaigns that share a long stock opening may be counted as one, if more people send just that
+  opening than send either letter.
+- A letter of one paragraph is missed if nearly everyone adds a longer story. So is one whose blanks
+  leave no ten words in a row. Their senders are listed as individual responses.
+- An invisible character changes a word. A zero-width space gives an `edited` or `added` row with nothing
+  to see, and U+FEFF before a quoted question hides it, so the answer below isn't counted for it.
 - With `--questions`, a campaign whose answers are all short is listed as individual responses.
 - A "Yes." or "No." inside a letter's long answer doesn't need a majority. So if senders pick one
   above each of a campaign's long texts, the letter may have the minority's word, both or neither. Each
@@ -181,8 +196,8 @@ site may use one ID for everyone.
   paragraph of its own, is inside a paragraph, even at the start of a line, or is written "2", "2:" or
   "(2)". A number that's given without its question, as in "2. Trains.", starts no question.
 - Without `--sign-offs`, a sign-off falls under the last question, and counts as an answer to it.
-- Other closings, such as "Cheers", and those inside a paragraph, even at the start of a line, are read
-  as they are without `--sign-offs`.
+- Other closings, such as "Cheers" or "Kind regards." with a period, and those inside a paragraph, even
+  at the start of a line, are read as they are without `--sign-offs`.
 - Below a closing, whatever isn't prose is taken for a name or an address, and only shown in the
   `signed` row. That includes a short view such as "No." or "I support it.", one in capitals or in
   another alphabet, and one of under ten lower-case words that ends in a quotation mark or in nothing.
@@ -200,11 +215,18 @@ site may use one ID for everyone.
   sender's words, or may become part of a letter, unless `--ignore` takes it out.
 - Words that are struck out in HTML only get a warning. An HTML blockquote isn't taken as a quotation,
   so three replies that quote the invitation that way make a campaign.
+- All of an HTML `<pre>` is one paragraph. So a sign-off in it may count as an answer, and a label that
+  begins one of its later paragraphs only warns.
+- In HTML, a link's address and an image's `alt` text are dropped. `10<sup>6</sup>` reads "106", and a
+  ticked "Yes" box beside "No" reads "Yes No".
+- Of two plain parts in one `multipart/alternative`, such as English and Welsh, only the last is read.
+  Text below the last MIME boundary isn't read either.
 - Letters in languages without spaces, such as Chinese, may not be discovered. They're then listed
   as individual responses.
-- Two odd kinds of mail take time that grows with the square of their number. 8,000 different
+- Three odd kinds of mail take time that grows with the square of their number. 8,000 different
   messages with one sender and Message-ID took 6 seconds, and 20,000 that were each a different mix
-  of 300 stock phrases took 15.
+  of 300 stock phrases took 15. 20,000 letters from one sender took one to two minutes, once a few
+  other people had used the same stock phrases.
 
 ## What's proved
 
@@ -263,6 +285,8 @@ Nor is it proved that each stage's result is passed on to the next.
 - Merging keeps every copy's warnings, and gives its file and line exactly once. A response has each
   paragraph, under each question, as often as the one of its own copies that has it most. No paragraph
   of a sign-off is lost either, even a repeated one. Their order is only tested.
+- A copy that came through a named list, and has no Reply-To, takes the one that its direct copies all
+  have, in any order of the mailboxes. Nothing changes but who it's credited to.
 - Every copy's name is given by its response, as the author or in a warning. That each gets just one
   warning is only tested.
 
@@ -283,16 +307,21 @@ Nor is it proved that each stage's result is passed on to the next.
 **A sender's own wording,** where "the letter's" means under the same question, if there are any, and
 a response is taken without any sign-off that was set apart
 - Every paragraph of a response is reported as the sender's own, unless it's word for word the
-  letter's, apart from where paragraphs break. The CSV has it whole, but the text has just the changes
-  of an edited one. No exact paragraph of the letter's is reported as added or edited.
+  letter's, apart from where paragraphs break and from blanks left empty. The CSV has it whole, but the
+  text has just the changes of an edited one. No exact paragraph of the letter's is reported as added
+  or edited.
 - An `added` or `edited` row only has paragraphs that the response has under that row's question.
 - A response is only called unchanged if it has just the letter's words, in the letter's order, under
-  each question. A `rearranged` row shows every difference under its question. That a response with
-  other changes gets that row when its order differs is only tested.
+  each question, where "___" isn't a word. A `rearranged` row shows every difference under its question.
+  That a response with other changes gets that row when its order differs is only tested.
+- No change is reported under a question that has just the letter's words in order, wherever the breaks
+  are, with its blanks all left empty or all left as "___". If that's so under each question, the
+  response is called unchanged. That moved breaks aren't reported beside a sender's own paragraphs, or
+  beside other changes, is only tested.
 - An edit shows every word that was added or removed, in its brackets. That it marks no more words
   than it has to is only tested.
 - A paragraph of the letter that a response lacks is named as omitted or is part of an edit, unless
-  only its breaks moved. That nobody wrongly gets an `omitted` or `empty` row is only tested.
+  only its breaks moved or its blanks are empty. That nobody wrongly gets an `omitted` or `empty` row is only tested.
 - Every warning is reported.
 
 **The table**
@@ -311,7 +340,8 @@ Besides what's named above:
 - The warning that another message may start at a line.
 - Decoding MIME, charsets and HTML, which versions of a section are read, and reading and comparing
   names and addresses.
-- All that `--list-address` does. The proofs about senders start from the address and name it gives.
+- Which copies came through a named list, how their From and Reply-To are read, and that their writers
+  then count once. The other proofs about senders start from the address, Reply-To and name that gives.
 - Which letters are found, and which one each response joins. That includes the thresholds in
   NOTES.md's rules for campaigns, that a campaign has `--min-senders` senders, that no two have the
   same letter, and that one sender's repeats don't get into it.
