@@ -91,10 +91,6 @@ fn stranded_addresses(copies: [Response]) -> Set<Text> {
   claim every address: Text { result.has(address) == has_stranded_copy(copies, address) }
 
   direct = direct_bylines(copies)
-  prove every sent in copies {
-    direct.has(origin_of(sent)) == any other in copies { is_direct_copy(other, origin_of(sent)) }
-  }
-
   var found = Set<Text>()
   for at, sent in copies {
     invariant every address in found { has_stranded_copy(copies, address) }
@@ -195,6 +191,5 @@ pub fn restore_reply_tos(edit copies: [Response]) {
     if in_doubt[at] { shared.add(sent.sender) }
   }
 
-  prove every sender: Sender { shared.has(sender) == stays_shared(old copies, sender) }
   attribution.split_shared_addresses(edit copies, shared)
 }

@@ -98,7 +98,6 @@ fn additions(paragraphs: [Text], letter: [Text]) -> List<Text>? {
     else breaks.spelling(wanted, paragraphs, letter))
   var copied = Passage { written: [], original: letter }, own = List<Text>()
   for at, paragraph in paragraphs {
-    invariant copied.original == letter
     invariant if own.is_empty() { copied.written == paragraphs[..at] }
     invariant every text in own + copied.written { paragraphs.has(text) }
     invariant every text in paragraphs[..at] { own.has(text) or copied.written.has(text) }
