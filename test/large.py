@@ -72,6 +72,8 @@ with open("first.mbox", "wb") as first, open("second.mbox", "wb") as second:
             expected_counts["\n\n".join(letter)] += 1
         own = [text for text in paragraphs if text not in letter]
         expected_rows += [(author, "\n\n".join(letter), text) for text in own or [""]]
+        if not own and number % 5 == 0:
+            paragraphs = textwrap.wrap(" ".join(paragraphs), rng.randint(50, 500))
         mail = message(sender, author, paragraphs)
         if rng.random() < 0.2:
             second.write(mail.replace(b"\n", b"\r\n"))
