@@ -321,7 +321,8 @@ a response is taken without any sign-off that was set apart
 - An edit shows every word that was added or removed, in its brackets. That it marks no more words
   than it has to is only tested.
 - A paragraph of the letter that a response lacks is named as omitted or is part of an edit, unless
-  only its breaks moved or its blanks are empty. That nobody wrongly gets an `omitted` or `empty` row is only tested.
+  only its breaks moved or its blanks are empty. That nobody wrongly gets an `omitted` or `empty` row
+  is only tested.
 - Every warning is reported.
 
 **The table**
