@@ -66,13 +66,30 @@ test "a mailbox that can't be read stops the run, so that no count is silently s
   })
 }
 
-fn mail(author: Str, id: Int, paragraphs: [Text]) -> Text {
-  header = "From: {author}\nMessage-ID: <{id}@example.org>"
-  "From {author} Mon Jan  4 10:00:00 2027\n{header}\n\n{paragraphs.join("\n\n")}\n\n"
+// Returns one message of a mailbox. Its header only has the optional fields that are given.
+fn mail(
+  author: Str,
+  paragraphs: [Text],
+  id: Int? = none,
+  day: Int? = none,
+  reply_to: Str? = none,
+  subject: Str = "Road",
+  content_type: Str? = none,
+  envelope: Str = "x@example.org",
+) -> Text {
+  var header = "From {envelope} Mon Jan  4 10:00:00 2027\nFrom: {author}\n"
+  if day is some(number) { header.add("Date: {number} Jan 2027 10:00:00 +0000\n") }
+  header.add("Subject: {subject}\n")
+  if id is some(number) { header.add("Message-ID: <{number}@example.org>\n") }
+  if reply_to is some(addresses) { header.add("Reply-To: {addresses}\n") }
+  if content_type is some(kind) { header.add("Content-Type: {kind}\n") }
+  "{header}\n{paragraphs.join("\n\n")}\n\n"
 }
 
 test "the summary counts the responses that have a warning" with scenarios {
-  input = mail("ann", 1, ["No."]) + mail("ann", 1, ["No.", "Scanned."]) + mail("bob", 2, ["Yes."])
+  input = mail("ann", ["No."], id: 1)
+    + mail("ann", ["No.", "Scanned."], id: 1)
+    + mail("bob", ["Yes."], id: 2)
   with_tool(() => {
     expect run_command("-", input: input).stderr
       == "mailsort: 3 read, 1 merged as duplicates, 1 with warnings\n"
@@ -81,15 +98,15 @@ test "the summary counts the responses that have a warning" with scenarios {
 
 test "a spreadsheet can't run a sender's text as a formula" with scenarios {
   with_tool(() => {
-    expect sheet_of("-", mail("ann", 1, ["=1+1"]))[0].text == "'=1+1"
+    expect sheet_of("-", mail("ann", ["=1+1"], id: 1))[0].text == "'=1+1"
   })
 }
 
 test "a footer on every message looks like a campaign until it's ignored" with scenarios {
   footer = filler("footer", 40)
-  input = mail("ann", 1, ["Yes.", footer])
-    + mail("bob", 2, ["No.", footer])
-    + mail("cat", 3, ["Maybe. {footer}"])
+  input = mail("ann", ["Yes.", footer], id: 1)
+    + mail("bob", ["No.", footer], id: 2)
+    + mail("cat", ["Maybe. {footer}"], id: 3)
   with_tool(() => {
     expect sheet_of("-", input)[0].text == footer
     scenarios.write_file("footer.txt", footer.replace(" ", "\n"))
@@ -103,7 +120,7 @@ test "a paragraph that differs at all from an ignored one is kept" with scenario
   own = each("{marsh} No.", marsh.replace(".", ""), marsh.upper_ascii())
   with_tool(() => {
     scenarios.write_file("footer.txt", marsh)
-    expect sheet_of("- --ignore footer.txt", mail("ann", 1, [own, marsh])).map(row => row.text)
+    expect sheet_of("- --ignore footer.txt", mail("ann", [own, marsh], id: 1)).map(row => row.text)
       == [own]
   })
 }
@@ -173,8 +190,8 @@ test "the table says what each person did" (others: List<Person>) with scenarios
   var first = "", second = ""
   for (name, person) in named {
     for id in 0..person.message_count() {
-      first.add(mail(name, id, person.writes(name)))
-      if person.is_in_both_mailboxes { second.add(mail(name, id, person.writes(name))) }
+      first.add(mail(name, person.writes(name), id: id))
+      if person.is_in_both_mailboxes { second.add(mail(name, person.writes(name), id: id)) }
     }
   }
 
@@ -187,18 +204,14 @@ test "the table says what each person did" (others: List<Person>) with scenarios
   })
 }
 
-// Returns a message with the letter against the road, below the given header fields.
-fn road_letter(author: Str, day: Int, fields: [Text] = []) -> Text {
-  header = ["From: {author}", "Date: {day} Jan 2027 10:00:00 +0000", "Subject: Road"] + fields
-  "From x@example.org Mon Jan  4 10:00:00 2027\n{header.join("\n")}\n\n{marsh}\n\n{birds}\n\n"
-}
+const road_letter: List<Text> = [marsh, birds]
 
 // Returns a mailbox with that letter from each author, each with its own day and Message-ID.
-fn road_letters(authors: [Text], fields: [Text] = []) -> Text {
+fn road_letters(authors: [Text], reply_to: Str? = none) -> Text {
   List
     .filled_by(
       authors.size,
-      at => road_letter(authors[at], at + 1, ["Message-ID: <{at}@example.org>"] + fields),
+      at => mail(authors[at], road_letter, id: at, day: at + 1, reply_to: reply_to),
     )
     .join("")
 }
@@ -225,7 +238,7 @@ fn credits(arguments: Str, a: Str, b: Str = "") -> List<Text> {
 test "three people behind one address are a campaign, over all the mailboxes" with scenarios {
   a = road_letters(["Ann Lee <action@c.org>", "Bob Tan <action@c.org>"])
     + "My farm floods each winter.\n\n"
-  b = road_letter("Cy Young <action@c.org>", 6, ["Message-ID: <3@example.org>"])
+  b = mail("Cy Young <action@c.org>", road_letter, id: 3, day: 6)
   with_tool(() => {
     expect credits("a b", a, b) == [
       "3 senders, 3 responses",
@@ -239,7 +252,7 @@ test "three people behind one address are a campaign, over all the mailboxes" wi
 test "three people behind one Reply-To are a campaign" with scenarios {
   authors = ["Ann Lee", "Bob Tan", "Cy Young"].map(name => "{name} <noreply@c.org>")
   with_tool(() => {
-    expect credits("a", road_letters(authors, ["Reply-To: info@c.org"])) == [
+    expect credits("a", road_letters(authors, reply_to: "info@c.org")) == [
       "3 senders, 3 responses",
       "unchanged | Ann Lee <noreply@c.org> (reply to info@c.org) | a:1",
       "unchanged | Bob Tan <noreply@c.org> (reply to info@c.org) | a:12",
@@ -249,7 +262,9 @@ test "three people behind one Reply-To are a campaign" with scenarios {
 }
 
 test "people behind one address aren't each other's duplicates" with scenarios {
-  letters = ["Ann Lee", "Bob Tan", "Cy Young"].map(name => road_letter("{name} <action@c.org>", 4))
+  letters = ["Ann Lee", "Bob Tan", "Cy Young"].map(
+    name => mail("{name} <action@c.org>", road_letter, day: 4)
+  )
   with_tool(() => {
     expect credits("a b", letters.join(""), letters[1]) == [
       "3 senders, 3 responses",
@@ -278,8 +293,7 @@ test "the nameless messages of a shared address are one more sender" with scenar
 
 test "a copy that gained a Reply-To is the same message, in either order" with scenarios {
   direct = road_letters(["Ann Lee <ann@a.org>", "Bob Tan <bob@a.org>", "Dee Cole <dee@a.org>"])
-  fields: List<Text> = ["Message-ID: <2@example.org>", "Reply-To: consult@m.org"]
-  relayed = road_letter("Dee Cole <dee@a.org>", 3, fields)
+  relayed = mail("Dee Cole <dee@a.org>", road_letter, id: 2, day: 3, reply_to: "consult@m.org")
   (order, sources) = each(("a b", "a:1, b:21"), ("b a", "b:21, a:1"))
   with_tool(() => {
     expect credits(order, relayed, direct) == [
@@ -293,10 +307,7 @@ test "a copy that gained a Reply-To is the same message, in either order" with s
 
 test "a site may use one name and ID for everyone, with a Reply-To for each" with scenarios {
   letters = ["ann", "bob", "cy"].map(user => {
-    road_letter("Save the Marsh <action@c.org>", 4, [
-      "Message-ID: <1@c.org>",
-      "Reply-To: {user}@a.org",
-    ])
+    mail("Save the Marsh <action@c.org>", road_letter, id: 1, day: 4, reply_to: "{user}@a.org")
   })
 
   with_tool(() => {
@@ -312,8 +323,8 @@ test "a site may use one name and ID for everyone, with a Reply-To for each" wit
 test "copies that differ give the same counts in either order" with scenarios {
   // The letter only has ten words in a row if its paragraphs are in the same order for most people.
   letter: List<Text> = ["I oppose the new road.", "It would drain our marsh."]
-  cut_short = mail("ann", 1, letter[1..]) + mail("bob", 1, letter[1..])
-  whole = ["ann", "bob", "cat", "dee"].map(name => mail(name, 1, letter)).join("")
+  cut_short = mail("ann", letter[1..], id: 1) + mail("bob", letter[1..], id: 1)
+  whole = ["ann", "bob", "cat", "dee"].map(name => mail(name, letter, id: 1)).join("")
   with_tool(() => {
     expect credits(each("a b", "b a"), whole, cut_short)[0] == "4 senders, 4 responses"
   })
@@ -321,16 +332,11 @@ test "copies that differ give the same counts in either order" with scenarios {
 
 test "a message whose copies have different dates is listed by the one that's shown"
     with scenarios {
-  late = road_letter("ann", 9, ["Message-ID: <0@example.org>"])
+  late = mail("ann", road_letter, id: 0, day: 9)
   with_tool(() => {
     rows = credits("--min-senders {each(2, 3)} a b", late, road_letters(["ann", "bob"]))
     expect rows.last() is some(row) and row.ends_with("| ann | a:1, b:1")
   })
-}
-
-fn dated_mail(author: Str, day: Int, paragraphs: [Text]) -> Text {
-  header = "From: {author}\nMessage-ID: <1@c.org>\nDate: {day} Jan 2027 10:00 Z"
-  "From x@c.org Mon Jan  4 10:00:00 2027\n{header}\n\n{paragraphs.join("\n\n")}\n\n"
 }
 
 test "originals that spell a name differently give the same counts in either order" with scenarios {
@@ -338,13 +344,13 @@ test "originals that spell a name differently give the same counts in either ord
   texts = ["a b d", "a b", "a b c d", "a b c d", "a c d"].map(
     topics => topics.words().map(topic => filler(topic, 8))
   )
-  relayed = dated_mail("Ann <ann@c.org>\nReply-To: list@m.org", 1, texts[0])
-  var a = relayed + dated_mail("Ann <ann@c.org>", 2, texts[0])
+  relayed = mail("Ann <ann@c.org>", texts[0], id: 1, day: 1, reply_to: "list@m.org")
+  var a = relayed + mail("Ann <ann@c.org>", texts[0], id: 1, day: 2)
   for at, name in ["Bob", "Cy", "Dee", "Eve"] {
-    a.add(dated_mail("{name} <{name}@c.org>", 1, texts[at + 1]))
+    a.add(mail("{name} <{name}@c.org>", texts[at + 1], id: 1, day: 1))
   }
 
-  b = dated_mail("ann <ann@c.org>", 2, texts[0])
+  b = mail("ann <ann@c.org>", texts[0], id: 1, day: 2)
   with_tool(() => {
     expect credits(each("a b", "b a"), a, b)[0] == "5 senders, 5 responses"
   })
@@ -360,8 +366,9 @@ fn questionnaire(answers: [Text]) -> List<Text> {
 }
 
 test "a changed answer is shown, even if the letter has that word elsewhere" with scenarios {
-  faithful = ["ann", "bob", "cat"].map(name => mail(name, 1, questionnaire(["No", "Yes", "No"])))
-  input = faithful.join("") + mail("dee", 1, questionnaire(["No", "Yes", "Yes"]))
+  faithful =
+    ["ann", "bob", "cat"].map(name => mail(name, questionnaire(["No", "Yes", "No"]), id: 1))
+  input = faithful.join("") + mail("dee", questionnaire(["No", "Yes", "Yes"]), id: 1)
   with_tool(() => {
     expect run_command("-", input: input).stdout.contains(`running in winter? [-No-] {+Yes+}`)
   })
@@ -387,26 +394,39 @@ test "whatever its From line says, a message is listed or pointed to" (words: Li
     with scenarios {
   separator = "From {words.join(" ").replace("\n", " ")}"
   header = each("From: bob", "Received: by a\r\n\tand b\r\nnot a field\r\nFROM: bob")
-  input = mail("ann", 1, ["No."]) + "{separator}\n{header}\n\nYes.\n"
+  input = mail("ann", ["No."], id: 1) + "{separator}\n{header}\n\nYes.\n"
   with_tool(() => {
     rows = sheet_of("-", input)
     is_listed = rows.any(row => row.author == "bob")
-    is_pointed_to = rows.any(row => row.kind == "warning" and row.text.ends_with("-:7"))
+    is_pointed_to = rows.any(row => row.kind == "warning" and row.text.ends_with("-:8"))
     expect is_listed != is_pointed_to
   })
 }
 
-fn mail_in_two_versions(author: Str, plain: Str, html: Str) -> Text {
-  header = "From: {author}\nContent-Type: multipart/alternative; boundary=b"
-  parts = "--b\nContent-Type: text/plain\n\n{plain}\n--b\nContent-Type: text/html\n\n{html}\n--b--"
-  "From x@example.org Mon Jan  4 10:00:00 2027\n{header}\n\n{parts}\n\n"
+const two_versions = "multipart/alternative; boundary=b"
+
+// Returns the body of a message whose content type is `two_versions`.
+fn in_two_versions(plain: Str, html: Str) -> List<Text> {
+  ["--b\nContent-Type: text/plain\n\n{plain}\n--b\nContent-Type: text/html\n\n{html}\n--b--"]
 }
 
 test "the HTML is read too if over half of its words aren't in the plain version" with scenarios {
   kept = "Keep the marsh."
-  input = mail_in_two_versions("ann", "Please view this as HTML.", "<p>My farm floods.</p>")
-    + mail_in_two_versions("bob", kept, "<p>{kept}</p><p>Sent by phone</p>")
-    + mail_in_two_versions("cy", kept, "<p>{kept}</p><p>Our school is nearby.</p>")
+  input = mail(
+    "ann",
+    in_two_versions("Please view this as HTML.", "<p>My farm floods.</p>"),
+    content_type: two_versions,
+  )
+    + mail(
+      "bob",
+      in_two_versions(kept, "<p>{kept}</p><p>Sent by phone</p>"),
+      content_type: two_versions,
+    )
+    + mail(
+      "cy",
+      in_two_versions(kept, "<p>{kept}</p><p>Our school is nearby.</p>"),
+      content_type: two_versions,
+    )
   with_tool(() => {
     expect sheet_of("-", input).map(row => "{row.author}: {row.text}") == [
       "ann: Please view this as HTML.",
@@ -438,7 +458,7 @@ test "people whose names are in parentheses before one address are a campaign" w
 test "three people who came through a list are still three if one also came directly"
     with scenarios {
   authors = ["Ann Lee", "Bob Tan", "Cy Young"].map(name => "{name} <action@c.org>")
-  relayed = road_letters(authors, ["Reply-To: consult@m.org"])
+  relayed = road_letters(authors, reply_to: "consult@m.org")
   with_tool(() => {
     expect credits("a b", relayed, road_letters(authors[..1])) == [
       "3 senders, 3 responses",
@@ -453,9 +473,9 @@ const named_lists = "--list-address LIST@m.org --list-address consult@m.org"
 
 test "our own lists don't make a message or a person count twice" with scenarios {
   (rewritten, bare) = ("Ann Lee via Consult <list@m.org>", "list@m.org")
-  relayed = road_letter(rewritten, 1, ["Message-ID: <0@example.org>", "Reply-To: ann@a.org"])
-    + road_letter("Ann Lee <ann@a.org>", 4, ["Message-ID: <4@a.org>", "Reply-To: consult@m.org"])
-    + road_letter(bare, 3, ["Message-ID: <3@a.org>", "Reply-To: cy@a.org"])
+  relayed = mail(rewritten, road_letter, id: 0, day: 1, reply_to: "ann@a.org")
+    + mail("Ann Lee <ann@a.org>", road_letter, id: 4, day: 4, reply_to: "consult@m.org")
+    + mail(bare, road_letter, id: 3, day: 3, reply_to: "cy@a.org")
   direct = road_letters(["Ann Lee <ann@a.org>", "Bob Tan <bob@a.org>"])
   with_tool(() => {
     expect credits("{named_lists} a b", relayed, direct) == [
@@ -470,15 +490,12 @@ test "our own lists don't make a message or a person count twice" with scenarios
 
 test "a list that replaces Ann's own Reply-To doesn't make her two senders" with scenarios {
   ann = "Ann Lee <ann@a.org>"
-  direct = road_letters([ann, ann, ann], ["Reply-To: home@a.org"])
-  relayed = road_letters([ann], ["Reply-To: list@m.org"])
-    + road_letter("Ann Lee via Consult <consult@m.org>", 2, [
-      "Message-ID: <1@example.org>",
-      "Reply-To: ann@a.org",
-    ])
+  direct = road_letters([ann, ann, ann], reply_to: "home@a.org")
+  relayed = road_letters([ann], reply_to: "list@m.org")
+    + mail("Ann Lee via Consult <consult@m.org>", road_letter, id: 1, day: 2, reply_to: "ann@a.org")
   (order, first, second) =
     each(("a b", "a:1, b:1", "a:12, b:12"), ("b a", "b:1, a:1", "b:12, a:12"))
-  bob = road_letter("bob@a.org", 4)
+  bob = mail("bob@a.org", road_letter, day: 4)
   with_tool(() => {
     expect credits("{named_lists} --min-senders 2 {order}", direct + bob, relayed) == [
       "2 senders, 4 responses",
@@ -493,7 +510,7 @@ test "a list that replaces Ann's own Reply-To doesn't make her two senders" with
 test "lists that name themselves in parentheses don't make one message a campaign" with scenarios {
   relayed = ["list", "consult"].map(list => {
     author = "\"Bob Tan\" (via {list} Mailing List) <{list}@m.org>"
-    road_letters([author], ["Reply-To: bob@a.org"])
+    road_letters([author], reply_to: "bob@a.org")
   })
 
   with_tool(() => {
@@ -533,31 +550,29 @@ type Route =
   | rewritten_with_both
   | rewritten_in_parentheses
 
-// Returns the From and Reply-To that the writer's message arrives with.
-fn Route.byline(self, writer: Writer) -> Text {
+// Returns the From and Reply-To that the writer's message arrives with. Every list replaces their
+// own Reply-To, if they gave one.
+fn Route.addresses(self, writer: Writer, own_reply_to: Str?) -> (Text, Text?) {
   via = if writer.name.is_empty() { "" } else { "{writer.name} via Consult" }
   match self {
-    :direct => writer.author()
-    :gains_reply_to => "{writer.author()}\nReply-To: Consult <CONSULT@m.org>"
-    :rewritten => "{via} <list@m.org>\nReply-To: {writer.address}"
-    :rewritten_and_folded =>
-      "\"{via.replace(" via", "\n\tvia")}\" <List@M.org>\nReply-To: {writer.author()}"
-    :rewritten_with_both => "{via} <list@m.org>\nReply-To: consult@m.org, {writer.address}"
+    :direct => (writer.author(), own_reply_to)
+    :gains_reply_to => (writer.author(), "Consult <CONSULT@m.org>")
+    :rewritten => ("{via} <list@m.org>", writer.address)
+    :rewritten_and_folded => ("\"{via.replace(" via", "\n\tvia")}\" <List@M.org>", writer.author())
+    :rewritten_with_both => ("{via} <list@m.org>", "consult@m.org, {writer.address}")
     :rewritten_in_parentheses => {
       name = if writer.name.is_empty() { "" } else { "\"{writer.name}\" (via Consult List)" }
-      "{name} <list@m.org>\nReply-To: {writer.address}"
+      ("{name} <list@m.org>", writer.address)
     }
   }
 }
 
 data Arrival { writer: Writer, route: Route, is_second_message: Bool, has_id: Bool }
 
-// Every list replaces the writer's own Reply-To, if they gave one.
-fn Arrival.written(self, route: Route, reply_to: Str = "") -> Text {
+fn Arrival.written(self, route: Route, own_reply_to: Str? = none) -> Text {
   day = if @is_second_message { 2 } else { 1 }
-  var fields: List<Text> = if @has_id { ["Message-ID: <{day}@a.org>"] } else { [] }
-  if route == :direct and not reply_to.is_empty() { fields.push("Reply-To: {reply_to}") }
-  road_letter(route.byline(@writer), day, fields)
+  (author, reply_to) = route.addresses(@writer, own_reply_to)
+  mail(author, road_letter, id: if @has_id { day } else { none }, day: day, reply_to: reply_to)
 }
 
 test "the table is as if each message had come directly, whichever named list it came through" (
@@ -576,7 +591,8 @@ test "so it is if the lists replace people's own Reply-To, and each message also
   choices: [Digit; 7],
   is_direct_first: Bool,
 ) with scenarios {
-  reply_tos = choices.map(choice => ["", "home@a.org", "home@a.org", "work@a.org"][choice])
+  options: [Str?; 4] = [none, "home@a.org", "home@a.org", "work@a.org"]
+  reply_tos = choices.map(choice => options[choice])
   relayed = arrivals.map(sent => sent.written(sent.route, reply_tos[Int(sent.writer)])).join("")
   direct = arrivals.map(sent => sent.written(:direct, reply_tos[Int(sent.writer)])).join("")
   with_tool(() => {
@@ -600,8 +616,9 @@ test "a list's copy takes no Reply-To unless it has none, and the direct copies 
       ["ann@a.org (reply to home@a.org)", "ann@a.org (reply to work@a.org)"],
     ),
   )
-  input =
-    (direct + [relayed]).map(reply_to => dated_mail("ann@a.org\nReply-To: {reply_to}", 1, ["No."]))
+  input = (direct + [relayed]).map(
+    reply_to => mail("ann@a.org", ["No."], id: 1, day: 1, reply_to: reply_to)
+  )
   with_tool(() => {
     expect sheet_of("{named_lists} -", input.join("")).map(row => row.author) == expected
   })
@@ -611,8 +628,8 @@ test "three people whose shared Reply-To a list replaced are three, whoever also
     with scenarios {
   address = each("action@c.org", "no-reply@c.org")
   authors = ["Ann Lee", "Bob Tan", "Cy Young"].map(name => "{name} <{address}>")
-  direct = road_letters(authors[..each(0..=3)], ["Reply-To: info@c.org"])
-  relayed = road_letters(authors, ["Reply-To: list@m.org"])
+  direct = road_letters(authors[..each(0..=3)], reply_to: "info@c.org")
+  relayed = road_letters(authors, reply_to: "list@m.org")
   with_tool(() => {
     expect credits("{named_lists} {each("a b", "b a")}", direct, relayed)[0]
       == "3 senders, 3 responses"
@@ -623,7 +640,7 @@ test "a message stays the list's own if it has no Reply-To that counts" with sce
   author = "Ann via Consult <list@m.org>"
   reply_to = each("", "list@m.org", "consult@m.org", "no-reply@a.org")
   with_tool(() => {
-    expect credits("{named_lists} a", road_letter(author, 1, ["Reply-To: {reply_to}"]))[0]
+    expect credits("{named_lists} a", mail(author, road_letter, day: 1, reply_to: reply_to))[0]
       == "added | {author} | a:1"
   })
 }
@@ -631,16 +648,16 @@ test "a message stays the list's own if it has no Reply-To that counts" with sce
 test "a list that isn't named is read like any other sender" with scenarios {
   author = "Ann via Friends <friends@m.org>"
   with_tool(() => {
-    expect credits("{named_lists} a", road_letter(author, 1, ["Reply-To: ann@a.org"]))[0]
+    expect credits("{named_lists} a", mail(author, road_letter, day: 1, reply_to: "ann@a.org"))[0]
       == "added | {author} (reply to ann@a.org) | a:1"
   })
 }
 
 test "the table names Bob if his message is merged with Ann's" with scenarios {
   (ann, bob) = ("Ann Lee <action@c.org>", "Bob Tan <action@c.org>")
-  input = dated_mail(ann, 4, ["My farm floods."])
-    + dated_mail(bob, 4, ["Our school is nearby."]).repeat(2)
-    + dated_mail("action@c.org", 4, ["My farm floods."])
+  input = mail(ann, ["My farm floods."], id: 1, day: 4)
+    + mail(bob, ["Our school is nearby."], id: 1, day: 4).repeat(2)
+    + mail("action@c.org", ["My farm floods."], id: 1, day: 4)
   with_tool(() => {
     expect sheet_of("-", input).map(row => "{row.kind} | {row.text} | {row.author}") == [
       "added | My farm floods. | {ann}",
@@ -653,8 +670,8 @@ test "the table names Bob if his message is merged with Ann's" with scenarios {
 
 test "a sentence with a timestamp doesn't split a message, even above a URL" with scenarios {
   (sentence, url) = ("From noon Mon Jan 4 12:00 2027", "https://example.org/closure")
-  input = mail("ann", 1, ["The times are below.", "{sentence}\n{url}", "That is too soon."])
-    + mail("MAILER-DAEMON", 2, ["Keep the marsh."])
+  input = mail("ann", ["The times are below.", "{sentence}\n{url}", "That is too soon."], id: 1)
+    + mail("MAILER-DAEMON", ["Keep the marsh."], id: 2, envelope: "MAILER-DAEMON")
   with_tool(() => {
     expect sheet_of("-", input).map(row => "{row.author}: {row.text}").sorted() == [
       "MAILER-DAEMON: Keep the marsh.",
@@ -668,7 +685,7 @@ test "a sentence with a timestamp doesn't split a message, even above a URL" wit
 test "a sender is counted where a file that began with a byte-order mark was joined on"
     with scenarios {
   first = road_letters(["Ann Lee <ann@a.org>", "Bob Tan <bob@a.org>"])
-  second = road_letter("Cy Young <cy@a.org>", 3)
+  second = mail("Cy Young <cy@a.org>", road_letter, day: 3)
   with_tool(() => {
     expect credits("a", "\u{feff}{first}\u{feff}{second}") == [
       "3 senders, 3 responses",
@@ -695,15 +712,11 @@ const respondents: List<Text> = [
   "Flo Gray <flo@example.org>",
 ]
 
-fn reply(author: Str, number: Int, paragraphs: [Text]) -> Text {
-  header = "From: {author}\nDate: {number + 3} Jan 2027 10:00:00 +0000\nSubject: Road"
-  "From x@example.org Mon Jan  4 10:00:00 2027\n{header}\nMessage-ID: <{number}@example.org>\n\n"
-    + "{paragraphs.join("\n\n")}\n\n"
-}
-
 // Returns a mailbox with the first text from Ann, the second from Bob, and so on.
 fn replies(texts: [List<Text>]) -> Text {
-  List.filled_by(texts.size, at => reply(respondents[at], at + 1, texts[at])).join("")
+  List
+    .filled_by(texts.size, at => mail(respondents[at], texts[at], id: at + 1, day: at + 4))
+    .join("")
 }
 
 fn run_with_questions(arguments: Str, a: Str, file: Str = our_questions) -> CommandResult {
@@ -897,17 +910,14 @@ const copies_differ = "Its copies differ, so the paragraphs of them all are used
 
 test "each paragraph keeps the question that it had in its own copy" with scenarios {
   ann = respondents[0]
-  a = reply(ann, 1, [on_route, "No.", on_lorries, "Only by day."])
-    + reply(ann, 2, ["Q1. I still object."])
-  b = reply(ann, 1, [
-    on_route,
-    "No.",
-    "My farm floods.",
-    on_survey,
-    "No.",
-    on_lorries,
-    "Only by day.",
-  ])
+  a = mail(ann, [on_route, "No.", on_lorries, "Only by day."], id: 1, day: 4)
+    + mail(ann, ["Q1. I still object."], id: 2, day: 5)
+  b = mail(
+    ann,
+    [on_route, "No.", "My farm floods.", on_survey, "No.", on_lorries, "Only by day."],
+    id: 1,
+    day: 4,
+  )
   with_tool(() => {
     scenarios.write_file("b.mbox", b)
     expect sorted_rows("b.mbox", a) == [
@@ -927,12 +937,12 @@ test "each paragraph keeps the question that it had in its own copy" with scenar
 test "duplicates are as without the questions" with scenarios {
   // Only the labels tell Ann's two messages apart, and only an ignored one tells Bob's copies
   // apart.
-  no_ids = mail("ann", 1, ["Q1. No."])
-    + mail("ann", 1, ["Q1: No."])
-    + mail("bob", 1, ["Q2.", "Yes."])
-    + mail("bob", 1, ["Q3.", "Yes."])
-  input =
-    no_ids.replace("Message-ID", "X") + mail("cy", 1, ["Q1. Why?"]) + mail("cy", 1, ["Q1: Why?"])
+  input = mail("ann", ["Q1. No."])
+    + mail("ann", ["Q1: No."])
+    + mail("bob", ["Q2.", "Yes."])
+    + mail("bob", ["Q3.", "Yes."])
+    + mail("cy", ["Q1. Why?"], id: 1)
+    + mail("cy", ["Q1: Why?"], id: 1)
   with_tool(() => {
     scenarios.write_file("i.txt", "Q2.\n\nQ3.")
     expect sorted_rows("--ignore i.txt", input)[3..] == [
@@ -941,8 +951,8 @@ test "duplicates are as without the questions" with scenarios {
       "individual|added|Yes.|a.mbox:13, a.mbox:21|2",
       "individual|added|Yes.|a.mbox:13, a.mbox:21|3",
       "individual|warning|{copies_differ}|a.mbox:13, a.mbox:21",
-      "individual|added|Why?|a.mbox:29, a.mbox:35|1",
-      "individual|warning|{copies_differ}|a.mbox:29, a.mbox:35",
+      "individual|added|Why?|a.mbox:29, a.mbox:36|1",
+      "individual|warning|{copies_differ}|a.mbox:29, a.mbox:36",
     ]
   })
 }
@@ -977,7 +987,7 @@ test "a file of questions that's unreadable, has none or repeats one stops the r
 
 test "the start of the HTML isn't under the plain version's last question" with scenarios {
   html = "<p>My farm floods each winter.</p><p>Q2. It is thin.</p>"
-  input = mail_in_two_versions("ann", "Q1. No.", html)
+  input = mail("ann", in_two_versions("Q1. No.", html), content_type: two_versions)
   with_tool(() => {
     expect sorted_rows("", input)[3..] == [
       "individual|added|My farm floods each winter.|a.mbox:1",
@@ -998,7 +1008,7 @@ fn Form.paragraphs(self) -> List<(Int, Text)> {
 
 fn Form.written(self) -> Text {
   paragraphs = @paragraphs().flat_map(((question, text)) => ["Q{question}.", text])
-  mail("person{@sender}", @id, paragraphs)
+  mail("person{@sender}", paragraphs, id: @id)
 }
 
 data Sorted { senders: Int?, responses: Int?, kind: Text, text: Text, author: Text, question: Int? }
@@ -1100,7 +1110,7 @@ data Draft { sender: Int, id: Int, answers: List<List<Text>> }
 
 fn Draft.written(self, order: [Int] = [1, 2, 3, 4]) -> Text {
   paragraphs = @answers[0] + order.flat_map(question => ["Q{question}."] + @answers[question])
-  mail("person{@sender}", @id, paragraphs).replace("Message-ID:", "Subject: {@id}\nMessage-ID:")
+  mail("person{@sender}", paragraphs, id: @id, subject: "{@id}")
 }
 
 // Returns some paragraphs that others may write too. Their lengths are on both sides of ten words.
@@ -1164,7 +1174,7 @@ test "a letter's short answers are what over half of its senders put there" with
     labeled(["Yes.", winter, "No.", "Yes.", "Yes.", "No."]),
     labeled(["Yes.", winter, "No.", "No.", "No.", "Yes."]),
     labeled(["Yes.", winter, "Yes.", "Yes.", "Yes.", "Yes."]),
-  ]) + reply(respondents[0], 5, ann)
+  ]) + mail(respondents[0], ann, id: 5, day: 8)
   with_tool(() => {
     expect sorted_rows("", input, six_questions)[6..] == [
       "1|4|5|letter|Yes.|1",
@@ -1474,11 +1484,11 @@ test "other closings, and those that are quoted or inside a paragraph, are read 
 
 test "duplicates are as without --sign-offs" with scenarios {
   (ann, robert, bob) = (
-    mail("ann", 1, ["Build it soon.", "Yours truly,\nAnn Lee"]),
-    mail("bob", 2, ["Save the marsh.", "Regards, Robert Tan"]).replace("Message-ID", "X"),
-    mail("bob", 2, ["Save the marsh.", "Regards, Bob"]).replace("Message-ID", "X"),
+    mail("ann", ["Build it soon.", "Yours truly,\nAnn Lee"], id: 1),
+    mail("bob", ["Save the marsh.", "Regards, Robert Tan"]),
+    mail("bob", ["Save the marsh.", "Regards, Bob"]),
   )
-  cy = mail("cy", 3, ["Regards, Cy"]) + mail("cy", 3, ["Regards, Cy", "Scanned."])
+  cy = mail("cy", ["Regards, Cy"], id: 3) + mail("cy", ["Regards, Cy", "Scanned."], id: 3)
   with_tool(() => {
     expect signed_rows(ann + each(bob + robert, robert + bob) + ann + cy) == [
       "individual|added|Build it soon.|ann",
@@ -1527,7 +1537,7 @@ test "a label inside a sign-off still warns" with scenarios {
 }
 
 test "ignored paragraphs are left out of a sign-off, but may start one" with scenarios {
-  input = mail("ann", 1, ["Banner.", "No.", "Regards,", "Ann", "Scanned.", "Eastwick"])
+  input = mail("ann", ["Banner.", "No.", "Regards,", "Ann", "Scanned.", "Eastwick"], id: 1)
   with_tool(() => {
     scenarios.write_file("i.txt", "Banner.\n\nRegards,\n\nScanned.")
     scenarios.write_file("q.txt", our_questions)
@@ -1703,7 +1713,7 @@ test "a long address between two closings is signed, and ten lower-case words ar
 
 test "a repeated answer is kept, even if a copy that was cut short is read first" with scenarios {
   whole: List<Text> = [on_route, "No.", on_lorries, "No.", on_survey, "It is thin."]
-  (cut_short, full) = (mail("ann", 1, whole[..2]), mail("ann", 1, whole))
+  (cut_short, full) = (mail("ann", whole[..2], id: 1), mail("ann", whole, id: 1))
   with_tool(() => {
     expect sheet_of("-", each(cut_short + full, full + cut_short)).map(row => row.text)
       == whole + [copies_differ]
@@ -1713,7 +1723,7 @@ test "a repeated answer is kept, even if a copy that was cut short is read first
 test "so is a repeated paragraph of a sign-off" with scenarios {
   whole: List<Text> = ["Regards,", "Ann", marsh, "Sincerely,", "Ann"]
   with_tool(() => {
-    expect signed_rows(mail("ann", 1, whole[..3]) + mail("ann", 1, whole))[1]
+    expect signed_rows(mail("ann", whole[..3], id: 1) + mail("ann", whole, id: 1))[1]
       == "individual|signed|Regards, Ann Sincerely, Ann|ann"
   })
 }
@@ -1764,7 +1774,7 @@ test "a question counts just those who answered it, however they headed it" (sen
       if slot.is_answered { paragraphs.push("{at + 1}. No.") }
     }
 
-    mail("person{person}", 1, paragraphs)
+    mail("person{person}", paragraphs, id: 1)
   })
 
   with_tool(() => {
