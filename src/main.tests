@@ -12,21 +12,56 @@ fn with_tool(scene: fn()) {
   scenarios.run(main, autostart: false, files: files, scene)
 }
 
-data Cells {
+// A row of the CSV.
+data Row {
   campaign: Text,
   senders: Int? = none,
   responses: Int? = none,
   kind: Text,
   text: Text = "",
+  changes: Text = "",
   author: Text = "",
+  date: Text = "",
+  subject: Text = "",
+  source: Text = "",
+  question: Int? = none,
 }
 
-Cells is csv.Csv { author as "from" }
+Row is csv.Csv { author as "from" }
 
-fn sheet_of(arguments: Str, input: Str = "") -> List<Cells> {
-  csv.decode<Cells>(run_command("--format csv {arguments}", input: input).stdout, ',') catch e {
+// Runs the tool for its CSV, and returns the rows.
+fn sheet_of(arguments: Str, input: Str = "") -> List<Row> {
+  output = run_command("--format csv {arguments}".trim(), input: input).stdout
+  csv.decode<Row>(output, ',', csv.RecordOptions { allow_missing: ["question"] }) catch e {
     panic("the sheet isn't valid: {e}")
   }
+}
+
+fn number_cell(number: Int?) -> Text { number.map(given => "{given}") else "" }
+
+fn joined(cells: [Text]) -> Text { cells.filter(cell => not cell.is_empty()).join("|") }
+
+// Returns the cells that aren't empty, less the From, date and subject.
+fn Row.by_source(self) -> Text {
+  (senders, responses) = (number_cell(@senders), number_cell(@responses))
+  joined([@campaign, senders, responses, @kind, @text, @changes, @source, number_cell(@question)])
+}
+
+// Returns the campaign, the kind, the text and the sender's first name.
+fn Row.by_name(self) -> Text { joined([@campaign, @kind, @text, @author.cut(' ').0]) }
+
+// Returns a campaign's counts, or else who the row is credited to.
+fn Row.credit(self) -> Text {
+  match (@senders, @responses) {
+    (some(senders), some(responses)) => "{senders} senders, {responses} responses"
+    else => "{@kind} | {@author} | {@source}"
+  }
+}
+
+fn Row.without_source(self) -> Row { Row { ..self, source: "" } }
+
+fn rows_by_name(arguments: Str, input: Str) -> List<Text> {
+  sheet_of(arguments, input).map(row => row.by_name())
 }
 
 test "the example mailboxes" with scenarios {
@@ -40,7 +75,8 @@ test "the example mailboxes" with scenarios {
       "1 edited Bob Tan <bob@example.org>",
       "individual added Dee Cole <dee@example.org>",
     ]
-    expect sheet_of("minister.mbox consultation.mbox") == rows
+    expect sheet_of("minister.mbox consultation.mbox").map(row => row.without_source())
+      == rows.map(row => row.without_source())
     expect sheet_of("--min-senders 4 consultation.mbox minister.mbox")
       .all(row => row.campaign == "individual")
   })
@@ -152,7 +188,7 @@ fn Person.message_count(self) -> Int {
 }
 
 // Returns the rows for the people on one side, worked out from what each is known to have done.
-fn expected_rows(campaign: Str, side: [(Text, Person)]) -> List<Cells> {
+fn expected_rows(campaign: Str, side: [(Text, Person)]) -> List<Row> {
   members = side.map(((_, person)) => person).filter(person => person.habit != :writes_their_own)
   var letter = letter_for(members[0].is_in_favor)
   if 2 * members.count(person => person.habit == :changes_a_word) >= members.size {
@@ -160,18 +196,18 @@ fn expected_rows(campaign: Str, side: [(Text, Person)]) -> List<Cells> {
   }
 
   responses = members.sum(person => person.message_count())
-  var rows: List<Cells> = [
-    Cells { campaign, senders: members.size, responses, kind: "letter", text: letter.join("\n\n") },
+  var rows: List<Row> = [
+    Row { campaign, senders: members.size, responses, kind: "letter", text: letter.join("\n\n") },
   ]
   for (author, person) in side {
     group = if person.habit == :writes_their_own { "individual" } else { campaign }
-    unchanged = Cells { campaign: group, kind: "unchanged", author }
+    unchanged = Row { campaign: group, kind: "unchanged", author }
     own = person.writes(author).filter(text => not letter.has(text))
     for _ in 0..person.message_count() {
       if own.is_empty() { rows.push(unchanged) }
       for text in own {
         kind = if text.starts_with("From") { "added" } else { "edited" }
-        rows.push(Cells { ..unchanged, kind, text })
+        rows.push(Row { ..unchanged, kind, text })
       }
     }
   }
@@ -199,7 +235,8 @@ test "the table says what each person did" (others: List<Person>) with scenarios
     + expected_rows("2", named.filter(((_, person)) => person.is_in_favor != larger_side))
   with_tool(() => {
     scenarios.write_file("first", first)
-    rows = sheet_of("first -", second)
+    rows =
+      sheet_of("first -", second).map(row => Row { ..row, changes: "", subject: "", source: "" })
     expect rows.sorted_by(row => "{row}") == expected.sorted_by(row => "{row}")
   })
 }
@@ -216,23 +253,11 @@ fn road_letters(authors: [Text], reply_to: Str? = none) -> Text {
     .join("")
 }
 
-data Credit { senders: Int?, responses: Int?, kind: Text, author: Text, source: Text }
-
-Credit is csv.Csv { author as "from" }
-
-// Runs the tool with two mailboxes, a and b. Returns each campaign's counts, and who each other row
-// is credited to.
+// Runs the tool with two mailboxes, a and b.
 fn credits(arguments: Str, a: Str, b: Str = "") -> List<Text> {
   scenarios.write_file("a", a)
   scenarios.write_file("b", b)
-  rows = csv.decode<Credit>(run_command("--format csv {arguments}").stdout, ',') catch e {
-    panic("the sheet isn't valid: {e}")
-  }
-
-  rows.map(row => match (row.senders, row.responses) {
-    (some(senders), some(responses)) => "{senders} senders, {responses} responses"
-    else => "{row.kind} | {row.author} | {row.source}"
-  })
+  sheet_of(arguments).map(row => row.credit())
 }
 
 test "three people behind one address are a campaign, over all the mailboxes" with scenarios {
@@ -582,7 +607,8 @@ test "the table is as if each message had come directly, whichever named list it
   relayed = arrivals.map(arrival => arrival.written(arrival.route)).join("")
   direct = arrivals.map(arrival => arrival.written(:direct)).join("")
   with_tool(() => {
-    expect sheet_of("{named_lists} -", relayed) == sheet_of("-", direct)
+    expect sheet_of("{named_lists} -", relayed).map(row => row.without_source())
+      == sheet_of("-", direct).map(row => row.without_source())
   })
 }
 
@@ -597,7 +623,8 @@ test "so it is if the lists replace people's own Reply-To, and each message also
   direct = arrivals.map(sent => sent.written(:direct, reply_tos[Int(sent.writer)])).join("")
   with_tool(() => {
     input = if is_direct_first { direct + relayed } else { relayed + direct }
-    expect sheet_of("{named_lists} -", input) == sheet_of("-", direct)
+    expect sheet_of("{named_lists} -", input).map(row => row.without_source())
+      == sheet_of("-", direct).map(row => row.without_source())
   })
 }
 
@@ -719,17 +746,15 @@ fn replies(texts: [List<Text>]) -> Text {
     .join("")
 }
 
-fn run_with_questions(arguments: Str, a: Str, file: Str = our_questions) -> CommandResult {
-  scenarios.write_file("q.txt", file)
-  scenarios.write_file("a.mbox", a)
-  run_command("--questions q.txt a.mbox {arguments}".trim())
+// Saves a mailbox and a file of questions, and returns the arguments that name them.
+fn with_questions(mailbox: Str, questions: Str = our_questions) -> Text {
+  scenarios.write_file("q.txt", questions)
+  scenarios.write_file("a.mbox", mailbox)
+  "--questions q.txt a.mbox"
 }
 
-// Returns the CSV's rows, each with the cells that aren't empty, less the From, date and subject.
-fn sorted_rows(arguments: Str, a: Str, file: Str = our_questions) -> List<Text> {
-  output = run_with_questions("--format csv {arguments}", a, file).stdout
-  rows = csv.rows(output, ',') catch e { panic("the sheet isn't valid: {e}") }
-  rows[1..].map(cells => (cells[..6] + cells[9..]).filter(cell => not cell.is_empty()).join("|"))
+fn rows_by_question(arguments: Str, mailbox: Str, questions: Str = our_questions) -> List<Text> {
+  sheet_of("{with_questions(mailbox, questions)} {arguments}").map(row => row.by_source())
 }
 
 test "people who repeat our questions aren't a campaign" with scenarios {
@@ -749,7 +774,7 @@ test "people who repeat our questions aren't a campaign" with scenarios {
     ["Keep the marsh."],
   ])
   with_tool(() => {
-    expect run_with_questions("", input).stdout == """
+    expect run_command(with_questions(input)).stdout == """
       Campaign    Senders  Responses  Letter
       individual        4          4
 
@@ -789,7 +814,7 @@ test "labels start questions, and only warn inside a paragraph" with scenarios {
     ["Q1) No.", "Question 2 is biased.", "Should lorries use the new road? Never."],
   ])
   with_tool(() => {
-    expect sorted_rows("", input) == [
+    expect rows_by_question("", input) == [
       "all|3|3|question|{on_route}|1",
       "all|1|1|question|{on_survey}|2",
       "all|1|1|question|{on_lorries}|3",
@@ -819,7 +844,7 @@ test "a campaign's answers are compared one question at a time" with scenarios {
   ])
   changes = `The survey was made in [-winter-] {+January+} and so it missed …`
   with_tool(() => {
-    expect sorted_rows("", input) == [
+    expect rows_by_question("", input) == [
       "all|6|6|question|{on_route}|1",
       "all|5|5|question|{on_survey}|2",
       "all|6|6|question|{on_lorries}|3",
@@ -848,7 +873,7 @@ test "shared answers make a campaign" with scenarios {
     ["{on_route}\nYes.", on_survey, "{on_lorries}\nNo."],
   ])
   with_tool(() => {
-    expect run_with_questions("", input).stdout == """
+    expect run_command(with_questions(input)).stdout == """
       Campaign    Senders  Responses  Letter
       1                 3          3  I oppose the new road because it would drain th…
       individual        1          1
@@ -893,7 +918,7 @@ test "quoted and ignored paragraphs start questions, and questions alone are emp
   ])
   with_tool(() => {
     scenarios.write_file("i.txt", "{tick}\n\n{on_lorries}\n\n{scanned}\n")
-    expect sorted_rows("--ignore i.txt", input) == [
+    expect rows_by_question("--ignore i.txt", input) == [
       "all|2|2|question|{on_route}|1",
       "all|0|0|question|{on_survey}|2",
       "all|1|1|question|{on_lorries}|3",
@@ -920,7 +945,7 @@ test "each paragraph keeps the question that it had in its own copy" with scenar
   )
   with_tool(() => {
     scenarios.write_file("b.mbox", b)
-    expect sorted_rows("b.mbox", a) == [
+    expect rows_by_question("b.mbox", a) == [
       "all|1|2|question|{on_route}|1",
       "all|1|1|question|{on_survey}|2",
       "all|1|1|question|{on_lorries}|3",
@@ -945,7 +970,7 @@ test "duplicates are as without the questions" with scenarios {
     + mail("cy", ["Q1: Why?"], id: 1)
   with_tool(() => {
     scenarios.write_file("i.txt", "Q2.\n\nQ3.")
-    expect sorted_rows("--ignore i.txt", input)[3..] == [
+    expect rows_by_question("--ignore i.txt", input)[3..] == [
       "individual|added|No.|a.mbox:1|1",
       "individual|added|No.|a.mbox:7|1",
       "individual|added|Yes.|a.mbox:13, a.mbox:21|2",
@@ -962,7 +987,7 @@ test "one question may begin with another, or with its own label" with scenarios
     ("Do you agree?", "Do you agree? If not say why.", "Question 3: Is there anything else?")
   input = replies([["{agree} Yes. {why} It costs too much. {more} Keep the marsh."]])
   with_tool(() => {
-    expect sorted_rows("", input, "{agree}\n\n{why}\n\n{more}\n") == [
+    expect rows_by_question("", input, "{agree}\n\n{why}\n\n{more}\n") == [
       "all|1|1|question|{agree}|1",
       "all|1|1|question|{why}|2",
       "all|1|1|question|{more}|3",
@@ -976,9 +1001,9 @@ test "one question may begin with another, or with its own label" with scenarios
 test "a file of questions that's unreadable, has none or repeats one stops the run" with scenarios {
   repeating = "{on_route}\n\n{on_lorries}\n\nDo you agree\nwith the route?\n"
   with_tool(() => {
-    expect run_with_questions("", replies([["No."]]), repeating)
+    expect run_command(with_questions(replies([["No."]]), repeating))
       == CommandResult { exit_code: 2, stderr: "mailsort: question 3 repeats question 1\n" }
-    expect run_with_questions("", replies([["No."]]), " \n")
+    expect run_command(with_questions(replies([["No."]]), " \n"))
       == CommandResult { exit_code: 2, stderr: "mailsort: the --questions file is empty\n" }
     expect run_command("--questions x minister.mbox")
       == CommandResult { exit_code: 2, stderr: "mailsort: \"x\": no such file or folder\n" }
@@ -989,7 +1014,7 @@ test "the start of the HTML isn't under the plain version's last question" with 
   html = "<p>My farm floods each winter.</p><p>Q2. It is thin.</p>"
   input = mail("ann", in_two_versions("Q1. No.", html), content_type: two_versions)
   with_tool(() => {
-    expect sorted_rows("", input)[3..] == [
+    expect rows_by_question("", input)[3..] == [
       "individual|added|My farm floods each winter.|a.mbox:1",
       "individual|added|No.|a.mbox:1|1",
       "individual|added|It is thin.|a.mbox:1|2",
@@ -1011,28 +1036,18 @@ fn Form.written(self) -> Text {
   mail("person{@sender}", paragraphs, id: @id)
 }
 
-data Sorted { senders: Int?, responses: Int?, kind: Text, text: Text, author: Text, question: Int? }
-
-Sorted is csv.Csv { author as "from" }
-
-fn sorted_forms(forms: [Form]) -> List<Sorted> {
-  run = run_with_questions(
-    "--format csv --min-senders 2",
-    forms.map(form => form.written()).join(""),
-  )
-  csv.decode<Sorted>(run.stdout, ',') catch e { panic("the sheet isn't valid: {e}") }
+fn sheet_of_forms(forms: [Form]) -> List<Row> {
+  sheet_of("--min-senders 2 {with_questions(forms.map(form => form.written()).join(""))}")
 }
 
-fn counts_in(rows: [Sorted]) -> List<Sorted> {
-  rows.filter(row => row.kind is "question" | "letter")
-}
+fn counts_in(rows: [Row]) -> List<Row> { rows.filter(row => row.kind is "question" | "letter") }
 
 test "words are shown and counted under their own questions, in any order of copies" (
   forms: List<Form>,
 ) with scenarios {
   with_tool(() => {
-    rows = sorted_forms(forms)
-    expect counts_in(rows) == counts_in(sorted_forms(forms.reversed()))
+    rows = sheet_of_forms(forms)
+    expect counts_in(rows) == counts_in(sheet_of_forms(forms.reversed()))
     for row in rows.filter(row => row.kind is "added" | "edited") {
       own = forms
         .filter(form => "person{form.sender}" == row.author)
@@ -1075,7 +1090,7 @@ fn labeled(answers: [Text]) -> List<Text> {
 
 // Returns the rows that come after those of the six questions.
 fn rows_for(texts: [List<Text>]) -> List<Text> {
-  sorted_rows("", replies(texts), six_questions)[6..]
+  rows_by_question("", replies(texts), six_questions)[6..]
 }
 
 test "a letter goes by question, though most of its senders answered backward" with scenarios {
@@ -1140,14 +1155,10 @@ fn drafts(edit rng: random.Rng) -> List<Draft> {
   })
 }
 
-data Listed { campaign: Text, kind: Text, text: Text, changes: Text, subject: Text, question: Int? }
-
-Listed is csv.Csv
-
-fn listed(messages: [Text]) -> List<Listed> {
-  run = run_with_questions("--format csv --min-senders 2", messages.join(""), six_questions)
-  rows = csv.decode<Listed>(run.stdout, ',') catch e { panic("the sheet isn't valid: {e}") }
-  rows.filter(row => row.kind is not "question" | "warning")
+// Returns the rows of the letters and of what each person wrote.
+fn sheet_of_drafts(messages: [Text]) -> List<Row> {
+  sheet_of("--min-senders 2 {with_questions(messages.join(""), six_questions)}")
+    .filter(row => row.kind is not "question" | "warning")
 }
 
 test "the table is the same in whatever order each person answers" (seed: u64) with scenarios {
@@ -1163,7 +1174,7 @@ test "the table is the same in whatever order each person answers" (seed: u64) w
   })
 
   with_tool(() => {
-    expect listed(shuffled) == listed(sent.map(draft => draft.written()))
+    expect sheet_of_drafts(shuffled) == sheet_of_drafts(sent.map(draft => draft.written()))
   })
 }
 
@@ -1176,7 +1187,7 @@ test "a letter's short answers are what over half of its senders put there" with
     labeled(["Yes.", winter, "Yes.", "Yes.", "Yes.", "Yes."]),
   ]) + mail(respondents[0], ann, id: 5, day: 8)
   with_tool(() => {
-    expect sorted_rows("", input, six_questions)[6..] == [
+    expect rows_by_question("", input, six_questions)[6..] == [
       "1|4|5|letter|Yes.|1",
       "1|letter|{winter}|2",
       "1|letter|No.|3",
@@ -1206,18 +1217,18 @@ fn length_of(answer: [Text]) -> Int {
 }
 
 // Returns what the campaign's letter has under the question.
-fn letter_answer(rows: [Listed], campaign: Str, question: Int) -> List<Text> {
+fn letter_answer(rows: [Row], campaign: Str, question: Int) -> List<Text> {
   rows
     .filter(row => row.campaign == campaign and row.kind == "letter")
     .filter(row => (row.question else 0) == question)
     .flat_map(row => row.text.split_text("\n\n").map(text => copy text))
 }
 
-fn campaigns_in(rows: [Listed]) -> Set<Text> {
+fn campaigns_in(rows: [Row]) -> Set<Text> {
   Set.of(rows.filter(row => row.kind == "letter").map(row => row.campaign))
 }
 
-fn Draft.campaign_in(self, rows: [Listed]) -> Text {
+fn Draft.campaign_in(self, rows: [Row]) -> Text {
   rows.first_where(row => row.subject == "{@id}")?.campaign else panic("every message is listed")
 }
 
@@ -1226,7 +1237,7 @@ test "a letter's short answer has just what over half of its senders put there" 
   var rng = random.new(seed)
   sent = drafts(edit rng)
   with_tool(() => {
-    rows = listed(sent.map(draft => draft.written()))
+    rows = sheet_of_drafts(sent.map(draft => draft.written()))
     for campaign in campaigns_in(rows) {
       members = sent.filter(draft => draft.campaign_in(rows) == campaign)
       everyone = Set.of(members.map(draft => draft.sender))
@@ -1320,7 +1331,7 @@ test "only a letter's long answers decide who joins it" with scenarios {
 }
 
 fn campaign_of_each(sent: [Draft]) -> List<Text> {
-  rows = listed(sent.map(draft => draft.written()))
+  rows = sheet_of_drafts(sent.map(draft => draft.written()))
   sent.map(draft => draft.campaign_in(rows))
 }
 
@@ -1353,14 +1364,6 @@ test "people who share only short answers aren't a campaign, whatever comments t
 
   with_tool(() => {
     expect campaign_of_each(sent).all(campaign => campaign == "individual")
-  })
-}
-
-// Returns the CSV's rows, each with its campaign, kind, text and sender's first name.
-fn signed_rows(input: Str, arguments: Str = "--sign-offs") -> List<Text> {
-  sheet_of("- {arguments}".trim(), input).map(row => {
-    cells = [row.campaign[..], row.kind, row.text, row.author.cut(' ').0]
-    cells.filter(cell => not cell.is_empty()).join("|")
   })
 }
 
@@ -1413,7 +1416,7 @@ test "a sign-off is one signed row, and isn't an addition" with scenarios {
 
 test "without --sign-offs, it's an addition" with scenarios {
   with_tool(() => {
-    expect signed_rows(signed_letters(), "")[1..] == [
+    expect rows_by_name("-", signed_letters())[1..] == [
       "1|added|Yours sincerely, Ann Lee 1 High Street, Eastwick|Ann",
       "1|added|{watched}|Bob",
       "1|added|Yours sincerely,|Bob",
@@ -1430,7 +1433,7 @@ test "a closing that everyone used isn't part of their letter" with scenarios {
   names = ["Ann", "Bob", "Cy"]
   input = replies(names.map(name => [marsh, trains, "Yours faithfully,\n{name}"]))
   with_tool(() => {
-    expect signed_rows(input)
+    expect rows_by_name("--sign-offs -", input)
       == List.filled(1, "1|letter|{marsh}\n\n{trains}")
         + names.flat_map(name => ["1|unchanged|{name}", "1|signed|Yours faithfully, {name}|{name}"])
   })
@@ -1443,7 +1446,7 @@ test "a sign-off is under no question, and isn't an answer" with scenarios {
     [on_route, on_survey, "Sincerely, Cy Young"],
   ])
   with_tool(() => {
-    expect sorted_rows("--sign-offs", input, "{on_route}\n\n{on_survey}") == [
+    expect rows_by_question("--sign-offs", input, "{on_route}\n\n{on_survey}") == [
       "all|2|2|question|{on_route}|1",
       "all|1|1|question|{on_survey}|2",
       "individual|added|No.|a.mbox:1|1",
@@ -1461,7 +1464,7 @@ test "colleagues with one address aren't a campaign" with scenarios {
   sent = [("Ann", "Build it soon."), ("Bob", "Save the marsh."), ("Cy", "Try a tunnel.")]
   input = replies(sent.map(((name, text)) => [text, "Best regards,\n{name}", office]))
   with_tool(() => {
-    expect signed_rows(input) == sent.flat_map(((name, text)) => [
+    expect rows_by_name("--sign-offs -", input) == sent.flat_map(((name, text)) => [
       "individual|added|{text}|{name}",
       "individual|signed|Best regards, {name} {office}|{name}",
     ])
@@ -1477,8 +1480,8 @@ test "other closings, and those that are quoted or inside a paragraph, are read 
     ["Q2. Sincerely, no.", "{on_lorries}\nRegards, Dee"],
   ])
   with_tool(() => {
-    expect signed_rows(input) == signed_rows(input, "")
-    expect sorted_rows("--sign-offs", input) == sorted_rows("", input)
+    expect rows_by_name("--sign-offs -", input) == rows_by_name("-", input)
+    expect rows_by_question("--sign-offs", input) == rows_by_question("", input)
   })
 }
 
@@ -1490,7 +1493,7 @@ test "duplicates are as without --sign-offs" with scenarios {
   )
   cy = mail("cy", ["Regards, Cy"], id: 3) + mail("cy", ["Regards, Cy", "Scanned."], id: 3)
   with_tool(() => {
-    expect signed_rows(ann + each(bob + robert, robert + bob) + ann + cy) == [
+    expect rows_by_name("--sign-offs -", ann + each(bob + robert, robert + bob) + ann + cy) == [
       "individual|added|Build it soon.|ann",
       "individual|signed|Yours truly, Ann Lee|ann",
       "individual|added|Save the marsh.|bob",
@@ -1510,7 +1513,7 @@ test "answers below a sign-off are still answers" with scenarios {
     ["Q1. No.", "Regards,\nAnn{gap}{heading}{gap}It is thin.", "Q3. By day.", "Regards, A. Lee"],
   ])
   with_tool(() => {
-    expect sorted_rows("--sign-offs", input)[3..] == [
+    expect rows_by_question("--sign-offs", input)[3..] == [
       "individual|added|No.|a.mbox:1|1",
       "individual|added|It is thin.|a.mbox:1|2",
       "individual|added|By day.|a.mbox:1|3",
@@ -1522,14 +1525,14 @@ test "answers below a sign-off are still answers" with scenarios {
 test "a question that begins with a closing isn't one" with scenarios {
   question = "Regards the route, do you agree?"
   with_tool(() => {
-    expect sorted_rows("--sign-offs", replies([[question, "No."]]), question)[1..]
+    expect rows_by_question("--sign-offs", replies([[question, "No."]]), question)[1..]
       == ["individual|added|No.|a.mbox:1|1"]
   })
 }
 
 test "a label inside a sign-off still warns" with scenarios {
   with_tool(() => {
-    expect sorted_rows("--sign-offs", replies([["Regards,\nAnn\nQ2. No."]]))[4..] == [
+    expect rows_by_question("--sign-offs", replies([["Regards,\nAnn\nQ2. No."]]))[4..] == [
       "individual|signed|Regards, Ann Q2. No.|a.mbox:1",
       "individual|warning|Question 2 may start inside a paragraph|a.mbox:1",
     ]
@@ -1541,7 +1544,7 @@ test "ignored paragraphs are left out of a sign-off, but may start one" with sce
   with_tool(() => {
     scenarios.write_file("i.txt", "Banner.\n\nRegards,\n\nScanned.")
     scenarios.write_file("q.txt", our_questions)
-    rows = signed_rows(input, "--sign-offs --ignore i.txt" + each("", " --questions q.txt"))
+    rows = rows_by_name("--sign-offs --ignore i.txt -" + each("", " --questions q.txt"), input)
     expect rows.filter(row => not row.starts_with("all|"))
       == ["individual|added|No.|ann", "individual|signed|Ann Eastwick|ann"]
   })
@@ -1554,7 +1557,7 @@ test "a postscript is still an addition, or a part of the letter" with scenarios
     [marsh, "Regards, Cy", "P.S. {birds}", "PPS {watched}"],
   ])
   with_tool(() => {
-    expect signed_rows(input) == [
+    expect rows_by_name("--sign-offs -", input) == [
       "1|letter|{marsh}\n\nP.S. {birds}",
       "1|unchanged|Ann",
       "1|signed|Regards, Ann|Ann",
@@ -1573,7 +1576,7 @@ test "signing a cover note doesn't take the letter below it out of its campaign"
     ["Please see below.", "Regards,\nCy", marsh, trains, "Yours truly,\nCy Young"],
   ])
   with_tool(() => {
-    expect signed_rows(input)[3..]
+    expect rows_by_name("--sign-offs -", input)[3..]
       == ["1|added|Please see below.|Cy", "1|signed|Regards, Cy Yours truly, Cy Young|Cy"]
   })
 }
@@ -1587,13 +1590,10 @@ fn drawn_sign_off(edit rng: random.Rng) -> List<Text> {
   List.filled(1, "{closing}") + address + List.filled(rng.below(2), "{office}")
 }
 
-// Returns the CSV's cells, less the sources, since a sign-off moves the lines below it.
-fn cells_for(sent: [Draft], arguments: Str) -> List<List<Text>> {
-  scenarios.write_file("q.txt", six_questions)
+// A sign-off moves the lines below it, so the sources are left out.
+fn sheet_without_sources(sent: [Draft], arguments: Str) -> List<Row> {
   input = sent.map(draft => draft.written()).join("")
-  run = run_command("--format csv --min-senders 2 - {arguments}".trim(), input: input)
-  rows = csv.rows(run.stdout, ',') catch e { panic("the sheet isn't valid: {e}") }
-  rows.map(cells => cells[..9] + cells[10..])
+  sheet_of("--min-senders 2 - {arguments}", input).map(row => row.without_source())
 }
 
 test "signing changes nothing in the table but the signed rows" (seed: u64, has_questions: Bool)
@@ -1614,13 +1614,13 @@ test "signing changes nothing in the table but the signed rows" (seed: u64, has_
 
   arguments = if has_questions { "--questions q.txt" } else { "" }
   with_tool(() => {
-    (kind, text, subject, question) = (3, 4, 8, 9)
-    rows = cells_for(signed, "--sign-offs {arguments}")
-    expect rows.filter(row => row[kind] != "signed") == cells_for(sent, arguments)
+    scenarios.write_file("q.txt", six_questions)
+    rows = sheet_without_sources(signed, "--sign-offs {arguments}")
+    expect rows.filter(row => row.kind != "signed") == sheet_without_sources(sent, arguments)
 
-    shown = rows.filter(row => row[kind] == "signed")
-    expect not has_questions or shown.all(row => row[question].is_empty())
-    expect shown.map(row => (copy row[subject], copy row[text])).sorted()
+    shown = rows.filter(row => row.kind == "signed")
+    expect shown.all(row => row.question is none)
+    expect shown.map(row => (copy row.subject, copy row.text)).sorted()
       == expected.map((id, texts) => (copy id, texts.join(" "))).sorted()
   })
 }
@@ -1637,7 +1637,7 @@ test "views below a sign-off are the sender's own, and so is a letter below a co
     letter + ["Yours sincerely,\nFlo\nP.S. My farm floods each winter."],
   ])
   with_tool(() => {
-    expect signed_rows(input) == [
+    expect rows_by_name("--sign-offs -", input) == [
       "1|letter|{letter.join("\n\n")}",
       "1|unchanged|Ann",
       "1|signed|Yours sincerely, Ann Lee, Head of Planning and Transport.|Ann",
@@ -1669,7 +1669,7 @@ test "prose near a closing is an answer, and an address above a signed footer is
   ])
   with_tool(() => {
     scenarios.write_file("i.txt", footer.join("\n\n"))
-    expect sorted_rows("--sign-offs --ignore i.txt", input, "{on_route}\n\n{on_survey}") == [
+    expect rows_by_question("--sign-offs --ignore i.txt", input, "{on_route}\n\n{on_survey}") == [
       "all|5|5|question|{on_route}|1",
       "all|0|0|question|{on_survey}|2",
       "1|3|3|letter|{marsh}\n\n{trains}",
@@ -1696,7 +1696,7 @@ test "a long address between two closings is signed, and ten lower-case words ar
       + [["Stop.", "Regards, Dee", floods], ["Best wishes, Ed", "Chair of the Eastwick Society."]]
   )
   with_tool(() => {
-    expect signed_rows(input)
+    expect rows_by_name("--sign-offs -", input)
       == sent.flat_map(((name, text)) => [
         "individual|added|{text}|{name}",
         "individual|signed|Kind regards, {name} {office} Regards, {name}|{name}",
@@ -1723,8 +1723,10 @@ test "a repeated answer is kept, even if a copy that was cut short is read first
 test "so is a repeated paragraph of a sign-off" with scenarios {
   whole: List<Text> = ["Regards,", "Ann", marsh, "Sincerely,", "Ann"]
   with_tool(() => {
-    expect signed_rows(mail("ann", whole[..3], id: 1) + mail("ann", whole, id: 1))[1]
-      == "individual|signed|Regards, Ann Sincerely, Ann|ann"
+    expect rows_by_name(
+      "--sign-offs -",
+      mail("ann", whole[..3], id: 1) + mail("ann", whole, id: 1),
+    )[1] == "individual|signed|Regards, Ann Sincerely, Ann|ann"
   })
 }
 
@@ -1737,7 +1739,7 @@ test "a question's number isn't an answer to the question before" with scenarios
     [on_route, "Out of ten I give it 2. {on_survey} Poor."],
   ])
   with_tool(() => {
-    expect sorted_rows("", input, "{on_route}\n\n{on_survey}") == [
+    expect rows_by_question("", input, "{on_route}\n\n{on_survey}") == [
       "all|3|3|question|{on_route}|1",
       "all|2|2|question|{on_survey}|2",
       "individual|added|It is thin.|a.mbox:1|2",
@@ -1778,7 +1780,7 @@ test "a question counts just those who answered it, however they headed it" (sen
   })
 
   with_tool(() => {
-    rows = sorted_rows("", input.join(""))
+    rows = rows_by_question("", input.join(""))
     for at, wording in wordings {
       count = sent.count(slots => slots[at].is_answered)
       expect rows[at] == "all|{count}|{count}|question|{wording}|{at + 1}"
@@ -1794,7 +1796,7 @@ test "moving the letter's breaks is no change, with or without a paragraph of on
   letter: List<Text> = [marsh, "The otters would die. Our homes would flood.", trains]
   moved: List<Text> = ["{marsh} The otters would die.", "Our homes would flood. {trains}"]
   with_tool(() => {
-    expect signed_rows(replies(List.filled(4, letter) + [moved, moved + [watched]]), "")[5..]
+    expect rows_by_name("-", replies(List.filled(4, letter) + [moved, moved + [watched]]))[5..]
       == ["1|unchanged|Ed", "1|added|{watched}|Flo"]
   })
 }
