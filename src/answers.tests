@@ -20,7 +20,7 @@ test "a short or missing answer takes over half of the senders, who each count o
   expect voted(letter, [("ann", ["No."]), ("ann", []), ("bob", ["No."]), ("cy", [])]) == ["No."]
 }
 
-test "a long answer is left as it is" {
+test "the vote on short answers leaves a letter's long answer as it is" {
   expect voted([marsh], [("ann", ["No."]), ("bob", ["No."])]) == [marsh]
 }
 

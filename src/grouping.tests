@@ -167,7 +167,7 @@ test "short answers aren't a letter because its most typical sender ran them tog
   expect letters_in(["a", "b", "c"].map(topic => commented(topic)) + [together]).is_empty()
 }
 
-test "nor do they then count for or against joining a real letter" {
+test "short answers that one sender ran together don't count for or against joining a letter" {
   real: List<(Question, Text)> = [(3, filler("real", 7)), (3, filler("more", 7))]
   together: List<(Question, Text)> = [(1, filler("x", 8)), (1, filler("y", 8))]
   sent =

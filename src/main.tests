@@ -86,7 +86,7 @@ pub fn rows_by_question(
   sheet_of("{with_questions(mailbox, questions)} {arguments}").map(row => row.by_source())
 }
 
-test "the example mailboxes" with scenarios {
+test "the example mailboxes have one campaign and one individual response" with scenarios {
   with_tool(() => {
     rows = sheet_of("consultation.mbox minister.mbox")
     expect rows[0].senders == 3 and rows[0].responses == 3

@@ -18,7 +18,7 @@ test "each closing starts a sign-off, in any case, with or without a comma" {
   expect found_in([marsh, written + each("", ",") + each("", " Ann", "\nAnn")]) == [1]
 }
 
-test "nothing else does" {
+test "text that only resembles a closing starts no sign-off" {
   text = each(
     "Regardless of the cost, build it.",
     "Sincerely-held views differ.",
@@ -61,7 +61,7 @@ test "a sign-off ends at a postscript" {
   expect found_in(["Regards,", "Ann", "Eastwick", postscript]) == [0, 1, 2]
 }
 
-test "a name or an address may look like one" {
+test "a name or an address may look like a postscript" {
   expect found_in(["Regards,", "P.S. Jones", "Eastwick"]) == [0, 1, 2]
   expect found_in(["Regards, Ann", each("PS1 2AB", "Psalter Lane", "P.S.R. Ltd", "P. Smith")])
     == [0, 1]

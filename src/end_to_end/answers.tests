@@ -147,7 +147,7 @@ test "the table is the same in whatever order each person answers" (seed: u64) w
   })
 }
 
-test "a letter's short answers are what over half of its senders put there" with scenarios {
+test "someone who sends a letter twice has one vote on its short answers" with scenarios {
   ann = labeled(["No.", winter, "No.", "No.", "Yes.", "Yes."])
   input = replies([
     ann,
@@ -257,7 +257,7 @@ test "identical short answers aren't a campaign" with scenarios {
   })
 }
 
-test "without the questions, they still are" with scenarios {
+test "identical short answers are a campaign without --questions" with scenarios {
   letter = greeted(short_answers_with(nine_words))
   with_tool(() => {
     rows = sheet_of("-", replies(List.filled(3, letter)))

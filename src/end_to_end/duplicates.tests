@@ -92,7 +92,7 @@ test "each paragraph keeps the question that it had in its own copy" with scenar
   })
 }
 
-test "duplicates are as without the questions" with scenarios {
+test "--questions doesn't change which messages are duplicates" with scenarios {
   // Only the labels tell Ann's two messages apart, and only an ignored one tells Bob's copies
   // apart.
   input = mail("ann", ["Q1. No."])
@@ -115,7 +115,7 @@ test "duplicates are as without the questions" with scenarios {
   })
 }
 
-test "duplicates are as without --sign-offs" with scenarios {
+test "--sign-offs doesn't change which messages are duplicates" with scenarios {
   (ann, robert, bob) = (
     mail("ann", ["Build it soon.", "Yours truly,\nAnn Lee"], id: 1),
     mail("bob", ["Save the marsh.", "Regards, Robert Tan"]),
@@ -137,7 +137,8 @@ test "duplicates are as without --sign-offs" with scenarios {
   })
 }
 
-test "so is a repeated paragraph of a sign-off" with scenarios {
+test "a sign-off's repeated paragraph is kept, even if a copy that was cut short is read first"
+    with scenarios {
   whole: List<Text> = ["Regards,", "Ann", marsh, "Sincerely,", "Ann"]
   with_tool(() => {
     expect rows_by_name(

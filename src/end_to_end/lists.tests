@@ -166,7 +166,7 @@ test "the table is as if each message had come directly, whichever named list it
   })
 }
 
-test "so it is if the lists replace people's own Reply-To, and each message also came directly" (
+test "a list's copy of a message that also came directly changes nothing, whatever its Reply-To" (
   arrivals: List<Arrival>,
   choices: [Digit; 7],
   is_direct_first: Bool,

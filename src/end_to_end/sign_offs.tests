@@ -52,7 +52,7 @@ test "a sign-off is one signed row, and isn't an addition" with scenarios {
   })
 }
 
-test "without --sign-offs, it's an addition" with scenarios {
+test "without --sign-offs, a sign-off is an addition" with scenarios {
   with_tool(() => {
     expect rows_by_name("-", signed_letters())[1..] == [
       "1|added|Yours sincerely, Ann Lee 1 High Street, Eastwick|Ann",
@@ -109,7 +109,7 @@ test "colleagues with one address aren't a campaign" with scenarios {
   })
 }
 
-test "other closings, and those that are quoted or inside a paragraph, are read as before"
+test "--sign-offs leaves other closings alone, and those that are quoted or inside a paragraph"
     with scenarios {
   input = replies([
     ["Regardless of the cost, build it.", "Cheers,\nAnn"],
@@ -138,7 +138,7 @@ test "answers below a sign-off are still answers" with scenarios {
   })
 }
 
-test "a question that begins with a closing isn't one" with scenarios {
+test "a question that begins like a closing starts no sign-off" with scenarios {
   question = "Regards the route, do you agree?"
   with_tool(() => {
     expect rows_by_question("--sign-offs", replies([[question, "No."]]), question)[1..]
