@@ -42,7 +42,7 @@ fn number_cell(number: Int?) -> Text { number.map(given => "{given}") else "" }
 fn joined(cells: [Text]) -> Text { cells.filter(cell => not cell.is_empty()).join("|") }
 
 // Returns the cells that aren't empty, less the From, date and subject.
-fn Row.by_source(self) -> Text {
+pub fn Row.by_source(self) -> Text {
   (senders, responses) = (number_cell(@senders), number_cell(@responses))
   joined([@campaign, senders, responses, @kind, @text, @changes, @source, number_cell(@question)])
 }
@@ -137,6 +137,17 @@ test "a mailbox that can't be read stops the run, so that no count is silently s
       == CommandResult { exit_code: 2, stderr: "mailsort: - doesn't begin with an mbox message\n" }
     expect run_command("").exit_code == 2
     expect run_command("minister.mbox --min-senders 1").exit_code == 2
+  })
+}
+
+test "a file that isn't a mailbox is named, and no table is printed" with scenarios {
+  with_tool(() => {
+    scenarios.write_file("a.mbox", replies([["No."]]))
+    scenarios.write_file("notes.txt", "From me to you\n")
+    expect run_command("a.mbox notes.txt") == CommandResult {
+      exit_code: 2,
+      stderr: "mailsort: notes.txt doesn't begin with an mbox message\n",
+    }
   })
 }
 

@@ -3,7 +3,8 @@ import server/scenarios
 import ../main { credits, rows_by_name, rows_by_question, sheet_of, with_tool }
 import ../samples { filler, marsh }
 import ./mailboxes {
-  copies_differ, mail, on_lorries, on_route, on_survey, respondents, road_letter, road_letters,
+  copies_differ, mail, on_lorries, on_route, on_survey, replies, respondents, road_letter,
+  road_letters, two_questions,
 }
 
 test "copies that differ give the same counts in either order" with scenarios {
@@ -145,5 +146,21 @@ test "a sign-off's repeated paragraph is kept, even if a copy that was cut short
       "--sign-offs -",
       mail("ann", whole[..3], id: 1) + mail("ann", whole, id: 1),
     )[1] == "individual|signed|Regards, Ann Sincerely, Ann|ann"
+  })
+}
+
+test "a copy that was cut short loses no answer or sign-off of the full one" with scenarios {
+  whole: List<Text> = ["Regards,", "Ann", "Q1. No.", "Q2. Trains.", "Sincerely,", "Ann"]
+  sources = "a.mbox:1, full.mbox:1"
+  with_tool(() => {
+    scenarios.write_file("full.mbox", replies([whole]))
+    expect rows_by_question("--sign-offs full.mbox", replies([whole[..3]]), two_questions) == [
+      "all|1|1|question|Do you support the bypass?|1",
+      "all|1|1|question|What else should we consider?|2",
+      "individual|added|No.|{sources}|1",
+      "individual|added|Trains.|{sources}|2",
+      "individual|signed|Regards, Ann Sincerely, Ann|{sources}",
+      "individual|warning|{copies_differ}|{sources}",
+    ]
   })
 }

@@ -60,3 +60,23 @@ test "ignored paragraphs are left out of a sign-off, but may start one" with sce
       == ["individual|added|No.|ann", "individual|signed|Ann Eastwick|ann"]
   })
 }
+
+test "an ignored closing still starts a sign-off, and ignored prose still ends one" with scenarios {
+  scanned = "This message was scanned for viruses."
+  input = replies([
+    ["EXTERNAL", "Build it.", "Regards,", "Ann", "EXTERNAL", "Eastwick"],
+    ["Too dear.", "Best wishes,\nBob", scanned, "Mill Lane"],
+    ["EXTERNAL mail is not read.", scanned],
+  ])
+  with_tool(() => {
+    scenarios.write_file("i.txt", "EXTERNAL\n\nRegards,\n\n{scanned}\n")
+    expect rows_by_name("--sign-offs --ignore i.txt -", input) == [
+      "individual|added|Build it.|Ann",
+      "individual|signed|Ann Eastwick|Ann",
+      "individual|added|Too dear.|Bob",
+      "individual|added|Mill Lane|Bob",
+      "individual|signed|Best wishes, Bob|Bob",
+      "individual|added|EXTERNAL mail is not read.|Cy",
+    ]
+  })
+}

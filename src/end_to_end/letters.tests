@@ -2,7 +2,7 @@
 import server/scenarios { run_command }
 import ../main { Row, rows_by_name, sheet_of, with_tool }
 import ../samples { birds, bypass, lorries, marsh, trains }
-import ./mailboxes { mail, replies, watched }
+import ./mailboxes { against_bypass, mail, replies, watched }
 
 type Habit = copies | sends_twice | adds_a_story | changes_a_word | writes_their_own
 data Person { is_in_favor: Bool, habit: Habit = :copies, is_in_both_mailboxes: Bool = false }
@@ -136,5 +136,49 @@ test "people who all send the same words are unchanged, wherever each puts the b
     rows = sheet_of("-", replies(texts))
     expect rows[0].text.words().list() == letter.words().list()
     expect rows[1..].map(row => row.kind) == List.filled(3, "unchanged")
+  })
+}
+
+fn rows_by_source(texts: [List<Text>]) -> List<Text> {
+  scenarios.write_file("a.mbox", replies(texts))
+  sheet_of("a.mbox").map(row => row.by_source())
+}
+
+test "swapping a Yes and a No is rearranged, and dropping a paragraph is omitted" with scenarios {
+  waders = "Thousands of wading birds winter there and have nowhere else to go."
+  letter: List<Text> = [against_bypass, "No.", waders, "Yes.", trains]
+  swapped: List<Text> = [against_bypass, "Yes.", waders, "No.", trains]
+  changes = `… marsh on our coast. [-No.-] {+Yes.+} Thousands of wading birds … nowhere else to go.`
+    + ` [-Yes.-] {+No.+} Please spend the money …`
+  with_tool(() => {
+    expect rows_by_source(List.filled(4, letter) + [swapped, letter[..4]]) == [
+      "1|6|6|letter|{letter.join("\n\n")}",
+      "1|unchanged|a.mbox:1",
+      "1|unchanged|a.mbox:17",
+      "1|unchanged|a.mbox:33",
+      "1|unchanged|a.mbox:49",
+      "1|rearranged|{changes}|a.mbox:65",
+      "1|omitted|paragraph 5|a.mbox:81",
+    ]
+  })
+}
+
+test "a moved break isn't shown beside a changed word, or around an added paragraph"
+    with scenarios {
+  letter: List<Text> = [against_bypass, "The otters would die. Our homes would flood.", trains]
+  start = "{against_bypass} The otters would die."
+  edited: List<Text> = [start, "Our farms would flood. {trains}"]
+  extended: List<Text> = [start, "I have seen them.", "Our homes would flood. {trains}"]
+  changes = `… otters would die. Our [-homes-] {+farms+} would flood. Please spend …`
+  with_tool(() => {
+    expect rows_by_source(List.filled(4, letter) + [edited, extended]) == [
+      "1|6|6|letter|{letter.join("\n\n")}",
+      "1|unchanged|a.mbox:1",
+      "1|unchanged|a.mbox:13",
+      "1|unchanged|a.mbox:25",
+      "1|unchanged|a.mbox:37",
+      "1|edited|{edited.join("\n\n")}|{changes}|a.mbox:49",
+      "1|added|I have seen them.|a.mbox:59",
+    ]
   })
 }

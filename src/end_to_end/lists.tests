@@ -1,8 +1,9 @@
 // Copies that came through the lists that --list-address names.
 import server/scenarios
 import ../main { credits, sheet_of, with_tool }
+import ../samples { trains }
 import ./drafts { Digit }
-import ./mailboxes { mail, road_letter, road_letters }
+import ./mailboxes { against_bypass, mail, road_letter, road_letters }
 
 const named_lists = "--list-address LIST@m.org --list-address consult@m.org"
 
@@ -86,6 +87,25 @@ test "three people whose shared Reply-To a list replaced are three, whoever also
   with_tool(() => {
     expect credits("{named_lists} {each("a b", "b a")}", direct, relayed)[0]
       == "3 senders, 3 responses"
+  })
+}
+
+test "of three people at one address, just the one who also came directly gets a Reply-To back"
+    with scenarios {
+  authors = ["Ann Lee", "Bob Tan", "Cy Young"].map(name => "{name} <action@marsh.example>")
+  letter: List<Text> = [against_bypass, trains]
+  relayed = List.filled_by(3, at => {
+    mail(authors[at], letter, id: at + 1, day: at + 4, reply_to: "list@ministry.example")
+  })
+
+  direct = mail(authors[0], letter, id: 1, day: 4, reply_to: "info@marsh.example")
+  with_tool(() => {
+    expect credits("--list-address list@ministry.example a b", relayed.join(""), direct) == [
+      "3 senders, 3 responses",
+      "unchanged | {authors[0]} (reply to info@marsh.example) | a:1, b:1",
+      "unchanged | {authors[1]} | a:12",
+      "unchanged | {authors[2]} | a:23",
+    ]
   })
 }
 

@@ -56,6 +56,9 @@ pub fn replies(texts: [List<Text>]) -> Text {
     .join("")
 }
 
+pub const against_bypass =
+  "I oppose the bypass because it would drain the last salt marsh on our coast."
+
 pub const watched = "I have watched birds there for forty years."
 pub const copies_differ = "Its copies differ, so the paragraphs of them all are used"
 
@@ -79,3 +82,5 @@ pub const six_questions = """
 
   Should work start this year?
   """
+
+pub const two_questions = "Do you support the bypass?\n\nWhat else should we consider?\n"

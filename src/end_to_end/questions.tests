@@ -3,7 +3,9 @@ import server/scenarios { run_command }
 import ../main { Row, rows_by_question, sheet_of, with_questions, with_tool }
 import ../samples { birds, marsh }
 import ./drafts { Digit }
-import ./mailboxes { in_two_versions, mail, on_lorries, on_route, on_survey, replies, two_versions }
+import ./mailboxes {
+  in_two_versions, mail, on_lorries, on_route, on_survey, replies, two_questions, two_versions,
+}
 
 test "people who repeat our questions aren't a campaign" with scenarios {
   birds_counted = "It counted the birds in January, when most of them are still in Africa."
@@ -127,6 +129,34 @@ test "a question's number isn't an answer to the question before" with scenarios
       "individual|added|Out of ten I give it 2.|a.mbox:46|1",
       "individual|added|Poor.|a.mbox:46|2",
     ]
+  })
+}
+
+test "2: and (2) aren't labels, so they're answers to the question before" with scenarios {
+  input = replies([
+    ["1. Do you support the bypass?", "2: What else should we consider?", "Trains."],
+    ["Q1: Do you support the bypass?", "No.", "(2) What else should we consider?"],
+  ])
+  with_tool(() => {
+    expect run_command(with_questions(input, two_questions)).stdout == """
+      Campaign    Senders  Responses  Letter
+      individual        2          2
+
+      Question  Senders  Responses  Wording
+      1               2          2  Do you support the bypass?
+      2               1          1  What else should we consider?
+
+      === Individual responses: 2 senders ===
+
+      Ann Lee <ann@example.org> | 2027-01-04T10:00:00Z | Road | a.mbox:1
+        added      [Q1] 2:
+        added      [Q2] Trains.
+
+      Bob Tan <bob@example.org> | 2027-01-05T10:00:00Z | Road | a.mbox:13
+        added      [Q1] No.
+        added      [Q1] (2)
+
+      """
   })
 }
 

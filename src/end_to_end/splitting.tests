@@ -1,5 +1,5 @@
 // Where messages start, and which version of their text is read.
-import server/scenarios
+import server/scenarios { run_command }
 import ../main { credits, sheet_of, with_tool }
 import ./mailboxes { in_two_versions, mail, road_letter, road_letters, two_versions }
 
@@ -85,6 +85,58 @@ test "the HTML is read too if over half of its words aren't in the plain version
       "cy: Keep the marsh.",
       "cy: Keep the marsh.",
       "cy: Our school is nearby.",
+    ]
+  })
+}
+
+test "a mailbox with CRLF, folded headers and encoded parts is decoded into the CSV"
+    with scenarios {
+  input = """
+    From renee@example.org Mon Jan  4 10:00:00 2027
+    From: =?iso-8859-1?Q?Ren=E9e?=
+     Roy <renee@example.org>
+    Date: 4 Jan 2027 11:00:00 +0100
+    Subject: The new
+     road
+    Content-Type: text/plain; charset=iso-8859-1
+    Content-Transfer-Encoding: quoted-printable
+
+    My caf=E9 would be cut o=
+    ff.
+
+    >From here it looks a poor plan.
+
+    From bob@example.org Mon Jan  4 10:00:00 2027
+    From: Bob Tan <bob@example.org>
+    Date: 5 Jan 2027 10:00:00 +0000
+    Subject: Road
+    Content-Type: multipart/mixed; boundary=b
+
+    --b
+    Content-Type: text/plain; charset=utf-8
+    Content-Transfer-Encoding: base64
+
+    PTErMSBpcyBtb3JlIHRoYW4gaXQgaXMgd29ydGguCg==
+    --b
+    Content-Type: application/pdf
+    Content-Disposition: attachment; filename=map.pdf
+
+    PDF
+    --b--
+
+
+    """
+  renee = `"Renée Roy <renee@example.org>","2027-01-04T10:00:00Z","The new road","'-:1"`
+  bob = `"Bob Tan <bob@example.org>","2027-01-05T10:00:00Z","Road","'-:15"`
+  with_tool(() => {
+    run = run_command("--format csv -", input: input.replace("\n", "\r\n"))
+    expect run.stdout.split_text("\r\n") == [
+      "\u{feff}campaign,senders,responses,kind,text,changes,from,date,subject,source",
+      `"individual","","","added","My café would be cut off.","",` + renee,
+      `"individual","","","added","From here it looks a poor plan.","",` + renee,
+      `"individual","","","added","'=1+1 is more than it is worth.","",` + bob,
+      `"individual","","","warning","See the attachment: map.pdf","",` + bob,
+      "",
     ]
   })
 }
