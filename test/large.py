@@ -5,18 +5,14 @@ An argument sets the number of senders.
 """
 import base64
 import collections
-import csv
 import email.utils
-import io
 import itertools
-import os
 import quopri
 import random
-import subprocess
-import sys
 import textwrap
 
-SENDERS = int(sys.argv[1]) if len(sys.argv) > 1 else 10_000
+from consultation import SENDERS, expect_rows, table_for
+
 CAMPAIGNS = 40
 NAMED_LIST = "list@ministry.example"
 
@@ -86,11 +82,8 @@ with open("first.mbox", "wb") as first, open("second.mbox", "wb") as second:
             mail = mail.replace(f"From: {author}".encode(), rewritten.encode(), 1)
         first.write(mail)
 
-command = [os.environ["PROGRAM"], "--format", "csv", "--list-address", NAMED_LIST]
-command += ["first.mbox", "second.mbox"]
-output = subprocess.run(command, check=True, stdout=subprocess.PIPE).stdout.decode("utf-8-sig")
 rows, counts, letter_of = [], {}, {"individual": ""}
-for row in csv.DictReader(io.StringIO(output, newline="")):
+for row in table_for("--list-address", NAMED_LIST, "first.mbox", "second.mbox"):
     if row["kind"] == "letter":
         letter_of[row["campaign"]] = row["text"]
         counts[row["text"]] = int(row["senders"])
@@ -98,4 +91,4 @@ for row in csv.DictReader(io.StringIO(output, newline="")):
         rows.append((row["from"], letter_of[row["campaign"]], row["text"]))
 
 assert counts == expected_counts, (sorted(counts.values()), sorted(expected_counts.values()))
-assert sorted(rows) == sorted(expected_rows), sorted(set(rows) ^ set(expected_rows))[:2]
+expect_rows(rows, expected_rows)

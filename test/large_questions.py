@@ -4,15 +4,11 @@
 An argument sets the number of senders.
 """
 import collections
-import csv
-import io
-import os
 import random
-import subprocess
-import sys
 import textwrap
 
-SENDERS = int(sys.argv[1]) if len(sys.argv) > 1 else 10_000
+from consultation import SENDERS, expect_rows, table_for
+
 CAMPAIGNS = 20
 VOCABULARY = [f"word{n}" for n in range(5000)]
 
@@ -68,10 +64,8 @@ with open("answers.mbox", "w") as mailbox:
 with open("questions.txt", "w") as file:
     file.write("\n\n".join(QUESTIONS.values()))
 
-command = [os.environ["PROGRAM"], "--format", "csv", "--questions", "questions.txt", "answers.mbox"]
-output = subprocess.run(command, check=True, stdout=subprocess.PIPE).stdout.decode("utf-8-sig")
 rows, senders, counts, letter_of = [], {}, {}, collections.defaultdict(list)
-for row in csv.DictReader(io.StringIO(output, newline="")):
+for row in table_for("--questions", "questions.txt", "answers.mbox"):
     if row["kind"] == "question":
         assert row["senders"] == row["responses"], row
         counts[int(row["question"])] = int(row["senders"])
@@ -86,4 +80,4 @@ for row in csv.DictReader(io.StringIO(output, newline="")):
 del expected_senders[()]
 assert counts == {number: turnouts[number] for number in QUESTIONS}, counts
 assert {tuple(letter_of[name]): count for name, count in senders.items()} == expected_senders
-assert sorted(rows) == sorted(expected_rows), sorted(set(rows) ^ set(expected_rows))[:2]
+expect_rows(rows, expected_rows)

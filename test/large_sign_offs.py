@@ -4,14 +4,10 @@
 Apart from its signed rows, the table has to be that of the same mail with no sign-offs.
 An argument sets the number of senders.
 """
-import csv
-import io
-import os
 import random
-import subprocess
-import sys
 
-SENDERS = int(sys.argv[1]) if len(sys.argv) > 1 else 10_000
+from consultation import SENDERS, expect_rows, table_for
+
 VOCABULARY = [f"word{n}" for n in range(5000)]
 CLOSINGS = ["Yours sincerely,", "YOURS FAITHFULLY", "Kind regards,", "best wishes", "Regards,"]
 
@@ -27,9 +23,8 @@ def answers():
 
 
 def rows_of(mailbox, options):
-    command = [os.environ["PROGRAM"], "--format", "csv", mailbox] + options
-    output = subprocess.run(command, check=True, stdout=subprocess.PIPE).stdout.decode("utf-8-sig")
-    return [row | {"source": ""} for row in csv.DictReader(io.StringIO(output, newline=""))]
+    """A sign-off moves the lines below it, so the sources are left out."""
+    return [row | {"source": ""} for row in table_for(mailbox, *options)]
 
 
 letters = [answers() for _ in range(20)]
@@ -53,5 +48,5 @@ with open("questions.txt", "w") as file:
 for options in [[], ["--questions", "questions.txt"]]:
     rows = rows_of("signed.mbox", options + ["--sign-offs"])
     shown = [(row["from"], row["text"]) for row in rows if row["kind"] == "signed"]
-    assert sorted(shown) == sorted(expected.items()), options
+    expect_rows(shown, expected.items())
     assert [row for row in rows if row["kind"] != "signed"] == rows_of("unsigned.mbox", options)
