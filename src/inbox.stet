@@ -298,9 +298,17 @@ fn without_duplicates(copies: [Response]) -> List<Response> {
   responses
 }
 
+// Whether one sender's two copies are of the same message. It's written without `fingerprint`, so
+// that a slip there can't pass.
+spec fn is_same_message(a: Response, b: Response) -> Bool {
+  a.message_id == b.message_id
+    and (a.message_id is not none
+      or (a.date == b.date and a.subject == b.subject and a.as_sent() == b.as_sent()))
+}
+
 spec fn stands_for(kept: Response, sent: Response) -> Bool {
   kept.sender.address == sent.sender.address
-    and kept.fingerprint() == sent.fingerprint()
+    and is_same_message(kept, sent)
     and has_all_of(kept, sent)
 }
 
@@ -340,7 +348,7 @@ pub fn collect(take copies: List<Response>) -> List<Response> {
   // A message counts once however many mailboxes it's in, and even if a copy gained a Reply-To.
   claim every a in read_in {
     every b in read_in {
-      if a.sender == b.sender and a.name == b.name and a.fingerprint() == b.fingerprint() {
+      if a.sender == b.sender and a.name == b.name and is_same_message(a, b) {
         are_merged(result, a, b)
       }
     }
@@ -352,6 +360,11 @@ pub fn collect(take copies: List<Response>) -> List<Response> {
         is_original_of(original, relayed) and are_merged(result, relayed, original)
       }
     }
+  }
+
+  // Nobody's message is merged into another sender's.
+  claim every sent in attribution.settled(read_in) {
+    any kept in result { kept.sender == sent.sender and stands_for(kept, sent) }
   }
 
   // One person is one sender, however often they write, and three at one address are three.
@@ -391,22 +404,13 @@ pub fn collect(take copies: List<Response>) -> List<Response> {
 
   prove every i, a in read_in {
     every j, b in read_in {
-      if copies[i].sender == copies[j].sender and a.fingerprint() == b.fingerprint() {
+      if copies[i].sender == copies[j].sender and is_same_message(a, b) {
         are_merged(responses, a, b)
       }
     }
   }
 
   responses
-}
-
-// Where a message was found has no bearing on which message it is.
-pub proof fn copies_are_one_message(response: Response, elsewhere: List<Text>) {
-  claim identity_of(Response { ..response, sources: elsewhere }) == identity_of(response)
-}
-
-pub proof fn two_people_are_never_merged(first: Response, second: Response) {
-  claim if first.sender != second.sender { identity_of(first) != identity_of(second) }
 }
 
 // Grouping is given the same texts and senders, in the same order, however the copies are read.

@@ -17,16 +17,6 @@ test "copies that differ count once, and lose nothing" {
   expect responses[0].warnings.has("Another copy has the subject: [EXT] No")
 }
 
-test "a message has each paragraph of its copies' sign-offs once" {
-  first = Response {
-    ..Response.decode("Message-ID: <1@a.org>\n\nI object.", "box"),
-    sign_off: ["Regards, Ann"],
-  }
-
-  second = Response { ..first, sign_off: ["Regards, Ann", "Eastwick"] }
-  expect collect([first, second, first]).map(kept => kept.sign_off) == [second.sign_off]
-}
-
 // There are few of these, so that drawn copies repeat them.
 table Said | text: Str | question: Size {
   no       | "No."     | 1
@@ -34,21 +24,21 @@ table Said | text: Str | question: Size {
   yes      | "Yes."    | 1
 }
 
-fn copy_saying(said: [Said]) -> Response {
+// A copy's paragraphs and its sign-off are drawn apart, since either may differ without the other.
+data Sample { text: List<Said>, sign_off: List<Said> }
+
+fn Sample.response(self) -> Response {
   Response {
     ..Response.decode("Message-ID: <1@a.org>\n\n", "box"),
-    paragraphs: said.map(part => Paragraph { text: part.text, question: part.question }),
-    sign_off: said.map(part => "{part.name}"),
+    paragraphs: @text.map(part => Paragraph { text: part.text, question: part.question }),
+    sign_off: @sign_off.map(part => "{part.name}"),
   }
 }
 
-test "a merged message has each paragraph as often as the copy that has it most" (
-  first: List<Said>,
-  others: List<List<Said>>,
-) {
-  // What earlier copies lack comes after theirs, in order.
-  var expected = first
-  for said in others {
+// What earlier copies lack comes after theirs, in order.
+fn merged_slowly(copies: [List<Said>]) -> List<Said> {
+  var expected = List<Said>()
+  for said in copies {
     for at, part in said {
       if said[..=at].count(other => other == part) > expected.count(other => other == part) {
         expected.push(part)
@@ -56,10 +46,29 @@ test "a merged message has each paragraph as often as the copy that has it most"
     }
   }
 
-  whole = copy_saying(expected)
-  kept = collect(([first] + others).map(said => copy_saying(said)))[0]
-  expect kept.paragraphs == whole.paragraphs and kept.sign_off == whole.sign_off
-  expect kept.writing().paragraphs.sorted() == whole.paragraphs.sorted()
+  expected
+}
+
+test "a merged message has each paragraph as often as the copy that has it most" (
+  first: Sample,
+  others: List<Sample>,
+  is_text_the_same: Bool,
+) {
+  copies = [first] + others.map(other => if is_text_the_same {
+    Sample { ..other, text: first.text }
+  } else {
+    other
+  })
+
+  whole = Sample {
+    text: merged_slowly(copies.map(sample => sample.text)),
+    sign_off: merged_slowly(copies.map(sample => sample.sign_off)),
+  }.response()
+
+  responses = collect(copies.map(sample => sample.response()))
+  expect responses.map(kept => (kept.paragraphs, kept.sign_off))
+    == [(whole.paragraphs, whole.sign_off)]
+  expect responses[0].writing().paragraphs.sorted() == whole.paragraphs.sorted()
 }
 
 test "different messages with the same text both count" {

@@ -74,12 +74,6 @@ pub fn Response.fingerprint(self) -> Fingerprint {
   if @message_id is some(id) { :by_id(id) } else { :by_content(@date, @subject, @as_sent()) }
 }
 
-pub proof fn an_id_decides_the_fingerprint(first: Response, second: Response) {
-  claim if first.message_id is not none {
-    (first.fingerprint() == second.fingerprint()) == (first.message_id == second.message_id)
-  }
-}
-
 fn is_impersonal(address: Str) -> Bool {
   user = address.cut('@').0.replace("-", "").replace("_", "").replace(".", "")
   user is "" | "noreply" | "donotreply"

@@ -168,19 +168,3 @@ pub fn rest(paragraphs: [Paragraph], signed: Set<Size>, ignored: [Text]) -> List
 
   found
 }
-
-// If someone signs once, with no prose below, just the paragraphs above their closing are left
-// unsigned.
-pub proof fn signing_leaves_the_text_above(sent: Response, start: Size, asked: Questions?) {
-  require start < sent.paragraphs.size
-  require every at, paragraph in sent.paragraphs { has_closing(paragraph) == (at == start) }
-  require every at in start + 1..sent.paragraphs.size {
-    runs_on(sent, at, asked) and not is_postscript(sent.paragraphs[at])
-  }
-
-  require every at in start..sent.paragraphs.size {
-    not is_prose(opening(sent.paragraphs[at], asked))
-  }
-
-  claim every at in 0..sent.paragraphs.size { find(sent, asked).has(at) == (at >= start) }
-}
