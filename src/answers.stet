@@ -2,20 +2,15 @@
 // none. Nobody can tell a copied "No." from an independent one, so short answers are set apart.
 part proofs/answers
 
-import ./letter { a_common_paragraph_is_shared, blank, has_only_shared_wording, with_repeats }
+import ./blanks { blank, without_blanks }
+import ./letter { a_common_paragraph_is_shared, has_only_shared_wording, with_repeats }
 import ./prose { Paragraph, Question }
 import ./response { Sender, Writing }
 
 const min_long_words = 10
 
-fn word_count(text: Str) -> Int {
-  claim result == text.word_list().count(word => word != blank)
-
-  text.words().list().count(word => word != blank)
-}
-
 // Whether an answer of just this paragraph would be short.
-pub fn is_short_alone(text: Str) -> Bool { word_count(text) < min_long_words }
+pub fn is_short_alone(text: Str) -> Bool { without_blanks(text).size < min_long_words }
 
 spec fn length_under(passage: [Paragraph], question: Int) -> Int {
   passage.sum(paragraph => if paragraph.question == question and not paragraph.is_quoted {
@@ -40,7 +35,7 @@ pub fn long_questions(passage: [Paragraph]) -> Set<Question> {
     }
 
     if paragraph.is_quoted { continue }
-    lengths.get_or_insert(paragraph.question, 0) += word_count(paragraph.text)
+    lengths.get_or_insert(paragraph.question, 0) += without_blanks(paragraph.text).size
   }
 
   lengths.retain((_, length) => length >= min_long_words)

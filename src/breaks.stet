@@ -1,8 +1,8 @@
 // Finds the letter's words in a response whose paragraphs break in other places. It only proposes
 // which paragraphs go together, and wording.stet checks whether their words are the same.
 import diff
+import ./blanks { without_blanks }
 import ./corpus { phrase_words }
-import ./letter { blank }
 
 // The latest paragraph of some that have the letter's first words, and the step before it.
 data Step { place: Size, previous: Size? }
@@ -45,7 +45,7 @@ data Word { text: Str, at: Int, paragraph: Size, before: Int, after: Int }
 fn words_in(paragraphs: [Text]) -> List<Word> {
   var found = List<Word>()
   for paragraph, text in paragraphs {
-    written = text.words().filter(word => word != blank)
+    written = without_blanks(text)
     for before, word in written {
       found.push(Word {
         text: word,

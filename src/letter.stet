@@ -3,14 +3,11 @@
 part proofs/letter
 
 import ./answers
+import ./blanks { blank }
 import ./clusters { has_one_from_each }
 import ./corpus { Corpus, Phrase, phrase_words, unquoted, words_of }
-
 import ./prose { Paragraph }
 import ./response { Writing }
-
-// Stands in a letter's text where its senders wrote different things.
-pub const blank = "___"
 
 // Strangers often agree on fewer words than this, as in a greeting or "Sent from my phone".
 pub const min_letter_words = 10

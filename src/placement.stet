@@ -1,10 +1,10 @@
 // Works out which question each paragraph of a letter is under, by a vote of its senders.
 import ./answers
+import ./blanks { without_blanks }
 import ./changes
 import ./letter { with_repeats }
 import ./prose { Paragraph, Question, no_question }
 import ./response { Sender, Writing }
-import ./wording { without_blanks }
 
 // Returns the questions that a response has the text under, in the order written. If it has it less
 // often than the letter does, its closest edits count too. Nobody sends a blank word for word.
@@ -14,7 +14,7 @@ fn places_of(text: Text, letter: [Text], writing: Writing) -> List<Question> {
   var found = own.filter(at => sent[at].text == text)
   lacking = letter.count(other => other == text) - found.size
   if lacking > 0 {
-    original = without_blanks(text.words().list())
+    original = without_blanks(text)
     edits = own
       .filter(at => not letter.has(sent[at].text))
       .map(at => (at, sent[at].text.words().list()))

@@ -1,8 +1,8 @@
 // Pulls a sender's own wording out of their response. A guess may decide how a paragraph is
 // labeled, but only an exact match with the letter can leave it out.
+import ./blanks { blank, without_blanks, words_without_blanks }
 import ./breaks { Link }
 import ./changes
-import ./letter { blank }
 import ./prose { Paragraph, Question, no_question, texts_under, words }
 import ./response { Response }
 
@@ -69,15 +69,6 @@ fn Passage.is_change(self) -> Bool {
   written != words_without_blanks(@original) and written != words(@original)
 }
 
-// A blank isn't a word, so filling one in removes nothing.
-pub fn without_blanks(original: [Str]) -> List<Str> { original.filter(word => word != blank) }
-
-fn words_without_blanks(passage: [Text]) -> List<Str> {
-  claim result == passage.flat_map(text => text.word_list()).filter(word => word != blank)
-
-  without_blanks(words(passage))
-}
-
 // Returns the sender's own paragraphs, if the others have just the letter's words, in order.
 fn additions(paragraphs: [Text], letter: [Text]) -> List<Text>? {
   claim (result is some([])) == is_copy(paragraphs, letter)
@@ -93,9 +84,8 @@ fn additions(paragraphs: [Text], letter: [Text]) -> List<Text>? {
   if not Passage { written: paragraphs, original: letter }.is_change() { return [] }
 
   // A template's own "___" may have been left as it was.
-  wanted = words(letter)
-  places = try (breaks.spelling(without_blanks(wanted), paragraphs, letter)
-    else breaks.spelling(wanted, paragraphs, letter))
+  places = try (breaks.spelling(words_without_blanks(letter), paragraphs, letter)
+    else breaks.spelling(words(letter), paragraphs, letter))
   var copied = Passage { written: [], original: letter }, own = List<Text>()
   for at, paragraph in paragraphs {
     invariant if own.is_empty() { copied.written == paragraphs[..at] }
@@ -144,8 +134,7 @@ fn sources_of(
   reflows: [Link],
 ) -> List<Size> {
   written = paragraph.words().list()
-  alike =
-    missing.filter(at => changes.resembles(without_blanks(letter[at].words().list()), written))
+  alike = missing.filter(at => changes.resembles(without_blanks(letter[at]), written))
   others = alike.filter(at => not reflows.any(link => link.sources.has(at)))
 
   // A short piece resembles many paragraphs, so it only takes in one that was moved into it whole.

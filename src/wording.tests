@@ -143,7 +143,7 @@ test "wherever the breaks are, a sender's separate paragraphs are their only cha
     ["{marsh}"]
       + drawn.map(((first, rest)) => ([first] + rest).map(clause => clause.text).join(" "))
   )
-  wording = without_blanks(words(prose.texts(letter))).map(word => "{word}")
+  wording = words_without_blanks(prose.texts(letter)).map(word => "{word}")
   gap_before = Map.of(gaps, ((at, gap)) => (Int(at) % (wording.size + 1), gap))
   var text = "", own = List<Text>()
   for at in 0..=wording.size {
