@@ -1,11 +1,9 @@
 // An answer is all the unquoted words that a response or a letter has under one question, or under
 // none. Nobody can tell a copied "No." from an independent one, so short answers are set apart.
-part proofs/answers
-
 import ./blanks { blank, without_blanks }
-import ./letter { a_common_paragraph_is_shared, has_only_shared_wording, with_repeats }
 import ./prose { Paragraph, Question }
 import ./response { Sender, Writing }
+import ./votes { everyone_in, sender_count, with_repeats }
 
 const min_long_words = 10
 
@@ -80,14 +78,10 @@ fn ballot(writing: Writing, question: Question) -> List<(Paragraph, Int)> {
 }
 
 // Whether the sender has the paragraph under its question, unquoted, in one of their responses.
-spec fn put_there(sender: Sender, paragraph: Paragraph, writings: [Writing]) -> Bool {
+pub spec fn put_there(sender: Sender, paragraph: Paragraph, writings: [Writing]) -> Bool {
   not paragraph.is_quoted and any writing in writings {
     writing.sender == sender and writing.paragraphs.has(paragraph)
   }
-}
-
-spec fn everyone_in(writings: [Writing]) -> SpecSet<Sender> {
-  SpecSet.of(writings.map(writing => writing.sender))
 }
 
 // Whether over half of the senders put it there.
@@ -103,26 +97,12 @@ pub spec fn is_agreed(paragraph: Paragraph, writings: [Writing]) -> Bool {
 fn carried(writings: [Writing], question: Question) -> Set<(Paragraph, Int)> {
   claim every vote in result { is_agreed(vote.0, writings) }
 
-  var voters = Map<(Paragraph, Int), Set<Sender>>()
-  for writing in writings {
-    invariant every vote, senders in voters {
-      every sender in senders { put_there(sender, vote.0, writings) }
-    }
-
-    for vote in ballot(writing, question) {
-      invariant every cast, senders in voters {
-        every sender in senders { put_there(sender, cast.0, writings) }
-      }
-
-      voters.get_or_insert(vote, Set()).add(writing.sender)
-    }
-  }
-
-  everyone = senders_of(writings)
-  prove SpecSet.of(everyone.keys()) == everyone_in(writings)
-  prove everyone.size == everyone_in(writings).size()
-  voters.retain((_, senders) => 2 * senders.size > everyone.size)
-  Set.of(voters.keys())
+  tally = votes.tally(writings, writing => ballot(writing, question))
+  Set.of(tally.voters.filter_map((vote, senders) => if tally.is_majority(senders) {
+    vote
+  } else {
+    none
+  }))
 }
 
 // Returns the paragraphs that over half of the senders put under the question. Those who have the
@@ -133,20 +113,16 @@ fn agreed_answer(writings: [Writing], question: Question) -> List<Paragraph> {
   agreed = carried(writings, question)
   versions = writings
     .group_by(writing => ballot(writing, question).filter(vote => agreed.has(vote)))
-    .map((version, sent) => (-version.size, -senders_of(sent).size, version))
+    .map((version, sent) => (-version.size, -sender_count(sent), version))
 
   ranked = versions.sorted()
   prove every version in ranked {
     every vote in version.2 { agreed.has(vote) }
   }
 
-  votes = ranked.flat_map(version => version.2)
-  prove every vote in votes { agreed.has(vote) }
-  Set.of(votes).keys().map(vote => vote.0)
-}
-
-fn senders_of(writings: [Writing]) -> Set<Sender> {
-  Set.of(writings.map(writing => writing.sender))
+  in_order = ranked.flat_map(version => version.2)
+  prove every vote in in_order { agreed.has(vote) }
+  Set.of(in_order).keys().map(vote => vote.0)
 }
 
 // Returns the letter by question. Where its answer is short or missing, it has what over half of
@@ -173,4 +149,11 @@ pub fn completed(letter: [Paragraph], writings: [Writing]) -> List<Paragraph> {
   }
 
   whole
+}
+
+pub proof fn agreement_ignores_order(paragraph: Paragraph, first: [Writing], second: [Writing]) {
+  require is_permutation(first, second)
+  claim if is_agreed(paragraph, first) { is_agreed(paragraph, second) }
+
+  prove everyone_in(first) == everyone_in(second)
 }

@@ -8,6 +8,7 @@ import ./clusters { has_one_from_each }
 import ./corpus { Corpus, Phrase, phrase_words, unquoted, words_of }
 import ./prose { Paragraph }
 import ./response { Writing }
+import ./votes { with_repeats }
 
 // Strangers often agree on fewer words than this, as in a greeting or "Sent from my phone".
 pub const min_letter_words = 10
@@ -66,20 +67,6 @@ fn majority<T: Key + Copy + Owned>(lists: [[T]]) -> Set<T> {
 
   votes.retain((_, count) => 2 * count > lists.size)
   Set.of(votes.keys())
-}
-
-// Gives each item with the number of times that it came before, so that a repeat gets a vote of its
-// own. A letter may have a refrain, but someone who pastes it twice mustn't make it longer.
-pub fn with_repeats<T: Key + Copy + Owned>(items: [T]) -> List<(T, Int)> {
-  claim result.map(numbered => numbered.0) == items
-
-  var seen = Map<T, Int>(), numbered = List<(T, Int)>()
-  for item in items {
-    numbered.push((item, seen.get(item) else 0))
-    seen.increment(item)
-  }
-
-  numbered
 }
 
 // Returns, for each word of the paragraphs, whether its paragraph passes the test.

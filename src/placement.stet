@@ -2,9 +2,9 @@
 import ./answers
 import ./blanks { without_blanks }
 import ./changes
-import ./letter { with_repeats }
 import ./prose { Paragraph, Question, no_question }
-import ./response { Sender, Writing }
+import ./response { Writing }
+import ./votes { with_repeats }
 
 // Returns the questions that a response has the text under, in the order written. If it has it less
 // often than the letter does, its closest edits count too. Nobody sends a blank word for word.
@@ -30,20 +30,14 @@ fn places_of(text: Text, letter: [Text], writing: Writing) -> List<Question> {
 // text under one question is a place of its own.
 fn questions_for(text: Text, letter: [Paragraph], writings: [Writing]) -> List<Question> {
   texts = prose.texts(letter)
-  var voters = Map<(Question, Int), Set<Sender>>()
-  for writing in writings {
-    for place in with_repeats(places_of(text, texts, writing)) {
-      voters.get_or_insert(place, Set()).add(writing.sender)
-    }
-  }
+  tally = votes.tally(writings, writing => with_repeats(places_of(text, texts, writing)))
 
   // A "No." that most people put in one of the letter's answers stays there. As many may have said
   // it to another question, with a comment of their own, but that's a short answer of the letter.
   is_brief = answers.is_short_alone(text)
   held = with_repeats(letter.filter(other => other.text == text).map(other => other.question))
-  everyone = Set.of(writings.map(writing => writing.sender))
-  ranked = voters.map((place, senders) => {
-    is_confirmed = is_brief and held.has(place) and 2 * senders.size > everyone.size
+  ranked = tally.voters.map((place, senders) => {
+    is_confirmed = is_brief and held.has(place) and tally.is_majority(senders)
     (not is_confirmed, -senders.size, place.0)
   })
 

@@ -1,13 +1,14 @@
 // Decides what the letters are, and which one each response goes under.
 part proofs/planning
 
-import ./answers { has_two_senders, is_agreed, is_short }
+import ./answers { is_agreed, is_short, put_there }
 import ./catalog { Catalog, candidates }
 import ./corpus { Corpus, MinSenders }
-import ./letter { has_only_shared_wording }
+import ./letter { a_common_paragraph_is_shared, has_only_shared_wording }
 import ./placement
 import ./prose { Paragraph }
 import ./response { Sender, Writing }
+import ./votes { everyone_in }
 
 // Returns the letter that each response is a copy of, if any. A letter that's left with too few
 // senders is withdrawn, and they go to their next best match.
@@ -166,7 +167,7 @@ fn Plan.with_questions(writings: [Writing], min_senders: MinSenders) -> Plan {
     }
   } by {
     choosers_are_two(number, choices, writings)
-    answers.what_is_agreed_is_shared(paragraph, chosen_by, writings)
+    what_is_agreed_is_shared(paragraph, chosen_by, writings)
   }
 
   Plan { letters, choices }

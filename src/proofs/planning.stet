@@ -1,4 +1,4 @@
-// The terms of the claims about a plan, and a lemma for them.
+// The terms of the claims about a plan, and lemmas for them.
 part of planning
 
 // Whether each letter that's chosen at all is chosen by two different people.
@@ -45,6 +45,12 @@ pub spec fn choosers(
   }
 }
 
+spec fn has_two_senders(writings: [Writing]) -> Bool {
+  any a in writings {
+    any b in writings { a.sender != b.sender }
+  }
+}
+
 proof fn choosers_are_two(number: Int, choices: [Size?], writings: [Writing]) {
   require choices.size == writings.size, has_no_lone_sender(choices, writings)
 
@@ -55,6 +61,34 @@ proof fn choosers_are_two(number: Int, choices: [Size?], writings: [Writing]) {
   prove every at, choice in choices {
     if choice == number { members.has(writings[at]) }
   }
+}
+
+// What over half of a campaign's senders wrote was written by at least two.
+proof fn what_is_agreed_is_shared(paragraph: Paragraph, members: [Writing], writings: [Writing]) {
+  require is_agreed(paragraph, members), members.is_empty() or has_two_senders(members)
+  require every member in members { writings.has(member) }
+  claim has_only_shared_wording(paragraph.text, writings)
+
+  prove every agreeing: Set<Sender> {
+    if 2 * agreeing.size > everyone_in(members).size()
+        and (every sender in agreeing { put_there(sender, paragraph, members) }) {
+      agreeing.size >= 2
+        and agreeing.keys()[0] != agreeing.keys()[1]
+        and put_there(agreeing.keys()[0], paragraph, members)
+        and put_there(agreeing.keys()[1], paragraph, members)
+    }
+  }
+
+  prove any a in writings {
+    any b in writings {
+      a.sender != b.sender
+        and a.paragraphs.has(paragraph)
+        and b.paragraphs.has(paragraph)
+        and not paragraph.is_quoted
+    }
+  }
+
+  a_common_paragraph_is_shared(paragraph.text, writings)
 }
 
 spec fn is_shared_text(text: [Paragraph], writings: [Writing]) -> Bool {
