@@ -54,9 +54,7 @@ fn Catalog.add(edit self, take letter: Letter) {
 // Returns the letter behind each cluster that has one, most popular first.
 pub fn candidates(corpus: Corpus, min_senders: MinSenders) -> List<Letter> {
   claim every found in result {
-    every paragraph in found.paragraphs {
-      has_only_shared_wording(paragraph.text, corpus.responses)
-    }
+    every paragraph in found.paragraphs { has_only_shared_wording(paragraph.text, corpus.writings) }
   }
 
   var letters = List<Letter>()

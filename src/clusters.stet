@@ -44,8 +44,8 @@ fn SharedText.alike(self, seed: Size, is_taken: [Bool]) -> List<Size> {
 }
 
 pub spec fn has_one_from_each(cluster: [Size], corpus: Corpus) -> Bool {
-  (every member in cluster { member < corpus.responses.size })
-    and cluster.all_distinct(member => corpus.responses[member].sender)
+  (every member in cluster { member < corpus.writings.size })
+    and cluster.all_distinct(member => corpus.writings[member].sender)
 }
 
 fn one_from_each(members: [Size], corpus: Corpus) -> List<Size> {
@@ -53,9 +53,9 @@ fn one_from_each(members: [Size], corpus: Corpus) -> List<Size> {
 
   var by_sender = Map<Sender, Size>()
   for member in members {
-    invariant every sender, kept in by_sender { corpus.responses.get(kept)?.sender == sender }
+    invariant every sender, kept in by_sender { corpus.writings.get(kept)?.sender == sender }
 
-    by_sender[corpus.responses[member].sender] = member
+    by_sender[corpus.writings[member].sender] = member
   }
 
   by_sender.values()
@@ -68,8 +68,8 @@ pub fn find(corpus: Corpus, min_senders: MinSenders) -> List<List<Size>> {
   }
 
   shared = SharedText.new(corpus, min_senders)
-  var clusters = List<List<Size>>(), is_taken = List.filled(corpus.responses.size, false)
-  for seed in 0..corpus.responses.size {
+  var clusters = List<List<Size>>(), is_taken = List.filled(corpus.writings.size, false)
+  for seed in 0..corpus.writings.size {
     if is_taken[seed] { continue }
     members = shared.alike(seed, is_taken)
     voters = one_from_each(members, corpus)

@@ -13,14 +13,14 @@ pub type Phrase = Size
 pub type MinSenders = Int where it >= 2
 
 pub type Corpus {
-  pub readonly responses: [Writing],
+  pub readonly writings: [Writing],
   // For each response, the phrase that starts at each word of its `unquoted` paragraphs.
   pub readonly phrases: List<List<Phrase>>,
   pub readonly phrase_count: Size,
 }
-  claim @phrases.size == @responses.size
+  claim @phrases.size == @writings.size
   claim every at, used in @phrases {
-    used.size == max(words_of(@responses[at]).size - (phrase_words - 1), 0)
+    used.size == max(words_of(@writings[at]).size - (phrase_words - 1), 0)
   }
 
   // Phrases with the same number have the same words.
@@ -29,8 +29,8 @@ pub type Corpus {
       every i, phrase in ours {
         every j, other in theirs {
           if phrase == other {
-            words_of(@responses[a])[i..i + phrase_words]
-              == words_of(@responses[b])[j..j + phrase_words]
+            words_of(@writings[a])[i..i + phrase_words]
+              == words_of(@writings[b])[j..j + phrase_words]
           }
         }
       }
@@ -38,12 +38,12 @@ pub type Corpus {
   }
 
 // People who quote the same invitation, or a letter that they dispute, aren't a campaign.
-pub fn unquoted(response: Writing) -> List<Text> {
-  response.paragraphs.filter(paragraph => not paragraph.is_quoted).map(paragraph => paragraph.text)
+pub fn unquoted(writing: Writing) -> List<Text> {
+  writing.paragraphs.filter(paragraph => not paragraph.is_quoted).map(paragraph => paragraph.text)
 }
 
-pub spec fn words_of(response: Writing) -> List<List<u8>> {
-  response.paragraphs
+pub spec fn words_of(writing: Writing) -> List<List<u8>> {
+  writing.paragraphs
     .filter(paragraph => not paragraph.is_quoted)
     .map(paragraph => paragraph.text)
     .flat_map(paragraph => paragraph.word_list())
@@ -109,25 +109,25 @@ fn Phrasebook.phrases_in(edit self, words: [Str]) -> List<Phrase> {
   found
 }
 
-pub fn Corpus.new(responses: [Writing]) -> Corpus {
-  claim result.responses == responses
+pub fn Corpus.new(writings: [Writing]) -> Corpus {
+  claim result.writings == writings
 
   var book = Phrasebook {}, phrases = List<List<Phrase>>()
-  for at, response in responses {
+  for at, writing in writings {
     invariant phrases.size == at
-      and every done, used in phrases { spells(book.spellings, used, words_of(responses[done])) }
+      and every done, used in phrases { spells(book.spellings, used, words_of(writings[done])) }
 
-    phrases.push(book.phrases_in(prose.words(unquoted(response))))
+    phrases.push(book.phrases_in(prose.words(unquoted(writing))))
   }
 
-  Corpus { responses, phrases, phrase_count: book.phrase_numbers.size }
+  Corpus { writings, phrases, phrase_count: book.phrase_numbers.size }
 }
 
 // Returns how many different people used each phrase.
 pub fn Corpus.sender_counts(self) -> List<Int> {
   var counts = List.filled(@phrase_count, 0)
-  everyone = List.filled_by(@responses.size, at => at)
-  for _, sent in everyone.group_by(at => @responses[at].sender) {
+  everyone = List.filled_by(@writings.size, at => at)
+  for _, sent in everyone.group_by(at => @writings[at].sender) {
     var used = Set<Phrase>()
     for at in sent { used.extend(@phrases[at]) }
     for phrase in used { counts[phrase] += 1 }

@@ -264,18 +264,18 @@ fn agreed_phrases_of(cluster: [Size], corpus: Corpus) -> Set<Phrase> {
 
 fn agreed_paragraphs_of(cluster: [Size], corpus: Corpus) -> Set<(Text, Int)> {
   proved require cluster.size >= 2 and has_one_from_each(cluster, corpus)
-  claim every numbered in result { has_only_shared_wording(numbered.0, corpus.responses) }
+  claim every numbered in result { has_only_shared_wording(numbered.0, corpus.writings) }
 
-  texts = cluster.map(member => with_repeats(unquoted(corpus.responses[member])))
+  texts = cluster.map(member => with_repeats(unquoted(corpus.writings[member])))
   lists = texts.map(text => text[..])
   agreed = majority(lists)
   prove every at, list in lists {
-    every numbered in list { has_paragraph(corpus.responses[cluster[at]], numbered.0) }
+    every numbered in list { has_paragraph(corpus.writings[cluster[at]], numbered.0) }
   }
 
-  prove every numbered in agreed { has_only_shared_wording(numbered.0, corpus.responses) } by {
+  prove every numbered in agreed { has_only_shared_wording(numbered.0, corpus.writings) } by {
     two_have_it(lists, numbered)
-    a_common_paragraph_is_shared(numbered.0, corpus.responses)
+    a_common_paragraph_is_shared(numbered.0, corpus.writings)
   }
 
   agreed
@@ -285,27 +285,26 @@ fn agreed_paragraphs_of(cluster: [Size], corpus: Corpus) -> Set<(Text, Int)> {
 // all the letter's then, even one of a single word that nobody else set apart.
 fn reflowed_paragraphs_of(typical: Size, cluster: [Size], corpus: Corpus) -> List<(Text, Int)> {
   proved require cluster.size >= 2 and has_one_from_each(cluster, corpus) and cluster.has(typical)
-  claim every numbered in result { has_only_shared_wording(numbered.0, corpus.responses) }
+  claim every numbered in result { has_only_shared_wording(numbered.0, corpus.writings) }
 
-  texts = unquoted(corpus.responses[typical])
+  texts = unquoted(corpus.writings[typical])
   words = prose.words(texts)
-  copiers = cluster.filter(member => prose.words(unquoted(corpus.responses[member])) == words)
+  copiers = cluster.filter(member => prose.words(unquoted(corpus.writings[member])) == words)
   if 2 * copiers.size <= cluster.size { return [] }
 
   prove every member in copiers {
-    cluster.has(member)
-      and words_of(corpus.responses[member]) == words_of(corpus.responses[typical])
+    cluster.has(member) and words_of(corpus.writings[member]) == words_of(corpus.writings[typical])
   }
 
-  prove copiers.all_distinct(member => corpus.responses[member].sender)
-  prove corpus.responses[copiers[0]].sender != corpus.responses[copiers[1]].sender
-  prove every text in texts { has_only_shared_wording(text, corpus.responses) } by {
+  prove copiers.all_distinct(member => corpus.writings[member].sender)
+  prove corpus.writings[copiers[0]].sender != corpus.writings[copiers[1]].sender
+  prove every text in texts { has_only_shared_wording(text, corpus.writings) } by {
     a_reflowed_paragraph_is_shared(
       text,
-      corpus.responses[typical],
-      corpus.responses[copiers[0]],
-      corpus.responses[copiers[1]],
-      corpus.responses,
+      corpus.writings[typical],
+      corpus.writings[copiers[0]],
+      corpus.writings[copiers[1]],
+      corpus.writings,
     )
   }
 
@@ -402,9 +401,7 @@ fn outline_of(
 pub fn Letter.behind(cluster: [Size], corpus: Corpus) -> Letter? {
   proved require cluster.size >= 2 and has_one_from_each(cluster, corpus)
   claim if result is some(found) {
-    every paragraph in found.paragraphs {
-      has_only_shared_wording(paragraph.text, corpus.responses)
-    }
+    every paragraph in found.paragraphs { has_only_shared_wording(paragraph.text, corpus.writings) }
   }
 
   agreed_phrases = agreed_phrases_of(cluster, corpus)
@@ -412,7 +409,7 @@ pub fn Letter.behind(cluster: [Size], corpus: Corpus) -> Letter? {
   typical = try cluster.max_by(
     member => (
       Set.of(corpus.phrases[member]).count(phrase => agreed_phrases.has(phrase)),
-      with_repeats(unquoted(corpus.responses[member]))
+      with_repeats(unquoted(corpus.writings[member]))
         .count(numbered => agreed_paragraphs.has(numbered)),
       -corpus.phrases[member].size,
     )
@@ -421,7 +418,7 @@ pub fn Letter.behind(cluster: [Size], corpus: Corpus) -> Letter? {
   if corpus.phrases[typical].is_empty() { return none }
 
   agreed_paragraphs.extend(reflowed_paragraphs_of(typical, cluster, corpus))
-  paragraphs = with_repeats(unquoted(corpus.responses[typical]))
+  paragraphs = with_repeats(unquoted(corpus.writings[typical]))
   phrases = letter_phrases(
     corpus.phrases[typical],
     paragraphs,
@@ -435,15 +432,15 @@ pub fn Letter.behind(cluster: [Size], corpus: Corpus) -> Letter? {
   proof flat_map_same(
     paragraphs,
     numbered => numbered.0.word_list(),
-    unquoted(corpus.responses[typical]),
+    unquoted(corpus.writings[typical]),
     paragraph => paragraph.word_list(),
   )
-  outline = outline_of(paragraphs, agreed_paragraphs, stretch_of_word, proof_only(corpus.responses))
+  outline = outline_of(paragraphs, agreed_paragraphs, stretch_of_word, proof_only(corpus.writings))
 
   response_lengths: List<Int> =
     cluster.map(member => corpus.phrases[member].size + phrase_words - 1)
   var letter = Letter { paragraphs: [], spans: [], phrases, response_lengths }, start: Size = 0
-  for at, written in corpus.responses[typical].paragraphs.filter(other => not other.is_quoted) {
+  for at, written in corpus.writings[typical].paragraphs.filter(other => not other.is_quoted) {
     span = Span { start, end: start + written.text.words().count() }
     start = span.end
     if outline[at] == blank { continue }

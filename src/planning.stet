@@ -13,17 +13,17 @@ import ./votes { everyone_in }
 // Returns the letter that each response is a copy of, if any. A letter that's left with too few
 // senders is withdrawn, and they go to their next best match.
 fn choose_letters(corpus: Corpus, catalog: Catalog, min_senders: MinSenders) -> List<Size?> {
-  claim result.size == corpus.responses.size
+  claim result.size == corpus.writings.size
   claim every at, choice in result { choice is none or not corpus.phrases[at].is_empty() }
-  claim has_no_lone_sender(result, corpus.responses)
+  claim has_no_lone_sender(result, corpus.writings)
 
   var matches = corpus.phrases.map(phrases => catalog.matches(phrases))
   for number in reverse 0..catalog.letters.size {
-    invariant matches.size == corpus.responses.size
+    invariant matches.size == corpus.writings.size
     invariant every at, ranked in matches { ranked.is_empty() or not corpus.phrases[at].is_empty() }
     invariant every ranked in matches {
       every other in ranked {
-        other < number or is_first_for_two(other, matches, corpus.responses)
+        other < number or is_first_for_two(other, matches, corpus.writings)
       }
     }
 
@@ -31,16 +31,16 @@ fn choose_letters(corpus: Corpus, catalog: Catalog, min_senders: MinSenders) -> 
     for at, ranked in matches {
       invariant every sender in chosen_by {
         any other, theirs in matches {
-          theirs.first() == number and corpus.responses[other].sender == sender
+          theirs.first() == number and corpus.writings[other].sender == sender
         }
       }
 
-      if ranked.first() == number { chosen_by.add(corpus.responses[at].sender) }
+      if ranked.first() == number { chosen_by.add(corpus.writings[at].sender) }
     }
 
     prove if chosen_by.size >= 2 {
       chosen_by.keys()[0] != chosen_by.keys()[1]
-        and is_first_for_two(number, matches, corpus.responses)
+        and is_first_for_two(number, matches, corpus.writings)
     }
 
     if chosen_by.size >= min_senders { continue }
@@ -52,8 +52,8 @@ fn choose_letters(corpus: Corpus, catalog: Catalog, min_senders: MinSenders) -> 
     }
 
     prove every other: Int {
-      if other != number and is_first_for_two(other, before, corpus.responses) {
-        is_first_for_two(other, matches, corpus.responses)
+      if other != number and is_first_for_two(other, before, corpus.writings) {
+        is_first_for_two(other, matches, corpus.writings)
       }
     }
   }

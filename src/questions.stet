@@ -80,16 +80,17 @@ pub fn Questions.parse(text: Str) -> Questions {
   Questions { wordings, headings: headings.group_by(heading => copy unmarked(heading.words[0])) }
 }
 
-// The words of a paragraph. If it's quoted, its lines' marks may be among them, or stuck to them.
-data Wording { words: List<Str>, is_quoted: Bool }
+// A paragraph or a piece of one, split into words. If it's quoted, its lines' marks may be among
+// them, or stuck to them.
+data SplitText { words: List<Str>, is_quoted: Bool }
 
-fn Wording.of(paragraph: Paragraph) -> Wording {
+fn SplitText.of(paragraph: Paragraph) -> SplitText {
   claim result.words == paragraph.text.word_list() and result.is_quoted == paragraph.is_quoted
 
-  Wording { words: paragraph.text.words().list(), is_quoted: paragraph.is_quoted }
+  SplitText { words: paragraph.text.words().list(), is_quoted: paragraph.is_quoted }
 }
 
-fn Wording.is_mark(self, at: Size) -> Bool {
+fn SplitText.is_mark(self, at: Size) -> Bool {
   claim if result {
     @is_quoted and at < @words.size and without_marks(@words[at]).is_empty()
   }
@@ -97,13 +98,13 @@ fn Wording.is_mark(self, at: Size) -> Bool {
   @is_quoted and at < @words.size and is_only_marks(@words[at])
 }
 
-fn Wording.skip_marks(self, start: Size) -> Size {
+fn SplitText.skip_marks(self, start: Size) -> Size {
   var at = start
   while @is_mark(at) { at += 1 }
   at
 }
 
-fn Wording.has_at(self, at: Size, wanted: Str) -> Bool {
+fn SplitText.has_at(self, at: Size, wanted: Str) -> Bool {
   claim if result {
     at < @words.size
       and if @is_quoted {
@@ -130,7 +131,7 @@ spec fn reads_as(written: [[u8]], wanted: [[u8]], is_quoted: Bool) -> Bool {
 }
 
 // Returns where the heading ends, if it's here word for word.
-fn Wording.end_of(self, heading: Heading, start: Size) -> Size? {
+fn SplitText.end_of(self, heading: Heading, start: Size) -> Size? {
   proved require start <= @words.size
   claim if result is some(end) {
     start <= end <= @words.size and reads_as(@words[start..end], heading.words, @is_quoted)
@@ -161,92 +162,87 @@ spec fn spells_heading(written: [[u8]], is_quoted: Bool, question: Int, wordings
 data Match { question: Question, form: Form, end: Size }
 
 // Returns the headings that start at this word, longest first.
-fn Questions.matches(self, wording: Wording, start: Size) -> List<Match> {
+fn Questions.matches(self, split: SplitText, start: Size) -> List<Match> {
   claim every found in result {
-    start <= found.end <= wording.words.size
-      and spells_heading(
-        wording.words[start..found.end],
-        wording.is_quoted,
-        found.question,
-        @wordings,
-      )
+    start <= found.end <= split.words.size
+      and spells_heading(split.words[start..found.end], split.is_quoted, found.question, @wordings)
   }
 
-  word = wording.words.get(start) else return []
+  word = split.words.get(start) else return []
   candidates = @headings.get(unmarked(word)) else return []
   candidates.filter_map(heading => {
-    end = try wording.end_of(heading, start)
+    end = try split.end_of(heading, start)
     Match { question: heading.question, form: heading.form, end }
   })
 }
 
-fn Questions.is_before_own_question(self, wording: Wording, label: Match) -> Bool {
-  next = @matches(wording, wording.skip_marks(label.end))
+fn Questions.is_before_own_question(self, split: SplitText, label: Match) -> Bool {
+  next = @matches(split, split.skip_marks(label.end))
   next.first_where(other => other.form == :wording)?.question == label.question
 }
 
 // People number their own points too, so a bare number needs more to show that it's ours.
-fn Questions.is_in_place(self, wording: Wording, found: Match, starts_paragraph: Bool) -> Bool {
+fn Questions.is_in_place(self, split: SplitText, found: Match, starts_paragraph: Bool) -> Bool {
   match found.form {
     :wording => true
-    :label => starts_paragraph or @is_before_own_question(wording, found)
-    :number => starts_paragraph and @is_before_own_question(wording, found)
+    :label => starts_paragraph or @is_before_own_question(split, found)
+    :number => starts_paragraph and @is_before_own_question(split, found)
   }
 }
 
 // Some of a paragraph's words. They're a question or a label if they start one, or else the
 // sender's.
-data Piece { wording: Wording, starts: Question? = none }
+data Piece { split: SplitText, starts: Question? = none }
 
-fn Wording.piece(self, start: Size, end: Size, starts: Question? = none) -> Piece {
-  Piece { wording: Wording { words: @words[start..end], is_quoted: @is_quoted }, starts }
+fn SplitText.piece(self, start: Size, end: Size, starts: Question? = none) -> Piece {
+  Piece { split: SplitText { words: @words[start..end], is_quoted: @is_quoted }, starts }
 }
 
-spec fn is_piece_of(piece: Piece, wording: Wording, wordings: [Text]) -> Bool {
-  piece.wording.is_quoted == wording.is_quoted
+spec fn is_piece_of(piece: Piece, split: SplitText, wordings: [Text]) -> Bool {
+  piece.split.is_quoted == split.is_quoted
     and if piece.starts is some(question) {
-      spells_heading(piece.wording.words, wording.is_quoted, question, wordings)
+      spells_heading(piece.split.words, split.is_quoted, question, wordings)
     }
 }
 
-fn Questions.cut(self, wording: Wording) -> List<Piece> {
+fn Questions.cut(self, split: SplitText) -> List<Piece> {
   // Every word is in one piece, in order, and only a question or its label starts that question.
-  claim result.flat_map(piece => piece.wording.words) == wording.words
-  claim every piece in result { is_piece_of(piece, wording, @wordings) }
+  claim result.flat_map(piece => piece.split.words) == split.words
+  claim every piece in result { is_piece_of(piece, split, @wordings) }
 
-  first = wording.skip_marks(0)
+  first = split.skip_marks(0)
   var pieces = List<Piece>(), done: Size = 0
-  for at in 0..wording.words.size {
-    invariant done <= wording.words.size
-      and pieces.flat_map(piece => piece.wording.words) == wording.words[..done]
+  for at in 0..split.words.size {
+    invariant done <= split.words.size
+      and pieces.flat_map(piece => piece.split.words) == split.words[..done]
 
     if at < done { continue }
-    matches = @matches(wording, at)
-    found = matches.first_where(found => @is_in_place(wording, found, at == first)) else continue
-    if done < at { pieces.push(wording.piece(done, at)) }
-    pieces.push(wording.piece(at, found.end, found.question))
+    matches = @matches(split, at)
+    found = matches.first_where(found => @is_in_place(split, found, at == first)) else continue
+    if done < at { pieces.push(split.piece(done, at)) }
+    pieces.push(split.piece(at, found.end, found.question))
     done = found.end
   }
 
-  if done < wording.words.size { pieces.push(wording.piece(done, wording.words.size)) }
+  if done < split.words.size { pieces.push(split.piece(done, split.words.size)) }
   pieces
 }
 
 // Returns the words before the paragraph's first question or label, if it has one.
 pub fn Questions.lead_in(self, paragraph: Paragraph) -> Text? {
   // They're just the words that `sort` leaves out if the paragraph is signed.
-  spec others = without_sign_off(@cut(Wording.of(paragraph)), true)
+  spec others = without_sign_off(@cut(SplitText.of(paragraph)), true)
   claim (result is none) == others.is_empty()
   claim if result is some(text) {
     any words: List<List<u8>> {
       text == words.join(" ")
-        and words + others.flat_map(piece => piece.wording.words) == paragraph.text.word_list()
+        and words + others.flat_map(piece => piece.split.words) == paragraph.text.word_list()
     }
   }
 
-  pieces = @cut(Wording.of(paragraph))
+  pieces = @cut(SplitText.of(paragraph))
   first = try pieces.find_where(piece => piece.starts is not none)
-  pieces[..first].flat_map(piece => piece.wording.words).join(" ")
+  pieces[..first].flat_map(piece => piece.split.words).join(" ")
 }
 
 // In a paragraph that holds a sign-off, the words before the first question or label are that.
@@ -261,7 +257,7 @@ fn without_sign_off(pieces: [Piece], is_signed: Bool) -> [Piece] {
 }
 
 fn Piece.is_only_marks(self) -> Bool {
-  @starts is none and @wording.is_quoted and @wording.words.all(word => is_only_marks(word))
+  @starts is none and @split.is_quoted and @split.words.all(word => is_only_marks(word))
 }
 
 // An ignored paragraph still starts the questions that it holds.
@@ -269,7 +265,7 @@ fn pieces_to_keep(pieces: [Piece], is_ignored: Bool) -> List<Piece> {
   claim result == pieces.filter(
     piece => piece.starts is not none
       or not (is_ignored
-        or (pieces.size > 1 and piece.wording.is_quoted and every word in piece.wording.words {
+        or (pieces.size > 1 and piece.split.is_quoted and every word in piece.split.words {
           every byte in word.bytes { byte == '>' }
         }))
   )
@@ -279,14 +275,14 @@ fn pieces_to_keep(pieces: [Piece], is_ignored: Bool) -> List<Piece> {
 }
 
 // Whether the paragraph has just these words, but for a ">" that keeps it quoted.
-spec fn has_wording(paragraph: Paragraph, wording: Wording) -> Bool {
-  spec text = wording.words.join(" ")
-  paragraph.is_quoted == wording.is_quoted
-    and (paragraph.text == text or (wording.is_quoted and paragraph.text == "> " + text))
+spec fn has_words(paragraph: Paragraph, split: SplitText) -> Bool {
+  spec text = split.words.join(" ")
+  paragraph.is_quoted == split.is_quoted
+    and (paragraph.text == text or (split.is_quoted and paragraph.text == "> " + text))
 }
 
-fn Wording.under(self, question: Question) -> Paragraph {
-  claim has_wording(result, self) and result.question == question
+fn SplitText.under(self, question: Question) -> Paragraph {
+  claim has_words(result, self) and result.question == question
 
   text = @words.join(" ")
   lacks_mark = @is_quoted and not prose.is_quoted(text)
@@ -299,16 +295,16 @@ spec fn last_started(pieces: [Piece]) -> Int {
 }
 
 // Returns each piece of the sender's, with the last question that was started before it.
-spec fn own_pieces(pieces: [Piece]) -> List<(Wording, Int)> {
+spec fn own_pieces(pieces: [Piece]) -> List<(SplitText, Int)> {
   last = pieces.last() else return []
   before = pieces[..pieces.size - 1]
-  own_pieces(before) + if last.starts is none { [(last.wording, last_started(before))] } else { [] }
+  own_pieces(before) + if last.starts is none { [(last.split, last_started(before))] } else { [] }
 }
 
 spec fn are_answers_in(answers: [Paragraph], pieces: [Piece]) -> Bool {
   own = own_pieces(pieces)
   answers.size == own.size and every at, answer in answers {
-    has_wording(answer, own[at].0) and answer.question == own[at].1
+    has_words(answer, own[at].0) and answer.question == own[at].1
   }
 }
 
@@ -321,7 +317,7 @@ fn answers_in(pieces: [Piece]) -> List<Paragraph> {
 
     match piece.starts {
       some(next) => question = next
-      none => answers.push(piece.wording.under(question))
+      none => answers.push(piece.split.under(question))
     }
   }
 
@@ -333,8 +329,8 @@ fn Questions.stray_labels(self, pieces: [Piece]) -> List<Question> {
   var strays = List<Question>()
   for piece in pieces {
     if piece.starts is not none { continue }
-    for at in 0..piece.wording.words.size {
-      for found in @matches(piece.wording, at) {
+    for at in 0..piece.split.words.size {
+      for found in @matches(piece.split, at) {
         if found.form == :label { strays.push(found.question) }
       }
     }
@@ -345,7 +341,7 @@ fn Questions.stray_labels(self, pieces: [Piece]) -> List<Question> {
 
 // A second version of a text is under no question until it finds one of its own.
 fn restart() -> Piece {
-  Piece { wording: Wording { words: [], is_quoted: false }, starts: no_question }
+  Piece { split: SplitText { words: [], is_quoted: false }, starts: no_question }
 }
 
 pub data Answers { paragraphs: List<Paragraph>, warnings: List<Text> }
@@ -363,7 +359,7 @@ pub fn Questions.sort(
     result.paragraphs,
     range_list(0, paragraphs.size).flat_map(
       at => (if restarts.has(at) { [restart()] } else { [] }) + pieces_to_keep(
-        without_sign_off(@cut(Wording.of(paragraphs[at])), signed.has(at)),
+        without_sign_off(@cut(SplitText.of(paragraphs[at])), signed.has(at)),
         ignored.has(paragraphs[at].text),
       )
     ),
@@ -373,13 +369,13 @@ pub fn Questions.sort(
   for at, paragraph in paragraphs {
     invariant kept == range_list(0, at).flat_map(
       done => (if restarts.has(done) { [restart()] } else { [] }) + pieces_to_keep(
-        without_sign_off(@cut(Wording.of(paragraphs[done])), signed.has(done)),
+        without_sign_off(@cut(SplitText.of(paragraphs[done])), signed.has(done)),
         ignored.has(paragraphs[done].text),
       )
     )
 
     if restarts.has(at) { kept.push(restart()) }
-    pieces = @cut(Wording.of(paragraph))
+    pieces = @cut(SplitText.of(paragraph))
     kept += pieces_to_keep(without_sign_off(pieces, signed.has(at)), ignored.has(paragraph.text))
     strays.extend(@stray_labels(pieces))
   }

@@ -11,8 +11,8 @@ fn parsed(file: Str) -> Questions {
 // Returns the pieces of a paragraph, with just the number for each question or label.
 fn cut_up(text: Str, file: Str = ours) -> List<Text> {
   paragraph = Paragraph.of(text)
-  parsed(file).cut(Wording.of(paragraph)).map(piece => {
-    piece.starts.map(question => "<{question}>") else piece.wording.words.join(" ")
+  parsed(file).cut(SplitText.of(paragraph)).map(piece => {
+    piece.starts.map(question => "<{question}>") else piece.split.words.join(" ")
   })
 }
 

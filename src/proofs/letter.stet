@@ -95,7 +95,7 @@ proof fn a_reflowed_paragraph_is_shared(
 spec fn is_shared_phrase(phrase: Int, corpus: Corpus) -> Bool {
   any a, ours in corpus.phrases {
     any b, theirs in corpus.phrases {
-      corpus.responses.get(a)?.sender != corpus.responses.get(b)?.sender
+      corpus.writings.get(a)?.sender != corpus.writings.get(b)?.sender
         and ours.has(phrase)
         and theirs.has(phrase)
     }
@@ -115,17 +115,14 @@ proof fn a_phrase_has_runs(
     0 <= at < corpus.phrases[member].size
   require at <= first <= last < at + phrase_words
   claim if corpus.phrases[other].has(corpus.phrases[member][at]) {
-    has_run_of(
-      words_of(corpus.responses[other]),
-      words_of(corpus.responses[member])[first..last + 1],
-    )
+    has_run_of(words_of(corpus.writings[other]), words_of(corpus.writings[member])[first..last + 1])
   }
 
-  words = words_of(corpus.responses[member])
+  words = words_of(corpus.writings[member])
   run = words[at..at + phrase_words]
   if corpus.phrases[other].find_where(phrase => phrase == corpus.phrases[member][at])
       is some(there) {
-    part_of_a_run(words_of(corpus.responses[other]), there, run, first - at, last + 1 - at)
+    part_of_a_run(words_of(corpus.writings[other]), there, run, first - at, last + 1 - at)
   }
 }
 
@@ -133,11 +130,11 @@ proof fn a_phrase_is_shared(corpus: Corpus, member: Int, at: Int, first: Int, la
   require 0 <= member < corpus.phrases.size, 0 <= at < corpus.phrases[member].size
   require at <= first <= last < at + phrase_words,
     is_shared_phrase(corpus.phrases[member][at], corpus)
-  claim is_shared(words_of(corpus.responses[member])[first..last + 1], corpus.responses)
+  claim is_shared(words_of(corpus.writings[member])[first..last + 1], corpus.writings)
 
-  run = words_of(corpus.responses[member])[first..last + 1]
+  run = words_of(corpus.writings[member])[first..last + 1]
   prove every other, used in corpus.phrases {
-    if used.has(corpus.phrases[member][at]) { has_run_of(words_of(corpus.responses[other]), run) }
+    if used.has(corpus.phrases[member][at]) { has_run_of(words_of(corpus.writings[other]), run) }
   } by {
     a_phrase_has_runs(corpus, member, at, first, last, other)
   }
@@ -157,19 +154,19 @@ proof fn stretches_are_shared(
   }
 
   require are_stretches(stretch_of_word, is_marked)
-  claim has_shared_stretches(words_of(corpus.responses[member]), stretch_of_word, corpus.responses)
+  claim has_shared_stretches(words_of(corpus.writings[member]), stretch_of_word, corpus.writings)
 
-  words = words_of(corpus.responses[member])
+  words = words_of(corpus.writings[member])
   prove every first in 0..words.size {
     every last in first..min(first + 4, words.size) {
       if is_in_a_phrase(first, last, is_marked) {
-        is_shared(words[first..last + 1], corpus.responses)
+        is_shared(words[first..last + 1], corpus.writings)
       }
     }
   } by {
     prove every at, marked in is_marked {
       if marked and at <= first and last < at + phrase_words {
-        is_shared(words[first..last + 1], corpus.responses)
+        is_shared(words[first..last + 1], corpus.writings)
       }
     } by {
       a_phrase_is_shared(corpus, member, at, first, last)
