@@ -7,9 +7,10 @@ import ./corpus { phrase_words }
 // The latest paragraph of some that have the letter's first words, and the step before it.
 data Step { place: Size, previous: Size? }
 
-// Returns the positions of some paragraphs that have just the wanted words, in order, if there are
-// any. A whole paragraph of the letter is never passed over, since it isn't the sender's own.
-pub fn spelling(wanted: [Str], paragraphs: [Text], letter: [Text]) -> Set<Size>? {
+// Finds a copy of the letter among the sender's own paragraphs. Returns the positions of some that
+// together have just the wanted words, in order, or none if no choice of them does. A whole
+// paragraph of the letter is never passed over, since it isn't the sender's own.
+pub fn places_of_copy(wanted: [Str], paragraphs: [Text], letter: [Text]) -> Set<Size>? {
   // A paragraph may fit by chance, so each count of words that can be reached is kept, with the
   // step that reached it.
   var steps = List<Step>(), reached = Map<Size, Size?>()

@@ -84,8 +84,8 @@ fn additions(paragraphs: [Text], letter: [Text]) -> List<Text>? {
   if not Passage { written: paragraphs, original: letter }.is_change() { return [] }
 
   // A template's own "___" may have been left as it was.
-  places = try (breaks.spelling(words_without_blanks(letter), paragraphs, letter)
-    else breaks.spelling(words(letter), paragraphs, letter))
+  places = try (breaks.places_of_copy(words_without_blanks(letter), paragraphs, letter)
+    else breaks.places_of_copy(words(letter), paragraphs, letter))
   var copied = Passage { written: [], original: letter }, own = List<Text>()
   for at, paragraph in paragraphs {
     invariant if own.is_empty() { copied.written == paragraphs[..at] }
@@ -125,7 +125,17 @@ fn add_paragraph(edit links: List<Link>, place: Size, sources: [Size]) {
   }
 }
 
+// Returns the reflow that the paragraph at this place goes with, if any. That's the one that it's
+// in, or else one beside it that has a paragraph that it's like. A piece may be too short, or
+// changed too much, to have been lined up with the rest.
+fn reflow_for(place: Size, alike: [Size], reflows: [Link]) -> read Link? {
+  reflows.first_where(link => link.places.has(place)) else reflows.first_where(
+    link => link.is_beside(place) and alike.any(at => link.sources.has(at))
+  )
+}
+
 // Returns the positions of the letter's paragraphs that the one at this place seems to rework.
+// They're those of its reflow, and the missing ones that it's like and that no reflow has.
 fn sources_of(
   place: Size,
   paragraph: Text,
@@ -135,18 +145,13 @@ fn sources_of(
 ) -> List<Size> {
   written = paragraph.words().list()
   alike = missing.filter(at => changes.resembles(without_blanks(letter[at]), written))
-  others = alike.filter(at => not reflows.any(link => link.sources.has(at)))
 
-  // A short piece resembles many paragraphs, so it only takes in one that was moved into it whole.
-  if reflows.first_where(link => link.places.has(place)) is some(reflow) {
-    return (reflow.sources + others.filter(at => paragraph.contains(letter[at]))).sorted()
-  }
-
-  // A piece may be too short, or changed too much, to have been lined up with the rest.
-  beside = reflows.first_where(
-    link => link.is_beside(place) and alike.any(at => link.sources.has(at))
-  ) else return others
-  (beside.sources + others).sorted()
+  // A piece of a reflow may be short, and so like many paragraphs. It has to hold one whole.
+  is_piece = reflows.any(link => link.places.has(place))
+  loose = alike
+    .filter(at => not reflows.any(link => link.sources.has(at)))
+    .filter(at => not is_piece or paragraph.contains(letter[at]))
+  ((reflow_for(place, alike, reflows)?.sources else []) + loose).sorted()
 }
 
 fn own_passages(paragraphs: [Text], letter: [Text]) -> List<Passage> {
