@@ -1,7 +1,7 @@
-// Pulls a sender's own wording out of their response. A guess may decide how a paragraph is
-// labeled, but only an exact match with the letter can leave it out.
-import ./blanks { blank, without_blanks, words_without_blanks }
-import ./breaks { Link }
+// Tells the analyst what each sender did to the letter. alignment.stet works that out, and this
+// turns it into findings, one question at a time.
+import ./alignment { Alignment, Passage, has_same_words, is_copy, is_drawn_from, is_reflowed }
+import ./blanks { blank, words_without_blanks }
 import ./changes
 import ./prose { Paragraph, Question, no_question, texts_under, words }
 import ./response { Response }
@@ -15,177 +15,6 @@ pub data Finding {
   paragraphs: List<Text> = [],
   changes: Text = "",
   question: Question = no_question,
-}
-
-// Paragraphs that the letter doesn't have, and those of the letter that they seem to rework.
-data Passage {
-  written: List<Text>,
-  original: List<Text>,
-  places: List<Size> = [],  // where the written ones are in the response
-}
-
-spec fn holds(passages: [Passage], paragraph: Text) -> Bool {
-  passages.any(passage => passage.written.has(paragraph))
-}
-
-spec fn reworks(passages: [Passage], source: Text) -> Bool {
-  passages.any(passage => passage.original.has(source))
-}
-
-spec fn is_drawn_from(passage: Passage, paragraphs: [Text], letter: [Text]) -> Bool {
-  passage.written.all(text => paragraphs.has(text))
-    and passage.original.all(text => letter.has(text))
-}
-
-// Whether they're word for word the original, wherever their breaks are. Its blanks may be left
-// empty.
-spec fn is_copy(written: [Text], original: [Text]) -> Bool {
-  ours = written.flat_map(paragraph => paragraph.word_list())
-  theirs = original.flat_map(source => source.word_list())
-  ours == theirs or ours == theirs.filter(word => word != blank)
-}
-
-// Whether they have the same words in the same order, where a blank isn't a word.
-spec fn has_same_words(written: [Text], original: [Text]) -> Bool {
-  written.flat_map(paragraph => paragraph.word_list()).filter(word => word != blank)
-    == original.flat_map(source => source.word_list()).filter(word => word != blank)
-}
-
-// Whether a paragraph, together with others of the sender's, is word for word some whole paragraphs
-// of the letter. That's so if the sender only moved the breaks.
-pub spec fn is_reflowed(paragraph: Text, paragraphs: [Text], letter: [Text]) -> Bool {
-  any passage: Passage {
-    passage.written.has(paragraph)
-      and is_drawn_from(passage, paragraphs, letter)
-      and is_copy(passage.written, passage.original)
-  }
-}
-
-// Whether the sender did more than move paragraph breaks, or leave blanks empty.
-fn Passage.is_change(self) -> Bool {
-  claim result == not is_copy(@written, @original)
-
-  written = words(@written)
-  written != words_without_blanks(@original) and written != words(@original)
-}
-
-// Returns the sender's own paragraphs, if the others have just the letter's words, in order.
-fn additions(paragraphs: [Text], letter: [Text]) -> List<Text>? {
-  claim (result is some([])) == is_copy(paragraphs, letter)
-  claim if result is some(own) {
-    (every text in own { paragraphs.has(text) and not letter.has(text) }) and any copied: Passage {
-      copied.original == letter
-        and is_copy(copied.written, letter)
-        and is_drawn_from(copied, paragraphs, letter)
-        and every text in paragraphs { own.has(text) or copied.written.has(text) }
-    }
-  }
-
-  if not Passage { written: paragraphs, original: letter }.is_change() { return [] }
-
-  // A template's own "___" may have been left as it was.
-  places = try (breaks.places_of_copy(words_without_blanks(letter), paragraphs, letter)
-    else breaks.places_of_copy(words(letter), paragraphs, letter))
-  var copied = Passage { written: [], original: letter }, own = List<Text>()
-  for at, paragraph in paragraphs {
-    invariant if own.is_empty() { copied.written == paragraphs[..at] }
-    invariant every text in own + copied.written { paragraphs.has(text) }
-    invariant every text in paragraphs[..at] { own.has(text) or copied.written.has(text) }
-
-    if places.has(at) { copied.written.push(paragraph) } else { own.push(paragraph) }
-  }
-
-  if copied.is_change() or own.any(text => letter.has(text)) { none } else { own }
-}
-
-fn Passage.of(link: Link, paragraphs: [Text], letter: [Text]) -> Passage {
-  claim is_drawn_from(result, paragraphs, letter)
-  claim result.written.size == link.places.size
-    and every at, place in link.places { paragraphs.get(place) == result.written[at] }
-
-  Passage {
-    written: link.places.map(at => paragraphs[at]),
-    original: link.sources.map(at => letter[at]),
-    places: link.places,
-  }
-}
-
-// A paragraph of the letter may have been split, so those that rework the same one go together.
-fn add_paragraph(edit links: List<Link>, place: Size, sources: [Size]) {
-  claim every other: Size {
-    links.any(link => link.places.has(other))
-      == ((old links).any(link => link.places.has(other)) or other == place)
-  }
-
-  if links.find_where(link => sources.any(source => link.sources.has(source))) is some(at) {
-    links[at].places.push(place)
-    links[at].sources += sources.filter(source => not links[at].sources.has(source))
-  } else {
-    links.push(Link { places: [place], sources })
-  }
-}
-
-// Returns the reflow that the paragraph at this place goes with, if any. That's the one that it's
-// in, or else one beside it that has a paragraph that it's like. A piece may be too short, or
-// changed too much, to have been lined up with the rest.
-fn reflow_for(place: Size, alike: [Size], reflows: [Link]) -> read Link? {
-  reflows.first_where(link => link.places.has(place)) else reflows.first_where(
-    link => link.is_beside(place) and alike.any(at => link.sources.has(at))
-  )
-}
-
-// Returns the positions of the letter's paragraphs that the one at this place seems to rework.
-// They're those of its reflow, and the missing ones that it's like and that no reflow has.
-fn sources_of(
-  place: Size,
-  paragraph: Text,
-  letter: [Text],
-  missing: [Size],
-  reflows: [Link],
-) -> List<Size> {
-  written = paragraph.words().list()
-  alike = missing.filter(at => changes.resembles(without_blanks(letter[at]), written))
-
-  // A piece of a reflow may be short, and so like many paragraphs. It has to hold one whole.
-  is_piece = reflows.any(link => link.places.has(place))
-  loose = alike
-    .filter(at => not reflows.any(link => link.sources.has(at)))
-    .filter(at => not is_piece or paragraph.contains(letter[at]))
-  ((reflow_for(place, alike, reflows)?.sources else []) + loose).sorted()
-}
-
-fn own_passages(paragraphs: [Text], letter: [Text]) -> List<Passage> {
-  claim every text in paragraphs { letter.has(text) or holds(result, text) }
-  claim every passage in result {
-    is_drawn_from(passage, paragraphs, letter)
-      and (is_copy(passage.written, passage.original)
-        or every text in passage.written { not letter.has(text) })
-  }
-
-  reflows = breaks.reflows(paragraphs, letter)
-  copies = reflows.filter(link => not Passage.of(link, paragraphs, letter).is_change())
-  missing = List
-    .filled_by(letter.size, at => Size(at))
-    .filter(at => not paragraphs.has(letter[at]) and not copies.any(link => link.sources.has(at)))
-  var links = List<Link>()
-  for at, paragraph in paragraphs {
-    invariant every done in 0..at {
-      letter.has(paragraphs[done])
-        or copies.any(link => link.places.has(done))
-        or links.any(link => link.places.has(done))
-    }
-
-    invariant every other: Size {
-      if links.any(link => link.places.has(other)) {
-        other < at and not letter.has(paragraphs[other])
-      }
-    }
-
-    if letter.has(paragraph) or copies.any(link => link.places.has(at)) { continue }
-    add_paragraph(edit links, at, sources_of(at, paragraph, letter, missing, reflows))
-  }
-
-  (copies + links).map(link => Passage.of(link, paragraphs, letter))
 }
 
 // Whether the text shows every word that the sender added to the original, or took out.
@@ -203,28 +32,19 @@ fn changes_between(original: [Text], written: [Text]) -> Text {
   changes.describe(words_without_blanks(original), words(written))
 }
 
-// Returns none if it isn't a change.
-fn Passage.finding(self, question: Question) -> Finding? {
-  claim match result {
-    some(finding) => finding.paragraphs == @written
-      and finding.kind is :added | :edited
-      and finding.question == question
-    none => is_copy(@written, @original)
-  }
+fn finding_for(passage: Passage, question: Question) -> Finding {
+  claim result.paragraphs == passage.written and result.question == question
+  claim result.kind == if passage.original.is_empty() { :added } else { :edited }
+  claim if result.kind == :edited { describes(result.changes, passage.original, passage.written) }
 
-  claim if result is some(finding) and finding.kind == :edited {
-    describes(finding.changes, @original, @written)
-  }
-
-  if not @is_change() { return none }
-  if @original.is_empty() {
-    return Finding { kind: :added, paragraphs: @written, question }
+  if passage.original.is_empty() {
+    return Finding { kind: :added, paragraphs: passage.written, question }
   }
 
   Finding {
     kind: :edited,
-    paragraphs: @written,
-    changes: changes_between(@original, @written),
+    paragraphs: passage.written,
+    changes: changes_between(passage.original, passage.written),
     question,
   }
 }
@@ -238,90 +58,25 @@ spec fn names_omission(found: [Finding], at: Int, question: Question) -> Bool {
   )
 }
 
-fn is_omitted(source: Text, paragraphs: [Text], passages: [Passage]) -> Bool {
-  not paragraphs.has(source) and not passages.any(passage => passage.original.has(source))
-}
-
 // Takes the whole letter, since its paragraphs are numbered through all its questions.
-fn omissions(
-  paragraphs: [Text],
-  letter: [Paragraph],
-  passages: [Passage],
-  question: Question,
-) -> List<Finding> {
+fn omissions(omitted: [Text], letter: [Paragraph], question: Question) -> List<Finding> {
   claim every finding in result { finding.kind == :omitted and finding.question == question }
   claim every at, source in letter {
-    if source.question == question {
-      paragraphs.has(source.text)
-        or reworks(passages, source.text)
-        or names_omission(result, at, question)
+    if source.question == question and omitted.has(source.text) {
+      names_omission(result, at, question)
     }
   }
 
-  claim if result.is_empty() {
-    every source in texts_under(letter, question) { not is_omitted(source, paragraphs, passages) }
-  }
+  claim result.is_empty()
+    == every source in texts_under(letter, question) { not omitted.has(source) }
 
-  var omitted = List<Finding>()
+  var found = List<Finding>()
   for at, source in letter {
-    if source.question != question or not is_omitted(source.text, paragraphs, passages) { continue }
-    omitted.push(Finding { kind: :omitted, paragraphs: ["paragraph {at + 1}"], question })
+    if source.question != question or not omitted.has(source.text) { continue }
+    found.push(Finding { kind: :omitted, paragraphs: ["paragraph {at + 1}"], question })
   }
 
-  omitted
-}
-
-// Returns the paragraphs with each of these passages put back as the letter has it.
-fn undone(paragraphs: [Text], passages: [Passage]) -> List<Text> {
-  claim if passages.is_empty() { result == paragraphs }
-
-  var passage_of = Map<Size, Size>()
-  for at, passage in passages {
-    for place in passage.places { passage_of[place] = at }
-  }
-
-  var restored = List<Text>(), previous: Size? = none
-  for place, paragraph in paragraphs {
-    number = passage_of.get(place)
-    if number is some(at) {
-      if passages[at].original.is_empty() { continue }
-      if number != previous { restored += passages[at].original }
-    } else {
-      restored.push(paragraph)
-    }
-
-    previous = number
-  }
-
-  restored
-}
-
-// Passages take no account of order, but the letter's paragraphs can say something else in another,
-// as when "Yes" and "No" change places. So if undoing the changes doesn't give back the letter, the
-// two are compared as a whole, under this question.
-fn rearrangement(
-  paragraphs: [Text],
-  letter: [Text],
-  passages: [Passage],
-  question: Question,
-) -> Finding? {
-  claim if result is some(finding) {
-    finding.kind == :rearranged
-      and finding.question == question
-      and describes(finding.changes, letter, paragraphs)
-  }
-
-  claim if result is none
-      and passages.all(passage => not passage.is_change())
-      and letter.all(source => not is_omitted(source, paragraphs, passages)) {
-    has_same_words(paragraphs, letter)
-  }
-
-  restored = undone(paragraphs, passages.filter(passage => passage.is_change()))
-  kept = letter.filter(source => not is_omitted(source, paragraphs, passages))
-  if words_without_blanks(restored) == words_without_blanks(kept) { return none }
-
-  Finding { kind: :rearranged, changes: changes_between(letter, paragraphs), question }
+  found
 }
 
 // Whether the findings give the whole paragraph as the sender's own, under this question.
@@ -410,20 +165,17 @@ fn differences(sent: [Paragraph], letter: [Paragraph], question: Question) -> Li
 
   written = texts_under(sent, question)
   original = texts_under(letter, question)
-  if additions(written, original) is some(own) {
-    return own.map(text => Finding { kind: :added, paragraphs: [text], question })
+  aligned = Alignment.of(written, original)
+  var found = aligned.changed.map(passage => finding_for(passage, question))
+  prove every passage in aligned.changed {
+    passage.original.is_empty() or shows(found, passage, question)
   }
 
-  passages = own_passages(written, original)
-  var found = passages.filter_map(passage => passage.finding(question))
-
-  prove every passage in passages {
-    is_drawn_from(passage, written, original)
-      and (passage.original.is_empty() or shows(found, passage, question))
+  found += omissions(aligned.omitted, letter, question)
+  if aligned.is_rearranged {
+    found.push(Finding { kind: :rearranged, changes: changes_between(original, written), question })
   }
 
-  found += omissions(written, letter, passages, question)
-  if rearrangement(written, original, passages, question) is some(finding) { found.push(finding) }
   found
 }
 
