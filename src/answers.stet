@@ -1,8 +1,9 @@
 // An answer is all the unquoted words that a response or a letter has under one question, or under
 // none. Nobody can tell a copied "No." from an independent one, so short answers are set apart.
 import ./blanks { blank, without_blanks }
+import ./byline { Sender }
 import ./prose { Paragraph, Question }
-import ./response { Sender, Writing }
+import ./response { Writing }
 import ./votes { everyone_in, sender_count, with_repeats }
 
 const min_long_words = 10

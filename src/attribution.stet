@@ -1,7 +1,8 @@
 // Works out who sent each message, where that takes more than the message's own header.
 part proofs/attribution
 
-import ./response { Fingerprint, Response, Sender }
+import ./byline { Sender }
+import ./response { Fingerprint, Response }
 
 // It's more than two, since people spell their own name in more than one way.
 const min_shared_names = 3

@@ -1,6 +1,6 @@
 // Finds groups of people whose responses share much the same text.
+import ./byline { Sender }
 import ./corpus { Corpus, MinSenders, Phrase }
-import ./response { Sender }
 
 // Only the phrases that enough people used, so that a long personal story doesn't set its writer
 // apart from the others who sent the same letter.

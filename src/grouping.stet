@@ -1,12 +1,13 @@
 // Sorts the responses into campaigns and individual responses.
 import ./answers { is_agreed }
+import ./byline { Sender }
 import ./corpus { MinSenders }
 import ./inbox
 import ./planning {
   Plan, choosers, has_agreed_short_answers, has_long_answer, is_by_question, is_shared,
 }
 import ./prose { Paragraph }
-import ./response { Response, Sender, Writing, senders }
+import ./response { Response, Writing, senders }
 
 pub data Campaign { letter: List<Paragraph>, responses: List<Response> = [] }
 pub data Grouping { campaigns: List<Campaign>, individuals: List<Response> = [] }

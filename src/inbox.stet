@@ -2,8 +2,9 @@
 part proofs/inbox
 
 import ./attribution { are_one_person, are_three_people, gained_reply_to, is_original_of }
+import ./byline { Sender }
 import ./prose { Paragraph }
-import ./response { Canonical, Fingerprint, Response, Sender }
+import ./response { Canonical, Fingerprint, Response }
 
 // The sender always counts, since a campaign's site may use one Message-ID for everyone.
 type Identity { sender: Sender, fingerprint: Fingerprint }

@@ -3,6 +3,7 @@
 // Reads the mailboxes and prints the table. No other module reads or writes anything.
 import cli
 import io
+import ./byline { ListAddress }
 import ./corpus { MinSenders }
 import ./grouping { Grouping }
 import ./inbox
@@ -10,7 +11,7 @@ import ./mailbox
 import ./prose { Paragraph }
 import ./questions { Questions }
 import ./report
-import ./response { ListAddress, Response }
+import ./response { Response }
 import ./routes
 import ./sheet
 import ./sign_offs

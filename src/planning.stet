@@ -2,12 +2,13 @@
 part proofs/planning
 
 import ./answers { is_agreed, is_short, put_there }
+import ./byline { Sender }
 import ./catalog { Catalog, candidates }
 import ./corpus { Corpus, MinSenders }
 import ./letter { a_common_paragraph_is_shared, has_only_shared_wording }
 import ./placement
 import ./prose { Paragraph }
-import ./response { Sender, Writing }
+import ./response { Writing }
 import ./votes { everyone_in }
 
 // Returns the letter that each response is a copy of, if any. A letter that's left with too few

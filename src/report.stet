@@ -85,7 +85,7 @@ fn row(label: Str, text: Str) -> Text {
   out + "\n"
 }
 
-fn byline(response: Response) -> Text {
+fn details_line(response: Response) -> Text {
   details = [response.author, response.date, response.subject, response.sources.join(", ")]
   "\n{printable(details.filter(detail => not detail.is_empty()).join(" | "))}\n"
 }
@@ -122,10 +122,10 @@ fn finding_row(finding: Finding) -> Text {
 
 fn entry(response: Response, letter: [Paragraph]) -> Text {
   claim result
-    == byline(response).bytes
+    == details_line(response).bytes
       + findings(response, letter).flat_map(finding => finding_row(finding).bytes)
 
-  var out = byline(response)
+  var out = details_line(response)
   for finding in findings(response, letter) { out.add(finding_row(finding)) }
   out
 }

@@ -3,7 +3,8 @@
 part proofs/routes
 
 import ./attribution { Origin, has_reply_to, names_of, origin_of }
-import ./response { Response, Sender }
+import ./byline { Sender }
+import ./response { Response }
 
 fn may_have_lost_reply_to(sent: Response) -> Bool { sent.is_from_list and not has_reply_to(sent) }
 

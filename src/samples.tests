@@ -1,6 +1,7 @@
 // Texts and helpers that several modules' tests share.
+import ./byline { Sender }
 import ./prose { Paragraph, Question }
-import ./response { Response, Sender, Writing }
+import ./response { Response, Writing }
 
 pub const marsh = "I oppose the new road because it would drain the last salt marsh on our coast."
 pub const birds = "Thousands of wading birds winter there, and they have nowhere else to go."

@@ -1,7 +1,8 @@
 // Counts who answered each question.
+import ./byline { Sender }
 import ./inbox
 import ./prose { Question }
-import ./response { Response, Sender, Writing }
+import ./response { Response, Writing }
 
 pub data Turnout { wording: Text, senders: Int, responses: Int }
 

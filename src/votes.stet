@@ -1,5 +1,6 @@
 // Counts votes among a campaign's responses. Each sender counts once, however often they wrote.
-import ./response { Sender, Writing }
+import ./byline { Sender }
+import ./response { Writing }
 
 // Gives each item with the number of times that it came before, so that a repeat gets a vote of its
 // own. A letter may have a refrain, but someone who pastes it twice mustn't make it longer.
