@@ -330,7 +330,8 @@ spec fn are_credited(responses: [Response], a: Response, b: Response, to_one_sen
 
 // Takes every copy in the run at once, since who sent one can depend on the others.
 pub fn collect(take copies: List<Response>) -> List<Response> {
-  spec read_in = old copies
+  // A copy that came through a named list is judged by the Reply-To that it gets back.
+  spec read_in = attribution.with_lists_undone(old copies)
 
   // Each copy is in a response, with its name and all its paragraphs and warnings, and it's cited
   // just once.
@@ -364,7 +365,7 @@ pub fn collect(take copies: List<Response>) -> List<Response> {
   }
 
   // Nobody's message is merged into another sender's.
-  claim every sent in attribution.settled(read_in) {
+  claim every sent in attribution.settled(old copies) {
     any kept in result { kept.sender == sent.sender and stands_for(kept, sent) }
   }
 
@@ -388,10 +389,10 @@ pub fn collect(take copies: List<Response>) -> List<Response> {
 
   // A response only has its own copies' paragraphs, each under the question that it had there.
   claim every kept in result {
-    has_only_paragraphs_of(kept, copies_of(identity_of(kept), attribution.settled(read_in)))
+    has_only_paragraphs_of(kept, copies_of(identity_of(kept), attribution.settled(old copies)))
   }
 
-  claim is_canonical(result, attribution.settled(read_in))
+  claim is_canonical(result, attribution.settled(old copies))
 
   attribution.settle_senders(edit copies)
   responses = without_duplicates(copies)
@@ -401,6 +402,8 @@ pub fn collect(take copies: List<Response>) -> List<Response> {
         and stands_for(kept, sent)
         and gives_name(kept, sent, read_in)
     }
+  } by {
+    settling_hides_nothing(responses, copies, read_in, at)
   }
 
   prove every i, a in read_in {
@@ -409,6 +412,8 @@ pub fn collect(take copies: List<Response>) -> List<Response> {
         are_merged(responses, a, b)
       }
     }
+  } by {
+    one_identity_is_merged(responses, copies[i], a, copies[j], b)
   }
 
   responses

@@ -12,7 +12,6 @@ import ./prose { Paragraph }
 import ./questions { Questions }
 import ./report
 import ./response { Response }
-import ./routes
 import ./sheet
 import ./sign_offs
 import ./turnout
@@ -155,7 +154,6 @@ fn main() -> u8 {
     }
   }
 
-  routes.restore_reply_tos(edit copies)
   responses = inbox.collect(copies)
   grouping = Grouping.of(responses, options.min_senders, has_questions: asked is not none)
   turnouts = asked.map(known => turnout.count(known.wordings, responses)) else []

@@ -28,6 +28,8 @@ pub data Response {
   original: List<Paragraph>? = none,  // if the paragraphs have since been cut up or added to
 }
 
+pub fn Response.byline(self) -> Byline { Byline { sender: @sender, name: @name, author: @author } }
+
 // Returns the paragraphs as they were read, with their questions, labels and sign-offs.
 pub fn Response.as_sent(self) -> [Paragraph] {
   if @original is some(paragraphs) { paragraphs } else { @paragraphs }

@@ -1,5 +1,55 @@
-// Proves that what the responses are grouped by doesn't depend on the order of their copies.
+// Proves that a response stands for its copies as they were read, and that what it's grouped by
+// doesn't depend on their order.
 part of inbox
+
+spec fn is_recredited(after: Response, before: Response) -> Bool {
+  after == Response { ..before, sender: after.sender, author: after.author }
+    and after.sender.address == before.sender.address
+}
+
+proof fn settling_hides_nothing(
+  responses: [Response],
+  settled: [Response],
+  read_in: [Response],
+  at: Int,
+) {
+  require 0 <= at < read_in.size, at < settled.size, is_recredited(settled[at], read_in[at])
+  require every sent in settled {
+    any before in read_in { before.name == sent.name and before.author == sent.author }
+  }
+
+  require any kept in responses {
+    identity_of(kept) == identity_of(settled[at])
+      and has_all_of(kept, settled[at])
+      and gives_name(kept, settled[at], settled)
+  }
+
+  claim any kept in responses {
+    identity_of(kept) == identity_of(settled[at])
+      and stands_for(kept, read_in[at])
+      and gives_name(kept, read_in[at], read_in)
+  }
+}
+
+proof fn one_identity_is_merged(
+  responses: [Response],
+  first: Response,
+  a: Response,
+  second: Response,
+  b: Response,
+) {
+  require responses.all_distinct(kept => identity_of(kept))
+  require any kept in responses {
+    identity_of(kept) == identity_of(first) and stands_for(kept, a)
+  }
+
+  require any kept in responses {
+    identity_of(kept) == identity_of(second) and stands_for(kept, b)
+  }
+
+  require is_recredited(first, a), is_recredited(second, b)
+  claim if first.sender == second.sender and is_same_message(a, b) { are_merged(responses, a, b) }
+}
 
 proof fn a_version_ignores_order(
   a: (Str, Str, [Paragraph]),
