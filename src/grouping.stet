@@ -118,8 +118,8 @@ spec fn is_reordering(campaign: Campaign, before: Campaign) -> Bool {
   campaign.letter == before.letter and is_permutation(campaign.responses, before.responses)
 }
 
-fn listing_key(response: Response) -> ((Str, Str, [Paragraph]), [Text]) {
-  (response.as_shown(), response.sign_off)
+fn listing_key(response: Response) -> (Str, Str, [Paragraph], [Text]) {
+  (response.date, response.author, response.paragraphs, response.sign_off)
 }
 
 fn Grouping.sort(edit self) {

@@ -4,7 +4,7 @@ part proofs/inbox
 import ./attribution { are_one_person, are_three_people, gained_reply_to, is_original_of }
 import ./byline { Sender }
 import ./prose { Paragraph }
-import ./response { Canonical, Fingerprint, Response }
+import ./response { Canonical, Fingerprint, Response, Writing }
 
 // The sender always counts, since a campaign's site may use one Message-ID for everyone.
 type Identity { sender: Sender, fingerprint: Fingerprint }
@@ -164,9 +164,9 @@ spec fn combined(versions: [(Int, [Paragraph])]) -> List<Paragraph> {
 }
 
 // Whether this is what a message with these copies is grouped by. Their order plays no part.
-spec fn is_version_of(version: (Str, Str, [Paragraph]), copies: [Response]) -> Bool {
+spec fn is_version_of(version: Writing, copies: [Response]) -> Bool {
   opaque
-  (date, author, paragraphs) = version
+  Writing { date, author, paragraphs, .. } = version
   (any sent in copies { (sent.date, sent.author) == (date, author) })
     and (every sent in copies { (date, author) <= (sent.date[..], sent.author[..]) })
     and any versions: List<(Int, [Paragraph])> {
@@ -176,7 +176,7 @@ spec fn is_version_of(version: (Str, Str, [Paragraph]), copies: [Response]) -> B
 
 fn canonical_of(copies: [Response]) -> Canonical? {
   claim match result {
-    some(found) => is_version_of((found.date, found.author, found.paragraphs), copies)
+    some(found) => every sender: Sender { is_version_of(found.writing(sender), copies) }
     none => copies.size < 2
   }
 
@@ -207,7 +207,7 @@ fn response_from(copies: [Response]) -> Response {
     result.sources.count_of(source) == times_cited(copies, source)
   }
 
-  claim is_version_of(result.as_grouped(), copies)
+  claim is_version_of(result.writing(), copies)
 
   prove if copies.size == 1 {
     is_ranking_of([rank(copies[0])], copies) and combined([rank(copies[0])]) == copies[0].paragraphs
@@ -216,15 +216,11 @@ fn response_from(copies: [Response]) -> Response {
   Response { ..merged(copies), canonical: canonical_of(copies) }
 }
 
-fn grouping_key(kept: Response) -> ((Str, Str, [Paragraph]), Sender) {
-  (kept.as_grouped(), kept.sender)
-}
-
 fn sort_for_grouping(edit responses: [Response]) {
   claim is_permutation(responses, old responses)
-  claim responses.sorted((a, b) => grouping_key(a) < grouping_key(b))
+  claim responses.sorted((a, b) => a.writing() < b.writing())
 
-  responses.sort_by(kept => grouping_key(kept))
+  responses.sort_by(kept => kept.writing())
 }
 
 spec fn copies_of(identity: Identity, copies: [Response]) -> List<Response> {
@@ -240,9 +236,9 @@ spec fn is_canonical(responses: [Response], copies: [Response]) -> Bool {
       any kept in responses { identity_of(kept) == identity_of(sent) }
     })
     and (every kept in responses {
-      is_version_of(kept.as_grouped(), copies_of(identity_of(kept), copies))
+      is_version_of(kept.writing(), copies_of(identity_of(kept), copies))
     })
-    and responses.sorted((a, b) => grouping_key(a) < grouping_key(b))
+    and responses.sorted((a, b) => a.writing() < b.writing())
 }
 
 // The order of the result affects the grouping, so it mustn't depend on the order of the mailboxes.
@@ -284,7 +280,7 @@ fn without_duplicates(copies: [Response]) -> List<Response> {
   prove every identity, found in groups { found == copies_of(identity, copies) }
 
   prove every kept in responses {
-    is_version_of(kept.as_grouped(), copies_of(identity_of(kept), copies))
+    is_version_of(kept.writing(), copies_of(identity_of(kept), copies))
   }
 
   prove every sent in copies {

@@ -5,10 +5,9 @@ import ./byline { Byline, ListAddress, Sender }
 import ./header
 import ./prose { Paragraph }
 
-// The table shows a message as it was first read. If its copies differ, that depends on the order
-// of the mailboxes, so it's grouped by this version, which doesn't.
-pub data Canonical { date: Text, author: Text, paragraphs: List<Paragraph> }
-
+// A message as the table shows it. Two other jobs can't go by its `paragraphs`:
+// - Grouping and counting go by `writing()`, so that the order of the mailboxes can't affect them.
+// - Telling copies apart goes by `as_sent()`, so that questions and sign-offs can't affect that.
 pub data Response {
   // These three are its Byline.
   sender: Sender,
@@ -23,34 +22,37 @@ pub data Response {
   sign_off: List<Text> = [],  // the paragraphs that were set apart from those, if any
   restarts: List<Size> = [],  // the paragraphs, as decoded, at which a section starts over in HTML
   warnings: List<Text> = [],
-  sources: List<Text> = [],           // FILE:LINE for each copy that was found
-  canonical: Canonical? = none,       // if there's more than one copy
-  original: List<Paragraph>? = none,  // if the paragraphs have since been cut up or added to
+  sources: List<Text> = [],  // FILE:LINE for each copy that was found
+
+  // Most responses need neither of these, which saves keeping their text again.
+  canonical: Canonical? = none,       // for `writing`, if there's more than one copy
+  original: List<Paragraph>? = none,  // for `as_sent`, if the paragraphs have since changed
 }
 
 pub fn Response.byline(self) -> Byline { Byline { sender: @sender, name: @name, author: @author } }
 
-// Returns the paragraphs as they were read, with their questions, labels and sign-offs.
+// Returns the first copy's paragraphs, with their questions, labels and sign-offs still in them.
 pub fn Response.as_sent(self) -> [Paragraph] {
   if @original is some(paragraphs) { paragraphs } else { @paragraphs }
-}
-
-// Returns the date, author and paragraphs that the table shows.
-pub fn Response.as_shown(self) -> (Str, Str, [Paragraph]) { (@date, @author, @paragraphs) }
-
-// Returns the ones that grouping goes by.
-pub fn Response.as_grouped(self) -> (Str, Str, [Paragraph]) {
-  version = @canonical else return @as_shown()
-  (version.date, version.author, version.paragraphs)
 }
 
 // All that the search for form letters gets to see of a response. The date and author only say
 // which of two comes first.
 pub data Writing { date: Str, author: Str, paragraphs: [Paragraph], sender: Sender }
 
+pub Writing is Ordered
+
+// Holds the writing of a message with several copies. The table shows the first that was read, but
+// this is worked out from them all.
+pub data Canonical { date: Text, author: Text, paragraphs: List<Paragraph> }
+
+pub fn Canonical.writing(self, sender: Sender) -> Writing {
+  Writing { date: @date, author: @author, paragraphs: @paragraphs, sender }
+}
+
 pub fn Response.writing(self) -> Writing {
-  (date, author, paragraphs) = @as_grouped()
-  Writing { date, author, paragraphs, sender: @sender }
+  if @canonical is some(merged) { return merged.writing(@sender) }
+  Writing { date: @date, author: @author, paragraphs: @paragraphs, sender: @sender }
 }
 
 // Campaigns and answers go by writings, so a sign-off that was set apart can't count toward either.

@@ -51,14 +51,9 @@ proof fn one_identity_is_merged(
   claim if first.sender == second.sender and is_same_message(a, b) { are_merged(responses, a, b) }
 }
 
-proof fn a_version_ignores_order(
-  a: (Str, Str, [Paragraph]),
-  first: [Response],
-  b: (Str, Str, [Paragraph]),
-  second: [Response],
-) {
+proof fn a_version_ignores_order(a: Writing, first: [Response], b: Writing, second: [Response]) {
   require is_permutation(first, second), is_version_of(a, first), is_version_of(b, second)
-  claim a == b
+  claim if a.sender == b.sender { a == b }
 
   prove every ours: List<(Int, [Paragraph])> {
     every theirs: List<(Int, [Paragraph])> {
@@ -81,16 +76,16 @@ proof fn a_message_ignores_order(
     is_canonical(b, second),
     a.has(kept)
   claim any other in b {
-    identity_of(other) == identity_of(kept) and grouping_key(other) == grouping_key(kept)
+    identity_of(other) == identity_of(kept) and other.writing() == kept.writing()
   }
 
   ours = copies_of(identity_of(kept), first)
   theirs = copies_of(identity_of(kept), second)
   prove any other in b { identity_of(other) == identity_of(kept) }
   prove every other in b {
-    if identity_of(other) == identity_of(kept) { kept.as_grouped() == other.as_grouped() }
+    if identity_of(other) == identity_of(kept) { kept.writing() == other.writing() }
   } by {
-    a_version_ignores_order(kept.as_grouped(), ours, other.as_grouped(), theirs)
+    a_version_ignores_order(kept.writing(), ours, other.writing(), theirs)
   }
 }
 
@@ -109,22 +104,22 @@ proof fn the_keys_ignore_order(
   second: [Response],
 ) {
   require is_permutation(first, second), is_canonical(a, first), is_canonical(b, second)
-  claim a.map(kept => grouping_key(kept)) == b.map(kept => grouping_key(kept))
+  claim a.map(kept => kept.writing()) == b.map(kept => kept.writing())
 
-  ours = a.map(kept => (identity_of(kept), grouping_key(kept)))
-  theirs = b.map(kept => (identity_of(kept), grouping_key(kept)))
-  prove every kept in a { theirs.has((identity_of(kept), grouping_key(kept))) } by {
+  ours = a.map(kept => (identity_of(kept), kept.writing()))
+  theirs = b.map(kept => (identity_of(kept), kept.writing()))
+  prove every kept in a { theirs.has((identity_of(kept), kept.writing())) } by {
     a_message_ignores_order(a, first, b, second, kept)
   }
 
-  prove every kept in b { ours.has((identity_of(kept), grouping_key(kept))) } by {
+  prove every kept in b { ours.has((identity_of(kept), kept.writing())) } by {
     a_message_ignores_order(b, second, a, first, kept)
   }
 
   prove ours.all_distinct(pair => pair) and theirs.all_distinct(pair => pair)
   prove is_permutation(ours, theirs)
   permutation_map(ours, theirs, pair => pair.1)
-  prove ours.map(pair => pair.1) == a.map(kept => grouping_key(kept))
-  prove theirs.map(pair => pair.1) == b.map(kept => grouping_key(kept))
-  sorted_keys_match(a, b, kept => grouping_key(kept))
+  prove ours.map(pair => pair.1) == a.map(kept => kept.writing())
+  prove theirs.map(pair => pair.1) == b.map(kept => kept.writing())
+  sorted_keys_match(a, b, kept => kept.writing())
 }
