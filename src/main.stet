@@ -8,12 +8,12 @@ import ./corpus { MinSenders }
 import ./grouping { Grouping }
 import ./inbox
 import ./mailbox
-import ./prose { Paragraph }
+import ./prose
 import ./questions { Questions }
+import ./reading { Settings }
 import ./report
 import ./response { Response }
 import ./sheet
-import ./sign_offs
 import ./turnout
 
 // Finds the form letters in a consultation's mailboxes, and what each sender added to them.
@@ -42,87 +42,9 @@ fn read_questions(file: cli.File?) -> Questions? {
   Questions.parse(io.read_text((try file).path()))
 }
 
-fn splitting_warnings(message: mailbox.Message, file_name: Str) -> List<Text> {
-  message.doubtful_lines.map(number => "Another message may start at {file_name}:{number}")
-}
-
-fn copy_of(
-  message: mailbox.Message,
-  file_name: Str,
-  ignored: [Text],
-  lists: [ListAddress],
-  asked: Questions?,
-  has_sign_offs: Bool,
-) -> Response {
-  // Only whole paragraphs that are word for word in the list are left out.
-  spec decoded = Response.decode(message.bytes, "{file_name}:{message.line_number}", lists)
-  spec whole = Response {
-    ..decoded,
-    paragraphs: decoded.paragraphs.filter(paragraph => not ignored.has(paragraph.text)),
-    warnings: decoded.warnings + splitting_warnings(message, file_name),
-  }
-
-  spec places = if has_sign_offs { sign_offs.find(decoded, asked) } else { Set<Size>() }
-  spec sign_off = sign_offs.texts(decoded.paragraphs, places, ignored, asked)
-  claim match asked {
-    none if places.is_empty() => result == whole
-    none => result == Response {
-      ..whole,
-      paragraphs: sign_offs.rest(decoded.paragraphs, places, ignored),
-      sign_off,
-      original: whole.paragraphs,
-    }
-    some(known) => result == Response {
-      ..whole,
-      paragraphs: prose.by_question(
-        known.sort(decoded.paragraphs, ignored, decoded.restarts, places).paragraphs
-      ),
-      sign_off,
-      warnings: whole.warnings
-        + known.sort(decoded.paragraphs, ignored, decoded.restarts, places).warnings,
-      original: whole.paragraphs,
-    }
-  }
-
-  // The questions and the sign-off have no bearing on who sent it, or on which message it is.
-  claim result.sender == whole.sender and result.fingerprint() == whole.fingerprint()
-
-  var response = Response.decode(message.bytes, "{file_name}:{message.line_number}", lists)
-  response.warnings += splitting_warnings(message, file_name)
-  signed = if has_sign_offs { sign_offs.find(response, asked) } else { Set<Size>() }
-  response.sign_off = sign_offs.texts(response.paragraphs, signed, ignored, asked)
-  var own: List<Paragraph>? = none
-  if asked is some(known) {
-    answers = known.sort(response.paragraphs, ignored, response.restarts, signed)
-    response.warnings += answers.warnings
-
-    // From here on, nothing can depend on the order in which the questions were answered.
-    own = prose.by_question(answers.paragraphs)
-  } else if not signed.is_empty() {
-    own = sign_offs.rest(response.paragraphs, signed, ignored)
-  }
-
-  response.paragraphs.retain(paragraph => not ignored.has(paragraph.text))
-  if take own is some(paragraphs) {
-    response.original = replace(edit response.paragraphs, paragraphs)
-  }
-
-  response
-}
-
-fn read_mailbox(
-  edit copies: List<Response>,
-  file: cli.FileOrDash,
-  ignored: [Text],
-  lists: [ListAddress],
-  asked: Questions?,
-  has_sign_offs: Bool,
-) {
+fn read_mailbox(file: cli.FileOrDash, settings: Settings) -> List<Response> {
   reader = io.reader_or_stdin(file.path())
-  messages = mailbox.split(reader.read_all())
-  copies += messages.map(
-    message => copy_of(message, file.text(), ignored, lists, asked, has_sign_offs)
-  )
+  mailbox.split(reader.read_all()).map(message => reading.copy_of(message, file.text(), settings))
 }
 
 fn log_summary(responses: [Response]) {
@@ -144,9 +66,16 @@ fn main() -> u8 {
     }
   }
 
+  settings = Settings {
+    ignored,
+    lists: options.lists,
+    questions: asked,
+    has_sign_offs: options.sign_offs,
+  }
+
   var copies = List<Response>()
   for file in options.mailboxes {
-    read_mailbox(edit copies, file, ignored, options.lists, asked, options.sign_offs) catch e {
+    copies += read_mailbox(file, settings) catch e {
       return match e {
         io.Error(reason) => io.report(2, "mailsort: {reason}")
         mailbox.NotMbox(_) => io.report(2, "mailsort: {file} doesn't begin with an mbox message")
