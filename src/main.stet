@@ -38,8 +38,8 @@ fn read_ignored(file: cli.File?) -> List<Text> {
   if file is some(named) { prose.paragraphs(io.read_text(named.path())) } else { [] }
 }
 
-fn read_questions(file: cli.File?) -> Questions? {
-  Questions.parse(io.read_text((try file).path()))
+fn read_questions(file: cli.File?) -> Questions {
+  if file is some(named) { Questions.parse(io.read_text(named.path())) } else { Questions.empty() }
 }
 
 fn read_mailbox(file: cli.FileOrDash, settings: Settings) -> List<Response> {
@@ -84,8 +84,9 @@ fn main() -> u8 {
   }
 
   responses = inbox.collect(copies)
-  grouping = Grouping.of(responses, options.min_senders, has_questions: asked is not none)
-  turnouts = asked.map(known => turnout.count(known.wordings, responses)) else []
+  grouping =
+    Grouping.of(responses, options.min_senders, has_questions: not asked.wordings.is_empty())
+  turnouts = turnout.count(asked.wordings, responses)
   output = match options.format {
     :text => report.render(grouping, turnouts)
     :csv => sheet.render(grouping, turnouts)

@@ -28,6 +28,9 @@ pub fn by_question(take passage: List<Paragraph>) -> List<Paragraph> {
   claim is_permutation(result, old passage)
   claim result.sorted((a, b) => a.question < b.question)
   claim keeps_ties(result, old passage, (a, b) => a.question < b.question)
+  claim if (every paragraph in old passage { paragraph.question == no_question }) {
+    result == old passage
+  }
 
   passage.sort_by_int(paragraph => paragraph.question)
   passage

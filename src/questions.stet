@@ -59,6 +59,9 @@ fn headings_for(question: Question, wording: Str) -> List<Heading> {
   headings
 }
 
+// For a run without --questions. Nothing is ever found, so all words are under no question.
+pub fn Questions.empty() -> Questions { Questions { wordings: [], headings: Map() } }
+
 // Each paragraph of the text is a question.
 pub fn Questions.parse(text: Str) -> Questions {
   claim if succeeds {
@@ -205,7 +208,7 @@ spec fn is_piece_of(piece: Piece, split: SplitText, wordings: [Text]) -> Bool {
     }
 }
 
-fn Questions.cut(self, split: SplitText) -> List<Piece> {
+fn Questions.pieces_of(self, split: SplitText) -> List<Piece> {
   // Every word is in one piece, in order, and only a question or its label starts that question.
   claim result.flat_map(piece => piece.split.words) == split.words
   claim every piece in result { is_piece_of(piece, split, @wordings) }
@@ -228,61 +231,30 @@ fn Questions.cut(self, split: SplitText) -> List<Piece> {
   pieces
 }
 
-// Returns the words before the paragraph's first question or label, if it has one.
-pub fn Questions.lead_in(self, paragraph: Paragraph) -> Text? {
-  // They're just the words that `sort` leaves out if the paragraph is signed.
-  spec others = without_sign_off(@cut(SplitText.of(paragraph)), true)
-  claim (result is none) == others.is_empty()
-  claim if result is some(text) {
-    any words: List<List<u8>> {
-      text == words.join(" ")
-        and words + others.flat_map(piece => piece.split.words) == paragraph.text.word_list()
-    }
-  }
-
-  pieces = @cut(SplitText.of(paragraph))
-  first = try pieces.find_where(piece => piece.starts is not none)
-  pieces[..first].flat_map(piece => piece.split.words).join(" ")
-}
-
-// In a paragraph that holds a sign-off, the words before the first question or label are that.
-fn without_sign_off(pieces: [Piece], is_signed: Bool) -> [Piece] {
-  spec dropped = pieces.size - result.size
-  claim dropped >= 0 and result == pieces[dropped..]
-  claim every piece in pieces[..dropped] { is_signed and piece.starts is none }
-  claim if is_signed and result.first() is some(piece) { piece.starts is not none }
-
-  if not is_signed { return pieces }
-  pieces[(pieces.find_where(piece => piece.starts is not none) else pieces.size)..]
-}
-
 fn Piece.is_only_marks(self) -> Bool {
   @starts is none and @split.is_quoted and @split.words.all(word => is_only_marks(word))
 }
 
-// An ignored paragraph still starts the questions that it holds.
-fn pieces_to_keep(pieces: [Piece], is_ignored: Bool) -> List<Piece> {
+fn pieces_to_keep(pieces: [Piece]) -> List<Piece> {
   claim result == pieces.filter(
     piece => piece.starts is not none
-      or not (is_ignored
-        or (pieces.size > 1 and piece.split.is_quoted and every word in piece.split.words {
-          every byte in word.bytes { byte == '>' }
-        }))
+      or not (pieces.size > 1 and piece.split.is_quoted and every word in piece.split.words {
+        every byte in word.bytes { byte == '>' }
+      })
   )
 
-  if is_ignored { return pieces.filter(piece => piece.starts is not none) }
   pieces.filter(piece => pieces.size == 1 or not piece.is_only_marks())
 }
 
 // Whether the paragraph has just these words, but for a ">" that keeps it quoted.
-spec fn has_words(paragraph: Paragraph, split: SplitText) -> Bool {
-  spec text = split.words.join(" ")
-  paragraph.is_quoted == split.is_quoted
-    and (paragraph.text == text or (split.is_quoted and paragraph.text == "> " + text))
+spec fn has_words(paragraph: Paragraph, words: [[u8]], is_quoted: Bool) -> Bool {
+  spec text = words.join(" ")
+  paragraph.is_quoted == is_quoted
+    and (paragraph.text == text or (is_quoted and paragraph.text == "> " + text))
 }
 
 fn SplitText.under(self, question: Question) -> Paragraph {
-  claim has_words(result, self) and result.question == question
+  claim has_words(result, @words, @is_quoted) and result.question == question
 
   text = @words.join(" ")
   lacks_mark = @is_quoted and not prose.is_quoted(text)
@@ -304,7 +276,7 @@ spec fn own_pieces(pieces: [Piece]) -> List<(SplitText, Int)> {
 spec fn are_answers_in(answers: [Paragraph], pieces: [Piece]) -> Bool {
   own = own_pieces(pieces)
   answers.size == own.size and every at, answer in answers {
-    has_words(answer, own[at].0) and answer.question == own[at].1
+    has_words(answer, own[at].0.words, own[at].0.is_quoted) and answer.question == own[at].1
   }
 }
 
@@ -339,49 +311,68 @@ fn Questions.stray_labels(self, pieces: [Piece]) -> List<Question> {
   strays
 }
 
-// A second version of a text is under no question until it finds one of its own.
-fn restart() -> Piece {
-  Piece { split: SplitText { words: [], is_quoted: false }, starts: no_question }
+// A paragraph, cut at its questions and labels.
+pub data Cut {
+  whole: Paragraph,
+  opening: Paragraph?,            // the sender's words before the first of them, if there are any
+  answers: List<Paragraph> = [],  // their words after it, each under its question
+  last_question: Question? = none,
+  stray_labels: List<Question> = [],
 }
 
-pub data Answers { paragraphs: List<Paragraph>, warnings: List<Text> }
-
-// Takes the questions and labels out of one copy of a message, along with the ignored paragraphs
-// and the sign-offs, and puts what's left under its questions.
-pub fn Questions.sort(
-  self,
-  paragraphs: [Paragraph],
-  ignored: [Text],
-  restarts: [Size] = [],
-  signed: Set<Size> = Set(),
-) -> Answers {
-  claim are_answers_in(
-    result.paragraphs,
-    range_list(0, paragraphs.size).flat_map(
-      at => (if restarts.has(at) { [restart()] } else { [] }) + pieces_to_keep(
-        without_sign_off(@cut(SplitText.of(paragraphs[at])), signed.has(at)),
-        ignored.has(paragraphs[at].text),
+// Whether the cut has each of the sender's pieces once, in order, and nothing else.
+spec fn is_made_of(cut: Cut, pieces: [Piece]) -> Bool {
+  first = pieces.find_where(piece => piece.starts is not none) else pieces.size
+  (match cut.opening {
+    some(opening) => first > 0
+      and opening.question == no_question
+      and has_words(
+        opening,
+        pieces[..first].flat_map(piece => piece.split.words),
+        cut.whole.is_quoted,
       )
-    ),
-  )
+    none => first == 0
+  })
+    and are_answers_in(cut.answers, pieces[first..])
+    and cut.last_question == pieces.last_where(piece => piece.starts is not none)?.starts
+}
 
-  var kept = List<Piece>(), strays = Set<Question>()
-  for at, paragraph in paragraphs {
-    invariant kept == range_list(0, at).flat_map(
-      done => (if restarts.has(done) { [restart()] } else { [] }) + pieces_to_keep(
-        without_sign_off(@cut(SplitText.of(paragraphs[done])), signed.has(done)),
-        ignored.has(paragraphs[done].text),
-      )
-    )
+fn Cut.of(take whole: Paragraph, pieces: [Piece]) -> Cut {
+  claim result.whole == old whole and is_made_of(result, pieces)
 
-    if restarts.has(at) { kept.push(restart()) }
-    pieces = @cut(SplitText.of(paragraph))
-    kept += pieces_to_keep(without_sign_off(pieces, signed.has(at)), ignored.has(paragraph.text))
-    strays.extend(@stray_labels(pieces))
+  first = pieces.find_where(piece => piece.starts is not none) else pieces.size
+  opening = SplitText {
+    words: pieces[..first].flat_map(piece => piece.split.words),
+    is_quoted: whole.is_quoted,
   }
 
-  Answers {
-    paragraphs: answers_in(kept),
-    warnings: strays.map(question => "Question {question} may start inside a paragraph"),
+  Cut {
+    opening: if first == 0 { none } else { opening.under(no_question) },
+    answers: answers_in(pieces[first..]),
+    last_question: pieces.last_where(piece => piece.starts is not none)?.starts,
+    whole,
   }
+}
+
+pub fn Questions.cut(self, whole: Paragraph) -> Cut {
+  claim result.whole == whole
+  claim if @wordings.is_empty() {
+    result == Cut { whole, opening: whole }
+  } else {
+    is_made_of(result, pieces_to_keep(@pieces_of(SplitText.of(whole))))
+  }
+
+  // There's nothing to find, so this saves splitting it into words.
+  if @wordings.is_empty() { return Cut { whole, opening: whole } }
+
+  pieces = @pieces_of(SplitText.of(whole))
+  Cut { ..Cut.of(whole, pieces_to_keep(pieces)), stray_labels: @stray_labels(pieces) }
+}
+
+pub fn Questions.cut_each(self, paragraphs: [Paragraph]) -> List<Cut> {
+  claim result.size == paragraphs.size and every at, paragraph in paragraphs {
+    result[at] == @cut(paragraph) and result[at].whole == paragraph
+  }
+
+  paragraphs.map(paragraph => @cut(paragraph))
 }

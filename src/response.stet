@@ -3,7 +3,7 @@ import extra/mime
 import ./body { Body }
 import ./byline { Byline, ListAddress, Sender }
 import ./header
-import ./prose { Paragraph }
+import ./prose { Paragraph, no_question }
 
 // A message as the table shows it. Two other jobs can't go by its `paragraphs`:
 // - Grouping and counting go by `writing()`, so that the order of the mailboxes can't affect them.
@@ -72,6 +72,9 @@ pub fn Response.fingerprint(self) -> Fingerprint {
 
 // Reads as much as it can of any message, and gives a warning for what it can't.
 pub fn Response.decode(bytes: [u8], source: Str, lists: [ListAddress] = []) -> Response {
+  claim result.original is none
+  claim every paragraph in result.paragraphs { paragraph.question == no_question }
+
   (message, problems) = mime.parse(bytes, mime.Limits {})
   body = Body.of(message)
   Byline { sender, name, author } = Byline.of(message.headers, lists)

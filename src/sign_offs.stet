@@ -1,8 +1,7 @@
 // Finds sign-offs. Each is a closing, such as "Kind regards", with the name and any address after
 // it. Those come in every form, so a sign-off only ends where prose or something else begins.
 import ./prose { Paragraph }
-import ./questions { Questions }
-import ./response { Response }
+import ./questions { Cut }
 
 const closings: List<Text> = [
   "Yours sincerely", "Yours faithfully", "Yours truly", "Kind regards", "Best regards",
@@ -54,117 +53,72 @@ fn is_prose(text: [u8]) -> Bool {
   lower_case >= if is_sentence { min_sentence_words } else { min_prose_words }
 }
 
-fn lead_in(paragraph: Paragraph, asked: Questions?) -> Text? { (try asked).lead_in(paragraph) }
-
-// Returns the words that a sign-off may have, which are those before any question or label.
-fn opening(paragraph: Paragraph, asked: Questions?) -> Text {
-  lead_in(paragraph, asked) else paragraph.text
+// Only the words before any question or label are judged, since a sign-off can't have the rest.
+fn opens_with_prose(paragraph: Cut) -> Bool {
+  paragraph.opening is some(words) and is_prose(words.text)
 }
 
 // Whether there's a paragraph here that a sign-off may run on into, from the one before.
-fn runs_on(sent: Response, at: Size, asked: Questions?) -> Bool {
-  claim if 0 < at < sent.paragraphs.size {
-    spec has_question = asked is some(known) and known.lead_in(sent.paragraphs[at - 1]) is not none
-    result == not (has_question or sent.paragraphs[at].is_quoted or sent.restarts.has(at))
+fn runs_on(paragraphs: [Cut], restarts: [Size], at: Size) -> Bool {
+  claim if 0 < at < paragraphs.size {
+    spec has_question = paragraphs[at - 1].last_question is not none
+    result == not (has_question or paragraphs[at].whole.is_quoted or restarts.has(at))
   }
 
-  sent.paragraphs.get(at) is some(paragraph)
-    and not paragraph.is_quoted
-    and not sent.restarts.has(at)
-    and sent.paragraphs.get(at - 1) is some(before)
-    and lead_in(before, asked) is none
+  paragraphs.get(at) is some(paragraph)
+    and not paragraph.whole.is_quoted
+    and not restarts.has(at)
+    and paragraphs.get(at - 1) is some(before)
+    and before.last_question is none
 }
 
 // A postscript can only be taken for the name below a closing that stands alone.
-spec fn may_follow(sent: Response, at: Size, asked: Questions?) -> Bool {
-  runs_on(sent, at, asked)
-    and (not is_postscript(sent.paragraphs[at])
-      or after_closing(sent.paragraphs[at - 1].text) is some([]))
+spec fn may_follow(paragraphs: [Cut], restarts: [Size], at: Size) -> Bool {
+  runs_on(paragraphs, restarts, at)
+    and (not is_postscript(paragraphs[at].whole)
+      or after_closing(paragraphs[at - 1].whole.text) is some([]))
 }
 
-// Returns the positions of the paragraphs that hold a copy's sign-offs. If one has a question or a
-// label, only the words before that are signed. Takes the copy as it was decoded.
-pub fn find(sent: Response, asked: Questions? = none) -> Set<Size> {
+// Returns the positions of the paragraphs whose openings are a copy's sign-offs. Takes all of its
+// paragraphs, even the ignored ones, and those at which it starts over in HTML.
+pub fn find(paragraphs: [Cut], restarts: [Size]) -> Set<Size> {
   // Nobody's prose is taken for a sign-off.
-  claim every at, paragraph in sent.paragraphs {
-    if result.has(at) { not is_prose(opening(paragraph, asked)) }
+  claim every at, paragraph in paragraphs {
+    if result.has(at) { not opens_with_prose(paragraph) }
   }
 
   // Every other closing starts a sign-off, which takes in any name and address that follow.
-  claim every at, paragraph in sent.paragraphs {
-    if has_closing(paragraph) or (at > 0 and result.has(at - 1) and may_follow(sent, at, asked)) {
-      result.has(at) or is_prose(opening(paragraph, asked))
+  claim every at, paragraph in paragraphs {
+    if has_closing(paragraph.whole)
+        or (at > 0 and result.has(at - 1) and may_follow(paragraphs, restarts, at)) {
+      result.has(at) or opens_with_prose(paragraph)
     }
   }
 
   // Nothing else is signed.
   claim every at in result {
-    sent.paragraphs.get(at) is some(paragraph)
-      and not paragraph.is_quoted
-      and (has_closing(paragraph)
-        or (at > 0 and result.has(at - 1) and may_follow(sent, at, asked)))
+    paragraphs.get(at) is some(paragraph)
+      and not paragraph.whole.is_quoted
+      and (has_closing(paragraph.whole)
+        or (at > 0 and result.has(at - 1) and may_follow(paragraphs, restarts, at)))
   }
 
   claim every at in result {
-    any start, paragraph in sent.paragraphs { start <= at and has_closing(paragraph) }
+    any start, paragraph in paragraphs { start <= at and has_closing(paragraph.whole) }
   }
 
   var signed = Set<Size>()
-  for at, paragraph in sent.paragraphs {
-    if not has_closing(paragraph) {
-      if at == 0 or not signed.has(at - 1) or not runs_on(sent, at, asked) { continue }
+  for at, paragraph in paragraphs {
+    if not has_closing(paragraph.whole) {
+      if at == 0 or not signed.has(at - 1) or not runs_on(paragraphs, restarts, at) { continue }
 
       // The name is below a closing that stands alone, even if it's "P.S. Jones".
-      is_name = after_closing(sent.paragraphs[at - 1].text) is some([])
-      if is_postscript(paragraph) and not is_name { continue }
+      is_name = after_closing(paragraphs[at - 1].whole.text) is some([])
+      if is_postscript(paragraph.whole) and not is_name { continue }
     }
 
-    if not is_prose(opening(paragraph, asked)) { signed.add(at) }
+    if not opens_with_prose(paragraph) { signed.add(at) }
   }
 
   signed
-}
-
-// Returns the words of each signed paragraph that isn't ignored.
-pub fn texts(
-  paragraphs: [Paragraph],
-  signed: Set<Size>,
-  ignored: [Text],
-  asked: Questions?,
-) -> List<Text> {
-  claim every at, paragraph in paragraphs {
-    if signed.has(at) and not ignored.has(paragraph.text) {
-      spec words = opening(paragraph, asked)
-      words.is_empty() or result.has(words)
-    }
-  }
-
-  claim every text in result {
-    any at, paragraph in paragraphs { signed.has(at) and text == opening(paragraph, asked) }
-  }
-
-  var found = List<Text>()
-  for at, paragraph in paragraphs {
-    if not signed.has(at) or ignored.has(paragraph.text) { continue }
-    text = opening(paragraph, asked)
-    if not text.is_empty() { found.push(text) }
-  }
-
-  found
-}
-
-// Returns the paragraphs that are neither signed nor ignored. With questions, `Questions.sort`
-// does.
-pub fn rest(paragraphs: [Paragraph], signed: Set<Size>, ignored: [Text]) -> List<Paragraph> {
-  claim result
-    == range_list(0, paragraphs.size)
-      .filter(at => not signed.has(at) and not ignored.has(paragraphs[at].text))
-      .map(at => paragraphs[at])
-
-  var found = List<Paragraph>()
-  for at, paragraph in paragraphs {
-    if not signed.has(at) and not ignored.has(paragraph.text) { found.push(paragraph) }
-  }
-
-  found
 }

@@ -1,6 +1,17 @@
+import ./questions { Questions }
 import ./samples { filler, marsh, sent_by }
 
-fn found_in(texts: [Text]) -> List<Size> { find(sent_by("ann", texts.join("\n\n"))).keys() }
+fn signed_in(
+  paragraphs: [Paragraph],
+  restarts: [Size] = [],
+  asked: Questions = Questions.empty(),
+) -> List<Size> {
+  find(asked.cut_each(paragraphs), restarts).keys()
+}
+
+fn found_in(texts: [Text]) -> List<Size> {
+  signed_in(sent_by("ann", texts.join("\n\n")).paragraphs)
+}
 
 test "each closing starts a sign-off, in any case, with or without a comma" {
   closing = each(
@@ -36,12 +47,8 @@ test "text that only resembles a closing starts no sign-off" {
 test "a name and an address may have any form but that of prose" (name: Text, address: List<Text>) {
   sent = sent_by("ann", "{marsh}\n\nRegards, {name.replace(">", "").upper_ascii()}")
   lines = address.map(line => Paragraph { text: "1 {line.upper_ascii()}" })
-  whole = Response {
-    ..sent,
-    paragraphs: sent.paragraphs[..2] + lines + [Paragraph { text: marsh }],
-  }
-
-  expect find(whole).keys() == List.filled_by(address.size + 1, at => at + 1)
+  whole = sent.paragraphs[..2] + lines + [Paragraph { text: marsh }]
+  expect signed_in(whole) == List.filled_by(address.size + 1, at => at + 1)
 }
 
 test "a sign-off ends at a quoted paragraph" {
@@ -51,7 +58,7 @@ test "a sign-off ends at a quoted paragraph" {
 
 test "a sign-off ends where the text starts over in HTML" {
   sent = sent_by("ann", "Regards,\n\nThe web team\n\n{marsh}")
-  expect find(Response { ..sent, restarts: [2] }).keys() == [0, 1]
+  expect signed_in(sent.paragraphs, restarts: [2]) == [0, 1]
 }
 
 test "a sign-off ends at a postscript" {
@@ -112,5 +119,6 @@ test "only the words before a question or a label are judged" {
   line = each(Line.all)
   rest = each("Q1. Do you agree?", "Do you agree? No, I do not agree at all.")
   sent = sent_by("ann", "Regards, Ann\n\n{line.text} {rest}")
-  expect find(sent, Questions.parse("Do you agree?")).has(1) == (line.role != :prose)
+  expect signed_in(sent.paragraphs, asked: Questions.parse("Do you agree?")).has(1)
+    == (line.role != :prose)
 }
