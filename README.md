@@ -1,21 +1,96 @@
 # mailsort
 
-Splits a public consultation's mbox files into responses, discovers the form letters among them, and
-prints a table with each campaign's text once, its count of senders and every personal addition.
+A public consultation draws thousands of emails, and many of them are copies of the same few texts.
+mailsort reads that mail from mbox files, and prints a table for the analysts. The table gives each
+shared text once, with how many people sent it and everything that each of them added or changed.
+
+It uses these words:
+- A *response* is one email to the consultation. If it's found more than once, as in two mailboxes, its
+  *copies* are merged, and it counts once.
+- A *sender* is the person who sent a response. One sender may send several.
+- A *letter* is a text that several senders copied, perhaps with changes of their own. mailsort
+  discovers the letters, so you don't have to supply them.
+- A *campaign* is a letter together with the responses that were copied from it. By default, it takes
+  three senders to make one. A response that's in no campaign is an *individual response*.
+
+## Running it
+
+Build the program, and give it your mailboxes. These commands use the two in examples/:
 
     stet build -o tmp/mailsort
-    tmp/mailsort examples/*.mbox
+    tmp/mailsort examples/consultation.mbox examples/minister.mbox
+
+It prints this table:
+
+```text
+Campaign    Senders  Responses  Letter
+1                 3          3  Dear Minister, I oppose the new road because it…
+individual        1          1
+
+=== Campaign 1: 3 senders ===
+  1.         Dear Minister,
+  2.         I oppose the new road because it would drain the last salt marsh on
+             our coast.
+  3.         Please spend the money on trains and buses that everyone can
+             afford.
+
+Ann Lee <ann@example.org> | 2027-01-04T10:00:00Z | Save the marsh | examples/consultation.mbox:1, examples/minister.mbox:1
+  unchanged
+
+Renée Roy <renee@example.org> | 2027-01-05T08:30:00Z | Save the marsh | examples/consultation.mbox:14
+  added      From 9:00 on 4 January 2027 the survey works have cut off my café.
+
+Bob Tan <bob@example.org> | 2027-01-07T12:00:00Z | Save the marsh | examples/minister.mbox:15
+  edited     Please spend the money on [-trains-] {+ferries+} and buses that
+             everyone …
+
+=== Individual responses: 1 sender ===
+
+Dee Cole <dee@example.org> | 2027-01-06T17:45:00Z | Lorries | examples/consultation.mbox:34
+  added      From dawn to dusk the lorries shake my house. Build the road.
+```
+
+Three people sent the letter. Ann left it as it was, and she counts once though her response is in both
+mailboxes. Renée added a paragraph, and Bob changed "trains" to "ferries". Dee wrote her own response.
+
+A summary goes to standard error. Here it's `mailsort: 5 read, 1 merged as duplicates, 0 with warnings`.
+To open the table in a spreadsheet, save it as CSV:
+
     tmp/mailsort --format csv examples/*.mbox > tmp/table.csv
+
+## How far you can rely on it
+
+These things are proved, one stage of the program at a time:
+- Splitting a mailbox keeps every line that it doesn't take for the start of a message. A sentence that
+  begins with "From" is never taken for one if any word after its second begins with a lower-case a to z.
+- Copies with the same sender and Message-ID count once, and merging them loses no paragraph.
+- Each response is in the table exactly once, and each sender counts once in a campaign.
+- A letter has no word that only one sender wrote.
+- Every paragraph is reported, unless it's word for word the letter's, or an option of yours leaves it out.
+  Someone who only moves the letter's paragraph breaks is shown as having changed nothing.
+- The order of the mailboxes never changes a campaign's or a question's count of senders or responses.
+
+These things are only tested:
+- Decoding each message, and reading its names and addresses. The proofs don't cover words that this misses.
+- Discovering the letters, and choosing which campaign each response is in.
+- Recognizing your questions and people's sign-offs, with the options below.
+- Passing each stage's result on to the next.
+
+Some mail is known to be misread. Before you publish a count, read the [limits](#limits), which begin with
+those that can hide someone's words or change a count. [What's proved](#whats-proved) and
+[what's only tested](#whats-only-tested) are given in full after them.
+
+## Options
 
 | Argument | Meaning |
 |-|-|
-| `MBOX...` | The mailboxes, or `-` for standard input. |
-| `--format text\|csv` | Text to read, which is the default, or CSV for a spreadsheet. |
-| `--min-senders N` | How many different people make a campaign. The default is 3. |
-| `--ignore FILE` | Paragraphs to leave out everywhere, with blank lines between them. Use it if your mail server adds a banner or a footer, which could pass for part of a form letter. |
-| `--list-address ADDRESS` | One of your own distribution lists, in any case. Give it once for each list, so that people who come through them aren't counted twice. |
-| `--questions FILE` | Your own questions, with blank lines between them, to sort the answers by. They're numbered from 1. |
-| `--sign-offs` | Show each closing, with its name and address, in a row of its own, and not as an addition or an answer. |
+| `MBOX...` | These are the mailboxes. Use `-` for standard input. |
+| `--format text\|csv` | The table is text by default, and `csv` is for a spreadsheet. |
+| `--min-senders N` | This is how many senders it takes to make a campaign. The default is 3. |
+| `--ignore FILE` | The file has paragraphs to leave out everywhere, with blank lines between them. Use it if your mail server adds a banner or a footer, which could pass for part of a letter. |
+| `--list-address ADDRESS` | This names one of your own distribution lists, in any case. Give it once for each list, so that people who come through them aren't counted twice. |
+| `--questions FILE` | The file has your own questions, with blank lines between them, to sort the answers by. They're numbered from 1. |
+| `--sign-offs` | This shows each closing, such as "Kind regards", with its name and address, in a row of its own, and not as an addition or an answer. |
 
 It exits with 2 for a wrong argument, a file that can't be read as a mailbox, or a file of questions
 that's unreadable, has none or repeats one. It exits with 3 if the table couldn't be written, or
@@ -37,7 +112,7 @@ response has its sender, date and subject, the file and line of each copy, and o
 | `signed` | With `--sign-offs`, their sign-off, with its paragraphs joined by spaces. |
 | `warning` | A reason to open the original, such as an attachment, a damaged encoding, struck-out words, a copy under another name, a line that may start another message or a label inside a paragraph. |
 
-In the CSV, a campaign's text and counts are in its `letter` row. `___` in a letter marks a place
+In the CSV, a campaign's text and counts are in its `letter` row. `___` in a letter is a *blank*,
 where senders wrote different things, such as their names. NOTES.md has the rules for grouping.
 
 Moving the letter's paragraph breaks, or leaving a blank empty, isn't a change. A response with just the
@@ -105,10 +180,10 @@ and before its warnings. Senders and duplicates are as without the option.
 
 ## Who counts as a sender
 
-The lists that `--list-address` names are dealt with first. A Reply-To that's a named list counts as
-none. A message from a named list, with a Reply-To that counts, is read as if it came from that
-address with no Reply-To, and its name loses its last " via " or " (via ", and what follows. So `Ann Lee
-via Consult <list@ministry.example>` is shown as `Ann Lee <ann@example.org>`.
+A *named list* is one that you give with `--list-address`. Those are dealt with first. A Reply-To that's a
+named list counts as none. A message from a named list, with a Reply-To that counts, is read as if it came
+from that address with no Reply-To, and its name loses its last " via " or " (via ", and what follows. So
+`Ann Lee via Consult <list@ministry.example>` is shown as `Ann Lee <ann@example.org>`.
 
 A list may have replaced the sender's own Reply-To. So a copy that came through a named list, by From or
 Reply-To, and is left with no Reply-To, takes that of the message's direct copies, if they all have the
@@ -133,15 +208,42 @@ site may use one ID for everyone.
 
 ## Limits
 
+### Words that can be lost or hidden
+
+**Splitting a mailbox**
 - An unescaped line that has a separator's form still splits a message, and is lost. "From noon Mon
   Jan 4 12:00 2027" does if it's right above something like a header field, with "From:", "Date:",
   "Subject:" or "Message-ID:" starting a line before the next blank one. With an address or a dash for
   "noon", a URL below it is enough. "From ann@example.org AND FAMILY" above "From: Ann" splits too.
+
+**HTML and MIME**
+- If half or more of the words of a section's HTML are also in its plain version, just the plain
+  version is read. Anything that's only in the HTML is then missed, with no warning. Where both are
+  read, what they share is shown twice, even in a letter. "Please view this as HTML." is shown as the
+  sender's words, or may become part of a letter, unless `--ignore` takes it out.
+- In HTML, a link's address and an image's `alt` text are dropped. `10<sup>6</sup>` reads "106", and a
+  ticked "Yes" box beside "No" reads "Yes No".
+- Of two plain parts in one `multipart/alternative`, such as English and Welsh, only the last is read.
+  Text below the last MIME boundary isn't read either.
+
+**Sign-offs**
+- Below a closing, whatever isn't prose is taken for a name or an address, and only shown in the
+  `signed` row. That includes a short view such as "No." or "I support it.", one in capitals or in
+  another alphabet, and one of under ten lower-case words that ends in a quotation mark or in nothing.
+  A letter below a cover note loses any such heading or greeting, as in "To the Minister".
+- A postscript that isn't prose is only shown in the `signed` row too, if it's in the same paragraph as
+  the name, is right below a closing with no name, or begins like "P.S.—I" or "PS:I".
+
+### Counts that can be wrong
+
+**Splitting a mailbox**
 - "From bob at example.org Mon Jan 4 10:00:00 2027", as in a list's archive, only gives a warning, so
   Bob isn't counted.
-- A real message whose separator has no address or dash, and whose header has none of those four
-  fields, is read as more of the message above, with no warning. At the top of a file, it makes the
-  file be refused.
+- A real message whose separator has no address or dash, and whose header has no From, Date, Subject or
+  Message-ID field, is read as more of the message above, with no warning. At the top of a file, it makes
+  the file be refused.
+
+**Senders**
 - Namesakes at a shared address count as one, and one person who uses three names counts as three.
 - A couple at one address count as one sender, which can hide a campaign of three. So do all who write
   through a site with one address and one name, and their letter may then be printed in full each time.
@@ -151,6 +253,8 @@ site may use one ID for everyone.
   `Lee; Ann <ann@a.example>` and `Lee; Bob <bob@b.example>`.
 - If just two people use a site with one address and one Message-ID, their messages are merged under
   the first one's name, and a warning gives the other's.
+
+**Distribution lists**
 - A list that isn't named can change the counts. If it rewrites From, a message that also came
   directly counts twice. If it adds a Reply-To to just one of someone's messages, they're two senders.
   If three people at one address come through it, and two also come directly, those two count as one.
@@ -161,20 +265,9 @@ site may use one ID for everyone.
   writer is then two senders if another of their messages has the Reply-To. The same goes if the list
   changed the name in any other way than by a "via". Three people who share an address and a Reply-To
   may count as two if one came only that way, and another only directly.
-- The summary's number of responses with warnings can depend on the order of the mailboxes. If one
-  copy has a name and another has none, that name is the author if it's read first, or else a warning.
+
+**Campaigns**
 - Someone who reverses a letter's meaning stays in its campaign, with the change shown.
-- A letter is read from its most typical response. If five people each drop a different paragraph, one
-  of those is shown as an addition by the other four.
-- If someone both moves a break and changes the words right beside it, or in a paragraph of a few words
-  that they joined to another, some of the letter's words there may be shown as theirs.
-- If most of a letter's senders change it, and they don't agree on its breaks, it may lack a paragraph of
-  one word or a refrain. With `--questions`, so may a short answer that they break differently. Those
-  words are then shown as each sender's own.
-- If two copies of a message break its paragraphs differently, both versions are kept, so the second is
-  shown as the sender's own, with the warning that the copies differ.
-- Some of those whose wording made a letter may join another that they match better. So it can have a
-  paragraph that only one of its remaining senders wrote.
 - A shared footer or questionnaire may pass for a letter, and a long footer can join short letters
   into one campaign. `--ignore` takes out a footer, and `--questions` your own questionnaire.
 - A footer can also hide a small campaign, if one of its senders has the same footer as two strangers.
@@ -182,12 +275,11 @@ site may use one ID for everyone.
   opening than send either letter.
 - A letter of one paragraph is missed if nearly everyone adds a longer story. So is one whose blanks
   leave no ten words in a row. Their senders are listed as individual responses.
-- An invisible character changes a word. A zero-width space gives an `edited` or `added` row with nothing
-  to see, and U+FEFF before a quoted question hides it, so the answer below isn't counted for it.
 - With `--questions`, a campaign whose answers are all short is listed as individual responses.
-- A "Yes." or "No." inside a letter's long answer doesn't need a majority. So if senders pick one
-  above each of a campaign's long texts, the letter may have the minority's word, both or neither. Each
-  sender's rows are still right.
+- Letters in languages without spaces, such as Chinese, may not be discovered. They're then listed
+  as individual responses.
+
+**Questions**
 - A reworded question isn't found, even if only its case or punctuation differs. It and its answer
   stay under the question before, with no warning.
 - A label inside a paragraph only warns, even at the start of a line. It and the words after it stay
@@ -195,34 +287,48 @@ site may use one ID for everyone.
 - A question's number still counts as an answer to the question before, with no warning, if it's in a
   paragraph of its own, is inside a paragraph, even at the start of a line, or is written "2", "2:" or
   "(2)". A number that's given without its question, as in "2. Trains.", starts no question.
+- Someone who repeats a question word for word in passing starts that question too.
+- An invisible character changes a word. A zero-width space gives an `edited` or `added` row with nothing
+  to see, and U+FEFF before a quoted question hides it, so the answer below isn't counted for it.
+
+**Sign-offs**
 - Without `--sign-offs`, a sign-off falls under the last question, and counts as an answer to it.
-- Other closings, such as "Cheers" or "Kind regards." with a period, and those inside a paragraph, even
-  at the start of a line, are read as they are without `--sign-offs`.
-- Below a closing, whatever isn't prose is taken for a name or an address, and only shown in the
-  `signed` row. That includes a short view such as "No." or "I support it.", one in capitals or in
-  another alphabet, and one of under ten lower-case words that ends in a quotation mark or in nothing.
-  A letter below a cover note loses any such heading or greeting, as in "To the Minister".
-- So is a postscript that isn't prose, if it's in the same paragraph as the name, is right below a
-  closing with no name, or begins like "P.S.—I" or "PS:I".
+- Closings that aren't listed above, such as "Cheers" or "Kind regards." with a period, and those inside
+  a paragraph, even at the start of a line, are read as they are without `--sign-offs`.
 - A name or an address that reads as prose is the sender's own words, as is all that follows it, and
   can count as an answer or toward a campaign. "Chair of the friends of Eastwick." does. So does a
   closing with prose in its own paragraph, such as a postscript or a disclaimer, and a later line of a
   sign-off that begins like a postscript, as in "PS Marsh Ltd".
-- Someone who repeats a question word for word in passing starts that question too.
-- If half or more of the words of a section's HTML are also in its plain version, just the plain
-  version is read. Anything that's only in the HTML is then missed, with no warning. Where both are
-  read, what they share is shown twice, even in a letter. "Please view this as HTML." is shown as the
-  sender's words, or may become part of a letter, unless `--ignore` takes it out.
-- Words that are struck out in HTML only get a warning. An HTML blockquote isn't taken as a quotation,
-  so three replies that quote the invitation that way make a campaign.
+
+**HTML**
+- Words that are struck out in HTML are read like the rest, with a warning. An HTML blockquote isn't
+  taken as a quotation, so three replies that quote the invitation that way make a campaign.
 - All of an HTML `<pre>` is one paragraph. So a sign-off in it may count as an answer, and a label that
   begins one of its later paragraphs only warns.
-- In HTML, a link's address and an image's `alt` text are dropped. `10<sup>6</sup>` reads "106", and a
-  ticked "Yes" box beside "No" reads "Yes No".
-- Of two plain parts in one `multipart/alternative`, such as English and Welsh, only the last is read.
-  Text below the last MIME boundary isn't read either.
-- Letters in languages without spaces, such as Chinese, may not be discovered. They're then listed
-  as individual responses.
+
+**The summary**
+- The summary's number of responses with warnings can depend on the order of the mailboxes. If one
+  copy has a name and another has none, that name is the author if it's read first, or else a warning.
+
+### Other limits
+
+**What's shown as the letter's, and what as the sender's**
+- A letter is read from its most typical response. If five people each drop a different paragraph, one
+  of those is shown as an addition by the other four.
+- If most of a letter's senders change it, and they don't agree on its breaks, it may lack a paragraph of
+  one word or a refrain. With `--questions`, so may a short answer that they break differently. Those
+  words are then shown as each sender's own.
+- Some of those whose wording made a letter may join another that they match better. So it can have a
+  paragraph that only one of its remaining senders wrote.
+- A "Yes." or "No." inside a letter's long answer doesn't need a majority. So if senders pick one
+  above each of a campaign's long texts, the letter may have the minority's word, both or neither. Each
+  sender's rows are still right.
+- If someone both moves a break and changes the words right beside it, or in a paragraph of a few words
+  that they joined to another, some of the letter's words there may be shown as theirs.
+- If two copies of a message break its paragraphs differently, both versions are kept, so the second is
+  shown as the sender's own, with the warning that the copies differ.
+
+**Speed**
 - Three odd kinds of mail take time that grows with the square of their number. 8,000 different
   messages with one sender and Message-ID took 6 seconds, and 20,000 that were each a different mix
   of 300 stock phrases took 15. 20,000 letters from one sender took one to two minutes, once a few
@@ -355,3 +461,15 @@ test/large_questions.py does the same with 30 questions. With 100,000 senders an
 had no Message-IDs, a run took 12 seconds and 2.2 GB.
 test/large_sign_offs.py compares the table with that of the same mail unsigned. With 100,000 senders
 and 125 MB of mail, a run took 4 seconds and 1.2 GB, with or without questions.
+
+## Finding your way in the code
+
+src/main.stet runs these stages in order. Each is named with its main modules in src/.
+1. It splits the files into messages (mailbox), and reads each copy (reading, response, byline,
+   questions, sign_offs).
+2. It settles who sent each copy (attribution), and merges the duplicates (inbox).
+3. It finds the letters and their campaigns (grouping, planning, letter, answers).
+4. It compares each response with its letter (alignment, wording), and prints the table (report, sheet).
+
+A module's tests are beside it. Those of the whole program are in src/main.tests and, by topic, in
+src/end_to_end/. Run `stet test --scripts` for the tests, and `stet prove` for the proofs.

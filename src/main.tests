@@ -4,6 +4,7 @@ import csv
 import server/scenarios { CommandResult, run_command }
 import ./end_to_end/mailboxes { mail, on_lorries, on_route, our_questions, replies }
 
+const readme: [u8] = embed "../README.md"
 const consultation: [u8] = embed "../examples/consultation.mbox"
 const minister: [u8] = embed "../examples/minister.mbox"
 
@@ -101,6 +102,15 @@ test "the example mailboxes have one campaign and one individual response" with 
       == rows.map(row => row.without_source())
     expect sheet_of("--min-senders 4 consultation.mbox minister.mbox")
       .all(row => row.campaign == "individual")
+  })
+}
+
+test "the example in README.md prints what's shown there" with scenarios {
+  with_tool(() => {
+    scenarios.write_file("examples/consultation.mbox", consultation)
+    scenarios.write_file("examples/minister.mbox", minister)
+    run = run_command("examples/consultation.mbox examples/minister.mbox")
+    expect readme.contains("```text\n{run.stdout}```") and readme.contains("`{run.stderr.trim()}`")
   })
 }
 
