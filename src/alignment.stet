@@ -80,7 +80,9 @@ pub spec fn is_alignment_of(found: Alignment, paragraphs: [Text], letter: [Text]
         and every text in passage.written { not letter.has(text) }
     })
     and (every source in found.omitted { letter.has(source) })
-    and if found == Alignment {} { has_same_words(paragraphs, letter) }
+    and if found.changed.is_empty() and found.omitted.is_empty() and not found.is_rearranged {
+      has_same_words(paragraphs, letter)
+    }
 }
 
 // Whether the sender did more than move paragraph breaks, or leave blanks empty.
@@ -104,6 +106,7 @@ fn additions(paragraphs: [Text], letter: [Text]) -> List<Text>? {
   }
 
   if not Passage { written: paragraphs, original: letter }.is_change() { return [] }
+  if letter.is_empty() { return paragraphs }
 
   // A template's own "___" may have been left as it was.
   places = try (breaks.places_of_copy(words_without_blanks(letter), paragraphs, letter)
@@ -271,5 +274,7 @@ pub fn Alignment.of(paragraphs: [Text], letter: [Text]) -> Alignment {
   claim if is_copy(paragraphs, letter) { result == Alignment {} }
 
   own = additions(paragraphs, letter) else return Alignment.by_likeness(paragraphs, letter)
-  Alignment { changed: own.map(text => Passage { written: [text] }) }
+  var changed = List<Passage>()
+  for text in take own { changed.push(Passage { written: [text] }) }
+  Alignment { changed }
 }

@@ -136,6 +136,7 @@ fn Repair.apply(self, edit copies: [Response]) {
 
   if not copies.any(sent => @is_for(sent)) { return }
   bylines = @bylines(copies)
+  if bylines.is_empty() { return }
   disputed = @disputes(copies)
   for edit sent in copies {
     if not @is_for(sent) { continue }

@@ -354,25 +354,29 @@ fn Cut.of(take whole: Paragraph, pieces: [Piece]) -> Cut {
   }
 }
 
-pub fn Questions.cut(self, whole: Paragraph) -> Cut {
-  claim result.whole == whole
+fn Questions.cut(self, take whole: Paragraph) -> Cut {
+  spec given = old whole
+  claim result.whole == given
   claim if @wordings.is_empty() {
-    result == Cut { whole, opening: whole }
+    result == Cut { whole: given, opening: given }
   } else {
-    is_made_of(result, pieces_to_keep(@pieces_of(SplitText.of(whole))))
+    is_made_of(result, pieces_to_keep(@pieces_of(SplitText.of(given))))
   }
 
   // There's nothing to find, so this saves splitting it into words.
-  if @wordings.is_empty() { return Cut { whole, opening: whole } }
+  if @wordings.is_empty() { return Cut { opening: whole, whole } }
 
   pieces = @pieces_of(SplitText.of(whole))
   Cut { ..Cut.of(whole, pieces_to_keep(pieces)), stray_labels: @stray_labels(pieces) }
 }
 
-pub fn Questions.cut_each(self, paragraphs: [Paragraph]) -> List<Cut> {
-  claim result.size == paragraphs.size and every at, paragraph in paragraphs {
+pub fn Questions.cut_each(self, take paragraphs: List<Paragraph>) -> List<Cut> {
+  claim result.size == (old paragraphs).size and every at, paragraph in old paragraphs {
     result[at] == @cut(paragraph) and result[at].whole == paragraph
   }
 
-  paragraphs.map(paragraph => @cut(paragraph))
+  var cuts = List<Cut>()
+  cuts.reserve_exact(paragraphs.size)
+  for paragraph in take paragraphs { cuts.push(@cut(paragraph)) }
+  cuts
 }

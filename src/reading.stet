@@ -44,6 +44,8 @@ fn Contents.of(
     == (old cuts).map(cut => cut.whole).filter(whole => not ignored.has(whole.text))
 
   var contents = Contents {}, next_question: Question = no_question
+  contents.as_sent.reserve_exact(cuts.size)
+  contents.own.reserve_exact(cuts.size)
   for at, cut in take cuts {
     invariant are_contents_of(contents, old cuts, at, restarts, signed, ignored)
     invariant restarts.has(at) or next_question == question_above(old cuts, restarts, at)
@@ -104,7 +106,7 @@ pub fn copy_of(message: mailbox.Message, file_name: Str, settings: Settings) -> 
   }
 
   var response = Response.decode(message.bytes, "{file_name}:{message.line_number}", settings.lists)
-  cuts = settings.questions.cut_each(response.paragraphs)
+  cuts = settings.questions.cut_each(replace(edit response.paragraphs, []))
   signed = settings.signed_among(cuts, response.restarts)
   response.warnings += splitting_warnings(message, file_name) + label_warnings(cuts)
   Contents { as_sent, own, sign_off } =

@@ -31,6 +31,7 @@ fn counted(wordings: [Text], writings: [Writing]) -> List<Turnout> {
 
 // Returns the counts for question 1, question 2 and so on.
 pub fn count(wordings: [Text], responses: [Response]) -> List<Turnout> {
+  if wordings.is_empty() { return [] }
   counted(wordings, responses.map(response => response.writing()))
 }
 

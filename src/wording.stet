@@ -32,21 +32,18 @@ fn changes_between(original: [Text], written: [Text]) -> Text {
   changes.describe(words_without_blanks(original), words(written))
 }
 
-fn finding_for(passage: Passage, question: Question) -> Finding {
-  claim result.paragraphs == passage.written and result.question == question
-  claim result.kind == if passage.original.is_empty() { :added } else { :edited }
-  claim if result.kind == :edited { describes(result.changes, passage.original, passage.written) }
+fn finding_for(take passage: Passage, question: Question) -> Finding {
+  spec given = old passage
+  claim result.paragraphs == given.written and result.question == question
+  claim result.kind == if given.original.is_empty() { :added } else { :edited }
+  claim if result.kind == :edited { describes(result.changes, given.original, given.written) }
 
   if passage.original.is_empty() {
-    return Finding { kind: :added, paragraphs: passage.written, question }
+    return Finding { kind: :added, paragraphs: take passage.written, question }
   }
 
-  Finding {
-    kind: :edited,
-    paragraphs: passage.written,
-    changes: changes_between(passage.original, passage.written),
-    question,
-  }
+  marked = changes_between(passage.original, passage.written)
+  Finding { kind: :edited, paragraphs: take passage.written, changes: marked, question }
 }
 
 spec fn names_omission(found: [Finding], at: Int, question: Question) -> Bool {
@@ -165,14 +162,26 @@ fn differences(sent: [Paragraph], letter: [Paragraph], question: Question) -> Li
 
   written = texts_under(sent, question)
   original = texts_under(letter, question)
-  aligned = Alignment.of(written, original)
-  var found = aligned.changed.map(passage => finding_for(passage, question))
-  prove every passage in aligned.changed {
+  Alignment { changed, omitted, is_rearranged } = Alignment.of(written, original)
+  prove if changed.is_empty() and omitted.is_empty() and not is_rearranged {
+    has_same_words(written, original)
+  }
+
+  spec passages = changed
+  var found = List<Finding>()
+  for at, passage in take changed {
+    invariant found.size == at
+
+    found.push(finding_for(passage, question))
+  }
+
+  prove every passage in passages {
     passage.original.is_empty() or shows(found, passage, question)
   }
 
-  found += omissions(aligned.omitted, letter, question)
-  if aligned.is_rearranged {
+  found += omissions(omitted, letter, question)
+  prove if omitted.first() is some(source) { original.has(source) and not found.is_empty() }
+  if is_rearranged {
     found.push(Finding { kind: :rearranged, changes: changes_between(original, written), question })
   }
 
