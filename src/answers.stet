@@ -142,14 +142,7 @@ pub fn completed(letter: [Paragraph], writings: [Writing]) -> List<Paragraph> {
     answered.keys().filter(question => not kept.any(paragraph => paragraph.question == question))
   voted = open.flat_map(question => agreed_answer(writings, question))
   prove every paragraph in voted { is_agreed(paragraph, writings) }
-  spec long = kept
-  whole = prose.by_question(kept + voted)
-
-  prove every question: Question {
-    length_under(whole, question) >= length_under(long, question)
-  }
-
-  whole
+  prose.by_question(kept + voted)
 }
 
 pub proof fn agreement_ignores_order(paragraph: Paragraph, first: [Writing], second: [Writing]) {

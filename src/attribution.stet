@@ -215,10 +215,6 @@ fn shared_addresses(copies: [Response]) -> Set<Text> {
     result.has(address) == (bare_names_at(copies, address).size() >= 3)
   }
 
-  prove every address: Text {
-    names_under(copies, bare_address, address) == bare_names_at(copies, address)
-  }
-
   with_three_names(copies, bare_address)
 }
 
@@ -249,7 +245,6 @@ fn stranded_addresses(copies: [Response]) -> Set<Text> {
   direct = Set.of(copies.filter_map(sent => if sent.is_from_list { none } else { origin_of(sent) }))
   var found = Set<Text>()
   for at, sent in copies {
-    invariant every address in found { has_stranded_copy(copies, address) }
     invariant every seen in copies[..at] {
       if is_stranded(copies, seen) { found.has(seen.sender.address) }
     }

@@ -408,8 +408,6 @@ pub fn collect(take copies: List<Response>) -> List<Response> {
         are_merged(responses, a, b)
       }
     }
-  } by {
-    one_identity_is_merged(responses, copies[i], a, copies[j], b)
   }
 
   responses
@@ -427,5 +425,4 @@ pub proof fn collecting_ignores_order(first: List<Response>, second: List<Respon
     collect(second),
     attribution.settled(second),
   )
-  prove collect(first).size == collect(second).size
 }

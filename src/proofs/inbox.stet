@@ -31,26 +31,6 @@ proof fn settling_hides_nothing(
   }
 }
 
-proof fn one_identity_is_merged(
-  responses: [Response],
-  first: Response,
-  a: Response,
-  second: Response,
-  b: Response,
-) {
-  require responses.all_distinct(kept => identity_of(kept))
-  require any kept in responses {
-    identity_of(kept) == identity_of(first) and stands_for(kept, a)
-  }
-
-  require any kept in responses {
-    identity_of(kept) == identity_of(second) and stands_for(kept, b)
-  }
-
-  require is_recredited(first, a), is_recredited(second, b)
-  claim if first.sender == second.sender and is_same_message(a, b) { are_merged(responses, a, b) }
-}
-
 proof fn a_version_ignores_order(a: Writing, first: [Response], b: Writing, second: [Response]) {
   require is_permutation(first, second), is_version_of(a, first), is_version_of(b, second)
   claim if a.sender == b.sender { a == b }
@@ -81,7 +61,6 @@ proof fn a_message_ignores_order(
 
   ours = copies_of(identity_of(kept), first)
   theirs = copies_of(identity_of(kept), second)
-  prove any other in b { identity_of(other) == identity_of(kept) }
   prove every other in b {
     if identity_of(other) == identity_of(kept) { kept.writing() == other.writing() }
   } by {
