@@ -66,12 +66,13 @@ These things are proved, one stage of the program at a time:
 - Copies with the same sender and Message-ID count once, and merging them loses no paragraph.
 - Each response is in the table exactly once, and each sender counts once in a campaign.
 - A letter has no word that only one sender wrote.
-- Every paragraph is reported, unless it's word for word the letter's, or an option of yours leaves it out.
-  Someone who only moves the letter's paragraph breaks is shown as having changed nothing.
+- Every paragraph is reported, unless it's word for word the letter's, or an option of yours leaves it
+  out. Someone who only moves the letter's paragraph breaks is shown as having changed nothing.
 - The order of the mailboxes never changes a campaign's or a question's count of senders or responses.
 
 These things are only tested:
-- Decoding each message, and reading its names and addresses. The proofs don't cover words that this misses.
+- Decoding each message, and reading its names and addresses. The proofs don't cover words that this
+  misses.
 - Discovering the letters, and choosing which campaign each response is in.
 - Recognizing your questions and people's sign-offs, with the options below.
 - Passing each stage's result on to the next.
@@ -217,9 +218,9 @@ site may use one ID for everyone.
   "noon", a URL below it is enough. "From ann@example.org AND FAMILY" above "From: Ann" splits too.
 
 **HTML and MIME**
-- If half or more of the words of a section's HTML are also in its plain version, just the plain
-  version is read. Anything that's only in the HTML is then missed, with no warning. Where both are
-  read, what they share is shown twice, even in a letter. "Please view this as HTML." is shown as the
+- If half or more of the words of a section's HTML are also in its plain version, just the plain version
+  is read. Anything that's only in the HTML is then missed, with no warning. Otherwise both are read,
+  and what they share is shown twice, even in a letter. "Please view this as HTML." is shown as the
   sender's words, or may become part of a letter, unless `--ignore` takes it out.
 - In HTML, a link's address and an image's `alt` text are dropped. `10<sup>6</sup>` reads "106", and a
   ticked "Yes" box beside "No" reads "Yes No".

@@ -1,5 +1,5 @@
 // Finds the letter's words in a response whose paragraphs break in other places. It only proposes
-// which paragraphs go together, and wording.stet checks whether their words are the same.
+// which paragraphs go together, and alignment.stet checks whether their words are the same.
 import diff
 import ./blanks { without_blanks }
 import ./corpus { phrase_words }
