@@ -137,6 +137,7 @@
   missing there.
 
 ### Output
-- Responses are listed by date, which is in UTC if it can be read.
+- Responses are listed by date, which is in UTC if it can be read. Ties go by author, then by text, and
+  then by sign-off.
 - The text format replaces control characters. The CSV puts a ' before anything that a spreadsheet
   would run as a formula, and begins with a byte-order mark.

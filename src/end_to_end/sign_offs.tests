@@ -4,7 +4,9 @@ import server/scenarios { run_command }
 import ../main { Row, rows_by_name, rows_by_question, sheet_of, with_tool }
 import ../samples { birds, marsh, trains }
 import ./drafts { Draft, drafts, length_of, stock_answer }
-import ./mailboxes { on_lorries, on_route, on_survey, replies, six_questions, watched }
+import ./mailboxes {
+  copies_differ, mail, on_lorries, on_route, on_survey, replies, six_questions, watched,
+}
 
 const office = "Marsh and Partners Limited, Unit 4, The Old Granary, Station Road, Eastwick EW1 9ZZ"
 
@@ -272,6 +274,17 @@ test "a long address between two closings is signed, and ten lower-case words ar
   })
 }
 
+test "responses with the same date, author and text are listed by their sign-offs" with scenarios {
+  input = mail("ann", ["No.", "Sincerely, Ann"], id: 1) + mail("ann", ["No."], id: 2)
+  with_tool(() => {
+    expect rows_by_name("--sign-offs -", input) == [
+      "individual|added|No.|ann",
+      "individual|added|No.|ann",
+      "individual|signed|Sincerely, Ann|ann",
+    ]
+  })
+}
+
 // Returns a sign-off whose address may be long, may be shared, and may even be a letter's
 // paragraph. One of ten words or more is in capitals, or it would be prose.
 fn drawn_sign_off(edit rng: random.Rng) -> List<Text> {
@@ -299,14 +312,30 @@ test "signing changes nothing in the table but the signed rows" (seed: u64, has_
     if rng.below(5) == 0 { continue }
     sign_off = drawn_sign_off(edit rng)
     draft.answers[if has_questions { rng.below(5) } else { 4 }] += sign_off
+
+    // A merged sign-off has each paragraph as often as the copy that has it most.
     edit whole = expected.get_or_insert("{draft.id}", [])
-    whole += sign_off.filter(text => not whole.has(text))
+    for at, text in sign_off {
+      if sign_off[..=at].count(other => other == text) > whole.count(other => other == text) {
+        whole.push(text)
+      }
+    }
   }
 
+  // Copies that differ only in their sign-offs get a warning, which unsigned ones wouldn't.
+  gains_warning = sent.first() == sent.last() and signed.first() != signed.last()
+
+  // Responses that are otherwise alike are listed by their sign-offs, or else as they were read.
+  sent.sort_by(draft => expected.get("{draft.id}") else [])
   arguments = if has_questions { "--questions q.txt" } else { "" }
   with_tool(() => {
     scenarios.write_file("q.txt", six_questions)
-    rows = sheet_without_sources(signed, "--sign-offs {arguments}")
+    var rows = sheet_without_sources(signed, "--sign-offs {arguments}")
+    if gains_warning {
+      at = rows.find_where(row => row.subject == "0" and row.text == copies_differ)
+      rows.remove(at else panic("the copies' warning is missing"))
+    }
+
     expect rows.filter(row => row.kind != "signed") == sheet_without_sources(sent, arguments)
 
     shown = rows.filter(row => row.kind == "signed")
